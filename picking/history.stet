@@ -1,0 +1,62 @@
+// Keeps a station's latest samples, so that the mean energy of any stretch takes one subtraction.
+
+// Filtered ground motion, in digitizer counts.
+pub data Motion { vertical: F64, north: F64, east: F64 }
+
+// Mean squared motion, in counts squared. `horizontal` is the mean of the two horizontal channels.
+pub data Energy { vertical: F64, horizontal: F64 }
+
+// Running totals are integers because a float's would lose a small earthquake after a large one.
+data Totals { vertical: i128, horizontal: i128 }
+data Entry { time_us: Int, before: Totals }
+
+// Motion is squared in sixteenths of a count, so that a very quiet channel isn't rounded to
+// nothing.
+const steps_per_count = 16.0
+
+// Samples keep their numbers as older ones are forgotten. Those in `first..end()` are held.
+pub type History {
+  pub readonly first: Int,
+  capacity: Size,
+  entries: Deque<Entry> = Deque(),
+  totals: Totals = Totals { vertical: 0, horizontal: 0 },
+}
+
+pub fn History.new(first: Int, capacity: Size) -> History { History { first, capacity } }
+
+pub fn History.end(self) -> Int { @first + @entries.size }
+
+pub fn History.push(edit self, time_us: Int, motion: Motion) {
+  @entries.push_back(Entry { time_us, before: @totals })
+  @totals.vertical += squared(motion.vertical)
+  @totals.horizontal += squared(motion.north) + squared(motion.east)
+
+  if @entries.size > @capacity {
+    @entries.pop_front()
+    @first += 1
+  }
+}
+
+pub fn History.time_of(self, sample: Int) -> Int { @entries[sample - @first].time_us }
+
+// The mean energy of the samples in `from..to`.
+pub fn History.energy(self, from: Int, to: Int) -> Energy {
+  require from < to
+
+  start = @totals_before(from)
+  stop = @totals_before(to)
+  scale = 1.0 / (F64(to - from) * steps_per_count * steps_per_count)
+  Energy {
+    vertical: F64(stop.vertical - start.vertical) * scale,
+    horizontal: F64(stop.horizontal - start.horizontal) * scale / 2.0,
+  }
+}
+
+fn History.totals_before(self, sample: Int) -> Totals {
+  if sample == @end() { @totals } else { @entries[sample - @first].before }
+}
+
+fn squared(counts: F64) -> i128 {
+  steps = (counts * steps_per_count).to_int() else panic("a stable filter's output is bounded")
+  i128(steps) * i128(steps)
+}
