@@ -1,0 +1,16 @@
+// What the library marks in a station's motion.
+
+// P is the first wave, which mostly moves the ground up and down. S is the slower, sideways one.
+pub type Phase = p | s
+
+// The arrival of a wave at a station.
+pub data Pick {
+  // The station's position in the list that the picker was made with.
+  station: Int,
+  phase: Phase,
+  // The wave's first sample. A station's samples are numbered from 0, in the order they were
+  // accepted, so a gap uses up no numbers.
+  sample: Int,
+  // That sample's time, in microseconds since 1970.
+  time_us: Int,
+}
