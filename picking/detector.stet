@@ -1,0 +1,136 @@
+// Picks arrivals in one unbroken run of a station's samples. A gap calls for a new detector.
+//
+// The long-term window never reaches back past the latest onset. So a wave is compared with the
+// shaking that it arrives in, and a second earthquake can be picked in the coda of the first.
+
+import ../pick { Pick }
+import ../settings { Settings, ticks }
+import ./filter { HighPass }
+import ./history { History, Motion }
+import ./onset { phase_of, refine, rounding_noise }
+
+// One sample of each channel, as the digitizer gave it.
+pub data Counts { vertical: i32, north: i32, east: i32 }
+
+// The settings for one station, with spans of time counted in its samples.
+pub data Tuning {
+  station: Int,
+  rate_hz: Int,
+  settings: Settings,
+  short: Size,
+  long: Size,
+  flat: Size,
+  longest_lag: Size,
+}
+
+// Live channels do repeat a value now and then, so fewer equal samples than this say nothing.
+const fewest_flat_samples = 8
+
+pub fn Tuning.new(station: Int, rate_hz: Int, settings: Settings) -> Tuning {
+  Tuning {
+    station,
+    rate_hz,
+    settings,
+    short: ticks(settings.short_window_s, rate_hz),
+    long: ticks(settings.long_window_s, rate_hz),
+    flat: max(ticks(settings.flat_s, rate_hz), fewest_flat_samples),
+    longest_lag: ticks(settings.longest_lag_s(), rate_hz),
+  }
+}
+
+// How long a trigger waits before it's picked. That shows enough of the wave to place its onset,
+// and shows whether it was only the step into a flat stretch.
+fn Tuning.confirmation(self) -> Int { max(@short, @flat) }
+
+// How far before its trigger an onset may be.
+fn Tuning.reach(self) -> Int { 2 * @short }
+
+// The samples that have to be kept, for the two windows and for refining an onset.
+fn Tuning.memory(self) -> Int { max(@long + @short, 2 * @reach() + @confirmation() + 1) }
+
+pub type Detector {
+  tuning: Tuning,
+  // The number of the run's first sample.
+  pub readonly start: Int,
+  vertical: HighPass,
+  north: HighPass,
+  east: HighPass,
+  history: History,
+  // The run's start counts as an onset, though it's never picked.
+  last_onset: Int,
+  last_p: Int? = none,
+  // The sample at which energy rose, while that waits to be confirmed.
+  trigger: Int? = none,
+}
+
+// `first` only sets the filters' offsets, and still has to be passed to `step`.
+pub fn Detector.new(tuning: Tuning, start: Int, first: Counts) -> Detector {
+  corner_hz = tuning.settings.high_pass_hz
+  Detector {
+    tuning,
+    start,
+    vertical: HighPass(corner_hz, tuning.rate_hz, first.vertical),
+    north: HighPass(corner_hz, tuning.rate_hz, first.north),
+    east: HighPass(corner_hz, tuning.rate_hz, first.east),
+    history: History(start, tuning.memory()),
+    last_onset: start,
+  }
+}
+
+// Takes the next sample, and returns the pick that it confirms, if any.
+pub fn Detector.step(edit self, time_us: Int, counts: Counts) -> Pick? {
+  motion = Motion {
+    vertical: @vertical.apply(counts.vertical),
+    north: @north.apply(counts.north),
+    east: @east.apply(counts.east),
+  }
+
+  @history.push(time_us, motion)
+  newest = @history.end() - 1
+
+  if @trigger is none and @has_risen() { @trigger = newest }
+  trigger = try @trigger
+  if newest < trigger + @tuning.confirmation() { return none }
+
+  pick = @pick_near(trigger)
+  @trigger = none
+  @last_onset = pick.sample
+  if pick.phase == :p { @last_p = pick.sample }
+
+  // Onsets in the warm-up are followed all the same, or their waves would be picked late, as it
+  // ends.
+  if pick.sample < @start + @tuning.long { none } else { pick }
+}
+
+// Compares the short window that ends at the newest sample with the long one before it.
+fn Detector.has_risen(self) -> Bool {
+  end = @history.end()
+  split = end - @tuning.short
+  from = max(@last_onset, split - @tuning.long)
+  if split - from < @tuning.short { return false }
+
+  short_term = @history.energy(split, end)
+  long_term = @history.energy(from, split)
+
+  // A long window that an onset has cut short is a rougher measure, so it asks for up to twice the
+  // rise.
+  caution = if from == @last_onset { 1.0 + F64(@tuning.short) / F64(split - from) } else { 1.0 }
+  vertical_bar = caution * @tuning.settings.vertical_ratio * (long_term.vertical + rounding_noise)
+  if short_term.vertical > vertical_bar { return true }
+
+  horizontal_bar =
+    caution * @tuning.settings.horizontal_ratio * (long_term.horizontal + rounding_noise)
+  @awaits_s(split) and short_term.horizontal > horizontal_bar
+}
+
+fn Detector.awaits_s(self, sample: Int) -> Bool {
+  @last_p is some(p) and sample - p <= @tuning.longest_lag
+}
+
+fn Detector.pick_near(self, trigger: Int) -> Pick {
+  earliest = max(trigger - @tuning.reach(), @last_onset + @tuning.short)
+  from = max(earliest - @tuning.reach(), @last_onset)
+  sample = refine(@history, from, earliest, trigger, @history.end())
+  phase = phase_of(@history.energy(from, sample), @history.energy(sample, @history.end()))
+  Pick { station: @tuning.station, phase, sample, time_us: @history.time_of(sample) }
+}

@@ -1,0 +1,68 @@
+import ../synthetic { Recording, Wave, p_wave, record, s_wave }
+
+fn picks_in(recording: Recording, rate_hz: Int = 100) -> List<Pick> {
+  counts = List.filled_by(recording.vertical.size, at => {
+    Counts {
+      vertical: recording.vertical[at],
+      north: recording.north[at],
+      east: recording.east[at],
+    }
+  })
+
+  var detector = Detector(Tuning(0, rate_hz, Settings {}), 0, counts[0]), picks = List<Pick>()
+  for at, sample in counts {
+    if detector.step(at * 1_000_000 / rate_hz, sample) is some(pick) { picks.push(pick) }
+  }
+
+  picks
+}
+
+// Expects one pick for each wave, of its phase and within 50 ms, and no others.
+fn expect_picked(waves: [Wave], seed: Int, rate_hz: Int = 100) {
+  picks = picks_in(record(seed, rate_hz, 30, waves), rate_hz)
+  expect picks.map(pick => pick.phase) == waves.map(wave => wave.phase)
+  for at, pick in picks {
+    expect (F64(pick.time_us) / 1e6).is_near(waves[at].time_s, 0.0501)
+  }
+}
+
+test "noise and swell give no picks" { expect picks_in(record(1, 100, 300, [])) == [] }
+
+test "a sharp P and S are picked at their first samples" {
+  expect picks_in(record(1, 100, 30, [p_wave(10.0, 2000.0), s_wave(16.37, 6000.0)])) == [
+    Pick { station: 0, phase: :p, sample: 1000, time_us: 10_000_000 },
+    Pick { station: 0, phase: :s, sample: 1637, time_us: 16_370_000 },
+  ]
+}
+
+test "small and huge earthquakes are picked at the usual sample rates" {
+  amplitude = each(80.0, 1e3, 1e8)
+  waves = [p_wave(10.0, amplitude), s_wave(14.0, 3.0 * amplitude)]
+  expect_picked(waves, each(0..3), each(40, 100, 250))
+}
+
+test "an S wave is found less than a second behind its P" {
+  expect_picked([p_wave(10.0, 500.0), s_wave(10.8, 1500.0)], each(0..5))
+}
+
+test "a second earthquake is picked between the first one's waves, and a third in their coda" {
+  waves = [
+    p_wave(8.0, 300.0),
+    p_wave(10.0, 400.0),
+    s_wave(12.0, 900.0),
+    s_wave(15.0, 1200.0),
+    p_wave(21.0, 900.0),
+    s_wave(25.0, 2700.0),
+  ]
+  expect_picked(waves, each(0..5))
+}
+
+test "faint sideways motion is only picked while an S wave may be on its way" {
+  expect_picked([p_wave(6.0, 100.0), s_wave(20.0, 35.0)], 1)
+  expect picks_in(record(1, 100, 30, [s_wave(20.0, 35.0)])) == []
+  expect picks_in(record(1, 100, 30, [p_wave(6.0, 100.0), s_wave(26.0, 35.0)])).size == 1
+}
+
+test "a wave that began in the warm-up isn't picked when that ends" {
+  expect picks_in(record(1, 100, 30, [p_wave(each(0.0, 1.0, 4.0, 4.9), 2000.0)])) == []
+}

@@ -1,0 +1,55 @@
+// The numbers that a network's operator may tune, and the values that each may have.
+
+pub data Settings {
+  // Motion slower than this is filtered out.
+  high_pass_hz: F64 = 2.0,
+  // The window for short-term energy.
+  short_window_s: F64 = 0.3,
+  // The window for long-term energy. After a start or a gap, nothing is picked for this long.
+  long_window_s: F64 = 5.0,
+  // How many times its long-term energy the vertical motion has to reach for a pick.
+  vertical_ratio: F64 = 4.0,
+  // The same for horizontal motion, which is watched while an S wave may follow a P.
+  horizontal_ratio: F64 = 3.0,
+  // A channel that holds one value for this long has stopped recording, as in a gap full of zeros.
+  flat_s: F64 = 0.2,
+  p_speed_km_s: F64 = 6.0,
+  s_speed_km_s: F64 = 3.5,
+  // The farthest that a station can be from an earthquake, in a straight line, and be in its event.
+  max_range_km: F64 = 150.0,
+}
+
+// Says which setting is wrong, and what it may be.
+pub data BadSetting { message: Text }
+
+// About 11 days. It keeps every span of time far inside what an Int can count in microseconds.
+const longest_s = 1e6
+
+pub fn Settings.check(self) fails BadSetting {
+  check_range("high_pass_hz", @high_pass_hz, 0.01, 10_000.0)
+  check_range("short_window_s", @short_window_s, 0.0001, longest_s)
+  check_range("long_window_s", @long_window_s, 2.0 * @short_window_s, longest_s)
+  check_range("vertical_ratio", @vertical_ratio, 1.1, 1e12)
+  check_range("horizontal_ratio", @horizontal_ratio, 1.1, 1e12)
+  check_range("flat_s", @flat_s, 0.0, @long_window_s)
+  check_range("p_speed_km_s", @p_speed_km_s, 0.1, 100.0)
+  check_range("s_speed_km_s", @s_speed_km_s, 0.05, 0.95 * @p_speed_km_s)
+  check_range("max_range_km", @max_range_km, 0.001, 20_000.0)
+}
+
+fn check_range(name: Str, value: F64, low: F64, high: F64) fails BadSetting {
+  if not (low <= value <= high) {
+    fail BadSetting { message: "{name} is {value}, and has to be from {low} to {high}" }
+  }
+}
+
+// How far the S wave is behind the P wave at the greatest range.
+pub fn Settings.longest_lag_s(self) -> F64 {
+  @max_range_km / @s_speed_km_s - @max_range_km / @p_speed_km_s
+}
+
+// Counts the ticks of a clock in a span of time that comes from checked settings.
+pub fn ticks(span_s: F64, rate_hz: Int) -> Size {
+  count = (span_s * F64(rate_hz)).round().to_int(0, 1 << 50)
+  count else panic("the settings were checked")
+}

@@ -1,0 +1,23 @@
+expect Settings {}.check() succeeds
+
+expect Settings { long_window_s: 0.5 }.check() fails BadSetting {
+  message: "long_window_s is 0.5, and has to be from 0.6 to 1000000",
+}
+
+expect Settings { s_speed_km_s: 6.0 }.check() fails BadSetting { .. }
+
+test "a setting has to be a finite number that isn't negative" {
+  bad = each(F64.nan(), F64.infinity(), -1.0)
+  settings = each(
+    Settings { high_pass_hz: bad },
+    Settings { short_window_s: bad },
+    Settings { long_window_s: bad },
+    Settings { vertical_ratio: bad },
+    Settings { horizontal_ratio: bad },
+    Settings { flat_s: bad },
+    Settings { p_speed_km_s: bad },
+    Settings { s_speed_km_s: bad },
+    Settings { max_range_km: bad },
+  )
+  expect settings.check() fails BadSetting { .. }
+}
