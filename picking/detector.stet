@@ -102,6 +102,12 @@ pub fn Detector.step(edit self, time_us: Int, counts: Counts) -> Pick? {
   if pick.sample < @start + @tuning.long { none } else { pick }
 }
 
+// No pick that's still to come is earlier than this time. It needs one sample to have been taken.
+pub fn Detector.settled_us(self) -> Int {
+  next_trigger = @trigger else @history.end()
+  @history.time_of(max(next_trigger - @tuning.reach(), @history.first))
+}
+
 // Compares the short window that ends at the newest sample with the long one before it.
 fn Detector.has_risen(self) -> Bool {
   end = @history.end()

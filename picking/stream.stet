@@ -1,0 +1,86 @@
+// Joins a station's blocks into runs of unbroken motion, and starts afresh after each gap.
+
+import ../pick { Pick }
+import ./detector { Counts, Detector, Tuning }
+
+// How long one channel has held its latest value.
+type Hold { value: i32 = 0, length: Int = 0 }
+
+// Returns true if this sample shows that the channel has gone flat, or has come back to life.
+fn Hold.changes_with(edit self, value: i32, flat: Int) -> Bool {
+  was_flat = @length >= flat
+  @length = if value == @value { @length + 1 } else { 1 }
+  @value = value
+  was_flat != (@length >= flat)
+}
+
+pub type Stream {
+  tuning: Tuning,
+  // The number of samples so far, which is also the next one's number.
+  pub readonly size: Int = 0,
+  // When the next sample is due. It's none before the first block.
+  pub readonly due_us: Int? = none,
+  holds: [Hold; 3] = [Hold {}; 3],
+  detector: Detector? = none,
+}
+
+pub fn Stream.new(tuning: Tuning) -> Stream { Stream { tuning } }
+
+// How a block's start compares with the end of the one before it.
+pub type Join = continues | after_gap | overlaps
+
+// Clocks drift and timestamps are rounded, so a block may be up to half a sample out.
+pub fn Stream.join(self, start_us: Int) -> Join {
+  due_us = @due_us else return :after_gap
+  slack_us = 500_000 / @tuning.rate_hz
+  if start_us > due_us + slack_us {
+    :after_gap
+  } else if start_us < due_us - slack_us {
+    :overlaps
+  } else {
+    :continues
+  }
+}
+
+// How long this many samples last, to the nearest microsecond.
+pub fn Stream.duration_us(self, samples: Int) -> Int {
+  (samples * 1_000_000 + @tuning.rate_hz / 2) / @tuning.rate_hz
+}
+
+// Takes a block, and returns the picks that it confirms. They may name samples of earlier blocks.
+pub fn Stream.push(
+  edit self,
+  start_us: Int,
+  vertical: [i32],
+  north: [i32],
+  east: [i32],
+) -> List<Pick> {
+  require north.size == vertical.size, east.size == vertical.size, vertical.size > 0
+  require @join(start_us) != :overlaps
+
+  if @join(start_us) == :after_gap { @detector = none }
+
+  var picks = List<Pick>()
+  for at in 0..vertical.size {
+    counts = Counts { vertical: vertical[at], north: north[at], east: east[at] }
+    if @step(start_us + @duration_us(at), counts) is some(pick) { picks.push(pick) }
+  }
+
+  @due_us = start_us + @duration_us(vertical.size)
+  picks
+}
+
+fn Stream.step(edit self, time_us: Int, counts: Counts) -> Pick? {
+  // A gap that a digitizer filled with one value has no break in its times, but it's still a gap.
+  for channel, value in [counts.vertical, counts.north, counts.east] {
+    if @holds[channel].changes_with(value, @tuning.flat) { @detector = none }
+  }
+
+  if @detector is none { @detector = Detector(@tuning, @size, counts) }
+  edit detector = @detector else panic("it was just made")
+  @size += 1
+  detector.step(time_us, counts)
+}
+
+// No pick that's still to come is earlier than this time. It's none before the first block.
+pub fn Stream.settled_us(self) -> Int? { @detector.map(detector => detector.settled_us()) }
