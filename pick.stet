@@ -14,3 +14,6 @@ pub data Pick {
   // That sample's time, in microseconds since 1970.
   time_us: Int,
 }
+
+// Negative if the other pick is the later one.
+pub fn Pick.seconds_after(self, other: Pick) -> F64 { F64(@time_us - other.time_us) / 1e6 }

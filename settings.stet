@@ -1,5 +1,7 @@
 // The numbers that a network's operator may tune, and the values that each may have.
 
+import ./pick { Phase }
+
 pub data Settings {
   // Motion slower than this is filtered out.
   high_pass_hz: F64 = 2.0,
@@ -17,6 +19,16 @@ pub data Settings {
   s_speed_km_s: F64 = 3.5,
   // The farthest that a station can be from an earthquake, in a straight line, and be in its event.
   max_range_km: F64 = 150.0,
+  // How far a pick may be from the time that a source predicts for it.
+  tolerance_s: F64 = 0.5,
+  // The fraction by which the real speeds may differ. It widens the tolerance for later picks.
+  speed_error: F64 = 0.03,
+  // An event needs a P pick from this many stations. It can't be less than 2.
+  min_stations: Int = 3,
+  // An event needs both a P and an S pick from this many stations.
+  min_pairs: Int = 2,
+  // An event needs this many picks in all. Some source can be found for almost any four.
+  min_picks: Int = 6,
 }
 
 // Says which setting is wrong, and what it may be.
@@ -35,11 +47,29 @@ pub fn Settings.check(self) fails BadSetting {
   check_range("p_speed_km_s", @p_speed_km_s, 0.1, 100.0)
   check_range("s_speed_km_s", @s_speed_km_s, 0.05, 0.95 * @p_speed_km_s)
   check_range("max_range_km", @max_range_km, 0.001, 20_000.0)
+  check_range("tolerance_s", @tolerance_s, 0.001, longest_s)
+  check_range("speed_error", @speed_error, 0.0, 0.5)
+  check_count("min_stations", @min_stations, 2)
+  check_count("min_pairs", @min_pairs, 0)
+  check_count("min_picks", @min_picks, 2)
+}
+
+fn check_count(name: Str, value: Int, low: Int) fails BadSetting {
+  if value < low {
+    fail BadSetting { message: "{name} is {value}, and has to be at least {low}" }
+  }
 }
 
 fn check_range(name: Str, value: F64, low: F64, high: F64) fails BadSetting {
   if not (low <= value <= high) {
     fail BadSetting { message: "{name} is {value}, and has to be from {low} to {high}" }
+  }
+}
+
+pub fn Settings.speed_km_s(self, phase: Phase) -> F64 {
+  match phase {
+    :p => @p_speed_km_s
+    :s => @s_speed_km_s
   }
 }
 

@@ -6,6 +6,10 @@ expect Settings { long_window_s: 0.5 }.check() fails BadSetting {
 
 expect Settings { s_speed_km_s: 6.0 }.check() fails BadSetting { .. }
 
+expect Settings { min_stations: 1 }.check() fails BadSetting {
+  message: "min_stations is 1, and has to be at least 2",
+}
+
 test "a setting has to be a finite number that isn't negative" {
   bad = each(F64.nan(), F64.infinity(), -1.0)
   settings = each(
@@ -18,6 +22,8 @@ test "a setting has to be a finite number that isn't negative" {
     Settings { p_speed_km_s: bad },
     Settings { s_speed_km_s: bad },
     Settings { max_range_km: bad },
+    Settings { tolerance_s: bad },
+    Settings { speed_error: bad },
   )
   expect settings.check() fails BadSetting { .. }
 }

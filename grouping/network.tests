@@ -1,0 +1,61 @@
+// A made-up network near Illapel, and the arrivals that an earthquake would give there. It has its
+// own geometry, so that it shares no mistake with the library's.
+
+import ../pick { Phase, Pick }
+import ../synthetic { whole }
+import ./geometry { Site }
+
+// Each station's latitude and longitude.
+pub const places: List<(F64, F64)> = [
+  (-31.60, -71.50),
+  (-31.35, -71.55),
+  (-31.85, -71.45),
+  (-31.62, -71.15),
+  (-31.30, -71.10),
+  (-31.95, -71.05),
+  (-31.50, -70.85),
+  (-31.10, -71.35),
+]
+
+pub fn sites() -> List<Site> {
+  places.map(((latitude, longitude)) => Site(latitude, longitude, 0.0))
+}
+
+pub data Quake {
+  time_s: F64,
+  latitude: F64 = -31.55,
+  longitude: F64 = -71.35,
+  depth_km: F64 = 20.0,
+}
+
+pub fn Quake.range_km(self, station: Int) -> F64 {
+  (latitude, longitude) = places[station]
+  north_km = 111.2 * (latitude - @latitude)
+  east_km = 111.2 * (longitude - @longitude) * latitude.to_radians().cos()
+  north_km.hypot(east_km).hypot(@depth_km)
+}
+
+pub fn Quake.arrival_s(self, station: Int, phase: Phase) -> F64 {
+  @time_s + @range_km(station) / if phase == :p { 6.0 } else { 3.5 }
+}
+
+// The P and S picks at the first few stations, in order of time.
+pub fn Quake.picks(self, stations: Int = 8) -> List<Pick> {
+  var picks = List<Pick>()
+  for station in 0..stations {
+    for phase in Phase.all {
+      picks.push(pick_at(station, phase, @arrival_s(station, phase)))
+    }
+  }
+
+  in_order(picks)
+}
+
+pub fn pick_at(station: Int, phase: Phase, time_s: F64) -> Pick {
+  sample = whole((time_s * 100.0).round())
+  Pick { station, phase, sample, time_us: sample * 10_000 }
+}
+
+pub fn in_order(picks: [Pick]) -> List<Pick> {
+  picks.sorted_by(pick => (pick.time_us, pick.station))
+}

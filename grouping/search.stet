@@ -1,0 +1,216 @@
+// Finds the source that explains the most picks, among those that explain one given pick, the
+// anchor.
+//
+// The anchor fixes the origin time of any source, so only space is searched. The ground below the
+// anchor's station is split into ever smaller cubes, most promising first, and a cube is dropped
+// once no point inside it could beat the best fit so far.
+
+import ../pick { Pick }
+import ../settings { Settings }
+import ./geometry { Point, Site }
+
+pub data Fit {
+  // Positions in the list of picks, with at most one P and one S for each station.
+  members: List<Int>,
+  // Each member adds 1 if it's exactly on time, and less down to 0 at the edge of its tolerance.
+  score: F64,
+  // How long the anchor's wave took to reach its station.
+  travel_s: F64,
+}
+
+// A pick, with its time counted from the anchor's.
+data Clue { position: Int, delay_s: F64, tolerance_s: F64 }
+
+// A station that has picks. The anchor's station is at (0, 0, 0).
+data Witness { offset: Point, separation_km: F64, p: List<Clue> = [], s: List<Clue> = [] }
+
+// Every point within `radius_km` of a center. A radius of 0 is one source.
+data Region { center: Point, radius_km: F64, anchor_range_km: F64 }
+
+data Match { clue: Clue, weight: F64 }
+data Cube { center: Point, side_km: F64, best_possible: F64 }
+
+type Search { settings: Settings, anchor_slowness: F64, witnesses: List<Witness> }
+
+// A better fit is only looked for if it could score this much more.
+const worthwhile_gain = 0.25
+
+// Returns none if no source has enough picks for an event, with a score above `to_beat`.
+pub fn best_fit(
+  settings: Settings,
+  sites: [Site],
+  picks: [Pick],
+  anchor: Pick,
+  to_beat: F64,
+) -> Fit? {
+  search = Search {
+    settings,
+    anchor_slowness: 1.0 / settings.speed_km_s(anchor.phase),
+    witnesses: witnesses_of(settings, sites, picks, anchor),
+  }
+
+  search.fit_at(try search.best_source(to_beat))
+}
+
+fn witnesses_of(settings: Settings, sites: [Site], picks: [Pick], anchor: Pick) -> List<Witness> {
+  var witnesses = Map<Int, Witness>()
+  for position, pick in picks {
+    offset = sites[anchor.station].offset_to(sites[pick.station])
+    separation_km = offset.length()
+    if separation_km > 2.0 * settings.max_range_km { continue }
+
+    delay_s = pick.seconds_after(anchor)
+    tolerance_s = settings.tolerance_s + settings.speed_error * delay_s.abs()
+
+    // One wave can't take longer to go between two stations than the distance between them allows.
+    crossing_s = separation_km / settings.speed_km_s(pick.phase)
+    if pick.phase == anchor.phase and delay_s.abs() > crossing_s + tolerance_s { continue }
+
+    edit witness = witnesses.get_or_insert(pick.station, Witness { offset, separation_km })
+    edit clues = if pick.phase == :p { witness.p } else { witness.s }
+    clues.push(Clue { position, delay_s, tolerance_s })
+  }
+
+  witnesses.values()
+}
+
+fn Search.best_source(self, to_beat: F64) -> Point? {
+  // Across a cube this small, a travel time changes by only a small part of the tolerance.
+  finest_km = @settings.tolerance_s * @settings.s_speed_km_s / 4.0
+  var best: Point? = none, best_score = to_beat, cubes = Heap<Cube>()
+  whole = Cube {
+    center: Point { x: 0.0, y: 0.0, z: 0.0 },
+    side_km: 2.0 * @settings.max_range_km,
+    best_possible: F64.infinity(),
+  }
+
+  cubes.push(whole, is_more_promising)
+
+  while cubes.pop(is_more_promising) is some(cube) {
+    if cube.best_possible <= best_score + worthwhile_gain { break }
+
+    side_km = cube.side_km / 2.0
+    for center in cube.octant_centers() {
+      if center.z > 0.0 { continue }  // That's in the air.
+      best_possible = @score(region(center, side_km * F64(3).sqrt() / 2.0)) else continue
+      if best_possible <= best_score + worthwhile_gain { continue }
+
+      if @score(region(center, 0.0)) is some(score) and score > best_score {
+        (best, best_score) = (center, score)
+      }
+
+      if side_km > finest_km {
+        cubes.push(Cube { center, side_km, best_possible }, is_more_promising)
+      }
+    }
+  }
+
+  best
+}
+
+// Among equals the smaller cube goes first, so that a good fit is found early and prunes the rest.
+fn is_more_promising(a: Cube, b: Cube) -> Bool {
+  a.best_possible > b.best_possible
+    or (a.best_possible == b.best_possible and a.side_km < b.side_km)
+}
+
+fn Cube.octant_centers(self) -> [Point; 8] {
+  step = @side_km / 4.0
+  var centers = [@center; 8]
+  for octant in 0..8 {
+    centers[octant].x += if (octant & 1) == 0 { -step } else { step }
+    centers[octant].y += if (octant & 2) == 0 { -step } else { step }
+    centers[octant].z += if (octant & 4) == 0 { -step } else { step }
+  }
+
+  centers
+}
+
+fn region(center: Point, radius_km: F64) -> Region {
+  Region { center, radius_km, anchor_range_km: center.length() }
+}
+
+// No source in the region scores more than this. It's none if none of them could make an event.
+fn Search.score(self, region: Region) -> F64? {
+  if region.anchor_range_km - region.radius_km > @settings.max_range_km { return none }
+
+  var score = 0.0, stations = 0, pairs = 0, picks = 0
+  for witness in @witnesses {
+    (p, s) = @matches(witness, region)
+    score += (p?.weight else 0.0) + (s?.weight else 0.0)
+    stations += Int(p is not none)
+    pairs += Int(p is not none and s is not none)
+    picks += Int(p is not none) + Int(s is not none)
+  }
+
+  is_enough = stations >= @settings.min_stations
+    and pairs >= @settings.min_pairs
+    and picks >= @settings.min_picks
+  if is_enough { score } else { none }
+}
+
+fn Search.fit_at(self, source: Point) -> Fit {
+  var members = List<Int>(), score = 0.0
+  for witness in @witnesses {
+    (p, s) = @matches(witness, region(source, 0.0))
+    for found in [p, s] {
+      member = found else continue
+      members.push(member.clue.position)
+      score += member.weight
+    }
+  }
+
+  Fit { members, score, travel_s: source.length() * @anchor_slowness }
+}
+
+// The station's P and S picks that best suit a source in the region.
+fn Search.matches(self, witness: Witness, region: Region) -> (Match?, Match?) {
+  range_km = witness.offset.minus(region.center).length()
+  if range_km - region.radius_km > @settings.max_range_km { return (none, none) }
+
+  // From afar, two stations lie in nearly one direction, so their ranges change almost together.
+  // This bounds the difference between the two directions (the Dunkl-Williams inequality).
+  nearest_km = range_km + region.anchor_range_km - 2.0 * region.radius_km
+  spread = if nearest_km > witness.separation_km {
+    2.0 * witness.separation_km / nearest_km
+  } else {
+    2.0
+  }
+
+  p = @best_match(witness.p, 1.0 / @settings.p_speed_km_s, range_km, spread, region)
+  s = @best_match(witness.s, 1.0 / @settings.s_speed_km_s, range_km, spread, region)
+
+  // Close to a source the two tolerances overlap, but an S wave still can't come first.
+  if region.radius_km == 0.0
+      and p is some(first)
+      and s is some(second)
+      and second.clue.delay_s <= first.clue.delay_s {
+    return (p, none)
+  }
+
+  (p, s)
+}
+
+inline fn Search.best_match(
+  self,
+  clues: [Clue],
+  slowness: F64,
+  range_km: F64,
+  spread: F64,
+  region: Region,
+) -> Match? {
+  predicted_s = range_km * slowness - region.anchor_range_km * @anchor_slowness
+  steepest = (slowness - @anchor_slowness).abs() + min(slowness, @anchor_slowness) * spread
+  slack_s = steepest * region.radius_km
+
+  var best: Match? = none
+  for clue in clues {
+    miss_s = max((clue.delay_s - predicted_s).abs() - slack_s, 0.0)
+    if miss_s >= clue.tolerance_s { continue }
+
+    weight = 1.0 - (miss_s / clue.tolerance_s).powi(2)
+    if weight > (best?.weight else 0.0) { best = Match { clue, weight } }
+  }
+
+  best
+}
