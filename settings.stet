@@ -83,3 +83,5 @@ pub fn ticks(span_s: F64, rate_hz: Int) -> Size {
   count = (span_s * F64(rate_hz)).round().to_int(0, 1 << 50)
   count else panic("the settings were checked")
 }
+
+pub fn microseconds(span_s: F64) -> Size { ticks(span_s, 1_000_000) }

@@ -1,0 +1,40 @@
+// An earthquake, as the picks that agree on it.
+
+import ../pick { Pick }
+import ../settings { Settings }
+
+// What a range was worked out from. The lag from P to S is the better guide, where there's both.
+pub type Basis = s_minus_p | travel_time
+
+// Roughly how far a station is from the source, in a straight line.
+pub data Range { station: Int, km: F64, basis: Basis }
+
+pub data Event {
+  // Roughly when the earthquake began, in microseconds since 1970.
+  origin_us: Int,
+  // In order of time, with at most one P and one S from each station.
+  picks: List<Pick>,
+  // One for each station that has a pick, in the order that they were reached.
+  ranges: List<Range>,
+}
+  // A disturbance at only one station is never an event.
+  where any pick in picks { pick.station != picks[0].station }
+
+pub fn Event.new(settings: Settings, origin_us: Int, take picks: List<Pick>) -> Event {
+  var ranges = List<Range>()
+  for station, arrivals in picks.group_by(pick => pick.station) {
+    first = arrivals[0]
+    ranges.push(
+      if arrivals.get(1) is some(second) {
+        lag_per_km = 1.0 / settings.s_speed_km_s - 1.0 / settings.p_speed_km_s
+        Range { station, km: second.seconds_after(first) / lag_per_km, basis: :s_minus_p }
+      } else {
+        // Right above a shallow source, a pick that's a little early can come before the origin.
+        travel_s = max(F64(first.time_us - origin_us) / 1e6, 0.0)
+        Range { station, km: travel_s * settings.speed_km_s(first.phase), basis: :travel_time }
+      }
+    )
+  }
+
+  Event { origin_us, picks, ranges }
+}

@@ -1,0 +1,102 @@
+// Sorts picks into events and leftovers, from the oldest to the newest.
+
+import ../pick { Pick }
+import ../settings { Settings, microseconds }
+import ./event { Event }
+import ./geometry { Site }
+import ./search { best_fit }
+
+// What has been decided since the last report. No pick is ever reported twice.
+pub data Report { events: List<Event> = [], unmatched: List<Pick> = [] }
+
+pub type Grouper {
+  settings: Settings,
+  sites: List<Site>,
+  // Picks that haven't entered the window, since a slower station may still add earlier ones.
+  waiting: List<Pick> = [],
+  // The undecided picks, in order of time. None is more than the lookahead after the first, so each
+  // decision sees the same picks however the data came in.
+  window: List<Pick> = [],
+  // All the picks before this time are taken to have come.
+  complete_us: Int = Int.min_value(),
+}
+
+pub fn Grouper.new(settings: Settings, take sites: List<Site>) -> Grouper {
+  Grouper { settings, sites }
+}
+
+pub fn Grouper.add(edit self, picks: [Pick]) { @waiting.extend(picks) }
+
+// Decides all that can be decided, given that every pick before `until_us` has been added.
+pub fn Grouper.decide(edit self, until_us: Int) -> Report {
+  var ready = @waiting.filter(pick => pick.time_us < until_us), report = Report {}
+  @waiting.retain(pick => pick.time_us >= until_us)
+  ready.sort_by(pick => (pick.time_us, pick.station))
+
+  for pick in ready {
+    if pick.time_us < @complete_us {
+      // Its earthquake may have been reported already, and late picks could report it again.
+      report.unmatched.push(pick)
+    } else {
+      @advance(pick.time_us, edit report)
+      @window.push(pick)
+    }
+  }
+
+  @complete_us = max(@complete_us, until_us)
+  @advance(@complete_us, edit report)
+  report
+}
+
+// Long enough for a P wave to reach the greatest range, and then for a rival's S wave to do so.
+fn lookahead_us(settings: Settings) -> Int {
+  travel_s =
+    settings.max_range_km / settings.p_speed_km_s + settings.max_range_km / settings.s_speed_km_s
+  microseconds(travel_s * (1.0 + settings.speed_error) + 2.0 * settings.tolerance_s)
+}
+
+fn Grouper.advance(edit self, until_us: Int, edit report: Report) {
+  while not @window.is_empty() and @window[0].time_us + lookahead_us(@settings) < until_us {
+    if @next_event() is some(proposal) {
+      picks = extract(edit @window, proposal.members)
+      report.events.push(Event(@settings, proposal.origin_us, picks))
+    } else {
+      report.unmatched.push(@window.remove(0))
+    }
+  }
+}
+
+data Proposal { members: List<Int>, score: F64, origin_us: Int }
+
+// Returns the event that the oldest pick belongs to, or one that has a better right to some of the
+// same picks. Without that second look, a stray pick could bend a real event's picks to fit itself.
+fn Grouper.next_event(self) -> Proposal? {
+  oldest = try @propose(@window[0], 0.0)
+  var best = copy oldest
+  for position in oldest.members {
+    if position == 0 or @window[position].phase != :p { continue }
+    if @propose(@window[position], best.score) is some(rival) { best = rival }
+  }
+
+  best
+}
+
+fn Grouper.propose(self, anchor: Pick, to_beat: F64) -> Proposal? {
+  fit = try best_fit(@settings, @sites, @window, anchor, to_beat)
+  Proposal {
+    members: fit.members,
+    score: fit.score,
+    origin_us: anchor.time_us - microseconds(fit.travel_s),
+  }
+}
+
+// Moves out the picks at these positions, and keeps the order of both parts.
+fn extract(edit picks: List<Pick>, positions: [Int]) -> List<Pick> {
+  var taken = List<Pick>(), kept = List<Pick>()
+  for position, pick in picks {
+    if positions.has(position) { taken.push(pick) } else { kept.push(pick) }
+  }
+
+  picks = kept
+  taken
+}

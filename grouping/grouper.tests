@@ -1,0 +1,100 @@
+import random
+import ../pick { Phase }
+import ./network { Quake, in_order, pick_at, sites }
+
+fn grouped(picks: [Pick], settings: Settings = Settings {}) -> Report {
+  var grouper = Grouper(settings, sites())
+  grouper.add(picks)
+  grouper.decide(Int.max_value())
+}
+
+fn Report.groups(self) -> List<List<Pick>> {
+  @events.sorted_by(event => event.origin_us).map(event => event.picks)
+}
+
+test "an event has its picks, its origin time and a range for each station" {
+  quake = Quake { time_s: 10.0 }
+  picks = quake.picks().filter(
+    pick => (pick.station, pick.phase) != (6, Phase.s)
+      and (pick.station, pick.phase) != (7, Phase.p)
+  )
+  report = grouped(picks.reversed())
+  expect report.groups() == [picks] and report.unmatched == []
+
+  event = report.events[0]
+  expect (event.origin_us - 10_000_000).abs() < 300_000
+  expect event.ranges.map(range => range.station).sorted() == [0, 1, 2, 3, 4, 5, 6, 7]
+  for range in event.ranges {
+    expect range.basis == if range.station < 6 { :s_minus_p } else { :travel_time }
+    expect range.km.is_near(
+      quake.range_km(range.station),
+      if range.station < 6 { 0.2 } else { 2.0 },
+    )
+  }
+}
+
+test "two earthquakes whose waves cross are told apart" {
+  first = Quake { time_s: 10.0 }.picks()
+  second = Quake { time_s: each(11.5, 13.0, 16.0), latitude: each(-31.56, -31.9) }.picks()
+  expect grouped(first + second).groups() == [first, second]
+}
+
+test "a stray pick just before an earthquake doesn't take its picks" {
+  picks = Quake { time_s: 10.0 }.picks()
+  stray = pick_at(each(0..8), :p, each(9.0, 11.0, 12.5))
+  report = grouped(picks + [stray])
+  expect report.groups() == [picks] and report.unmatched == [stray]
+}
+
+test "picks that are too far apart for the distances stay unmatched" {
+  picks = List.filled_by(6, at => pick_at(at / 2, Phase.all[at % 2], F64(at / 2 * 20 + at % 2 * 3)))
+  report = grouped(picks)
+  expect report.events == [] and report.unmatched == picks
+}
+
+test "one station makes no event, under the loosest settings" (times: List<(u8, Phase)>) {
+  picks = times.map(((tenths, phase)) => pick_at(3, phase, F64(tenths) / 10.0))
+  report = grouped(picks, Settings { min_stations: 2, min_pairs: 0, min_picks: 2 })
+  expect report.events == [] and report.unmatched.size == picks.size
+}
+
+test "nothing is decided until the slowest waves have had time to come" {
+  var grouper = Grouper(Settings {}, sites())
+  picks = Quake { time_s: 10.0 }.picks()
+  grouper.add(picks)
+  expect grouper.decide(80_000_000) == Report {}
+  expect grouper.decide(90_000_000).groups() == [picks]
+  expect grouper.decide(Int.max_value()) == Report {}
+}
+
+test "picks that come late don't report an earthquake a second time" {
+  var grouper = Grouper(Settings {}, sites())
+  picks = Quake { time_s: 10.0 }.picks()
+  grouper.add(picks.filter(pick => pick.station < 4))
+  expect grouper.decide(200_000_000).events.size == 1
+
+  late = picks.filter(pick => pick.station >= 4)
+  grouper.add(late)
+  expect grouper.decide(300_000_000) == Report { unmatched: late }
+}
+
+test "whatever the picks, an event's timing fits the distances between its stations" (seed: Int) {
+  var rng = random.new(seed)
+  picks =
+    List.filled_by(30, _ => pick_at(rng.below(8), Phase.all[rng.below(2)], 30.0 * rng.float()))
+  for event in grouped(picks).events {
+    length_s = F64(event.picks[event.picks.size - 1].time_us - event.picks[0].time_us) / 1e6
+    allowed_s = 2.0 * (0.5 + 0.03 * length_s)
+    for at, first in event.picks {
+      for second in event.picks[at + 1..] {
+        if first.station == second.station {
+          expect first.phase == :p and second.phase == :s and first.time_us < second.time_us
+        } else if first.phase == second.phase {
+          apart_km = sites()[first.station].offset_to(sites()[second.station]).length()
+          speed = if first.phase == :p { 6.0 } else { 3.5 }
+          expect F64(second.time_us - first.time_us) / 1e6 <= apart_km / speed + allowed_s
+        }
+      }
+    }
+  }
+}
