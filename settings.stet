@@ -29,9 +29,13 @@ pub data Settings {
   min_pairs: Int = 2,
   // An event needs this many picks in all. Some source can be found for almost any four.
   min_picks: Int = 6,
+  // How long to wait for a slow or silent station. Picks that come later are left unmatched.
+  max_delay_s: F64 = 60.0,
+  // How far a station's clock may be ahead of the caller's before its blocks are refused.
+  max_lead_s: F64 = 60.0,
 }
 
-// Says which setting is wrong, and what it may be.
+// Says which setting, or which of a station's numbers, is wrong, and what it may be.
 pub data BadSetting { message: Text }
 
 // About 11 days. It keeps every span of time far inside what an Int can count in microseconds.
@@ -52,6 +56,8 @@ pub fn Settings.check(self) fails BadSetting {
   check_count("min_stations", @min_stations, 2)
   check_count("min_pairs", @min_pairs, 0)
   check_count("min_picks", @min_picks, 2)
+  check_range("max_delay_s", @max_delay_s, 0.0, longest_s)
+  check_range("max_lead_s", @max_lead_s, 0.0, longest_s)
 }
 
 fn check_count(name: Str, value: Int, low: Int) fails BadSetting {
@@ -60,7 +66,7 @@ fn check_count(name: Str, value: Int, low: Int) fails BadSetting {
   }
 }
 
-fn check_range(name: Str, value: F64, low: F64, high: F64) fails BadSetting {
+pub fn check_range(name: Str, value: F64, low: F64, high: F64) fails BadSetting {
   if not (low <= value <= high) {
     fail BadSetting { message: "{name} is {value}, and has to be from {low} to {high}" }
   }

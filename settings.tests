@@ -24,6 +24,8 @@ test "a setting has to be a finite number that isn't negative" {
     Settings { max_range_km: bad },
     Settings { tolerance_s: bad },
     Settings { speed_error: bad },
+    Settings { max_delay_s: bad },
+    Settings { max_lead_s: bad },
   )
   expect settings.check() fails BadSetting { .. }
 }

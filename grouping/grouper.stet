@@ -43,7 +43,8 @@ pub fn Grouper.decide(edit self, until_us: Int) -> Report {
     }
   }
 
-  @complete_us = max(@complete_us, until_us)
+  // Time may go back once the window is empty, or one wild clock reading would make all picks late.
+  if until_us > @complete_us or @window.is_empty() { @complete_us = until_us }
   @advance(@complete_us, edit report)
   report
 }

@@ -1,0 +1,190 @@
+import random
+import ./grouping/network { Quake, places }
+import ./pick { Phase, Pick }
+import ./synthetic { Recording, Wave, p_wave, record, s_wave }
+
+const second = 1_000_000
+
+const illapel = Station {
+  latitude_deg: -31.6,
+  longitude_deg: -71.2,
+  elevation_m: 300.0,
+  rate_hz: 100,
+}
+
+fn new_picker(count: Int, settings: Settings = Settings {}) -> Picker {
+  stations = places[..count].map(((latitude_deg, longitude_deg)) => {
+    Station { latitude_deg, longitude_deg, elevation_m: 0.0, rate_hz: 100 }
+  })
+
+  Picker(stations, settings)
+}
+
+// What the first few stations record of these earthquakes.
+fn recordings_of(quakes: [Quake], count: Int, length_s: Int) -> List<Recording> {
+  List.filled_by(count, station => {
+    var waves = List<Wave>()
+    for quake in quakes {
+      amplitude = 20_000.0 / quake.range_km(station)
+      waves.push(p_wave(quake.arrival_s(station, :p), amplitude))
+      waves.push(s_wave(quake.arrival_s(station, :s), 3.0 * amplitude))
+    }
+
+    record(station, 100, length_s, waves)
+  })
+}
+
+// Pushes the samples in `from..to` as soon as they've been recorded, with their clock moved on.
+fn Picker.push_part(
+  edit self,
+  station: Int,
+  recording: Recording,
+  from: Int,
+  to: Int,
+  shift_us: Int = 0,
+) {
+  block = Block {
+    station,
+    start_us: from * 10_000 + shift_us,
+    vertical: recording.vertical[from..to],
+    north: recording.north[from..to],
+    east: recording.east[from..to],
+  }
+
+  _ = @push(block, to * 10_000 + shift_us)
+}
+
+fn Picker.push_all(edit self, recordings: [Recording], shift_us: Int = 0) {
+  for station, recording in recordings {
+    @push_part(station, recording, 0, recording.vertical.size, shift_us)
+  }
+}
+
+test "an earthquake becomes one event, with each pick on its wave's first samples" {
+  quake = Quake { time_s: 10.0 }
+  var picker = new_picker(5)
+  picker.push_all(recordings_of([quake], 5, 30))
+  report = picker.finish()
+  expect report.events.size == 1 and report.unmatched == []
+
+  event = report.events[0]
+  expect event.picks.size == 10 and event.ranges.size == 5
+  expect event.ranges.all(range => range.km.is_near(quake.range_km(range.station), 0.5))
+  for pick in event.picks {
+    expect pick.time_us == pick.sample * 10_000
+    expect (F64(pick.sample) / 100.0).is_near(quake.arrival_s(pick.station, pick.phase), 0.03)
+  }
+}
+
+test "hammering at one station gives picks but no event" {
+  var picker = new_picker(3, Settings { min_stations: 2, min_pairs: 0, min_picks: 2 })
+  blows = [p_wave(8.0, 900.0), s_wave(10.0, 3000.0), p_wave(18.0, 5000.0), s_wave(19.0, 9000.0)]
+  picker.push_all([record(0, 100, 30, []), record(1, 100, 30, blows), record(2, 100, 30, [])])
+  report = picker.finish()
+  expect report.events == []
+  expect report.unmatched.map(pick => (pick.station, pick.sample))
+    == [(1, 800), (1, 1000), (1, 1800), (1, 1900)]
+}
+
+test "a whole network that comes back from an outage gives no picks" {
+  var picker = new_picker(4)
+  picker.push_all(recordings_of([], 4, 10))
+  picker.push_all(
+    List.filled_by(4, station => record(9 + station, 100, 10, [p_wave(0.0, 1e5)])),
+    25 * second,
+  )
+  expect picker.finish() == Report {}
+}
+
+test "blocks, their order and the polls make no difference" (seed: Int) {
+  quakes = [Quake { time_s: 6.0 }, Quake { time_s: 13.0, latitude: -31.7 }, Quake { time_s: 34.0 }]
+  recordings = recordings_of(quakes, 4, 50)
+  settings = Settings { max_range_km: 60.0 }
+  var whole = new_picker(4, settings)
+  whole.push_all(recordings)
+  expected = whole.finish()
+
+  // The second earthquake's P waves are buried under the first one's S, so its S picks are left
+  // over.
+  expect expected.events.size == 2 and expected.unmatched.size == 3
+
+  var rng = random.new(seed)
+  var picker = new_picker(4, settings)
+  var sent = [0; 4]
+  var reports = List<Report>()
+  while sent.any(count => count < 5000) {
+    station = rng.below(4)
+    to = min(sent[station] + rng.below(400), 5000)
+    picker.push_part(station, recordings[station], sent[station], to)
+    sent[station] = to
+    if rng.chance(0.5) { reports.push(picker.poll(50 * second)) }
+  }
+
+  reports.push(picker.finish())
+  expect reports.flat_map(report => report.events) == expected.events
+  expect reports.flat_map(report => report.unmatched) == expected.unmatched
+}
+
+test "a silent station holds an event back only for max_delay_s" {
+  var picker = new_picker(5)
+  picker.push_all(recordings_of([Quake { time_s: 10.0 }], 4, 100))
+  expect picker.poll(140 * second) == Report {}
+  expect picker.poll(150 * second).events.size == 1
+}
+
+test "the picker gets over one wild reading of the caller's clock" {
+  var picker = new_picker(4)
+  _ = picker.poll(each(Int.max_value(), Int.min_value()))
+  _ = picker.poll(0)
+  picker.push_all(recordings_of([Quake { time_s: 10.0 }], 4, 30))
+  expect picker.finish().events.size == 1
+}
+
+test "a bad block is refused, and the stream goes on as if it hadn't come" {
+  recording = record(1, 100, 20, [p_wave(12.0, 2000.0)])
+  var picker = new_picker(2)
+  picker.push_part(0, recording, 0, 1000)
+
+  counts: List<i32> = [900_000, -900_000]
+  good = Block { station: 0, start_us: 10 * second, vertical: counts, north: counts, east: counts }
+  now_us = 10 * second
+  expect picker.push(Block { ..good, station: each(-1, 2) }, now_us) fails :unknown_station
+  expect picker.push(Block { ..good, north: counts[..1] }, now_us) fails :uneven_channels
+  expect picker.push(Block { ..good, east: counts[..0] }, now_us) fails :uneven_channels
+  expect picker.push(Block { ..good, start_us: Int.min_value() }, now_us) fails :impossible_time
+  expect picker.push(Block { ..good, start_us: 70 * second }, now_us) fails :in_the_future
+  expect picker.push(Block { ..good, start_us: 9_990_000 }, now_us) fails :overlaps
+
+  picker.push_part(0, recording, 1000, 2000)
+  expect picker.finish().unmatched
+    == [Pick { station: 0, phase: Phase.p, sample: 1200, time_us: 12 * second }]
+}
+
+test "no blocks or times make it panic" (calls: List<(Int, Int, List<i32>, Int)>) {
+  var picker = new_picker(2), accepted = [0, 0]
+  for (station, start_us, counts, now_us) in calls {
+    _ = picker.poll(now_us)
+    block = Block { station, start_us, vertical: counts, north: counts, east: counts }
+    first_sample = picker.push(block, now_us) catch _ { continue }
+    expect first_sample == accepted[station]
+    accepted[station] += counts.size
+  }
+
+  expect picker.finish() == Report {}
+}
+
+test "a bad station is named" {
+  expect Picker([illapel, Station { ..illapel, rate_hz: 10 }], Settings {}) fails BadSetting {
+    message: "station 1's rate_hz is 10, and has to be from 14 to 100000",
+  }
+
+  bad = each(
+    Station { ..illapel, latitude_deg: -91.0 },
+    Station { ..illapel, longitude_deg: F64.nan() },
+    Station { ..illapel, elevation_m: 1e6 },
+    Station { ..illapel, rate_hz: Int.max_value() },
+  )
+  expect Picker([bad], Settings {}) fails BadSetting { .. }
+}
+
+expect Picker([illapel], Settings { min_stations: 1 }) fails BadSetting { .. }

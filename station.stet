@@ -1,0 +1,26 @@
+// A seismometer in the network.
+
+import ./settings { BadSetting, Settings, check_range }
+
+pub data Station {
+  // Degrees north and east, so both are negative in Chile.
+  latitude_deg: F64,
+  longitude_deg: F64,
+  elevation_m: F64,
+  // Samples per second, on each of its channels.
+  rate_hz: Int,
+}
+
+// Above this, times in whole microseconds would be too coarse to show one missing sample.
+const highest_rate_hz = 100_000.0
+
+// `number` is for the message, and the settings have to have been checked.
+pub fn Station.check(self, number: Int, settings: Settings) fails BadSetting {
+  check_range("station {number}'s latitude_deg", @latitude_deg, -90.0, 90.0)
+  check_range("station {number}'s longitude_deg", @longitude_deg, -180.0, 360.0)
+  check_range("station {number}'s elevation_m", @elevation_m, -15_000.0, 9000.0)
+
+  // The filter has to leave a band to listen in, and the short window needs a few samples.
+  lowest_rate_hz = max(4.0 * settings.high_pass_hz, 4.0 / settings.short_window_s).ceil()
+  check_range("station {number}'s rate_hz", F64(@rate_hz), lowest_rate_hz, highest_rate_hz)
+}
