@@ -1,0 +1,27 @@
+event at 19.9 s
+  P at station 1, sample 2419, 24.19 s
+  P at station 0, sample 2519, 25.19 s
+  P at station 3, sample 2612, 26.12 s
+  P at station 2, sample 2614, 26.14 s
+  S at station 1, sample 2719, 27.19 s
+  S at station 0, sample 2885, 28.85 s
+  S at station 3, sample 3046, 30.46 s
+  S at station 2, sample 3049, 30.49 s
+  about 25 km from station 1
+  about 31 km from station 0
+  about 36 km from station 3
+  about 37 km from station 2
+event at 29.9 s
+  P at station 0, sample 3256, 32.56 s
+  P at station 2, sample 3371, 33.71 s
+  S at station 0, sample 3438, 34.38 s
+  P at station 3, sample 3451, 34.51 s
+  P at station 1, sample 3457, 34.57 s
+  S at station 2, sample 3635, 36.35 s
+  S at station 3, sample 3771, 37.71 s
+  S at station 1, sample 3783, 37.83 s
+  about 15 km from station 0
+  about 22 km from station 2
+  about 27 km from station 3
+  about 27 km from station 1
+unmatched S at station 0, sample 7005, 70.05 s

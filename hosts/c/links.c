@@ -1,0 +1,135 @@
+#include "links.h"
+
+#include <math.h>
+#include <stdlib.h>
+
+enum { CHANNELS = 3, NOISE_COUNTS = 20, LONGEST_SHAKING_S = 90 };
+
+static const double KM_PER_DEGREE = 111.195;
+
+typedef struct {
+  double east_km, north_km;
+  double slowness_factor;  // The crust isn't quite what the picker assumes.
+  double ringing[CHANNELS][2];
+  int oldest_quake;
+} Ground;
+
+struct Links {
+  quakepick_Station stations[MAX_STATIONS];
+  Ground ground[MAX_STATIONS];
+  int station_count;
+  const Quake *quakes;
+  int quake_count;
+  uint64_t random;
+  int32_t counts[CHANNELS][RATE_HZ];
+};
+
+double uniform(uint64_t *state) {
+  *state = *state * UINT64_C(6364136223846793005) + UINT64_C(1442695040888963407);
+  return (double)(*state >> 11) / 0x1p53;
+}
+
+// Close enough to a normal distribution, and much quicker.
+static double normal(uint64_t *state) {
+  double sum = 0;
+  for (int draw = 0; draw < 3; draw++) sum += uniform(state);
+  return 2 * (sum - 1.5);
+}
+
+Links *links_open(int station_count, const Quake *quakes, int quake_count) {
+  Links *links = calloc(1, sizeof *links);
+  if (!links || station_count > MAX_STATIONS) abort();
+  links->station_count = station_count;
+  links->quakes = quakes;
+  links->quake_count = quake_count;
+
+  // A spiral, with about 20 km between neighbors.
+  for (int station = 0; station < station_count; station++) {
+    Ground *ground = &links->ground[station];
+    double radius_km = 12 * sqrt(station + 0.5);
+    ground->east_km = radius_km * cos(2.4 * station);
+    ground->north_km = radius_km * sin(2.4 * station);
+    ground->slowness_factor = 0.98 + 0.04 * uniform(&links->random);
+
+    double latitude = -31.6 + ground->north_km / KM_PER_DEGREE;
+    links->stations[station] = (quakepick_Station){
+        .latitude_deg = latitude,
+        .longitude_deg = -71.2 + ground->east_km / (KM_PER_DEGREE * cos(latitude * M_PI / 180)),
+        .elevation_m = 0,
+        .rate_hz = RATE_HZ,
+    };
+  }
+
+  return links;
+}
+
+void links_close(Links *links) { free(links); }
+
+quakepick_StationSlice links_stations(const Links *links) {
+  return (quakepick_StationSlice){links->stations, (size_t)links->station_count};
+}
+
+double links_range_km(const Links *links, const Quake *quake, int station) {
+  const Ground *ground = &links->ground[station];
+  double across_km = hypot(ground->east_km - quake->east_km, ground->north_km - quake->north_km);
+  return hypot(across_km, quake->depth_km);
+}
+
+double links_arrival_s(const Links *links, const Quake *quake, int station, quakepick_Phase phase) {
+  double speed = phase == quakepick_Phase_p ? 6.0 : 3.5;
+  double travel_s = links_range_km(links, quake, station) / speed;
+  return quake->time_s + travel_s * links->ground[station].slowness_factor;
+}
+
+// A wave builds up over a few samples, and then dies away.
+static void add_wave(double energy[CHANNELS][RATE_HZ], double age_s, double amplitude,
+                     quakepick_Phase phase) {
+  static const double shares[2][CHANNELS] = {{1.0, 0.45, 0.35}, {1.0, 3.0, 2.5}};
+  if (age_s < -1) return;
+
+  for (int at = 0; at < RATE_HZ; at++) {
+    double since_s = age_s + (double)at / RATE_HZ;
+    if (since_s < 0) continue;
+    double envelope = amplitude * fmin(since_s / 0.03, 1) * exp(-since_s / 1.5);
+    if (envelope < 0.01 && since_s > 1) return;
+    for (int channel = 0; channel < CHANNELS; channel++) {
+      energy[channel][at] += pow(envelope * shares[phase][channel], 2);
+    }
+  }
+}
+
+quakepick_Block links_read(Links *links, int station, int second) {
+  Ground *ground = &links->ground[station];
+  double energy[CHANNELS][RATE_HZ] = {{0}};
+  for (int number = ground->oldest_quake; number < links->quake_count; number++) {
+    const Quake *quake = &links->quakes[number];
+    if (quake->time_s > second + 1) break;
+    if (quake->time_s < second - LONGEST_SHAKING_S) ground->oldest_quake = number + 1;
+
+    double amplitude = quake->size * pow(30 / links_range_km(links, quake, station), 1.5);
+    for (quakepick_Phase phase = quakepick_Phase_p; phase <= quakepick_Phase_s; phase++) {
+      add_wave(energy, second - links_arrival_s(links, quake, station, phase), amplitude, phase);
+    }
+  }
+
+  // Noise and waves ring at about 10 Hz, on top of the sensor's offset and the ocean swell.
+  for (int at = 0; at < RATE_HZ; at++) {
+    double swell = 500 * sin(station + second + (double)at / RATE_HZ);
+    for (int channel = 0; channel < CHANNELS; channel++) {
+      double *ringing = ground->ringing[channel];
+      double kick = NOISE_COUNTS * sqrt(1 + energy[channel][at]) * normal(&links->random);
+      double motion = kick + 0.9 * ringing[0] - 0.4 * ringing[1];
+      ringing[1] = ringing[0];
+      ringing[0] = motion;
+      links->counts[channel][at] = (int32_t)lrint(5000.0 * (station - channel) + swell + motion);
+    }
+  }
+
+  return (quakepick_Block){
+      .station = station,
+      .start_us = START_US + second * SECOND_US,
+      .vertical = {links->counts[0], RATE_HZ},
+      .north = {links->counts[1], RATE_HZ},
+      .east = {links->counts[2], RATE_HZ},
+  };
+}

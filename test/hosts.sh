@@ -1,0 +1,17 @@
+#!/bin/sh
+# Builds the library for C, and runs the C programs against it. It runs in the package's folder.
+set -eu
+
+stet build --lib c quakepick.stet -o dist/c
+for program in demo aftershocks; do
+  cc -O2 -Wall -Wextra -Werror -Idist/c "hosts/c/$program.c" hosts/c/links.c dist/c/libquakepick.a \
+    -pthread -lm -o "dist/$program"
+done
+
+dist/demo > dist/demo.txt
+diff hosts/c/demo.expected dist/demo.txt
+
+# Stations, minutes and quakes a minute, then the least percent found and the most percent false.
+dist/aftershocks 4 120 1 85 1
+dist/aftershocks 12 120 1 95 1
+dist/aftershocks 12 60 6 65 6
