@@ -4,7 +4,7 @@ import ../pick { Pick }
 import ../settings { Settings, microseconds }
 import ./event { Event }
 import ./geometry { Site }
-import ./search { best_fit }
+import ./search { Fit, best_fit }
 
 // What has been decided since the last report. No pick is ever reported twice.
 pub data Report { events: List<Event> = [], unmatched: List<Pick> = [] }
@@ -58,37 +58,27 @@ fn lookahead_us(settings: Settings) -> Int {
 
 fn Grouper.advance(edit self, until_us: Int, edit report: Report) {
   while not @window.is_empty() and @window[0].time_us + lookahead_us(@settings) < until_us {
-    if @next_event() is some(proposal) {
-      picks = extract(edit @window, proposal.members)
-      report.events.push(Event(@settings, proposal.origin_us, picks))
+    if @next_event() is some(fit) {
+      picks = extract(edit @window, fit.members)
+      report.events.push(Event(@settings, fit.origin_us, picks))
     } else {
       report.unmatched.push(@window.remove(0))
     }
   }
 }
 
-data Proposal { members: List<Int>, score: F64, origin_us: Int }
-
 // Returns the event that the oldest pick belongs to, or one that has a better right to some of the
 // same picks. Without that second look, a stray pick could bend a real event's picks to fit itself.
-fn Grouper.next_event(self) -> Proposal? {
-  oldest = try @propose(@window[0], 0.0)
+fn Grouper.next_event(self) -> Fit? {
+  oldest = try best_fit(@settings, @sites, @window, @window[0], 0.0)
   var best = copy oldest
   for position in oldest.members {
     if position == 0 or @window[position].phase != :p { continue }
-    if @propose(@window[position], best.score) is some(rival) { best = rival }
+    rival = best_fit(@settings, @sites, @window, @window[position], best.score) else continue
+    if rival.is_felt_nearby { best = rival }
   }
 
-  best
-}
-
-fn Grouper.propose(self, anchor: Pick, to_beat: F64) -> Proposal? {
-  fit = try best_fit(@settings, @sites, @window, anchor, to_beat)
-  Proposal {
-    members: fit.members,
-    score: fit.score,
-    origin_us: anchor.time_us - microseconds(fit.travel_s),
-  }
+  if best.is_felt_nearby { best } else { none }
 }
 
 // Moves out the picks at these positions, and keeps the order of both parts.

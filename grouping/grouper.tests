@@ -98,3 +98,11 @@ test "whatever the picks, an event's timing fits the distances between its stati
     }
   }
 }
+
+test "picks aren't an event if the stations nearest their source were working and saw nothing" {
+  far = Quake { time_s: 10.0 }.picks().filter(pick => pick.station >= 5)
+  expect grouped(far).groups() == [far]
+
+  signs_of_life = [pick_at(0, :p, 50.0), pick_at(1, :s, 60.0), pick_at(3, :s, 70.0)]
+  expect grouped(far + signs_of_life).events == []
+}

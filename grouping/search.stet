@@ -6,7 +6,7 @@
 // once no point inside it could beat the best fit so far.
 
 import ../pick { Pick }
-import ../settings { Settings }
+import ../settings { Settings, microseconds }
 import ./geometry { Point, Site }
 
 pub data Fit {
@@ -14,8 +14,9 @@ pub data Fit {
   members: List<Int>,
   // Each member adds 1 if it's exactly on time, and less down to 0 at the edge of its tolerance.
   score: F64,
-  // How long the anchor's wave took to reach its station.
-  travel_s: F64,
+  origin_us: Int,
+  // False if the stations around the source saw too little of it for it to be believed.
+  is_felt_nearby: Bool,
 }
 
 // A pick, with its time counted from the anchor's.
@@ -49,7 +50,7 @@ pub fn best_fit(
     witnesses: witnesses_of(settings, sites, picks, anchor),
   }
 
-  search.fit_at(try search.best_source(to_beat))
+  search.fit_at(try search.best_source(to_beat), anchor)
 }
 
 fn witnesses_of(settings: Settings, sites: [Site], picks: [Pick], anchor: Pick) -> List<Witness> {
@@ -149,7 +150,22 @@ fn Search.score(self, region: Region) -> F64? {
   if is_enough { score } else { none }
 }
 
-fn Search.fit_at(self, source: Point) -> Fit {
+// In a large network, a few stray picks will fit some source by chance. They're scattered, while a
+// real earthquake is seen best from close by. So if n stations agree, at least half of the n
+// nearest have to be among them. A station with no picks at all may be out of order, and isn't
+// counted.
+fn Search.is_felt_nearby(self, source: Point) -> Bool {
+  nearest_first = @witnesses.sorted_by(witness => witness.offset.minus(source).length())
+  agrees = nearest_first.map(witness => {
+    (p, s) = @matches(witness, region(source, 0.0))
+    p is not none or s is not none
+  })
+
+  agreeing = agrees.count(does => does)
+  2 * agrees[..agreeing].count(does => does) >= agreeing
+}
+
+fn Search.fit_at(self, source: Point, anchor: Pick) -> Fit {
   var members = List<Int>(), score = 0.0
   for witness in @witnesses {
     (p, s) = @matches(witness, region(source, 0.0))
@@ -160,7 +176,8 @@ fn Search.fit_at(self, source: Point) -> Fit {
     }
   }
 
-  Fit { members, score, travel_s: source.length() * @anchor_slowness }
+  origin_us = anchor.time_us - microseconds(source.length() * @anchor_slowness)
+  Fit { members, score, origin_us, is_felt_nearby: @is_felt_nearby(source) }
 }
 
 // The station's P and S picks that best suit a source in the region.

@@ -14,4 +14,5 @@ diff hosts/c/demo.expected dist/demo.txt
 # Stations, minutes and quakes a minute, then the least percent found and the most percent false.
 dist/aftershocks 4 120 1 85 1
 dist/aftershocks 12 120 1 95 1
-dist/aftershocks 12 60 6 65 6
+dist/aftershocks 12 60 6 65 5
+dist/aftershocks 40 15 6 75 2
