@@ -106,3 +106,17 @@ test "picks aren't an event if the stations nearest their source were working an
   signs_of_life = [pick_at(0, :p, 50.0), pick_at(1, :s, 60.0), pick_at(3, :s, 70.0)]
   expect grouped(far + signs_of_life).events == []
 }
+
+test "a small earthquake is found among stray picks, wherever it is" (seed: Int) {
+  var rng = random.new(seed)
+  quake = Quake {
+    time_s: 40.0,
+    latitude: -31.2 - 0.8 * rng.float(),
+    longitude: -70.9 - 1.0 * rng.float(),
+    depth_km: 5.0 + 80.0 * rng.float(),
+  }
+
+  picks = quake.picks(4)
+  strays = List.filled_by(4, at => pick_at(at, Phase.all[rng.below(2)], 25.0 * rng.float()))
+  expect grouped(picks + strays).groups() == [picks]
+}

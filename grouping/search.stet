@@ -36,6 +36,10 @@ type Search { settings: Settings, anchor_slowness: F64, witnesses: List<Witness>
 // A better fit is only looked for if it could score this much more.
 const worthwhile_gain = 0.25
 
+// A real earthquake stands out long before this many cubes are split. Among crowded picks with none
+// behind them, ranking the chance fits would take long enough for the daemon to fall behind.
+const most_splits = 500
+
 // Returns none if no source has enough picks for an event, with a score above `to_beat`.
 pub fn best_fit(
   settings: Settings,
@@ -87,7 +91,8 @@ fn Search.best_source(self, to_beat: F64) -> Point? {
 
   cubes.push(whole, is_more_promising)
 
-  while cubes.pop(is_more_promising) is some(cube) {
+  for _ in 0..most_splits {
+    cube = cubes.pop(is_more_promising) else break
     if cube.best_possible <= best_score + worthwhile_gain { break }
 
     side_km = cube.side_km / 2.0
