@@ -5,6 +5,7 @@
 
 import ./grouping/geometry { Site }
 import ./grouping/grouper { Grouper, Report }
+import ./pick { Pick }
 import ./picking/detector { Tuning }
 import ./picking/stream { Stream }
 import ./settings { BadSetting, Settings, microseconds }
@@ -60,6 +61,8 @@ export fn Picker.new(stations: [Station], settings: Settings) -> Picker fails Ba
 // Takes a station's next block, and returns the number that picks will use for its first sample.
 // Leave out samples that were lost. A block that starts over half a sample late follows a gap.
 export fn Picker.push(edit self, block: Block, now_us: Int) -> Int fails Refusal {
+  claim if fails { identical(self, old self) }
+
   if @refusal(block, now_us) is some(reason) { fail reason }
 
   edit stream = @streams[block.station]
@@ -87,10 +90,18 @@ fn Picker.refusal(self, block: Block, now_us: Int) -> Refusal? {
 // Returns what has been decided since the last poll. Call it every second or so, even if no data
 // has come, since that's how the picker stops waiting for a silent station.
 export fn Picker.poll(edit self, now_us: Int) -> Report {
+  claim every pick: Pick {
+    result.copies_of(pick) + @grouper.copies_of(pick) == (old @grouper).copies_of(pick)
+  }
+
   settled_us = @streams.map(stream => stream.settled_us() else -farthest_us).min() else 0
   delay_us = microseconds(@settings.max_delay_s)
   @grouper.decide(if now_us > settled_us + delay_us { now_us - delay_us } else { settled_us })
 }
 
 // Decides all the remaining picks without waiting for more data, and frees the picker.
-export fn Picker.finish(take self) -> Report { @grouper.decide(Int.max_value()) }
+export fn Picker.finish(take self) -> Report {
+  claim every pick: Pick { result.copies_of(pick) <= (old self).grouper.copies_of(pick) }
+
+  @grouper.decide(Int.max_value())
+}

@@ -21,6 +21,8 @@ pub data Event {
   where any pick in picks { pick.station != picks[0].station }
 
 pub fn Event.new(settings: Settings, origin_us: Int, take picks: List<Pick>) -> Event {
+  claim result.picks == old picks
+
   var ranges = List<Range>()
   for station, arrivals in picks.group_by(pick => pick.station) {
     first = arrivals[0]

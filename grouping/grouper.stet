@@ -9,6 +9,12 @@ import ./search { Fit, best_fit }
 // What has been decided since the last report. No pick is ever reported twice.
 pub data Report { events: List<Event> = [], unmatched: List<Pick> = [] }
 
+pub spec fn Report.copies_of(self, pick: Pick) -> Int {
+  copies(@unmatched, pick) + @events.sum(event => copies(event.picks, pick))
+}
+
+pub spec fn copies(picks: [Pick], pick: Pick) -> Int { picks.count(other => other == pick) }
+
 pub type Grouper {
   settings: Settings,
   sites: List<Site>,
@@ -25,15 +31,36 @@ pub fn Grouper.new(settings: Settings, take sites: List<Site>) -> Grouper {
   Grouper { settings, sites }
 }
 
-pub fn Grouper.add(edit self, picks: [Pick]) { @waiting.extend(picks) }
+// Counts a pick among those that have been added and not yet reported.
+pub spec fn Grouper.copies_of(self, pick: Pick) -> Int {
+  copies(@waiting, pick) + copies(@window, pick)
+}
+
+pub fn Grouper.add(edit self, picks: [Pick]) {
+  claim every pick: Pick {
+    @copies_of(pick) == (old self).copies_of(pick) + copies(picks, pick)
+  }
+
+  @waiting.extend(picks)
+}
 
 // Decides all that can be decided, given that every pick before `until_us` has been added.
 pub fn Grouper.decide(edit self, until_us: Int) -> Report {
+  // No pick is lost, made up or put in two places.
+  claim every pick: Pick {
+    result.copies_of(pick) + @copies_of(pick) == (old self).copies_of(pick)
+  }
+
   var ready = @waiting.filter(pick => pick.time_us < until_us), report = Report {}
   @waiting.retain(pick => pick.time_us >= until_us)
   ready.sort_by(pick => (pick.time_us, pick.station))
 
-  for pick in ready {
+  for at, pick in ready {
+    invariant every other: Pick {
+      report.copies_of(other) + @copies_of(other) + copies(ready[at..], other)
+        == (old self).copies_of(other)
+    }
+
     if pick.time_us < @complete_us {
       // Its earthquake may have been reported already, and late picks could report it again.
       report.unmatched.push(pick)
@@ -57,6 +84,11 @@ fn lookahead_us(settings: Settings) -> Int {
 }
 
 fn Grouper.advance(edit self, until_us: Int, edit report: Report) {
+  claim every pick: Pick {
+    report.copies_of(pick) + copies(@window, pick)
+      == (old report).copies_of(pick) + copies(old @window, pick)
+  }
+
   while not @window.is_empty() and @window[0].time_us + lookahead_us(@settings) < until_us {
     if @next_event() is some(fit) {
       picks = extract(edit @window, fit.members)
@@ -83,6 +115,10 @@ fn Grouper.next_event(self) -> Fit? {
 
 // Moves out the picks at these positions, and keeps the order of both parts.
 fn extract(edit picks: List<Pick>, positions: [Int]) -> List<Pick> {
+  claim every pick: Pick {
+    copies(result, pick) + copies(picks, pick) == copies(old picks, pick)
+  }
+
   var taken = List<Pick>(), kept = List<Pick>()
   for position, pick in picks {
     if positions.has(position) { taken.push(pick) } else { kept.push(pick) }
