@@ -15,7 +15,7 @@ pub data Counts { vertical: i32, north: i32, east: i32 }
 // The settings for one station, with spans of time counted in its samples.
 pub data Tuning {
   station: Int,
-  rate_hz: Int,
+  rate_hz: Int where it > 0,
   settings: Settings,
   short: Size,
   long: Size,
@@ -49,7 +49,7 @@ fn Tuning.reach(self) -> Int { 2 * @short }
 fn Tuning.memory(self) -> Int { max(@long + @short, 2 * @reach() + @confirmation() + 1) }
 
 pub type Detector {
-  tuning: Tuning,
+  pub readonly tuning: Tuning,
   // The number of the run's first sample.
   pub readonly start: Int,
   vertical: HighPass,
@@ -62,6 +62,13 @@ pub type Detector {
   // The sample at which energy rose, while that waits to be confirmed.
   trigger: Int? = none,
 }
+  claim @start <= @last_onset <= @history.end()
+
+// The number of the sample that comes next.
+pub spec fn Detector.next_sample(self) -> Int { @history.end() }
+
+// No pick that's still to come has a lower sample number.
+pub spec fn Detector.first_pickable(self) -> Int { max(@start + @tuning.long, @last_onset + 1) }
 
 // `first` only sets the filters' offsets, and still has to be passed to `step`.
 pub fn Detector.new(tuning: Tuning, start: Int, first: Counts) -> Detector {
@@ -79,6 +86,15 @@ pub fn Detector.new(tuning: Tuning, start: Int, first: Counts) -> Detector {
 
 // Takes the next sample, and returns the pick that it confirms, if any.
 pub fn Detector.step(edit self, time_us: Int, counts: Counts) -> Pick? {
+  claim @next_sample() == (old self).next_sample() + 1
+  claim identical(@tuning, old @tuning) and @start == old @start
+  claim @first_pickable() >= (old self).first_pickable()
+  claim if result is some(pick) {
+    pick.station == @tuning.station
+      and pick.sample < @next_sample()
+      and (old self).first_pickable() <= pick.sample < @first_pickable()
+  }
+
   motion = Motion {
     vertical: @vertical.apply(counts.vertical),
     north: @north.apply(counts.north),

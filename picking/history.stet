@@ -27,6 +27,8 @@ pub fn History.new(first: Int, capacity: Size) -> History { History { first, cap
 pub fn History.end(self) -> Int { @first + @entries.size }
 
 pub fn History.push(edit self, time_us: Int, motion: Motion) {
+  claim @end() == (old self).end() + 1
+
   @entries.push_back(Entry { time_us, before: @totals })
   @totals.vertical += squared(motion.vertical)
   @totals.horizontal += squared(motion.north) + squared(motion.east)

@@ -11,6 +11,7 @@ pub const rounding_noise = 1.0 / 12.0
 // steady energy, by Akaike's information criterion.
 pub fn refine(history: History, from: Int, earliest: Int, latest: Int, to: Int) -> Int {
   require from < earliest <= latest < to
+  claim earliest <= result <= latest
 
   var best = earliest, lowest = F64.infinity()
   for split in earliest..=latest {

@@ -23,6 +23,17 @@ pub type Stream {
   holds: [Hold; 3] = [Hold {}; 3],
   detector: Detector? = none,
 }
+  claim if @detector is some(detector) {
+    detector.next_sample() == @size and identical(detector.tuning, @tuning)
+  }
+
+// No pick that's still to come has a lower sample number.
+spec fn Stream.first_pickable(self) -> Int {
+  if @detector is some(detector) { detector.first_pickable() } else { @after_warm_up() }
+}
+
+// The first sample that could be picked if a new run began now.
+spec fn Stream.after_warm_up(self) -> Int { @size + max(@tuning.long, 1) }
 
 pub fn Stream.new(tuning: Tuning) -> Stream { Stream { tuning } }
 
@@ -58,10 +69,38 @@ pub fn Stream.push(
   require north.size == vertical.size, east.size == vertical.size, vertical.size > 0
   require @join(start_us) != :overlaps
 
+  // Each pick names one of this station's samples, which no other pick ever names.
+  claim @size == old @size + vertical.size
+  claim @first_pickable() >= (old self).first_pickable()
+  claim every pick in result {
+    pick.station == @tuning.station
+      and pick.sample < @size
+      and (old self).first_pickable() <= pick.sample < @first_pickable()
+  }
+
+  claim every at in 1..result.size { result[at - 1].sample < result[at].sample }
+
+  // After a gap, nothing in the first long window is picked, by this call or by a later one.
+  claim if old @due_us is some(due_us) and 2 * (start_us - due_us) * @tuning.rate_hz > 1_000_000 {
+    @first_pickable() >= old @size + @tuning.long
+      and every pick in result { pick.sample >= old @size + @tuning.long }
+  }
+
   if @join(start_us) == :after_gap { @detector = none }
 
   var picks = List<Pick>()
+  spec floor = @first_pickable()
   for at in 0..vertical.size {
+    invariant @size == old @size + at and identical(@tuning, old @tuning)
+    invariant @first_pickable() >= floor
+    invariant every pick in picks {
+      pick.station == @tuning.station
+        and pick.sample < @size
+        and floor <= pick.sample < @first_pickable()
+    }
+
+    invariant every later in 1..picks.size { picks[later - 1].sample < picks[later].sample }
+
     counts = Counts { vertical: vertical[at], north: north[at], east: east[at] }
     if @step(start_us + @duration_us(at), counts) is some(pick) { picks.push(pick) }
   }
@@ -71,6 +110,14 @@ pub fn Stream.push(
 }
 
 fn Stream.step(edit self, time_us: Int, counts: Counts) -> Pick? {
+  claim @size == old @size + 1 and identical(@tuning, old @tuning)
+  claim @first_pickable() >= (old self).first_pickable()
+  claim if result is some(pick) {
+    pick.station == @tuning.station
+      and pick.sample < @size
+      and (old self).first_pickable() <= pick.sample < @first_pickable()
+  }
+
   // A gap that a digitizer filled with one value has no break in its times, but it's still a gap.
   for channel, value in [counts.vertical, counts.north, counts.east] {
     if @holds[channel].changes_with(value, @tuning.flat) { @detector = none }
