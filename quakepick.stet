@@ -90,6 +90,7 @@ fn Picker.refusal(self, block: Block, now_us: Int) -> Refusal? {
 // Returns what has been decided since the last poll. Call it every second or so, even if no data
 // has come, since that's how the picker stops waiting for a silent station.
 export fn Picker.poll(edit self, now_us: Int) -> Report {
+  claim result.has_no_lone_station()
   claim every pick: Pick {
     result.copies_of(pick) + @grouper.copies_of(pick) == (old @grouper).copies_of(pick)
   }
@@ -101,6 +102,7 @@ export fn Picker.poll(edit self, now_us: Int) -> Report {
 
 // Decides all the remaining picks without waiting for more data, and frees the picker.
 export fn Picker.finish(take self) -> Report {
+  claim result.has_no_lone_station()
   claim every pick: Pick { result.copies_of(pick) <= (old self).grouper.copies_of(pick) }
 
   @grouper.decide(Int.max_value())

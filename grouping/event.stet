@@ -17,8 +17,12 @@ pub data Event {
   // One for each station that has a pick, in the order that they were reached.
   ranges: List<Range>,
 }
-  // A disturbance at only one station is never an event.
-  where any pick in picks { pick.station != picks[0].station }
+
+pub spec fn spans_two_stations(picks: [Pick]) -> Bool {
+  any first in picks {
+    any second in picks { first.station != second.station }
+  }
+}
 
 pub fn Event.new(settings: Settings, origin_us: Int, take picks: List<Pick>) -> Event {
   claim result.picks == old picks

@@ -2,7 +2,7 @@
 
 import ../pick { Pick }
 import ../settings { Settings, microseconds }
-import ./event { Event }
+import ./event { Event, spans_two_stations }
 import ./geometry { Site }
 import ./search { Fit, best_fit }
 
@@ -11,6 +11,10 @@ pub data Report { events: List<Event> = [], unmatched: List<Pick> = [] }
 
 pub spec fn Report.copies_of(self, pick: Pick) -> Int {
   copies(@unmatched, pick) + @events.sum(event => copies(event.picks, pick))
+}
+
+pub spec fn Report.has_no_lone_station(self) -> Bool {
+  every event in @events { spans_two_stations(event.picks) }
 }
 
 pub spec fn copies(picks: [Pick], pick: Pick) -> Int { picks.count(other => other == pick) }
@@ -26,8 +30,11 @@ pub type Grouper {
   // All the picks before this time are taken to have come.
   complete_us: Int = Int.min_value(),
 }
+  claim @settings.min_stations >= 2
 
 pub fn Grouper.new(settings: Settings, take sites: List<Site>) -> Grouper {
+  proved require settings.min_stations >= 2
+
   Grouper { settings, sites }
 }
 
@@ -46,6 +53,8 @@ pub fn Grouper.add(edit self, picks: [Pick]) {
 
 // Decides all that can be decided, given that every pick before `until_us` has been added.
 pub fn Grouper.decide(edit self, until_us: Int) -> Report {
+  claim result.has_no_lone_station()
+
   // No pick is lost, made up or put in two places.
   claim every pick: Pick {
     result.copies_of(pick) + @copies_of(pick) == (old self).copies_of(pick)
@@ -56,6 +65,7 @@ pub fn Grouper.decide(edit self, until_us: Int) -> Report {
   ready.sort_by(pick => (pick.time_us, pick.station))
 
   for at, pick in ready {
+    invariant report.has_no_lone_station()
     invariant every other: Pick {
       report.copies_of(other) + @copies_of(other) + copies(ready[at..], other)
         == (old self).copies_of(other)
@@ -84,6 +94,7 @@ fn lookahead_us(settings: Settings) -> Int {
 }
 
 fn Grouper.advance(edit self, until_us: Int, edit report: Report) {
+  claim if (old report).has_no_lone_station() { report.has_no_lone_station() }
   claim every pick: Pick {
     report.copies_of(pick) + copies(@window, pick)
       == (old report).copies_of(pick) + copies(old @window, pick)
@@ -102,6 +113,8 @@ fn Grouper.advance(edit self, until_us: Int, edit report: Report) {
 // Returns the event that the oldest pick belongs to, or one that has a better right to some of the
 // same picks. Without that second look, a stray pick could bend a real event's picks to fit itself.
 fn Grouper.next_event(self) -> Fit? {
+  claim if result is some(fit) { fit.spans_two_stations(@window) }
+
   oldest = try best_fit(@settings, @sites, @window, @window[0], 0.0)
   var best = copy oldest
   for position in oldest.members {
@@ -115,6 +128,10 @@ fn Grouper.next_event(self) -> Fit? {
 
 // Moves out the picks at these positions, and keeps the order of both parts.
 fn extract(edit picks: List<Pick>, positions: [Int]) -> List<Pick> {
+  claim every at in positions {
+    if 0 <= at < (old picks).size { result.has((old picks)[at]) }
+  }
+
   claim every pick: Pick {
     copies(result, pick) + copies(picks, pick) == copies(old picks, pick)
   }

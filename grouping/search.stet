@@ -19,11 +19,33 @@ pub data Fit {
   is_felt_nearby: Bool,
 }
 
+pub spec fn Fit.spans_two_stations(self, picks: [Pick]) -> Bool {
+  any first in @members {
+    any second in @members {
+      0 <= first < picks.size
+        and 0 <= second < picks.size
+        and picks[first].station != picks[second].station
+    }
+  }
+}
+
 // A pick, with its time counted from the anchor's.
 data Clue { position: Int, delay_s: F64, tolerance_s: F64 }
 
 // A station that has picks. The anchor's station is at (0, 0, 0).
-data Witness { offset: Point, separation_km: F64, p: List<Clue> = [], s: List<Clue> = [] }
+data Witness {
+  station: Int,
+  offset: Point,
+  separation_km: F64,
+  p: List<Clue> = [],
+  s: List<Clue> = [],
+}
+
+spec fn Witness.has_own_picks(self, picks: [Pick]) -> Bool {
+  every clue in @p {
+    0 <= clue.position < picks.size and picks[clue.position].station == @station
+  }
+}
 
 // Every point within `radius_km` of a center. A radius of 0 is one source.
 data Region { center: Point, radius_km: F64, anchor_range_km: F64 }
@@ -48,6 +70,8 @@ pub fn best_fit(
   anchor: Pick,
   to_beat: F64,
 ) -> Fit? {
+  claim if settings.min_stations >= 2 and result is some(fit) { fit.spans_two_stations(picks) }
+
   search = Search {
     settings,
     anchor_slowness: 1.0 / settings.speed_km_s(anchor.phase),
@@ -58,8 +82,17 @@ pub fn best_fit(
 }
 
 fn witnesses_of(settings: Settings, sites: [Site], picks: [Pick], anchor: Pick) -> List<Witness> {
+  claim every witness in result { witness.has_own_picks(picks) }
+  claim every later in 0..result.size {
+    every earlier in 0..later { result[earlier].station != result[later].station }
+  }
+
   var witnesses = Map<Int, Witness>()
   for position, pick in picks {
+    invariant every station, witness in witnesses {
+      witness.station == station and witness.has_own_picks(picks)
+    }
+
     offset = sites[anchor.station].offset_to(sites[pick.station])
     separation_km = offset.length()
     if separation_km > 2.0 * settings.max_range_km { continue }
@@ -71,7 +104,12 @@ fn witnesses_of(settings: Settings, sites: [Site], picks: [Pick], anchor: Pick) 
     crossing_s = separation_km / settings.speed_km_s(pick.phase)
     if pick.phase == anchor.phase and delay_s.abs() > crossing_s + tolerance_s { continue }
 
-    edit witness = witnesses.get_or_insert(pick.station, Witness { offset, separation_km })
+    edit witness = witnesses.get_or_insert(pick.station, Witness {
+      station: pick.station,
+      offset,
+      separation_km,
+    })
+
     edit clues = if pick.phase == :p { witness.p } else { witness.s }
     clues.push(Clue { position, delay_s, tolerance_s })
   }
@@ -80,6 +118,8 @@ fn witnesses_of(settings: Settings, sites: [Site], picks: [Pick], anchor: Pick) 
 }
 
 fn Search.best_source(self, to_beat: F64) -> Point? {
+  claim if result is some(source) { @score(region(source, 0.0)) is not none }
+
   // Across a cube this small, a travel time changes by only a small part of the tolerance.
   finest_km = @settings.tolerance_s * @settings.s_speed_km_s / 4.0
   var best: Point? = none, best_score = to_beat, cubes = Heap<Cube>()
@@ -92,11 +132,15 @@ fn Search.best_source(self, to_beat: F64) -> Point? {
   cubes.push(whole, is_more_promising)
 
   for _ in 0..most_splits {
+    invariant if best is some(source) { @score(region(source, 0.0)) is not none }
+
     cube = cubes.pop(is_more_promising) else break
     if cube.best_possible <= best_score + worthwhile_gain { break }
 
     side_km = cube.side_km / 2.0
     for center in cube.octant_centers() {
+      invariant if best is some(source) { @score(region(source, 0.0)) is not none }
+
       if center.z > 0.0 { continue }  // That's in the air.
       best_possible = @score(region(center, side_km * F64(3).sqrt() / 2.0)) else continue
       if best_possible <= best_score + worthwhile_gain { continue }
@@ -138,10 +182,20 @@ fn region(center: Point, radius_km: F64) -> Region {
 
 // No source in the region scores more than this. It's none if none of them could make an event.
 fn Search.score(self, region: Region) -> F64? {
+  claim if result is not none and @settings.min_stations >= 2 {
+    @two_have_p(region, @witnesses.size)
+  }
+
   if region.anchor_range_km - region.radius_km > @settings.max_range_km { return none }
 
   var score = 0.0, stations = 0, pairs = 0, picks = 0
-  for witness in @witnesses {
+  for at, witness in @witnesses {
+    invariant if stations >= 1 {
+      any earlier in 0..at { @has_p(earlier, region) }
+    }
+
+    invariant if stations >= 2 { @two_have_p(region, at) }
+
     (p, s) = @matches(witness, region)
     score += (p?.weight else 0.0) + (s?.weight else 0.0)
     stations += Int(p is not none)
@@ -153,6 +207,17 @@ fn Search.score(self, region: Region) -> F64? {
     and pairs >= @settings.min_pairs
     and picks >= @settings.min_picks
   if is_enough { score } else { none }
+}
+
+spec fn Search.has_p(self, at: Int, region: Region) -> Bool {
+  0 <= at < @witnesses.size and @matches(@witnesses[at], region).0 is not none
+}
+
+// Two of the first `count` witnesses have a P pick that suits the region.
+spec fn Search.two_have_p(self, region: Region, count: Int) -> Bool {
+  any later in 0..count {
+    @has_p(later, region) and any earlier in 0..later { @has_p(earlier, region) }
+  }
 }
 
 // In a large network, a few stray picks will fit some source by chance. They're scattered, while a
@@ -171,8 +236,20 @@ fn Search.is_felt_nearby(self, source: Point) -> Bool {
 }
 
 fn Search.fit_at(self, source: Point, anchor: Pick) -> Fit {
+  claim every at in 0..@witnesses.size {
+    if @has_p(at, region(source, 0.0)) {
+      any clue in @witnesses[at].p { result.members.has(clue.position) }
+    }
+  }
+
   var members = List<Int>(), score = 0.0
-  for witness in @witnesses {
+  for at, witness in @witnesses {
+    invariant every earlier in 0..at {
+      if @has_p(earlier, region(source, 0.0)) {
+        any clue in @witnesses[earlier].p { members.has(clue.position) }
+      }
+    }
+
     (p, s) = @matches(witness, region(source, 0.0))
     for found in [p, s] {
       member = found else continue
@@ -221,6 +298,10 @@ inline fn Search.best_match(
   spread: F64,
   region: Region,
 ) -> Match? {
+  claim if result is some(found) {
+    any clue in clues { clue.position == found.clue.position }
+  }
+
   predicted_s = range_km * slowness - region.anchor_range_km * @anchor_slowness
   steepest = (slowness - @anchor_slowness).abs() + min(slowness, @anchor_slowness) * spread
   slack_s = steepest * region.radius_km
