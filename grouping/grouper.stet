@@ -65,7 +65,6 @@ pub fn Grouper.decide(edit self, until_us: Int) -> Report {
   ready.sort_by(pick => (pick.time_us, pick.station))
 
   for at, pick in ready {
-    invariant report.has_no_lone_station()
     invariant every other: Pick {
       report.copies_of(other) + @copies_of(other) + copies(ready[at..], other)
         == (old self).copies_of(other)

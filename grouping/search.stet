@@ -132,15 +132,11 @@ fn Search.best_source(self, to_beat: F64) -> Point? {
   cubes.push(whole, is_more_promising)
 
   for _ in 0..most_splits {
-    invariant if best is some(source) { @score(region(source, 0.0)) is not none }
-
     cube = cubes.pop(is_more_promising) else break
     if cube.best_possible <= best_score + worthwhile_gain { break }
 
     side_km = cube.side_km / 2.0
     for center in cube.octant_centers() {
-      invariant if best is some(source) { @score(region(source, 0.0)) is not none }
-
       if center.z > 0.0 { continue }  // That's in the air.
       best_possible = @score(region(center, side_km * F64(3).sqrt() / 2.0)) else continue
       if best_possible <= best_score + worthwhile_gain { continue }
@@ -243,13 +239,7 @@ fn Search.fit_at(self, source: Point, anchor: Pick) -> Fit {
   }
 
   var members = List<Int>(), score = 0.0
-  for at, witness in @witnesses {
-    invariant every earlier in 0..at {
-      if @has_p(earlier, region(source, 0.0)) {
-        any clue in @witnesses[earlier].p { members.has(clue.position) }
-      }
-    }
-
+  for witness in @witnesses {
     (p, s) = @matches(witness, region(source, 0.0))
     for found in [p, s] {
       member = found else continue

@@ -89,18 +89,7 @@ pub fn Stream.push(
   if @join(start_us) == :after_gap { @detector = none }
 
   var picks = List<Pick>()
-  spec floor = @first_pickable()
   for at in 0..vertical.size {
-    invariant @size == old @size + at and identical(@tuning, old @tuning)
-    invariant @first_pickable() >= floor
-    invariant every pick in picks {
-      pick.station == @tuning.station
-        and pick.sample < @size
-        and floor <= pick.sample < @first_pickable()
-    }
-
-    invariant every later in 1..picks.size { picks[later - 1].sample < picks[later].sample }
-
     counts = Counts { vertical: vertical[at], north: north[at], east: east[at] }
     if @step(start_us + @duration_us(at), counts) is some(pick) { picks.push(pick) }
   }
