@@ -188,3 +188,52 @@ test "a bad station is named" {
 }
 
 expect Picker([illapel], Settings { min_stations: 1 }) fails BadSetting { .. }
+
+test "settings at the ends of their ranges don't make it panic" {
+  settings = each(
+    Settings { high_pass_hz: each(0.01, 25.0) },
+    Settings { short_window_s: 0.04, long_window_s: 0.08, flat_s: each(0.0, 0.08) },
+    Settings { short_window_s: 0.045, long_window_s: 0.09, flat_s: 0.09 },
+    Settings { short_window_s: 5e5, long_window_s: 1e6, flat_s: 1e6 },
+    Settings { vertical_ratio: 1.1, horizontal_ratio: 1.1 },
+    Settings { p_speed_km_s: 0.1, s_speed_km_s: 0.05, max_range_km: 20_000.0 },
+    Settings { tolerance_s: each(0.001, 1e6), speed_error: 0.5 },
+    Settings { max_range_km: 0.001, max_delay_s: 0.0, max_lead_s: 0.0 },
+  )
+  var picker = new_picker(3, settings)
+  picker.push_all(recordings_of([Quake { time_s: 3.0 }], 3, 16))
+  for report in [picker.poll(16 * second), picker.finish()] {
+    expect report.events.all(
+      event => event.ranges.all(range => range.km.is_finite() and range.km >= 0.0)
+    )
+  }
+}
+
+test "stations with different sample rates join one event" {
+  quake = Quake { time_s: 10.0 }
+  rates = [40, 100, 250]
+  stations = List.filled_by(3, at => {
+    Station {
+      latitude_deg: places[at].0,
+      longitude_deg: places[at].1,
+      elevation_m: 0.0,
+      rate_hz: rates[at],
+    }
+  })
+
+  var picker = Picker(stations, Settings {})
+  for station, rate_hz in rates {
+    waves = [
+      p_wave(quake.arrival_s(station, :p), 900.0),
+      s_wave(quake.arrival_s(station, :s), 2700.0),
+    ]
+    Recording { vertical, north, east } = record(station, rate_hz, 30, waves)
+    _ = picker.push(Block { station, start_us: 0, vertical, north, east }, 30 * second)
+  }
+
+  report = picker.finish()
+  expect report.events.map(event => event.picks.size) == [6] and report.unmatched == []
+  expect report.events[0].picks.all(
+    pick => pick.time_us * rates[pick.station] == pick.sample * second
+  )
+}

@@ -3,11 +3,12 @@
 set -eu
 
 stet build --lib c quakepick.stet -o dist/c
-for program in demo aftershocks; do
+for program in demo refusals aftershocks; do
   cc -O2 -Wall -Wextra -Werror -Idist/c "hosts/c/$program.c" hosts/c/links.c dist/c/libquakepick.a \
     -pthread -lm -o "dist/$program"
 done
 
+dist/refusals
 dist/demo > dist/demo.txt
 diff hosts/c/demo.expected dist/demo.txt
 
