@@ -15,3 +15,24 @@
 6. While data comes on time, the results don't depend on how it's cut into blocks, which station
    pushes first, or how often the daemon polls.
 7. A bad block is refused, changes nothing, and doesn't bring the daemon down.
+
+## Other rules
+- After a station's first sample, and after each gap, nothing is picked for `long_window_s`. A real
+  arrival in that time is lost, and so is one in the last 0.3 s (by default) before a gap or the end.
+- A channel that holds one value for `flat_s`, and for at least 8 samples, counts as a gap when it
+  stops and again when it moves. That covers clipping, and test data with no noise. A shorter fill
+  can't be told from motion, and may be picked.
+- A station with no horizontal channels can push zeros for them. A network of those needs
+  `min_pairs` set to 0.
+- An onset is an S if it adds more energy to the average horizontal channel than to the vertical.
+  So a strong S is picked even where its P was missed.
+- One station's picks are at least `short_window_s` apart.
+- A block that overlaps the station's last one by more than half a sample is refused whole.
+- Sample rates are whole numbers of hertz, and a station's never changes.
+- Two sensors that are listed as two stations count as two, even at one site.
+- If n stations agree on a source, at least half of the n nearest have to be among them. Stations
+  with no pick in the minute or so being grouped aren't counted, since they may be down.
+- A pick that comes more than `max_delay_s` late is unmatched, so that backfilled data can't report
+  an earthquake again. To find events in such data, replay it through a new picker.
+- Overlapping events may come out in a different order from their origin times.
+- Nothing is saved, so a new picker starts with a warm-up and numbers samples from 0.
