@@ -74,8 +74,8 @@ These hold for every call that returns.
   one event, unmatched, or still waiting. `finish` reports none twice; that it leaves none out is
   only tested.
 - A station's picks name samples that it has pushed, and no sample is picked twice.
-- When a block starts more than half a sample late, nothing is picked in the `long_window_s` of
-  samples that follow.
+- When a block starts more than half a sample late, nothing is picked in the long window of samples
+  that follows. Turning `long_window_s` into a count of samples is only tested.
 - A refused block changes nothing.
 
 ## What's only tested
