@@ -17,8 +17,8 @@ pub const places: List<(F64, F64)> = [
   (-31.10, -71.35),
 ]
 
-pub fn sites() -> List<Site> {
-  places.map(((latitude, longitude)) => Site(latitude, longitude, 0.0))
+pub fn sites(network: [(F64, F64)] = places) -> List<Site> {
+  network.map(((latitude, longitude)) => Site(latitude, longitude, 0.0))
 }
 
 pub data Quake {
@@ -28,28 +28,48 @@ pub data Quake {
   depth_km: F64 = 20.0,
 }
 
-pub fn Quake.range_km(self, station: Int) -> F64 {
-  (latitude, longitude) = places[station]
+pub fn Quake.range_km(self, station: Int, network: [(F64, F64)] = places) -> F64 {
+  (latitude, longitude) = network[station]
   north_km = 111.2 * (latitude - @latitude)
   east_km = 111.2 * (longitude - @longitude) * latitude.to_radians().cos()
   north_km.hypot(east_km).hypot(@depth_km)
 }
 
-pub fn Quake.arrival_s(self, station: Int, phase: Phase) -> F64 {
-  @time_s + @range_km(station) / if phase == :p { 6.0 } else { 3.5 }
+pub fn Quake.arrival_s(self, station: Int, phase: Phase, network: [(F64, F64)] = places) -> F64 {
+  @time_s + @range_km(station, network) / if phase == :p { 6.0 } else { 3.5 }
 }
 
 // The P and S picks at the first few stations, in order of time.
-pub fn Quake.picks(self, stations: Int = 8) -> List<Pick> {
+pub fn Quake.picks(self, stations: Int = 8, network: [(F64, F64)] = places) -> List<Pick> {
   var picks = List<Pick>()
   for station in 0..stations {
     for phase in Phase.all {
-      picks.push(pick_at(station, phase, @arrival_s(station, phase)))
+      picks.push(pick_at(station, phase, @arrival_s(station, phase, network)))
     }
   }
 
   in_order(picks)
 }
+
+pub const big = Quake { time_s: 20.0, latitude: -31.6, longitude: -71.2, depth_km: 20.0 }
+
+// These are 25 to 35 km from the big earthquake.
+pub const near: List<(F64, F64)> = [
+  (-31.5, -71.1),
+  (-31.75, -71.05),
+  (-31.6, -70.9),
+  (-31.4, -71.35),
+]
+
+// These are 152 to 154 km from it, three to the north and three to the south.
+pub const far: List<(F64, F64)> = [
+  (-30.24, -71.2),
+  (-30.24, -71.0),
+  (-30.25, -71.4),
+  (-32.96, -71.2),
+  (-32.96, -71.0),
+  (-32.95, -71.4),
+]
 
 pub fn pick_at(station: Int, phase: Phase, time_s: F64) -> Pick {
   sample = whole((time_s * 100.0).round())

@@ -3,12 +3,13 @@
 set -eu
 
 stet build --lib c quakepick.stet -o dist/c
-for program in demo refusals aftershocks; do
+for program in demo refusals strong aftershocks; do
   cc -O2 -Wall -Wextra -Werror -Idist/c "hosts/c/$program.c" hosts/c/links.c dist/c/libquakepick.a \
     -pthread -lm -o "dist/$program"
 done
 
 dist/refusals
+dist/strong
 dist/demo > dist/demo.txt
 diff hosts/c/demo.expected dist/demo.txt
 

@@ -1,0 +1,89 @@
+// Recordings of an earthquake that's strong enough to be picked beyond the greatest range.
+
+import ./grouping/event { Event }
+import ./grouping/grouper { Report }
+import ./grouping/network { Quake, big, far, near }
+import ./quakepick { Block, Picker }
+import ./settings { Settings }
+import ./station { Station }
+import ./synthetic { Recording, Wave, p_wave, record, s_wave }
+
+// An earthquake, as the stations in `from..to` record it.
+data Shaking { quake: Quake, from: Int = 0, to: Int = 10 }
+
+fn replayed(
+  network: [(F64, F64)],
+  shakings: [Shaking],
+  settings: Settings = Settings {},
+) -> Report {
+  stations = network.map(((latitude_deg, longitude_deg)) => {
+    Station { latitude_deg, longitude_deg, elevation_m: 0.0, rate_hz: 100 }
+  })
+
+  var picker = Picker(stations, settings)
+  for station in 0..network.size {
+    var waves = List<Wave>()
+    for shaking in shakings {
+      if not (shaking.from <= station < shaking.to) { continue }
+      waves.push(p_wave(shaking.quake.arrival_s(station, :p, network), 900.0))
+      waves.push(s_wave(shaking.quake.arrival_s(station, :s, network), 2700.0))
+    }
+
+    Recording { vertical, north, east } = record(station, 100, 80, waves)
+    _ = picker.push(Block { station, start_us: 0, vertical, north, east }, 80_000_000)
+  }
+
+  picker.finish()
+}
+
+fn Event.is_at(self, time_s: F64) -> Bool { (F64(@origin_us) / 1e6).is_near(time_s, 0.5) }
+fn Event.near_picks(self) -> Int { @picks.count(pick => pick.station < near.size) }
+
+test "stations just out of range don't report an earthquake a second time" {
+  report = replayed(near + far, [Shaking { quake: big }])
+  expect report.events.size == 1
+
+  event = report.events[0]
+  expect event.is_at(20.0) and event.near_picks() == 8
+  expect event.picks.size + report.unmatched.size == 20
+}
+
+test "stations just out of range don't move an event, or cost it near picks" {
+  network = near + [(-30.21, -71.2), (-30.21, -71.0), (-30.22, -71.45)]
+  report = replayed(network, [Shaking { quake: big }])
+  expect report.events.size == 1
+  expect report.events[0].near_picks() == 8 and report.events[0].is_at(20.0)
+}
+
+test "a small earthquake at the far stations is found while a big one's waves are on their way" {
+  small = Quake { time_s: 28.0, latitude: -30.3, longitude: -71.2, depth_km: 10.0 }
+  report = replayed(near + far, [Shaking { quake: big }, Shaking { quake: small, from: 4, to: 7 }])
+  expect report.events.size == 2
+  expect report.events[0].is_at(20.0) and report.events[1].is_at(28.0)
+
+  picks = report.events[1].picks
+  expect picks.size == 6
+  for pick in picks {
+    arrival_s = small.arrival_s(pick.station, pick.phase, near + far)
+    expect (F64(pick.time_us) / 1e6).is_near(arrival_s, 0.1)
+  }
+}
+
+test "two strong earthquakes at one place give two events" {
+  again = Quake { ..big, time_s: 32.0 }
+  report = replayed(near + far, [Shaking { quake: big }, Shaking { quake: again }])
+  expect report.events.size == 2
+  expect report.events[0].is_at(20.0) and report.events[1].is_at(32.0)
+}
+
+test "a greater range takes the far stations in" {
+  report = replayed(near + far, [Shaking { quake: big }], Settings { max_range_km: 200.0 })
+  expect report.events.map(event => event.picks.size) == [20]
+}
+
+test "the picks of stations well out of range are unmatched" {
+  network = near + [(-30.05, -71.2), (-30.1, -70.95), (-29.98, -71.35)]
+  report = replayed(network, [Shaking { quake: big }])
+  expect report.events.map(event => (event.picks.size, event.near_picks())) == [(8, 8)]
+  expect report.unmatched.size == 6
+}
