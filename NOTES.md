@@ -15,6 +15,8 @@
 6. While data comes on time, the results don't depend on how it's cut into blocks, which station
    pushes first, or how often the daemon polls.
 7. A bad block is refused, changes nothing, and doesn't bring the daemon down.
+8. An earthquake's arrivals at far stations, out to at least twice `max_range_km`, never report it
+   a second time.
 
 ## Other rules
 - After a station's first sample, and after each gap, nothing is picked for `long_window_s`. A real
@@ -32,6 +34,12 @@
 - Two sensors that are listed as two stations count as two, even at one site.
 - If n stations agree on a source, at least half of the n nearest have to be among them. Stations
   with no pick in the minute or so being grouped aren't counted, since they may be down.
+- An earthquake with too few stations in range gives no event, however many far ones pick it.
+- A far arrival is the one pick of its phase that's closest to when the wave is due. It has to be
+  within `tolerance_s`, plus `speed_error` of the travel time.
+- A far station's lone P or lone S may go in a nearer earthquake's event. It's refused if such picks
+  are a third or more of that event's, and either half its stations have no others, or it has other
+  picks to use in their place.
 - A pick that comes more than `max_delay_s` late is unmatched, so that backfilled data can't report
   an earthquake again. To find events in such data, replay it through a new picker.
 - Overlapping events may come out in a different order from their origin times.

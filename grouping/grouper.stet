@@ -3,6 +3,7 @@
 import ../pick { Pick }
 import ../settings { Settings, microseconds }
 import ./event { Event, spans_two_stations }
+import ./far { Wake, widened }
 import ./geometry { Site }
 import ./search { Fit, best_fit }
 
@@ -27,6 +28,8 @@ pub type Grouper {
   // The undecided picks, in order of time. None is more than the lookahead after the first, so each
   // decision sees the same picks however the data came in.
   window: List<Pick> = [],
+  // The earthquakes whose far arrivals may be in the window, or still to come.
+  wakes: List<Wake> = [],
   // All the picks before this time are taken to have come.
   complete_us: Int = Int.min_value(),
 }
@@ -76,6 +79,7 @@ pub fn Grouper.decide(edit self, until_us: Int) -> Report {
     } else {
       @advance(pick.time_us, edit report)
       @window.push(pick)
+      for edit wake in @wakes { wake.offer(pick) }
     }
   }
 
@@ -100,6 +104,7 @@ fn Grouper.advance(edit self, until_us: Int, edit report: Report) {
   }
 
   while not @window.is_empty() and @window[0].time_us + lookahead_us(@settings) < until_us {
+    @wakes.retain(wake => not wake.has_passed(@window[0].time_us))
     if @next_event() is some(fit) {
       picks = extract(edit @window, fit.members)
       report.events.push(Event(@settings, fit.origin_us, picks))
@@ -109,20 +114,70 @@ fn Grouper.advance(edit self, until_us: Int, edit report: Report) {
   }
 }
 
-// Returns the event that the oldest pick belongs to, or one that has a better right to some of the
-// same picks. Without that second look, a stray pick could bend a real event's picks to fit itself.
-fn Grouper.next_event(self) -> Fit? {
+// Returns the next event, or none if the oldest pick is unmatched. A fit that turns out to rest on
+// far arrivals is made again without them.
+fn Grouper.next_event(edit self) -> Fit? {
+  claim @window == old @window
   claim if result is some(fit) { fit.spans_two_stations(@window) }
 
-  oldest = try best_fit(@settings, @sites, @window, @window[0], 0.0)
+  // Each pass that doesn't return takes at least one more pick out of the search.
+  loop {
+    taken = Set.of(@wakes.flat_map(wake => wake.owned()))
+    fit = try @strongest_fit(taken)
+    picks = fit.picks_in(@window)
+    if @wakes.find_where(earlier => @leans_on(picks, earlier, taken)) is some(at) {
+      @wakes[at].own_lone_picks()
+      continue
+    }
+
+    wide = widened(@settings, @sites, @window, fit)
+    var wake = Wake(@settings, @sites, @window, wide)
+    if (fit.is_felt_nearby or wide.is_felt_nearby) and picks.any(pick => wake.explains(pick)) {
+      // The source was moved to take in stations that are really out of range.
+      wake.own_lone_picks()
+      @wakes.push(wake)
+      continue
+    }
+
+    if not fit.is_felt_nearby { return none }
+    @wakes.push(wake)
+    return fit
+  }
+}
+
+// Whether a fit's picks depend on an earlier earthquake's far arrivals too much to be believed. A
+// real earthquake can have a few that are on time for the earlier one by chance.
+fn Grouper.leans_on(self, picks: [Pick], earlier: Wake, taken: Set<Pick>) -> Bool {
+  disputed = Set.of(picks.filter(pick => earlier.explains(pick)))
+  if 3 * disputed.size < picks.size { return false }
+
+  own = picks.filter(pick => not disputed.has(pick))
+  if 2 * station_count(own) <= station_count(picks) { return true }
+
+  // Far arrivals can pair up with a real earthquake's picks, but then it has others in their place.
+  refit = best_fit(@settings, @sites, @window, own[0], 0.0, taken.union(disputed)) else return false
+  refit.picks_in(@window).any(pick => {
+    disputed.any(other => other.station == pick.station and other.phase == pick.phase)
+  })
+}
+
+fn station_count(picks: [Pick]) -> Int { Set.of(picks.map(pick => pick.station)).size }
+
+// Returns the fit that the oldest pick belongs to, or one that has a better right to some of the
+// same picks. Without that second look, a stray pick could bend a real event's picks to fit itself.
+fn Grouper.strongest_fit(self, taken: Set<Pick>) -> Fit? {
+  claim if result is some(fit) { fit.spans_two_stations(@window) }
+
+  if taken.has(@window[0]) { return none }
+  oldest = try best_fit(@settings, @sites, @window, @window[0], 0.0, taken)
   var best = copy oldest
   for position in oldest.members {
     if position == 0 or @window[position].phase != :p { continue }
-    rival = best_fit(@settings, @sites, @window, @window[position], best.score) else continue
+    rival = best_fit(@settings, @sites, @window, @window[position], best.score, taken) else continue
     if rival.is_felt_nearby { best = rival }
   }
 
-  if best.is_felt_nearby { best } else { none }
+  best
 }
 
 // Moves out the picks at these positions, and keeps the order of both parts.

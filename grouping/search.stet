@@ -15,8 +15,17 @@ pub data Fit {
   // Each member adds 1 if it's exactly on time, and less down to 0 at the edge of its tolerance.
   score: F64,
   origin_us: Int,
+  // Where the source is, as seen from the anchor's station.
+  anchor_station: Int,
+  source: Point,
   // False if the stations around the source saw too little of it for it to be believed.
   is_felt_nearby: Bool,
+}
+
+pub fn Fit.picks_in(self, picks: [Pick]) -> List<Pick> { @members.map(position => picks[position]) }
+
+pub fn Fit.range_km(self, sites: [Site], station: Int) -> F64 {
+  sites[@anchor_station].offset_to(sites[station]).minus(@source).length()
 }
 
 pub spec fn Fit.spans_two_stations(self, picks: [Pick]) -> Bool {
@@ -69,19 +78,26 @@ pub fn best_fit(
   picks: [Pick],
   anchor: Pick,
   to_beat: F64,
+  ignored: Set<Pick> = Set(),
 ) -> Fit? {
   claim if settings.min_stations >= 2 and result is some(fit) { fit.spans_two_stations(picks) }
 
   search = Search {
     settings,
     anchor_slowness: 1.0 / settings.speed_km_s(anchor.phase),
-    witnesses: witnesses_of(settings, sites, picks, anchor),
+    witnesses: witnesses_of(settings, sites, picks, anchor, ignored),
   }
 
   search.fit_at(try search.best_source(to_beat), anchor)
 }
 
-fn witnesses_of(settings: Settings, sites: [Site], picks: [Pick], anchor: Pick) -> List<Witness> {
+fn witnesses_of(
+  settings: Settings,
+  sites: [Site],
+  picks: [Pick],
+  anchor: Pick,
+  ignored: Set<Pick> = Set(),
+) -> List<Witness> {
   claim every witness in result { witness.has_own_picks(picks) }
   claim every later in 0..result.size {
     every earlier in 0..later { result[earlier].station != result[later].station }
@@ -92,6 +108,8 @@ fn witnesses_of(settings: Settings, sites: [Site], picks: [Pick], anchor: Pick) 
     invariant every station, witness in witnesses {
       witness.station == station and witness.has_own_picks(picks)
     }
+
+    if ignored.has(pick) { continue }
 
     offset = sites[anchor.station].offset_to(sites[pick.station])
     separation_km = offset.length()
@@ -249,7 +267,14 @@ fn Search.fit_at(self, source: Point, anchor: Pick) -> Fit {
   }
 
   origin_us = anchor.time_us - microseconds(source.length() * @anchor_slowness)
-  Fit { members, score, origin_us, is_felt_nearby: @is_felt_nearby(source) }
+  Fit {
+    members,
+    score,
+    origin_us,
+    anchor_station: anchor.station,
+    source,
+    is_felt_nearby: @is_felt_nearby(source),
+  }
 }
 
 // The station's P and S picks that best suit a source in the region.

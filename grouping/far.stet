@@ -1,0 +1,99 @@
+// Follows an earthquake's waves past the greatest range, so that the picks they cause there neither
+// bend its event nor make another.
+
+import ../pick { Phase, Pick }
+import ../settings { Settings, microseconds }
+import ./geometry { Site }
+import ./search { Fit, best_fit }
+
+// Waves are followed to this many times the greatest range. Ranges are rough, so it takes more than
+// 2 to be sure of every station at twice that range.
+const reach_factor = 2.5
+
+// A wave that's due at a far station. It holds just one pick, the closest in time so far.
+type Arrival { due_us: Int, tolerance_us: Int, pick: Pick? = none }
+
+fn Arrival.new(settings: Settings, origin_us: Int, range_km: F64, phase: Phase) -> Arrival {
+  travel_s = range_km / settings.speed_km_s(phase)
+  Arrival {
+    due_us: origin_us + microseconds(travel_s),
+    tolerance_us: microseconds(settings.tolerance_s + settings.speed_error * travel_s),
+  }
+}
+
+fn Arrival.offer(edit self, pick: Pick) {
+  to_beat_us = if @pick is some(held) { (held.time_us - @due_us).abs() } else { @tolerance_us }
+  if (pick.time_us - @due_us).abs() < to_beat_us { @pick = pick }
+}
+
+type FarStation { p: Arrival, s: Arrival }
+
+// One earthquake's arrivals at the stations beyond the greatest range. They can come long after its
+// event has been reported.
+pub type Wake { stations: Map<Int, FarStation>, owns_lone_picks: Bool = false }
+
+// `wide` is a fit from `widened`, and `picks` are those that have come so far.
+pub fn Wake.new(settings: Settings, sites: [Site], picks: [Pick], wide: Fit) -> Wake {
+  var wake = Wake { stations: Map() }
+  for station in 0..sites.size {
+    range_km = wide.range_km(sites, station)
+    if settings.max_range_km < range_km <= reach_factor * settings.max_range_km {
+      wake.stations[station] = FarStation {
+        p: Arrival(settings, wide.origin_us, range_km, :p),
+        s: Arrival(settings, wide.origin_us, range_km, :s),
+      }
+    }
+  }
+
+  for pick in picks { wake.offer(pick) }
+  wake
+}
+
+// A search that stops at the greatest range moves the source, to bring far stations inside it. This
+// finds the same earthquake's source again, with the far stations free to be where they are.
+pub fn widened(settings: Settings, sites: [Site], picks: [Pick], fit: Fit) -> Fit {
+  own = fit.picks_in(picks).sorted_by(pick => pick.time_us)
+
+  // To stay with this earthquake, the search may add to its picks but not swap them for others.
+  filled = Set.of(own.map(pick => (pick.station, pick.phase)))
+  candidates = own + picks.filter(pick => not filled.has((pick.station, pick.phase)))
+  wide_settings = Settings { ..settings, max_range_km: reach_factor * settings.max_range_km }
+
+  // It's tried from the first P and the last, since either could be a stray.
+  anchors = own.filter(pick => pick.phase == :p)
+  var best = copy fit
+  for at in [0, anchors.size - 1] {
+    wide = best_fit(wide_settings, sites, candidates, anchors[at], best.score) else continue
+    kept = wide.members.count(position => position < own.size)
+    if 3 * kept >= 2 * own.size { best = wide }
+  }
+
+  best
+}
+
+pub fn Wake.offer(edit self, pick: Pick) {
+  edit far = @stations.get(pick.station) else return
+  edit arrival = if pick.phase == :p { far.p } else { far.s }
+  arrival.offer(pick)
+}
+
+// Whether the pick is the best match for one of the arrivals.
+pub fn Wake.explains(self, pick: Pick) -> Bool {
+  @stations.get(pick.station) is some(far) and (far.p.pick == pick or far.s.pick == pick)
+}
+
+// The picks that no event may have. Most earthquakes are too weak to reach a far station, so a lone
+// pick there, a P without its S or an S without its P, may well be from a nearer one.
+pub fn Wake.owned(self) -> List<Pick> {
+  @stations.values().flat_map(far => {
+    picks = [far.p.pick, far.s.pick].filter_map(pick => pick)
+    if picks.size == 2 or @owns_lone_picks { picks } else { [] }
+  })
+}
+
+// For when the lone picks have turned out to be this earthquake's after all.
+pub fn Wake.own_lone_picks(edit self) { @owns_lone_picks = true }
+
+pub fn Wake.has_passed(self, time_us: Int) -> Bool {
+  @stations.all((_, far) => far.s.due_us + far.s.tolerance_us < time_us)
+}

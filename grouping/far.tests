@@ -1,0 +1,76 @@
+import ./grouper { Grouper, Report }
+import ./network { Quake, big, far, in_order, near, pick_at, sites }
+
+const stations = near + far
+
+// With this, the far stations are too far out for the big earthquake's event to take them in.
+const short_range = Settings { max_range_km: 120.0 }
+
+fn grouped(picks: [Pick], settings: Settings = Settings {}) -> Report {
+  var grouper = Grouper(settings, sites(stations))
+  grouper.add(picks)
+  grouper.decide(Int.max_value())
+}
+
+fn Report.groups(self) -> List<List<Pick>> { @events.map(event => event.picks) }
+
+fn near_picks() -> List<Pick> { big.picks(4, stations) }
+fn far_picks() -> List<Pick> { big.picks(10, stations).filter(pick => pick.station >= 4) }
+fn far_p_picks() -> List<Pick> { far_picks().filter(pick => pick.phase == :p) }
+
+// At the three northern stations, its P waves take 2 to 3.8 s. The big one's come at about 45.5 s.
+fn small_picks(time_s: F64) -> List<Pick> {
+  small = Quake { time_s, latitude: -30.3, longitude: -71.2, depth_km: 10.0 }
+  small.picks(7, stations).filter(pick => pick.station >= 4)
+}
+
+test "a pick that suits two earthquakes goes to the one that's reported first" {
+  // Both P waves reach station 4 together, and give one pick.
+  small = small_picks(43.4)
+  others = far_picks().filter(pick => (pick.station, pick.phase) != (4, Phase.p))
+  report = grouped(near_picks() + others + small)
+  expect report.groups() == [near_picks()] and report.unmatched == in_order(others + small)
+}
+
+test "a far arrival takes only the closest pick" {
+  small = small_picks(42.6)
+  report = grouped(near_picks() + far_picks() + small)
+  expect report.groups() == [near_picks(), small] and report.unmatched == far_picks()
+}
+
+test "an earthquake that never reached the far stations doesn't take their picks" {
+  small = small_picks(each(41.5, 42.6, 43.4, 58.0, 60.0))
+  expect grouped(near_picks() + small, short_range).groups() == [near_picks(), small]
+}
+
+test "far P arrivals make no event, alone or with two stray S picks" {
+  strays = [pick_at(4, :s, 47.0), pick_at(each(5, 6), :s, each(47.2, 49.0))]
+  p_only = near_picks() + far_p_picks()
+  loose = Settings { min_pairs: 0, min_picks: 3 }
+  expect grouped(p_only, loose).groups() == [near_picks()]
+  expect grouped(p_only + strays, Settings { min_picks: 5 }).groups() == [near_picks()]
+}
+
+test "far P arrivals don't pair up with a small earthquake's S picks" {
+  small = small_picks(each(46.0, 48.0, 50.0, 55.0))
+  expect grouped(near_picks() + far_p_picks() + small, short_range).groups()
+    == [near_picks(), small]
+}
+
+test "stations right at the limit make no second event, on whichever side of it they're put" {
+  settings = Settings { max_range_km: 150.0 + 0.25 * F64(each(0..20)) }
+  expect grouped(near_picks() + far_picks(), settings).events.size == 1
+}
+
+test "an event doesn't wait for its far arrivals, which are still known when they come" {
+  // These are 290 km away, so the S waves come at 103 s, where they'd suit the stray P picks.
+  distant = near + [(-29.0, -71.2), (-29.0, -71.0), (-29.01, -71.4)]
+  strays = [pick_at(4, :p, 91.0), pick_at(5, :p, 91.2), pick_at(6, :p, 90.9)]
+  picks = in_order(big.picks(7, distant) + strays)
+  var grouper = Grouper(Settings {}, sites(distant))
+  grouper.add(picks.filter(pick => pick.time_us < 95_100_000))
+  expect grouper.decide(95_100_000).groups() == [near_picks()]
+
+  grouper.add(picks.filter(pick => pick.time_us >= 95_100_000))
+  expect grouper.decide(Int.max_value()) == Report { unmatched: picks[8..] }
+}
