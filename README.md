@@ -48,6 +48,18 @@ station is silent. A smaller `max_range_km` or `max_delay_s` shortens that.
   other picks. A better source for any of those goes first. A range comes from the lag between P and
   S, or from the travel time where a station has only one of them.
 
+## Stations that are out of range
+
+A strong earthquake can be picked beyond `max_range_km`. Its waves are followed **out to 2.5 times
+that range** (375 km by default), and their picks there come out unmatched. They don't move its event
+or make a second one. Ranges are rough, so a station within about 10 km of `max_range_km` may be in
+the event or unmatched. Farther than waves are followed, picks are treated like any others. They can
+then make a false event if `min_pairs` is 0, so raise `max_range_km` on a very long network.
+
+**A pick that suits two earthquakes goes to the one that's reported first.** At a station that's out
+of that one's range, it comes out unmatched. Most earthquakes never reach such a station, though, so
+if only the P or only the S is on time there, a nearer earthquake may still have it (see NOTES.md).
+
 ## How well it does
 
 It has **only met made-up recordings**, from hosts/c/aftershocks.c, with speeds up to 2% off. Times
@@ -56,11 +68,11 @@ are for one core, at 100 samples a second.
 | Stations | Quakes a minute | Data | Quakes found | False events | Time in the library | Slowest poll |
 |-:|-:|-:|-:|-:|-:|-:|
 | 4 | 1 | 2 h | 88% | 0% | 0.2 s | 3 ms |
-| 40 | 1 | 24 h | 97% | 0.2% | 102 s | 0.3 s |
-| 12 | 6 | 2 h | 68% | 3.4% | 3.4 s | 46 ms |
-| 40 | 6 | 30 min | 82% | 1.4% | 10 s | 0.5 s |
-| 100 | 6 | 15 min | 87% | 0% | 17 s | 1.3 s |
-| 12 | 30 | 20 min | 15% | 41% | 1.8 s | 67 ms |
+| 40 | 1 | 24 h | 97% | 0.2% | 96 s | 0.3 s |
+| 12 | 6 | 2 h | 68% | 3.4% | 2.9 s | 45 ms |
+| 40 | 6 | 30 min | 82% | 1.4% | 9 s | 0.4 s |
+| 100 | 6 | 15 min | 85% | 1.4% | 15 s | 1.0 s |
+| 12 | 30 | 20 min | 14% | 41% | 1.9 s | 68 ms |
 
 A wave that's weaker than the coda it arrives in is missed. When picks come every few seconds at
 every station, as in the last row, some fit together by chance, so raise `min_picks` and `min_pairs`.
@@ -83,6 +95,7 @@ These hold for every call that returns.
 - That picks land on the right sample, with the right time and phase, and are handed on to grouping.
 - That earthquakes are found at all, that an event's timing fits the distances, that it meets the
   minimums in the settings, and that its ranges are about right.
+- That an earthquake's arrivals at far stations don't report it again, move it, or hide another one.
 - That a gap filled with one value isn't picked.
 - That block sizes, station order and polling don't change the results while data is on time.
 - That bad input is refused without a panic. Indexes and arithmetic are checked at run time, and a
