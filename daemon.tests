@@ -1,0 +1,170 @@
+// A daemon that makes any calls in any order, with blocks that are long and lively enough to give
+// picks and events. What comes out is compared with the daemon's own log of what it pushed.
+
+import random
+import ./grouping/grouper { Report }
+import ./grouping/network { in_order, places }
+import ./pick { Phase, Pick }
+import ./picking/detector { Tuning }
+import ./picking/stream { Stream }
+import ./quakepick { Block, Picker, Refusal }
+import ./settings { Settings }
+import ./station { Station }
+import ./synthetic { Recording, Wave, p_wave, record, s_wave, whole }
+
+const second = 1_000_000
+const farthest_us = 1 << 60
+const rates = [20, 33, 40]
+
+// The windows are short, so that a few seconds of motion can give picks.
+const lively = Settings {
+  short_window_s: 0.2,
+  long_window_s: 1.0,
+  max_range_km: 60.0,
+  tolerance_s: 2.0,
+  min_stations: 2,
+  min_pairs: 0,
+  min_picks: 2,
+  max_delay_s: 10.0,
+}
+
+type Link = Int where 0 <= it < 3
+type Ground = quiet | shaking | full_scale | filled
+
+// Where a block starts. `drifted` is in microseconds, and goes past half a sample either way.
+type Start = on_time | drifted(i16) | after_s(u8) | at(Int)
+
+type Call = block(Link, Ground, Start) | earthquake | poll_after_s(u8) | poll_at(Int)
+
+// Some networks start just inside the earliest and the latest times that are allowed.
+table Era | start_us: Int {
+  today   | 1_800_000_000 * second
+  epoch   | -3 * second
+  dawn    | -farthest_us
+  dusk    | farthest_us - 30 * second
+}
+
+// What one station has pushed. Its stream is fed beside the picker's, and shows what was picked.
+type StationLog {
+  stream: Stream,
+  due_us: Int,
+  times_us: List<Int> = [],
+  restarts: List<Int> = [],
+  picks: List<Pick> = [],
+}
+
+type Daemon { picker: Picker, logs: List<StationLog>, rng: random.Rng, reports: List<Report> = [] }
+
+fn Daemon.new(era: Era, seed: Int) -> Daemon {
+  stations = List.filled_by(3, at => {
+    (latitude_deg, longitude_deg) = places[at]
+    Station { latitude_deg, longitude_deg, elevation_m: 0.0, rate_hz: rates[at] }
+  })
+
+  logs = List.filled_by(3, at => {
+    StationLog { stream: Stream(Tuning(at, rates[at], lively)), due_us: era.start_us }
+  })
+
+  Daemon { picker: Picker(stations, lively), logs, rng: random.new(seed) }
+}
+
+// Four seconds of it, with anything of note in the last three.
+fn Ground.recorded(self, edit rng: random.Rng, rate_hz: Int) -> Recording {
+  onset_s = 1.0 + rng.float()
+  shaking = [p_wave(onset_s, 900.0), s_wave(onset_s + 0.5 + rng.float(), 9000.0)]
+  var recording = record(rng.below(1000), rate_hz, 4, if self == :shaking { shaking } else { [] })
+  for at in whole(onset_s * F64(rate_hz))..4 * rate_hz {
+    extreme = if rng.chance(0.5) { i32.max_value() } else { i32.min_value() }
+    if self == :full_scale { recording.vertical[at] = extreme }
+    if self == :filled { recording.north[at] = 0 }
+  }
+
+  recording
+}
+
+fn offset_us(samples: Int, rate_hz: Int) -> Int {
+  whole((F64(samples) * 1e6 / F64(rate_hz)).round())
+}
+
+fn Daemon.push(edit self, station: Link, ground: Ground, start: Start) {
+  edit log = @logs[station]
+  rate_hz = rates[station]
+  start_us = match start {
+    :on_time => log.due_us
+    :drifted(us) => log.due_us + us
+    :after_s(seconds) => log.due_us + Int(seconds) * second
+    :at(us) => us
+  }
+
+  Recording { vertical, north, east } = ground.recorded(edit @rng, rate_hz)
+  samples_late = F64(i128(start_us) - log.due_us) * F64(rate_hz) / 1e6
+  expected: Refusal? = if not (-farthest_us <= start_us <= farthest_us) {
+    :impossible_time
+  } else if not log.times_us.is_empty() and samples_late < -0.5 {
+    :overlaps
+  } else {
+    none
+  }
+
+  block = Block { station, start_us, vertical, north, east }
+  first_sample = @picker.push(block, Int.max_value()) catch refusal {
+    expect refusal == expected
+    return
+  }
+
+  expect expected is none and first_sample == log.times_us.size
+  if first_sample == 0 or samples_late > 0.5 { log.restarts.push(first_sample) }
+  for at in 0..vertical.size { log.times_us.push(start_us + offset_us(at, rate_hz)) }
+  log.due_us = start_us + 4 * second
+  log.picks.extend(log.stream.push(start_us, vertical, north, east))
+}
+
+fn Daemon.call(edit self, call: Call) {
+  latest_us = @logs.map(log => log.due_us).max() else 0
+  match call {
+    :block(station, ground, start) => @push(station, ground, start)
+    :earthquake => for station in 0..3 { @push(station, :shaking, :at(latest_us)) }
+    :poll_after_s(seconds) => @reports.push(@picker.poll(latest_us + Int(seconds) * second))
+    :poll_at(now_us) => @reports.push(@picker.poll(now_us))
+  }
+}
+
+// Makes the calls, checks all that was reported, and returns how many events there were.
+fn run(era: Era, seed: Int, calls: [Call]) -> Int {
+  var daemon = Daemon(era, seed)
+  for call in calls { daemon.call(call) }
+
+  Daemon { picker, logs, reports, .. } = take daemon
+  all_reports = reports + [picker.finish()]
+  events = all_reports.flat_map(report => report.events)
+  picks = all_reports.flat_map(report => report.unmatched) + events.flat_map(event => event.picks)
+  expect in_order(picks) == in_order(logs.flat_map(log => log.picks))
+
+  for pick in picks {
+    log = logs[pick.station]
+    expect pick.time_us == log.times_us[pick.sample]
+    expect not log.restarts.any(restart => restart <= pick.sample < restart + rates[pick.station])
+  }
+
+  for event in events {
+    expect event.picks == in_order(event.picks)
+    expect event.picks.count(pick => pick.phase == :p) >= 2
+    expect event.ranges.map(range => range.station).sorted()
+      == Set.of(event.picks.map(pick => pick.station)).keys().sorted()
+    expect event.ranges.all(range => range.km.is_finite() and range.km >= 0.0)
+  }
+
+  events.size
+}
+
+type Calls = List<Call> where it.size <= 24
+
+test "no calls make it panic, lose a pick or mistime one" (era: Era, seed: Int, calls: Calls) {
+  // Every run has picks to group, whatever else is drawn.
+  _ = run(era, seed, [Call.earthquake] + calls + [Call.earthquake])
+}
+
+test "the drawn daemon's earthquakes do become events, in every era" {
+  calls = [Call.earthquake, :poll_after_s(0), :block(1, :full_scale, :after_s(9)), :earthquake]
+  expect run(each(Era.all), each(0..5), calls) >= 2
+}
