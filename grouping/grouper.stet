@@ -177,7 +177,16 @@ fn Grouper.strongest_fit(self, taken: Set<Pick>) -> Fit? {
     if rival.is_felt_nearby { best = rival }
   }
 
-  best
+  if @is_echo_of(best, oldest) { oldest } else { best }
+}
+
+// Whether a rival is only the oldest fit's own far arrivals, which can outnumber its near ones.
+fn Grouper.is_echo_of(self, rival: Fit, oldest: Fit) -> Bool {
+  in_both = oldest.members.count(position => rival.members.has(position))
+  if not oldest.is_felt_nearby or 2 * in_both >= oldest.members.size { return false }
+
+  wake = Wake(@settings, @sites, @window, widened(@settings, @sites, @window, oldest))
+  3 * rival.picks_in(@window).count(pick => wake.explains(pick)) >= 2 * rival.members.size
 }
 
 // Moves out the picks at these positions, and keeps the order of both parts.

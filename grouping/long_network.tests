@@ -92,7 +92,7 @@ test "a stray pick doesn't help far arrivals to make a second event" (seed: Int)
   if scene.is_clear(stray) { scene.expect_event(report.events[0], picks) }
 }
 
-test "an earthquake is reported once though the waves' speeds are 2% off" (seed: Int) {
+fn expect_one_event_with_speeds_off(seed: Int) {
   var rng = random.new(seed)
   scene = Scene(edit rng)
   slowness = List.filled_by(scene.network.size, _ => 0.98 + 0.04 * rng.float())
@@ -102,6 +102,15 @@ test "an earthquake is reported once though the waves' speeds are 2% off" (seed:
   })
 
   expect scene.grouped(picks).events.size == 1
+}
+
+test "an earthquake is reported once though the waves' speeds are 2% off" (seed: Int) {
+  expect_one_event_with_speeds_off(seed)
+}
+
+// Here 15 far stations have a P pick, and together they score more than the 4 that are in range.
+test "far arrivals that outnumber an earthquake's own picks aren't reported ahead of it" {
+  expect_one_event_with_speeds_off(9248)
 }
 
 // A small earthquake under the last station, which only the three closest stations see.
