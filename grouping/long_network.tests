@@ -72,7 +72,7 @@ fn Scene.expect_event(self, event: Event, picks: [Pick]) {
   expect picks.filter(pick => @excess_km(pick) > 10.0 and event.picks.has(pick)) == []
 }
 
-test "one earthquake gives one event, wherever the far stations are" (seed: Int) {
+fn expect_one_event(seed: Int) {
   var rng = random.new(seed)
   scene = Scene(edit rng)
   picks = scene.picks(edit rng)
@@ -80,6 +80,13 @@ test "one earthquake gives one event, wherever the far stations are" (seed: Int)
   expect report.events.size == 1
   scene.expect_event(report.events[0], picks)
 }
+
+test "one earthquake gives one event, wherever the far stations are" (seed: Int) {
+  expect_one_event(seed)
+}
+
+// Here only three stations are in range, and many more almost fit a source that's somewhere else.
+test "far arrivals that almost fit don't use up the search" { expect_one_event(24_162) }
 
 test "a stray pick doesn't help far arrivals to make a second event" (seed: Int) {
   var rng = random.new(seed)

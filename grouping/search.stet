@@ -71,6 +71,10 @@ const worthwhile_gain = 0.25
 // behind them, ranking the chance fits would take long enough for the daemon to fall behind.
 const most_splits = 500
 
+// Picks that almost fit can use those up before any source has been found. Stopping then would lose
+// a clear earthquake, and not just place it less well.
+const most_splits_unfitted = 2000
+
 // Returns none if no source has enough picks for an event, with a score above `to_beat`.
 pub fn best_fit(
   settings: Settings,
@@ -149,7 +153,9 @@ fn Search.best_source(self, to_beat: F64) -> Point? {
 
   cubes.push(whole, is_more_promising)
 
-  for _ in 0..most_splits {
+  for splits in 0..most_splits_unfitted {
+    if splits >= most_splits and best_score > 0.0 { break }
+
     cube = cubes.pop(is_more_promising) else break
     if cube.best_possible <= best_score + worthwhile_gain { break }
 
