@@ -70,6 +70,11 @@ pub spec fn Detector.next_sample(self) -> Int { @history.end() }
 // No pick that's still to come has a lower sample number.
 pub spec fn Detector.first_pickable(self) -> Int { max(@start + @tuning.long, @last_onset + 1) }
 
+// It remembers the samples from this one on.
+pub spec fn Detector.first_held(self) -> Int { @history.first }
+
+pub spec fn Detector.time_of(self, sample: Int) -> Int? { @history.held_time(sample) }
+
 // `first` only sets the filters' offsets, and still has to be passed to `step`.
 pub fn Detector.new(tuning: Tuning, start: Int, first: Counts) -> Detector {
   corner_hz = tuning.settings.high_pass_hz
@@ -93,6 +98,17 @@ pub fn Detector.step(edit self, time_us: Int, counts: Counts) -> Pick? {
     pick.station == @tuning.station
       and pick.sample < @next_sample()
       and (old self).first_pickable() <= pick.sample < @first_pickable()
+  }
+
+  // A pick has the time that its sample came with.
+  claim @first_held() >= (old self).first_held()
+  claim every sample in @first_held()..@next_sample() {
+    @time_of(sample)
+      == if sample == (old self).next_sample() { time_us } else { (old self).time_of(sample) }
+  }
+
+  claim if result is some(pick) {
+    @first_held() <= pick.sample and pick.time_us == @time_of(pick.sample)
   }
 
   motion = Motion {

@@ -27,7 +27,11 @@ pub fn History.new(first: Int, capacity: Size) -> History { History { first, cap
 pub fn History.end(self) -> Int { @first + @entries.size }
 
 pub fn History.push(edit self, time_us: Int, motion: Motion) {
-  claim @end() == (old self).end() + 1
+  claim @end() == (old self).end() + 1 and @first >= old @first
+  claim every sample in @first..@end() {
+    @held_time(sample)
+      == if sample == (old self).end() { time_us } else { (old self).held_time(sample) }
+  }
 
   @entries.push_back(Entry { time_us, before: @totals })
   @totals.vertical += squared(motion.vertical)
@@ -39,7 +43,15 @@ pub fn History.push(edit self, time_us: Int, motion: Motion) {
   }
 }
 
-pub fn History.time_of(self, sample: Int) -> Int { @entries[sample - @first].time_us }
+pub fn History.time_of(self, sample: Int) -> Int {
+  claim sample >= @first and result == @held_time(sample)
+
+  @entries[sample - @first].time_us
+}
+
+pub spec fn History.held_time(self, sample: Int) -> Int? {
+  if @entries.items().get(sample - @first) is some(entry) { entry.time_us } else { none }
+}
 
 // The mean energy of the samples in `from..to`.
 pub fn History.energy(self, from: Int, to: Int) -> Energy {

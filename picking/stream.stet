@@ -15,16 +15,38 @@ fn Hold.changes_with(edit self, value: i32, flat: Int) -> Bool {
 }
 
 pub type Stream {
-  tuning: Tuning,
+  pub readonly tuning: Tuning,
   // The number of samples so far, which is also the next one's number.
   pub readonly size: Int = 0,
   // When the next sample is due. It's none before the first block.
   pub readonly due_us: Int? = none,
   holds: [Hold; 3] = [Hold {}; 3],
   detector: Detector? = none,
+  // The time of every sample so far, and every pick. They're for proofs, and take no memory.
+  pub readonly times_us: ProofOnly<List<Int>> = proof_only([]),
+  pub readonly picks: ProofOnly<List<Pick>> = proof_only([]),
 }
+  claim @times_us.size == @size
   claim if @detector is some(detector) {
-    detector.next_sample() == @size and identical(detector.tuning, @tuning)
+    identical(detector.tuning, @tuning)
+      and 0 <= detector.first_held()
+      and detector.next_sample() == @size
+      and every sample in detector.first_held()..@size {
+        detector.time_of(sample) == @times_us[sample]
+      }
+  }
+
+  // Each pick names one of this station's samples, with that sample's own time.
+  claim every pick in @picks {
+    pick.station == @tuning.station
+      and 0 <= pick.sample < @size
+      and pick.time_us == @times_us[pick.sample]
+  }
+
+  // No sample is picked twice.
+  claim every pick in @picks { pick.sample < @first_pickable() }
+  claim every later in 0..@picks.size {
+    every earlier in 0..later { @picks[earlier].sample < @picks[later].sample }
   }
 
 // No pick that's still to come has a lower sample number.
@@ -53,8 +75,30 @@ pub fn Stream.join(self, start_us: Int) -> Join {
   }
 }
 
+// The duration is within half a microsecond of how long that many samples really last.
+pub spec fn is_duration(duration_us: Int, samples: Int, rate_hz: Int) -> Bool {
+  -rate_hz <= 2 * (duration_us * rate_hz - samples * 1_000_000) <= rate_hz
+}
+
+// The times are the earlier ones, and then those of a block's samples.
+pub spec fn adds_block(
+  times_us: [Int],
+  earlier_us: [Int],
+  start_us: Int,
+  size: Int,
+  rate_hz: Int,
+) -> Bool {
+  times_us.size == earlier_us.size + size
+    and (every sample in 0..earlier_us.size { times_us[sample] == earlier_us[sample] })
+    and every sample in earlier_us.size..times_us.size {
+      is_duration(times_us[sample] - start_us, sample - earlier_us.size, rate_hz)
+    }
+}
+
 // How long this many samples last, to the nearest microsecond.
 pub fn Stream.duration_us(self, samples: Int) -> Int {
+  claim if samples >= 0 { is_duration(result, samples, @tuning.rate_hz) }
+
   (samples * 1_000_000 + @tuning.rate_hz / 2) / @tuning.rate_hz
 }
 
@@ -68,6 +112,10 @@ pub fn Stream.push(
 ) -> List<Pick> {
   require north.size == vertical.size, east.size == vertical.size, vertical.size > 0
   require @join(start_us) != :overlaps
+
+  claim identical(@tuning, old @tuning)
+  claim adds_block(@times_us, old @times_us, start_us, vertical.size, @tuning.rate_hz)
+  claim @picks == old @picks + result
 
   // Each pick names one of this station's samples, which no other pick ever names.
   claim @size == old @size + vertical.size
@@ -90,6 +138,9 @@ pub fn Stream.push(
 
   var picks = List<Pick>()
   for at in 0..vertical.size {
+    invariant adds_block(@times_us, old @times_us, start_us, at, @tuning.rate_hz)
+    invariant @picks == old @picks + picks
+
     counts = Counts { vertical: vertical[at], north: north[at], east: east[at] }
     if @step(start_us + @duration_us(at), counts) is some(pick) { picks.push(pick) }
   }
@@ -100,6 +151,8 @@ pub fn Stream.push(
 
 fn Stream.step(edit self, time_us: Int, counts: Counts) -> Pick? {
   claim @size == old @size + 1 and identical(@tuning, old @tuning)
+  claim @times_us == old @times_us + [time_us]
+  claim @picks == if result is some(pick) { old @picks + [pick] } else { old @picks }
   claim @first_pickable() >= (old self).first_pickable()
   claim if result is some(pick) {
     pick.station == @tuning.station
@@ -114,8 +167,11 @@ fn Stream.step(edit self, time_us: Int, counts: Counts) -> Pick? {
 
   if @detector is none { @detector = Detector(@tuning, @size, counts) }
   edit detector = @detector else panic("it was just made")
+  found = detector.step(time_us, counts)
   @size += 1
-  detector.step(time_us, counts)
+  @times_us = proof_only(@times_us + [time_us])
+  if found is some(pick) { @picks = proof_only(@picks + [pick]) }
+  found
 }
 
 // No pick that's still to come is earlier than this time. It's none before the first block.
