@@ -98,7 +98,7 @@ fn Daemon.push(edit self, station: Link, ground: Ground, start: Start) {
 
   Recording { vertical, north, east } = ground.recorded(edit @rng, rate_hz)
   samples_late = F64(i128(start_us) - log.due_us) * F64(rate_hz) / 1e6
-  expected: Refusal? = if not (-farthest_us <= start_us <= farthest_us) {
+  expected: Refusal? = if not (-farthest_us <= start_us <= farthest_us - 4 * second) {
     :impossible_time
   } else if not log.times_us.is_empty() and samples_late < -0.5 {
     :overlaps

@@ -4,10 +4,10 @@
 // replayed at any speed.
 
 import ./grouping/geometry { Site }
-import ./grouping/grouper { Grouper, Report }
+import ./grouping/grouper { Grouper, Report, copies }
 import ./pick { Pick }
 import ./picking/detector { Tuning }
-import ./picking/stream { Stream }
+import ./picking/stream { Stream, adds_block }
 import ./settings { BadSetting, Settings, microseconds }
 import ./station { Station }
 
@@ -40,16 +40,63 @@ export fn Refusal.message(self) -> Str {
 const farthest_us = 1 << 60
 
 // The state of a whole network. Only one thread may use it at a time.
-pub type Picker { settings: Settings, streams: List<Stream>, grouper: Grouper }
+pub type Picker {
+  settings: Settings,
+  streams: List<Stream>,
+  grouper: Grouper,
+  // What every poll has returned. It's for proofs, and takes no memory.
+  reports: ProofOnly<List<Report>> = proof_only([]),
+}
+  claim every number, stream in @streams { stream.tuning.station == number }
+  claim every stream in @streams {
+    every time_us in stream.times_us { time_us <= farthest_us }
+  }
+
+  // A pick that a station has made has either been reported once, or is still being grouped.
+  claim every pick: Pick {
+    @times_reported(pick) + @grouper.copies_of(pick) == if @has_picked(pick) { 1 } else { 0 }
+  }
+
+spec fn Picker.has_picked(self, pick: Pick) -> Bool {
+  0 <= pick.station < @streams.size and @streams[pick.station].picks.has(pick)
+}
+
+spec fn Picker.times_reported(self, pick: Pick) -> Int {
+  claim result >= 0
+
+  @reports.sum(report => report.copies_of(pick))
+}
+
+// The pick names a sample that its station has pushed, and has that sample's time.
+spec fn Picker.is_exact(self, pick: Pick) -> Bool {
+  0 <= pick.station < @streams.size
+    and @streams[pick.station].times_us.get(pick.sample) == pick.time_us
+}
 
 // Settings for local earthquakes, recorded at 40 to 250 samples a second.
 export fn default_settings() -> Settings { Settings {} }
 
 export fn Picker.new(stations: [Station], settings: Settings) -> Picker fails BadSetting {
+  claim if succeeds {
+    identical(result.settings, settings)
+      and result.reports.is_empty()
+      and result.streams.size == stations.size
+      and every number, stream in result.streams {
+        stream.size == 0 and stream.tuning.rate_hz == stations[number].rate_hz
+      }
+  }
+
   settings.check()
 
   var streams = List<Stream>(), sites = List<Site>()
   for number, station in stations {
+    invariant streams.size == number
+    invariant every at, stream in streams {
+      stream.size == 0
+        and stream.tuning.station == at
+        and stream.tuning.rate_hz == stations[at].rate_hz
+    }
+
     station.check(number, settings)
     streams.push(Stream(Tuning(number, station.rate_hz, settings)))
     sites.push(Site(station.latitude_deg, station.longitude_deg, station.elevation_m))
@@ -62,6 +109,22 @@ export fn Picker.new(stations: [Station], settings: Settings) -> Picker fails Ba
 // Leave out samples that were lost. A block that starts over half a sample late follows a gap.
 export fn Picker.push(edit self, block: Block, now_us: Int) -> Int fails Refusal {
   claim if fails { identical(self, old self) }
+  claim identical(@reports, old @reports) and @streams.size == (old @streams).size
+  claim every number in 0..@streams.size {
+    number == block.station or identical(@streams[number], (old @streams)[number])
+  }
+
+  // The block's samples get the next numbers, and their own times. No earlier pick is taken back.
+  claim if succeeds {
+    before = (old @streams)[block.station]
+    after = @streams[block.station]
+    result == before.size
+      and identical(after.tuning, before.tuning)
+      and adds_block(
+        after.times_us, before.times_us, block.start_us, block.vertical.size, before.tuning.rate_hz,
+      )
+      and before.picks.is_prefix_of(after.picks)
+  }
 
   if @refusal(block, now_us) is some(reason) { fail reason }
 
@@ -80,8 +143,10 @@ fn Picker.refusal(self, block: Block, now_us: Int) -> Refusal? {
   if block.north.size != size or block.east.size != size { return :uneven_channels }
   if not (-farthest_us <= block.start_us <= farthest_us) { return :impossible_time }
 
-  // If such a block were taken, all of the station's good ones would overlap it.
   end_us = block.start_us + stream.duration_us(size)
+  if end_us > farthest_us { return :impossible_time }
+
+  // If such a block were taken, all of the station's good ones would overlap it.
   if end_us - microseconds(@settings.max_lead_s) > now_us { return :in_the_future }
 
   if stream.join(block.start_us) == :overlaps { :overlaps } else { none }
@@ -95,15 +160,38 @@ export fn Picker.poll(edit self, now_us: Int) -> Report {
     result.copies_of(pick) + @grouper.copies_of(pick) == (old @grouper).copies_of(pick)
   }
 
+  claim identical(@streams, old @streams) and identical(@reports, old @reports + [result])
+
+  // It reports only picks that were made, and none of them twice or for a second time.
+  claim every pick: Pick {
+    if result.copies_of(pick) > 0 {
+      @has_picked(pick)
+        and @is_exact(pick)
+        and (old self).times_reported(pick) + result.copies_of(pick) == 1
+    }
+  }
+
   settled_us = @streams.map(stream => stream.settled_us() else -farthest_us).min() else 0
   delay_us = microseconds(@settings.max_delay_s)
-  @grouper.decide(if now_us > settled_us + delay_us { now_us - delay_us } else { settled_us })
+  until_us = if now_us > settled_us + delay_us { now_us - delay_us } else { settled_us }
+  report = @grouper.decide(until_us)
+  @reports = proof_only(@reports + [report])
+  report
 }
 
 // Decides all the remaining picks without waiting for more data, and frees the picker.
 export fn Picker.finish(take self) -> Report {
   claim result.has_no_lone_station()
-  claim every pick: Pick { result.copies_of(pick) <= (old self).grouper.copies_of(pick) }
+  claim every pick: Pick {
+    if result.copies_of(pick) > 0 { (old self).is_exact(pick) }
+  }
 
-  @grouper.decide(Int.max_value())
+  // With this report, each pick that was made has come out exactly once, and nothing else has.
+  claim every pick: Pick {
+    (old self).times_reported(pick) + result.copies_of(pick)
+      == if (old self).has_picked(pick) { 1 } else { 0 }
+  }
+
+  var grouper = take @grouper
+  grouper.decide(Int.max_value())
 }

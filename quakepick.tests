@@ -152,6 +152,7 @@ test "a bad block is refused, and the stream goes on as if it hadn't come" {
   expect picker.push(Block { ..good, north: counts[..1] }, now_us) fails :uneven_channels
   expect picker.push(Block { ..good, east: counts[..0] }, now_us) fails :uneven_channels
   expect picker.push(Block { ..good, start_us: Int.min_value() }, now_us) fails :impossible_time
+  expect picker.push(Block { ..good, start_us: 1 << 60 }, Int.max_value()) fails :impossible_time
   expect picker.push(Block { ..good, start_us: 70 * second }, now_us) fails :in_the_future
   expect picker.push(Block { ..good, start_us: 9_990_000 }, now_us) fails :overlaps
 

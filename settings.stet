@@ -84,9 +84,12 @@ pub fn Settings.longest_lag_s(self) -> F64 {
   @max_range_km / @s_speed_km_s - @max_range_km / @p_speed_km_s
 }
 
+// No span of time that comes from checked settings has more ticks than this.
+pub const most_ticks = 1 << 50
+
 // Counts the ticks of a clock in a span of time that comes from checked settings.
 pub fn ticks(span_s: F64, rate_hz: Int) -> Size {
-  count = (span_s * F64(rate_hz)).round().to_int(0, 1 << 50)
+  count = (span_s * F64(rate_hz)).round().to_int(0, most_ticks)
   count else panic("the settings were checked")
 }
 

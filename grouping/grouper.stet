@@ -1,7 +1,7 @@
 // Sorts picks into events and leftovers, from the oldest to the newest.
 
 import ../pick { Pick }
-import ../settings { Settings, microseconds }
+import ../settings { Settings, microseconds, most_ticks }
 import ./event { Event, spans_two_stations }
 import ./far { Wake, widened }
 import ./geometry { Site }
@@ -11,6 +11,8 @@ import ./search { Fit, best_fit }
 pub data Report { events: List<Event> = [], unmatched: List<Pick> = [] }
 
 pub spec fn Report.copies_of(self, pick: Pick) -> Int {
+  claim result >= 0
+
   copies(@unmatched, pick) + @events.sum(event => copies(event.picks, pick))
 }
 
@@ -63,6 +65,13 @@ pub fn Grouper.decide(edit self, until_us: Int) -> Report {
     result.copies_of(pick) + @copies_of(pick) == (old self).copies_of(pick)
   }
 
+  // Given long enough, nothing is held back.
+  claim if every pick: Pick {
+    (old self).copies_of(pick) == 0 or pick.time_us + most_ticks < until_us
+  } {
+    @waiting.is_empty() and @window.is_empty()
+  }
+
   var ready = @waiting.filter(pick => pick.time_us < until_us), report = Report {}
   @waiting.retain(pick => pick.time_us >= until_us)
   ready.sort_by(pick => (pick.time_us, pick.station))
@@ -102,6 +111,8 @@ fn Grouper.advance(edit self, until_us: Int, edit report: Report) {
     report.copies_of(pick) + copies(@window, pick)
       == (old report).copies_of(pick) + copies(old @window, pick)
   }
+
+  claim @window.is_empty() or @window[0].time_us + most_ticks >= until_us
 
   while not @window.is_empty() and @window[0].time_us + lookahead_us(@settings) < until_us {
     @wakes.retain(wake => not wake.has_passed(@window[0].time_us))
