@@ -7,8 +7,8 @@ import ./grouping/geometry { Site }
 import ./grouping/grouper { Grouper, Report, copies }
 import ./pick { Pick }
 import ./picking/detector { Tuning }
-import ./picking/stream { Stream, adds_block }
-import ./settings { BadSetting, Settings, microseconds }
+import ./picking/stream { Stream, adds_block, is_clear_of_restarts }
+import ./settings { BadSetting, Settings, is_tick_count, microseconds }
 import ./station { Station }
 
 // Some of one station's motion, in digitizer counts. The three channels cover the same samples.
@@ -49,6 +49,10 @@ pub type Picker {
 }
   claim every number, stream in @streams { stream.tuning.station == number }
   claim every stream in @streams {
+    is_tick_count(stream.tuning.long, @settings.long_window_s, stream.tuning.rate_hz)
+  }
+
+  claim every stream in @streams {
     every time_us in stream.times_us { time_us <= farthest_us }
   }
 
@@ -73,6 +77,15 @@ spec fn Picker.is_exact(self, pick: Pick) -> Bool {
     and @streams[pick.station].times_us.get(pick.sample) == pick.time_us
 }
 
+// The pick comes after `long_window_s` of samples with no gap in them, to the nearest sample.
+spec fn Picker.is_after_warm_up(self, pick: Pick) -> Bool {
+  stream = @streams.get(pick.station) else return false
+  is_tick_count(stream.tuning.long, @settings.long_window_s, stream.tuning.rate_hz)
+    and is_clear_of_restarts(
+      stream.times_us, pick.sample, stream.tuning.long, stream.tuning.rate_hz,
+    )
+}
+
 // Settings for local earthquakes, recorded at 40 to 250 samples a second.
 export fn default_settings() -> Settings { Settings {} }
 
@@ -94,6 +107,7 @@ export fn Picker.new(stations: [Station], settings: Settings) -> Picker fails Ba
     invariant every at, stream in streams {
       stream.size == 0
         and stream.tuning.station == at
+        and is_tick_count(stream.tuning.long, settings.long_window_s, stream.tuning.rate_hz)
         and stream.tuning.rate_hz == stations[at].rate_hz
     }
 
@@ -167,6 +181,7 @@ export fn Picker.poll(edit self, now_us: Int) -> Report {
     if result.copies_of(pick) > 0 {
       @has_picked(pick)
         and @is_exact(pick)
+        and @is_after_warm_up(pick)
         and (old self).times_reported(pick) + result.copies_of(pick) == 1
     }
   }
@@ -183,7 +198,9 @@ export fn Picker.poll(edit self, now_us: Int) -> Report {
 export fn Picker.finish(take self) -> Report {
   claim result.has_no_lone_station()
   claim every pick: Pick {
-    if result.copies_of(pick) > 0 { (old self).is_exact(pick) }
+    if result.copies_of(pick) > 0 {
+      (old self).is_exact(pick) and (old self).is_after_warm_up(pick)
+    }
   }
 
   // With this report, each pick that was made has come out exactly once, and nothing else has.

@@ -49,6 +49,33 @@ pub type Stream {
     every earlier in 0..later { @picks[earlier].sample < @picks[later].sample }
   }
 
+  // A run has no gap in it, and nothing is picked in the first long window of one.
+  claim if @detector is some(detector) {
+    0 <= detector.start < @size and every sample in detector.start + 1..@size {
+      not is_restart(@times_us, sample, @tuning.rate_hz)
+    }
+  }
+
+  claim every pick in @picks {
+    is_clear_of_restarts(@times_us, pick.sample, @tuning.long, @tuning.rate_hz)
+  }
+
+  claim if @due_us is some(due_us) and @size > 0 {
+    (due_us - @times_us[@size - 1] - 1) * @tuning.rate_hz <= 1_000_000
+  }
+
+// The sample is the station's first, or comes more than half a sample late. That's judged only by
+// the samples' times, with a microsecond allowed for their rounding.
+pub spec fn is_restart(times_us: [Int], sample: Int, rate_hz: Int) -> Bool {
+  not (0 < sample < times_us.size)
+    or (times_us[sample] - times_us[sample - 1] - 1) * rate_hz > 1_500_000
+}
+
+// The sample comes at least `warm_up` samples after the latest restart.
+pub spec fn is_clear_of_restarts(times_us: [Int], sample: Int, warm_up: Int, rate_hz: Int) -> Bool {
+  every earlier in sample - warm_up + 1..sample + 1 { not is_restart(times_us, earlier, rate_hz) }
+}
+
 // No pick that's still to come has a lower sample number.
 spec fn Stream.first_pickable(self) -> Int {
   if @detector is some(detector) { detector.first_pickable() } else { @after_warm_up() }
@@ -140,6 +167,7 @@ pub fn Stream.push(
   for at in 0..vertical.size {
     invariant adds_block(@times_us, old @times_us, start_us, at, @tuning.rate_hz)
     invariant @picks == old @picks + picks
+    invariant at == 0 or @times_us[@size - 1] == start_us + @duration_us(at - 1)
 
     counts = Counts { vertical: vertical[at], north: north[at], east: east[at] }
     if @step(start_us + @duration_us(at), counts) is some(pick) { picks.push(pick) }
@@ -150,6 +178,12 @@ pub fn Stream.push(
 }
 
 fn Stream.step(edit self, time_us: Int, counts: Counts) -> Pick? {
+  proved require @detector is none or not is_restart(@times_us + [time_us], @size, @tuning.rate_hz)
+  proved require if @due_us is some(due_us) {
+    (due_us - time_us - 1) * @tuning.rate_hz <= 1_000_000
+  }
+
+  claim @due_us == old @due_us
   claim @size == old @size + 1 and identical(@tuning, old @tuning)
   claim @times_us == old @times_us + [time_us]
   claim @picks == if result is some(pick) { old @picks + [pick] } else { old @picks }
