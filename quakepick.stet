@@ -122,6 +122,7 @@ export fn Picker.new(stations: [Station], settings: Settings) -> Picker fails Ba
 // Takes a station's next block, and returns the number that picks will use for its first sample.
 // Leave out samples that were lost. A block that starts over half a sample late follows a gap.
 export fn Picker.push(edit self, block: Block, now_us: Int) -> Int fails Refusal {
+  claim terminates
   claim if fails { identical(self, old self) }
   claim identical(@reports, old @reports) and @streams.size == (old @streams).size
   claim every number in 0..@streams.size {
@@ -169,6 +170,7 @@ fn Picker.refusal(self, block: Block, now_us: Int) -> Refusal? {
 // Returns what has been decided since the last poll. Call it every second or so, even if no data
 // has come, since that's how the picker stops waiting for a silent station.
 export fn Picker.poll(edit self, now_us: Int) -> Report {
+  claim terminates
   claim result.has_no_lone_station()
   claim every pick: Pick {
     result.copies_of(pick) + @grouper.copies_of(pick) == (old @grouper).copies_of(pick)
@@ -196,6 +198,7 @@ export fn Picker.poll(edit self, now_us: Int) -> Report {
 
 // Decides all the remaining picks without waiting for more data, and frees the picker.
 export fn Picker.finish(take self) -> Report {
+  claim terminates
   claim result.has_no_lone_station()
   claim every pick: Pick {
     if result.copies_of(pick) > 0 {

@@ -85,14 +85,28 @@ pub fn Wake.explains(self, pick: Pick) -> Bool {
 // The picks that no event may have. Most earthquakes are too weak to reach a far station, so a lone
 // pick there, a P without its S or an S without its P, may well be from a nearer one.
 pub fn Wake.owned(self) -> List<Pick> {
+  claim if @owns_lone_picks {
+    every pick: Pick {
+      if @explains(pick) { result.has(pick) }
+    }
+  }
+
   @stations.values().flat_map(far => {
     picks = [far.p.pick, far.s.pick].filter_map(pick => pick)
     if picks.size == 2 or @owns_lone_picks { picks } else { [] }
   })
 }
 
-// For when the lone picks have turned out to be this earthquake's after all.
-pub fn Wake.own_lone_picks(edit self) { @owns_lone_picks = true }
+// For when the lone picks have turned out to be this earthquake's after all. It adds them to
+// `taken`.
+pub fn Wake.own_lone_picks(edit self, edit taken: Set<Pick>) {
+  claim every pick: Pick {
+    if (old taken).has(pick) or (old self).explains(pick) { taken.has(pick) }
+  }
+
+  @owns_lone_picks = true
+  taken.extend(@owned())
+}
 
 pub fn Wake.has_passed(self, time_us: Int) -> Bool {
   @stations.all((_, far) => far.s.due_us + far.s.tolerance_us < time_us)

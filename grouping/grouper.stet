@@ -115,6 +115,8 @@ fn Grouper.advance(edit self, until_us: Int, edit report: Report) {
   claim @window.is_empty() or @window[0].time_us + most_ticks >= until_us
 
   while not @window.is_empty() and @window[0].time_us + lookahead_us(@settings) < until_us {
+    decreases @window.size
+
     @wakes.retain(wake => not wake.has_passed(@window[0].time_us))
     if @next_event() is some(fit) {
       picks = extract(edit @window, fit.members)
@@ -131,13 +133,15 @@ fn Grouper.next_event(edit self) -> Fit? {
   claim @window == old @window
   claim if result is some(fit) { fit.spans_two_stations(@window) }
 
-  // Each pass that doesn't return takes at least one more pick out of the search.
+  var taken = Set.of(@wakes.flat_map(wake => wake.owned()))
   loop {
-    taken = Set.of(@wakes.flat_map(wake => wake.owned()))
+    // Each pass that doesn't return takes at least one more pick out of the search.
+    decreases @window.count(pick => not taken.has(pick))
+
     fit = try @strongest_fit(taken)
     picks = fit.picks_in(@window)
     if @wakes.find_where(earlier => @leans_on(picks, earlier, taken)) is some(at) {
-      @wakes[at].own_lone_picks()
+      @wakes[at].own_lone_picks(edit taken)
       continue
     }
 
@@ -145,7 +149,7 @@ fn Grouper.next_event(edit self) -> Fit? {
     var wake = Wake(@settings, @sites, @window, wide)
     if (fit.is_felt_nearby or wide.is_felt_nearby) and picks.any(pick => wake.explains(pick)) {
       // The source was moved to take in stations that are really out of range.
-      wake.own_lone_picks()
+      wake.own_lone_picks(edit taken)
       @wakes.push(wake)
       continue
     }
@@ -159,6 +163,10 @@ fn Grouper.next_event(edit self) -> Fit? {
 // Whether a fit's picks depend on an earlier earthquake's far arrivals too much to be believed. A
 // real earthquake can have a few that are on time for the earlier one by chance.
 fn Grouper.leans_on(self, picks: [Pick], earlier: Wake, taken: Set<Pick>) -> Bool {
+  claim if result and not picks.is_empty() {
+    any pick in picks { earlier.explains(pick) }
+  }
+
   disputed = Set.of(picks.filter(pick => earlier.explains(pick)))
   if 3 * disputed.size < picks.size { return false }
 
@@ -177,7 +185,9 @@ fn station_count(picks: [Pick]) -> Int { Set.of(picks.map(pick => pick.station))
 // Returns the fit that the oldest pick belongs to, or one that has a better right to some of the
 // same picks. Without that second look, a stray pick could bend a real event's picks to fit itself.
 fn Grouper.strongest_fit(self, taken: Set<Pick>) -> Fit? {
-  claim if result is some(fit) { fit.spans_two_stations(@window) }
+  claim if result is some(fit) {
+    fit.spans_two_stations(@window) and fit.avoids(@window, taken)
+  }
 
   if taken.has(@window[0]) { return none }
   oldest = try best_fit(@settings, @sites, @window, @window[0], 0.0, taken)
@@ -202,6 +212,7 @@ fn Grouper.is_echo_of(self, rival: Fit, oldest: Fit) -> Bool {
 
 // Moves out the picks at these positions, and keeps the order of both parts.
 fn extract(edit picks: List<Pick>, positions: [Int]) -> List<Pick> {
+  claim picks.size + result.size == (old picks).size
   claim every at in positions {
     if 0 <= at < (old picks).size { result.has((old picks)[at]) }
   }

@@ -5,7 +5,7 @@
 // anchor's station is split into ever smaller cubes, most promising first, and a cube is dropped
 // once no point inside it could beat the best fit so far.
 
-import ../pick { Pick }
+import ../pick { Phase, Pick }
 import ../settings { Settings, microseconds }
 import ./geometry { Point, Site }
 
@@ -38,6 +38,12 @@ pub spec fn Fit.spans_two_stations(self, picks: [Pick]) -> Bool {
   }
 }
 
+pub spec fn Fit.avoids(self, picks: [Pick], ignored: Set<Pick>) -> Bool {
+  every position in @members {
+    0 <= position < picks.size and not ignored.has(picks[position])
+  }
+}
+
 // A pick, with its time counted from the anchor's.
 data Clue { position: Int, delay_s: F64, tolerance_s: F64 }
 
@@ -50,10 +56,16 @@ data Witness {
   s: List<Clue> = [],
 }
 
-spec fn Witness.has_own_picks(self, picks: [Pick]) -> Bool {
-  every clue in @p {
-    0 <= clue.position < picks.size and picks[clue.position].station == @station
-  }
+spec fn Clue.is_of(self, station: Int, phase: Phase, picks: [Pick], ignored: Set<Pick>) -> Bool {
+  0 <= @position < picks.size
+    and picks[@position].station == station
+    and picks[@position].phase == phase
+    and not ignored.has(picks[@position])
+}
+
+spec fn Witness.has_own_picks(self, picks: [Pick], ignored: Set<Pick>) -> Bool {
+  (every clue in @p { clue.is_of(@station, :p, picks, ignored) })
+    and every clue in @s { clue.is_of(@station, :s, picks, ignored) }
 }
 
 // Every point within `radius_km` of a center. A radius of 0 is one source.
@@ -85,6 +97,7 @@ pub fn best_fit(
   ignored: Set<Pick> = Set(),
 ) -> Fit? {
   claim if settings.min_stations >= 2 and result is some(fit) { fit.spans_two_stations(picks) }
+  claim if result is some(fit) { fit.avoids(picks, ignored) }
 
   search = Search {
     settings,
@@ -102,7 +115,7 @@ fn witnesses_of(
   anchor: Pick,
   ignored: Set<Pick> = Set(),
 ) -> List<Witness> {
-  claim every witness in result { witness.has_own_picks(picks) }
+  claim every witness in result { witness.has_own_picks(picks, ignored) }
   claim every later in 0..result.size {
     every earlier in 0..later { result[earlier].station != result[later].station }
   }
@@ -110,7 +123,7 @@ fn witnesses_of(
   var witnesses = Map<Int, Witness>()
   for position, pick in picks {
     invariant every station, witness in witnesses {
-      witness.station == station and witness.has_own_picks(picks)
+      witness.station == station and witness.has_own_picks(picks, ignored)
     }
 
     if ignored.has(pick) { continue }
@@ -259,6 +272,13 @@ fn Search.fit_at(self, source: Point, anchor: Pick) -> Fit {
   claim every at in 0..@witnesses.size {
     if @has_p(at, region(source, 0.0)) {
       any clue in @witnesses[at].p { result.members.has(clue.position) }
+    }
+  }
+
+  claim every position in result.members {
+    any witness in @witnesses {
+      (any clue in witness.p { clue.position == position })
+        or any clue in witness.s { clue.position == position }
     }
   }
 
