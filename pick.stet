@@ -15,5 +15,9 @@ pub data Pick {
   time_us: Int,
 }
 
+pub spec fn Pick.repeats(self, other: Pick) -> Bool {
+  @station == other.station and @phase == other.phase
+}
+
 // Negative if the other pick is the later one.
 pub fn Pick.seconds_after(self, other: Pick) -> F64 { F64(@time_us - other.time_us) / 1e6 }

@@ -47,6 +47,8 @@ pub type Picker {
   // What every poll has returned. It's for proofs, and takes no memory.
   reports: ProofOnly<List<Report>> = proof_only([]),
 }
+  claim identical(@grouper.settings, @settings)
+  claim every method { identical(@settings, old @settings) }
   claim every number, stream in @streams { stream.tuning.station == number }
   claim every stream in @streams {
     is_tick_count(stream.tuning.long, @settings.long_window_s, stream.tuning.rate_hz)
@@ -171,7 +173,7 @@ fn Picker.refusal(self, block: Block, now_us: Int) -> Refusal? {
 // has come, since that's how the picker stops waiting for a silent station.
 export fn Picker.poll(edit self, now_us: Int) -> Report {
   claim terminates
-  claim result.has_no_lone_station()
+  claim result.has_no_lone_station() and result.meets_minimums(@settings)
   claim every pick: Pick {
     result.copies_of(pick) + @grouper.copies_of(pick) == (old @grouper).copies_of(pick)
   }
@@ -199,7 +201,7 @@ export fn Picker.poll(edit self, now_us: Int) -> Report {
 // Decides all the remaining picks without waiting for more data, and frees the picker.
 export fn Picker.finish(take self) -> Report {
   claim terminates
-  claim result.has_no_lone_station()
+  claim result.has_no_lone_station() and result.meets_minimums(@settings)
   claim every pick: Pick {
     if result.copies_of(pick) > 0 {
       (old self).is_exact(pick) and (old self).is_after_warm_up(pick)

@@ -1,5 +1,7 @@
 // An earthquake, as the picks that agree on it.
 
+part proofs/event
+
 import ../pick { Pick }
 import ../settings { Settings }
 
@@ -22,6 +24,24 @@ pub spec fn spans_two_stations(picks: [Pick]) -> Bool {
   any first in picks {
     any second in picks { first.station != second.station }
   }
+}
+
+// No station has two picks of one phase.
+pub spec fn has_no_repeat(picks: [Pick]) -> Bool {
+  picks.all_distinct(pick => (pick.station, pick.phase))
+}
+
+// The pick is an S, and its station's P is among the picks.
+pub spec fn completes_pair(picks: [Pick], pick: Pick) -> Bool {
+  pick.phase == :s and any other in picks { other.phase == :p and other.station == pick.station }
+}
+
+// Since none is repeated, counting P picks or pairs is counting stations.
+pub spec fn meets_minimums(picks: [Pick], settings: Settings) -> Bool {
+  has_no_repeat(picks)
+    and picks.size >= settings.min_picks
+    and picks.count(pick => pick.phase == :p) >= settings.min_stations
+    and picks.count(pick => completes_pair(picks, pick)) >= settings.min_pairs
 }
 
 pub fn Event.new(settings: Settings, origin_us: Int, take picks: List<Pick>) -> Event {

@@ -52,7 +52,7 @@ pub fn Wake.new(settings: Settings, sites: [Site], picks: [Pick], wide: Fit) -> 
 // A search that stops at the greatest range moves the source, to bring far stations inside it. This
 // finds the same earthquake's source again, with the far stations free to be where they are.
 pub fn widened(settings: Settings, sites: [Site], picks: [Pick], fit: Fit) -> Fit {
-  own = fit.picks_in(picks).sorted_by(pick => pick.time_us)
+  own = fit.picks.sorted_by(pick => pick.time_us)
 
   // To stay with this earthquake, the search may add to its picks but not swap them for others.
   filled = Set.of(own.map(pick => (pick.station, pick.phase)))

@@ -2,10 +2,13 @@
 
 import ../pick { Pick }
 import ../settings { Settings, microseconds, most_ticks }
-import ./event { Event, spans_two_stations }
+import ./event {
+  Event, has_no_repeat, meets_minimums, minimums_take_two_stations, order_keeps_minimums,
+  spans_two_stations,
+}
 import ./far { Wake, widened }
 import ./geometry { Site }
-import ./search { Fit, best_fit }
+import ./search { Fit, are_at, best_fit }
 
 // What has been decided since the last report. No pick is ever reported twice.
 pub data Report { events: List<Event> = [], unmatched: List<Pick> = [] }
@@ -20,10 +23,14 @@ pub spec fn Report.has_no_lone_station(self) -> Bool {
   every event in @events { spans_two_stations(event.picks) }
 }
 
+pub spec fn Report.meets_minimums(self, settings: Settings) -> Bool {
+  every event in @events { meets_minimums(event.picks, settings) }
+}
+
 pub spec fn copies(picks: [Pick], pick: Pick) -> Int { picks.count(other => other == pick) }
 
 pub type Grouper {
-  settings: Settings,
+  pub readonly settings: Settings,
   sites: List<Site>,
   // Picks that haven't entered the window, since a slower station may still add earlier ones.
   waiting: List<Pick> = [],
@@ -36,6 +43,7 @@ pub type Grouper {
   complete_us: Int = Int.min_value(),
 }
   claim @settings.min_stations >= 2
+  claim every method { identical(@settings, old @settings) }
 
 pub fn Grouper.new(settings: Settings, take sites: List<Site>) -> Grouper {
   proved require settings.min_stations >= 2
@@ -58,7 +66,7 @@ pub fn Grouper.add(edit self, picks: [Pick]) {
 
 // Decides all that can be decided, given that every pick before `until_us` has been added.
 pub fn Grouper.decide(edit self, until_us: Int) -> Report {
-  claim result.has_no_lone_station()
+  claim result.has_no_lone_station() and result.meets_minimums(@settings)
 
   // No pick is lost, made up or put in two places.
   claim every pick: Pick {
@@ -107,6 +115,7 @@ fn lookahead_us(settings: Settings) -> Int {
 
 fn Grouper.advance(edit self, until_us: Int, edit report: Report) {
   claim if (old report).has_no_lone_station() { report.has_no_lone_station() }
+  claim if (old report).meets_minimums(@settings) { report.meets_minimums(@settings) }
   claim every pick: Pick {
     report.copies_of(pick) + copies(@window, pick)
       == (old report).copies_of(pick) + copies(old @window, pick)
@@ -120,6 +129,8 @@ fn Grouper.advance(edit self, until_us: Int, edit report: Report) {
     @wakes.retain(wake => not wake.has_passed(@window[0].time_us))
     if @next_event() is some(fit) {
       picks = extract(edit @window, fit.members)
+      proof order_keeps_minimums(fit.picks, picks, @settings)
+      proof minimums_take_two_stations(picks, @settings)
       report.events.push(Event(@settings, fit.origin_us, picks))
     } else {
       report.unmatched.push(@window.remove(0))
@@ -131,7 +142,9 @@ fn Grouper.advance(edit self, until_us: Int, edit report: Report) {
 // far arrivals is made again without them.
 fn Grouper.next_event(edit self) -> Fit? {
   claim @window == old @window
-  claim if result is some(fit) { fit.spans_two_stations(@window) }
+  claim if result is some(fit) {
+    are_at(fit.picks, fit.members, @window) and meets_minimums(fit.picks, @settings)
+  }
 
   var taken = Set.of(@wakes.flat_map(wake => wake.owned()))
   loop {
@@ -139,15 +152,14 @@ fn Grouper.next_event(edit self) -> Fit? {
     decreases @window.count(pick => not taken.has(pick))
 
     fit = try @strongest_fit(taken)
-    picks = fit.picks_in(@window)
-    if @wakes.find_where(earlier => @leans_on(picks, earlier, taken)) is some(at) {
+    if @wakes.find_where(earlier => @leans_on(fit.picks, earlier, taken)) is some(at) {
       @wakes[at].own_lone_picks(edit taken)
       continue
     }
 
     wide = widened(@settings, @sites, @window, fit)
     var wake = Wake(@settings, @sites, @window, wide)
-    if (fit.is_felt_nearby or wide.is_felt_nearby) and picks.any(pick => wake.explains(pick)) {
+    if (fit.is_felt_nearby or wide.is_felt_nearby) and fit.picks.any(pick => wake.explains(pick)) {
       // The source was moved to take in stations that are really out of range.
       wake.own_lone_picks(edit taken)
       @wakes.push(wake)
@@ -175,7 +187,7 @@ fn Grouper.leans_on(self, picks: [Pick], earlier: Wake, taken: Set<Pick>) -> Boo
 
   // Far arrivals can pair up with a real earthquake's picks, but then it has others in their place.
   refit = best_fit(@settings, @sites, @window, own[0], 0.0, taken.union(disputed)) else return false
-  refit.picks_in(@window).any(pick => {
+  refit.picks.any(pick => {
     disputed.any(other => other.station == pick.station and other.phase == pick.phase)
   })
 }
@@ -186,7 +198,7 @@ fn station_count(picks: [Pick]) -> Int { Set.of(picks.map(pick => pick.station))
 // same picks. Without that second look, a stray pick could bend a real event's picks to fit itself.
 fn Grouper.strongest_fit(self, taken: Set<Pick>) -> Fit? {
   claim if result is some(fit) {
-    fit.spans_two_stations(@window) and fit.avoids(@window, taken)
+    fit.is_from(@window, taken) and meets_minimums(fit.picks, @settings)
   }
 
   if taken.has(@window[0]) { return none }
@@ -207,11 +219,23 @@ fn Grouper.is_echo_of(self, rival: Fit, oldest: Fit) -> Bool {
   if not oldest.is_felt_nearby or 2 * in_both >= oldest.members.size { return false }
 
   wake = Wake(@settings, @sites, @window, widened(@settings, @sites, @window, oldest))
-  3 * rival.picks_in(@window).count(pick => wake.explains(pick)) >= 2 * rival.members.size
+  3 * rival.picks.count(pick => wake.explains(pick)) >= 2 * rival.members.size
+}
+
+// No two of the picks at these positions are of one station and phase.
+spec fn names_no_repeat(positions: [Int], picks: [Pick]) -> Bool {
+  every later in 0..picks.size {
+    every earlier in 0..later {
+      if positions.has(earlier) and positions.has(later) {
+        not picks[earlier].repeats(picks[later])
+      }
+    }
+  }
 }
 
 // Moves out the picks at these positions, and keeps the order of both parts.
 fn extract(edit picks: List<Pick>, positions: [Int]) -> List<Pick> {
+  claim if names_no_repeat(positions, old picks) { has_no_repeat(result) }
   claim picks.size + result.size == (old picks).size
   claim every at in positions {
     if 0 <= at < (old picks).size { result.has((old picks)[at]) }
@@ -223,6 +247,14 @@ fn extract(edit picks: List<Pick>, positions: [Int]) -> List<Pick> {
 
   var taken = List<Pick>(), kept = List<Pick>()
   for position, pick in picks {
+    invariant if names_no_repeat(positions, picks) {
+      has_no_repeat(taken) and every later in position..picks.size {
+        if positions.has(later) {
+          every other in taken { not other.repeats(picks[later]) }
+        }
+      }
+    }
+
     if positions.has(position) { taken.push(pick) } else { kept.push(pick) }
   }
 

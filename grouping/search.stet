@@ -7,11 +7,14 @@
 
 import ../pick { Phase, Pick }
 import ../settings { Settings, microseconds }
+import ./event { completes_pair, has_no_repeat, meets_minimums, station_adds }
 import ./geometry { Point, Site }
 
 pub data Fit {
   // Positions in the list of picks, with at most one P and one S for each station.
   members: List<Int>,
+  // The picks at those positions.
+  picks: List<Pick>,
   // Each member adds 1 if it's exactly on time, and less down to 0 at the edge of its tolerance.
   score: F64,
   origin_us: Int,
@@ -22,25 +25,18 @@ pub data Fit {
   is_felt_nearby: Bool,
 }
 
-pub fn Fit.picks_in(self, picks: [Pick]) -> List<Pick> { @members.map(position => picks[position]) }
-
 pub fn Fit.range_km(self, sites: [Site], station: Int) -> F64 {
   sites[@anchor_station].offset_to(sites[station]).minus(@source).length()
 }
 
-pub spec fn Fit.spans_two_stations(self, picks: [Pick]) -> Bool {
-  any first in @members {
-    any second in @members {
-      0 <= first < picks.size
-        and 0 <= second < picks.size
-        and picks[first].station != picks[second].station
-    }
-  }
+// Its picks are the ones at its members' positions, and none of them was to be ignored.
+pub spec fn Fit.is_from(self, picks: [Pick], ignored: Set<Pick>) -> Bool {
+  are_at(@picks, @members, picks) and every pick in @picks { not ignored.has(pick) }
 }
 
-pub spec fn Fit.avoids(self, picks: [Pick], ignored: Set<Pick>) -> Bool {
-  every position in @members {
-    0 <= position < picks.size and not ignored.has(picks[position])
+pub spec fn are_at(chosen: [Pick], positions: [Int], picks: [Pick]) -> Bool {
+  chosen.size == positions.size and every at, position in positions {
+    0 <= position < picks.size and picks[position] == chosen[at]
   }
 }
 
@@ -96,8 +92,9 @@ pub fn best_fit(
   to_beat: F64,
   ignored: Set<Pick> = Set(),
 ) -> Fit? {
-  claim if settings.min_stations >= 2 and result is some(fit) { fit.spans_two_stations(picks) }
-  claim if result is some(fit) { fit.avoids(picks, ignored) }
+  claim if result is some(fit) {
+    fit.is_from(picks, ignored) and meets_minimums(fit.picks, settings)
+  }
 
   search = Search {
     settings,
@@ -105,7 +102,7 @@ pub fn best_fit(
     witnesses: witnesses_of(settings, sites, picks, anchor, ignored),
   }
 
-  search.fit_at(try search.best_source(to_beat), anchor)
+  search.fit_at(try search.best_source(to_beat), anchor, picks, proof_only(ignored))
 }
 
 fn witnesses_of(
@@ -116,9 +113,7 @@ fn witnesses_of(
   ignored: Set<Pick> = Set(),
 ) -> List<Witness> {
   claim every witness in result { witness.has_own_picks(picks, ignored) }
-  claim every later in 0..result.size {
-    every earlier in 0..later { result[earlier].station != result[later].station }
-  }
+  claim result.all_distinct(witness => witness.station)
 
   var witnesses = Map<Int, Witness>()
   for position, pick in picks {
@@ -153,7 +148,7 @@ fn witnesses_of(
 }
 
 fn Search.best_source(self, to_beat: F64) -> Point? {
-  claim if result is some(source) { @score(region(source, 0.0)) is not none }
+  claim if result is some(source) { @has_enough(region(source, 0.0)) }
 
   // Across a cube this small, a travel time changes by only a small part of the tolerance.
   finest_km = @settings.tolerance_s * @settings.s_speed_km_s / 4.0
@@ -215,19 +210,16 @@ fn region(center: Point, radius_km: F64) -> Region {
 
 // No source in the region scores more than this. It's none if none of them could make an event.
 fn Search.score(self, region: Region) -> F64? {
-  claim if result is not none and @settings.min_stations >= 2 {
-    @two_have_p(region, @witnesses.size)
-  }
+  claim if result is not none { @has_enough(region) }
 
   if region.anchor_range_km - region.radius_km > @settings.max_range_km { return none }
 
   var score = 0.0, stations = 0, pairs = 0, picks = 0
   for at, witness in @witnesses {
-    invariant if stations >= 1 {
-      any earlier in 0..at { @has_p(earlier, region) }
-    }
-
-    invariant if stations >= 2 { @two_have_p(region, at) }
+    invariant stations == @witnesses[..at].count(other => @has_p(other, region))
+    invariant pairs
+      == @witnesses[..at].count(other => @has_p(other, region) and @has_s(other, region))
+    invariant picks == stations + @witnesses[..at].count(other => @has_s(other, region))
 
     (p, s) = @matches(witness, region)
     score += (p?.weight else 0.0) + (s?.weight else 0.0)
@@ -242,15 +234,21 @@ fn Search.score(self, region: Region) -> F64? {
   if is_enough { score } else { none }
 }
 
-spec fn Search.has_p(self, at: Int, region: Region) -> Bool {
-  0 <= at < @witnesses.size and @matches(@witnesses[at], region).0 is not none
+spec fn Search.has_p(self, witness: Witness, region: Region) -> Bool {
+  @matches(witness, region).0 is not none
 }
 
-// Two of the first `count` witnesses have a P pick that suits the region.
-spec fn Search.two_have_p(self, region: Region, count: Int) -> Bool {
-  any later in 0..count {
-    @has_p(later, region) and any earlier in 0..later { @has_p(earlier, region) }
-  }
+spec fn Search.has_s(self, witness: Witness, region: Region) -> Bool {
+  @matches(witness, region).1 is not none
+}
+
+spec fn Search.has_enough(self, region: Region) -> Bool {
+  with_p = @witnesses.count(other => @has_p(other, region))
+  with_s = @witnesses.count(other => @has_s(other, region))
+  with_both = @witnesses.count(other => @has_p(other, region) and @has_s(other, region))
+  with_p >= @settings.min_stations
+    and with_both >= @settings.min_pairs
+    and with_p + with_s >= @settings.min_picks
 }
 
 // In a large network, a few stray picks will fit some source by chance. They're scattered, while a
@@ -268,33 +266,56 @@ fn Search.is_felt_nearby(self, source: Point) -> Bool {
   2 * agrees[..agreeing].count(does => does) >= agreeing
 }
 
-fn Search.fit_at(self, source: Point, anchor: Pick) -> Fit {
-  claim every at in 0..@witnesses.size {
-    if @has_p(at, region(source, 0.0)) {
-      any clue in @witnesses[at].p { result.members.has(clue.position) }
-    }
-  }
+fn Search.fit_at(
+  self,
+  source: Point,
+  anchor: Pick,
+  picks: [Pick],
+  ignored: ProofOnly<Set<Pick>>,
+) -> Fit {
+  proved require every witness in @witnesses { witness.has_own_picks(picks, ignored) }
+  proved require @witnesses.all_distinct(witness => witness.station)
+  proved require @has_enough(region(source, 0.0))
 
-  claim every position in result.members {
-    any witness in @witnesses {
-      (any clue in witness.p { clue.position == position })
-        or any clue in witness.s { clue.position == position }
-    }
-  }
+  claim result.is_from(picks, ignored) and meets_minimums(result.picks, @settings)
 
-  var members = List<Int>(), score = 0.0
-  for witness in @witnesses {
-    (p, s) = @matches(witness, region(source, 0.0))
-    for found in [p, s] {
-      member = found else continue
-      members.push(member.clue.position)
-      score += member.weight
+  point = region(source, 0.0)
+  var members = List<Int>(), chosen = List<Pick>(), score = 0.0
+  for at, witness in @witnesses {
+    invariant are_at(chosen, members, picks) and has_no_repeat(chosen)
+    invariant every pick in chosen { not ignored.has(pick) }
+    invariant every pick in chosen {
+      every later in at..@witnesses.size { @witnesses[later].station != pick.station }
     }
+
+    invariant chosen.count(pick => pick.phase == :p)
+      == @witnesses[..at].count(other => @has_p(other, point))
+    invariant chosen.size
+      == @witnesses[..at].count(other => @has_p(other, point))
+        + @witnesses[..at].count(other => @has_s(other, point))
+    invariant chosen.count(pick => completes_pair(chosen, pick))
+      >= @witnesses[..at].count(other => @has_p(other, point) and @has_s(other, point))
+
+    (p, s) = @matches(witness, point)
+    found = [p, s].filter_map(member => member?.clue)
+    own = found.map(clue => picks[clue.position])
+    prove own.size == Int(@has_p(witness, point)) + Int(@has_s(witness, point))
+    prove if @has_p(witness, point) { own[0].phase == :p and own[0].station == witness.station }
+    prove if @has_s(witness, point) {
+      own[own.size - 1].phase == :s and own[own.size - 1].station == witness.station
+    }
+
+    proof station_adds(chosen, own, witness.station, @has_p(witness, point), @has_s(witness, point))
+    members.extend(found.map(clue => clue.position))
+    chosen.extend(own)
+    score += p?.weight else 0.0
+    score += s?.weight else 0.0
   }
 
   origin_us = anchor.time_us - microseconds(source.length() * @anchor_slowness)
   Fit {
     members,
+    picks: chosen,
     score,
     origin_us,
     anchor_station: anchor.station,
@@ -305,6 +326,9 @@ fn Search.fit_at(self, source: Point, anchor: Pick) -> Fit {
 
 // The station's P and S picks that best suit a source in the region.
 fn Search.matches(self, witness: Witness, region: Region) -> (Match?, Match?) {
+  claim if result.0 is some(found) { witness.p.any(clue => clue.position == found.clue.position) }
+  claim if result.1 is some(found) { witness.s.any(clue => clue.position == found.clue.position) }
+
   range_km = witness.offset.minus(region.center).length()
   if range_km - region.radius_km > @settings.max_range_km { return (none, none) }
 
