@@ -48,7 +48,9 @@ pub type Picker {
   reports: ProofOnly<List<Report>> = proof_only([]),
 }
   claim identical(@grouper.settings, @settings)
-  claim every method { identical(@settings, old @settings) }
+  claim every method {
+    identical(@settings, old @settings) and identical(@grouper.sites, old @grouper.sites)
+  }
   claim every number, stream in @streams { stream.tuning.station == number }
   claim every stream in @streams {
     is_tick_count(stream.tuning.long, @settings.long_window_s, stream.tuning.rate_hz)
@@ -88,6 +90,12 @@ spec fn Picker.is_after_warm_up(self, pick: Pick) -> Bool {
     )
 }
 
+spec fn are_sites_of(sites: [Site], stations: [Station]) -> Bool {
+  sites.size == stations.size and every number, station in stations {
+    identical(sites[number], Site(station.latitude_deg, station.longitude_deg, station.elevation_m))
+  }
+}
+
 // Settings for local earthquakes, recorded at 40 to 250 samples a second.
 export fn default_settings() -> Settings { Settings {} }
 
@@ -101,11 +109,13 @@ export fn Picker.new(stations: [Station], settings: Settings) -> Picker fails Ba
       }
   }
 
+  claim if succeeds { are_sites_of(result.grouper.sites, stations) }
+
   settings.check()
 
   var streams = List<Stream>(), sites = List<Site>()
   for number, station in stations {
-    invariant streams.size == number
+    invariant streams.size == number and are_sites_of(sites, stations[..number])
     invariant every at, stream in streams {
       stream.size == 0
         and stream.tuning.station == at
@@ -173,6 +183,7 @@ fn Picker.refusal(self, block: Block, now_us: Int) -> Refusal? {
 // has come, since that's how the picker stops waiting for a silent station.
 export fn Picker.poll(edit self, now_us: Int) -> Report {
   claim terminates
+  claim result.fits_distances((old @grouper).undecided(), @settings, @grouper.sites)
   claim result.has_no_lone_station() and result.meets_minimums(@settings)
   claim every pick: Pick {
     result.copies_of(pick) + @grouper.copies_of(pick) == (old @grouper).copies_of(pick)
@@ -201,6 +212,7 @@ export fn Picker.poll(edit self, now_us: Int) -> Report {
 // Decides all the remaining picks without waiting for more data, and frees the picker.
 export fn Picker.finish(take self) -> Report {
   claim terminates
+  claim result.fits_distances(@grouper.undecided(), @settings, @grouper.sites)
   claim result.has_no_lone_station() and result.meets_minimums(@settings)
   claim every pick: Pick {
     if result.copies_of(pick) > 0 {

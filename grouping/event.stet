@@ -3,7 +3,8 @@
 part proofs/event
 
 import ../pick { Pick }
-import ../settings { Settings }
+import ../settings { Settings, is_tick_count }
+import ./geometry { Point, Site }
 
 // What a range was worked out from. The lag from P to S is the better guide, where there's both.
 pub type Basis = s_minus_p | travel_time
@@ -44,8 +45,55 @@ pub spec fn meets_minimums(picks: [Pick], settings: Settings) -> Bool {
     and picks.count(pick => completes_pair(picks, pick)) >= settings.min_pairs
 }
 
+// One source accounts for the event's origin and all of its picks. Times are counted from one of
+// the `known` picks, the anchor, and the source is placed as seen from the anchor's station.
+pub spec fn Event.fits_distances(self, known: [Pick], settings: Settings, sites: [Site]) -> Bool {
+  any anchor in known {
+    any source: Point {
+      accounts_for(@origin_us, @picks, anchor, source, settings, sites)
+    }
+  }
+}
+
+pub spec fn accounts_for(
+  origin_us: Int,
+  picks: [Pick],
+  anchor: Pick,
+  source: Point,
+  settings: Settings,
+  sites: [Site],
+) -> Bool {
+  travel_us = Size.of(anchor.time_us - origin_us) else return false
+  source.length() <= settings.max_range_km
+    and is_tick_count(
+      travel_us,
+      source.length() * (1.0 / settings.speed_km_s(anchor.phase)),
+      1_000_000,
+    )
+    and every pick in picks { is_on_time(pick, anchor, source, settings, sites) }
+}
+
+// The pick's station is in range of that source, and the pick comes when the source's wave is due.
+pub spec fn is_on_time(
+  pick: Pick,
+  anchor: Pick,
+  source: Point,
+  settings: Settings,
+  sites: [Site],
+) -> Bool {
+  from = sites.get(anchor.station) else return false
+  to = sites.get(pick.station) else return false
+  apart_us = Int.of(pick.time_us - anchor.time_us) else return false
+  range_km = from.offset_to(to).minus(source).length()
+  delay_s = F64(apart_us) / 1e6
+  due_s = range_km * (1.0 / settings.speed_km_s(pick.phase))
+    - source.length() * (1.0 / settings.speed_km_s(anchor.phase))
+  range_km <= settings.max_range_km
+    and (delay_s - due_s).abs() < settings.tolerance_s + settings.speed_error * delay_s.abs()
+}
+
 pub fn Event.new(settings: Settings, origin_us: Int, take picks: List<Pick>) -> Event {
-  claim result.picks == old picks
+  claim result.picks == old picks and result.origin_us == origin_us
 
   var ranges = List<Range>()
   for station, arrivals in picks.group_by(pick => pick.station) {

@@ -3,8 +3,8 @@
 import ../pick { Pick }
 import ../settings { Settings, microseconds, most_ticks }
 import ./event {
-  Event, has_no_repeat, meets_minimums, minimums_take_two_stations, order_keeps_minimums,
-  spans_two_stations,
+  Event, accounts_for, has_no_repeat, meets_minimums, minimums_take_two_stations,
+  order_keeps_minimums, spans_two_stations,
 }
 import ./far { Wake, widened }
 import ./geometry { Site }
@@ -27,11 +27,15 @@ pub spec fn Report.meets_minimums(self, settings: Settings) -> Bool {
   every event in @events { meets_minimums(event.picks, settings) }
 }
 
+pub spec fn Report.fits_distances(self, known: [Pick], settings: Settings, sites: [Site]) -> Bool {
+  every event in @events { event.fits_distances(known, settings, sites) }
+}
+
 pub spec fn copies(picks: [Pick], pick: Pick) -> Int { picks.count(other => other == pick) }
 
 pub type Grouper {
   pub readonly settings: Settings,
-  sites: List<Site>,
+  pub readonly sites: List<Site>,
   // Picks that haven't entered the window, since a slower station may still add earlier ones.
   waiting: List<Pick> = [],
   // The undecided picks, in order of time. None is more than the lookahead after the first, so each
@@ -43,7 +47,9 @@ pub type Grouper {
   complete_us: Int = Int.min_value(),
 }
   claim @settings.min_stations >= 2
-  claim every method { identical(@settings, old @settings) }
+  claim every method {
+    identical(@settings, old @settings) and identical(@sites, old @sites)
+  }
 
 pub fn Grouper.new(settings: Settings, take sites: List<Site>) -> Grouper {
   proved require settings.min_stations >= 2
@@ -56,6 +62,8 @@ pub spec fn Grouper.copies_of(self, pick: Pick) -> Int {
   copies(@waiting, pick) + copies(@window, pick)
 }
 
+pub spec fn Grouper.undecided(self) -> [Pick] { @waiting + @window }
+
 pub fn Grouper.add(edit self, picks: [Pick]) {
   claim every pick: Pick {
     @copies_of(pick) == (old self).copies_of(pick) + copies(picks, pick)
@@ -67,6 +75,7 @@ pub fn Grouper.add(edit self, picks: [Pick]) {
 // Decides all that can be decided, given that every pick before `until_us` has been added.
 pub fn Grouper.decide(edit self, until_us: Int) -> Report {
   claim result.has_no_lone_station() and result.meets_minimums(@settings)
+  claim result.fits_distances((old self).undecided(), @settings, @sites)
 
   // No pick is lost, made up or put in two places.
   claim every pick: Pick {
@@ -84,7 +93,10 @@ pub fn Grouper.decide(edit self, until_us: Int) -> Report {
   @waiting.retain(pick => pick.time_us >= until_us)
   ready.sort_by(pick => (pick.time_us, pick.station))
 
+  spec known = (old self).undecided()
   for at, pick in ready {
+    invariant report.fits_distances(known, @settings, @sites)
+    invariant every other in @window { known.has(other) }
     invariant every other: Pick {
       report.copies_of(other) + @copies_of(other) + copies(ready[at..], other)
         == (old self).copies_of(other)
@@ -94,7 +106,7 @@ pub fn Grouper.decide(edit self, until_us: Int) -> Report {
       // Its earthquake may have been reported already, and late picks could report it again.
       report.unmatched.push(pick)
     } else {
-      @advance(pick.time_us, edit report)
+      @advance(pick.time_us, edit report, proof_only(known))
       @window.push(pick)
       for edit wake in @wakes { wake.offer(pick) }
     }
@@ -102,7 +114,7 @@ pub fn Grouper.decide(edit self, until_us: Int) -> Report {
 
   // Time may go back once the window is empty, or one wild clock reading would make all picks late.
   if until_us > @complete_us or @window.is_empty() { @complete_us = until_us }
-  @advance(@complete_us, edit report)
+  @advance(@complete_us, edit report, proof_only(known))
   report
 }
 
@@ -113,7 +125,12 @@ fn lookahead_us(settings: Settings) -> Int {
   microseconds(travel_s * (1.0 + settings.speed_error) + 2.0 * settings.tolerance_s)
 }
 
-fn Grouper.advance(edit self, until_us: Int, edit report: Report) {
+fn Grouper.advance(edit self, until_us: Int, edit report: Report, known: ProofOnly<List<Pick>>) {
+  proved require every pick in @window { known.has(pick) }
+  proved require report.fits_distances(known, @settings, @sites)
+
+  claim report.fits_distances(known, @settings, @sites)
+    and every pick in @window { known.has(pick) }
   claim if (old report).has_no_lone_station() { report.has_no_lone_station() }
   claim if (old report).meets_minimums(@settings) { report.meets_minimums(@settings) }
   claim every pick: Pick {
@@ -125,13 +142,19 @@ fn Grouper.advance(edit self, until_us: Int, edit report: Report) {
 
   while not @window.is_empty() and @window[0].time_us + lookahead_us(@settings) < until_us {
     decreases @window.size
+    invariant report.fits_distances(known, @settings, @sites)
+      and every pick in @window { known.has(pick) }
 
     @wakes.retain(wake => not wake.has_passed(@window[0].time_us))
     if @next_event() is some(fit) {
       picks = extract(edit @window, fit.members)
       proof order_keeps_minimums(fit.picks, picks, @settings)
       proof minimums_take_two_stations(picks, @settings)
-      report.events.push(Event(@settings, fit.origin_us, picks))
+      prove every pick in picks { fit.picks.has(pick) }
+      prove accounts_for(fit.origin_us, picks, fit.anchor, fit.source, @settings, @sites)
+      event = Event(@settings, fit.origin_us, picks)
+      prove event.fits_distances(known, @settings, @sites)
+      report.events.push(event)
     } else {
       report.unmatched.push(@window.remove(0))
     }
@@ -143,7 +166,9 @@ fn Grouper.advance(edit self, until_us: Int, edit report: Report) {
 fn Grouper.next_event(edit self) -> Fit? {
   claim @window == old @window
   claim if result is some(fit) {
-    are_at(fit.picks, fit.members, @window) and meets_minimums(fit.picks, @settings)
+    are_at(fit.picks, fit.members, @window)
+      and fit.is_sound(@settings, @sites)
+      and @window.has(fit.anchor)
   }
 
   var taken = Set.of(@wakes.flat_map(wake => wake.owned()))
@@ -198,7 +223,7 @@ fn station_count(picks: [Pick]) -> Int { Set.of(picks.map(pick => pick.station))
 // same picks. Without that second look, a stray pick could bend a real event's picks to fit itself.
 fn Grouper.strongest_fit(self, taken: Set<Pick>) -> Fit? {
   claim if result is some(fit) {
-    fit.is_from(@window, taken) and meets_minimums(fit.picks, @settings)
+    fit.is_from(@window, taken) and fit.is_sound(@settings, @sites) and @window.has(fit.anchor)
   }
 
   if taken.has(@window[0]) { return none }
@@ -236,6 +261,10 @@ spec fn names_no_repeat(positions: [Int], picks: [Pick]) -> Bool {
 // Moves out the picks at these positions, and keeps the order of both parts.
 fn extract(edit picks: List<Pick>, positions: [Int]) -> List<Pick> {
   claim if names_no_repeat(positions, old picks) { has_no_repeat(result) }
+  claim every pick in result {
+    any at in positions { 0 <= at < (old picks).size and (old picks)[at] == pick }
+  }
+
   claim picks.size + result.size == (old picks).size
   claim every at in positions {
     if 0 <= at < (old picks).size { result.has((old picks)[at]) }

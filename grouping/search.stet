@@ -7,7 +7,9 @@
 
 import ../pick { Phase, Pick }
 import ../settings { Settings, microseconds }
-import ./event { completes_pair, has_no_repeat, meets_minimums, station_adds }
+import ./event {
+  accounts_for, completes_pair, is_on_time, has_no_repeat, meets_minimums, station_adds,
+}
 import ./geometry { Point, Site }
 
 pub data Fit {
@@ -18,20 +20,26 @@ pub data Fit {
   // Each member adds 1 if it's exactly on time, and less down to 0 at the edge of its tolerance.
   score: F64,
   origin_us: Int,
+  anchor: Pick,
   // Where the source is, as seen from the anchor's station.
-  anchor_station: Int,
   source: Point,
   // False if the stations around the source saw too little of it for it to be believed.
   is_felt_nearby: Bool,
 }
 
 pub fn Fit.range_km(self, sites: [Site], station: Int) -> F64 {
-  sites[@anchor_station].offset_to(sites[station]).minus(@source).length()
+  sites[@anchor.station].offset_to(sites[station]).minus(@source).length()
 }
 
 // Its picks are the ones at its members' positions, and none of them was to be ignored.
 pub spec fn Fit.is_from(self, picks: [Pick], ignored: Set<Pick>) -> Bool {
   are_at(@picks, @members, picks) and every pick in @picks { not ignored.has(pick) }
+}
+
+// It has enough picks for an event, and its source accounts for them.
+pub spec fn Fit.is_sound(self, settings: Settings, sites: [Site]) -> Bool {
+  meets_minimums(@picks, settings)
+    and accounts_for(@origin_us, @picks, @anchor, @source, settings, sites)
 }
 
 pub spec fn are_at(chosen: [Pick], positions: [Int], picks: [Pick]) -> Bool {
@@ -64,6 +72,27 @@ spec fn Witness.has_own_picks(self, picks: [Pick], ignored: Set<Pick>) -> Bool {
     and every clue in @s { clue.is_of(@station, :s, picks, ignored) }
 }
 
+spec fn Clue.is_timed_from(self, anchor: Pick, settings: Settings, picks: [Pick]) -> Bool {
+  pick = picks.get(@position) else return false
+  apart_us = Int.of(pick.time_us - anchor.time_us) else return false
+  identical(@delay_s, F64(apart_us) / 1e6)
+    and identical(@tolerance_s, settings.tolerance_s + settings.speed_error * @delay_s.abs())
+}
+
+spec fn Witness.is_seen_from(
+  self,
+  anchor: Pick,
+  settings: Settings,
+  sites: [Site],
+  picks: [Pick],
+) -> Bool {
+  from = sites.get(anchor.station) else return false
+  to = sites.get(@station) else return false
+  identical(@offset, from.offset_to(to))
+    and (every clue in @p { clue.is_timed_from(anchor, settings, picks) })
+    and every clue in @s { clue.is_timed_from(anchor, settings, picks) }
+}
+
 // Every point within `radius_km` of a center. A radius of 0 is one source.
 data Region { center: Point, radius_km: F64, anchor_range_km: F64 }
 
@@ -93,7 +122,7 @@ pub fn best_fit(
   ignored: Set<Pick> = Set(),
 ) -> Fit? {
   claim if result is some(fit) {
-    fit.is_from(picks, ignored) and meets_minimums(fit.picks, settings)
+    fit.is_from(picks, ignored) and fit.anchor == anchor and fit.is_sound(settings, sites)
   }
 
   search = Search {
@@ -102,7 +131,13 @@ pub fn best_fit(
     witnesses: witnesses_of(settings, sites, picks, anchor, ignored),
   }
 
-  search.fit_at(try search.best_source(to_beat), anchor, picks, proof_only(ignored))
+  search.fit_at(
+    try search.best_source(to_beat),
+    anchor,
+    picks,
+    proof_only(ignored),
+    proof_only(sites),
+  )
 }
 
 fn witnesses_of(
@@ -112,13 +147,18 @@ fn witnesses_of(
   anchor: Pick,
   ignored: Set<Pick> = Set(),
 ) -> List<Witness> {
-  claim every witness in result { witness.has_own_picks(picks, ignored) }
+  claim every witness in result {
+    witness.has_own_picks(picks, ignored) and witness.is_seen_from(anchor, settings, sites, picks)
+  }
+
   claim result.all_distinct(witness => witness.station)
 
   var witnesses = Map<Int, Witness>()
   for position, pick in picks {
     invariant every station, witness in witnesses {
-      witness.station == station and witness.has_own_picks(picks, ignored)
+      witness.station == station
+        and witness.has_own_picks(picks, ignored)
+        and witness.is_seen_from(anchor, settings, sites, picks)
     }
 
     if ignored.has(pick) { continue }
@@ -212,7 +252,7 @@ fn region(center: Point, radius_km: F64) -> Region {
 fn Search.score(self, region: Region) -> F64? {
   claim if result is not none { @has_enough(region) }
 
-  if region.anchor_range_km - region.radius_km > @settings.max_range_km { return none }
+  if not (region.anchor_range_km - region.radius_km <= @settings.max_range_km) { return none }
 
   var score = 0.0, stations = 0, pairs = 0, picks = 0
   for at, witness in @witnesses {
@@ -246,7 +286,8 @@ spec fn Search.has_enough(self, region: Region) -> Bool {
   with_p = @witnesses.count(other => @has_p(other, region))
   with_s = @witnesses.count(other => @has_s(other, region))
   with_both = @witnesses.count(other => @has_p(other, region) and @has_s(other, region))
-  with_p >= @settings.min_stations
+  region.anchor_range_km - region.radius_km <= @settings.max_range_km
+    and with_p >= @settings.min_stations
     and with_both >= @settings.min_pairs
     and with_p + with_s >= @settings.min_picks
 }
@@ -272,18 +313,29 @@ fn Search.fit_at(
   anchor: Pick,
   picks: [Pick],
   ignored: ProofOnly<Set<Pick>>,
+  sites: ProofOnly<List<Site>>,
 ) -> Fit {
   proved require every witness in @witnesses { witness.has_own_picks(picks, ignored) }
   proved require @witnesses.all_distinct(witness => witness.station)
+  proved require every witness in @witnesses {
+    witness.is_seen_from(anchor, @settings, sites, picks)
+  }
+
+  proved require identical(@anchor_slowness, 1.0 / @settings.speed_km_s(anchor.phase))
   proved require @has_enough(region(source, 0.0))
 
-  claim result.is_from(picks, ignored) and meets_minimums(result.picks, @settings)
+  claim result.is_from(picks, ignored)
+    and result.anchor == anchor
+    and result.is_sound(@settings, sites)
 
   point = region(source, 0.0)
   var members = List<Int>(), chosen = List<Pick>(), score = 0.0
   for at, witness in @witnesses {
     invariant are_at(chosen, members, picks) and has_no_repeat(chosen)
-    invariant every pick in chosen { not ignored.has(pick) }
+    invariant every pick in chosen {
+      not ignored.has(pick) and is_on_time(pick, anchor, source, @settings, sites)
+    }
+
     invariant every pick in chosen {
       every later in at..@witnesses.size { @witnesses[later].station != pick.station }
     }
@@ -305,6 +357,11 @@ fn Search.fit_at(
       own[own.size - 1].phase == :s and own[own.size - 1].station == witness.station
     }
 
+    prove if @has_p(witness, point) { is_on_time(own[0], anchor, source, @settings, sites) }
+    prove if @has_s(witness, point) {
+      is_on_time(own[own.size - 1], anchor, source, @settings, sites)
+    }
+
     proof station_adds(chosen, own, witness.station, @has_p(witness, point), @has_s(witness, point))
     members.extend(found.map(clue => clue.position))
     chosen.extend(own)
@@ -318,19 +375,32 @@ fn Search.fit_at(
     picks: chosen,
     score,
     origin_us,
-    anchor_station: anchor.station,
+    anchor,
     source,
     is_felt_nearby: @is_felt_nearby(source),
   }
 }
 
+// If the region is one source, the station is in range of it and the clue is on time for it.
+spec fn Search.suits(self, clue: Clue, phase: Phase, witness: Witness, region: Region) -> Bool {
+  range_km = witness.offset.minus(region.center).length()
+  due_s = range_km * (1.0 / @settings.speed_km_s(phase)) - region.anchor_range_km * @anchor_slowness
+  region.radius_km != 0.0
+    or (range_km <= @settings.max_range_km and (clue.delay_s - due_s).abs() < clue.tolerance_s)
+}
+
 // The station's P and S picks that best suit a source in the region.
 fn Search.matches(self, witness: Witness, region: Region) -> (Match?, Match?) {
-  claim if result.0 is some(found) { witness.p.any(clue => clue.position == found.clue.position) }
-  claim if result.1 is some(found) { witness.s.any(clue => clue.position == found.clue.position) }
+  claim if result.0 is some(found) {
+    witness.p.any(clue => identical(clue, found.clue)) and @suits(found.clue, :p, witness, region)
+  }
+
+  claim if result.1 is some(found) {
+    witness.s.any(clue => identical(clue, found.clue)) and @suits(found.clue, :s, witness, region)
+  }
 
   range_km = witness.offset.minus(region.center).length()
-  if range_km - region.radius_km > @settings.max_range_km { return (none, none) }
+  if not (range_km - region.radius_km <= @settings.max_range_km) { return (none, none) }
 
   // From afar, two stations lie in nearly one direction, so their ranges change almost together.
   // This bounds the difference between the two directions (the Dunkl-Williams inequality).
@@ -364,7 +434,12 @@ inline fn Search.best_match(
   region: Region,
 ) -> Match? {
   claim if result is some(found) {
-    any clue in clues { clue.position == found.clue.position }
+    any clue in clues { identical(clue, found.clue) }
+  }
+
+  claim if region.radius_km == 0.0 and result is some(found) {
+    (found.clue.delay_s - (range_km * slowness - region.anchor_range_km * @anchor_slowness)).abs()
+      < found.clue.tolerance_s
   }
 
   predicted_s = range_km * slowness - region.anchor_range_km * @anchor_slowness
