@@ -201,6 +201,11 @@ export fn Picker.poll(edit self, now_us: Int) -> Report {
     }
   }
 
+  // Even if a station is silent, it holds a pick for only so long.
+  claim every pick in @grouper.undecided() {
+    pick.time_us + microseconds(@settings.max_delay_s) + @grouper.wait_us() >= now_us
+  }
+
   settled_us = @streams.map(stream => stream.settled_us() else -farthest_us).min() else 0
   delay_us = microseconds(@settings.max_delay_s)
   until_us = if now_us > settled_us + delay_us { now_us - delay_us } else { settled_us }
@@ -227,5 +232,13 @@ export fn Picker.finish(take self) -> Report {
   }
 
   var grouper = take @grouper
-  grouper.decide(Int.max_value())
+  report = grouper.decide(Int.max_value())
+
+  // No sample's time is anywhere near that, so nothing is held back.
+  prove every pick in grouper.undecided() {
+    grouper.copies_of(pick) > 0 and pick.time_us <= farthest_us
+  }
+
+  prove grouper.undecided().is_empty()
+  report
 }

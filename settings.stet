@@ -84,9 +84,6 @@ pub fn Settings.longest_lag_s(self) -> F64 {
   @max_range_km / @s_speed_km_s - @max_range_km / @p_speed_km_s
 }
 
-// No span of time that comes from checked settings has more ticks than this.
-pub const most_ticks = 1 << 50
-
 // The count is how many ticks the span has, to the nearest one.
 pub spec fn is_tick_count(count: Size, span_s: F64, rate_hz: Int) -> Bool {
   F64(count) == (span_s * F64(rate_hz)).round()
@@ -96,7 +93,7 @@ pub spec fn is_tick_count(count: Size, span_s: F64, rate_hz: Int) -> Bool {
 pub fn ticks(span_s: F64, rate_hz: Int) -> Size {
   claim is_tick_count(result, span_s, rate_hz)
 
-  count = (span_s * F64(rate_hz)).round().to_int(0, most_ticks)
+  count = (span_s * F64(rate_hz)).round().to_int(0, 1 << 50)
   count else panic("the settings were checked")
 }
 

@@ -27,6 +27,12 @@ pub spec fn spans_two_stations(picks: [Pick]) -> Bool {
   }
 }
 
+pub spec fn is_in_order(picks: [Pick]) -> Bool {
+  every later in 0..picks.size {
+    every earlier in 0..later { picks[earlier].time_us <= picks[later].time_us }
+  }
+}
+
 // No station has two picks of one phase.
 pub spec fn has_no_repeat(picks: [Pick]) -> Bool {
   picks.all_distinct(pick => (pick.station, pick.phase))

@@ -1,9 +1,9 @@
 // Sorts picks into events and leftovers, from the oldest to the newest.
 
 import ../pick { Pick }
-import ../settings { Settings, microseconds, most_ticks }
+import ../settings { Settings, microseconds }
 import ./event {
-  Event, accounts_for, has_no_repeat, meets_minimums, minimums_take_two_stations,
+  Event, accounts_for, has_no_repeat, is_in_order, meets_minimums, minimums_take_two_stations,
   order_keeps_minimums, spans_two_stations,
 }
 import ./far { Wake, widened }
@@ -47,6 +47,7 @@ pub type Grouper {
   complete_us: Int = Int.min_value(),
 }
   claim @settings.min_stations >= 2
+  claim is_in_order(@window) and every pick in @window { pick.time_us <= @complete_us }
   claim every method {
     identical(@settings, old @settings) and identical(@sites, old @sites)
   }
@@ -61,6 +62,9 @@ pub fn Grouper.new(settings: Settings, take sites: List<Site>) -> Grouper {
 pub spec fn Grouper.copies_of(self, pick: Pick) -> Int {
   copies(@waiting, pick) + copies(@window, pick)
 }
+
+// How long a pick waits for the others of its earthquake. That depends only on the settings.
+pub spec fn Grouper.wait_us(self) -> Int { lookahead_us(@settings) }
 
 pub spec fn Grouper.undecided(self) -> [Pick] { @waiting + @window }
 
@@ -82,12 +86,8 @@ pub fn Grouper.decide(edit self, until_us: Int) -> Report {
     result.copies_of(pick) + @copies_of(pick) == (old self).copies_of(pick)
   }
 
-  // Given long enough, nothing is held back.
-  claim if every pick: Pick {
-    (old self).copies_of(pick) == 0 or pick.time_us + most_ticks < until_us
-  } {
-    @waiting.is_empty() and @window.is_empty()
-  }
+  // No pick is kept waiting for longer than the lookahead.
+  claim every pick in @undecided() { pick.time_us + @wait_us() >= until_us }
 
   var ready = @waiting.filter(pick => pick.time_us < until_us), report = Report {}
   @waiting.retain(pick => pick.time_us >= until_us)
@@ -96,6 +96,7 @@ pub fn Grouper.decide(edit self, until_us: Int) -> Report {
   spec known = (old self).undecided()
   for at, pick in ready {
     invariant report.fits_distances(known, @settings, @sites)
+    invariant every other in @waiting { other.time_us >= until_us }
     invariant every other in @window { known.has(other) }
     invariant every other: Pick {
       report.copies_of(other) + @copies_of(other) + copies(ready[at..], other)
@@ -107,6 +108,7 @@ pub fn Grouper.decide(edit self, until_us: Int) -> Report {
       report.unmatched.push(pick)
     } else {
       @advance(pick.time_us, edit report, proof_only(known))
+      @complete_us = pick.time_us
       @window.push(pick)
       for edit wake in @wakes { wake.offer(pick) }
     }
@@ -138,7 +140,8 @@ fn Grouper.advance(edit self, until_us: Int, edit report: Report, known: ProofOn
       == (old report).copies_of(pick) + copies(old @window, pick)
   }
 
-  claim @window.is_empty() or @window[0].time_us + most_ticks >= until_us
+  claim @complete_us == old @complete_us and @waiting == old @waiting
+  claim every pick in @window { pick.time_us + @wait_us() >= until_us }
 
   while not @window.is_empty() and @window[0].time_us + lookahead_us(@settings) < until_us {
     decreases @window.size
@@ -265,6 +268,7 @@ fn extract(edit picks: List<Pick>, positions: [Int]) -> List<Pick> {
     any at in positions { 0 <= at < (old picks).size and (old picks)[at] == pick }
   }
 
+  claim if is_in_order(old picks) { is_in_order(picks) }
   claim picks.size + result.size == (old picks).size
   claim every at in positions {
     if 0 <= at < (old picks).size { result.has((old picks)[at]) }
@@ -276,6 +280,12 @@ fn extract(edit picks: List<Pick>, positions: [Int]) -> List<Pick> {
 
   var taken = List<Pick>(), kept = List<Pick>()
   for position, pick in picks {
+    invariant if is_in_order(picks) {
+      is_in_order(kept) and every other in kept {
+        every later in position..picks.size { other.time_us <= picks[later].time_us }
+      }
+    }
+
     invariant if names_no_repeat(positions, picks) {
       has_no_repeat(taken) and every later in position..picks.size {
         if positions.has(later) {
