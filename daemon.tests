@@ -28,6 +28,18 @@ const lively = Settings {
   max_delay_s: 10.0,
 }
 
+type Setup = usual | strict | hair_trigger | slow_to_see_flat | exacting
+
+fn Setup.settings(self) -> Settings {
+  match self {
+    :usual => lively
+    :strict => Settings { ..lively, min_stations: 3, min_pairs: 2, min_picks: 5 }
+    :hair_trigger => Settings { ..lively, vertical_ratio: 1.1, horizontal_ratio: 1.1 }
+    :slow_to_see_flat => Settings { ..lively, flat_s: 1.0 }
+    :exacting => Settings { ..lively, max_range_km: 20.0, tolerance_s: 0.1, max_delay_s: 0.0 }
+  }
+}
+
 type Link = Int where 0 <= it < 3
 type Ground = quiet | shaking | full_scale | filled
 
@@ -49,23 +61,25 @@ type StationLog {
   stream: Stream,
   due_us: Int,
   times_us: List<Int> = [],
+  north: List<i32> = [],
+  // The samples that came first after a gap.
   restarts: List<Int> = [],
   picks: List<Pick> = [],
 }
 
 type Daemon { picker: Picker, logs: List<StationLog>, rng: random.Rng, reports: List<Report> = [] }
 
-fn Daemon.new(era: Era, seed: Int) -> Daemon {
+fn Daemon.new(settings: Settings, era: Era, seed: Int) -> Daemon {
   stations = List.filled_by(3, at => {
     (latitude_deg, longitude_deg) = places[at]
     Station { latitude_deg, longitude_deg, elevation_m: 0.0, rate_hz: rates[at] }
   })
 
   logs = List.filled_by(3, at => {
-    StationLog { stream: Stream(Tuning(at, rates[at], lively)), due_us: era.start_us }
+    StationLog { stream: Stream(Tuning(at, rates[at], settings)), due_us: era.start_us }
   })
 
-  Daemon { picker: Picker(stations, lively), logs, rng: random.new(seed) }
+  Daemon { picker: Picker(stations, settings), logs, rng: random.new(seed) }
 }
 
 // Four seconds of it, with anything of note in the last three.
@@ -116,7 +130,23 @@ fn Daemon.push(edit self, station: Link, ground: Ground, start: Start) {
   if first_sample == 0 or samples_late > 0.5 { log.restarts.push(first_sample) }
   for at in 0..vertical.size { log.times_us.push(start_us + offset_us(at, rate_hz)) }
   log.due_us = start_us + 4 * second
-  log.picks.extend(log.stream.push(start_us, vertical, north, east))
+  log.north.extend(north)
+
+  // A poll relies on this promise, and would take an earlier pick for a late one.
+  promised_us = log.stream.settled_us() else Int.min_value()
+  picks = log.stream.push(start_us, vertical, north, east)
+  expect picks.all(pick => pick.time_us >= promised_us)
+  expect log.stream.settled_us() is some(settled_us) and settled_us >= promised_us
+  log.picks.extend(picks)
+}
+
+// The sample comes first after a gap, whether that was left out or filled with `flat` equal values.
+fn StationLog.is_restart(self, sample: Int, flat: Int) -> Bool {
+  if @restarts.has(sample) { return true }
+  if sample < flat { return false }
+
+  filler = @north[sample - 1]
+  @north[sample] != filler and @north[sample - flat..sample].all(value => value == filler)
 }
 
 fn Daemon.call(edit self, call: Call) {
@@ -130,8 +160,9 @@ fn Daemon.call(edit self, call: Call) {
 }
 
 // Makes the calls, checks all that was reported, and returns how many events there were.
-fn run(era: Era, seed: Int, calls: [Call]) -> Int {
-  var daemon = Daemon(era, seed)
+fn run(setup: Setup, era: Era, seed: Int, calls: [Call]) -> Int {
+  settings = setup.settings()
+  var daemon = Daemon(settings, era, seed)
   for call in calls { daemon.call(call) }
 
   Daemon { picker, logs, reports, .. } = take daemon
@@ -143,12 +174,16 @@ fn run(era: Era, seed: Int, calls: [Call]) -> Int {
   for pick in picks {
     log = logs[pick.station]
     expect pick.time_us == log.times_us[pick.sample]
-    expect not log.restarts.any(restart => restart <= pick.sample < restart + rates[pick.station])
+
+    // The long window is one second, and a flat stretch is never less than 8 samples.
+    rate_hz = rates[pick.station]
+    flat = max(whole((settings.flat_s * F64(rate_hz)).round()), 8)
+    for back in 0..rate_hz { expect not log.is_restart(pick.sample - back, flat) }
   }
 
   for event in events {
     expect event.picks == in_order(event.picks)
-    expect event.picks.count(pick => pick.phase == :p) >= 2
+    expect event.picks.count(pick => pick.phase == :p) >= settings.min_stations
     expect event.ranges.map(range => range.station).sorted()
       == Set.of(event.picks.map(pick => pick.station)).keys().sorted()
     expect event.ranges.all(range => range.km.is_finite() and range.km >= 0.0)
@@ -159,12 +194,17 @@ fn run(era: Era, seed: Int, calls: [Call]) -> Int {
 
 type Calls = List<Call> where it.size <= 24
 
-test "no calls make it panic, lose a pick or mistime one" (era: Era, seed: Int, calls: Calls) {
+test "no calls make it panic, lose a pick or mistime one" (
+  setup: Setup,
+  era: Era,
+  seed: Int,
+  calls: Calls,
+) {
   // Every run has picks to group, whatever else is drawn.
-  _ = run(era, seed, [Call.earthquake] + calls + [Call.earthquake])
+  _ = run(setup, era, seed, [Call.earthquake] + calls + [Call.earthquake])
 }
 
 test "the drawn daemon's earthquakes do become events, in every era" {
   calls = [Call.earthquake, :poll_after_s(0), :block(1, :full_scale, :after_s(9)), :earthquake]
-  expect run(each(Era.all), each(0..5), calls) >= 2
+  expect run(:usual, each(Era.all), each(0..5), calls) >= 2
 }

@@ -188,6 +188,12 @@ test "a bad station is named" {
   expect Picker([bad], Settings {}) fails BadSetting { .. }
 }
 
+test "a network with no stations reports nothing" {
+  var picker = new_picker(0)
+  expect picker.poll(each(Int.min_value(), 0, Int.max_value())) == Report {}
+  expect picker.finish() == Report {}
+}
+
 expect Picker([illapel], Settings { min_stations: 1 }) fails BadSetting { .. }
 
 test "settings at the ends of their ranges don't make it panic" {
