@@ -42,7 +42,7 @@ pub type Grouper {
   // decision sees the same picks however the data came in.
   window: List<Pick> = [],
   // The earthquakes whose far arrivals may be in the window, or still to come.
-  wakes: List<Wake> = [],
+  pub readonly wakes: List<Wake> = [],
   // All the picks before this time are taken to have come.
   complete_us: Int = Int.min_value(),
 }
@@ -235,18 +235,18 @@ fn Grouper.strongest_fit(self, taken: Set<Pick>) -> Fit? {
   for position in oldest.members {
     if position == 0 or @window[position].phase != :p { continue }
     rival = best_fit(@settings, @sites, @window, @window[position], best.score, taken) else continue
-    if rival.is_felt_nearby { best = rival }
+    if rival.is_felt_nearby and not @is_echo_of(rival, best) { best = rival }
   }
 
-  if @is_echo_of(best, oldest) { oldest } else { best }
+  best
 }
 
-// Whether a rival is only the oldest fit's own far arrivals, which can outnumber its near ones.
-fn Grouper.is_echo_of(self, rival: Fit, oldest: Fit) -> Bool {
-  in_both = oldest.members.count(position => rival.members.has(position))
-  if not oldest.is_felt_nearby or 2 * in_both >= oldest.members.size { return false }
+// Whether a rival is only a fit's own far arrivals, which can outnumber its near ones.
+fn Grouper.is_echo_of(self, rival: Fit, fit: Fit) -> Bool {
+  in_both = fit.members.count(position => rival.members.has(position))
+  if not fit.is_felt_nearby or 2 * in_both >= fit.members.size { return false }
 
-  wake = Wake(@settings, @sites, @window, widened(@settings, @sites, @window, oldest))
+  wake = Wake(@settings, @sites, @window, widened(@settings, @sites, @window, fit))
   3 * rival.picks.count(pick => wake.explains(pick)) >= 2 * rival.members.size
 }
 
