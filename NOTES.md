@@ -19,8 +19,9 @@
    a second time.
 
 ## Other rules
-- After a station's first sample, and after each gap, nothing is picked for `long_window_s`. A real
-  arrival in that time is lost, and so is one in the last 0.3 s (by default) before a gap or the end.
+- After a station's first sample, and after each gap, nothing is picked for `long_window_s`,
+  counted in samples to the nearest one. A real arrival in that time is lost, and so is one in the
+  last 0.3 s (by default) before a gap or the end.
 - A channel that holds one value for `flat_s`, and for at least 8 samples, counts as a gap when it
   stops and again when it moves. That covers clipping, and test data with no noise. A shorter fill
   can't be told from motion, and may be picked.
@@ -30,6 +31,7 @@
   So a strong S is picked even where its P was missed.
 - One station's picks are at least `short_window_s` apart.
 - A block that overlaps the station's last one by more than half a sample is refused whole.
+- A block that starts or ends more than 2^60 microseconds (36,000 years) from 1970 is refused.
 - Sample rates are whole numbers of hertz, and a station's never changes.
 - Two sensors that are listed as two stations count as two, even at one site.
 - If n stations agree on a source, at least half of the n nearest have to be among them. Stations

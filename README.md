@@ -78,25 +78,43 @@ A wave that's weaker than the coda it arrives in is missed. When picks come ever
 every station, as in the last row, some fit together by chance, so raise `min_picks` and `min_pairs`.
 A poll can take a while in a large, busy network, so don't make it on the thread that reads the links.
 
+Timing can't always tell whose a pick is. On made-up long networks, about 3 in 10,000 small
+earthquakes were lost or damaged by a bigger one's far arrivals, and 1 in 100,000 lone ones were lost.
+There are three known causes, which grouping/long_network.tests tells from any new one:
+- A few stations can't say which way a source lies, so it's put among others that didn't see it.
+- An event takes a stray or another earthquake's pick, and is bent by it.
+- A chance fit of two earthquakes' picks is put far away, and takes some as its far arrivals.
+
 ## What's proved
 
-These hold for every call that returns.
-- Every event has picks from at least two different stations.
-- Grouping never loses a pick, makes one up or puts one in two places. After each poll, a pick is in
-  one event, unmatched, or still waiting. `finish` reports none twice; that it leaves none out is
-  only tested.
-- A station's picks name samples that it has pushed, and no sample is picked twice.
-- When a block starts more than half a sample late, nothing is picked in the long window of samples
-  that follows. Turning `long_window_s` into a count of samples is only tested.
-- A refused block changes nothing.
+These are proved of the calls that a daemon makes, in any order, for every call that doesn't panic.
+
+- **Every call of `push`, `poll` and `finish` ends.** How long it takes is only measured.
+- **Each pick comes out exactly once,** in one event or as unmatched, by the time `finish` returns.
+  Nothing else comes out, and no sample is picked twice. Whether a wave gets a pick is only tested.
+- **A poll holds no pick for longer** than `max_delay_s` plus a wait that the settings fix. How long
+  that wait is, and that a poll doesn't decide too soon, are only tested.
+- **A pick names a sample that was pushed, and has that sample's time:** its block's start, plus its
+  place in the block over the sample rate, to the nearest microsecond.
+- **Nothing is picked in the `long_window_s` of samples after a start or a gap,** to the nearest
+  sample. A gap is a sample that comes more than half a sample, and a microsecond, late. A gap that
+  was filled with one value is only tested.
+- **Every event has picks from at least two stations, and meets the minimums** `min_stations`,
+  `min_pairs` and `min_picks`. It has at most one P and one S from a station.
+- **One source accounts for an event's origin time and all its picks.** Each of its stations is within
+  `max_range_km` of that source. Each pick is within `tolerance_s` of when its wave is due, plus
+  `speed_error` of its time from the pick that the search began with. The proof uses the library's
+  own geometry, so that its distances are the true ones is only tested, as is the bound that follows
+  for any two picks.
+- **A refused block changes nothing.** Which blocks are refused is only tested.
 
 ## What's only tested
 
-- That picks land on the right sample, with the right time and phase, and are handed on to grouping.
-- That earthquakes are found at all, that an event's timing fits the distances, that it meets the
-  minimums in the settings, and that its ranges are about right.
-- That an earthquake's arrivals at far stations don't report it again, move it, or hide another one.
-- That a gap filled with one value isn't picked.
+- That picks land on the wave's first sample, with the right phase.
+- That earthquakes are found at all, and that their origin times and ranges are about right.
+- That an event's picks are in order of time, with each station's P before its S.
+- That an earthquake's arrivals at far stations don't report it again, and that, but for the known
+  causes above, they don't move it or hide another one.
 - That block sizes, station order and polling don't change the results while data is on time.
-- That bad input is refused without a panic. Indexes and arithmetic are checked at run time, and a
+- That nothing panics, on bad input or good. Indexes and arithmetic are checked at run time, and a
   failed check, or running out of memory, aborts the process unless the call is in `quakepick_TRY`.
