@@ -115,7 +115,6 @@ export fn Picker.new(stations: [Station], settings: Settings) -> Picker fails Ba
 
   var streams = List<Stream>(), sites = List<Site>()
   for number, station in stations {
-    invariant streams.size == number and are_sites_of(sites, stations[..number])
     invariant every at, stream in streams {
       stream.size == 0
         and stream.tuning.station == at

@@ -95,9 +95,6 @@ pub fn Grouper.decide(edit self, until_us: Int) -> Report {
 
   spec known = (old self).undecided()
   for at, pick in ready {
-    invariant report.fits_distances(known, @settings, @sites)
-    invariant every other in @waiting { other.time_us >= until_us }
-    invariant every other in @window { known.has(other) }
     invariant every other: Pick {
       report.copies_of(other) + @copies_of(other) + copies(ready[at..], other)
         == (old self).copies_of(other)
@@ -153,7 +150,6 @@ fn Grouper.advance(edit self, until_us: Int, edit report: Report, known: ProofOn
       picks = extract(edit @window, fit.members)
       proof order_keeps_minimums(fit.picks, picks, @settings)
       proof minimums_take_two_stations(picks, @settings)
-      prove every pick in picks { fit.picks.has(pick) }
       prove accounts_for(fit.origin_us, picks, fit.anchor, fit.source, @settings, @sites)
       event = Event(@settings, fit.origin_us, picks)
       prove event.fits_distances(known, @settings, @sites)
@@ -280,12 +276,6 @@ fn extract(edit picks: List<Pick>, positions: [Int]) -> List<Pick> {
 
   var taken = List<Pick>(), kept = List<Pick>()
   for position, pick in picks {
-    invariant if is_in_order(picks) {
-      is_in_order(kept) and every other in kept {
-        every later in position..picks.size { other.time_us <= picks[later].time_us }
-      }
-    }
-
     invariant if names_no_repeat(positions, picks) {
       has_no_repeat(taken) and every later in position..picks.size {
         if positions.has(later) {

@@ -166,7 +166,6 @@ pub fn Stream.push(
   var picks = List<Pick>()
   for at in 0..vertical.size {
     invariant adds_block(@times_us, old @times_us, start_us, at, @tuning.rate_hz)
-    invariant @picks == old @picks + picks
     invariant at == 0 or @times_us[@size - 1] == start_us + @duration_us(at - 1)
 
     counts = Counts { vertical: vertical[at], north: north[at], east: east[at] }

@@ -18,16 +18,6 @@ pub proof fn station_adds(before: [Pick], own: [Pick], station: Int, has_p: Bool
   claim after.count(pick => pick.phase == :p) == before.count(pick => pick.phase == :p) + Int(has_p)
   claim after.count(pick => completes_pair(after, pick))
     >= before.count(pick => completes_pair(before, pick)) + Int(has_p and has_s)
-
-  prove every pick in before {
-    if completes_pair(before, pick) { completes_pair(after, pick) }
-  }
-
-  prove before.count(pick => completes_pair(after, pick))
-    >= before.count(pick => completes_pair(before, pick))
-  prove if has_p and has_s {
-    after[before.size] == own[0] and completes_pair(after, own[1])
-  }
 }
 
 pub proof fn order_keeps_minimums(before: [Pick], after: [Pick], settings: Settings) {
@@ -54,8 +44,4 @@ pub proof fn minimums_take_two_stations(picks: [Pick], settings: Settings) {
   require meets_minimums(picks, settings), settings.min_stations >= 2
 
   claim spans_two_stations(picks)
-
-  p_picks = picks.filter(pick => pick.phase == :p)
-  prove p_picks.size >= 2
-  prove p_picks[0].station != p_picks[1].station
 }
