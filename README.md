@@ -103,9 +103,9 @@ These are proved of the calls that a daemon makes, in any order, for every call 
   `min_pairs` and `min_picks`. It has at most one P and one S from a station.
 - **One source accounts for an event's origin time and all its picks.** Each of its stations is within
   `max_range_km` of that source. Each pick is within `tolerance_s` of when its wave is due, plus
-  `speed_error` of its time from the pick that the search began with. The proof uses the library's
-  own geometry, so that its distances are the true ones is only tested, as is the bound that follows
-  for any two picks.
+  `speed_error` of its time from the one pick that fixes the origin time. The proof uses the library's
+  own geometry. That its distances are the true ones is only tested, and so is the bound that
+  follows for any two picks.
 - **A refused block changes nothing.** Which blocks are refused is only tested.
 
 ## What's only tested

@@ -40,7 +40,7 @@ pub type Grouper {
   waiting: List<Pick> = [],
   // The undecided picks, in order of time. None is more than the lookahead after the first, so each
   // decision sees the same picks however the data came in.
-  window: List<Pick> = [],
+  pub readonly window: List<Pick> = [],
   // The earthquakes whose far arrivals may be in the window, or still to come.
   pub readonly wakes: List<Wake> = [],
   // All the picks before this time are taken to have come.

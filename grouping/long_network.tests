@@ -2,7 +2,7 @@
 // range.
 //
 // A few scenes in 10,000 meet one of the known limits below. Each check looks for that limit's own
-// cause and returns it, so a failure here, on any seed, is something new.
+// cause and returns it, so a failure here is something new.
 
 import random
 import ../pick { Phase, Pick }
@@ -85,11 +85,23 @@ fn Scene.is_true_to(self, event: Event, picks: [Pick]) -> Bool {
     and picks.all(pick => @excess_km(pick) <= 10.0 or not event.picks.has(pick))
 }
 
-// The search does find these picks among all the others, and puts their source near stations that
-// disagree.
-fn Scene.is_turned_down(self, own: [Pick], all: [Pick]) -> Bool {
-  fit = best_fit(@settings, sites(@network), in_order(all), own[0], 0.0) else return false
-  not fit.is_felt_nearby and own.all(pick => fit.picks.has(pick))
+// The pick comes out unmatched though the search has a fit for it just then, since that fit's
+// source is near stations that disagree.
+fn Scene.is_turned_down(self, first: Pick, all: [Pick]) -> Bool {
+  var grouper = Grouper(@settings, sites(@network))
+  grouper.add(all)
+  for until_us in 0..300_000_000 by 10_000 {
+    unmatched = grouper.decide(until_us).unmatched
+    at = unmatched.find(first) else continue
+
+    // Picks at the same time as this one were decided just after it.
+    undecided = unmatched[at..] + grouper.window
+    taken = Set.of(grouper.wakes.flat_map(wake => wake.owned()))
+    fit = best_fit(@settings, grouper.sites, undecided, first, 0.0, taken)
+    return fit?.is_felt_nearby == false
+  }
+
+  false
 }
 
 // Expects at most one event, and none only for a known reason.
@@ -98,7 +110,7 @@ fn Scene.only_event(self, picks: [Pick], strays: [Pick] = []) -> Event? {
   expect events.size <= 1
 
   in_range = in_order(picks.filter(pick => @excess_km(pick) < -10.0))
-  expect events.size == 1 or @is_turned_down(in_range, picks + strays)
+  expect events.size == 1 or @is_turned_down(in_range[0], picks + strays)
   events.first()
 }
 
@@ -172,7 +184,7 @@ fn Report.has_event_with(self, picks: [Pick]) -> Bool {
   @events.any(event => picks.all(pick => event.picks.has(pick)))
 }
 
-// The picks that another earthquake may be fitted with. A far station's P and S together never may.
+// The picks that an event which is reported later may take. A far station's pair never is one.
 fn Scene.open_to_others(self, picks: [Pick]) -> List<Pick> {
   picks.filter(pick => {
     @excess_km(pick) <= 10.0 or picks.count(other => other.station == pick.station) == 1
@@ -205,15 +217,16 @@ fn check_with_small_quake(seed: Int) -> Limit? {
   without_far = scene.grouped(picks.filter(pick => scene.excess_km(pick) < 0.0) + small)
   if not without_far.has_event_with(small) { return none }
 
-  open = scene.open_to_others(picks)
-  is_mixed = report.events.any(event => {
-    event.picks.any(pick => open.has(pick)) and event.picks.any(pick => small.has(pick))
-  })
+  for at, event in report.events {
+    open = if at == 0 { picks } else { scene.open_to_others(picks) }
+    if event.picks.any(pick => open.has(pick)) and event.picks.any(pick => small.has(pick)) {
+      return :foreign_pick
+    }
+  }
 
-  if is_mixed { return :foreign_pick }
   if scene.is_taken_for_far(small, picks + small) { return :taken_for_far }
 
-  expect scene.is_turned_down(small, picks + small)
+  expect scene.is_turned_down(small[0], picks + small)
   :not_felt_nearby
 }
 
@@ -232,9 +245,9 @@ test "the known limits are too rare to be in the first scenes" {
 // If a change mends one of these, expect none of it from then on.
 test "the scenes that are known to meet a limit" {
   expect check_with_speeds_off(46_820) == :not_felt_nearby
-  expect check_with_small_quake(14_319) == :not_felt_nearby
+  expect check_with_small_quake(each(14_319, 132_496, 320_661, 837_417)) == :not_felt_nearby
   expect check_with_stray(23_626) == :foreign_pick
-  expect check_with_small_quake(each(2221, 3104, 62_349)) == :foreign_pick
+  expect check_with_small_quake(each(2221, 3104, 62_349, 707_009)) == :foreign_pick
   expect check_with_small_quake(each(48_342, 71_970)) == :taken_for_far
 }
 
