@@ -242,6 +242,11 @@ fn Grouper.is_echo_of(self, rival: Fit, fit: Fit) -> Bool {
   in_both = fit.members.count(position => rival.members.has(position))
   if not fit.is_felt_nearby or 2 * in_both >= fit.members.size { return false }
 
+  // This saves a search. It allows for a source that was moved to bring far stations into range.
+  distant =
+    rival.picks.count(pick => fit.range_km(@sites, pick.station) > 0.75 * @settings.max_range_km)
+  if 3 * distant < 2 * rival.picks.size { return false }
+
   wake = Wake(@settings, @sites, @window, widened(@settings, @sites, @window, fit))
   3 * rival.picks.count(pick => wake.explains(pick)) >= 2 * rival.members.size
 }
