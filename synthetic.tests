@@ -4,8 +4,9 @@ import math { tau }
 import random
 import ./pick { Phase }
 
-// A wave's time counts from the start of its recording, and its amplitude is in counts.
-pub data Wave { phase: Phase, time_s: F64, amplitude: F64 }
+// A wave's time counts from the start of its recording. It takes `rise_s` to build up to its
+// amplitude, which is in counts.
+pub data Wave { phase: Phase, time_s: F64, amplitude: F64, rise_s: F64 = 0.0 }
 
 pub data Recording { vertical: List<i32>, north: List<i32>, east: List<i32> }
 
@@ -35,11 +36,17 @@ fn channel(
     offset + swell + 10.0 * rng.normal()
   })
 
-  // A wave is a burst of noise that starts at once and dies away.
+  // A wave is a burst of noise that builds up and then dies away.
   for wave in waves {
     (share, decay_s) = if wave.phase == :p { (p_share, 1.0) } else { (s_share, 1.5) }
     fading = (-1.0 / (decay_s * F64(rate_hz))).exp()
     var amplitude = wave.amplitude * share, index = whole((wave.time_s * F64(rate_hz)).round())
+    rising = whole((wave.rise_s * F64(rate_hz)).round())
+    for step in 0..min(rising, size - index) {
+      values[index] += amplitude * F64(step + 1) / F64(rising) * rng.normal()
+      index += 1
+    }
+
     while index < size and amplitude > 1.0 {
       values[index] += amplitude * rng.normal()
       amplitude *= fading

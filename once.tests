@@ -1,0 +1,59 @@
+// One earthquake has to give one event, however it shows on the stations' recordings.
+
+import ./grouping/event { Event }
+import ./grouping/grouper { Report }
+import ./grouping/network { Quake, places }
+import ./pick { Phase }
+import ./quakepick { Block, Picker }
+import ./settings { Settings }
+import ./station { Station }
+import ./synthetic { Recording, Wave, record }
+
+const length_s = 50
+
+// An earthquake that every station records.
+data Scene {
+  quake: Quake = Quake { time_s: 6.0 },
+  network: List<(F64, F64)> = places,
+  rate_hz: Int = 100,
+  // The P wave's. The S wave is three times as large.
+  amplitude: F64 = 900.0,
+  rise_s: F64 = 0.0,
+  noise_seed: Int = 0,
+}
+
+fn Scene.recording(self, station: Int) -> Recording {
+  waves = Phase.all.map(phase => Wave {
+    phase,
+    time_s: @quake.arrival_s(station, phase, @network),
+    amplitude: if phase == :p { @amplitude } else { 3.0 * @amplitude },
+    rise_s: @rise_s,
+  })
+
+  record(@noise_seed + station, @rate_hz, length_s, waves)
+}
+
+fn Scene.replayed(self) -> Report {
+  stations = @network.map(((latitude_deg, longitude_deg)) => {
+    Station { latitude_deg, longitude_deg, elevation_m: 0.0, rate_hz: @rate_hz }
+  })
+
+  var picker = Picker(stations, Settings {})
+  for station in 0..stations.size {
+    Recording { vertical, north, east } = @recording(station)
+    _ = picker.push(Block { station, start_us: 0, vertical, north, east }, length_s * 1_000_000)
+  }
+
+  picker.finish()
+}
+
+fn Scene.only_event(self) -> Event {
+  events = @replayed().events
+  expect events.size == 1
+  events[0]
+}
+
+test "an earthquake whose waves take a second to build up is reported once" {
+  event = Scene { amplitude: 3000.0, rise_s: 1.0 }.only_event()
+  expect event.picks.size == 16 and (F64(event.origin_us) / 1e6).is_near(6.0, 0.5)
+}
