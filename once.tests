@@ -1,5 +1,6 @@
 // One earthquake has to give one event, however it shows on the stations' recordings.
 
+import random
 import ./grouping/event { Event }
 import ./grouping/grouper { Report }
 import ./grouping/network { Quake, places }
@@ -20,6 +21,24 @@ data Scene {
   amplitude: F64 = 900.0,
   rise_s: F64 = 0.0,
   noise_seed: Int = 0,
+}
+
+// Eight to twelve stations and a source, anywhere in an area 80 km wide.
+fn Scene.new(seed: Int) -> Scene {
+  var rng = random.new(seed)
+  (latitude, longitude) = somewhere(edit rng)
+  Scene {
+    quake: Quake { time_s: 6.0, latitude, longitude, depth_km: 15.0 + 25.0 * rng.float() },
+    network: List.filled_by(8 + rng.below(5), _ => somewhere(edit rng)),
+    rate_hz: [50, 100, 200][rng.below(3)],
+    amplitude: 300.0 * F64(1000).pow(rng.float()),
+    rise_s: 2.0 * rng.float(),
+    noise_seed: rng.below(1_000_000),
+  }
+}
+
+fn somewhere(edit rng: random.Rng) -> (F64, F64) {
+  (-32.0 + 0.72 * rng.float(), -71.6 + 0.85 * rng.float())
 }
 
 fn Scene.recording(self, station: Int) -> Recording {
@@ -56,4 +75,8 @@ fn Scene.only_event(self) -> Event {
 test "an earthquake whose waves take a second to build up is reported once" {
   event = Scene { amplitude: 3000.0, rise_s: 1.0 }.only_event()
   expect event.picks.size == 16 and (F64(event.origin_us) / 1e6).is_near(6.0, 0.5)
+}
+
+test "one earthquake gives one event, whatever its size and however fast it builds up" (seed: Int) {
+  _ = Scene(seed).only_event()
 }
