@@ -15,8 +15,8 @@
 6. While data comes on time, the results don't depend on how it's cut into blocks, which station
    pushes first, or how often the daemon polls.
 7. A bad block is refused, changes nothing, and doesn't bring the daemon down.
-8. An earthquake's arrivals at far stations, out to at least twice `max_range_km`, never report it
-   a second time.
+8. An earthquake is never reported a second time, whether by its arrivals at far stations, out to
+   at least twice `max_range_km`, or by those in range.
 
 ## Other rules
 - After a station's first sample, and after each gap, nothing is picked for `long_window_s`,
@@ -30,6 +30,8 @@
 - An onset is an S if it adds more energy to the average horizontal channel than to the vertical.
   So a strong S is picked even where its P was missed.
 - One station's picks are at least `short_window_s` apart.
+- A wave that builds up is picked once. Until it starts to fade, or for about `long_window_s`,
+  another wave of its phase is only picked if it's at least four times as large.
 - A block that overlaps the station's last one by more than half a sample is refused whole.
 - A block that starts or ends more than 2^60 microseconds (36,000 years) from 1970 is refused.
 - Sample rates are whole numbers of hertz, and a station's never changes.

@@ -3,7 +3,7 @@
 // The long-term window never reaches back past the latest onset. So a wave is compared with the
 // shaking that it arrives in, and a second earthquake can be picked in the coda of the first.
 
-import ../pick { Pick }
+import ../pick { Phase, Pick }
 import ../settings { Settings, ticks }
 import ./filter { HighPass }
 import ./history { History, Motion }
@@ -58,6 +58,7 @@ pub type Detector {
   history: History,
   // The run's start counts as an onset, though it's never picked.
   last_onset: Int,
+  last_phase: Phase? = none,
   last_p: Int? = none,
   // The sample at which energy rose, while that waits to be confirmed.
   trigger: Int? = none,
@@ -125,13 +126,15 @@ pub fn Detector.step(edit self, time_us: Int, counts: Counts) -> Pick? {
   if newest < trigger + @tuning.confirmation() { return none }
 
   pick = @pick_near(trigger)
+  is_new_wave = not @is_build_up(pick)
   @trigger = none
   @last_onset = pick.sample
+  @last_phase = pick.phase
   if pick.phase == :p { @last_p = pick.sample }
 
   // Onsets in the warm-up are followed all the same, or their waves would be picked late, as it
   // ends.
-  if pick.sample < @start + @tuning.long { none } else { pick }
+  if is_new_wave and pick.sample >= @start + @tuning.long { pick } else { none }
 }
 
 // No pick that's still to come is earlier than this time. It needs one sample to have been taken.
@@ -171,4 +174,22 @@ fn Detector.pick_near(self, trigger: Int) -> Pick {
   sample = refine(@history, from, earliest, trigger, @history.end())
   phase = phase_of(@history.energy(from, sample), @history.energy(sample, @history.end()))
   Pick { station: @tuning.station, phase, sample, time_us: @history.time_of(sample) }
+}
+
+// The energy of a wave that grows steadily rises about 7 times from one stretch to the next, at
+// most. This leaves room for noise, and still lets a large earthquake be picked just behind a small
+// one.
+const steepest_build_up = 16.0
+
+// Whether an onset is only the last one's wave, which is still growing. A new wave has another
+// phase, or comes once the last one has begun to fade, or comes with a jump. No wave is
+// taken to grow for longer than the history goes back.
+fn Detector.is_build_up(self, onset: Pick) -> Bool {
+  if @last_phase != onset.phase or @last_onset < @history.first { return false }
+
+  middle = @last_onset + (onset.sample - @last_onset) / 2
+  early = @history.energy(@last_onset, middle).total()
+  late = @history.energy(middle, onset.sample).total()
+  next = @history.energy(onset.sample, onset.sample + @tuning.short).total()
+  early < late and next < steepest_build_up * late
 }

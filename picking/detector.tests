@@ -57,6 +57,22 @@ test "a second earthquake is picked between the first one's waves, and a third i
   expect_picked(waves, each(0..5))
 }
 
+test "a wave that builds up is picked once, near its start" {
+  rise_s = each(0.5, 1.0, 2.0)
+  waves = [Wave { ..p_wave(10.0, 3000.0), rise_s }, Wave { ..s_wave(18.0, 9000.0), rise_s }]
+  picks = picks_in(record(each(0..5), 100, 30, waves))
+  expect picks.map(pick => pick.phase) == [Phase.p, :s]
+  for at, pick in picks {
+    expect (F64(pick.time_us) / 1e6).is_near(waves[at].time_s, 0.15)
+  }
+}
+
+test "a large earthquake is picked just behind a small one that's still building up" {
+  waves = [Wave { ..p_wave(10.0, 300.0), rise_s: 1.0 }, p_wave(each(11.3, 12.0), 5000.0)]
+  picks = picks_in(record(each(0..5), 100, 30, waves))
+  expect picks.size == 2 and (F64(picks[1].time_us) / 1e6).is_near(waves[1].time_s, 0.05)
+}
+
 test "faint sideways motion is only picked while an S wave may be on its way" {
   expect_picked([p_wave(6.0, 100.0), s_wave(20.0, 35.0)], 1)
   expect picks_in(record(1, 100, 30, [s_wave(20.0, 35.0)])) == []

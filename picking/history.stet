@@ -6,6 +6,9 @@ pub data Motion { vertical: F64, north: F64, east: F64 }
 // Mean squared motion, in counts squared. `horizontal` is the mean of the two horizontal channels.
 pub data Energy { vertical: F64, horizontal: F64 }
 
+// The sum over all three channels.
+pub fn Energy.total(self) -> F64 { @vertical + 2.0 * @horizontal }
+
 // Running totals are integers because a float's would lose a small earthquake after a large one.
 data Totals { vertical: i128, horizontal: i128 }
 data Entry { time_us: Int, before: Totals }
