@@ -67,6 +67,17 @@ test "nothing is decided until the slowest waves have had time to come" {
   expect grouper.decide(Int.max_value()) == Report {}
 }
 
+test "a deep earthquake is reported once, though its waves' speeds are 3% off" {
+  quake = Quake { time_s: 10.0, depth_km: 120.0 }
+  picks = quake.picks().map(pick => {
+    travel_s = quake.arrival_s(pick.station, pick.phase) - quake.time_s
+    slowness = if pick.station % 2 == 0 { 0.97 } else { 1.03 }
+    pick_at(pick.station, pick.phase, quake.time_s + slowness * travel_s)
+  })
+
+  expect grouped(picks).events.size == 1
+}
+
 test "picks that come late don't report an earthquake a second time" {
   var grouper = Grouper(Settings {}, sites())
   picks = Quake { time_s: 10.0 }.picks()
