@@ -1,9 +1,13 @@
 import random
 import ../pick { Phase }
-import ./network { Quake, in_order, pick_at, sites }
+import ./network { Quake, in_order, pick_at, places, sites }
 
-fn grouped(picks: [Pick], settings: Settings = Settings {}) -> Report {
-  var grouper = Grouper(settings, sites())
+fn grouped(
+  picks: [Pick],
+  settings: Settings = Settings {},
+  network: [(F64, F64)] = places,
+) -> Report {
+  var grouper = Grouper(settings, sites(network))
   grouper.add(picks)
   grouper.decide(Int.max_value())
 }
@@ -76,6 +80,26 @@ test "a deep earthquake is reported once, though its waves' speeds are 3% off" {
   })
 
   expect grouped(picks).events.size == 1
+}
+
+test "one earthquake gives one event at any depth, if speeds are within speed_error" (seed: Int) {
+  var rng = random.new(seed)
+  settings = Settings { max_range_km: [150.0, 300.0][rng.below(2)] }
+  network =
+    List.filled_by(10 + rng.below(10), _ => (-32.0 + 0.8 * rng.float(), -71.6 + 0.8 * rng.float()))
+  quake = Quake {
+    time_s: 10.0,
+    longitude: -71.2 - 0.6 * rng.float(),
+    depth_km: (settings.max_range_km - 40.0) * rng.float(),
+  }
+
+  slowness = network.map(_ => 1.0 + settings.speed_error * (2.0 * rng.float() - 1.0))
+  picks = quake.picks(network.size, network).map(pick => {
+    travel_s = quake.arrival_s(pick.station, pick.phase, network) - quake.time_s
+    pick_at(pick.station, pick.phase, quake.time_s + slowness[pick.station] * travel_s)
+  })
+
+  expect grouped(picks, settings, network).events.size == 1
 }
 
 test "picks that come late don't report an earthquake a second time" {
