@@ -41,9 +41,11 @@
 - An earthquake with too few stations in range gives no event, however many far ones pick it.
 - A far arrival is the one pick of its phase that's closest to when the wave is due. It has to be
   within `tolerance_s`, plus `speed_error` of the travel time.
-- A far station's lone P or lone S may go in a nearer earthquake's event. It's refused if such picks
-  are a third or more of that event's, and either half its stations have no others, or it has other
-  picks to use in their place.
+- A wave in range that an event has no pick for is matched in the same way, with twice
+  `speed_error`. Its pick comes out unmatched.
+- Where a station has only the P or only the S of those, it may go in another earthquake's event.
+  It's refused if such picks are a third or more of that event's, and either half its stations have
+  no others, or it has other picks to use in their place.
 - A pick that comes more than `max_delay_s` late is unmatched, so that backfilled data can't report
   an earthquake again. To find events in such data, replay it through a new picker.
 - Overlapping events may come out in a different order from their origin times.

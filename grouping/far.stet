@@ -1,5 +1,5 @@
 // Follows an earthquake's waves past the greatest range, so that the picks they cause there neither
-// bend its event nor make another.
+// bend its event nor make another. The same goes for the arrivals in range that its event missed.
 
 import ../pick { Phase, Pick }
 import ../settings { Settings, microseconds }
@@ -10,7 +10,11 @@ import ./search { Fit, best_fit }
 // 2 to be sure of every station at twice that range.
 const reach_factor = 2.5
 
-// A wave that's due at a far station. It holds just one pick, the closest in time so far.
+// An event's source suits the stations that are in it, so its times may be off by the whole
+// `speed_error` one way, while a station that was left out is off by as much the other way.
+const missed_error_factor = 2.0
+
+// A wave that's due at a station. It holds just one pick, the closest in time so far.
 type Arrival { due_us: Int, tolerance_us: Int, pick: Pick? = none }
 
 fn Arrival.new(settings: Settings, origin_us: Int, range_km: F64, phase: Phase) -> Arrival {
@@ -26,11 +30,27 @@ fn Arrival.offer(edit self, pick: Pick) {
   if (pick.time_us - @due_us).abs() < to_beat_us { @pick = pick }
 }
 
-type FarStation { p: Arrival, s: Arrival }
+fn Arrival.has_passed(self, time_us: Int) -> Bool { @due_us + @tolerance_us < time_us }
 
-// One earthquake's arrivals at the stations beyond the greatest range. They can come long after its
-// event has been reported.
-pub type Wake { stations: Map<Int, FarStation>, owns_lone_picks: Bool = false }
+// For an arrival whose pick is in the event. It then holds no other.
+fn Arrival.close(edit self) { @tolerance_us = 0 }
+
+type Arrivals { p: Arrival, s: Arrival }
+
+fn Arrivals.new(settings: Settings, origin_us: Int, range_km: F64) -> Arrivals {
+  Arrivals {
+    p: Arrival(settings, origin_us, range_km, :p),
+    s: Arrival(settings, origin_us, range_km, :s),
+  }
+}
+
+fn Arrivals.of(self, phase: Phase) -> edit Arrival {
+  if phase == :p { @p } else { @s }
+}
+
+// One earthquake's arrivals that aren't in its event. Those at far stations can come long after it
+// has been reported.
+pub type Wake { stations: Map<Int, Arrivals>, owns_lone_picks: Bool = false }
 
 // `wide` is a fit from `widened`, and `picks` are those that have come so far.
 pub fn Wake.new(settings: Settings, sites: [Site], picks: [Pick], wide: Fit) -> Wake {
@@ -38,15 +58,37 @@ pub fn Wake.new(settings: Settings, sites: [Site], picks: [Pick], wide: Fit) -> 
   for station in 0..sites.size {
     range_km = wide.range_km(sites, station)
     if settings.max_range_km < range_km <= reach_factor * settings.max_range_km {
-      wake.stations[station] = FarStation {
-        p: Arrival(settings, wide.origin_us, range_km, :p),
-        s: Arrival(settings, wide.origin_us, range_km, :s),
-      }
+      wake.stations[station] = Arrivals(settings, wide.origin_us, range_km)
     }
   }
 
   for pick in picks { wake.offer(pick) }
   wake
+}
+
+// Adds the arrivals in range that the event has no pick for. `own` are the event's picks.
+pub fn Wake.add_missed(
+  edit self,
+  settings: Settings,
+  sites: [Site],
+  picks: [Pick],
+  wide: Fit,
+  own: [Pick],
+) {
+  loose = Settings { ..settings, speed_error: missed_error_factor * settings.speed_error }
+  for station in 0..sites.size {
+    range_km = wide.range_km(sites, station)
+    if range_km > settings.max_range_km { continue }
+
+    var arrivals = Arrivals(loose, wide.origin_us, range_km)
+    for pick in own {
+      if pick.station == station { arrivals.of(pick.phase).close() }
+    }
+
+    @stations[station] = arrivals
+  }
+
+  for pick in picks { @offer(pick) }
 }
 
 // A search that stops at the greatest range moves the source, to bring far stations inside it. This
@@ -72,18 +114,17 @@ pub fn widened(settings: Settings, sites: [Site], picks: [Pick], fit: Fit) -> Fi
 }
 
 pub fn Wake.offer(edit self, pick: Pick) {
-  edit far = @stations.get(pick.station) else return
-  edit arrival = if pick.phase == :p { far.p } else { far.s }
-  arrival.offer(pick)
+  edit arrivals = @stations.get(pick.station) else return
+  arrivals.of(pick.phase).offer(pick)
 }
 
 // Whether the pick is the best match for one of the arrivals.
 pub fn Wake.explains(self, pick: Pick) -> Bool {
-  @stations.get(pick.station) is some(far) and (far.p.pick == pick or far.s.pick == pick)
+  @stations.get(pick.station) is some(due) and (due.p.pick == pick or due.s.pick == pick)
 }
 
-// The picks that no event may have. Most earthquakes are too weak to reach a far station, so a lone
-// pick there, a P without its S or an S without its P, may well be from a nearer one.
+// The picks that no event may have. Most earthquakes are too weak to reach every station, so a lone
+// pick, a P without its S or an S without its P, may well be from another one.
 pub fn Wake.owned(self) -> List<Pick> {
   claim if @owns_lone_picks {
     every pick: Pick {
@@ -91,8 +132,8 @@ pub fn Wake.owned(self) -> List<Pick> {
     }
   }
 
-  @stations.values().flat_map(far => {
-    picks = [far.p.pick, far.s.pick].filter_map(pick => pick)
+  @stations.values().flat_map(due => {
+    picks = [due.p.pick, due.s.pick].filter_map(pick => pick)
     if picks.size == 2 or @owns_lone_picks { picks } else { [] }
   })
 }
@@ -109,5 +150,5 @@ pub fn Wake.own_lone_picks(edit self, edit taken: Set<Pick>) {
 }
 
 pub fn Wake.has_passed(self, time_us: Int) -> Bool {
-  @stations.all((_, far) => far.s.due_us + far.s.tolerance_us < time_us)
+  @stations.all((_, due) => due.p.has_passed(time_us) and due.s.has_passed(time_us))
 }

@@ -41,7 +41,7 @@ pub type Grouper {
   // The undecided picks, in order of time. None is more than the lookahead after the first, so each
   // decision sees the same picks however the data came in.
   pub readonly window: List<Pick> = [],
-  // The earthquakes whose far arrivals may be in the window, or still to come.
+  // The earthquakes whose far or missed arrivals may be in the window, or still to come.
   pub readonly wakes: List<Wake> = [],
   // All the picks before this time are taken to have come.
   complete_us: Int = Int.min_value(),
@@ -161,7 +161,7 @@ fn Grouper.advance(edit self, until_us: Int, edit report: Report, known: ProofOn
 }
 
 // Returns the next event, or none if the oldest pick is unmatched. A fit that turns out to rest on
-// far arrivals is made again without them.
+// far or missed arrivals is made again without them.
 fn Grouper.next_event(edit self) -> Fit? {
   claim @window == old @window
   claim if result is some(fit) {
@@ -191,12 +191,13 @@ fn Grouper.next_event(edit self) -> Fit? {
     }
 
     if not fit.is_felt_nearby { return none }
+    wake.add_missed(@settings, @sites, @window, wide, fit.picks)
     @wakes.push(wake)
     return fit
   }
 }
 
-// Whether a fit's picks depend on an earlier earthquake's far arrivals too much to be believed. A
+// Whether a fit's picks depend on an earlier earthquake's arrivals too much to be believed. A
 // real earthquake can have a few that are on time for the earlier one by chance.
 fn Grouper.leans_on(self, picks: [Pick], earlier: Wake, taken: Set<Pick>) -> Bool {
   claim if result and not picks.is_empty() {
