@@ -21,6 +21,9 @@ data Scene {
   amplitude: F64 = 900.0,
   rise_s: F64 = 0.0,
   noise_seed: Int = 0,
+  // This many stations have no horizontal channels, and push zeros for them.
+  vertical_only: Int = 0,
+  settings: Settings = Settings {},
 }
 
 // Eight to twelve stations and a source, anywhere in an area 80 km wide.
@@ -49,7 +52,13 @@ fn Scene.recording(self, station: Int) -> Recording {
     rise_s: @rise_s,
   })
 
-  record(@noise_seed + station, @rate_hz, length_s, waves)
+  var recording = record(@noise_seed + station, @rate_hz, length_s, waves)
+  if station < @vertical_only {
+    recording.north.fill(0)
+    recording.east.fill(0)
+  }
+
+  recording
 }
 
 fn Scene.replayed(self) -> Report {
@@ -57,7 +66,7 @@ fn Scene.replayed(self) -> Report {
     Station { latitude_deg, longitude_deg, elevation_m: 0.0, rate_hz: @rate_hz }
   })
 
-  var picker = Picker(stations, Settings {})
+  var picker = Picker(stations, @settings)
   for station in 0..stations.size {
     Recording { vertical, north, east } = @recording(station)
     _ = picker.push(Block { station, start_us: 0, vertical, north, east }, length_s * 1_000_000)
@@ -75,6 +84,15 @@ fn Scene.only_event(self) -> Event {
 test "an earthquake whose waves take a second to build up is reported once" {
   event = Scene { amplitude: 3000.0, rise_s: 1.0 }.only_event()
   expect event.picks.size == 16 and (F64(event.origin_us) / 1e6).is_near(6.0, 0.5)
+}
+
+test "a network with no horizontal channels doesn't report the S waves as a second earthquake" {
+  quake = Quake { time_s: 6.0, depth_km: 40.0 }
+  event = Scene { quake, vertical_only: 8, settings: Settings { min_pairs: 0 } }.only_event()
+  expect event.picks.size == 8
+  for pick in event.picks {
+    expect (F64(pick.time_us) / 1e6).is_near(quake.arrival_s(pick.station, :p), 0.05)
+  }
 }
 
 test "one earthquake gives one event, whatever its size and however fast it builds up" (seed: Int) {
