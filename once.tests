@@ -98,3 +98,14 @@ test "a network with no horizontal channels doesn't report the S waves as a seco
 test "one earthquake gives one event, whatever its size and however fast it builds up" (seed: Int) {
   _ = Scene(seed).only_event()
 }
+
+test "one earthquake gives one event, however many stations lack horizontal channels" (seed: Int) {
+  scene = Scene(seed)
+  vertical_only = scene.network.size - each(0, 1, 3)
+  _ = Scene {
+    ..scene,
+    rise_s: 0.0,
+    vertical_only,
+    settings: Settings { min_pairs: 0 },
+  }.only_event()
+}
