@@ -25,8 +25,11 @@
 - A channel that holds one value for `flat_s`, and for at least 8 samples, counts as a gap when it
   stops and again when it moves. That covers clipping, and test data with no noise. A shorter fill
   can't be told from motion, and may be picked.
-- A station with no horizontal channels can push zeros for them. A network of those needs
-  `min_pairs` set to 0.
+- A station with no horizontal channels can push zeros for them. Its S waves are picked as P, and
+  come out unmatched. A network of those needs `min_pairs` set to 0, and as many stations as
+  `min_picks`.
+- When `min_pairs` is 0, a P pick can be matched to an S wave that an event missed. At far stations,
+  that's only done for an event with no S pick at all.
 - An onset is an S if it adds more energy to the average horizontal channel than to the vertical.
   So a strong S is picked even where its P was missed.
 - One station's picks are at least `short_window_s` apart.

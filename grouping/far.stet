@@ -32,33 +32,34 @@ fn Arrival.offer(edit self, pick: Pick) {
 
 fn Arrival.has_passed(self, time_us: Int) -> Bool { @due_us + @tolerance_us < time_us }
 
-// For an arrival whose pick is in the event. It then holds no other.
-fn Arrival.close(edit self) { @tolerance_us = 0 }
+// At a station with no horizontal channels, the S wave is picked as a P.
+type Arrivals { p: Arrival, s: Arrival, s_may_be_p: Bool }
 
-type Arrivals { p: Arrival, s: Arrival }
-
-fn Arrivals.new(settings: Settings, origin_us: Int, range_km: F64) -> Arrivals {
+fn Arrivals.new(settings: Settings, origin_us: Int, range_km: F64, s_may_be_p: Bool) -> Arrivals {
   Arrivals {
     p: Arrival(settings, origin_us, range_km, :p),
     s: Arrival(settings, origin_us, range_km, :s),
+    s_may_be_p,
   }
 }
 
-fn Arrivals.of(self, phase: Phase) -> edit Arrival {
-  if phase == :p { @p } else { @s }
+// For when the event has this arrival's pick. It then holds no other.
+fn Arrivals.close(edit self, phase: Phase) {
+  edit arrival = if phase == :p { @p } else { @s }
+  arrival.tolerance_us = 0
 }
 
 // One earthquake's arrivals that aren't in its event. Those at far stations can come long after it
 // has been reported.
 pub type Wake { stations: Map<Int, Arrivals>, owns_lone_picks: Bool = false }
 
-// `wide` is a fit from `widened`, and `picks` are those that have come so far.
-pub fn Wake.new(settings: Settings, sites: [Site], picks: [Pick], wide: Fit) -> Wake {
+// `wide` is what `widened` made of `fit`, and `picks` are those that have come so far.
+pub fn Wake.new(settings: Settings, sites: [Site], picks: [Pick], fit: Fit, wide: Fit) -> Wake {
   var wake = Wake { stations: Map() }
   for station in 0..sites.size {
     range_km = wide.range_km(sites, station)
     if settings.max_range_km < range_km <= reach_factor * settings.max_range_km {
-      wake.stations[station] = Arrivals(settings, wide.origin_us, range_km)
+      wake.stations[station] = Arrivals(settings, wide.origin_us, range_km, has_no_s(fit))
     }
   }
 
@@ -66,23 +67,24 @@ pub fn Wake.new(settings: Settings, sites: [Site], picks: [Pick], wide: Fit) -> 
   wake
 }
 
-// Adds the arrivals in range that the event has no pick for. `own` are the event's picks.
+// Adds the arrivals in range that the event has no pick for, once `fit` has become one.
 pub fn Wake.add_missed(
   edit self,
   settings: Settings,
   sites: [Site],
   picks: [Pick],
+  fit: Fit,
   wide: Fit,
-  own: [Pick],
 ) {
   loose = Settings { ..settings, speed_error: missed_error_factor * settings.speed_error }
   for station in 0..sites.size {
     range_km = wide.range_km(sites, station)
     if range_km > settings.max_range_km { continue }
 
-    var arrivals = Arrivals(loose, wide.origin_us, range_km)
-    for pick in own {
-      if pick.station == station { arrivals.of(pick.phase).close() }
+    // S waves that were picked as P can only make an event if it needs no pairs.
+    var arrivals = Arrivals(loose, wide.origin_us, range_km, settings.min_pairs == 0)
+    for pick in fit.picks {
+      if pick.station == station { arrivals.close(pick.phase) }
     }
 
     @stations[station] = arrivals
@@ -98,7 +100,14 @@ pub fn widened(settings: Settings, sites: [Site], picks: [Pick], fit: Fit) -> Fi
 
   // To stay with this earthquake, the search may add to its picks but not swap them for others.
   filled = Set.of(own.map(pick => (pick.station, pick.phase)))
-  candidates = own + picks.filter(pick => not filled.has((pick.station, pick.phase)))
+  var candidates = own + picks.filter(pick => not filled.has((pick.station, pick.phase)))
+
+  // P picks alone hardly fix the origin time, and so can't say when the S waves are due.
+  if has_no_s(fit) {
+    others = picks.filter(pick => pick.phase == :p and not own.has(pick))
+    candidates.extend(others.map(pick => Pick { ..pick, phase: :s }))
+  }
+
   wide_settings = Settings { ..settings, max_range_km: reach_factor * settings.max_range_km }
 
   // It's tried from the first P and the last, since either could be a stray.
@@ -113,9 +122,13 @@ pub fn widened(settings: Settings, sites: [Site], picks: [Pick], fit: Fit) -> Fi
   best
 }
 
+// Then the network may have no horizontal channels at all.
+fn has_no_s(fit: Fit) -> Bool { fit.picks.all(pick => pick.phase == :p) }
+
 pub fn Wake.offer(edit self, pick: Pick) {
   edit arrivals = @stations.get(pick.station) else return
-  arrivals.of(pick.phase).offer(pick)
+  if pick.phase == :p { arrivals.p.offer(pick) }
+  if pick.phase == :s or arrivals.s_may_be_p { arrivals.s.offer(pick) }
 }
 
 // Whether the pick is the best match for one of the arrivals.

@@ -182,7 +182,7 @@ fn Grouper.next_event(edit self) -> Fit? {
     }
 
     wide = widened(@settings, @sites, @window, fit)
-    var wake = Wake(@settings, @sites, @window, wide)
+    var wake = Wake(@settings, @sites, @window, fit, wide)
     if (fit.is_felt_nearby or wide.is_felt_nearby) and fit.picks.any(pick => wake.explains(pick)) {
       // The source was moved to take in stations that are really out of range.
       wake.own_lone_picks(edit taken)
@@ -191,7 +191,7 @@ fn Grouper.next_event(edit self) -> Fit? {
     }
 
     if not fit.is_felt_nearby { return none }
-    wake.add_missed(@settings, @sites, @window, wide, fit.picks)
+    wake.add_missed(@settings, @sites, @window, fit, wide)
     @wakes.push(wake)
     return fit
   }
@@ -248,7 +248,7 @@ fn Grouper.is_echo_of(self, rival: Fit, fit: Fit) -> Bool {
     rival.picks.count(pick => fit.range_km(@sites, pick.station) > 0.75 * @settings.max_range_km)
   if 3 * distant < 2 * rival.picks.size { return false }
 
-  wake = Wake(@settings, @sites, @window, widened(@settings, @sites, @window, fit))
+  wake = Wake(@settings, @sites, @window, fit, widened(@settings, @sites, @window, fit))
   3 * rival.picks.count(pick => wake.explains(pick)) >= 2 * rival.members.size
 }
 
