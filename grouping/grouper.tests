@@ -113,6 +113,17 @@ test "picks that come late don't report an earthquake a second time" {
   expect grouper.decide(300_000_000) == Report { unmatched: late }
 }
 
+test "a wild clock reading in the middle of an earthquake doesn't report it twice" {
+  var grouper = Grouper(Settings { min_pairs: 0, min_picks: 4 }, sites())
+  picks = Quake { time_s: 10.0 }.picks()
+  grouper.add(picks[..6])
+  expect grouper.decide(Int.max_value()).groups() == [picks[..6]]
+  expect grouper.decide(picks[6].time_us) == Report {}
+
+  grouper.add(picks[6..])
+  expect grouper.decide(Int.max_value()) == Report { unmatched: picks[6..] }
+}
+
 test "whatever the picks, an event's timing fits the distances between its stations" (seed: Int) {
   var rng = random.new(seed)
   picks =
