@@ -5,6 +5,14 @@
   timing at two stations fits almost any source. It's a setting, and can't go below two.
 - **How fast are the waves?** The spec gives no model of the crust, so there's one speed for P and
   one for S. Their defaults, and the trigger's, need trying on the network's own recordings.
+- **Does the daemon ever fill a gap?** A fill shorter than `flat_s` is picked as an arrival, against
+  rule 4. Ten zeros gave a pick at every station. Catching those would blind very quiet stations.
+- **Do any sensors share a site?** A truck beside three of them makes an event, against rule 1. The
+  other choice is to refuse stations that are very close together, which would rule out an array.
+- **Is data ever backfilled after an outage?** If it's over `max_delay_s` late, its earthquakes give
+  no events, even when the whole network was out. The other choice is to wait without limit.
+- **Do any stations record fewer than 40 samples a second?** They're accepted, but the default
+  `short_window_s` then picks noise. The other choice is to refuse them until it's lengthened.
 
 ## Rules that must always hold
 1. A disturbance at only one station never becomes an event.
@@ -39,8 +47,10 @@
 - A block that starts or ends more than 2^60 microseconds (36,000 years) from 1970 is refused.
 - Sample rates are whole numbers of hertz, and a station's never changes.
 - Two sensors that are listed as two stations count as two, even at one site.
-- If n stations agree on a source, at least half of the n nearest have to be among them. Stations
-  with no pick in the minute or so being grouped aren't counted, since they may be down.
+- If n stations agree on a source, at least half of the n nearest have to be among them. A station
+  may be down, so it's only counted if it has a pick in the minute or so being grouped. That can't
+  be another earthquake's known arrival, or a pick of the same phase as the one that the search
+  starts from, if it's too far from that one in time to be the same wave.
 - An earthquake with too few stations in range gives no event, however many far ones pick it.
 - A far arrival is the one pick of its phase that's closest to when the wave is due. It has to be
   within `tolerance_s`, plus `speed_error` of the travel time.

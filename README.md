@@ -39,14 +39,19 @@ the data's time as `now_us`.
 With the default settings, an event comes out about 72 s after its first pick, or 131 s while a
 station is silent. A smaller `max_range_km` or `max_delay_s` shortens that.
 
+The defaults suit 40 to 250 samples a second. At 20 they pick noise and give false events, so set
+`short_window_s` to 0.6.
+
 ## How it works
 
 - **Picking** (picking/). Each channel is high-pass filtered. A rise of short-term over long-term
   energy triggers, and Akaike's criterion places the onset. After a P, the horizontal channels are
-  watched for the S. The long window restarts at each onset, so picking goes on in a coda.
+  watched for the S. The long window restarts at each onset, so picking goes on in a coda. A wave
+  that's still building up isn't picked again.
 - **Grouping** (grouping/). For the oldest pick, a search finds the source that explains the most
   other picks. A better source for any of those goes first. A range comes from the lag between P and
-  S, or from the travel time where a station has only one of them.
+  S, or from the travel time where a station has only one of them. Arrivals that an event missed
+  come out unmatched, and don't make another.
 
 ## Stations that are out of range
 
@@ -67,16 +72,23 @@ are for one core, at 100 samples a second.
 
 | Stations | Quakes a minute | Data | Quakes found | False events | Time in the library | Slowest poll |
 |-:|-:|-:|-:|-:|-:|-:|
-| 4 | 1 | 2 h | 88% | 0% | 0.2 s | 3 ms |
-| 40 | 1 | 24 h | 97% | 0.2% | 96 s | 0.3 s |
-| 12 | 6 | 2 h | 68% | 3.4% | 2.9 s | 45 ms |
-| 40 | 6 | 30 min | 82% | 1.4% | 9 s | 0.4 s |
-| 100 | 6 | 15 min | 85% | 1.4% | 15 s | 1.0 s |
-| 12 | 30 | 20 min | 14% | 41% | 1.9 s | 68 ms |
+| 4 | 1 | 2 h | 88% | 0% | 0.1 s | 2 ms |
+| 40 | 1 | 24 h | 97% | 0.1% | 49 s | 0.2 s |
+| 12 | 6 | 2 h | 68% | 3.6% | 1.9 s | 30 ms |
+| 40 | 6 | 30 min | 81% | 1.4% | 6 s | 0.3 s |
+| 100 | 6 | 15 min | 85% | 0% | 9 s | 0.6 s |
+| 12 | 30 | 20 min | 15% | 37% | 1.1 s | 36 ms |
 
 A wave that's weaker than the coda it arrives in is missed. When picks come every few seconds at
 every station, as in the last row, some fit together by chance, so raise `min_picks` and `min_pairs`.
 A poll can take a while in a large, busy network, so don't make it on the thread that reads the links.
+
+Those earthquakes are shallow and sharp, and every station has three channels. Others are harder:
+- **Slow waves.** One that builds up over 6 s gave a second event in 2 runs of 100.
+- **Deep sources.** At 180 to 250 km, with speeds up to 3% off, about a third of the picks were left
+  unmatched, and 2 earthquakes in 1,000 were reported twice.
+- **No horizontal channels.** With six such stations and no others, a quarter of the origin times
+  were over 1.5 s off, and the ranges with them. With twelve, 2 in 100 were.
 
 Timing can't always tell whose a pick is. On made-up long networks, about 3 in 10,000 small
 earthquakes were lost or damaged by a bigger one's far arrivals, and 1 in 100,000 lone ones were lost.
@@ -100,7 +112,8 @@ These are proved of the calls that a daemon makes, in any order, for every call 
   sample. A gap is a sample that comes more than half a sample, and a microsecond, late. A gap that
   was filled with one value is only tested.
 - **Every event has picks from at least two stations, and meets the minimums** `min_stations`,
-  `min_pairs` and `min_picks`. It has at most one P and one S from a station.
+  `min_pairs` and `min_picks`. It has at most one P and one S from a station. Sensors at one site
+  count as separate stations, and unrelated picks can still fit together by chance.
 - **One source accounts for an event's origin time and all its picks.** Each of its stations is within
   `max_range_km` of that source. Each pick is within `tolerance_s` of when its wave is due, plus
   `speed_error` of its time from the one pick that fixes the origin time. The proof uses the library's
@@ -113,8 +126,8 @@ These are proved of the calls that a daemon makes, in any order, for every call 
 - That picks land on the wave's first sample, with the right phase.
 - That earthquakes are found at all, and that their origin times and ranges are about right.
 - That an event's picks are in order of time, with each station's P before its S.
-- That an earthquake's arrivals at far stations don't report it again, and that, but for the known
-  causes above, they don't move it or hide another one.
+- That an earthquake is reported only once. That, but for the known causes above, its arrivals at
+  far stations don't move it or hide another one.
 - That block sizes, station order and polling don't change the results while data is on time.
 - That nothing panics, on bad input or good. Indexes and arithmetic are checked at run time, and a
   failed check, or running out of memory, aborts the process unless the call is in `quakepick_TRY`.

@@ -176,14 +176,13 @@ fn Detector.pick_near(self, trigger: Int) -> Pick {
   Pick { station: @tuning.station, phase, sample, time_us: @history.time_of(sample) }
 }
 
-// The energy of a wave that grows steadily rises about 7 times from one stretch to the next, at
-// most. This leaves room for noise, and still lets a large earthquake be picked just behind a small
-// one.
+// A wave that grows steadily has at most about 7 times the energy that it had just before. This
+// leaves room for noise, and still lets a large earthquake be picked just behind a small one.
 const steepest_build_up = 16.0
 
 // Whether an onset is only the last one's wave, which is still growing. A new wave has another
-// phase, or comes once the last one has begun to fade, or comes with a jump. No wave is
-// taken to grow for longer than the history goes back.
+// phase, or comes once the last one has begun to fade, or comes with a jump. No wave is taken to
+// grow for longer than the history goes back.
 fn Detector.is_build_up(self, onset: Pick) -> Bool {
   if @last_phase != onset.phase or @last_onset < @history.first { return false }
 
