@@ -1,0 +1,41 @@
+// Plain noise has to give no events, on any network that the picker agrees to take.
+
+import ./grouping/grouper { Report }
+import ./grouping/network { places }
+import ./quakepick { Block, Picker }
+import ./settings { BadSetting, Settings }
+import ./station { Station }
+import ./synthetic { Recording, record }
+
+fn six_stations(rate_hz: Int) -> List<Station> {
+  places[..6].map(((latitude_deg, longitude_deg)) => {
+    Station { latitude_deg, longitude_deg, elevation_m: 0.0, rate_hz }
+  })
+}
+
+// What comes of ten minutes of noise. It's none if the stations are refused.
+fn noise_report(rate_hz: Int, settings: Settings, seed: Int) -> Report? {
+  var picker = Picker(six_stations(rate_hz), settings) catch _ { return none }
+  for station in 0..6 {
+    Recording { vertical, north, east } = record(seed + station, rate_hz, 600, [])
+    _ = picker.push(Block { station, start_us: 0, vertical, north, east }, 600_000_000)
+  }
+
+  picker.finish()
+}
+
+test "noise at 14 samples a second gives no event" {
+  if noise_report(14, Settings {}, 0) is some(report) { expect report.events.size == 0 }
+}
+
+test "a station needs 12 samples in the short window" {
+  expect Picker(six_stations(39), Settings {}) fails BadSetting {
+    message: "station 0's rate_hz is 39, and has to be from 40 to 100000",
+  }
+
+  expect Picker(six_stations(40), Settings {}) succeeds
+  expect Picker(six_stations(20), Settings { short_window_s: 0.6 }) succeeds
+  expect Picker(six_stations(19), Settings { short_window_s: 0.6 }) fails BadSetting { .. }
+  expect Picker(six_stations(100), Settings { short_window_s: 0.12 }) succeeds
+  expect Picker(six_stations(100), Settings { short_window_s: 0.11 }) fails BadSetting { .. }
+}
