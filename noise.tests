@@ -1,5 +1,6 @@
 // Plain noise has to give no events, on any network that the picker agrees to take.
 
+import random
 import ./grouping/grouper { Report }
 import ./grouping/network { places }
 import ./quakepick { Block, Picker }
@@ -13,19 +14,19 @@ fn six_stations(rate_hz: Int) -> List<Station> {
   })
 }
 
-// What comes of ten minutes of noise. It's none if the stations are refused.
-fn noise_report(rate_hz: Int, settings: Settings, seed: Int) -> Report? {
+// It's none if the stations are refused.
+fn noise_report(rate_hz: Int, length_s: Int, settings: Settings, seed: Int) -> Report? {
   var picker = Picker(six_stations(rate_hz), settings) catch _ { return none }
   for station in 0..6 {
-    Recording { vertical, north, east } = record(seed + station, rate_hz, 600, [])
-    _ = picker.push(Block { station, start_us: 0, vertical, north, east }, 600_000_000)
+    Recording { vertical, north, east } = record(seed + station, rate_hz, length_s, [])
+    _ = picker.push(Block { station, start_us: 0, vertical, north, east }, length_s * 1_000_000)
   }
 
   picker.finish()
 }
 
 test "noise at 14 samples a second gives no event" {
-  if noise_report(14, Settings {}, 0) is some(report) { expect report.events.size == 0 }
+  if noise_report(14, 600, Settings {}, 0) is some(report) { expect report.events.size == 0 }
 }
 
 test "a station needs 12 samples in the short window" {
@@ -38,4 +39,21 @@ test "a station needs 12 samples in the short window" {
   expect Picker(six_stations(19), Settings { short_window_s: 0.6 }) fails BadSetting { .. }
   expect Picker(six_stations(100), Settings { short_window_s: 0.12 }) succeeds
   expect Picker(six_stations(100), Settings { short_window_s: 0.11 }) fails BadSetting { .. }
+}
+
+test "the slowest stations that a window allows give no events from noise, and few picks" (
+  seed: Int,
+) {
+  var rng = random.new(seed)
+  settings = Settings { short_window_s: 0.1 + 0.9 * rng.float() }
+  var rate_hz = 1
+  loop {
+    // Each station records about 4,000 samples.
+    if noise_report(rate_hz, 4000 / rate_hz, settings, rng.below(1_000_000)) is some(report) {
+      expect report.events.size == 0 and report.unmatched.size <= 10
+      return
+    }
+
+    rate_hz += 1
+  }
 }
