@@ -11,8 +11,6 @@
   other choice is to refuse stations that are very close together, which would rule out an array.
 - **Is data ever backfilled after an outage?** If it's over `max_delay_s` late, its earthquakes give
   no events, even when the whole network was out. The other choice is to wait without limit.
-- **Do any stations record fewer than 40 samples a second?** They're accepted, but the default
-  `short_window_s` then picks noise. The other choice is to refuse them until it's lengthened.
 
 ## Rules that must always hold
 1. A disturbance at only one station never becomes an event.

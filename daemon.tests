@@ -14,12 +14,13 @@ import ./synthetic { Recording, Wave, p_wave, record, s_wave, whole }
 
 const second = 1_000_000
 const farthest_us = 1 << 60
-const rates = [20, 33, 40]
+const rates = [60, 67, 80]
 
 // The windows are short, so that a few seconds of motion can give picks.
 const lively = Settings {
   short_window_s: 0.2,
   long_window_s: 1.0,
+  flat_s: 0.1,
   max_range_km: 60.0,
   tolerance_s: 2.0,
   min_stations: 2,

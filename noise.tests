@@ -25,8 +25,9 @@ fn noise_report(rate_hz: Int, length_s: Int, settings: Settings, seed: Int) -> R
   picker.finish()
 }
 
-test "noise at 14 samples a second gives no event" {
-  if noise_report(14, 600, Settings {}, 0) is some(report) { expect report.events.size == 0 }
+test "stations at 14 samples a second are refused, or their noise gives no event" {
+  report = noise_report(14, 600, Settings {}, 0) else Report {}
+  expect report.events.size == 0
 }
 
 test "a station needs 12 samples in the short window" {
@@ -39,6 +40,11 @@ test "a station needs 12 samples in the short window" {
   expect Picker(six_stations(19), Settings { short_window_s: 0.6 }) fails BadSetting { .. }
   expect Picker(six_stations(100), Settings { short_window_s: 0.12 }) succeeds
   expect Picker(six_stations(100), Settings { short_window_s: 0.11 }) fails BadSetting { .. }
+}
+
+test "a window that's worked out to hold just 12 samples is taken" {
+  rate_hz = each(8..400)
+  expect Picker(six_stations(rate_hz), Settings { short_window_s: 12.0 / F64(rate_hz) }) succeeds
 }
 
 test "the slowest stations that a window allows give no events from noise, and few picks" (

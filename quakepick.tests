@@ -176,7 +176,7 @@ test "no blocks or times make it panic" (calls: List<(Int, Int, List<i32>, Int)>
 
 test "a bad station is named" {
   expect Picker([illapel, Station { ..illapel, rate_hz: 10 }], Settings {}) fails BadSetting {
-    message: "station 1's rate_hz is 10, and has to be from 14 to 100000",
+    message: "station 1's rate_hz is 10, and has to be from 40 to 100000",
   }
 
   bad = each(
@@ -199,8 +199,8 @@ expect Picker([illapel], Settings { min_stations: 1 }) fails BadSetting { .. }
 test "settings at the ends of their ranges don't make it panic" {
   settings = each(
     Settings { high_pass_hz: each(0.01, 25.0) },
-    Settings { short_window_s: 0.04, long_window_s: 0.08, flat_s: each(0.0, 0.08) },
-    Settings { short_window_s: 0.045, long_window_s: 0.09, flat_s: 0.09 },
+    Settings { short_window_s: 0.12, long_window_s: 0.24, flat_s: each(0.0, 0.24) },
+    Settings { short_window_s: 0.125, long_window_s: 0.25, flat_s: 0.25 },
     Settings { short_window_s: 5e5, long_window_s: 1e6, flat_s: 1e6 },
     Settings { vertical_ratio: 1.1, horizontal_ratio: 1.1 },
     Settings { p_speed_km_s: 0.1, s_speed_km_s: 0.05, max_range_km: 20_000.0 },

@@ -5,7 +5,7 @@ import ./pick { Phase }
 pub data Settings {
   // Motion slower than this is filtered out.
   high_pass_hz: F64 = 2.0,
-  // The window for short-term energy.
+  // The window for short-term energy. It has to hold at least 12 samples of every station.
   short_window_s: F64 = 0.3,
   // The window for long-term energy. After a start or a gap, nothing is picked for this long.
   long_window_s: F64 = 5.0,

@@ -19,7 +19,7 @@ static void test_bad_setup(const Links *links) {
   quakepick_Settings settings = quakepick_default_settings();
   quakepick_Station unset = {0};
   expect_not_made((quakepick_StationSlice){&unset, 1}, settings,
-                  "station 0's rate_hz is 0, and has to be from 14 to 100000");
+                  "station 0's rate_hz is 0, and has to be from 40 to 100000");
 
   settings.speed_error = NAN;
   expect_not_made(links_stations(links), settings, "speed_error is NaN, and has to be from 0 to 0.5");
