@@ -3,7 +3,7 @@
 // Every time is in microseconds since 1970. The library never reads a clock, so an archive can be
 // replayed at any speed.
 
-import ./grouping/geometry { Site }
+import ./grouping/geometry { Location }
 import ./grouping/grouper { Grouper, Report, copies }
 import ./pick { Pick }
 import ./picking/detector { Tuning }
@@ -49,7 +49,7 @@ pub type Picker {
 }
   claim identical(@grouper.settings, @settings)
   claim every method {
-    identical(@settings, old @settings) and identical(@grouper.sites, old @grouper.sites)
+    identical(@settings, old @settings) and identical(@grouper.locations, old @grouper.locations)
   }
   claim every number, stream in @streams { stream.tuning.station == number }
   claim every stream in @streams {
@@ -90,9 +90,12 @@ spec fn Picker.is_after_warm_up(self, pick: Pick) -> Bool {
     )
 }
 
-spec fn are_sites_of(sites: [Site], stations: [Station]) -> Bool {
-  sites.size == stations.size and every number, station in stations {
-    identical(sites[number], Site(station.latitude_deg, station.longitude_deg, station.elevation_m))
+spec fn are_locations_of(locations: [Location], stations: [Station]) -> Bool {
+  locations.size == stations.size and every number, station in stations {
+    identical(
+      locations[number],
+      Location(station.latitude_deg, station.longitude_deg, station.elevation_m),
+    )
   }
 }
 
@@ -109,11 +112,11 @@ export fn Picker.new(stations: [Station], settings: Settings) -> Picker fails Ba
       }
   }
 
-  claim if succeeds { are_sites_of(result.grouper.sites, stations) }
+  claim if succeeds { are_locations_of(result.grouper.locations, stations) }
 
   settings.check()
 
-  var streams = List<Stream>(), sites = List<Site>()
+  var streams = List<Stream>(), locations = List<Location>()
   for number, station in stations {
     invariant every at, stream in streams {
       stream.size == 0
@@ -124,10 +127,10 @@ export fn Picker.new(stations: [Station], settings: Settings) -> Picker fails Ba
 
     station.check(number, settings)
     streams.push(Stream(Tuning(number, station.rate_hz, settings)))
-    sites.push(Site(station.latitude_deg, station.longitude_deg, station.elevation_m))
+    locations.push(Location(station.latitude_deg, station.longitude_deg, station.elevation_m))
   }
 
-  Picker { settings, streams, grouper: Grouper(settings, sites) }
+  Picker { settings, streams, grouper: Grouper(settings, locations) }
 }
 
 // Takes a station's next block, and returns the number that picks will use for its first sample.
@@ -182,7 +185,7 @@ fn Picker.refusal(self, block: Block, now_us: Int) -> Refusal? {
 // has come, since that's how the picker stops waiting for a silent station.
 export fn Picker.poll(edit self, now_us: Int) -> Report {
   claim terminates
-  claim result.fits_distances((old @grouper).undecided(), @settings, @grouper.sites)
+  claim result.fits_distances((old @grouper).undecided(), @settings, @grouper.locations)
   claim result.has_no_lone_station() and result.meets_minimums(@settings)
   claim every pick: Pick {
     result.copies_of(pick) + @grouper.copies_of(pick) == (old @grouper).copies_of(pick)
@@ -216,7 +219,7 @@ export fn Picker.poll(edit self, now_us: Int) -> Report {
 // Decides all the remaining picks without waiting for more data, and frees the picker.
 export fn Picker.finish(take self) -> Report {
   claim terminates
-  claim result.fits_distances(@grouper.undecided(), @settings, @grouper.sites)
+  claim result.fits_distances(@grouper.undecided(), @settings, @grouper.locations)
   claim result.has_no_lone_station() and result.meets_minimums(@settings)
   claim every pick: Pick {
     if result.copies_of(pick) > 0 {

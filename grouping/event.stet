@@ -4,7 +4,7 @@ part proofs/event
 
 import ../pick { Pick }
 import ../settings { Settings, is_tick_count }
-import ./geometry { Point, Site }
+import ./geometry { Point, Location }
 
 // What a range was worked out from. The lag from P to S is the better guide, where there's both.
 pub type Basis = s_minus_p | travel_time
@@ -53,10 +53,15 @@ pub spec fn meets_minimums(picks: [Pick], settings: Settings) -> Bool {
 
 // One source accounts for the event's origin and all of its picks. Times are counted from one of
 // the `known` picks, the anchor, and the source is placed as seen from the anchor's station.
-pub spec fn Event.fits_distances(self, known: [Pick], settings: Settings, sites: [Site]) -> Bool {
+pub spec fn Event.fits_distances(
+  self,
+  known: [Pick],
+  settings: Settings,
+  locations: [Location],
+) -> Bool {
   any anchor in known {
     any source: Point {
-      accounts_for(@origin_us, @picks, anchor, source, settings, sites)
+      accounts_for(@origin_us, @picks, anchor, source, settings, locations)
     }
   }
 }
@@ -67,7 +72,7 @@ pub spec fn accounts_for(
   anchor: Pick,
   source: Point,
   settings: Settings,
-  sites: [Site],
+  locations: [Location],
 ) -> Bool {
   travel_us = Size.of(anchor.time_us - origin_us) else return false
   source.length() <= settings.max_range_km
@@ -76,7 +81,7 @@ pub spec fn accounts_for(
       source.length() * (1.0 / settings.speed_km_s(anchor.phase)),
       1_000_000,
     )
-    and every pick in picks { is_on_time(pick, anchor, source, settings, sites) }
+    and every pick in picks { is_on_time(pick, anchor, source, settings, locations) }
 }
 
 // The pick's station is in range of that source, and the pick comes when the source's wave is due.
@@ -85,10 +90,10 @@ pub spec fn is_on_time(
   anchor: Pick,
   source: Point,
   settings: Settings,
-  sites: [Site],
+  locations: [Location],
 ) -> Bool {
-  from = sites.get(anchor.station) else return false
-  to = sites.get(pick.station) else return false
+  from = locations.get(anchor.station) else return false
+  to = locations.get(pick.station) else return false
   apart_us = Int.of(pick.time_us - anchor.time_us) else return false
   range_km = from.offset_to(to).minus(source).length()
   delay_s = F64(apart_us) / 1e6

@@ -3,7 +3,7 @@
 
 import ../pick { Phase, Pick }
 import ../settings { Settings, microseconds }
-import ./geometry { Site }
+import ./geometry { Location }
 import ./search { Fit, best_fit }
 
 // Waves are followed to this many times the greatest range. Ranges are rough, so it takes more than
@@ -54,10 +54,16 @@ fn Arrivals.close(edit self, phase: Phase) {
 pub type Wake { stations: Map<Int, Arrivals>, owns_lone_picks: Bool = false }
 
 // `wide` is what `widened` made of `fit`, and `picks` are those that have come so far.
-pub fn Wake.new(settings: Settings, sites: [Site], picks: [Pick], fit: Fit, wide: Fit) -> Wake {
+pub fn Wake.new(
+  settings: Settings,
+  locations: [Location],
+  picks: [Pick],
+  fit: Fit,
+  wide: Fit,
+) -> Wake {
   var wake = Wake { stations: Map() }
-  for station in 0..sites.size {
-    range_km = wide.range_km(sites, station)
+  for station in 0..locations.size {
+    range_km = wide.range_km(locations, station)
     if settings.max_range_km < range_km <= reach_factor * settings.max_range_km {
       wake.stations[station] = Arrivals(settings, wide.origin_us, range_km, has_no_s(fit))
     }
@@ -71,14 +77,14 @@ pub fn Wake.new(settings: Settings, sites: [Site], picks: [Pick], fit: Fit, wide
 pub fn Wake.add_missed(
   edit self,
   settings: Settings,
-  sites: [Site],
+  locations: [Location],
   picks: [Pick],
   fit: Fit,
   wide: Fit,
 ) {
   loose = Settings { ..settings, speed_error: missed_error_factor * settings.speed_error }
-  for station in 0..sites.size {
-    range_km = wide.range_km(sites, station)
+  for station in 0..locations.size {
+    range_km = wide.range_km(locations, station)
     if range_km > settings.max_range_km { continue }
 
     // S waves that were picked as P can only make an event if it needs no pairs.
@@ -95,7 +101,7 @@ pub fn Wake.add_missed(
 
 // A search that stops at the greatest range moves the source, to bring far stations inside it. This
 // finds the same earthquake's source again, with the far stations free to be where they are.
-pub fn widened(settings: Settings, sites: [Site], picks: [Pick], fit: Fit) -> Fit {
+pub fn widened(settings: Settings, locations: [Location], picks: [Pick], fit: Fit) -> Fit {
   own = fit.picks.sorted_by(pick => pick.time_us)
 
   // To stay with this earthquake, the search may add to its picks but not swap them for others.
@@ -114,7 +120,7 @@ pub fn widened(settings: Settings, sites: [Site], picks: [Pick], fit: Fit) -> Fi
   anchors = own.filter(pick => pick.phase == :p)
   var best = copy fit
   for at in [0, anchors.size - 1] {
-    wide = best_fit(wide_settings, sites, candidates, anchors[at], best.score) else continue
+    wide = best_fit(wide_settings, locations, candidates, anchors[at], best.score) else continue
     kept = wide.members.count(position => position < own.size)
     if 3 * kept >= 2 * own.size { best = wide }
   }

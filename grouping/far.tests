@@ -1,5 +1,5 @@
 import ./grouper { Grouper, Report }
-import ./network { Quake, big, far, in_order, near, pick_at, sites }
+import ./network { Quake, big, far, in_order, near, pick_at, locations }
 
 const stations = near + far
 
@@ -7,7 +7,7 @@ const stations = near + far
 const short_range = Settings { max_range_km: 120.0 }
 
 fn grouped(picks: [Pick], settings: Settings = Settings {}) -> Report {
-  var grouper = Grouper(settings, sites(stations))
+  var grouper = Grouper(settings, locations(stations))
   grouper.add(picks)
   grouper.decide(Int.max_value())
 }
@@ -67,7 +67,7 @@ test "an event doesn't wait for its far arrivals, which are still known when the
   distant = near + [(-29.0, -71.2), (-29.0, -71.0), (-29.01, -71.4)]
   strays = [pick_at(4, :p, 91.0), pick_at(5, :p, 91.2), pick_at(6, :p, 90.9)]
   picks = in_order(big.picks(7, distant) + strays)
-  var grouper = Grouper(Settings {}, sites(distant))
+  var grouper = Grouper(Settings {}, locations(distant))
   grouper.add(picks.filter(pick => pick.time_us < 95_100_000))
   expect grouper.decide(95_100_000).groups() == [near_picks()]
 

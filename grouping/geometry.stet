@@ -14,14 +14,14 @@ pub fn Point.length(self) -> F64 { @dot(self).sqrt() }
 fn Point.dot(self, other: Point) -> F64 { @x * other.x + @y * other.y + @z * other.z }
 
 // Where a station is, from the Earth's center, and which way its own axes point.
-pub type Site { position: Point, east: Point, north: Point, up: Point }
+pub type Location { position: Point, east: Point, north: Point, up: Point }
 
-pub fn Site.new(latitude_deg: F64, longitude_deg: F64, elevation_m: F64) -> Site {
+pub fn Location.new(latitude_deg: F64, longitude_deg: F64, elevation_m: F64) -> Location {
   (sin_lat, cos_lat) = (latitude_deg.to_radians().sin(), latitude_deg.to_radians().cos())
   (sin_lon, cos_lon) = (longitude_deg.to_radians().sin(), longitude_deg.to_radians().cos())
   up = Point { x: cos_lat * cos_lon, y: cos_lat * sin_lon, z: sin_lat }
   radius = earth_radius_km + elevation_m / 1000.0
-  Site {
+  Location {
     position: Point { x: radius * up.x, y: radius * up.y, z: radius * up.z },
     east: Point { x: -sin_lon, y: cos_lon, z: 0.0 },
     north: Point { x: -sin_lat * cos_lon, y: -sin_lat * sin_lon, z: cos_lat },
@@ -29,8 +29,8 @@ pub fn Site.new(latitude_deg: F64, longitude_deg: F64, elevation_m: F64) -> Site
   }
 }
 
-// How far another site is to the east (x), to the north (y) and above (z).
-pub fn Site.offset_to(self, other: Site) -> Point {
+// How far another location is to the east (x), to the north (y) and above (z).
+pub fn Location.offset_to(self, other: Location) -> Point {
   line = other.position.minus(@position)
   Point { x: line.dot(@east), y: line.dot(@north), z: line.dot(@up) }
 }

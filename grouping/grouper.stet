@@ -7,7 +7,7 @@ import ./event {
   order_keeps_minimums, spans_two_stations,
 }
 import ./far { Wake, widened }
-import ./geometry { Site }
+import ./geometry { Location }
 import ./search { Fit, are_at, best_fit }
 
 // What has been decided since the last report. No pick is ever reported twice.
@@ -27,15 +27,20 @@ pub spec fn Report.meets_minimums(self, settings: Settings) -> Bool {
   every event in @events { meets_minimums(event.picks, settings) }
 }
 
-pub spec fn Report.fits_distances(self, known: [Pick], settings: Settings, sites: [Site]) -> Bool {
-  every event in @events { event.fits_distances(known, settings, sites) }
+pub spec fn Report.fits_distances(
+  self,
+  known: [Pick],
+  settings: Settings,
+  locations: [Location],
+) -> Bool {
+  every event in @events { event.fits_distances(known, settings, locations) }
 }
 
 pub spec fn copies(picks: [Pick], pick: Pick) -> Int { picks.count(other => other == pick) }
 
 pub type Grouper {
   pub readonly settings: Settings,
-  pub readonly sites: List<Site>,
+  pub readonly locations: List<Location>,
   // Picks that haven't entered the window, since a slower station may still add earlier ones.
   waiting: List<Pick> = [],
   // The undecided picks, in order of time. None is more than the lookahead after the first, so each
@@ -49,13 +54,13 @@ pub type Grouper {
   claim @settings.min_stations >= 2
   claim is_in_order(@window) and every pick in @window { pick.time_us <= @complete_us }
   claim every method {
-    identical(@settings, old @settings) and identical(@sites, old @sites)
+    identical(@settings, old @settings) and identical(@locations, old @locations)
   }
 
-pub fn Grouper.new(settings: Settings, take sites: List<Site>) -> Grouper {
+pub fn Grouper.new(settings: Settings, take locations: List<Location>) -> Grouper {
   proved require settings.min_stations >= 2
 
-  Grouper { settings, sites }
+  Grouper { settings, locations }
 }
 
 // Counts a pick among those that have been added and not yet reported.
@@ -79,7 +84,7 @@ pub fn Grouper.add(edit self, picks: [Pick]) {
 // Decides all that can be decided, given that every pick before `until_us` has been added.
 pub fn Grouper.decide(edit self, until_us: Int) -> Report {
   claim result.has_no_lone_station() and result.meets_minimums(@settings)
-  claim result.fits_distances((old self).undecided(), @settings, @sites)
+  claim result.fits_distances((old self).undecided(), @settings, @locations)
 
   // No pick is lost, made up or put in two places.
   claim every pick: Pick {
@@ -126,9 +131,9 @@ fn lookahead_us(settings: Settings) -> Int {
 
 fn Grouper.advance(edit self, until_us: Int, edit report: Report, known: ProofOnly<List<Pick>>) {
   proved require every pick in @window { known.has(pick) }
-  proved require report.fits_distances(known, @settings, @sites)
+  proved require report.fits_distances(known, @settings, @locations)
 
-  claim report.fits_distances(known, @settings, @sites)
+  claim report.fits_distances(known, @settings, @locations)
     and every pick in @window { known.has(pick) }
   claim if (old report).has_no_lone_station() { report.has_no_lone_station() }
   claim if (old report).meets_minimums(@settings) { report.meets_minimums(@settings) }
@@ -142,7 +147,7 @@ fn Grouper.advance(edit self, until_us: Int, edit report: Report, known: ProofOn
 
   while not @window.is_empty() and @window[0].time_us + lookahead_us(@settings) < until_us {
     decreases @window.size
-    invariant report.fits_distances(known, @settings, @sites)
+    invariant report.fits_distances(known, @settings, @locations)
       and every pick in @window { known.has(pick) }
 
     @wakes.retain(wake => not wake.has_passed(@window[0].time_us))
@@ -150,9 +155,9 @@ fn Grouper.advance(edit self, until_us: Int, edit report: Report, known: ProofOn
       picks = extract(edit @window, fit.members)
       proof order_keeps_minimums(fit.picks, picks, @settings)
       proof minimums_take_two_stations(picks, @settings)
-      prove accounts_for(fit.origin_us, picks, fit.anchor, fit.source, @settings, @sites)
+      prove accounts_for(fit.origin_us, picks, fit.anchor, fit.source, @settings, @locations)
       event = Event(@settings, fit.origin_us, picks)
-      prove event.fits_distances(known, @settings, @sites)
+      prove event.fits_distances(known, @settings, @locations)
       report.events.push(event)
     } else {
       report.unmatched.push(@window.remove(0))
@@ -166,7 +171,7 @@ fn Grouper.next_event(edit self) -> Fit? {
   claim @window == old @window
   claim if result is some(fit) {
     are_at(fit.picks, fit.members, @window)
-      and fit.is_sound(@settings, @sites)
+      and fit.is_sound(@settings, @locations)
       and @window.has(fit.anchor)
   }
 
@@ -181,8 +186,8 @@ fn Grouper.next_event(edit self) -> Fit? {
       continue
     }
 
-    wide = widened(@settings, @sites, @window, fit)
-    var wake = Wake(@settings, @sites, @window, fit, wide)
+    wide = widened(@settings, @locations, @window, fit)
+    var wake = Wake(@settings, @locations, @window, fit, wide)
     if (fit.is_felt_nearby or wide.is_felt_nearby) and fit.picks.any(pick => wake.explains(pick)) {
       // The source was moved to take in stations that are really out of range.
       wake.own_lone_picks(edit taken)
@@ -191,7 +196,7 @@ fn Grouper.next_event(edit self) -> Fit? {
     }
 
     if not fit.is_felt_nearby { return none }
-    wake.add_missed(@settings, @sites, @window, fit, wide)
+    wake.add_missed(@settings, @locations, @window, fit, wide)
     @wakes.push(wake)
     return fit
   }
@@ -211,7 +216,8 @@ fn Grouper.leans_on(self, picks: [Pick], earlier: Wake, taken: Set<Pick>) -> Boo
   if 2 * station_count(own) <= station_count(picks) { return true }
 
   // Far arrivals can pair up with a real earthquake's picks, but then it has others in their place.
-  refit = best_fit(@settings, @sites, @window, own[0], 0.0, taken.union(disputed)) else return false
+  refit =
+    best_fit(@settings, @locations, @window, own[0], 0.0, taken.union(disputed)) else return false
   refit.picks.any(pick => {
     disputed.any(other => other.station == pick.station and other.phase == pick.phase)
   })
@@ -223,15 +229,16 @@ fn station_count(picks: [Pick]) -> Int { Set.of(picks.map(pick => pick.station))
 // same picks. Without that second look, a stray pick could bend a real event's picks to fit itself.
 fn Grouper.strongest_fit(self, taken: Set<Pick>) -> Fit? {
   claim if result is some(fit) {
-    fit.is_from(@window, taken) and fit.is_sound(@settings, @sites) and @window.has(fit.anchor)
+    fit.is_from(@window, taken) and fit.is_sound(@settings, @locations) and @window.has(fit.anchor)
   }
 
   if taken.has(@window[0]) { return none }
-  oldest = try best_fit(@settings, @sites, @window, @window[0], 0.0, taken)
+  oldest = try best_fit(@settings, @locations, @window, @window[0], 0.0, taken)
   var best = copy oldest
   for position in oldest.members {
     if position == 0 or @window[position].phase != :p { continue }
-    rival = best_fit(@settings, @sites, @window, @window[position], best.score, taken) else continue
+    rival =
+      best_fit(@settings, @locations, @window, @window[position], best.score, taken) else continue
     if rival.is_felt_nearby and not @is_echo_of(rival, best) { best = rival }
   }
 
@@ -244,11 +251,12 @@ fn Grouper.is_echo_of(self, rival: Fit, fit: Fit) -> Bool {
   if not fit.is_felt_nearby or 2 * in_both >= fit.members.size { return false }
 
   // This saves a search. It allows for a source that was moved to bring far stations into range.
-  distant =
-    rival.picks.count(pick => fit.range_km(@sites, pick.station) > 0.75 * @settings.max_range_km)
+  distant = rival.picks.count(
+    pick => fit.range_km(@locations, pick.station) > 0.75 * @settings.max_range_km
+  )
   if 3 * distant < 2 * rival.picks.size { return false }
 
-  wake = Wake(@settings, @sites, @window, fit, widened(@settings, @sites, @window, fit))
+  wake = Wake(@settings, @locations, @window, fit, widened(@settings, @locations, @window, fit))
   3 * rival.picks.count(pick => wake.explains(pick)) >= 2 * rival.members.size
 }
 

@@ -1,13 +1,13 @@
 import random
 import ../pick { Phase }
-import ./network { Quake, in_order, pick_at, places, sites }
+import ./network { Quake, in_order, pick_at, places, locations }
 
 fn grouped(
   picks: [Pick],
   settings: Settings = Settings {},
   network: [(F64, F64)] = places,
 ) -> Report {
-  var grouper = Grouper(settings, sites(network))
+  var grouper = Grouper(settings, locations(network))
   grouper.add(picks)
   grouper.decide(Int.max_value())
 }
@@ -63,7 +63,7 @@ test "one station makes no event, under the loosest settings" (times: List<(u8, 
 }
 
 test "nothing is decided until the slowest waves have had time to come" {
-  var grouper = Grouper(Settings {}, sites())
+  var grouper = Grouper(Settings {}, locations())
   picks = Quake { time_s: 10.0 }.picks()
   grouper.add(picks)
   expect grouper.decide(80_000_000) == Report {}
@@ -103,7 +103,7 @@ test "one earthquake gives one event at any depth, if speeds are within speed_er
 }
 
 test "picks that come late don't report an earthquake a second time" {
-  var grouper = Grouper(Settings {}, sites())
+  var grouper = Grouper(Settings {}, locations())
   picks = Quake { time_s: 10.0 }.picks()
   grouper.add(picks.filter(pick => pick.station < 4))
   expect grouper.decide(200_000_000).events.size == 1
@@ -114,7 +114,7 @@ test "picks that come late don't report an earthquake a second time" {
 }
 
 test "a wild clock reading in the middle of an earthquake doesn't report it twice" {
-  var grouper = Grouper(Settings { min_pairs: 0, min_picks: 4 }, sites())
+  var grouper = Grouper(Settings { min_pairs: 0, min_picks: 4 }, locations())
   picks = Quake { time_s: 10.0 }.picks()
   grouper.add(picks[..6])
   expect grouper.decide(Int.max_value()).groups() == [picks[..6]]
@@ -136,7 +136,7 @@ test "whatever the picks, an event's timing fits the distances between its stati
         if first.station == second.station {
           expect first.phase == :p and second.phase == :s and first.time_us < second.time_us
         } else if first.phase == second.phase {
-          apart_km = sites()[first.station].offset_to(sites()[second.station]).length()
+          apart_km = locations()[first.station].offset_to(locations()[second.station]).length()
           speed = if first.phase == :p { 6.0 } else { 3.5 }
           expect F64(second.time_us - first.time_us) / 1e6 <= apart_km / speed + allowed_s
         }

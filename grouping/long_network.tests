@@ -9,7 +9,7 @@ import ../pick { Phase, Pick }
 import ../settings { Settings }
 import ./event { Event }
 import ./grouper { Grouper, Report }
-import ./network { Quake, in_order, pick_at, sites }
+import ./network { Quake, in_order, pick_at, locations }
 import ./search { best_fit }
 
 // The known limits, which README.md describes too.
@@ -67,7 +67,7 @@ fn Scene.picks(self, edit rng: random.Rng) -> List<Pick> {
 }
 
 fn Scene.grouped(self, picks: [Pick]) -> Report {
-  var grouper = Grouper(@settings, sites(@network))
+  var grouper = Grouper(@settings, locations(@network))
   grouper.add(picks)
   grouper.decide(Int.max_value())
 }
@@ -88,7 +88,7 @@ fn Scene.is_true_to(self, event: Event, picks: [Pick]) -> Bool {
 // The pick comes out unmatched though the search has a fit for it just then, since that fit's
 // source is near stations that disagree.
 fn Scene.is_turned_down(self, first: Pick, all: [Pick]) -> Bool {
-  var grouper = Grouper(@settings, sites(@network))
+  var grouper = Grouper(@settings, locations(@network))
   grouper.add(all)
   for until_us in 0..300_000_000 by 10_000 {
     unmatched = grouper.decide(until_us).unmatched
@@ -97,7 +97,7 @@ fn Scene.is_turned_down(self, first: Pick, all: [Pick]) -> Bool {
     // Picks at the same time as this one were decided just after it.
     undecided = unmatched[at..] + grouper.window
     taken = Set.of(grouper.wakes.flat_map(wake => wake.owned()))
-    fit = best_fit(@settings, grouper.sites, undecided, first, 0.0, taken)
+    fit = best_fit(@settings, grouper.locations, undecided, first, 0.0, taken)
     return fit?.is_felt_nearby == false
   }
 
@@ -194,7 +194,7 @@ fn Scene.open_to_others(self, picks: [Pick]) -> List<Pick> {
 // At some point, one of the picks is held as the far arrival of a source. The picks are clear of
 // the real earthquake's arrivals, so that source is misplaced.
 fn Scene.is_taken_for_far(self, own: [Pick], all: [Pick]) -> Bool {
-  var grouper = Grouper(@settings, sites(@network))
+  var grouper = Grouper(@settings, locations(@network))
   grouper.add(all)
   for until_us in 0..300_000_000 by 10_000 {
     _ = grouper.decide(until_us)
@@ -258,7 +258,7 @@ test "every pick comes out once, and in the same place, however it's polled" (se
   expected = scene.grouped(picks)
   expect in_order(expected.unmatched + expected.events.flat_map(event => event.picks)) == picks
 
-  var grouper = Grouper(scene.settings, sites(scene.network))
+  var grouper = Grouper(scene.settings, locations(scene.network))
   var reports = List<Report>(), until_us = 0
   while until_us < 300_000_000 {
     from_us = until_us

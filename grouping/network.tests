@@ -3,7 +3,7 @@
 
 import ../pick { Phase, Pick }
 import ../synthetic { whole }
-import ./geometry { Site }
+import ./geometry { Location }
 
 // Each station's latitude and longitude.
 pub const places: List<(F64, F64)> = [
@@ -17,8 +17,8 @@ pub const places: List<(F64, F64)> = [
   (-31.10, -71.35),
 ]
 
-pub fn sites(network: [(F64, F64)] = places) -> List<Site> {
-  network.map(((latitude, longitude)) => Site(latitude, longitude, 0.0))
+pub fn locations(network: [(F64, F64)] = places) -> List<Location> {
+  network.map(((latitude, longitude)) => Location(latitude, longitude, 0.0))
 }
 
 pub data Quake {

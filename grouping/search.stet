@@ -10,7 +10,7 @@ import ../settings { Settings, microseconds }
 import ./event {
   accounts_for, completes_pair, is_on_time, has_no_repeat, meets_minimums, station_adds,
 }
-import ./geometry { Point, Site }
+import ./geometry { Point, Location }
 
 pub data Fit {
   // Positions in the list of picks, with at most one P and one S for each station.
@@ -27,8 +27,8 @@ pub data Fit {
   is_felt_nearby: Bool,
 }
 
-pub fn Fit.range_km(self, sites: [Site], station: Int) -> F64 {
-  sites[@anchor.station].offset_to(sites[station]).minus(@source).length()
+pub fn Fit.range_km(self, locations: [Location], station: Int) -> F64 {
+  locations[@anchor.station].offset_to(locations[station]).minus(@source).length()
 }
 
 // Its picks are the ones at its members' positions, and none of them was to be ignored.
@@ -37,9 +37,9 @@ pub spec fn Fit.is_from(self, picks: [Pick], ignored: Set<Pick>) -> Bool {
 }
 
 // It has enough picks for an event, and its source accounts for them.
-pub spec fn Fit.is_sound(self, settings: Settings, sites: [Site]) -> Bool {
+pub spec fn Fit.is_sound(self, settings: Settings, locations: [Location]) -> Bool {
   meets_minimums(@picks, settings)
-    and accounts_for(@origin_us, @picks, @anchor, @source, settings, sites)
+    and accounts_for(@origin_us, @picks, @anchor, @source, settings, locations)
 }
 
 pub spec fn are_at(chosen: [Pick], positions: [Int], picks: [Pick]) -> Bool {
@@ -83,11 +83,11 @@ spec fn Witness.is_seen_from(
   self,
   anchor: Pick,
   settings: Settings,
-  sites: [Site],
+  locations: [Location],
   picks: [Pick],
 ) -> Bool {
-  from = sites.get(anchor.station) else return false
-  to = sites.get(@station) else return false
+  from = locations.get(anchor.station) else return false
+  to = locations.get(@station) else return false
   identical(@offset, from.offset_to(to))
     and (every clue in @p { clue.is_timed_from(anchor, settings, picks) })
     and every clue in @s { clue.is_timed_from(anchor, settings, picks) }
@@ -115,20 +115,20 @@ const most_splits_unfitted = 2000
 // Returns none if no source has enough picks for an event, with a score above `to_beat`.
 pub fn best_fit(
   settings: Settings,
-  sites: [Site],
+  locations: [Location],
   picks: [Pick],
   anchor: Pick,
   to_beat: F64,
   ignored: Set<Pick> = Set(),
 ) -> Fit? {
   claim if result is some(fit) {
-    fit.is_from(picks, ignored) and fit.anchor == anchor and fit.is_sound(settings, sites)
+    fit.is_from(picks, ignored) and fit.anchor == anchor and fit.is_sound(settings, locations)
   }
 
   search = Search {
     settings,
     anchor_slowness: 1.0 / settings.speed_km_s(anchor.phase),
-    witnesses: witnesses_of(settings, sites, picks, anchor, ignored),
+    witnesses: witnesses_of(settings, locations, picks, anchor, ignored),
   }
 
   search.fit_at(
@@ -136,19 +136,20 @@ pub fn best_fit(
     anchor,
     picks,
     proof_only(ignored),
-    proof_only(sites),
+    proof_only(locations),
   )
 }
 
 fn witnesses_of(
   settings: Settings,
-  sites: [Site],
+  locations: [Location],
   picks: [Pick],
   anchor: Pick,
   ignored: Set<Pick> = Set(),
 ) -> List<Witness> {
   claim every witness in result {
-    witness.has_own_picks(picks, ignored) and witness.is_seen_from(anchor, settings, sites, picks)
+    witness.has_own_picks(picks, ignored)
+      and witness.is_seen_from(anchor, settings, locations, picks)
   }
 
   claim result.all_distinct(witness => witness.station)
@@ -158,12 +159,12 @@ fn witnesses_of(
     invariant every station, witness in witnesses {
       witness.station == station
         and witness.has_own_picks(picks, ignored)
-        and witness.is_seen_from(anchor, settings, sites, picks)
+        and witness.is_seen_from(anchor, settings, locations, picks)
     }
 
     if ignored.has(pick) { continue }
 
-    offset = sites[anchor.station].offset_to(sites[pick.station])
+    offset = locations[anchor.station].offset_to(locations[pick.station])
     separation_km = offset.length()
     if separation_km > 2.0 * settings.max_range_km { continue }
 
@@ -313,12 +314,12 @@ fn Search.fit_at(
   anchor: Pick,
   picks: [Pick],
   ignored: ProofOnly<Set<Pick>>,
-  sites: ProofOnly<List<Site>>,
+  locations: ProofOnly<List<Location>>,
 ) -> Fit {
   proved require every witness in @witnesses { witness.has_own_picks(picks, ignored) }
   proved require @witnesses.all_distinct(witness => witness.station)
   proved require every witness in @witnesses {
-    witness.is_seen_from(anchor, @settings, sites, picks)
+    witness.is_seen_from(anchor, @settings, locations, picks)
   }
 
   proved require identical(@anchor_slowness, 1.0 / @settings.speed_km_s(anchor.phase))
@@ -326,14 +327,14 @@ fn Search.fit_at(
 
   claim result.is_from(picks, ignored)
     and result.anchor == anchor
-    and result.is_sound(@settings, sites)
+    and result.is_sound(@settings, locations)
 
   point = region(source, 0.0)
   var members = List<Int>(), chosen = List<Pick>(), score = 0.0
   for at, witness in @witnesses {
     invariant are_at(chosen, members, picks) and has_no_repeat(chosen)
     invariant every pick in chosen {
-      not ignored.has(pick) and is_on_time(pick, anchor, source, @settings, sites)
+      not ignored.has(pick) and is_on_time(pick, anchor, source, @settings, locations)
     }
 
     invariant every pick in chosen {
@@ -357,9 +358,9 @@ fn Search.fit_at(
       own[own.size - 1].phase == :s and own[own.size - 1].station == witness.station
     }
 
-    prove if @has_p(witness, point) { is_on_time(own[0], anchor, source, @settings, sites) }
+    prove if @has_p(witness, point) { is_on_time(own[0], anchor, source, @settings, locations) }
     prove if @has_s(witness, point) {
-      is_on_time(own[own.size - 1], anchor, source, @settings, sites)
+      is_on_time(own[own.size - 1], anchor, source, @settings, locations)
     }
 
     proof station_adds(chosen, own, witness.station, @has_p(witness, point), @has_s(witness, point))

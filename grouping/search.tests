@@ -1,8 +1,8 @@
 import random
-import ./network { Quake, in_order, pick_at, sites }
+import ./network { Quake, in_order, pick_at, locations }
 
 fn fitted(picks: [Pick], anchor: Pick, settings: Settings = Settings {}) -> List<Pick>? {
-  fit = try best_fit(settings, sites(), picks, anchor, 0.0)
+  fit = try best_fit(settings, locations(), picks, anchor, 0.0)
   in_order(fit.members.map(position => picks[position]))
 }
 
@@ -46,7 +46,7 @@ test "no source in a region beats the region's score" (seed: Int) {
   search = Search {
     settings,
     anchor_slowness: 1.0 / settings.speed_km_s(picks[0].phase),
-    witnesses: witnesses_of(settings, sites(), picks, picks[0]),
+    witnesses: witnesses_of(settings, locations(), picks, picks[0]),
   }
 
   for _ in 0..50 {
