@@ -1,0 +1,101 @@
+// Makes up recordings whose waves keep to a band of frequencies, as real ones do. Their energy
+// wavers far more than that of the plain noise in synthetic.tests.
+
+import math { pi, tau }
+import random
+import ./grouping/grouper { Report }
+import ./grouping/network { Quake }
+import ./pick { Phase }
+import ./quakepick { Block, Picker }
+import ./settings { Settings }
+import ./station { Station }
+import ./synthetic { whole }
+
+const rate_hz = 100
+
+// How an earthquake's waves come and go. The rise is the P wave's, and the S takes twice as long.
+pub data Shape { rise_s: F64, decay_s: F64, size: F64 = 1.0 }
+
+pub const sharp = Shape { rise_s: 0.03, decay_s: 2.0 }
+
+// One wave at one station.
+pub data Burst { station: Int, phase: Phase, time_s: F64, shape: Shape }
+
+// The waves of an earthquake that's 25 km under (-31.6, -71.2), at every station.
+pub fn quake_bursts(network: [(F64, F64)], time_s: F64, shape: Shape) -> List<Burst> {
+  quake = Quake { time_s, latitude: -31.6, longitude: -71.2, depth_km: 25.0 }
+  var bursts = List<Burst>()
+  for station in 0..network.size {
+    for phase in Phase.all {
+      bursts.push(Burst { station, phase, time_s: quake.arrival_s(station, phase, network), shape })
+    }
+  }
+
+  bursts
+}
+
+// What the picker makes of these waves, in 20 counts of noise.
+pub fn replayed(
+  network: [(F64, F64)],
+  bursts: [Burst],
+  settings: Settings = Settings {},
+  seed: Int = 0,
+  length_s: Int = 240,
+) -> Report {
+  stations = network.map(((latitude_deg, longitude_deg)) => {
+    Station { latitude_deg, longitude_deg, elevation_m: 0.0, rate_hz }
+  })
+
+  var picker = Picker(stations, settings), rng = random.new(seed)
+  for station in 0..stations.size {
+    own = bursts.filter(burst => burst.station == station)
+    vertical = channel(edit rng, length_s, own, 4000.0, 4000.0)
+    north = channel(edit rng, length_s, own, 1600.0, 12_000.0)
+    east = channel(edit rng, length_s, own, 1600.0, 12_000.0)
+    _ = picker.push(Block { station, start_us: 0, vertical, north, east }, length_s * 1_000_000)
+  }
+
+  picker.finish()
+}
+
+fn channel(
+  edit rng: random.Rng,
+  length_s: Int,
+  bursts: [Burst],
+  p_counts: F64,
+  s_counts: F64,
+) -> List<i32> {
+  var values = List.filled_by(length_s * rate_hz, _ => 20.0 * rng.normal())
+  for burst in bursts {
+    Shape { rise_s, decay_s, size } = burst.shape
+    var (band, counts, full_s) = match burst.phase {
+      :p => (Band(10.0, 8.0), size * p_counts, rise_s)
+      :s => (Band(6.0, 5.0), size * s_counts, 2.0 * rise_s)
+    }
+
+    for index in whole((burst.time_s * F64(rate_hz)).ceil())..values.size {
+      age_s = F64(index) / F64(rate_hz) - burst.time_s
+      faded = counts * (-age_s / decay_s).exp()
+      if faded < 1.0 { break }
+      values[index] += faded * min(age_s / full_s, 1.0) * band.next(edit rng)
+    }
+  }
+
+  values.map(value => i32(whole(value.round())))
+}
+
+// A resonator that's driven by noise. Its motion has an rms of 1.
+type Band { gain: F64, feedback: (F64, F64), last: (F64, F64) = (0.0, 0.0) }
+
+fn Band.new(middle_hz: F64, width_hz: F64) -> Band {
+  radius = (-pi * width_hz / F64(rate_hz)).exp()
+  (near, far) = (2.0 * radius * (tau * middle_hz / F64(rate_hz)).cos(), -radius * radius)
+  gain = ((1.0 + far) * ((1.0 - far).powi(2) - near * near) / (1.0 - far)).sqrt()
+  Band { gain, feedback: (near, far) }
+}
+
+fn Band.next(edit self, edit rng: random.Rng) -> F64 {
+  motion = @gain * rng.normal() + @feedback.0 * @last.0 + @feedback.1 * @last.1
+  @last = (motion, @last.0)
+  motion
+}

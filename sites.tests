@@ -1,0 +1,37 @@
+// Several sensors at one site are listed as several stations, but they're only one witness.
+
+import ./banded { Burst, quake_bursts, replayed, sharp }
+
+const x = (-31.5, -71.1)
+const y = (-31.75, -71.05)
+const z = (-31.6, -70.9)
+
+fn north_of(place: (F64, F64), meters: F64) -> (F64, F64) {
+  (place.0 + meters / 111_195.0, place.1)
+}
+
+// Only the first three stations feel it.
+fn disturbance() -> List<Burst> {
+  [0, 1, 2].flat_map(station => [
+    Burst { station, phase: :p, time_s: 40.0, shape: sharp },
+    Burst { station, phase: :s, time_s: 43.0, shape: sharp },
+  ])
+}
+
+test "a disturbance at three sensors on one site isn't an event" {
+  report = replayed([x, north_of(x, 10.0), north_of(x, 20.0), y, z], disturbance())
+  expect report.events.size == 0
+  expect report.unmatched.map(pick => pick.station).sorted() == [0, 0, 1, 1, 2, 2]
+}
+
+test "two sites are too few for an event, though each has two sensors" {
+  network = [x, y, north_of(x, 10.0), north_of(y, 10.0)]
+  report = replayed(network, quake_bursts(network, 20.0, sharp))
+  expect report.events.size == 0 and report.unmatched.size == 8
+}
+
+test "an event has the picks and the range of every sensor at its sites" {
+  network = [x, y, north_of(x, 10.0), north_of(y, 10.0), z, north_of(z, 10.0)]
+  report = replayed(network, quake_bursts(network, 20.0, sharp))
+  expect report.events.map(event => (event.picks.size, event.ranges.size)) == [(12, 6)]
+}
