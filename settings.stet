@@ -33,6 +33,8 @@ pub data Settings {
   max_delay_s: F64 = 60.0,
   // How far a station's clock may be ahead of the caller's before its blocks are refused.
   max_lead_s: F64 = 60.0,
+  // Stations at most this far apart on the map share a site, as do those in a chain of such steps.
+  same_site_m: F64 = 100.0,
 }
 
 // Says which setting, or which of a station's numbers, is wrong, and what it may be.
@@ -58,6 +60,7 @@ pub fn Settings.check(self) fails BadSetting {
   check_count("min_picks", @min_picks, 2)
   check_range("max_delay_s", @max_delay_s, 0.0, longest_s)
   check_range("max_lead_s", @max_lead_s, 0.0, longest_s)
+  check_range("same_site_m", @same_site_m, 0.0, 10_000.0)
 }
 
 fn check_count(name: Str, value: Int, low: Int) fails BadSetting {

@@ -10,6 +10,15 @@ expect Settings { min_stations: 1 }.check() fails BadSetting {
   message: "min_stations is 1, and has to be at least 2",
 }
 
+test "same_site_m is from 0 to 10,000" {
+  expect Settings { same_site_m: each(0.0, 10_000.0) }.check() succeeds
+
+  bad = each(-1.0, 10_001.0, F64.nan())
+  expect Settings { same_site_m: bad }.check() fails BadSetting {
+    message: "same_site_m is {bad}, and has to be from 0 to 10000",
+  }
+}
+
 test "a setting has to be a finite number that isn't negative" {
   bad = each(F64.nan(), F64.infinity(), -1.0)
   settings = each(
@@ -26,6 +35,7 @@ test "a setting has to be a finite number that isn't negative" {
     Settings { speed_error: bad },
     Settings { max_delay_s: bad },
     Settings { max_lead_s: bad },
+    Settings { same_site_m: bad },
   )
   expect settings.check() fails BadSetting { .. }
 }

@@ -13,6 +13,11 @@ pub fn Point.length(self) -> F64 { @dot(self).sqrt() }
 
 fn Point.dot(self, other: Point) -> F64 { @x * other.x + @y * other.y + @z * other.z }
 
+// The point at sea level, from the Earth's center.
+pub fn on_map(latitude_deg: F64, longitude_deg: F64) -> Point {
+  Location(latitude_deg, longitude_deg, 0.0).position
+}
+
 // Where a station is, from the Earth's center, and which way its own axes point.
 pub type Location { position: Point, east: Point, north: Point, up: Point }
 

@@ -1,0 +1,58 @@
+// Works out which stations share a site. A truck shakes all of a site's sensors, so however many
+// there are, they're only one witness to an earthquake.
+
+import ../station { Station }
+import ./geometry { Point, on_map }
+
+// Two ways to write one longitude, such as -71 and 289, give points that differ by rounding.
+const rounding_m = 1e-6
+
+fn are_close(first: Point, second: Point, same_site_m: F64) -> Bool {
+  1000.0 * first.minus(second).length() <= same_site_m + rounding_m
+}
+
+pub spec fn are_neighbors(first: Station, second: Station, same_site_m: F64) -> Bool {
+  are_close(
+    on_map(first.latitude_deg, first.longitude_deg),
+    on_map(second.latitude_deg, second.longitude_deg),
+    same_site_m,
+  )
+}
+
+// Returns a site number for each station. Neighbors have the same one, and so do stations that are
+// joined by a chain of neighbors.
+pub fn site_numbers(stations: [Station], same_site_m: F64) -> List<Int> {
+  claim result.size == stations.size
+  claim every later in 0..stations.size {
+    every earlier in 0..later {
+      if are_neighbors(stations[earlier], stations[later], same_site_m) {
+        result[earlier] == result[later]
+      }
+    }
+  }
+
+  points = stations.map(station => on_map(station.latitude_deg, station.longitude_deg))
+  var sites = List<Int>()
+  for number, point in points {
+    invariant sites.size == number and every later in 0..number {
+      every earlier in 0..later {
+        if are_close(points[earlier], points[later], same_site_m) { sites[earlier] == sites[later] }
+      }
+    }
+
+    // Each station starts a site, which takes in those of its neighbors.
+    var joined = Set<Int>()
+    for earlier, site in sites {
+      invariant every other in 0..earlier {
+        if are_close(points[other], point, same_site_m) { joined.has(sites[other]) }
+      }
+
+      if are_close(points[earlier], point, same_site_m) { joined.add(site) }
+    }
+
+    sites = sites.map(site => if joined.has(site) { number } else { site })
+    sites.push(number)
+  }
+
+  sites
+}
