@@ -7,13 +7,11 @@
   one for S. Their defaults, and the trigger's, need trying on the network's own recordings.
 - **Does the daemon ever fill a gap?** A fill shorter than `flat_s` is picked as an arrival, against
   rule 4. Ten zeros gave a pick at every station. Catching those would blind very quiet stations.
-- **Do any sensors share a site?** A truck beside three of them makes an event, against rule 1. The
-  other choice is to refuse stations that are very close together, which would rule out an array.
 - **Is data ever backfilled after an outage?** If it's over `max_delay_s` late, its earthquakes give
   no events, even when the whole network was out. The other choice is to wait without limit.
 
 ## Rules that must always hold
-1. A disturbance at only one station never becomes an event.
+1. A disturbance at only one site never becomes an event, however many sensors are there.
 2. Each pick names an exact sample: one that was pushed, with that sample's own time.
 3. Each pick comes out exactly once, in one event or as unmatched.
 4. The restart after a data gap is never mistaken for an arrival.
@@ -32,7 +30,7 @@
   stops and again when it moves. That covers clipping, and test data with no noise. A shorter fill
   can't be told from motion, and may be picked.
 - A station with no horizontal channels can push zeros for them. Its S waves are picked as P, and
-  come out unmatched. A network of those needs `min_pairs` set to 0, and as many stations as
+  come out unmatched. A network of those needs `min_pairs` set to 0, and as many sites as
   `min_picks`.
 - When `min_pairs` is 0, a P pick can be matched to an S wave that an event missed. At far stations,
   that's only done for an event with no S pick at all.
@@ -44,12 +42,13 @@
 - A block that overlaps the station's last one by more than half a sample is refused whole.
 - A block that starts or ends more than 2^60 microseconds (36,000 years) from 1970 is refused.
 - Sample rates are whole numbers of hertz, and a station's never changes.
-- Two sensors that are listed as two stations count as two, even at one site.
+- Only the minimums count sites. Every sensor counts when one source is weighed against another,
+  and in the rules below.
 - If n stations agree on a source, at least half of the n nearest have to be among them. A station
   may be down, so it's only counted if it has a pick in the minute or so being grouped. That can't
   be another earthquake's known arrival, or a pick of the same phase as the one that the search
   starts from, if it's too far from that one in time to be the same wave.
-- An earthquake with too few stations in range gives no event, however many far ones pick it.
+- An earthquake with too few sites in range gives no event, however many far ones pick it.
 - A far arrival is the one pick of its phase that's closest to when the wave is due. It has to be
   within `tolerance_s`, plus `speed_error` of the travel time.
 - A wave in range that an event has no pick for is matched in the same way, with twice

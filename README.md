@@ -45,6 +45,16 @@ The defaults suit 40 to 250 samples a second. A station is refused if it has few
 and one station's picks are at least that far apart. Keep `long_window_s` at least twice as long, and
 `high_pass_hz` at most a quarter of the rate.
 
+## Several sensors at one site
+
+List each sensor as a station. Stations that are at most `same_site_m` apart on the map share a site,
+whatever their elevations, and so do stations that are joined by a chain of such steps. It's 100 m by
+default, and can be from 0 to 10,000. Lower it for a small array whose stations should each count.
+
+The minimums count sites. `min_stations` counts those with a P, and `min_pairs` those where some one
+station has both a P and an S. `min_picks` counts at most one P and one S from each site. Every
+station keeps its own picks, sample numbers and range, and an event may hold those of a whole site.
+
 ## How it works
 
 - **Picking** (picking/). Each channel is high-pass filtered. A rise of short-term over long-term
@@ -114,9 +124,12 @@ These are proved of the calls that a daemon makes, in any order, for every call 
 - **Nothing is picked in the `long_window_s` of samples after a start or a gap,** to the nearest
   sample. A gap is a sample that comes more than half a sample, and a microsecond, late. A gap that
   was filled with one value is only tested.
-- **Every event has picks from at least two stations, and meets the minimums** `min_stations`,
-  `min_pairs` and `min_picks`. It has at most one P and one S from a station. Sensors at one site
-  count as separate stations, and unrelated picks can still fit together by chance.
+- **Every event has picks from at least two sites, and meets the minimums** `min_stations`,
+  `min_pairs` and `min_picks`, counted by site. It has at most one P and one S from a station.
+  Unrelated picks at different sites can still fit together by chance.
+- **Stations within `same_site_m` of each other share a site,** and so does a chain of them. The
+  proof uses the library's own distance on the map. That it's the true one, and that no other
+  stations share a site, are only tested.
 - **One source accounts for an event's origin time and all its picks.** Each of its stations is within
   `max_range_km` of that source. Each pick is within `tolerance_s` of when its wave is due, plus
   `speed_error` of its time from the one pick that fixes the origin time. The proof uses the library's

@@ -5,6 +5,7 @@
 
 import ./grouping/geometry { Location }
 import ./grouping/grouper { Grouper, Report, copies }
+import ./grouping/sites { are_neighbors, site_numbers }
 import ./pick { Pick }
 import ./picking/detector { Tuning }
 import ./picking/stream { Stream, adds_block, is_clear_of_restarts }
@@ -94,8 +95,25 @@ spec fn are_locations_of(locations: [Location], stations: [Station]) -> Bool {
   locations.size == stations.size and every number, station in stations {
     identical(
       locations[number],
-      Location(station.latitude_deg, station.longitude_deg, station.elevation_m),
+      Location(
+        station.latitude_deg,
+        station.longitude_deg,
+        station.elevation_m,
+        locations[number].site,
+      ),
     )
+  }
+}
+
+// Any two stations within `same_site_m` of each other have one site, and so a chain of them has
+// too.
+spec fn joins_neighbors(locations: [Location], stations: [Station], same_site_m: F64) -> Bool {
+  locations.size == stations.size and every later in 0..stations.size {
+    every earlier in 0..later {
+      if are_neighbors(stations[earlier], stations[later], same_site_m) {
+        locations[earlier].site == locations[later].site
+      }
+    }
   }
 }
 
@@ -113,10 +131,13 @@ export fn Picker.new(stations: [Station], settings: Settings) -> Picker fails Ba
   }
 
   claim if succeeds { are_locations_of(result.grouper.locations, stations) }
+  claim if succeeds {
+    joins_neighbors(result.grouper.locations, stations, settings.same_site_m)
+  }
 
   settings.check()
 
-  var streams = List<Stream>(), locations = List<Location>()
+  var streams = List<Stream>()
   for number, station in stations {
     invariant every at, stream in streams {
       stream.size == 0
@@ -127,7 +148,14 @@ export fn Picker.new(stations: [Station], settings: Settings) -> Picker fails Ba
 
     station.check(number, settings)
     streams.push(Stream(Tuning(number, station.rate_hz, settings)))
-    locations.push(Location(station.latitude_deg, station.longitude_deg, station.elevation_m))
+  }
+
+  sites = site_numbers(stations, settings.same_site_m)
+  var locations = List<Location>()
+  for number, station in stations {
+    locations.push(
+      Location(station.latitude_deg, station.longitude_deg, station.elevation_m, sites[number])
+    )
   }
 
   Picker { settings, streams, grouper: Grouper(settings, locations) }
@@ -186,7 +214,8 @@ fn Picker.refusal(self, block: Block, now_us: Int) -> Refusal? {
 export fn Picker.poll(edit self, now_us: Int) -> Report {
   claim terminates
   claim result.fits_distances((old @grouper).undecided(), @settings, @grouper.locations)
-  claim result.has_no_lone_station() and result.meets_minimums(@settings)
+  claim result.has_no_lone_site(@grouper.locations)
+    and result.meets_minimums(@settings, @grouper.locations)
   claim every pick: Pick {
     result.copies_of(pick) + @grouper.copies_of(pick) == (old @grouper).copies_of(pick)
   }
@@ -220,7 +249,8 @@ export fn Picker.poll(edit self, now_us: Int) -> Report {
 export fn Picker.finish(take self) -> Report {
   claim terminates
   claim result.fits_distances(@grouper.undecided(), @settings, @grouper.locations)
-  claim result.has_no_lone_station() and result.meets_minimums(@settings)
+  claim result.has_no_lone_site(@grouper.locations)
+    and result.meets_minimums(@settings, @grouper.locations)
   claim every pick: Pick {
     if result.copies_of(pick) > 0 {
       (old self).is_exact(pick) and (old self).is_after_warm_up(pick)

@@ -23,11 +23,12 @@ pub data Settings {
   tolerance_s: F64 = 0.5,
   // The fraction by which the real speeds may differ. It widens the tolerance for later picks.
   speed_error: F64 = 0.03,
-  // An event needs a P pick from this many stations. It can't be less than 2.
+  // An event needs a P pick from this many sites. It can't be less than 2.
   min_stations: Int = 3,
-  // An event needs both a P and an S pick from this many stations.
+  // An event needs this many sites where one station has both a P and an S pick.
   min_pairs: Int = 2,
-  // An event needs this many picks in all. Some source can be found for almost any four.
+  // An event needs this many picks, counting at most one P and one S from each site. Some source
+  // can be found for almost any four.
   min_picks: Int = 6,
   // How long to wait for a slow or silent station. Picks that come later are left unmatched.
   max_delay_s: F64 = 60.0,

@@ -30,6 +30,14 @@ test "a disturbance at three sensors on one site isn't an event" {
   expect report.unmatched.map(pick => pick.station).sorted() == [0, 0, 1, 1, 2, 2]
 }
 
+test "a chain of short steps is one site, until same_site_m is lowered" {
+  network = [x, north_of(x, 80.0), north_of(x, 160.0), y, z]
+  expect replayed(network, disturbance(), loosest).events.size == 0
+
+  array = Settings { ..loosest, same_site_m: 50.0 }
+  expect replayed(network, disturbance(), array).events.map(event => event.picks.size) == [6]
+}
+
 test "two sites are too few for an event, though each has two sensors" {
   network = [x, y, north_of(x, 10.0), north_of(y, 10.0)]
   report = replayed(network, quake_bursts(network, 20.0, sharp))

@@ -2,7 +2,7 @@
 
 part proofs/event
 
-import ../pick { Pick }
+import ../pick { Phase, Pick }
 import ../settings { Settings, is_tick_count }
 import ./geometry { Point, Location }
 
@@ -21,9 +21,13 @@ pub data Event {
   ranges: List<Range>,
 }
 
-pub spec fn spans_two_stations(picks: [Pick]) -> Bool {
+pub spec fn site_of(pick: Pick, locations: [Location]) -> Int {
+  locations.get(pick.station)?.site else -1
+}
+
+pub spec fn spans_two_sites(picks: [Pick], locations: [Location]) -> Bool {
   any first in picks {
-    any second in picks { first.station != second.station }
+    any second in picks { site_of(first, locations) != site_of(second, locations) }
   }
 }
 
@@ -43,12 +47,30 @@ pub spec fn completes_pair(picks: [Pick], pick: Pick) -> Bool {
   pick.phase == :s and any other in picks { other.phase == :p and other.station == pick.station }
 }
 
-// Since none is repeated, counting P picks or pairs is counting stations.
-pub spec fn meets_minimums(picks: [Pick], settings: Settings) -> Bool {
+// Each of the sites, just once.
+pub spec fn different(sites: [Int]) -> [Int] {
+  claim result.all_distinct(site => site)
+  claim every site: Int { result.has(site) == sites.has(site) }
+
+  last = sites.last() else return []
+  earlier = different(sites[..sites.size - 1])
+  if earlier.has(last) { earlier } else { earlier + [last] }
+}
+
+// How many different sites the picks are from.
+pub spec fn site_count(picks: [Pick], locations: [Location]) -> Int {
+  different(picks.map(pick => site_of(pick, locations))).size
+}
+
+// The minimums count sites, and a pair has to be from one station.
+pub spec fn meets_minimums(picks: [Pick], settings: Settings, locations: [Location]) -> Bool {
+  with_p = site_count(picks.filter(pick => pick.phase == :p), locations)
+  with_s = site_count(picks.filter(pick => pick.phase == :s), locations)
+  with_pair = site_count(picks.filter(pick => completes_pair(picks, pick)), locations)
   has_no_repeat(picks)
-    and picks.size >= settings.min_picks
-    and picks.count(pick => pick.phase == :p) >= settings.min_stations
-    and picks.count(pick => completes_pair(picks, pick)) >= settings.min_pairs
+    and with_p >= settings.min_stations
+    and with_pair >= settings.min_pairs
+    and with_p + with_s >= settings.min_picks
 }
 
 // One source accounts for the event's origin and all of its picks. Times are counted from one of

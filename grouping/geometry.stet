@@ -13,21 +13,46 @@ pub fn Point.length(self) -> F64 { @dot(self).sqrt() }
 
 fn Point.dot(self, other: Point) -> F64 { @x * other.x + @y * other.y + @z * other.z }
 
+fn Point.times(self, factor: F64) -> Point {
+  Point { x: factor * @x, y: factor * @y, z: factor * @z }
+}
+
+fn upward(latitude_deg: F64, longitude_deg: F64) -> Point {
+  (latitude, longitude) = (latitude_deg.to_radians(), longitude_deg.to_radians())
+  Point {
+    x: latitude.cos() * longitude.cos(),
+    y: latitude.cos() * longitude.sin(),
+    z: latitude.sin(),
+  }
+}
+
 // The point at sea level, from the Earth's center.
 pub fn on_map(latitude_deg: F64, longitude_deg: F64) -> Point {
-  Location(latitude_deg, longitude_deg, 0.0).position
+  upward(latitude_deg, longitude_deg).times(earth_radius_km)
 }
 
 // Where a station is, from the Earth's center, and which way its own axes point.
-pub type Location { position: Point, east: Point, north: Point, up: Point }
+pub type Location {
+  // Stations that share a site have the same number.
+  pub readonly site: Int,
+  position: Point,
+  east: Point,
+  north: Point,
+  up: Point,
+}
 
-pub fn Location.new(latitude_deg: F64, longitude_deg: F64, elevation_m: F64) -> Location {
+pub fn Location.new(
+  latitude_deg: F64,
+  longitude_deg: F64,
+  elevation_m: F64,
+  site: Int,
+) -> Location {
   (sin_lat, cos_lat) = (latitude_deg.to_radians().sin(), latitude_deg.to_radians().cos())
   (sin_lon, cos_lon) = (longitude_deg.to_radians().sin(), longitude_deg.to_radians().cos())
-  up = Point { x: cos_lat * cos_lon, y: cos_lat * sin_lon, z: sin_lat }
-  radius = earth_radius_km + elevation_m / 1000.0
+  up = upward(latitude_deg, longitude_deg)
   Location {
-    position: Point { x: radius * up.x, y: radius * up.y, z: radius * up.z },
+    site,
+    position: up.times(earth_radius_km + elevation_m / 1000.0),
     east: Point { x: -sin_lon, y: cos_lon, z: 0.0 },
     north: Point { x: -sin_lat * cos_lon, y: -sin_lat * sin_lon, z: cos_lat },
     up,

@@ -3,8 +3,8 @@
 import ../pick { Pick }
 import ../settings { Settings, microseconds }
 import ./event {
-  Event, accounts_for, has_no_repeat, is_in_order, meets_minimums, minimums_take_two_stations,
-  order_keeps_minimums, spans_two_stations,
+  Event, accounts_for, has_no_repeat, is_in_order, meets_minimums, minimums_take_two_sites,
+  order_keeps_minimums, spans_two_sites,
 }
 import ./far { Wake, widened }
 import ./geometry { Location }
@@ -19,12 +19,12 @@ pub spec fn Report.copies_of(self, pick: Pick) -> Int {
   copies(@unmatched, pick) + @events.sum(event => copies(event.picks, pick))
 }
 
-pub spec fn Report.has_no_lone_station(self) -> Bool {
-  every event in @events { spans_two_stations(event.picks) }
+pub spec fn Report.has_no_lone_site(self, locations: [Location]) -> Bool {
+  every event in @events { spans_two_sites(event.picks, locations) }
 }
 
-pub spec fn Report.meets_minimums(self, settings: Settings) -> Bool {
-  every event in @events { meets_minimums(event.picks, settings) }
+pub spec fn Report.meets_minimums(self, settings: Settings, locations: [Location]) -> Bool {
+  every event in @events { meets_minimums(event.picks, settings, locations) }
 }
 
 pub spec fn Report.fits_distances(
@@ -83,7 +83,7 @@ pub fn Grouper.add(edit self, picks: [Pick]) {
 
 // Decides all that can be decided, given that every pick before `until_us` has been added.
 pub fn Grouper.decide(edit self, until_us: Int) -> Report {
-  claim result.has_no_lone_station() and result.meets_minimums(@settings)
+  claim result.has_no_lone_site(@locations) and result.meets_minimums(@settings, @locations)
   claim result.fits_distances((old self).undecided(), @settings, @locations)
 
   // No pick is lost, made up or put in two places.
@@ -135,8 +135,11 @@ fn Grouper.advance(edit self, until_us: Int, edit report: Report, known: ProofOn
 
   claim report.fits_distances(known, @settings, @locations)
     and every pick in @window { known.has(pick) }
-  claim if (old report).has_no_lone_station() { report.has_no_lone_station() }
-  claim if (old report).meets_minimums(@settings) { report.meets_minimums(@settings) }
+  claim if (old report).has_no_lone_site(@locations) { report.has_no_lone_site(@locations) }
+  claim if (old report).meets_minimums(@settings, @locations) {
+    report.meets_minimums(@settings, @locations)
+  }
+
   claim every pick: Pick {
     report.copies_of(pick) + copies(@window, pick)
       == (old report).copies_of(pick) + copies(old @window, pick)
@@ -153,8 +156,8 @@ fn Grouper.advance(edit self, until_us: Int, edit report: Report, known: ProofOn
     @wakes.retain(wake => not wake.has_passed(@window[0].time_us))
     if @next_event() is some(fit) {
       picks = extract(edit @window, fit.members)
-      proof order_keeps_minimums(fit.picks, picks, @settings)
-      proof minimums_take_two_stations(picks, @settings)
+      proof order_keeps_minimums(fit.picks, picks, @settings, @locations)
+      proof minimums_take_two_sites(picks, @settings, @locations)
       prove accounts_for(fit.origin_us, picks, fit.anchor, fit.source, @settings, @locations)
       event = Event(@settings, fit.origin_us, picks)
       prove event.fits_distances(known, @settings, @locations)

@@ -62,6 +62,37 @@ test "one station makes no event, under the loosest settings" (times: List<(u8, 
   expect report.events == [] and report.unmatched.size == picks.size
 }
 
+test "the minimums count sites, and an earthquake that meets them has all its picks" (seed: Int) {
+  var rng = random.new(seed)
+  sites = List.filled_by(10, _ => rng.below(5))
+  network = sites.map(site => places[site])
+  picks = Quake { time_s: 10.0 }.picks(10, network).filter(_ => rng.chance(0.6))
+  settings = Settings {
+    min_stations: 2 + rng.below(3),
+    min_pairs: rng.below(4),
+    min_picks: 2 + rng.below(8),
+  }
+
+  var with_p = Set<Int>(), with_s = Set<Int>(), with_pair = Set<Int>()
+  for station, site in sites {
+    phases = picks.filter(pick => pick.station == station).map(pick => pick.phase)
+    if phases.has(:p) { with_p.add(site) }
+    if phases.has(:s) { with_s.add(site) }
+    if phases.size == 2 { with_pair.add(site) }
+  }
+
+  is_enough = with_p.size >= settings.min_stations
+    and with_pair.size >= settings.min_pairs
+    and with_p.size + with_s.size >= settings.min_picks
+
+  var grouper = Grouper(
+    settings,
+    List.filled_by(10, at => Location(network[at].0, network[at].1, 0.0, sites[at])),
+  )
+  grouper.add(picks)
+  expect grouper.decide(Int.max_value()).groups() == if is_enough { [picks] } else { [] }
+}
+
 test "nothing is decided until the slowest waves have had time to come" {
   var grouper = Grouper(Settings {}, locations())
   picks = Quake { time_s: 10.0 }.picks()

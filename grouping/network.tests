@@ -17,8 +17,9 @@ pub const places: List<(F64, F64)> = [
   (-31.10, -71.35),
 ]
 
+// Each station is a site of its own.
 pub fn locations(network: [(F64, F64)] = places) -> List<Location> {
-  network.map(((latitude, longitude)) => Location(latitude, longitude, 0.0))
+  List.filled_by(network.size, at => Location(network[at].0, network[at].1, 0.0, at))
 }
 
 pub data Quake {

@@ -8,9 +8,11 @@
 import ../pick { Phase, Pick }
 import ../settings { Settings, microseconds }
 import ./event {
-  accounts_for, completes_pair, is_on_time, has_no_repeat, meets_minimums, station_adds,
+  accounts_for, completes_pair, different, has_arrival, is_on_time, has_no_repeat, meets_minimums,
+  no_more_sites, picks_cover_sites, station_adds,
 }
-import ./geometry { Point, Location }
+import ./geometry { Location, Point }
+import ./sites { Tally }
 
 pub data Fit {
   // Positions in the list of picks, with at most one P and one S for each station.
@@ -38,7 +40,7 @@ pub spec fn Fit.is_from(self, picks: [Pick], ignored: Set<Pick>) -> Bool {
 
 // It has enough picks for an event, and its source accounts for them.
 pub spec fn Fit.is_sound(self, settings: Settings, locations: [Location]) -> Bool {
-  meets_minimums(@picks, settings)
+  meets_minimums(@picks, settings, locations)
     and accounts_for(@origin_us, @picks, @anchor, @source, settings, locations)
 }
 
@@ -54,6 +56,7 @@ data Clue { position: Int, delay_s: F64, tolerance_s: F64 }
 // A station that has picks. The anchor's station is at (0, 0, 0).
 data Witness {
   station: Int,
+  site: Int,
   offset: Point,
   separation_km: F64,
   p: List<Clue> = [],
@@ -89,6 +92,7 @@ spec fn Witness.is_seen_from(
   from = locations.get(anchor.station) else return false
   to = locations.get(@station) else return false
   identical(@offset, from.offset_to(to))
+    and @site == to.site
     and (every clue in @p { clue.is_timed_from(anchor, settings, picks) })
     and every clue in @s { clue.is_timed_from(anchor, settings, picks) }
 }
@@ -99,7 +103,19 @@ data Region { center: Point, radius_km: F64, anchor_range_km: F64 }
 data Match { clue: Clue, weight: F64 }
 data Cube { center: Point, side_km: F64, best_possible: F64 }
 
-type Search { settings: Settings, anchor_slowness: F64, witnesses: List<Witness> }
+type Search {
+  settings: Settings,
+  anchor_slowness: F64,
+  witnesses: List<Witness>,
+  // The witnesses' positions, in order of site.
+  by_site: List<Int>,
+}
+
+fn Search.new(settings: Settings, anchor: Pick, take witnesses: List<Witness>) -> Search {
+  var by_site = List.filled_by(witnesses.size, at => at)
+  by_site.sort_by(at => witnesses[at].site)
+  Search { settings, anchor_slowness: 1.0 / settings.speed_km_s(anchor.phase), witnesses, by_site }
+}
 
 // A better fit is only looked for if it could score this much more.
 const worthwhile_gain = 0.25
@@ -125,19 +141,8 @@ pub fn best_fit(
     fit.is_from(picks, ignored) and fit.anchor == anchor and fit.is_sound(settings, locations)
   }
 
-  search = Search {
-    settings,
-    anchor_slowness: 1.0 / settings.speed_km_s(anchor.phase),
-    witnesses: witnesses_of(settings, locations, picks, anchor, ignored),
-  }
-
-  search.fit_at(
-    try search.best_source(to_beat),
-    anchor,
-    picks,
-    proof_only(ignored),
-    proof_only(locations),
-  )
+  search = Search(settings, anchor, witnesses_of(settings, locations, picks, anchor, ignored))
+  search.fit_at(try search.best_source(to_beat), anchor, picks, proof_only(ignored), locations)
 }
 
 fn witnesses_of(
@@ -177,6 +182,7 @@ fn witnesses_of(
 
     edit witness = witnesses.get_or_insert(pick.station, Witness {
       station: pick.station,
+      site: locations[pick.station].site,
       offset,
       separation_km,
     })
@@ -255,23 +261,26 @@ fn Search.score(self, region: Region) -> F64? {
 
   if not (region.anchor_range_km - region.radius_km <= @settings.max_range_km) { return none }
 
-  var score = 0.0, stations = 0, pairs = 0, picks = 0
-  for at, witness in @witnesses {
-    invariant stations == @witnesses[..at].count(other => @has_p(other, region))
-    invariant pairs
-      == @witnesses[..at].count(other => @has_p(other, region) and @has_s(other, region))
-    invariant picks == stations + @witnesses[..at].count(other => @has_s(other, region))
+  var score = 0.0, with_p = Tally(), with_s = Tally(), with_pair = Tally()
+  for at in @by_site {
+    invariant every site in with_p.sites { @p_sites(region).has(site) }
+    invariant every site in with_s.sites { @s_sites(region).has(site) }
+    invariant every site in with_pair.sites { @pair_sites(region).has(site) }
 
+    witness = @witnesses[at]
     (p, s) = @matches(witness, region)
     score += (p?.weight else 0.0) + (s?.weight else 0.0)
-    stations += Int(p is not none)
-    pairs += Int(p is not none and s is not none)
-    picks += Int(p is not none) + Int(s is not none)
+    if p is not none { with_p.add(witness.site) }
+    if s is not none { with_s.add(witness.site) }
+    if p is not none and s is not none { with_pair.add(witness.site) }
   }
 
-  is_enough = stations >= @settings.min_stations
-    and pairs >= @settings.min_pairs
-    and picks >= @settings.min_picks
+  proof no_more_sites(with_p.sites, @p_sites(region))
+  proof no_more_sites(with_s.sites, @s_sites(region))
+  proof no_more_sites(with_pair.sites, @pair_sites(region))
+  is_enough = with_p.count >= @settings.min_stations
+    and with_pair.count >= @settings.min_pairs
+    and with_p.count + with_s.count >= @settings.min_picks
   if is_enough { score } else { none }
 }
 
@@ -283,14 +292,27 @@ spec fn Search.has_s(self, witness: Witness, region: Region) -> Bool {
   @matches(witness, region).1 is not none
 }
 
+// The sites of the witnesses that have a P for the region, an S, and both.
+spec fn Search.p_sites(self, region: Region) -> [Int] {
+  @witnesses.filter(witness => @has_p(witness, region)).map(witness => witness.site)
+}
+
+spec fn Search.s_sites(self, region: Region) -> [Int] {
+  @witnesses.filter(witness => @has_s(witness, region)).map(witness => witness.site)
+}
+
+spec fn Search.pair_sites(self, region: Region) -> [Int] {
+  @witnesses
+    .filter(witness => @has_p(witness, region) and @has_s(witness, region))
+    .map(witness => witness.site)
+}
+
 spec fn Search.has_enough(self, region: Region) -> Bool {
-  with_p = @witnesses.count(other => @has_p(other, region))
-  with_s = @witnesses.count(other => @has_s(other, region))
-  with_both = @witnesses.count(other => @has_p(other, region) and @has_s(other, region))
+  with_p = different(@p_sites(region)).size
   region.anchor_range_km - region.radius_km <= @settings.max_range_km
     and with_p >= @settings.min_stations
-    and with_both >= @settings.min_pairs
-    and with_p + with_s >= @settings.min_picks
+    and different(@pair_sites(region)).size >= @settings.min_pairs
+    and with_p + different(@s_sites(region)).size >= @settings.min_picks
 }
 
 // In a large network, a few stray picks will fit some source by chance. They're scattered, while a
@@ -314,7 +336,7 @@ fn Search.fit_at(
   anchor: Pick,
   picks: [Pick],
   ignored: ProofOnly<Set<Pick>>,
-  locations: ProofOnly<List<Location>>,
+  locations: [Location],
 ) -> Fit {
   proved require every witness in @witnesses { witness.has_own_picks(picks, ignored) }
   proved require @witnesses.all_distinct(witness => witness.station)
@@ -341,13 +363,13 @@ fn Search.fit_at(
       every later in at..@witnesses.size { @witnesses[later].station != pick.station }
     }
 
-    invariant chosen.count(pick => pick.phase == :p)
-      == @witnesses[..at].count(other => @has_p(other, point))
-    invariant chosen.size
-      == @witnesses[..at].count(other => @has_p(other, point))
-        + @witnesses[..at].count(other => @has_s(other, point))
-    invariant chosen.count(pick => completes_pair(chosen, pick))
-      >= @witnesses[..at].count(other => @has_p(other, point) and @has_s(other, point))
+    invariant every other in @witnesses[..at] {
+      if @has_p(other, point) { has_arrival(chosen, other.station, :p) }
+    }
+
+    invariant every other in @witnesses[..at] {
+      if @has_s(other, point) { has_arrival(chosen, other.station, :s) }
+    }
 
     (p, s) = @matches(witness, point)
     found = [p, s].filter_map(member => member?.clue)
@@ -370,6 +392,7 @@ fn Search.fit_at(
     score += s?.weight else 0.0
   }
 
+  proof picks_keep_minimums(self, point, chosen, locations)
   origin_us = anchor.time_us - microseconds(source.length() * @anchor_slowness)
   Fit {
     members,
@@ -380,6 +403,46 @@ fn Search.fit_at(
     source,
     is_felt_nearby: @is_felt_nearby(source),
   }
+}
+
+// Picks for all of the witnesses' matches are from as many sites as those are.
+proof fn picks_keep_minimums(search: Search, point: Region, chosen: [Pick], locations: [Location]) {
+  require search.has_enough(point), has_no_repeat(chosen)
+  require every witness in search.witnesses { locations.get(witness.station)?.site == witness.site }
+  require every witness in search.witnesses {
+    if search.has_p(witness, point) { has_arrival(chosen, witness.station, :p) }
+  }
+
+  require every witness in search.witnesses {
+    if search.has_s(witness, point) { has_arrival(chosen, witness.station, :s) }
+  }
+
+  claim meets_minimums(chosen, search.settings, locations)
+
+  picks_cover_sites(
+    search.witnesses,
+    witness => search.has_p(witness, point),
+    witness => witness.site,
+    chosen,
+    pick => pick.phase == :p,
+    locations,
+  )
+  picks_cover_sites(
+    search.witnesses,
+    witness => search.has_s(witness, point),
+    witness => witness.site,
+    chosen,
+    pick => pick.phase == :s,
+    locations,
+  )
+  picks_cover_sites(
+    search.witnesses,
+    witness => search.has_p(witness, point) and search.has_s(witness, point),
+    witness => witness.site,
+    chosen,
+    pick => completes_pair(chosen, pick),
+    locations,
+  )
 }
 
 // If the region is one source, the station is in range of it and the clue is on time for it.

@@ -43,11 +43,7 @@ test "no source in a region beats the region's score" (seed: Int) {
   })
 
   settings = Settings { min_stations: 2, min_pairs: 0, min_picks: 2 }
-  search = Search {
-    settings,
-    anchor_slowness: 1.0 / settings.speed_km_s(picks[0].phase),
-    witnesses: witnesses_of(settings, locations(), picks, picks[0]),
-  }
+  search = Search(settings, picks[0], witnesses_of(settings, locations(), picks, picks[0]))
 
   for _ in 0..50 {
     source = Point { x: 60.0 * rng.normal(), y: 60.0 * rng.normal(), z: -60.0 * rng.float() }

@@ -56,3 +56,25 @@ pub fn site_numbers(stations: [Station], same_site_m: F64) -> List<Int> {
 
   sites
 }
+
+// Counts different sites without allocating, since a search does so for every source that it tries.
+// They have to be added in rising order, or some are left out.
+pub type Tally {
+  pub readonly count: Int = 0,
+  highest: Int = -1,
+  // The sites that were counted. They're for proofs, and take no memory.
+  pub readonly sites: ProofOnly<List<Int>> = proof_only([]),
+}
+  claim @count == @sites.size and @sites.all_distinct(site => site)
+  claim every site in @sites { site <= @highest }
+
+pub fn Tally.new() -> Tally { Tally {} }
+
+pub fn Tally.add(edit self, site: Int) {
+  claim every other in @sites { other == site or (old @sites).has(other) }
+
+  if site <= @highest { return }
+  @count += 1
+  @highest = site
+  @sites = proof_only(@sites + [site])
+}
