@@ -1,0 +1,56 @@
+// Large earthquakes build up over seconds and fade slowly. A recording can't always tell a growing
+// wave from a new one, so these tests count how often it comes out right.
+
+import ./banded { Shape, quake_bursts, replayed, sharp }
+import ./grouping/event { Event }
+import ./settings { Settings }
+
+const slow = Shape { rise_s: 6.0, decay_s: 12.0 }
+
+const grid: List<(F64, F64)> = [-32.2, -31.9, -31.6, -31.3, -31.0].flat_map(latitude => {
+  [-71.1, -70.9, -70.7, -70.5].map(longitude => (latitude, longitude))
+})
+
+// The grid's events, for earthquakes of these times and shapes.
+fn events_of(quakes: [(F64, Shape)], seed: Int) -> List<Event> {
+  bursts = quakes.flat_map(((time_s, shape)) => quake_bursts(grid, time_s, shape))
+  replayed(grid, bursts, Settings {}, seed).events.sorted_by(event => event.origin_us)
+}
+
+fn Event.is_at(self, time_s: F64) -> Bool { (F64(@origin_us) / 1e6).is_near(time_s, 0.5) }
+
+// Of 100 runs, each with its own seed.
+fn runs_right(is_right: fn(Int) -> Bool) -> Int {
+  List.filled_by(100, seed => is_right(seed)).count(was_right => was_right)
+}
+
+test "a slow earthquake is reported once" {
+  set_time_limit(300s)
+  expect runs_right(seed => events_of([(20.0, slow)], seed).size == 1) >= 95
+}
+
+test "an earthquake with half that build-up is reported once" {
+  set_time_limit(300s)
+  expect runs_right(seed => events_of([(20.0, Shape { ..slow, rise_s: 3.0 })], seed).size == 1)
+    >= 95
+}
+
+test "a slow earthquake and a later sharp one give two events" {
+  set_time_limit(300s)
+  right = runs_right(seed => {
+    events = events_of([(20.0, slow), (100.0, sharp)], seed)
+    events.size == 2 and events[1].is_at(100.0)
+  })
+
+  expect right >= 95
+}
+
+test "a sharp earthquake is found in a slow one's coda" {
+  time_s = each(45.0, 60.0)
+  expect events_of([(20.0, slow), (time_s, sharp)], each(0..5)).any(event => event.is_at(time_s))
+}
+
+test "two sharp earthquakes 12 s apart give two events" {
+  events = events_of([(20.0, sharp), (32.0, sharp)], each(0..5))
+  expect events.size == 2 and events[1].is_at(32.0)
+}
