@@ -1,6 +1,7 @@
 // Large earthquakes build up over seconds and fade slowly. A recording can't always tell a growing
 // wave from a new one, so these tests count how often it comes out right.
 
+import random
 import ./banded { Shape, quake_bursts, replayed, sharp }
 import ./grouping/event { Event }
 import ./settings { Settings }
@@ -43,6 +44,25 @@ test "a slow earthquake and a later sharp one give two events" {
   })
 
   expect right >= 95
+}
+
+// Four to thirty stations, and an earthquake of 6 to 20,000 times the noise.
+fn drawn_event_count(seed: Int) -> Int {
+  var rng = random.new(seed)
+  network =
+    List.filled_by(4 + rng.below(27), _ => (-32.2 + 1.2 * rng.float(), -71.7 + 1.2 * rng.float()))
+  shape = Shape {
+    rise_s: 2.0 + 4.0 * rng.float(),
+    decay_s: 6.0 + 18.0 * rng.float(),
+    size: F64(10).pow(-1.5 + 3.5 * rng.float()),
+  }
+
+  replayed(network, quake_bursts(network, 20.0, shape), Settings {}, seed).events.size
+}
+
+test "a slow earthquake gives one event, whatever its shape, its size and the network" {
+  set_time_limit(300s)
+  expect runs_right(seed => drawn_event_count(seed) == 1) >= 97
 }
 
 test "a sharp earthquake is found in a slow one's coda" {
