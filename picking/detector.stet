@@ -6,7 +6,7 @@
 import ../pick { Phase, Pick }
 import ../settings { Settings, ticks }
 import ./filter { HighPass }
-import ./history { History, Motion }
+import ./history { History, Mark, Motion }
 import ./onset { phase_of, refine, rounding_noise }
 
 // One sample of each channel, as the digitizer gave it.
@@ -48,6 +48,9 @@ fn Tuning.reach(self) -> Int { 2 * @short }
 // The samples that have to be kept, for the two windows and for refining an onset.
 fn Tuning.memory(self) -> Int { max(@long + @short, 2 * @reach() + @confirmation() + 1) }
 
+// The motion since an onset, and the vertical energy of its first short window.
+data Shaking { start: Mark, first_energy: F64 }
+
 pub type Detector {
   pub readonly tuning: Tuning,
   // The number of the run's first sample.
@@ -60,6 +63,8 @@ pub type Detector {
   last_onset: Int,
   last_phase: Phase? = none,
   last_p: Int? = none,
+  // It starts at the latest onset that wasn't part of a surge.
+  shaking: Shaking? = none,
   // The sample at which energy rose, while that waits to be confirmed.
   trigger: Int? = none,
 }
@@ -126,7 +131,11 @@ pub fn Detector.step(edit self, time_us: Int, counts: Counts) -> Pick? {
   if newest < trigger + @tuning.confirmation() { return none }
 
   pick = @pick_near(trigger)
-  is_new_wave = not @is_build_up(pick)
+  is_in_surge = @is_in_surge(pick)
+  if not is_in_surge { @shaking = @shaking_from(pick.sample) }
+
+  // A slow earthquake's S comes in the surge of its P. Spare S picks can't make an event alone.
+  is_new_wave = not @is_build_up(pick) and not (is_in_surge and pick.phase == :p)
   @trigger = none
   @last_onset = pick.sample
   @last_phase = pick.phase
@@ -191,4 +200,26 @@ fn Detector.is_build_up(self, onset: Pick) -> Bool {
   late = @history.energy(middle, onset.sample).total()
   next = @history.energy(onset.sample, onset.sample + @tuning.short).total()
   early < late and next < steepest_build_up * late
+}
+
+fn Detector.shaking_from(self, sample: Int) -> Shaking {
+  first_energy = @history.energy(sample, sample + @tuning.short).vertical
+  Shaking { start: @history.mark(sample), first_energy }
+}
+
+// This covers a slow earthquake's P and S at the default range. Without it, a machine that starts
+// up slowly and keeps running would dull its station for good.
+const longest_surge_s = 60
+
+// Whether an onset is only the wavering of a surge. That's vertical shaking which has grown past
+// its own start, as a sharp wave's doesn't, and hasn't yet faded to half of its mean energy.
+fn Detector.is_in_surge(self, onset: Pick) -> Bool {
+  shaking = @shaking else return false
+  age = onset.sample - shaking.start.sample
+  if age > longest_surge_s * @tuning.rate_hz { return false }
+
+  mean = @history.energy_since(shaking.start, onset.sample).vertical
+  late = @history.energy(max(onset.sample - age / 2, @history.first), onset.sample).vertical
+  next = @history.energy(onset.sample, onset.sample + @tuning.short).vertical
+  late > shaking.first_energy and late > mean / 2.0 and next < steepest_build_up * late
 }

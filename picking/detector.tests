@@ -73,6 +73,28 @@ test "a large earthquake is picked just behind a small one that's still building
   expect picks.size == 2 and (F64(picks[1].time_us) / 1e6).is_near(waves[1].time_s, 0.05)
 }
 
+// It grows for 20 s, with a burst at 25 s that's this many times as large as it is by then.
+fn phases_picked_in_surge(burst: Phase, times: F64, seed: Int) -> List<Phase> {
+  surge = Wave { ..p_wave(10.0, 4000.0), rise_s: 20.0 }
+  bump = Wave { phase: burst, time_s: 25.0, amplitude: times * 3000.0 }
+  picks_in(record(seed, 100, 30, [surge, bump]))
+    .filter(pick => pick.sample > 2000)
+    .map(pick => pick.phase)
+}
+
+test "in a surge, an S is picked, but a P has to be four times as large" {
+  seed = each(0..5)
+  expect phases_picked_in_surge(:p, 2.5, seed) == []
+  expect phases_picked_in_surge(:p, 6.0, seed) == [Phase.p]
+  expect phases_picked_in_surge(:s, 2.5, seed) == [Phase.s]
+}
+
+test "shaking that never fades stops being a surge after a minute" {
+  surge = Wave { ..p_wave(10.0, 9000.0), rise_s: 90.0 }
+  picks = picks_in(record(each(0..5), 100, 95, [surge, p_wave(90.0, 20_000.0)]))
+  expect picks.any(pick => (F64(pick.time_us) / 1e6).is_near(90.0, 0.1))
+}
+
 test "faint sideways motion is only picked while an S wave may be on its way" {
   expect_picked([p_wave(6.0, 100.0), s_wave(20.0, 35.0)], 1)
   expect picks_in(record(1, 100, 30, [s_wave(20.0, 35.0)])) == []

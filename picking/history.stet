@@ -13,6 +13,9 @@ pub fn Energy.total(self) -> F64 { @vertical + 2.0 * @horizontal }
 data Totals { vertical: i128, horizontal: i128 }
 data Entry { time_us: Int, before: Totals }
 
+// A sample that energy can be measured from, even once it has been forgotten.
+pub type Mark { pub readonly sample: Int, before: Totals }
+
 // Motion is squared in sixteenths of a count, so that a very quiet channel isn't rounded to
 // nothing.
 const steps_per_count = 16.0
@@ -56,13 +59,17 @@ pub spec fn History.held_time(self, sample: Int) -> Int? {
   if @entries.items().get(sample - @first) is some(entry) { entry.time_us } else { none }
 }
 
-// The mean energy of the samples in `from..to`.
-pub fn History.energy(self, from: Int, to: Int) -> Energy {
-  require from < to
+pub fn History.mark(self, sample: Int) -> Mark { Mark { sample, before: @totals_before(sample) } }
 
-  start = @totals_before(from)
+// The mean energy of the samples in `from..to`.
+pub fn History.energy(self, from: Int, to: Int) -> Energy { @energy_since(@mark(from), to) }
+
+pub fn History.energy_since(self, from: Mark, to: Int) -> Energy {
+  require from.sample < to
+
+  start = from.before
   stop = @totals_before(to)
-  scale = 1.0 / (F64(to - from) * steps_per_count * steps_per_count)
+  scale = 1.0 / (F64(to - from.sample) * steps_per_count * steps_per_count)
   Energy {
     vertical: F64(stop.vertical - start.vertical) * scale,
     horizontal: F64(stop.horizontal - start.horizontal) * scale / 2.0,
