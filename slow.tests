@@ -65,8 +65,19 @@ test "a slow earthquake gives one event, whatever its shape, its size and the ne
   expect runs_right(seed => drawn_event_count(seed) == 1) >= 97
 }
 
+test "a slow earthquake gives one event on a network that's 550 km long" {
+  set_time_limit(300s)
+  right = runs_right(seed => {
+    var rng = random.new(seed)
+    network = List.filled_by(30, _ => (-34.1 + 5.0 * rng.float(), -71.7 + 1.2 * rng.float()))
+    replayed(network, quake_bursts(network, 20.0, slow), Settings {}, seed).events.size == 1
+  })
+
+  expect right >= 95
+}
+
 test "a sharp earthquake is found in a slow one's coda" {
-  time_s = each(45.0, 60.0)
+  time_s = each(35.0, 45.0, 60.0)
   expect events_of([(20.0, slow), (time_s, sharp)], each(0..5)).any(event => event.is_at(time_s))
 }
 

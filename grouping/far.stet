@@ -14,6 +14,13 @@ const reach_factor = 2.5
 // `speed_error` one way, while a station that was left out is off by as much the other way.
 const missed_error_factor = 2.0
 
+// An event is rough if its picks score less than this on average. That's a miss of about a third of
+// their tolerance, which a sharp earthquake's seldom reach.
+const rough_score = 0.9
+
+// A rough event's own P picks may be off by this many times `tolerance_s`.
+const scatter_factor = 4.0
+
 // A wave that's due at a station. It holds just one pick, the closest in time so far.
 type Arrival { due_us: Int, tolerance_us: Int, pick: Pick? = none }
 
@@ -51,7 +58,12 @@ fn Arrivals.close(edit self, phase: Phase) {
 
 // One earthquake's arrivals that aren't in its event. Those at far stations can come long after it
 // has been reported.
-pub type Wake { stations: Map<Int, Arrivals>, owns_lone_picks: Bool = false }
+pub type Wake {
+  stations: Map<Int, Arrivals>,
+  owns_lone_picks: Bool = false,
+  // For a rough event, the times around its P wave at each station that it may have reached.
+  scatter: Map<Int, Arrival> = Map(),
+}
 
 // `wide` is what `widened` made of `fit`, and `picks` are those that have come so far.
 pub fn Wake.new(
@@ -97,6 +109,38 @@ pub fn Wake.add_missed(
   }
 
   for pick in picks { @offer(pick) }
+}
+
+// A slow earthquake's picks are late by different amounts, so no one source fits them all. Its
+// event is then rough, and the picks that it left out could fit another source.
+pub fn Wake.add_scatter(edit self, settings: Settings, locations: [Location], fit: Fit, wide: Fit) {
+  if fit.score >= rough_score * F64(fit.picks.size) { return }
+
+  // Its waves are followed past its farthest station, as any are past the greatest range.
+  farthest_km = fit.picks.map(pick => wide.range_km(locations, pick.station)).max() else return
+  for station in 0..locations.size {
+    range_km = wide.range_km(locations, station)
+    if range_km > reach_factor * farthest_km { continue }
+
+    @scatter[station] = Arrival {
+      ..Arrival(settings, wide.origin_us, range_km, :p),
+      tolerance_us: microseconds(scatter_factor * settings.tolerance_s),
+    }
+  }
+}
+
+// If most of a fit's P picks are in this earthquake's scatter, it's this one again, and they're
+// returned.
+pub fn Wake.repeated_in(self, picks: [Pick]) -> List<Pick> {
+  claim every pick in result { picks.has(pick) }
+
+  p_picks = picks.filter(pick => pick.phase == :p)
+  scattered = p_picks.filter(pick => {
+    @scatter.get(pick.station) is some(wave)
+      and (pick.time_us - wave.due_us).abs() < wave.tolerance_us
+  })
+
+  if 2 * scattered.size > p_picks.size { scattered } else { [] }
 }
 
 // A search that stops at the greatest range moves the source, to bring far stations inside it. This
@@ -170,4 +214,5 @@ pub fn Wake.own_lone_picks(edit self, edit taken: Set<Pick>) {
 
 pub fn Wake.has_passed(self, time_us: Int) -> Bool {
   @stations.all((_, due) => due.p.has_passed(time_us) and due.s.has_passed(time_us))
+    and @scatter.all((_, wave) => wave.has_passed(time_us))
 }

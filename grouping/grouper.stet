@@ -169,7 +169,7 @@ fn Grouper.advance(edit self, until_us: Int, edit report: Report, known: ProofOn
 }
 
 // Returns the next event, or none if the oldest pick is unmatched. A fit that turns out to rest on
-// far or missed arrivals is made again without them.
+// far, missed or scattered arrivals is made again without them.
 fn Grouper.next_event(edit self) -> Fit? {
   claim @window == old @window
   claim if result is some(fit) {
@@ -189,6 +189,14 @@ fn Grouper.next_event(edit self) -> Fit? {
       continue
     }
 
+    repeated = @wakes.flat_map(earlier => earlier.repeated_in(fit.picks))
+    if not repeated.is_empty() {
+      prove fit.picks.has(repeated[0])
+      prove @window.has(repeated[0]) and not taken.has(repeated[0])
+      taken.extend(repeated)
+      continue
+    }
+
     wide = widened(@settings, @locations, @window, fit)
     var wake = Wake(@settings, @locations, @window, fit, wide)
     if (fit.is_felt_nearby or wide.is_felt_nearby) and fit.picks.any(pick => wake.explains(pick)) {
@@ -200,6 +208,7 @@ fn Grouper.next_event(edit self) -> Fit? {
 
     if not fit.is_felt_nearby { return none }
     wake.add_missed(@settings, @locations, @window, fit, wide)
+    wake.add_scatter(@settings, @locations, fit, wide)
     @wakes.push(wake)
     return fit
   }

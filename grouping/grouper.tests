@@ -43,6 +43,27 @@ test "two earthquakes whose waves cross are told apart" {
   expect grouped(first + second).groups() == [first, second]
 }
 
+// An earthquake's picks, which are early or late by this much in turn.
+fn scattered(time_s: F64, error_s: F64) -> List<Pick> {
+  quake = Quake { time_s }
+  quake.picks().map(pick => {
+    off_s = if (pick.station + Int(pick.phase)) % 2 == 0 { error_s } else { -error_s }
+    pick_at(pick.station, pick.phase, quake.arrival_s(pick.station, pick.phase) + off_s)
+  })
+}
+
+test "picks close behind a rough event aren't another, though they are behind an exact one" {
+  near_only = scattered(11.5, 0.0).filter(pick => pick.station < 3)
+  report = grouped(scattered(10.0, 0.2) + near_only)
+  expect report.events.size == 1 and report.unmatched == near_only
+  expect grouped(scattered(10.0, 0.0) + near_only).events.size == 2
+}
+
+test "an earthquake is found three seconds after a rough event" {
+  later = scattered(13.0, 0.0)
+  expect grouped(scattered(10.0, 0.2) + later).groups().has(later)
+}
+
 test "a stray pick just before an earthquake doesn't take its picks" {
   picks = Quake { time_s: 10.0 }.picks()
   stray = pick_at(each(0..8), :p, each(9.0, 11.0, 12.5))

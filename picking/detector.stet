@@ -211,15 +211,23 @@ fn Detector.shaking_from(self, sample: Int) -> Shaking {
 // up slowly and keeps running would dull its station for good.
 const longest_surge_s = 60
 
-// Whether an onset is only the wavering of a surge. That's vertical shaking which has grown past
-// its own start, as a sharp wave's doesn't, and hasn't yet faded to half of its mean energy.
+// After its first long window, a surge grows slowly, and wavers by less than this in energy. A
+// higher bar would lose sharp aftershocks in it.
+const steepest_wavering = 6.25
+
+// Whether an onset is only the wavering of a surge. That's shaking whose vertical has grown past
+// its own start, as a sharp wave's doesn't, and which hasn't yet faded.
 fn Detector.is_in_surge(self, onset: Pick) -> Bool {
   shaking = @shaking else return false
   age = onset.sample - shaking.start.sample
   if age > longest_surge_s * @tuning.rate_hz { return false }
 
-  mean = @history.energy_since(shaking.start, onset.sample).vertical
-  late = @history.energy(max(onset.sample - age / 2, @history.first), onset.sample).vertical
+  mean = @history.energy_since(shaking.start, onset.sample)
+  late = @history.energy(max(onset.sample - age / 2, @history.first), onset.sample)
   next = @history.energy(onset.sample, onset.sample + @tuning.short).vertical
-  late > shaking.first_energy and late > mean / 2.0 and next < steepest_build_up * late
+
+  // At a far station, the P has faded by the time that the S starts to grow.
+  is_strong = late.vertical > mean.vertical / 2.0 or late.horizontal > mean.horizontal
+  steepest = if age > @tuning.long { steepest_wavering } else { steepest_build_up }
+  late.vertical > shaking.first_energy and is_strong and next < steepest * late.vertical
 }

@@ -73,26 +73,24 @@ test "a large earthquake is picked just behind a small one that's still building
   expect picks.size == 2 and (F64(picks[1].time_us) / 1e6).is_near(waves[1].time_s, 0.05)
 }
 
-// It grows for 20 s, with a burst at 25 s that's this many times as large as it is by then.
-fn phases_picked_in_surge(burst: Phase, times: F64, seed: Int) -> List<Phase> {
-  surge = Wave { ..p_wave(10.0, 4000.0), rise_s: 20.0 }
-  bump = Wave { phase: burst, time_s: 25.0, amplitude: times * 3000.0 }
-  picks_in(record(seed, 100, 30, [surge, bump]))
-    .filter(pick => pick.sample > 2000)
-    .map(pick => pick.phase)
+// Whether a burst is picked in a P wave that grows steadily from 10 s on. It's this many times as
+// large as that wave is by then. At such a high rate, the energies hardly waver by chance.
+fn is_picked_in_surge(phase: Phase, age_s: Int, times: F64) -> Bool {
+  surge = Wave { ..p_wave(10.0, 100_000.0), rise_s: 100.0 }
+  burst = Wave { phase, time_s: 10.0 + F64(age_s), amplitude: times * 1000.0 * F64(age_s) }
+  picks = picks_in(record(1, 2000, 12 + age_s, [surge, burst]), 2000)
+  picks.any(pick => pick.phase == phase and (F64(pick.time_us) / 1e6).is_near(burst.time_s, 0.1))
 }
 
-test "in a surge, an S is picked, but a P has to be four times as large" {
-  seed = each(0..5)
-  expect phases_picked_in_surge(:p, 2.5, seed) == []
-  expect phases_picked_in_surge(:p, 6.0, seed) == [Phase.p]
-  expect phases_picked_in_surge(:s, 2.5, seed) == [Phase.s]
+test "a P has to be larger to be picked in a surge, and most of all at its start" {
+  expect not is_picked_in_surge(:p, 4, 2.5) and is_picked_in_surge(:p, 4, 4.0)
+  expect not is_picked_in_surge(:p, 30, 2.1) and is_picked_in_surge(:p, 30, 2.7)
 }
+
+test "an S is picked in a surge as it is anywhere" { expect is_picked_in_surge(:s, 4, 1.0) }
 
 test "shaking that never fades stops being a surge after a minute" {
-  surge = Wave { ..p_wave(10.0, 9000.0), rise_s: 90.0 }
-  picks = picks_in(record(each(0..5), 100, 95, [surge, p_wave(90.0, 20_000.0)]))
-  expect picks.any(pick => (F64(pick.time_us) / 1e6).is_near(90.0, 0.1))
+  expect not is_picked_in_surge(:p, 58, 2.2) and is_picked_in_surge(:p, 62, 2.2)
 }
 
 test "faint sideways motion is only picked while an S wave may be on its way" {
