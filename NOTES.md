@@ -1,14 +1,7 @@
 # Notes
 
 ## Open questions
-- **How many stations make an event?** The spec only rules out one. The default is three, since the
-  timing at two stations fits almost any source. It's a setting, and can't go below two.
-- **How fast are the waves?** The spec gives no model of the crust, so there's one speed for P and
-  one for S. Their defaults, and the trigger's, need trying on the network's own recordings.
-- **Does the daemon ever fill a gap?** A fill shorter than `flat_s` is picked as an arrival, against
-  rule 4. Ten zeros gave a pick at every station. Catching those would blind very quiet stations.
-- **Is data ever backfilled after an outage?** If it's over `max_delay_s` late, its earthquakes give
-  no events, even when the whole network was out. The other choice is to wait without limit.
+None.
 
 ## Rules that must always hold
 1. A disturbance at only one site never becomes an event, however many sensors are there.
@@ -19,8 +12,8 @@
 6. While data comes on time, the results don't depend on how it's cut into blocks, which station
    pushes first, or how often the daemon polls.
 7. A bad block is refused, changes nothing, and doesn't bring the daemon down.
-8. An earthquake is never reported a second time, whether by its arrivals at far stations, out to
-   at least twice `max_range_km`, or by those in range.
+8. An earthquake is reported once, within the limits that README.md gives. That covers its arrivals
+   in range, and at far stations out to at least twice `max_range_km`.
 
 ## Other rules
 - After a station's first sample, and after each gap, nothing is picked for `long_window_s`,
@@ -39,6 +32,10 @@
 - One station's picks are at least `short_window_s` apart.
 - A wave that builds up is picked once. Until it starts to fade, or for about `long_window_s`,
   another wave of its phase is only picked if it's at least four times as large.
+- A surge has faded once its vertical energy is down to half of its mean since it began, and its
+  horizontal energy down to its mean.
+- An event is rough if its picks miss by about a third of their tolerance, or more. Its scatter is
+  `tolerance_s` times 4 either side of its P wave, out to 2.5 times its farthest station's range.
 - A block that overlaps the station's last one by more than half a sample is refused whole.
 - A block that starts or ends more than 2^60 microseconds (36,000 years) from 1970 is refused.
 - Sample rates are whole numbers of hertz, and a station's never changes.

@@ -45,6 +45,10 @@ The defaults suit 40 to 250 samples a second. A station is refused if it has few
 and one station's picks are at least that far apart. Keep `long_window_s` at least twice as long, and
 `high_pass_hz` at most a quarter of the rate.
 
+**Data that's over `max_delay_s` late gives no events,** even after an outage of the whole network. Its
+picks come out unmatched. If your links backfill, raise that setting to cover them, or replay the
+data through a new picker.
+
 ## Several sensors at one site
 
 List each sensor as a station. Stations that are at most `same_site_m` apart on the map share a site,
@@ -66,6 +70,35 @@ station keeps its own picks, sample numbers and range, and an event may hold tho
   S, or from the travel time where a station has only one of them. Arrivals that an event missed
   come out unmatched, and don't make another.
 
+## Slow earthquakes
+
+A large earthquake can build up over seconds, and a recording can't always tell a growing wave from a
+new one. Two rules keep it to one event. Its picks may be late or unmatched, and its origin rough.
+
+- **A station picks no second P in a surge.** That's shaking which has grown past its own start. It
+  lasts until it fades, or for a minute at most. A P that's 4 times as large as the shaking is still
+  picked, and after the first `long_window_s`, so is one that's 2.5 times as large.
+- **No second event comes right on top of a rough one.** If an event's picks fit poorly, another is
+  refused when most of its P picks come within 2 s (4 times `tolerance_s`) of that one's P wave.
+
+These are 1,000 runs each, with waves like those in banded.tests. Unless a row says otherwise, the P
+builds up for 6 s and the S for 12 s, both fade over 12 s, and there are 20 stations on a grid.
+
+| Scene | No event | Reported again | Origin off, on average |
+|-|-:|-:|-:|
+| As above | 0 | 1 | 0.7 s |
+| Half that build-up | 0 | 2 | 0.5 s |
+| Twice that build-up | 0 | 6 | 0.4 s |
+| 4 stations at random | 6 | 1 | 2.0 s |
+| 8 stations at random | 0 | 18 | 1.3 s |
+| 30 stations, along 550 km | 0 | 5 | 0.4 s |
+| A P that peaks at 3.6 times the noise | 0 | 18 | 2.1 s |
+| A P that peaks at 2.4 times the noise | 0 | 246 | 3.4 s |
+
+With few stations, an origin can be over 10 s off. The rules also cost aftershocks at the start of a
+slow earthquake. A sharp one of the same size was never found 5 s after it began, and was found in
+19% of runs at 10 s, 98% at 15 s, and all of them at 25 s.
+
 ## Stations that are out of range
 
 A strong earthquake can be picked beyond `max_range_km`. Its waves are followed **out to 2.5 times
@@ -85,19 +118,19 @@ are for one core, at 100 samples a second.
 
 | Stations | Quakes a minute | Data | Quakes found | False events | Time in the library | Slowest poll |
 |-:|-:|-:|-:|-:|-:|-:|
-| 4 | 1 | 2 h | 88% | 0% | 0.1 s | 2 ms |
-| 40 | 1 | 24 h | 97% | 0.1% | 49 s | 0.2 s |
-| 12 | 6 | 2 h | 68% | 3.6% | 1.9 s | 30 ms |
-| 40 | 6 | 30 min | 81% | 1.4% | 6 s | 0.3 s |
-| 100 | 6 | 15 min | 85% | 0% | 9 s | 0.6 s |
-| 12 | 30 | 20 min | 15% | 37% | 1.1 s | 36 ms |
+| 4 | 1 | 2 h | 87% | 0% | 0.2 s | 3 ms |
+| 40 | 1 | 24 h | 97% | 0% | 74 s | 0.2 s |
+| 12 | 6 | 2 h | 68% | 3.4% | 2.3 s | 35 ms |
+| 40 | 6 | 30 min | 81% | 1.4% | 8 s | 0.3 s |
+| 100 | 6 | 15 min | 85% | 0% | 13 s | 1 s |
+| 12 | 30 | 20 min | 15% | 35% | 1.4 s | 43 ms |
 
 A wave that's weaker than the coda it arrives in is missed. When picks come every few seconds at
 every station, as in the last row, some fit together by chance, so raise `min_picks` and `min_pairs`.
 A poll can take a while in a large, busy network, so don't make it on the thread that reads the links.
 
 Those earthquakes are shallow and sharp, and every station has three channels. Others are harder:
-- **Slow waves.** One that builds up over 6 s gave a second event in 2 runs of 100.
+- **Slow waves** have their own table, above.
 - **Deep sources.** At 180 to 250 km, with speeds up to 3% off, about a third of the picks were left
   unmatched, and 2 earthquakes in 1,000 were reported twice.
 - **No horizontal channels.** With six such stations and no others, a quarter of the origin times
@@ -142,8 +175,9 @@ These are proved of the calls that a daemon makes, in any order, for every call 
 - That picks land on the wave's first sample, with the right phase.
 - That earthquakes are found at all, and that their origin times and ranges are about right.
 - That an event's picks are in order of time, with each station's P before its S.
-- That an earthquake is reported only once. That, but for the known causes above, its arrivals at
-  far stations don't move it or hide another one.
+- That plain noise gives no events.
+- That an earthquake is reported only once, within the limits above. That, but for the known causes,
+  its arrivals at far stations don't move it or hide another one.
 - That block sizes, station order and polling don't change the results while data is on time.
 - That nothing panics, on bad input or good. Indexes and arithmetic are checked at run time, and a
   failed check, or running out of memory, aborts the process unless the call is in `quakepick_TRY`.
