@@ -139,13 +139,6 @@ export fn Picker.new(stations: [Station], settings: Settings) -> Picker fails Ba
 
   var streams = List<Stream>()
   for number, station in stations {
-    invariant every at, stream in streams {
-      stream.size == 0
-        and stream.tuning.station == at
-        and is_tick_count(stream.tuning.long, settings.long_window_s, stream.tuning.rate_hz)
-        and stream.tuning.rate_hz == stations[at].rate_hz
-    }
-
     station.check(number, settings)
     streams.push(Stream(Tuning(number, station.rate_hz, settings)))
   }

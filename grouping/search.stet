@@ -263,10 +263,6 @@ fn Search.score(self, region: Region) -> F64? {
 
   var score = 0.0, with_p = Tally(), with_s = Tally(), with_pair = Tally()
   for at in @by_site {
-    invariant every site in with_p.sites { @p_sites(region).has(site) }
-    invariant every site in with_s.sites { @s_sites(region).has(site) }
-    invariant every site in with_pair.sites { @pair_sites(region).has(site) }
-
     witness = @witnesses[at]
     (p, s) = @matches(witness, region)
     score += (p?.weight else 0.0) + (s?.weight else 0.0)

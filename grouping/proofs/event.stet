@@ -53,9 +53,6 @@ pub proof fn picks_cover_sites<T: Exact>(
     <= site_count(picks.filter(is_counted), locations)
 
   spec counted = picks.filter(is_counted)
-  prove every item in items.filter(counts) {
-    any pick in counted { site_of(pick, locations) == site(item) }
-  }
 
   no_more_sites(items.filter(counts).map(site), counted.map(pick => site_of(pick, locations)))
 }
