@@ -134,7 +134,7 @@ test "a deep earthquake is reported once, though its waves' speeds are 3% off" {
   expect grouped(picks).events.size == 1
 }
 
-test "one earthquake gives one event at any depth, if speeds are within speed_error" (seed: Int) {
+fn event_count_at_any_depth(seed: Int) -> Int {
   var rng = random.new(seed)
   settings = Settings { max_range_km: [150.0, 300.0][rng.below(2)] }
   network =
@@ -151,7 +151,16 @@ test "one earthquake gives one event at any depth, if speeds are within speed_er
     pick_at(pick.station, pick.phase, quake.time_s + slowness[pick.station] * travel_s)
   })
 
-  expect grouped(picks, settings, network).events.size == 1
+  grouped(picks, settings, network).events.size
+}
+
+test "one earthquake gives one event at any depth, if speeds are within speed_error" (seed: Int) {
+  expect event_count_at_any_depth(seed) == 1
+}
+
+// In these, the first event is put far to one side, and so expects its missed waves at wrong times.
+test "a deep earthquake that the stations place in two directions is reported once" {
+  expect event_count_at_any_depth(each(469_134_615_007_198, 894, 2485, 3220, 10_698)) == 1
 }
 
 test "picks that come late don't report an earthquake a second time" {
