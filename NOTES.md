@@ -36,6 +36,8 @@ None.
   horizontal energy down to its mean.
 - An event is rough if its picks miss by about a third of their tolerance, or more. Its scatter is
   `tolerance_s` times 4 either side of its P wave, out to 2.5 times its farthest station's range.
+- An event is refused as an earlier one's twin if their origin times agree, to within `tolerance_s`
+  plus `speed_error` of the travel time, and their ranges agree to within a quarter.
 - A block that overlaps the station's last one by more than half a sample is refused whole.
 - A block that starts or ends more than 2^60 microseconds (36,000 years) from 1970 is refused.
 - Sample rates are whole numbers of hertz, and a station's never changes.

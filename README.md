@@ -132,7 +132,7 @@ A poll can take a while in a large, busy network, so don't make it on the thread
 Those earthquakes are shallow and sharp, and every station has three channels. Others are harder:
 - **Slow waves** have their own table, above.
 - **Deep sources.** At 180 to 250 km, with speeds up to 3% off, about a third of the picks were left
-  unmatched, and 2 earthquakes in 1,000 were reported twice.
+  unmatched. A second source with the same origin time and much the same ranges is refused.
 - **No horizontal channels.** With six such stations and no others, a quarter of the origin times
   were over 1.5 s off, and the ranges with them. With twelve, 2 in 100 were.
 

@@ -63,6 +63,8 @@ pub type Wake {
   owns_lone_picks: Bool = false,
   // For a rough event, the times around its P wave at each station that it may have reached.
   scatter: Map<Int, Arrival> = Map(),
+  // The event's own fit, once it has become one.
+  event: Fit? = none,
 }
 
 // `wide` is what `widened` made of `fit`, and `picks` are those that have come so far.
@@ -94,6 +96,7 @@ pub fn Wake.add_missed(
   fit: Fit,
   wide: Fit,
 ) {
+  @event = fit
   loose = Settings { ..settings, speed_error: missed_error_factor * settings.speed_error }
   for station in 0..locations.size {
     range_km = wide.range_km(locations, station)
@@ -129,18 +132,31 @@ pub fn Wake.add_scatter(edit self, settings: Settings, locations: [Location], fi
   }
 }
 
-// If most of a fit's P picks are in this earthquake's scatter, it's this one again, and they're
-// returned.
-pub fn Wake.repeated_in(self, picks: [Pick]) -> List<Pick> {
-  claim every pick in result { picks.has(pick) }
+// The picks that show a fit to be this earthquake again. There are none unless it's a twin of the
+// event, or most of its P picks are in the event's scatter.
+pub fn Wake.repeated_in(self, settings: Settings, locations: [Location], fit: Fit) -> List<Pick> {
+  claim every pick in result { fit.picks.has(pick) }
 
-  p_picks = picks.filter(pick => pick.phase == :p)
+  if @is_twin(settings, locations, fit) { return fit.picks }
+
+  p_picks = fit.picks.filter(pick => pick.phase == :p)
   scattered = p_picks.filter(pick => {
     @scatter.get(pick.station) is some(wave)
       and (pick.time_us - wave.due_us).abs() < wave.tolerance_us
   })
 
   if 2 * scattered.size > p_picks.size { scattered } else { [] }
+}
+
+// A small network can hardly say which way a deep source lies. So when speeds differ, some stations
+// can fit one source and the rest another, with the same origin time and much the same ranges.
+fn Wake.is_twin(self, settings: Settings, locations: [Location], fit: Fit) -> Bool {
+  event = @event else return false
+  first_wave = Arrival(settings, fit.origin_us, fit.source.length(), fit.anchor.phase)
+  (fit.origin_us - event.origin_us).abs() < first_wave.tolerance_us and fit.picks.all(pick => {
+    range_km = event.range_km(locations, pick.station)
+    (fit.range_km(locations, pick.station) - range_km).abs() < 0.25 * range_km
+  })
 }
 
 // A search that stops at the greatest range moves the source, to bring far stations inside it. This

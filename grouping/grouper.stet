@@ -189,11 +189,15 @@ fn Grouper.next_event(edit self) -> Fit? {
       continue
     }
 
-    repeated = @wakes.flat_map(earlier => earlier.repeated_in(fit.picks))
+    repeated = @wakes.flat_map(earlier => earlier.repeated_in(@settings, @locations, fit))
     if not repeated.is_empty() {
+      // The loop ends because this pick is in the window, and is only now taken.
+      spec before = taken
       prove fit.picks.has(repeated[0])
       prove @window.has(repeated[0]) and not taken.has(repeated[0])
       taken.extend(repeated)
+      prove taken.has(repeated[0])
+      prove @window.count(pick => not taken.has(pick)) < @window.count(pick => not before.has(pick))
       continue
     }
 
