@@ -86,14 +86,14 @@ builds up for 6 s and the S for 12 s, both fade over 12 s, and there are 20 stat
 
 | Scene | No event | Reported again | Origin off, on average |
 |-|-:|-:|-:|
-| As above | 0 | 1 | 0.7 s |
+| As above | 0 | 0 | 0.7 s |
 | Half that build-up | 0 | 2 | 0.5 s |
-| Twice that build-up | 0 | 6 | 0.4 s |
+| Twice that build-up | 0 | 5 | 0.4 s |
 | 4 stations at random | 6 | 1 | 2.0 s |
-| 8 stations at random | 0 | 18 | 1.3 s |
-| 30 stations, along 550 km | 0 | 5 | 0.4 s |
+| 8 stations at random | 0 | 16 | 1.3 s |
+| 30 stations, along 550 km | 0 | 4 | 0.4 s |
 | A P that peaks at 3.6 times the noise | 0 | 18 | 2.1 s |
-| A P that peaks at 2.4 times the noise | 0 | 246 | 3.4 s |
+| A P that peaks at 2.4 times the noise | 0 | 241 | 3.4 s |
 
 With few stations, an origin can be over 10 s off. The rules also cost aftershocks at the start of a
 slow earthquake. A sharp one of the same size was never found 5 s after it began, and was found in
@@ -119,7 +119,7 @@ are for one core, at 100 samples a second.
 | Stations | Quakes a minute | Data | Quakes found | False events | Time in the library | Slowest poll |
 |-:|-:|-:|-:|-:|-:|-:|
 | 4 | 1 | 2 h | 87% | 0% | 0.2 s | 3 ms |
-| 40 | 1 | 24 h | 97% | 0% | 74 s | 0.2 s |
+| 40 | 1 | 24 h | 96% | 0% | 76 s | 0.2 s |
 | 12 | 6 | 2 h | 68% | 3.4% | 2.3 s | 35 ms |
 | 40 | 6 | 30 min | 81% | 1.4% | 8 s | 0.3 s |
 | 100 | 6 | 15 min | 85% | 0% | 13 s | 1 s |
