@@ -39,11 +39,11 @@ the data's time as `now_us`.
 With the default settings, an event comes out about 72 s after its first pick, or 131 s while a
 station is silent. A smaller `max_range_km` or `max_delay_s` shortens that.
 
-The defaults suit 40 to 250 samples a second. A station is refused if it has fewer than 12 samples in
-`short_window_s`, since its noise would be picked. To take a slower one, set that window to at least
-12 over its rate: 0.6 for 20 samples a second, or 1.2 for 10. The window is the same for every station,
-and one station's picks are at least that far apart. Keep `long_window_s` at least twice as long, and
-`high_pass_hz` at most a quarter of the rate.
+The defaults suit 40 to 250 samples a second. A station is refused if it has fewer than 12 samples
+in `short_window_s`, since its noise would be picked. To take a slower one, set that window to at
+least 12 over its rate: 0.6 for 20 samples a second, or 1.2 for 10. The window is the same for every
+station, and one station's picks are at least that far apart. Keep `long_window_s` at least twice as
+long, and `high_pass_hz` at most a quarter of the rate.
 
 **Data that's over `max_delay_s` late gives no events,** even after an outage of the whole network. Its
 picks come out unmatched. If your links backfill, raise that setting to cover them, or replay the
