@@ -9,11 +9,15 @@ None.
 3. Each pick comes out exactly once, in one event or as unmatched.
 4. The restart after a data gap is never mistaken for an arrival.
 5. The picks of an event fit the distances between their stations.
-6. While data comes on time, the results don't depend on how it's cut into blocks, which station
-   pushes first, or how often the daemon polls.
+6. While data comes on time, the results, locations included, don't depend on how it's cut into
+   blocks, which station pushes first, or how often the daemon polls.
 7. A bad block is refused, changes nothing, and doesn't bring the daemon down.
 8. An earthquake is reported once, within the limits that README.md gives. That covers its arrivals
    in range, and at far stations out to at least twice `max_range_km`.
+9. An event's residuals, rms and gap belong to the very location that it reports, and every number
+   is finite.
+10. Locating never adds, drops or changes an event or a pick. The layers and `pick_error_s` affect
+    nothing else.
 
 ## Other rules
 - After a station's first sample, and after each gap, nothing is picked for `long_window_s`,
@@ -41,8 +45,8 @@ None.
 - A block that overlaps the station's last one by more than half a sample is refused whole.
 - A block that starts or ends more than 2^60 microseconds (36,000 years) from 1970 is refused.
 - Sample rates are whole numbers of hertz, and a station's never changes.
-- Only the minimums count sites. Every sensor counts when one source is weighed against another,
-  and in the rules below.
+- In grouping, only the minimums count sites. Every sensor counts when one source is weighed against
+  another, and in the rules below.
 - If n stations agree on a source, at least half of the n nearest have to be among them. A station
   may be down, so it's only counted if it has a pick in the minute or so being grouped. That can't
   be another earthquake's known arrival, or a pick of the same phase as the one that the search
@@ -58,4 +62,9 @@ None.
 - A pick that comes more than `max_delay_s` late is unmatched, so that backfilled data can't report
   an earthquake again. To find events in such data, replay it through a new picker.
 - Overlapping events may come out in a different order from their origin times.
+- Layers are numbered from 0 in messages, as stations are. An empty list of layers is none given.
+- A station below sea level is in whichever layer holds its depth.
+- A station that's right at the epicenter lies in no direction, so it doesn't narrow the gap.
+- If several of an event's picks tie for first, the lowest station number is the first.
+- `pick_error_s` changes a location's errors, and never the location.
 - Nothing is saved, so a new picker starts with a warm-up and numbers samples from 0.
