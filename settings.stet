@@ -38,7 +38,7 @@ pub data Settings {
   same_site_m: F64 = 100.0,
 }
 
-// Says which setting, or which of a station's numbers, is wrong, and what it may be.
+// Says which setting, or which of a station's or a layer's numbers, is wrong, and what it may be.
 pub data BadSetting { message: Text }
 
 // About 11 days. It keeps every span of time far inside what an Int can count in microseconds.
@@ -51,8 +51,7 @@ pub fn Settings.check(self) fails BadSetting {
   check_range("vertical_ratio", @vertical_ratio, 1.1, 1e12)
   check_range("horizontal_ratio", @horizontal_ratio, 1.1, 1e12)
   check_range("flat_s", @flat_s, 0.0, @long_window_s)
-  check_range("p_speed_km_s", @p_speed_km_s, 0.1, 100.0)
-  check_range("s_speed_km_s", @s_speed_km_s, 0.05, 0.95 * @p_speed_km_s)
+  check_speeds("", @p_speed_km_s, @s_speed_km_s)
   check_range("max_range_km", @max_range_km, 0.001, 20_000.0)
   check_range("tolerance_s", @tolerance_s, 0.001, longest_s)
   check_range("speed_error", @speed_error, 0.0, 0.5)
@@ -62,6 +61,12 @@ pub fn Settings.check(self) fails BadSetting {
   check_range("max_delay_s", @max_delay_s, 0.0, longest_s)
   check_range("max_lead_s", @max_lead_s, 0.0, longest_s)
   check_range("same_site_m", @same_site_m, 0.0, 10_000.0)
+}
+
+// `whose` goes before each speed's name in the message.
+pub fn check_speeds(whose: Str, p_speed_km_s: F64, s_speed_km_s: F64) fails BadSetting {
+  check_range("{whose}p_speed_km_s", p_speed_km_s, 0.1, 100.0)
+  check_range("{whose}s_speed_km_s", s_speed_km_s, 0.05, 0.95 * p_speed_km_s)
 }
 
 fn check_count(name: Str, value: Int, low: Int) fails BadSetting {
