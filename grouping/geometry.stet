@@ -1,6 +1,6 @@
 // Distances between stations, on a round Earth.
 
-const earth_radius_km = 6371.0
+pub const earth_radius_km = 6371.0
 
 // A position in kilometers.
 pub data Point { x: F64, y: F64, z: F64 }
@@ -11,7 +11,7 @@ pub fn Point.minus(self, other: Point) -> Point {
 
 pub fn Point.length(self) -> F64 { @dot(self).sqrt() }
 
-fn Point.dot(self, other: Point) -> F64 { @x * other.x + @y * other.y + @z * other.z }
+pub fn Point.dot(self, other: Point) -> F64 { @x * other.x + @y * other.y + @z * other.z }
 
 fn Point.times(self, factor: F64) -> Point {
   Point { x: factor * @x, y: factor * @y, z: factor * @z }
@@ -63,4 +63,17 @@ pub fn Location.new(
 pub fn Location.offset_to(self, other: Location) -> Point {
   line = other.position.minus(@position)
   Point { x: line.dot(@east), y: line.dot(@north), z: line.dot(@up) }
+}
+
+// Which way is up at another location, along this one's axes.
+pub fn Location.zenith_of(self, other: Location) -> Point {
+  Point { x: other.up.dot(@east), y: other.up.dot(@north), z: other.up.dot(@up) }
+}
+
+// The latitude and longitude, in degrees, of the place that has this zenith.
+pub fn Location.degrees_under(self, zenith: Point) -> (F64, F64) {
+  x = zenith.dot(Point { x: @east.x, y: @north.x, z: @up.x })
+  y = zenith.dot(Point { x: @east.y, y: @north.y, z: @up.y })
+  z = zenith.dot(Point { x: @east.z, y: @north.z, z: @up.z })
+  (z.atan2(x.hypot(y)).to_degrees(), y.atan2(x).to_degrees())
 }

@@ -10,3 +10,9 @@ expect Location(0.0, 179.5, 0.0, 0).offset_to(Location(0.0, -179.5, 0.0, 0)).x.i
 expect Location(-23.0, -68.0, 0.0, 0)
   .offset_to(Location(-23.0, -68.0, 5000.0, 0)).z
   .is_near(5.0, 1e-9)
+
+test "a zenith leads back to its place, with a longitude from -180 to 180" {
+  from = Location(each(-31.6, 90.0), each(-71.2, 179.0), 3000.0, 0)
+  (latitude, longitude) = from.degrees_under(from.zenith_of(Location(-33.0, 289.0, 500.0, 0)))
+  expect latitude.is_near(-33.0, 1e-9) and longitude.is_near(-71.0, 1e-9)
+}

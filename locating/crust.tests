@@ -1,13 +1,13 @@
 import random
 import ./truth {
-  Source, drawn_layers, inland, layer, layered, offshore, quickest_s, station, uniform,
+  Source, drawn_layers, inland, layer, layered, offshore, quickest_s, station_at, uniform,
 }
 
 test "waves take as long as the ticket says, in the library and in the slow model" {
-  high = station(-31.0, -70.5, 3000.0)
+  high = station_at(-31.0, -70.5, 3000.0)
   (source, to, p_s, s_s) = each(
-    (offshore, station(-31.6, -71.1), 8.653, 15.038),
-    (offshore, station(-31.0, -70.5), 20.642, 36.006),
+    (offshore, station_at(-31.6, -71.1), 8.653, 15.038),
+    (offshore, station_at(-31.0, -70.5), 20.642, 36.006),
     (Source { ..inland, depth_km: 100.0 }, high, 17.727, 31.186),
     (Source { ..inland, depth_km: 5.0 }, high, 13.112, 22.730),
   )

@@ -32,7 +32,7 @@ pub fn drawn_layers(edit rng: random.Rng) -> List<Layer> {
   layers
 }
 
-pub fn station(latitude_deg: F64, longitude_deg: F64, elevation_m: F64 = 0.0) -> Station {
+pub fn station_at(latitude_deg: F64, longitude_deg: F64, elevation_m: F64 = 0.0) -> Station {
   Station { latitude_deg, longitude_deg, elevation_m, rate_hz: 100 }
 }
 

@@ -1,0 +1,80 @@
+// Networks, and the picks that earthquakes give there, with no recordings in between.
+
+import random
+import ../grouping/geometry { Location }
+import ../grouping/network { in_order }
+import ../grouping/sites { site_numbers }
+import ../layer { Layer }
+import ../pick { Phase, Pick }
+import ../station { Station }
+import ../synthetic { whole }
+import ./truth { Source, inland, layered, station_at }
+
+pub const grid: List<Station> = [-32.2, -31.9, -31.6, -31.3, -31.0].flat_map(latitude => {
+  [-71.1, -70.9, -70.7, -70.5].map(longitude => station_at(latitude, longitude))
+})
+
+pub const coast: List<Station> = grid.filter(each => each.longitude_deg == -71.1)
+
+pub data Scene {
+  stations: List<Station> = grid,
+  layers: List<Layer> = layered,
+  source: Source = inland,
+  // Each arrival is moved by a normal amount with this rms.
+  error_s: F64 = 0.0,
+  seed: Int = 0,
+}
+
+pub fn Scene.locations(self) -> List<Location> {
+  sites = site_numbers(@stations, 100.0)
+  List.filled_by(sites.size, at => {
+    Station { latitude_deg, longitude_deg, elevation_m, .. } = @stations[at]
+    Location(latitude_deg, longitude_deg, elevation_m, sites[at])
+  })
+}
+
+// Every station's P and S, to the microsecond and in order of time.
+pub fn Scene.picks(self) -> List<Pick> {
+  var rng = random.new(@seed), picks = List<Pick>()
+  for number, to in @stations {
+    for phase in Phase.all {
+      time_s = @source.time_s + @source.travel_s(to, phase, @layers) + @error_s * rng.normal()
+      picks.push(Pick { station: number, phase, sample: 0, time_us: whole((1e6 * time_s).round()) })
+    }
+  }
+
+  in_order(picks)
+}
+
+pub fn Scene.residuals_s(self, picks: [Pick], source: Source) -> List<F64> {
+  picks.map(pick => {
+    F64(pick.time_us) / 1e6
+      - source.time_s
+      - source.travel_s(@stations[pick.station], pick.phase, @layers)
+  })
+}
+
+pub fn Scene.weights(self, picks: [Pick]) -> List<F64> {
+  sites = site_numbers(@stations, 100.0)
+  picks.map(pick => {
+    1.0 / F64(picks.count(other => {
+      other.phase == pick.phase and sites[other.station] == sites[pick.station]
+    }))
+  })
+}
+
+// The weighted sum of squared residuals, with whichever origin time makes it least.
+pub fn Scene.misfit(self, picks: [Pick], source: Source) -> F64 {
+  (residuals_s, weights) = (@residuals_s(picks, source), @weights(picks))
+  var total_s = 0.0, weight = 0.0, squares = 0.0
+  for at, residual_s in residuals_s {
+    total_s += weights[at] * residual_s
+    weight += weights[at]
+  }
+
+  for at, residual_s in residuals_s {
+    squares += weights[at] * (residual_s - total_s / weight).powi(2)
+  }
+
+  squares
+}
