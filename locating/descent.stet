@@ -6,6 +6,11 @@ import ./misfit { Fit, Matrix, Spot, Survey, Vector }
 // The ranges and the depths that a descent may go to.
 pub data Bounds { nearest_km: F64 = 0.0, farthest_km: F64, top_km: F64, bottom_km: F64 }
 
+// The depth that's this share of the way from the top to the bottom.
+pub fn Bounds.depth_at(self, share: F64) -> F64 {
+  min(@top_km + share * (@bottom_km - @top_km), @bottom_km)
+}
+
 const most_steps = 100
 
 // Stops when a step would gain less than `precision` of the misfit.

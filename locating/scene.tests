@@ -8,7 +8,7 @@ import ../layer { Layer }
 import ../pick { Phase, Pick }
 import ../station { Station }
 import ../synthetic { whole }
-import ./truth { Source, inland, layered, station_at }
+import ./truth { Source, drawn_layers, inland, layered, station_at }
 
 pub const grid: List<Station> = [-32.2, -31.9, -31.6, -31.3, -31.0].flat_map(latitude => {
   [-71.1, -70.9, -70.7, -70.5].map(longitude => station_at(latitude, longitude))
@@ -23,6 +23,30 @@ pub data Scene {
   // Each arrival is moved by a normal amount with this rms.
   error_s: F64 = 0.0,
   seed: Int = 0,
+}
+
+// Three to ten stations, which may be spread out, along a coast or in a line, and up mountains or
+// on the sea floor. The source may be well outside them.
+pub fn drawn_scene(seed: Int) -> Scene {
+  var rng = random.new(seed)
+  (length_deg, width_deg) = [(1.2, 1.2), (0.4, 0.4), (1.5, 0.05), (1.5, 0.0)][rng.below(4)]
+  height_m = [0.0, 3000.0, -3000.0][rng.below(3)]
+  stations = List.filled_by(
+    3 + rng.below(8),
+    _ => station_at(
+      -31.6 + length_deg * (rng.float() - 0.5),
+      -71.0 + width_deg * (rng.float() - 0.5),
+      height_m * rng.float(),
+    ),
+  )
+  source = Source {
+    latitude_deg: -32.4 + 1.6 * rng.float(),
+    longitude_deg: -71.8 + 1.6 * rng.float(),
+    depth_km: 120.0 * rng.float().powi(2),
+  }
+
+  layers = if rng.chance(0.5) { layered } else { drawn_layers(edit rng) }
+  Scene { stations, layers, source, error_s: 0.1, seed: rng.below(1_000_000) }
 }
 
 pub fn Scene.locations(self) -> List<Location> {
