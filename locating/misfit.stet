@@ -64,6 +64,17 @@ pub fn Survey.origins_s(self, spot: Spot) -> List<F64> {
   List.filled_by(@readings.size, at => @trace(at, axes, spot.depth_km).0)
 }
 
+// The weighted mean of one number for each reading.
+pub fn Survey.mean(self, values: [F64]) -> F64 {
+  var total = 0.0, weight = 0.0
+  for at, reading in @readings {
+    total += reading.weight * values[at]
+    weight += reading.weight
+  }
+
+  total / weight
+}
+
 pub fn Survey.fit_at(self, spot: Spot) -> Fit {
   // The origin time takes up each column's mean. Counting from one row keeps the sums precise.
   axes = Axes(spot)

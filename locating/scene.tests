@@ -4,6 +4,7 @@ import random
 import ../grouping/geometry { Location }
 import ../grouping/network { in_order }
 import ../grouping/sites { site_numbers }
+import ../hypocenter { Hypocenter }
 import ../layer { Layer }
 import ../pick { Phase, Pick }
 import ../station { Station }
@@ -101,4 +102,31 @@ pub fn Scene.misfit(self, picks: [Pick], source: Source) -> F64 {
   }
 
   squares
+}
+
+pub fn source_of(location: Hypocenter) -> Source {
+  Hypocenter { latitude_deg, longitude_deg, depth_km, origin_us, .. } = location
+  Source { latitude_deg, longitude_deg, depth_km, time_s: F64(origin_us) / 1e6 }
+}
+
+// Checks that the residuals, the rms and the gap belong to the very location that's reported.
+pub fn Scene.expect_consistent(self, picks: [Pick], location: Hypocenter) {
+  source = source_of(location)
+  expect source.latitude_deg.abs() <= 90.0 and source.longitude_deg.abs() <= 180.0
+  expect 0.0 <= source.depth_km <= 700.0
+
+  weights = @weights(picks)
+  var total_s = 0.0, squares = 0.0, weight = 0.0
+  expect location.residuals_s.size == picks.size
+  for at, residual_s in @residuals_s(picks, source) {
+    expect location.residuals_s[at].is_near(residual_s, 1e-6)
+    total_s += weights[at] * residual_s
+    squares += weights[at] * residual_s * residual_s
+    weight += weights[at]
+  }
+
+  // No other origin time would fit better.
+  expect (total_s / weight).abs() < 2e-6
+  expect location.rms_s.is_near((squares / weight).sqrt(), 1e-6)
+  expect location.gap_deg.is_near(source.gap_deg(picks.map(pick => @stations[pick.station])), 0.001)
 }

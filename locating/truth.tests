@@ -49,6 +49,25 @@ pub fn Source.km_to(self, latitude_deg: F64, longitude_deg: F64) -> F64 {
   2.0 * 6371.0 * min(north * north + narrowing * east * east, 1.0).sqrt().asin()
 }
 
+// The widest turn from any station's bearing to the next one clockwise.
+pub fn Source.gap_deg(self, stations: [Station]) -> F64 {
+  from = @latitude_deg.to_radians()
+  apart = stations.filter(to => @km_to(to.latitude_deg, to.longitude_deg) > 1e-5)
+  bearings = apart.map(to => {
+    (north, east) = (to.latitude_deg.to_radians(), (to.longitude_deg - @longitude_deg).to_radians())
+    (east.sin() * north.cos()).atan2(
+      from.cos() * north.sin() - from.sin() * north.cos() * east.cos()
+    ).to_degrees()
+  })
+
+  turns = bearings.map(bearing => {
+    others = bearings.filter(other => other != bearing)
+    others.map(other => (other - bearing).floor_mod(360.0)).min() else 360.0
+  })
+
+  turns.max() else 360.0
+}
+
 pub fn Source.travel_s(self, to: Station, phase: Phase, layers: [Layer]) -> F64 {
   across_km = @km_to(to.latitude_deg, to.longitude_deg)
   quickest_s(layers, phase, across_km, @depth_km, -to.elevation_m / 1000.0)

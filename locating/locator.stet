@@ -1,0 +1,81 @@
+// Locates an event from its picks.
+
+import ../grouping/geometry { Location, Point }
+import ../hypocenter { Hypocenter }
+import ../layer { Layer }
+import ../pick { Pick }
+import ../settings { Settings }
+import ../station { Station }
+import ./crust { Crust }
+import ./misfit { Spot, Survey, readings_of }
+import ./search { search }
+
+// It never changes, so a location depends on nothing but the event's picks.
+pub type Locator { crust: Crust, stations: List<Station>, farthest_km: F64 }
+
+// All three have to have been checked.
+pub fn Locator.new(stations: [Station], settings: Settings, layers: [Layer]) -> Locator {
+  plain = Layer {
+    top_km: 0.0,
+    p_speed_km_s: settings.p_speed_km_s,
+    s_speed_km_s: settings.s_speed_km_s,
+  }
+
+  Locator {
+    crust: if layers.is_empty() { Crust([plain]) } else { Crust(layers) },
+    stations,
+    farthest_km: 2.0 * settings.max_range_km,
+  }
+}
+
+// A source has four unknowns, and two sites can't say which way it lies from the line between them.
+const fewest_sites = 3
+const fewest_picks = 4
+
+// The picks have to be in order of time. Returns none if there are too few.
+pub fn Locator.locate(self, picks: [Pick], locations: [Location]) -> Hypocenter? {
+  sites = Set.of(picks.map(pick => locations[pick.station].site)).size
+  counted = Set.of(picks.map(pick => (locations[pick.station].site, pick.phase))).size
+  if sites < fewest_sites or counted < fewest_picks { return none }
+
+  readings = readings_of(picks, @stations, locations)
+  from_first = Survey(@crust, readings, readings[0].location)
+  best = search(from_first, @crust.tops_km, @farthest_km)[0].fit.spot
+  (latitude_deg, longitude_deg) = from_first.degrees_at(best)
+
+  // The rest is worked out afresh, from the very numbers that are reported.
+  from_epicenter = Survey(@crust, readings, Location(latitude_deg, longitude_deg, 0.0, 0))
+  origins_s =
+    from_epicenter.origins_s(Spot { range_km: 0.0, bearing: 0.0, depth_km: best.depth_km })
+  delay_us =
+    (1e6 * from_epicenter.mean(origins_s)).round().to_int() else panic("travel times are finite")
+  residuals_s = origins_s.map(origin_s => origin_s - F64(delay_us) / 1e6)
+  rms_s = from_epicenter.mean(residuals_s.map(residual_s => residual_s * residual_s)).sqrt()
+  Hypocenter {
+    latitude_deg,
+    longitude_deg,
+    depth_km: best.depth_km,
+    origin_us: picks[0].time_us + delay_us,
+    residuals_s,
+    rms_s,
+    gap_deg: gap_deg(from_epicenter.zeniths),
+  }
+}
+
+// About 6 mm on the ground. A station that's this close to the epicenter lies in no direction.
+const overhead = 1e-9
+
+fn gap_deg(zeniths: [Point]) -> F64 {
+  bearings_deg = zeniths
+    .filter(zenith => zenith.x.hypot(zenith.y) > overhead)
+    .map(zenith => zenith.x.atan2(zenith.y).to_degrees())
+    .sorted_by(bearing_deg => bearing_deg)
+  if bearings_deg.is_empty() { return 360.0 }
+
+  var widest_deg = 360.0 - (bearings_deg[bearings_deg.size - 1] - bearings_deg[0])
+  for at in 1..bearings_deg.size {
+    widest_deg = max(widest_deg, bearings_deg[at] - bearings_deg[at - 1])
+  }
+
+  widest_deg
+}
