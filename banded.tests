@@ -46,8 +46,18 @@ pub fn replayed(
     Station { latitude_deg, longitude_deg, elevation_m: 0.0, rate_hz }
   })
 
-  var picker = Picker(stations, settings), rng = random.new(seed)
-  for station in 0..stations.size {
+  replayed_through(Picker(stations, settings), stations.size, bursts, seed, length_s)
+}
+
+pub fn replayed_through(
+  take picker: Picker,
+  station_count: Int,
+  bursts: [Burst],
+  seed: Int,
+  length_s: Int,
+) -> Report {
+  var rng = random.new(seed)
+  for station in 0..station_count {
     own = bursts.filter(burst => burst.station == station)
     vertical = channel(edit rng, length_s, own, 4000.0, 4000.0)
     north = channel(edit rng, length_s, own, 1600.0, 12_000.0)

@@ -1,4 +1,5 @@
-// Marks P and S arrivals in streaming ground motion, and groups them into earthquakes.
+// Marks P and S arrivals in streaming ground motion, groups them into earthquakes, and locates
+// those.
 //
 // Every time is in microseconds since 1970. The library never reads a clock, so an archive can be
 // replayed at any speed.
@@ -6,6 +7,8 @@
 import ./grouping/geometry { Location }
 import ./grouping/grouper { Grouper, Report, copies }
 import ./grouping/sites { are_neighbors, site_numbers }
+import ./layer { Layer, check_layers }
+import ./locating/locator { Locator }
 import ./pick { Pick }
 import ./picking/detector { Tuning }
 import ./picking/stream { Stream, adds_block, is_clear_of_restarts }
@@ -45,6 +48,7 @@ pub type Picker {
   settings: Settings,
   streams: List<Stream>,
   grouper: Grouper,
+  locator: Locator,
   // What every poll has returned. It's for proofs, and takes no memory.
   reports: ProofOnly<List<Report>> = proof_only([]),
 }
@@ -120,6 +124,7 @@ spec fn joins_neighbors(locations: [Location], stations: [Station], same_site_m:
 // Settings for local earthquakes, recorded at 40 to 250 samples a second.
 export fn default_settings() -> Settings { Settings {} }
 
+// Its events are located in one layer, with the settings' two speeds.
 export fn Picker.new(stations: [Station], settings: Settings) -> Picker fails BadSetting {
   claim if succeeds {
     identical(result.settings, settings)
@@ -135,7 +140,28 @@ export fn Picker.new(stations: [Station], settings: Settings) -> Picker fails Ba
     joins_neighbors(result.grouper.locations, stations, settings.same_site_m)
   }
 
+  Picker.with_crust(stations, settings, [])
+}
+
+// Its events are located in up to 20 layers, which affect nothing else. With none, it's like `new`.
+export fn Picker.with_crust(stations: [Station], settings: Settings, layers: [Layer]) -> Picker
+    fails BadSetting {
+  claim if succeeds {
+    identical(result.settings, settings)
+      and result.reports.is_empty()
+      and result.streams.size == stations.size
+      and every number, stream in result.streams {
+        stream.size == 0 and stream.tuning.rate_hz == stations[number].rate_hz
+      }
+  }
+
+  claim if succeeds { are_locations_of(result.grouper.locations, stations) }
+  claim if succeeds {
+    joins_neighbors(result.grouper.locations, stations, settings.same_site_m)
+  }
+
   settings.check()
+  check_layers(layers)
 
   var streams = List<Stream>()
   for number, station in stations {
@@ -151,7 +177,8 @@ export fn Picker.new(stations: [Station], settings: Settings) -> Picker fails Ba
     )
   }
 
-  Picker { settings, streams, grouper: Grouper(settings, locations) }
+  locator = Locator(stations, settings, layers)
+  Picker { settings, streams, grouper: Grouper(settings, locations), locator }
 }
 
 // Takes a station's next block, and returns the number that picks will use for its first sample.
@@ -233,7 +260,8 @@ export fn Picker.poll(edit self, now_us: Int) -> Report {
   settled_us = @streams.map(stream => stream.settled_us() else -farthest_us).min() else 0
   delay_us = microseconds(@settings.max_delay_s)
   until_us = if now_us > settled_us + delay_us { now_us - delay_us } else { settled_us }
-  report = @grouper.decide(until_us)
+  var report = @grouper.decide(until_us)
+  @locator.locate_events(edit report, @grouper.locations)
   @reports = proof_only(@reports + [report])
   report
 }
@@ -257,7 +285,7 @@ export fn Picker.finish(take self) -> Report {
   }
 
   var grouper = take @grouper
-  report = grouper.decide(Int.max_value())
+  var report = grouper.decide(Int.max_value())
 
   // No sample's time is anywhere near that, so nothing is held back.
   prove every pick in grouper.undecided() {
@@ -265,5 +293,6 @@ export fn Picker.finish(take self) -> Report {
   }
 
   prove grouper.undecided().is_empty()
+  @locator.locate_events(edit report, grouper.locations)
   report
 }

@@ -107,6 +107,7 @@ test "blocks, their order and the polls make no difference" (seed: Int) {
   // The second earthquake's P waves are buried under the first one's S, so its S picks are left
   // over.
   expect expected.events.size == 2 and expected.unmatched.size == 3
+  expect expected.events.all(event => event.location is not none)
 
   var rng = random.new(seed)
   var picker = new_picker(4, settings)

@@ -2,6 +2,7 @@
 
 part proofs/event
 
+import ../hypocenter { Hypocenter }
 import ../pick { Phase, Pick }
 import ../settings { Settings, is_tick_count }
 import ./geometry { Point, Location }
@@ -19,6 +20,9 @@ pub data Event {
   picks: List<Pick>,
   // One for each station that has a pick, in the order that they were reached.
   ranges: List<Range>,
+  // None if it isn't located. That takes picks from three sites, and four picks, counting at most
+  // one P and one S from each site.
+  location: Hypocenter? = none,
 }
 
 pub spec fn site_of(pick: Pick, locations: [Location]) -> Int {

@@ -1,6 +1,6 @@
 import random
 import ./truth {
-  Source, drawn_layers, inland, layer, layered, offshore, quickest_s, station_at, uniform,
+  Source, drawn_layers, inland, layer_at, layered, offshore, quickest_s, station_at, uniform,
 }
 
 test "waves take as long as the ticket says, in the library and in the slow model" {
@@ -19,7 +19,7 @@ test "waves take as long as the ticket says, in the library and in the slow mode
 }
 
 test "in one layer, or two that are alike, a wave goes straight" {
-  crust = Crust(each(uniform, uniform + [layer(10.0, 6.0, 3.5)]))
+  crust = Crust(each(uniform, uniform + [layer_at(10.0, 6.0, 3.5)]))
   expect crust.ray(:p, 48.0, 33.0, -3.0).time_s.is_near(10.0, 1e-12)
   expect crust.ray(:s, 35.0, 0.0, 0.0).time_s.is_near(10.0, 1e-12)
   expect crust.ray(:p, 0.0, 0.0, 12.0).time_s.is_near(2.0, 1e-12)
@@ -54,8 +54,8 @@ test "a ray says how its time grows as the source moves" {
 
 test "the thinnest layers, and the least and greatest changes of speed, give finite rays" {
   (top_km, station_km) = (each(5e-324, 1e-300, 1e-9, 700.0), each(-9.0, 0.0, 15.0))
-  lower = each(layer(top_km, F64(0.1).nextafter(1.0), 0.05), layer(top_km, 100.0, 95.0))
-  crust = Crust([layer(0.0, 0.1, 0.05), lower])
+  lower = each(layer_at(top_km, F64(0.1).nextafter(1.0), 0.05), layer_at(top_km, 100.0, 95.0))
+  crust = Crust([layer_at(0.0, 0.1, 0.05), lower])
   for source_km in [0.0, top_km, top_km.nextafter(800.0), 2.0 * top_km] {
     for across_km in [0.0, 1e-300, 1.0, 20_000.0] {
       ray = crust.ray(:p, across_km, source_km, station_km)

@@ -1,6 +1,7 @@
 // Locates an event from its picks.
 
 import ../grouping/geometry { Location, Point }
+import ../grouping/grouper { Report }
 import ../hypocenter { Hypocenter }
 import ../layer { Layer }
 import ../pick { Pick }
@@ -28,12 +29,16 @@ pub fn Locator.new(stations: [Station], settings: Settings, layers: [Layer]) -> 
   }
 }
 
+pub fn Locator.locate_events(self, edit report: Report, locations: [Location]) {
+  for edit event in report.events { event.location = @locate(event.picks, locations) }
+}
+
 // A source has four unknowns, and two sites can't say which way it lies from the line between them.
 const fewest_sites = 3
 const fewest_picks = 4
 
 // The picks have to be in order of time. Returns none if there are too few.
-pub fn Locator.locate(self, picks: [Pick], locations: [Location]) -> Hypocenter? {
+fn Locator.locate(self, picks: [Pick], locations: [Location]) -> Hypocenter? {
   sites = Set.of(picks.map(pick => locations[pick.station].site)).size
   counted = Set.of(picks.map(pick => (locations[pick.station].site, pick.phase))).size
   if sites < fewest_sites or counted < fewest_picks { return none }

@@ -1,5 +1,5 @@
 import ./scene { Scene, drawn_scene, grid, source_of }
-import ./truth { Source, inland, layer, station_at, uniform }
+import ./truth { Source, inland, layer_at, station_at, uniform }
 
 fn Scene.located(self, picks: [Pick], settings: Settings = Settings {}) -> Hypocenter? {
   Locator(@stations, settings, @layers).locate(picks, @locations())
@@ -48,7 +48,7 @@ test "it takes three sites and four picks, where a site has at most one P and on
 }
 
 test "with no layers, the crust has the settings' two speeds" {
-  scene = Scene { layers: [layer(0.0, 5.0, 3.0)] }
+  scene = Scene { layers: [layer_at(0.0, 5.0, 3.0)] }
   settings = Settings { p_speed_km_s: 5.0, s_speed_km_s: 3.0 }
   expect Scene { ..scene, layers: [] }.located(scene.picks(), settings) == scene.location()
 }

@@ -6,27 +6,27 @@ import ../layer { Layer }
 import ../pick { Phase }
 import ../station { Station }
 
-pub fn layer(top_km: F64, p_speed_km_s: F64, s_speed_km_s: F64) -> Layer {
+pub fn layer_at(top_km: F64, p_speed_km_s: F64, s_speed_km_s: F64) -> Layer {
   Layer { top_km, p_speed_km_s, s_speed_km_s }
 }
 
-pub const uniform: List<Layer> = [layer(0.0, 6.0, 3.5)]
+pub const uniform: List<Layer> = [layer_at(0.0, 6.0, 3.5)]
 
 pub const layered: List<Layer> = [
-  layer(0.0, 5.5, 3.2),
-  layer(10.0, 6.3, 3.6),
-  layer(30.0, 7.0, 4.0),
-  layer(45.0, 8.0, 4.5),
+  layer_at(0.0, 5.5, 3.2),
+  layer_at(10.0, 6.3, 3.6),
+  layer_at(30.0, 7.0, 4.0),
+  layer_at(45.0, 8.0, 4.5),
 ]
 
 // Up to six layers, where a speed is sometimes the same as the one above.
 pub fn drawn_layers(edit rng: random.Rng) -> List<Layer> {
-  var layers: List<Layer> = [layer(0.0, 4.0 + 2.0 * rng.float(), 2.0 + 1.2 * rng.float())]
+  var layers: List<Layer> = [layer_at(0.0, 4.0 + 2.0 * rng.float(), 2.0 + 1.2 * rng.float())]
   for at in 0..rng.below(6) {
     above = layers[at]
     p = above.p_speed_km_s + max(1.2 * rng.float() - 0.2, 0.0)
     s = min(above.s_speed_km_s + max(0.7 * rng.float() - 0.1, 0.0), 0.8 * p)
-    layers.push(layer(above.top_km + 0.5 + 20.0 * rng.float(), p, s))
+    layers.push(layer_at(above.top_km + 0.5 + 20.0 * rng.float(), p, s))
   }
 
   layers

@@ -1,0 +1,165 @@
+// Earthquakes are located from recordings of their waves. These are the cases of the ticket that
+// asked for that, with its numbers.
+
+import random
+import ./banded { Burst, replayed_through, sharp }
+import ./grouping/event { Event }
+import ./grouping/grouper { Report }
+import ./hypocenter { Hypocenter }
+import ./layer { Layer }
+import ./locating/scene { Scene, grid, source_of }
+import ./locating/truth { Source, inland, layer_at, layered, offshore, station_at, uniform }
+import ./pick { Phase }
+import ./quakepick { Picker }
+import ./settings { BadSetting, Settings }
+import ./station { Station }
+
+// A scene, and what the picker is told about it.
+data Trial {
+  scene: Scene,
+  given: List<Layer> = [],
+  settings: Settings = Settings {},
+  // These stations' P waves come 0.3 s late.
+  late: List<Int> = [],
+}
+
+fn plain(source: Source, stations: [Station] = grid) -> Trial {
+  Trial { scene: Scene { stations, layers: uniform, source } }
+}
+
+fn in_crust(source: Source, stations: [Station] = grid) -> Trial {
+  Trial { scene: Scene { stations, layers: layered, source }, given: layered }
+}
+
+fn Trial.report(self) -> Report {
+  bursts = @scene.picks().map(pick => {
+    late_s = if pick.phase == :p and @late.has(pick.station) { 0.3 } else { 0.0 }
+    time_s = F64(pick.time_us) / 1e6 + late_s
+    Burst { station: pick.station, phase: pick.phase, time_s, shape: sharp }
+  })
+
+  picker = Picker.with_crust(@scene.stations, @settings, @given)
+  replayed_through(picker, @scene.stations.size, bursts, @scene.seed, 120)
+}
+
+fn Trial.event(self) -> Event {
+  events = @report().events
+  expect events.size == 1
+  events[0]
+}
+
+fn Trial.location(self) -> Hypocenter {
+  event = @event()
+  location = event.location else panic("it wasn't located")
+  believed = Scene { ..@scene, layers: if @given.is_empty() { uniform } else { @given } }
+  believed.expect_consistent(event.picks, location)
+  location
+}
+
+fn Hypocenter.km_to(self, source: Source) -> F64 { source.km_to(@latitude_deg, @longitude_deg) }
+
+fn Hypocenter.is_right(self, source: Source) -> Bool {
+  @km_to(source) <= 0.5
+    and @depth_km.is_near(source.depth_km, 1.0)
+    and source_of(self).time_s.is_near(source.time_s, 0.1)
+}
+
+fn Hypocenter.is_within(self, km: F64, other: Hypocenter) -> Bool {
+  @km_to(source_of(other)).hypot(@depth_km - other.depth_km) <= km
+}
+
+const under_grid = Source { ..inland, depth_km: 25.0 }
+
+test "an earthquake under the grid is located right, however longitudes are written" {
+  location = plain(under_grid).location()
+  expect location.is_right(under_grid) and location.rms_s < 0.05
+  expect location.gap_deg.is_near(49.6, 2.0)
+
+  turned = grid.map(each => Station { ..each, longitude_deg: each.longitude_deg + 360.0 })
+  again = plain(under_grid, turned).location()
+  expect again.is_within(0.01, location) and again.longitude_deg.is_near(-70.8, 0.01)
+}
+
+test "one offshore is located right, and without the crust only its location changes" {
+  trial = in_crust(offshore)
+  location = trial.location()
+  expect location.is_right(offshore) and location.gap_deg.is_near(250.7, 2.0)
+
+  unaware = Trial { ..trial, given: [] }
+  expect unaware.report().unlocated() == trial.report().unlocated()
+  expect 5.0 <= (unaware.location().depth_km - offshore.depth_km).abs() <= 8.0
+}
+
+fn Report.unlocated(self) -> Report {
+  Report { ..self, events: @events.map(event => Event { ..event, location: none }) }
+}
+
+test "deep and shallow earthquakes are located right from 3,000 m" {
+  source = Source { ..inland, depth_km: each(100.0, 5.0) }
+  high = grid.map(each => Station { ..each, elevation_m: 3000.0 })
+  expect in_crust(source, high).location().is_right(source)
+}
+
+const six: List<Station> = [
+  station_at(-31.5, -71.1),
+  station_at(-31.75, -71.05),
+  station_at(-31.6, -70.9),
+  station_at(-31.4, -71.35),
+  station_at(-31.85, -71.3),
+  station_at(-31.3, -71.0),
+]
+
+const under_six = Source { latitude_deg: -31.6, longitude_deg: -71.2, depth_km: 25.0 }
+
+test "a late pick shows in its residual, and more sensors at its site give it no more weight" {
+  trial = Trial { ..plain(under_six, six), late: [0] }
+  location = trial.location()
+  expect location.residuals_s.size == 12 and 0.06 <= location.rms_s <= 0.1
+  for at, pick in trial.event().picks {
+    (low_s, high_s) = if (pick.station, pick.phase) == (0, Phase.p) {
+      (0.22, 0.32)
+    } else {
+      (-0.08, 0.08)
+    }
+
+    expect low_s <= location.residuals_s[at] <= high_s
+  }
+
+  sensors = [10.0, 20.0, 30.0, 40.0].map(meters => station_at(-31.5 + meters / 111_195.0, -71.1))
+  crowded = Trial { ..plain(under_six, six + sensors), late: [0, 6, 7, 8, 9] }.location()
+  expect crowded.residuals_s.size == 20 and 0.06 <= crowded.rms_s <= 0.1
+  expect (crowded.depth_km - location.depth_km).abs() < 0.2
+  expect (crowded.origin_us - location.origin_us).abs() < 50_000
+}
+
+test "three stations locate an earthquake, and two report it as not located" {
+  expect plain(under_six, six[..3]).location().is_right(under_six)
+
+  settings = Settings { min_stations: 2, min_pairs: 0, min_picks: 2 }
+  event = Trial { ..plain(under_six, six[..2]), settings }.event()
+  expect event.picks.size == 4 and event.ranges.size == 2 and event.location is none
+}
+
+test "a picker refuses a bad crust, and takes up to 20 layers" {
+  many = List.filled_by(21, number => layer_at(F64(number), 6.0, 3.5))
+  expect refusal([layer_at(1.0, 6.0, 3.5)]).starts_with("layer 0's top_km")
+  expect refusal([many[0], many[10], many[10]]).starts_with("layer 2's top_km")
+  expect refusal([many[0], layer_at(701.0, 6.0, 3.5)]).starts_with("layer 1's top_km")
+  expect refusal([layer_at(0.0, 6.3, 3.5), layer_at(10.0, 5.5, 3.5)])
+    .starts_with("layer 1's p_speed")
+  expect refusal([layer_at(0.0, 6.0, 6.0)]).starts_with("layer 0's s_speed")
+  expect refusal([layer_at(0.0, F64.nan(), 3.5)]).starts_with("layer 0's p_speed")
+  expect refusal(many).starts_with("there are too many layers")
+  expect refusal(many[..20]) == "taken"
+}
+
+fn refusal(layers: [Layer]) -> Text {
+  _ = Picker.with_crust(grid, Settings {}, layers) catch bad { return bad.message }
+  "taken"
+}
+
+test "two layers that are alike give the location that one does" {
+  trial = plain(under_grid)
+  split = Trial { ..trial, given: uniform + [layer_at(10.0, 6.0, 3.5)] }
+  expect split.location().is_within(0.05, trial.location())
+}
