@@ -16,4 +16,8 @@ pub data Hypocenter {
   rms_s: F64,
   // The widest angle, seen from the epicenter, that holds none of the event's stations.
   gap_deg: F64,
+  // If the crust is right, the true source is within each of these about 95 times in 100, or more.
+  // Where places far apart fit about as well, they cover them all.
+  horizontal_error_km: F64,
+  depth_error_km: F64,
 }

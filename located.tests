@@ -1,13 +1,12 @@
 // Earthquakes are located from recordings of their waves. These are the cases of the ticket that
 // asked for that, with its numbers.
 
-import random
 import ./banded { Burst, replayed_through, sharp }
 import ./grouping/event { Event }
 import ./grouping/grouper { Report }
 import ./hypocenter { Hypocenter }
 import ./layer { Layer }
-import ./locating/scene { Scene, grid, source_of }
+import ./locating/scene { Scene, coast, grid, source_of }
 import ./locating/truth { Source, inland, layer_at, layered, offshore, station_at, uniform }
 import ./pick { Phase }
 import ./quakepick { Picker }
@@ -130,6 +129,57 @@ test "a late pick shows in its residual, and more sensors at its site give it no
   expect crowded.residuals_s.size == 20 and 0.06 <= crowded.rms_s <= 0.1
   expect (crowded.depth_km - location.depth_km).abs() < 0.2
   expect (crowded.origin_us - location.origin_us).abs() < 50_000
+}
+
+// Locates an earthquake 100 times, with its arrivals moved at random, and expects the truth within
+// each error in at least 90. Returns the median errors, horizontal and in depth.
+fn median_errors_km(source: Source, error_s: F64) -> (F64, F64) {
+  trial = in_crust(source)
+  runs = List.filled_by(100, seed => {
+    Trial { ..trial, scene: Scene { ..trial.scene, error_s, seed } }.location()
+  })
+
+  expect runs.count(run => run.km_to(source) <= run.horizontal_error_km) >= 90
+  expect runs.count(run => (run.depth_km - source.depth_km).abs() <= run.depth_error_km) >= 90
+  (
+    runs.sorted_by(run => run.horizontal_error_km)[50].horizontal_error_km,
+    runs.sorted_by(run => run.depth_error_km)[50].depth_error_km,
+  )
+}
+
+test "the errors hold the truth, and are small inland and larger offshore" {
+  set_time_limit(300s)
+  (inland_km, inland_depth_km) = median_errors_km(inland, 0.1)
+  expect inland_km < 1.0 and inland_depth_km < 2.0
+
+  (offshore_km, offshore_depth_km) = median_errors_km(offshore, 0.1)
+  expect inland_km < offshore_km < 2.0 and inland_depth_km < offshore_depth_km < 8.0
+}
+
+test "the errors hold the truth when picks are twice as far off as the setting says" {
+  set_time_limit(300s)
+  _ = median_errors_km(inland, 0.2)
+}
+
+test "stations along the coast can't tell sea from land, and the error covers both" {
+  location = in_crust(offshore, coast).location()
+  mirrored = Source { ..offshore, longitude_deg: -70.6 }
+  expect min(location.km_to(offshore), location.km_to(mirrored)) <= 2.0
+  expect location.horizontal_error_km >= 90.0
+  expect location.horizontal_error_km >= max(location.km_to(offshore), location.km_to(mirrored))
+}
+
+test "pick_error_s changes the errors, and nothing else" {
+  trial = in_crust(offshore)
+  other = Trial { ..trial, settings: Settings { pick_error_s: each(0.001, 10.0) } }
+  expect other.report().unlocated() == trial.report().unlocated()
+
+  (usual, changed) = (trial.location(), other.location())
+  Hypocenter { horizontal_error_km, depth_error_km, .. } = usual
+  expect Hypocenter { ..changed, horizontal_error_km, depth_error_km } == usual
+  is_larger = other.settings.pick_error_s > 0.1
+  expect (changed.horizontal_error_km > horizontal_error_km) == is_larger
+  expect (changed.depth_error_km > depth_error_km) == is_larger
 }
 
 test "three stations locate an earthquake, and two report it as not located" {

@@ -36,6 +36,9 @@ pub data Settings {
   max_lead_s: F64 = 60.0,
   // Stations at most this far apart on the map share a site, as do those in a chain of such steps.
   same_site_m: F64 = 100.0,
+  // The rms by which picks are taken to be off, unless an event's residuals show more. It only sets
+  // the size of a location's errors.
+  pick_error_s: F64 = 0.1,
 }
 
 // Says which setting, or which of a station's or a layer's numbers, is wrong, and what it may be.
@@ -61,6 +64,7 @@ pub fn Settings.check(self) fails BadSetting {
   check_range("max_delay_s", @max_delay_s, 0.0, longest_s)
   check_range("max_lead_s", @max_lead_s, 0.0, longest_s)
   check_range("same_site_m", @same_site_m, 0.0, 10_000.0)
+  check_range("pick_error_s", @pick_error_s, 0.001, 10.0)
 }
 
 // `whose` goes before each speed's name in the message.

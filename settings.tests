@@ -19,6 +19,15 @@ test "same_site_m is from 0 to 10,000" {
   }
 }
 
+test "pick_error_s is from 0.001 to 10" {
+  expect Settings { pick_error_s: each(0.001, 10.0) }.check() succeeds
+
+  bad = each(0.0, 10.1, F64.nan())
+  expect Settings { pick_error_s: bad }.check() fails BadSetting {
+    message: "pick_error_s is {bad}, and has to be from 0.001 to 10",
+  }
+}
+
 test "a setting has to be a finite number that isn't negative" {
   bad = each(F64.nan(), F64.infinity(), -1.0)
   settings = each(
@@ -36,6 +45,7 @@ test "a setting has to be a finite number that isn't negative" {
     Settings { max_delay_s: bad },
     Settings { max_lead_s: bad },
     Settings { same_site_m: bad },
+    Settings { pick_error_s: bad },
   )
   expect settings.check() fails BadSetting { .. }
 }

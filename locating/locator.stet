@@ -1,6 +1,7 @@
 // Locates an event from its picks.
 
-import ../grouping/geometry { Location, Point }
+import math { pi }
+import ../grouping/geometry { Location, Point, earth_radius_km }
 import ../grouping/grouper { Report }
 import ../hypocenter { Hypocenter }
 import ../layer { Layer }
@@ -8,11 +9,13 @@ import ../pick { Pick }
 import ../settings { Settings }
 import ../station { Station }
 import ./crust { Crust }
+import ./descent { Bounds }
+import ./errors { Errors, Rival, errors_of, misfit_ceiling }
 import ./misfit { Spot, Survey, readings_of }
-import ./search { search }
+import ./search { Candidate, search }
 
 // It never changes, so a location depends on nothing but the event's picks.
-pub type Locator { crust: Crust, stations: List<Station>, farthest_km: F64 }
+pub type Locator { crust: Crust, stations: List<Station>, farthest_km: F64, pick_error_s: F64 }
 
 // All three have to have been checked.
 pub fn Locator.new(stations: [Station], settings: Settings, layers: [Layer]) -> Locator {
@@ -26,6 +29,7 @@ pub fn Locator.new(stations: [Station], settings: Settings, layers: [Layer]) -> 
     crust: if layers.is_empty() { Crust([plain]) } else { Crust(layers) },
     stations,
     farthest_km: 2.0 * settings.max_range_km,
+    pick_error_s: settings.pick_error_s,
   }
 }
 
@@ -45,7 +49,8 @@ fn Locator.locate(self, picks: [Pick], locations: [Location]) -> Hypocenter? {
 
   readings = readings_of(picks, @stations, locations)
   from_first = Survey(@crust, readings, readings[0].location)
-  best = search(from_first, @crust.tops_km, @farthest_km)[0].fit.spot
+  found = search(from_first, @crust.tops_km, @farthest_km)
+  best = found[0].fit.spot
   (latitude_deg, longitude_deg) = from_first.degrees_at(best)
 
   // The rest is worked out afresh, from the very numbers that are reported.
@@ -56,6 +61,7 @@ fn Locator.locate(self, picks: [Pick], locations: [Location]) -> Hypocenter? {
     (1e6 * from_epicenter.mean(origins_s)).round().to_int() else panic("travel times are finite")
   residuals_s = origins_s.map(origin_s => origin_s - F64(delay_us) / 1e6)
   rms_s = from_epicenter.mean(residuals_s.map(residual_s => residual_s * residual_s)).sqrt()
+  errors = @errors(found, counted, from_first, from_epicenter)
   Hypocenter {
     latitude_deg,
     longitude_deg,
@@ -64,7 +70,33 @@ fn Locator.locate(self, picks: [Pick], locations: [Location]) -> Hypocenter? {
     residuals_s,
     rms_s,
     gap_deg: gap_deg(from_epicenter.zeniths),
+    horizontal_error_km: errors.horizontal_km,
+    depth_error_km: errors.depth_km,
   }
+}
+
+fn Locator.errors(
+  self,
+  found: [Candidate],
+  counted: Int,
+  from_first: Survey,
+  from_epicenter: Survey,
+) -> Errors {
+  best = found[0].fit
+  ceiling = misfit_ceiling(best.misfit, counted, @pick_error_s)
+
+  // No part of the region is farther than this from the epicenter.
+  farthest_km = min(best.spot.range_km + @farthest_km, pi * earth_radius_km)
+  rivals = found.filter(candidate => candidate.fit.misfit <= ceiling).map(candidate => {
+    (latitude_deg, longitude_deg) = from_first.degrees_at(candidate.fit.spot)
+    above = Location(latitude_deg, longitude_deg, 0.0, 0)
+    Rival {
+      spot: from_epicenter.spot_under(above, candidate.fit.spot.depth_km),
+      slab: Bounds { ..candidate.slab, farthest_km },
+    }
+  })
+
+  errors_of(from_epicenter, ceiling, rivals)
 }
 
 // About 6 mm on the ground. A station that's this close to the epicenter lies in no direction.

@@ -78,3 +78,41 @@ test "a station that's right at the epicenter doesn't narrow the gap" {
   expect gap_deg([above, east, south, west]).is_near(180.0, 1e-9)
   expect gap_deg([above, east]) == 360.0 and gap_deg([above]) == 360.0
 }
+
+test "the errors hold the truth on sparse networks, even if picks are worse than the setting says" {
+  set_time_limit(120s)
+  error_s = each(0.1, 0.3)
+  var within = 0, within_depth = 0
+  for seed in 0..100 {
+    scene = Scene { ..drawn_scene(seed), error_s }
+    location = scene.location()
+    off_km = scene.source.km_to(location.latitude_deg, location.longitude_deg)
+    within += Int(off_km <= location.horizontal_error_km)
+    within_depth += Int(
+      (location.depth_km - scene.source.depth_km).abs() <= location.depth_error_km
+    )
+  }
+
+  expect within >= 95 and within_depth >= 95
+}
+
+test "the errors cover the whole ring that a tiny network leaves open" {
+  stations = [station_at(-31.6, -71.1), station_at(-31.602, -71.1), station_at(-31.6, -71.102)]
+  location = Scene { stations, layers: uniform }.location()
+
+  // The source could be anywhere that's 34.7 km from the network.
+  expect 63.0 <= location.horizontal_error_km <= 67.0 and 20.0 <= location.depth_error_km <= 21.0
+}
+
+test "where the misfit is a plain bowl, the errors grow in step with pick_error_s" {
+  scene = Scene { layers: uniform }
+  (small, large) = (scene.location(Settings { pick_error_s: 0.01 }), scene.location())
+  expect (large.horizontal_error_km / small.horizontal_error_km).is_near(10.0, 0.5)
+  expect (large.depth_error_km / small.depth_error_km).is_near(10.0, 0.5)
+}
+
+test "more sensors at a site don't make the errors smaller" {
+  (single, double) = (Scene {}.location(), Scene { stations: grid + grid }.location())
+  expect (double.horizontal_error_km / single.horizontal_error_km).is_near(1.0, 0.03)
+  expect (double.depth_error_km / single.depth_error_km).is_near(1.0, 0.03)
+}

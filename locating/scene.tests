@@ -114,6 +114,9 @@ pub fn Scene.expect_consistent(self, picks: [Pick], location: Hypocenter) {
   source = source_of(location)
   expect source.latitude_deg.abs() <= 90.0 and source.longitude_deg.abs() <= 180.0
   expect 0.0 <= source.depth_km <= 700.0
+  expect [location.horizontal_error_km, location.depth_error_km].all(
+    km => km.is_finite() and km > 0.0
+  )
 
   weights = @weights(picks)
   var total_s = 0.0, squares = 0.0, weight = 0.0
