@@ -188,6 +188,13 @@ fn run(setup: Setup, era: Era, seed: Int, calls: [Call]) -> Int {
     expect event.ranges.map(range => range.station).sorted()
       == Set.of(event.picks.map(pick => pick.station)).keys().sorted()
     expect event.ranges.all(range => range.km.is_finite() and range.km >= 0.0)
+
+    has_enough = event.ranges.size >= 3 and event.picks.size >= 4
+    expect (event.location is not none) == has_enough
+    if event.location is some(location) {
+      expect location.residuals_s.size == event.picks.size
+      expect (location.rms_s + location.horizontal_error_km + location.depth_error_km).is_finite()
+    }
   }
 
   events.size
