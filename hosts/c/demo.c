@@ -14,8 +14,22 @@ static void print_pick(const quakepick_Pick *pick) {
          seconds(pick->time_us));
 }
 
+static void print_location(const quakepick_Hypocenter *location) {
+  printf("  located at %.3f, %.3f, %.1f km deep, at %.2f s\n", location->latitude_deg,
+         location->longitude_deg, location->depth_km, seconds(location->origin_us));
+  printf("  within %.1f km on the map and %.1f km in depth, rms %.2f s, gap %.0f degrees\n",
+         location->horizontal_error_km, location->depth_error_km, location->rms_s,
+         location->gap_deg);
+}
+
 static void print_event(const quakepick_Event *event) {
   printf("event at %.1f s\n", seconds(event->origin_us));
+  if (event->location.is_some) {
+    print_location(&event->location.value);
+  } else {
+    puts("  not located");
+  }
+
   for (size_t at = 0; at < event->picks.size; at++) {
     printf("  ");
     print_pick(&event->picks.data[at]);
@@ -46,8 +60,14 @@ int main(void) {
   };
   Links *links = links_open(STATIONS, quakes, 3);
 
+  static const quakepick_Layer layers[] = {
+      {.top_km = 0, .p_speed_km_s = 6.0, .s_speed_km_s = 3.5},
+      {.top_km = 45, .p_speed_km_s = 8.0, .s_speed_km_s = 4.5},
+  };
+  quakepick_LayerSlice crust = {layers, sizeof layers / sizeof *layers};
   quakepick_Settings settings = quakepick_default_settings();
-  quakepick_PickerOrBadSetting made = quakepick_Picker_new(links_stations(links), &settings);
+  quakepick_PickerOrBadSetting made =
+      quakepick_Picker_with_crust(links_stations(links), &settings, crust);
   if (made.kind != quakepick_PickerOrBadSetting_ok) {
     fprintf(stderr, "%.*s\n", (int)made.failed.message.size, made.failed.message.data);
     quakepick_drop_BadSetting(&made.failed);

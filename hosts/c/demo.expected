@@ -1,4 +1,6 @@
 event at 19.9 s
+  located at -31.552, -71.304, 24.4 km deep, at 20.08 s
+  within 1.3 km on the map and 1.6 km in depth, rms 0.05 s, gap 194 degrees
   P at station 1, sample 2419, 24.19 s
   P at station 0, sample 2519, 25.19 s
   P at station 3, sample 2612, 26.12 s
@@ -12,6 +14,8 @@ event at 19.9 s
   about 36 km from station 3
   about 37 km from station 2
 event at 29.9 s
+  located at -31.633, -71.120, 14.7 km deep, at 30.05 s
+  within 1.2 km on the map and 1.6 km in depth, rms 0.01 s, gap 185 degrees
   P at station 0, sample 3256, 32.56 s
   P at station 2, sample 3371, 33.71 s
   S at station 0, sample 3438, 34.38 s

@@ -6,9 +6,7 @@
 
 #include "links.h"
 
-static void expect_not_made(quakepick_StationSlice stations, quakepick_Settings settings,
-                            const char *message) {
-  quakepick_PickerOrBadSetting made = quakepick_Picker_new(stations, &settings);
+static void expect_not_made(quakepick_PickerOrBadSetting made, const char *message) {
   assert(made.kind == quakepick_PickerOrBadSetting_failed);
   assert(made.failed.message.size == strlen(message));
   assert(memcmp(made.failed.message.data, message, strlen(message)) == 0);
@@ -18,11 +16,17 @@ static void expect_not_made(quakepick_StationSlice stations, quakepick_Settings 
 static void test_bad_setup(const Links *links) {
   quakepick_Settings settings = quakepick_default_settings();
   quakepick_Station unset = {0};
-  expect_not_made((quakepick_StationSlice){&unset, 1}, settings,
+  expect_not_made(quakepick_Picker_new((quakepick_StationSlice){&unset, 1}, &settings),
                   "station 0's rate_hz is 0, and has to be from 40 to 100000");
 
+  quakepick_Layer sunken = {.top_km = 1, .p_speed_km_s = 6, .s_speed_km_s = 3.5};
+  quakepick_LayerSlice crust = {&sunken, 1};
+  expect_not_made(quakepick_Picker_with_crust(links_stations(links), &settings, crust),
+                  "layer 0's top_km is 1, and has to be 0");
+
   settings.speed_error = NAN;
-  expect_not_made(links_stations(links), settings, "speed_error is NaN, and has to be from 0 to 0.5");
+  expect_not_made(quakepick_Picker_new(links_stations(links), &settings),
+                  "speed_error is NaN, and has to be from 0 to 0.5");
 }
 
 static void expect_refused(quakepick_Picker *picker, quakepick_Block block, quakepick_Refusal why) {
