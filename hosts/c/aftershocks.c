@@ -18,6 +18,8 @@ typedef struct {
   int seconds;
   bool *is_reported;  // For each station, one for each tenth of a second.
   int events, false_events, repeats, picks, wrong_picks, unmatched, ranges, wrong_ranges;
+  int located, within_on_map, within_in_depth;
+  double off_on_map_km, off_in_depth_km;  // Summed over the located events.
 } Score;
 
 // The quakes strike at random in a zone 60 km wide, and each tenfold size is a tenth as common.
@@ -60,6 +62,16 @@ static int picks_from(const Score *score, const quakepick_Event *event, const Qu
   return count;
 }
 
+static void score_location(Score *score, const quakepick_Hypocenter *location, const Quake *quake) {
+  double on_map_km = links_miss_km(quake, location->latitude_deg, location->longitude_deg);
+  double in_depth_km = fabs(location->depth_km - quake->depth_km);
+  score->located++;
+  score->off_on_map_km += on_map_km;
+  score->off_in_depth_km += in_depth_km;
+  score->within_on_map += on_map_km <= location->horizontal_error_km;
+  score->within_in_depth += in_depth_km <= location->depth_error_km;
+}
+
 // An event is true if two thirds of its picks are from one quake that no other event has claimed.
 static void score_event(Score *score, const quakepick_Event *event) {
   int size = (int)event->picks.size, best = 0, most = 0;
@@ -78,6 +90,8 @@ static void score_event(Score *score, const quakepick_Event *event) {
   }
 
   score->is_found[best] = true;
+  assert(event->location.is_some);
+  score_location(score, &event->location.value, &score->quakes[best]);
   score->picks += size;
   score->wrong_picks += size - most;
   for (size_t at = 0; at < event->ranges.size; at++) {
@@ -150,6 +164,10 @@ int main(int argc, char **argv) {
          found_percent, score.events, false_percent, score.repeats);
   printf("in true events, %d of %d picks and %d of %d ranges are off; %d picks unmatched\n",
          score.wrong_picks, score.picks, score.wrong_ranges, score.ranges, score.unmatched);
+  printf("locations are %.1f km off on the map and %.1f km in depth, on average; "
+         "%.0f%% and %.0f%% are within their errors\n",
+         score.off_on_map_km / score.located, score.off_in_depth_km / score.located,
+         100.0 * score.within_on_map / score.located, 100.0 * score.within_in_depth / score.located);
 
   links_close(score.links);
   free(score.is_reported);
@@ -157,5 +175,6 @@ int main(int argc, char **argv) {
   free(quakes);
 
   bool is_accurate = 20 * score.wrong_picks <= score.picks && 20 * score.wrong_ranges <= score.ranges;
+  is_accurate &= score.off_on_map_km <= 2 * score.located && score.off_in_depth_km <= 2 * score.located;
   return is_accurate && found_percent >= atof(argv[4]) && false_percent <= atof(argv[5]) ? 0 : 1;
 }

@@ -75,6 +75,11 @@ double links_range_km(const Links *links, const Quake *quake, int station) {
   return hypot(across_km, quake->depth_km);
 }
 
+double links_miss_km(const Quake *quake, double latitude_deg, double longitude_deg) {
+  double east_km = (longitude_deg + 71.2) * KM_PER_DEGREE * cos(latitude_deg * M_PI / 180);
+  return hypot(east_km - quake->east_km, (latitude_deg + 31.6) * KM_PER_DEGREE - quake->north_km);
+}
+
 double links_arrival_s(const Links *links, const Quake *quake, int station, quakepick_Phase phase) {
   double speed = phase == quakepick_Phase_p ? 6.0 : 3.5;
   double travel_s = links_range_km(links, quake, station) / speed;

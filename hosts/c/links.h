@@ -28,6 +28,7 @@ quakepick_Block links_read(Links *links, int station, int second);
 
 // The truth, for tests to compare with.
 double links_range_km(const Links *links, const Quake *quake, int station);
+double links_miss_km(const Quake *quake, double latitude_deg, double longitude_deg);  // On the map.
 double links_arrival_s(const Links *links, const Quake *quake, int station, quakepick_Phase phase);
 
 // A number from 0 to 1, in a series that's the same on every machine.
