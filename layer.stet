@@ -16,7 +16,23 @@ const most_layers = 20
 // No layer starts below this, and no earthquake is located there.
 pub const deepest_km = 700.0
 
+pub spec fn is_allowed(layers: [Layer]) -> Bool {
+  layers.size <= 20 and every at, layer in layers {
+    0.1 <= layer.p_speed_km_s <= 100.0
+      and 0.05 <= layer.s_speed_km_s <= 0.95 * layer.p_speed_km_s
+      and if at == 0 { layer.top_km == 0.0 } else { layer.can_lie_under(layers[at - 1]) }
+  }
+}
+
+spec fn Layer.can_lie_under(self, above: Layer) -> Bool {
+  above.top_km < @top_km <= 700.0
+    and @p_speed_km_s >= above.p_speed_km_s
+    and @s_speed_km_s >= above.s_speed_km_s
+}
+
 pub fn check_layers(layers: [Layer]) fails BadSetting {
+  claim succeeds == is_allowed(layers)
+
   if layers.size > most_layers {
     fail BadSetting {
       message: "there are too many layers: {layers.size}, and the most is {most_layers}",

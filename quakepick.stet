@@ -7,8 +7,8 @@
 import ./grouping/geometry { Location }
 import ./grouping/grouper { Grouper, Report, copies }
 import ./grouping/sites { are_neighbors, site_numbers }
-import ./layer { Layer, check_layers }
-import ./locating/locator { Locator }
+import ./layer { Layer, check_layers, is_allowed }
+import ./locating/locator { Locator, is_located }
 import ./pick { Pick }
 import ./picking/detector { Tuning }
 import ./picking/stream { Stream, adds_block, is_clear_of_restarts }
@@ -160,6 +160,8 @@ export fn Picker.with_crust(stations: [Station], settings: Settings, layers: [La
     joins_neighbors(result.grouper.locations, stations, settings.same_site_m)
   }
 
+  claim if succeeds { is_allowed(layers) }
+
   settings.check()
   check_layers(layers)
 
@@ -236,6 +238,7 @@ export fn Picker.poll(edit self, now_us: Int) -> Report {
   claim result.fits_distances((old @grouper).undecided(), @settings, @grouper.locations)
   claim result.has_no_lone_site(@grouper.locations)
     and result.meets_minimums(@settings, @grouper.locations)
+  claim is_located(result, @grouper.locations)
   claim every pick: Pick {
     result.copies_of(pick) + @grouper.copies_of(pick) == (old @grouper).copies_of(pick)
   }
@@ -272,6 +275,7 @@ export fn Picker.finish(take self) -> Report {
   claim result.fits_distances(@grouper.undecided(), @settings, @grouper.locations)
   claim result.has_no_lone_site(@grouper.locations)
     and result.meets_minimums(@settings, @grouper.locations)
+  claim is_located(result, @grouper.locations)
   claim every pick: Pick {
     if result.copies_of(pick) > 0 {
       (old self).is_exact(pick) and (old self).is_after_warm_up(pick)

@@ -1,6 +1,7 @@
 // Locates an event from its picks.
 
 import math { pi }
+import ../grouping/event { Event, different, site_count, site_of }
 import ../grouping/geometry { Location, Point, earth_radius_km }
 import ../grouping/grouper { Report }
 import ../hypocenter { Hypocenter }
@@ -33,7 +34,33 @@ pub fn Locator.new(stations: [Station], settings: Settings, layers: [Layer]) -> 
   }
 }
 
+// Picks from three sites, and four picks as `min_picks` counts them.
+pub spec fn are_enough(picks: [Pick], locations: [Location]) -> Bool {
+  with_p = site_count(picks.filter(pick => pick.phase == :p), locations)
+  with_s = site_count(picks.filter(pick => pick.phase == :s), locations)
+  site_count(picks, locations) >= 3 and with_p + with_s >= 4
+}
+
+// Just the events with enough picks are located, and those have a residual for each pick.
+pub spec fn is_located(report: Report, locations: [Location]) -> Bool {
+  every event in report.events {
+    (event.location is not none) == are_enough(event.picks, locations)
+      and if event.location is some(location) { location.residuals_s.size == event.picks.size }
+  }
+}
+
 pub fn Locator.locate_events(self, edit report: Report, locations: [Location]) {
+  claim is_located(report, locations)
+
+  // Nothing but the locations changes.
+  claim report.unmatched == (old report).unmatched
+    and report.events.size == (old report).events.size
+  claim every at, event in report.events {
+    identical(event, Event { ..(old report).events[at], location: event.location })
+  }
+
+  claim every pick: Pick { report.copies_of(pick) == (old report).copies_of(pick) }
+
   for edit event in report.events { event.location = @locate(event.picks, locations) }
 }
 
@@ -43,9 +70,12 @@ const fewest_picks = 4
 
 // The picks have to be in order of time. Returns none if there are too few.
 fn Locator.locate(self, picks: [Pick], locations: [Location]) -> Hypocenter? {
-  sites = Set.of(picks.map(pick => locations[pick.station].site)).size
-  counted = Set.of(picks.map(pick => (locations[pick.station].site, pick.phase))).size
-  if sites < fewest_sites or counted < fewest_picks { return none }
+  claim (result is not none) == are_enough(picks, locations)
+  claim if result is some(location) { location.residuals_s.size == picks.size }
+
+  counted = count_sites(picks.filter(pick => pick.phase == :p), locations)
+    + count_sites(picks.filter(pick => pick.phase == :s), locations)
+  if count_sites(picks, locations) < fewest_sites or counted < fewest_picks { return none }
 
   readings = readings_of(picks, @stations, locations)
   from_first = Survey(@crust, readings, readings[0].location)
@@ -73,6 +103,19 @@ fn Locator.locate(self, picks: [Pick], locations: [Location]) -> Hypocenter? {
     horizontal_error_km: errors.horizontal_km,
     depth_error_km: errors.depth_km,
   }
+}
+
+fn count_sites(picks: [Pick], locations: [Location]) -> Int {
+  claim result == site_count(picks, locations)
+
+  var sites = List<Int>()
+  for at, pick in picks {
+    invariant sites == different(picks[..at].map(earlier => site_of(earlier, locations)))
+
+    sites.push_unique(locations[pick.station].site)
+  }
+
+  sites.size
 }
 
 fn Locator.errors(
