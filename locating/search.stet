@@ -37,7 +37,7 @@ type Search {
 
 // Returns at least one candidate, with the best first. All are within `farthest_km` of the center.
 pub fn search(survey: Survey, tops_km: [F64], farthest_km: F64) -> List<Candidate> {
-  effort = 1 + 20 / survey.readings.size
+  effort = 1 + 40 / survey.readings.size
   var state = Search { slabs: slabs(tops_km, farthest_km) }
   for slab in copy state.slabs { state.explore(survey, slab, effort * starts_per_slab) }
 
