@@ -2,7 +2,7 @@
 
 A library for a C acquisition daemon. It marks P and S arrivals in streaming three-channel ground
 motion, groups the stations that agree into events, and reports each event's picks and rough ranges,
-along with the picks that fit nothing.
+along with the picks that fit nothing. It locates each event, and says how far to trust that.
 
 ## Build it and run the demo
 
@@ -13,6 +13,8 @@ along with the picks that fit nothing.
 The demo streams two overlapping earthquakes, a rockfall at one station and a dropped link:
 
     event at 19.9 s
+      located at -31.552, -71.304, 24.4 km deep, at 20.08 s
+      within 1.3 km on the map and 1.6 km in depth, rms 0.05 s, gap 194 degrees
       P at station 1, sample 2419, 24.19 s
       ...
       about 25 km from station 1
@@ -28,6 +30,7 @@ and setting. Times are microseconds since 1970, and samples are 32-bit counts.
 |-|-|
 | `quakepick_default_settings` | Gives settings to adjust, such as wave speeds and trigger ratios. |
 | `quakepick_Picker_new` | Takes the stations' positions and sample rates, or says which number is wrong. |
+| `quakepick_Picker_with_crust` | Does the same, and takes the layers that events are located in. |
 | `quakepick_Picker_push` | Takes a block of any length from one station, or says why not. |
 | `quakepick_Picker_poll` | Returns newly decided events and unmatched picks. Call it about once a second. |
 | `quakepick_Picker_finish` | Decides the rest, and frees the picker. |
@@ -59,6 +62,77 @@ The minimums count sites. `min_stations` counts those with a P, and `min_pairs` 
 station has both a P and an S. `min_picks` counts at most one P and one S from each site. Every
 station keeps its own picks, sample numbers and range, and an event may hold those of a whole site.
 
+## Locations
+
+An event's `location` has a latitude, a longitude, a depth below sea level and an origin time of its
+own. It's the source with the least sum of squared residuals, where each site counts once for P and
+once for S. It's from 0 to 700 km deep, and within twice `max_range_km` of the first pick's station.
+`location.is_some` is false if the event has picks from fewer than three sites, or fewer than four
+picks as `min_picks` counts them.
+
+| Field | What it says |
+|-|-|
+| `residuals_s` | For each of the event's picks, its time less the origin time and the travel time. |
+| `rms_s` | The rms of those, weighted by site in the same way. |
+| `gap_deg` | The widest angle, seen from the epicenter, that holds none of the event's stations. |
+| `horizontal_error_km`, `depth_error_km` | If the crust is right, the source is within each about 95 times in 100, or more. |
+
+The errors take picks to be off at random by an rms of `pick_error_s` (0.1 by default, from 0.001 to
+10), or by more where the residuals show it. They reach to the farthest places that fit about as
+well. So if stations along the coast can't tell sea from land, the location is on one side, and its
+horizontal error takes in the other.
+
+### Giving a crust
+
+    static const quakepick_Layer layers[] = {
+        {.top_km = 0, .p_speed_km_s = 5.5, .s_speed_km_s = 3.2},
+        {.top_km = 10, .p_speed_km_s = 6.3, .s_speed_km_s = 3.6},
+        {.top_km = 30, .p_speed_km_s = 7.0, .s_speed_km_s = 4.0},
+        {.top_km = 45, .p_speed_km_s = 8.0, .s_speed_km_s = 4.5},
+    };
+    quakepick_PickerOrBadSetting made =
+        quakepick_Picker_with_crust(stations, &settings, (quakepick_LayerSlice){layers, 4});
+
+There can be up to 20 flat layers. The first top is 0, and the others go strictly deeper, to 700 km at
+most. A P speed is from 0.1 to 100 km/s, an S speed is from 0.05 to 0.95 times the P speed, and neither
+may fall with depth. The first layer reaches up to the highest stations, and the last has no bottom.
+A wave takes the quickest path, which may run along the top of a deeper layer. With no layers, there's
+one with the settings' two speeds. **Grouping still uses those two,** so keep them near the crust's mean.
+
+### How well earthquakes are located
+
+These are 1,000 made-up recordings each, in the crust above, with every arrival moved at random by an
+rms of 0.1 s. The grid is 20 stations over 130 by 60 km, and the coast is its five western ones.
+Sources are 20 to 25 km deep. Distances are medians, and each pair is on the map and then in depth.
+
+| Scene | Off by, km | Reported errors, km | Within them |
+|-|-:|-:|-:|
+| Under the grid | 0.15, 0.2 | 0.4, 0.8 | 98%, 99% |
+| The same, with arrivals off by 0.2 s | 0.3, 0.5 | 0.8, 1.5 | 97%, 99% |
+| 47 km offshore | 0.3, 0.8 | 0.8, 3.9 | 98%, 99% |
+| The same, seen only from the coast | either side, 9 | 98, 21 | 100%, 99% |
+| Three stations | 0.8, 0.6 | 2.1, 2.2 | 99%, 99% |
+| The same, with arrivals off by 0.2 s | 1.5, 1.1 | 7.4, 8.3 | 93%, 95% |
+| Offshore, **with no layers given** | 1.2, 6.4 | 1.1, 2.7 | 46%, 0% |
+
+An event of 80 picks in four layers takes about 15 ms to locate, and up to 60 ms if its stations are
+huddled together. One of 1,000 picks in 20 layers takes 0.7 s.
+
+The search for the best fit isn't exhaustive. Among 10,200 made-up events, most on sparse, tiny or
+straight networks, a far longer one found a sum of squares that was over 0.1% less for 10 of them, and
+over 1% less for one.
+
+### What the errors leave out
+
+- **A wrong crust,** as in the last row. That includes dipping layers, slow ground under a station and,
+  at long ranges, the Earth's curve. More stations shrink the errors, but not such a bias. In the
+  sequences below, each station's speed is up to 2% off. With 40 stations, epicenters were 0.4 km off
+  on average, and only a quarter were within their error.
+- **Picks that are off together,** as from a wrong clock or the late picks of a slow earthquake.
+- **A pick of another wave or earthquake.** Every pick counts in full, so look at the residuals.
+- **A `pick_error_s` that's too low,** where an event has too few picks for its residuals to show it.
+- **A source outside the region,** such as one above sea level, which is put at a depth of 0.
+
 ## How it works
 
 - **Picking** (picking/). Each channel is high-pass filtered. A rise of short-term over long-term
@@ -69,6 +143,8 @@ station keeps its own picks, sample numbers and range, and an event may hold tho
   other picks. A better source for any of those goes first. A range comes from the lag between P and
   S, or from the travel time where a station has only one of them. Arrivals that an event missed
   come out unmatched, and don't make another.
+- **Locating** (locating/). Once an event is decided, descents from many starts at every depth look
+  for its best fit. The errors come from walking outward until the fit is too poor.
 
 ## Slow earthquakes
 
@@ -118,12 +194,12 @@ are for one core, at 100 samples a second.
 
 | Stations | Quakes a minute | Data | Quakes found | False events | Time in the library | Slowest poll |
 |-:|-:|-:|-:|-:|-:|-:|
-| 4 | 1 | 2 h | 87% | 0% | 0.2 s | 3 ms |
-| 40 | 1 | 24 h | 96% | 0% | 76 s | 0.2 s |
-| 12 | 6 | 2 h | 68% | 3.4% | 2.3 s | 35 ms |
-| 40 | 6 | 30 min | 81% | 1.4% | 8 s | 0.3 s |
-| 100 | 6 | 15 min | 85% | 0% | 13 s | 1 s |
-| 12 | 30 | 20 min | 15% | 35% | 1.4 s | 43 ms |
+| 4 | 1 | 2 h | 87% | 0% | 0.6 s | 7 ms |
+| 40 | 1 | 24 h | 96% | 0% | 100 s | 0.3 s |
+| 12 | 6 | 2 h | 68% | 3.4% | 5.5 s | 67 ms |
+| 40 | 6 | 30 min | 81% | 1.4% | 12 s | 0.5 s |
+| 100 | 6 | 15 min | 85% | 0% | 19 s | 1.1 s |
+| 12 | 30 | 20 min | 15% | 35% | 2.6 s | 71 ms |
 
 A wave that's weaker than the coda it arrives in is missed. When picks come every few seconds at
 every station, as in the last row, some fit together by chance, so raise `min_picks` and `min_pairs`.
@@ -169,15 +245,25 @@ These are proved of the calls that a daemon makes, in any order, for every call 
   own geometry. That its distances are the true ones is only tested, and so is the bound that
   follows for any two picks.
 - **A refused block changes nothing.** Which blocks are refused is only tested.
+- **Locating never adds, drops or changes an event or a pick.** It only fills in each `location`.
+- **An event is located just when it has picks from three sites, and four picks** as `min_picks`
+  counts them. It then has one residual for each pick. The numbers themselves are only tested.
+- **No picker is made with a crust that breaks the rules above,** and the check of the layers
+  refuses no other. Its messages are only tested.
 
 ## What's only tested
 
 - That picks land on the wave's first sample, with the right phase.
 - That earthquakes are found at all, and that their origin times and ranges are about right.
+- That a location is the best fit, in the region, and that the errors hold the truth.
+- That its residuals, rms and gap belong to that very location, and that every number is finite.
+  Travel times and those numbers are compared with a slow model, in locating/truth.tests.
+- That the layers and `pick_error_s` affect nothing but locations.
 - That an event's picks are in order of time, with each station's P before its S.
 - That plain noise gives no events.
 - That an earthquake is reported only once, within the limits above. That, but for the known causes,
   its arrivals at far stations don't move it or hide another one.
-- That block sizes, station order and polling don't change the results while data is on time.
+- That block sizes, station order and polling don't change the results, locations included, while
+  data is on time.
 - That nothing panics, on bad input or good. Indexes and arithmetic are checked at run time, and a
   failed check, or running out of memory, aborts the process unless the call is in `quakepick_TRY`.
