@@ -1,6 +1,5 @@
 // Goes downhill from one spot to the best fit near it, by Levenberg and Marquardt's method.
 
-import arrays
 import ./misfit { Fit, Matrix, Spot, Survey, Vector }
 
 // The ranges and the depths that a descent may go to.
@@ -26,7 +25,9 @@ pub fn descend(survey: Survey, start: Spot, bounds: Bounds, precision: F64) -> F
     gained = fit.misfit - trial.misfit
     if gained > 0.25 * expected {
       damping = max(damping / 5.0, 1e-12)
-      learned = arrays.map(learned, row => arrays.map(row, value => value / 3.0))
+      for edit row in learned {
+        for edit value in row { value /= 3.0 }
+      }
     } else {
       damping *= 4.0
       learn(edit learned, surprise(fit, trial, stiffness, step), step, expected - gained)
@@ -115,4 +116,6 @@ fn moved(spot: Spot, step: Vector) -> Spot {
 
 fn dot(a: Vector, b: Vector) -> F64 { a[0] * b[0] + a[1] * b[1] + a[2] * b[2] }
 
-fn times(matrix: Matrix, vector: Vector) -> Vector { arrays.map(matrix, row => dot(row, vector)) }
+fn times(matrix: Matrix, vector: Vector) -> Vector {
+  [dot(matrix[0], vector), dot(matrix[1], vector), dot(matrix[2], vector)]
+}
