@@ -1,14 +1,15 @@
 // In a layered crust, one earthquake has to give one event, and two have to give two. The first
-// tests are the cases of the ticket that asked for that, with its numbers.
+// tests are the cases of the ticket that asked for that, with its numbers. The rest draw their own.
 
 import random
 import ./banded { Burst, replayed_through, sharp }
 import ./grouping/event { Event }
 import ./grouping/grouper { Report }
+import ./grouping/network { in_order }
 import ./layer { Layer }
 import ./locating/scene { source_of }
-import ./locating/truth { Source, layered, station_at }
-import ./pick { Phase }
+import ./locating/truth { Source, layer_at, layered, station_at }
+import ./pick { Phase, Pick }
 import ./quakepick { Picker }
 import ./station { Station }
 import ./settings { Settings }
@@ -31,12 +32,14 @@ const deep = under(-31.9, -71.0, 110.0)
 const shallow = under(-31.6, -71.3, 1.0)
 const deep_offshore = under(-31.9, -71.4, 90.0)
 
-// Some earthquakes, in order of time, and what the picker is told about the crust.
+// Some earthquakes, the crust that their waves go through, and what the picker is told.
 data Trial {
   stations: List<Station>,
   sources: List<Source>,
+  real: List<Layer> = layered,
   given: List<Layer> = layered,
-  // Every travel time is this many times what the given crust says.
+  settings: Settings = Settings {},
+  // Every travel time is this many times what the real crust says.
   slowness: F64 = 1.0,
   // Waves only reach the stations that are this close on the map.
   reach_km: F64 = F64.infinity(),
@@ -48,7 +51,7 @@ fn Trial.bursts(self) -> List<Burst> {
     for station, to in @stations {
       if source.km_to(to.latitude_deg, to.longitude_deg) > @reach_km { continue }
       for phase in Phase.all {
-        time_s = source.time_s + @slowness * source.travel_s(to, phase, @given)
+        time_s = source.time_s + @slowness * source.travel_s(to, phase, @real)
         bursts.push(Burst { station, phase, time_s, shape: sharp })
       }
     }
@@ -58,7 +61,7 @@ fn Trial.bursts(self) -> List<Burst> {
 }
 
 fn Trial.report(self, seed: Int) -> Report {
-  picker = Picker.with_crust(@stations, Settings {}, @given)
+  picker = Picker.with_crust(@stations, @settings, @given)
   replayed_through(picker, @stations.size, @bursts(), seed, 180)
 }
 
@@ -134,4 +137,90 @@ test "of 300 earthquakes on the three networks, each gives an event and at most 
   }
 
   expect repeated <= 2
+}
+
+// Two to five layers, from the speeds of an upper crust to at most those of the mantle.
+fn drawn_crust(edit rng: random.Rng) -> List<Layer> {
+  var top_km = 0.0, km_s = 5.0 + rng.float(), layers = List<Layer>()
+  for _ in 0..2 + rng.below(4) {
+    layers.push(layer_at(top_km, km_s, km_s / 1.75))
+    top_km += 5.0 + 20.0 * rng.float()
+    km_s = min(km_s + 0.3 + rng.float(), 8.2)
+  }
+
+  layers
+}
+
+// The tops are up to 10% off, and the P and the S speeds each up to 2%.
+fn slightly_wrong(layers: [Layer], edit rng: random.Rng) -> List<Layer> {
+  (tops, p, s) = (0.9 + 0.2 * rng.float(), 0.98 + 0.04 * rng.float(), 0.98 + 0.04 * rng.float())
+  layers.map(one => layer_at(tops * one.top_km, p * one.p_speed_km_s, s * one.s_speed_km_s))
+}
+
+// One earthquake on a long network. Half of them are shallow, where far stations only get waves
+// that ran along a deeper layer, and so can hardly tell the depth.
+fn drawn_trial(edit rng: random.Rng) -> Trial {
+  scattered = List.filled_by(16 + rng.below(16), _ => {
+    station_at(-34.0 + 4.8 * rng.float(), -71.3 + rng.float(), 2000.0 * rng.float())
+  })
+
+  var source = drawn_source(edit rng)
+  if rng.chance(0.5) { source.depth_km /= 20.0 }
+  given = if rng.chance(0.5) { layered } else { drawn_crust(edit rng) }
+  Trial {
+    stations: [wide, triple, narrow, scattered][rng.below(4)],
+    sources: [source],
+    real: if rng.chance(0.3) { given } else { slightly_wrong(given, edit rng) },
+    given,
+    settings: Settings { min_pairs: rng.below(3) },
+  }
+}
+
+fn Report.picks(self) -> List<Pick> {
+  in_order(@unmatched + @events.flat_map(event => event.picks))
+}
+
+// The picks of each event.
+fn Report.groups(self) -> List<List<Pick>> { @events.map(event => event.picks) }
+
+test "whatever the network and the crust, an earthquake that's found gives one event" {
+  set_time_limit(900s)
+  seed = each(0..100)
+  var rng = random.new(seed)
+  trial = drawn_trial(edit rng)
+  (report, unaware) = (trial.report(seed), Trial { ..trial, given: [] }.report(seed))
+  expect report.groups() == unaware.groups().first_items(1)
+  expect report.picks() == unaware.picks()
+}
+
+// Whether two thirds of some event's picks are this earthquake's.
+fn Trial.is_found(self, source: Source, report: Report) -> Bool {
+  bursts = Trial { ..self, sources: [source] }.bursts()
+  report.groups().any(picks => {
+    own = picks.count(pick => bursts.any(burst => {
+      burst.station == pick.station and burst.time_s.is_near(F64(pick.time_us) / 1e6, 0.3)
+    }))
+
+    3 * own >= 2 * picks.size
+  })
+}
+
+test "the layers hide neither of two earthquakes, at one place, at one time or at neither" {
+  set_time_limit(900s)
+  seed = each(0..100)
+  var rng = random.new(seed)
+  drawn = drawn_trial(edit rng)
+  (first, elsewhere) = (drawn.sources[0], drawn_source(edit rng))
+  (aside_deg, later_s) = (0.8 + 0.8 * rng.float(), 23.0 + 30.0 * rng.float())
+  second = match rng.below(3) {
+    0 => Source { ..first, time_s: later_s }
+    1 => Source { ..first, latitude_deg: first.latitude_deg + aside_deg }
+    else => Source { ..elsewhere, latitude_deg: first.latitude_deg - aside_deg, time_s: later_s }
+  }
+
+  trial = Trial { ..drawn, sources: [first, second], reach_km: 50.0 + 70.0 * rng.float() }
+  (report, unaware) = (trial.report(seed), Trial { ..trial, given: [] }.report(seed))
+  for source in trial.sources {
+    expect trial.is_found(source, report) == trial.is_found(source, unaware)
+  }
 }
