@@ -18,3 +18,7 @@ dist/aftershocks 4 120 1 85 1
 dist/aftershocks 12 120 1 95 1
 dist/aftershocks 12 60 6 65 5
 dist/aftershocks 40 15 6 75 2
+
+# These are within 1 in 100 of what's found when no event is dropped as a repeat, with no more false.
+dist/aftershocks 12 60 6 66.4 4.9 layered
+dist/aftershocks 40 15 6 84.5 0 layered

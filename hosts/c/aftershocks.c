@@ -1,11 +1,14 @@
 // Runs a made-up aftershock sequence through the library, and scores its events against the truth.
 //
-//   aftershocks STATIONS MINUTES QUAKES_PER_MINUTE MIN_FOUND_PERCENT MAX_FALSE_PERCENT
+//   aftershocks STATIONS MINUTES QUAKES_PER_MINUTE MIN_FOUND_PERCENT MAX_FALSE_PERCENT [layered]
+//
+// With `layered`, the waves go through four layers, and the picker is given them.
 
 #include <assert.h>
 #include <math.h>
 #include <stdio.h>
 #include <stdlib.h>
+#include <string.h>
 #include <time.h>
 
 #include "links.h"
@@ -111,9 +114,10 @@ static void score_and_free(Score *score, quakepick_Report report) {
 
 static double cpu_s(void) { return (double)clock() / CLOCKS_PER_SEC; }
 
-static void run(Score *score, int stations) {
+static void run(Score *score, int stations, quakepick_LayerSlice layers) {
   quakepick_Settings settings = quakepick_default_settings();
-  quakepick_PickerOrBadSetting made = quakepick_Picker_new(links_stations(score->links), &settings);
+  quakepick_PickerOrBadSetting made =
+      quakepick_Picker_with_crust(links_stations(score->links), &settings, layers);
   assert(made.kind == quakepick_PickerOrBadSetting_ok);
 
   double pushing_s = 0, polling_s = 0, slowest_poll_s = 0;
@@ -141,8 +145,10 @@ static void run(Score *score, int stations) {
 }
 
 int main(int argc, char **argv) {
-  if (argc != 6) {
-    fputs("usage: aftershocks STATIONS MINUTES QUAKES_PER_MINUTE MIN_FOUND_PERCENT MAX_FALSE_PERCENT\n",
+  bool is_layered = argc == 7 && strcmp(argv[6], "layered") == 0;
+  if (argc != 6 && !is_layered) {
+    fputs("usage: aftershocks STATIONS MINUTES QUAKES_PER_MINUTE MIN_FOUND_PERCENT MAX_FALSE_PERCENT "
+          "[layered]\n",
           stderr);
     return 2;
   }
@@ -156,7 +162,7 @@ int main(int argc, char **argv) {
   score.is_reported = calloc((size_t)stations * (size_t)score.seconds * 10, sizeof(bool));
   assert(score.is_found && score.is_reported);
 
-  run(&score, stations);
+  run(&score, stations, is_layered ? links_use_layers(score.links) : (quakepick_LayerSlice){NULL, 0});
 
   double found_percent = 100.0 * (score.events - score.false_events) / score.quake_count;
   double false_percent = 100.0 * score.false_events / score.events;

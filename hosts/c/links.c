@@ -7,6 +7,15 @@ enum { CHANNELS = 3, NOISE_COUNTS = 20, LONGEST_SHAKING_S = 90 };
 
 static const double KM_PER_DEGREE = 111.195;
 
+enum { LAYER_COUNT = 4 };
+
+static const quakepick_Layer LAYERS[LAYER_COUNT] = {
+    {.top_km = 0, .p_speed_km_s = 5.5, .s_speed_km_s = 3.2},
+    {.top_km = 10, .p_speed_km_s = 6.3, .s_speed_km_s = 3.6},
+    {.top_km = 30, .p_speed_km_s = 7.0, .s_speed_km_s = 4.0},
+    {.top_km = 45, .p_speed_km_s = 8.0, .s_speed_km_s = 4.5},
+};
+
 typedef struct {
   double east_km, north_km;
   double slowness_factor;  // The crust isn't quite what the picker assumes.
@@ -20,6 +29,7 @@ struct Links {
   int station_count;
   const Quake *quakes;
   int quake_count;
+  bool is_layered;
   uint64_t random;
   int32_t counts[CHANNELS][RATE_HZ];
 };
@@ -65,6 +75,11 @@ Links *links_open(int station_count, const Quake *quakes, int quake_count) {
 
 void links_close(Links *links) { free(links); }
 
+quakepick_LayerSlice links_use_layers(Links *links) {
+  links->is_layered = true;
+  return (quakepick_LayerSlice){LAYERS, LAYER_COUNT};
+}
+
 quakepick_StationSlice links_stations(const Links *links) {
   return (quakepick_StationSlice){links->stations, (size_t)links->station_count};
 }
@@ -80,9 +95,47 @@ double links_miss_km(const Quake *quake, double latitude_deg, double longitude_d
   return hypot(east_km - quake->east_km, (latitude_deg + 31.6) * KM_PER_DEGREE - quake->north_km);
 }
 
+static double slowness_in(int layer, quakepick_Phase phase) {
+  return 1 / (phase == quakepick_Phase_p ? LAYERS[layer].p_speed_km_s : LAYERS[layer].s_speed_km_s);
+}
+
+// The quickest path that goes no deeper than this layer. It aims a ray through the layers, and runs
+// along the deepest one's top for any distance that the ray can't cover.
+static double path_s(double across_km, double depth_km, int deepest, quakepick_Phase phase) {
+  double floor_km = fmax(depth_km, LAYERS[deepest].top_km);
+  double low = 0, high = slowness_in(deepest, phase), time_s = 0;
+  for (int halving = 0; halving < 20; halving++) {
+    double level = (low + high) / 2, reached_km = 0;
+    time_s = level * across_km;
+    for (int layer = 0; layer <= deepest; layer++) {
+      double top_km = LAYERS[layer].top_km;
+      double bottom_km = layer < deepest ? LAYERS[layer + 1].top_km : floor_km;
+      double down_and_up_km = fmax(bottom_km - fmax(top_km, depth_km), 0) + bottom_km - top_km;
+      double upright = sqrt(pow(slowness_in(layer, phase), 2) - level * level);
+      reached_km += down_and_up_km * level / upright;
+      time_s += down_and_up_km * upright;
+    }
+
+    *(reached_km < across_km ? &low : &high) = level;
+  }
+
+  return time_s;
+}
+
+static double layered_travel_s(double range_km, double depth_km, quakepick_Phase phase) {
+  double across_km = sqrt(range_km * range_km - depth_km * depth_km), quickest_s = INFINITY;
+  for (int layer = LAYER_COUNT - 1; layer >= 0; layer--) {
+    quickest_s = fmin(quickest_s, path_s(across_km, depth_km, layer, phase));
+    if (LAYERS[layer].top_km <= depth_km) break;
+  }
+
+  return quickest_s;
+}
+
 double links_arrival_s(const Links *links, const Quake *quake, int station, quakepick_Phase phase) {
-  double speed = phase == quakepick_Phase_p ? 6.0 : 3.5;
-  double travel_s = links_range_km(links, quake, station) / speed;
+  double range_km = links_range_km(links, quake, station);
+  double travel_s = links->is_layered ? layered_travel_s(range_km, quake->depth_km, phase)
+                                      : range_km / (phase == quakepick_Phase_p ? 6.0 : 3.5);
   return quake->time_s + travel_s * links->ground[station].slowness_factor;
 }
 

@@ -21,6 +21,10 @@ typedef struct Links Links;
 Links *links_open(int station_count, const Quake *quakes, int quake_count);
 void links_close(Links *links);
 
+// From now on, waves go through README.md's four layers, which it returns. Otherwise there's one
+// layer, with the default settings' speeds.
+quakepick_LayerSlice links_use_layers(Links *links);
+
 quakepick_StationSlice links_stations(const Links *links);
 
 // One second of a station's motion, valid until the next read. A station's seconds go in order.
