@@ -16,8 +16,8 @@ None.
    in range, and at far stations out to at least twice `max_range_km`.
 9. An event's residuals, rms and gap belong to the very location that it reports, and every number
    is finite.
-10. Locating never adds, drops or changes an event or a pick. The layers and `pick_error_s` affect
-    nothing else.
+10. The layers affect events only by keeping a repeat out. They never add, change or delay an event,
+    and separate earthquakes stay separate. `pick_error_s` changes only a location's errors.
 
 ## Other rules
 - After a station's first sample, and after each gap, nothing is picked for `long_window_s`,
@@ -42,6 +42,14 @@ None.
   `tolerance_s` times 4 either side of its P wave, out to 2.5 times its farthest station's range.
 - An event is refused as an earlier one's twin if their origin times agree, to within `tolerance_s`
   plus `speed_error` of the travel time, and their ranges agree to within a quarter.
+- With layers, an event is a repeat if one source in that crust suits both it and an earlier event.
+  That's the earlier one's location, or the location of both together. It has to suit five sixths of
+  the earlier one's picks, two thirds of the later one's, and half of the later one's of each phase.
+- A source suits a pick that's within `tolerance_s` of when its wave is due, plus `speed_error` of
+  the time since the two events' first pick. The later event's picks only count for waves that the
+  earlier has no pick for, though a P pick counts as the S if neither has an S at that station.
+- Of an event and its repeat, the one that's decided first is reported, with its own picks and
+  location, even if the repeat is larger or better located.
 - A block that overlaps the station's last one by more than half a sample is refused whole.
 - A block that starts or ends more than 2^60 microseconds (36,000 years) from 1970 is refused.
 - Sample rates are whole numbers of hertz, and a station's never changes.
@@ -66,5 +74,4 @@ None.
 - A station below sea level is in whichever layer holds its depth.
 - A station that's right at the epicenter lies in no direction, so it doesn't narrow the gap.
 - If several of an event's picks tie for first, the lowest station number is the first.
-- `pick_error_s` changes a location's errors, and never the location.
 - Nothing is saved, so a new picker starts with a warm-up and numbers samples from 0.

@@ -9,7 +9,7 @@ import ./pick { Phase }
 import ./quakepick { Block, Picker }
 import ./settings { Settings }
 import ./station { Station }
-import ./synthetic { whole }
+import ./synthetic { Recording, whole }
 
 const rate_hz = 100
 
@@ -56,16 +56,25 @@ pub fn replayed_through(
   seed: Int,
   length_s: Int,
 ) -> Report {
-  var rng = random.new(seed)
-  for station in 0..station_count {
-    own = bursts.filter(burst => burst.station == station)
-    vertical = channel(edit rng, length_s, own, 4000.0, 4000.0)
-    north = channel(edit rng, length_s, own, 1600.0, 12_000.0)
-    east = channel(edit rng, length_s, own, 1600.0, 12_000.0)
+  for station, recording in recorded(station_count, bursts, seed, length_s) {
+    Recording { vertical, north, east } = recording
     _ = picker.push(Block { station, start_us: 0, vertical, north, east }, length_s * 1_000_000)
   }
 
   picker.finish()
+}
+
+// One recording for each station.
+pub fn recorded(station_count: Int, bursts: [Burst], seed: Int, length_s: Int) -> List<Recording> {
+  var rng = random.new(seed)
+  List.filled_by(station_count, station => {
+    own = bursts.filter(burst => burst.station == station)
+    Recording {
+      vertical: channel(edit rng, length_s, own, 4000.0, 4000.0),
+      north: channel(edit rng, length_s, own, 1600.0, 12_000.0),
+      east: channel(edit rng, length_s, own, 1600.0, 12_000.0),
+    }
+  })
 }
 
 fn channel(

@@ -2,7 +2,7 @@
 // tests are the cases of the ticket that asked for that, with its numbers. The rest draw their own.
 
 import random
-import ./banded { Burst, replayed_through, sharp }
+import ./banded { Burst, recorded, replayed_through, sharp }
 import ./grouping/event { Event }
 import ./grouping/grouper { Report }
 import ./grouping/network { in_order }
@@ -10,9 +10,10 @@ import ./layer { Layer }
 import ./locating/scene { source_of }
 import ./locating/truth { Source, layer_at, layered, station_at }
 import ./pick { Phase, Pick }
-import ./quakepick { Picker }
-import ./station { Station }
+import ./quakepick { Block, Picker }
 import ./settings { Settings }
+import ./station { Station }
+import ./synthetic { Recording }
 
 fn rows(first_deg: F64, step_deg: F64, count: Int, longitudes: [F64]) -> List<Station> {
   List
@@ -223,4 +224,46 @@ test "the layers hide neither of two earthquakes, at one place, at one time or a
   for source in trial.sources {
     expect trial.is_found(source, report) == trial.is_found(source, unaware)
   }
+}
+
+// A picker with no layers lists each of these twice.
+const repeating = Trial { stations: wide, sources: [shallow, Source { ..shallow, time_s: 90.0 }] }
+
+test "blocks, their order and the polls make no difference, and the layers delay no event" {
+  set_time_limit(120s)
+  var rng = random.new(each(0..10)), sent = wide.map(_ => 0)
+  var picker = Picker.with_crust(wide, Settings {}, layered), unaware = Picker(wide, Settings {})
+  var polls = List<(Report, Report)>()
+  recordings = recorded(wide.size, repeating.bursts(), 0, 180)
+  while sent.any(count => count < 18_000) {
+    station = rng.below(wide.size)
+    (from, to) = (sent[station], min(sent[station] + rng.below(400), 18_000))
+    Recording { vertical, north, east } = recordings[station]
+    block = Block {
+      station,
+      start_us: from * 10_000,
+      vertical: vertical[from..to],
+      north: north[from..to],
+      east: east[from..to],
+    }
+
+    expect picker.push(block, to * 10_000) == unaware.push(block, to * 10_000)
+    sent[station] = to
+    if rng.chance(0.1) { polls.push((picker.poll(0), unaware.poll(0))) }
+  }
+
+  polls.push((picker.finish(), unaware.finish()))
+  expected = repeating.report(0)
+  expect polls.flat_map(((report, _)) => report.events) == expected.events
+  expect polls.flat_map(((report, _)) => report.unmatched) == expected.unmatched
+  expect expected.unmatched == in_order(expected.unmatched)
+
+  expect expected.events.size == 2 and polls.sum(((_, other)) => other.events.size) == 4
+  expect polls.all(((report, other)) => report.groups().all(picks => other.groups().has(picks)))
+}
+
+test "pick_error_s has no say in what's a repeat" {
+  other = Trial { ..repeating, settings: Settings { pick_error_s: each(0.001, 10.0) } }.report(0)
+  usual = repeating.report(0)
+  expect other.groups() == usual.groups() and other.unmatched == usual.unmatched
 }

@@ -8,6 +8,7 @@ import ./grouping/geometry { Location }
 import ./grouping/grouper { Grouper, Report, copies }
 import ./grouping/sites { are_neighbors, site_numbers }
 import ./layer { Layer, check_layers, is_allowed }
+import ./locating/catalog { Catalog }
 import ./locating/locator { Locator, is_located }
 import ./pick { Pick }
 import ./picking/detector { Tuning }
@@ -49,6 +50,7 @@ pub type Picker {
   streams: List<Stream>,
   grouper: Grouper,
   locator: Locator,
+  catalog: Catalog = Catalog(),
   // What every poll has returned. It's for proofs, and takes no memory.
   reports: ProofOnly<List<Report>> = proof_only([]),
 }
@@ -143,7 +145,8 @@ export fn Picker.new(stations: [Station], settings: Settings) -> Picker fails Ba
   Picker.with_crust(stations, settings, [])
 }
 
-// Its events are located in up to 20 layers, which affect nothing else. With none, it's like `new`.
+// Its events are located in up to 20 layers, which also keep out an event that only repeats an
+// earlier one. With none, it's like `new`.
 export fn Picker.with_crust(stations: [Station], settings: Settings, layers: [Layer]) -> Picker
     fails BadSetting {
   claim if succeeds {
@@ -265,6 +268,8 @@ export fn Picker.poll(edit self, now_us: Int) -> Report {
   until_us = if now_us > settled_us + delay_us { now_us - delay_us } else { settled_us }
   var report = @grouper.decide(until_us)
   @locator.locate_events(edit report, @grouper.locations)
+  @catalog.drop_repeats(edit report, @locator, @settings, @grouper.locations)
+  @catalog.release(edit report, @settings, until_us)
   @reports = proof_only(@reports + [report])
   report
 }
@@ -298,5 +303,8 @@ export fn Picker.finish(take self) -> Report {
 
   prove grouper.undecided().is_empty()
   @locator.locate_events(edit report, grouper.locations)
+  var catalog = take @catalog
+  catalog.drop_repeats(edit report, @locator, @settings, grouper.locations)
+  catalog.release(edit report, @settings, Int.max_value())
   report
 }

@@ -8,7 +8,7 @@ import ./search { Fit, best_fit }
 
 // Waves are followed to this many times the greatest range. Ranges are rough, so it takes more than
 // 2 to be sure of every station at twice that range.
-const reach_factor = 2.5
+pub const reach_factor = 2.5
 
 // An event's source suits the stations that are in it, so its times may be off by the whole
 // `speed_error` one way, while a station that was left out is off by as much the other way.

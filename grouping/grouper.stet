@@ -123,7 +123,7 @@ pub fn Grouper.decide(edit self, until_us: Int) -> Report {
 }
 
 // Long enough for a P wave to reach the greatest range, and then for a rival's S wave to do so.
-fn lookahead_us(settings: Settings) -> Int {
+pub fn lookahead_us(settings: Settings) -> Int {
   travel_s =
     settings.max_range_km / settings.p_speed_km_s + settings.max_range_km / settings.s_speed_km_s
   microseconds(travel_s * (1.0 + settings.speed_error) + 2.0 * settings.tolerance_s)

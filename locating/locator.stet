@@ -16,7 +16,13 @@ import ./misfit { Spot, Survey, readings_of }
 import ./search { Candidate, search }
 
 // It never changes, so a location depends on nothing but the event's picks.
-pub type Locator { crust: Crust, stations: List<Station>, farthest_km: F64, pick_error_s: F64 }
+pub type Locator {
+  crust: Crust,
+  pub readonly has_layers: Bool,
+  stations: List<Station>,
+  farthest_km: F64,
+  pick_error_s: F64,
+}
 
 // All three have to have been checked.
 pub fn Locator.new(stations: [Station], settings: Settings, layers: [Layer]) -> Locator {
@@ -28,6 +34,7 @@ pub fn Locator.new(stations: [Station], settings: Settings, layers: [Layer]) -> 
 
   Locator {
     crust: if layers.is_empty() { Crust([plain]) } else { Crust(layers) },
+    has_layers: not layers.is_empty(),
     stations,
     farthest_km: 2.0 * settings.max_range_km,
     pick_error_s: settings.pick_error_s,
@@ -69,7 +76,7 @@ const fewest_sites = 3
 const fewest_picks = 4
 
 // The picks have to be in order of time. Returns none if there are too few.
-fn Locator.locate(self, picks: [Pick], locations: [Location]) -> Hypocenter? {
+pub fn Locator.locate(self, picks: [Pick], locations: [Location]) -> Hypocenter? {
   claim (result is not none) == are_enough(picks, locations)
   claim if result is some(location) { location.residuals_s.size == picks.size }
 
@@ -103,6 +110,18 @@ fn Locator.locate(self, picks: [Pick], locations: [Location]) -> Hypocenter? {
     horizontal_error_km: errors.horizontal_km,
     depth_error_km: errors.depth_km,
   }
+}
+
+// How far a pick's station is from a source in a straight line, and how long its wave takes.
+pub fn Locator.path(self, source: Hypocenter, pick: Pick, locations: [Location]) -> (F64, F64) {
+  epicenter = Location(source.latitude_deg, source.longitude_deg, 0.0, 0)
+  Point { x, y, z } = epicenter.zenith_of(locations[pick.station])
+  across_km = earth_radius_km * x.hypot(y).atan2(z)
+  station_km = -@stations[pick.station].elevation_m / 1000.0
+  (
+    across_km.hypot(source.depth_km - station_km),
+    @crust.ray(pick.phase, across_km, source.depth_km, station_km).time_s,
+  )
 }
 
 fn count_sites(picks: [Pick], locations: [Location]) -> Int {

@@ -1,0 +1,133 @@
+// Keeps out an event that's only an earlier one's earthquake again.
+//
+// Grouping times each wave by one speed. In a layered crust, no one source then suits both the near
+// stations and the far ones, and the picks that an event leaves can make another. This comes after
+// grouping and tells it nothing, so the layers can't add, change or delay an event.
+
+import ../grouping/event { Event }
+import ../grouping/far { reach_factor }
+import ../grouping/geometry { Location }
+import ../grouping/grouper { Report, lookahead_us }
+import ../hypocenter { Hypocenter }
+import ../pick { Phase, Pick }
+import ../settings { Settings, microseconds }
+import ./locator { Locator }
+
+pub type Catalog {
+  // The reported events whose waves may be in one that's still to come.
+  recent: List<Event> = [],
+  // The repeats' picks. Each waits its turn among the unmatched, so that the order of those doesn't
+  // depend on the polls.
+  pub readonly held: List<Pick> = [],
+}
+
+pub fn Catalog.new() -> Catalog { Catalog {} }
+
+// The report's events have to have been located.
+pub fn Catalog.drop_repeats(
+  edit self,
+  edit report: Report,
+  locator: Locator,
+  settings: Settings,
+  locations: [Location],
+) {
+  // With no layers, grouping has already timed the waves in the very same crust.
+  if not locator.has_layers { return }
+
+  var kept = List<Event>()
+  for event in report.events {
+    @recent.retain(earlier => (event.origin_us - earlier.origin_us).abs() < memory_us(settings))
+    if @recent.any(
+      earlier => Pair { earlier, later: event, locator, settings, locations }.is_one()
+    ) {
+      @held.extend(event.picks)
+    } else {
+      @recent.push(event)
+      kept.push(event)
+    }
+  }
+
+  report.events = kept
+}
+
+// Makes unmatched the held picks that grouping would have decided by `until_us`.
+pub fn Catalog.release(edit self, edit report: Report, settings: Settings, until_us: Int) {
+  wait_us = lookahead_us(settings)
+  due = @held.filter(pick => pick.time_us + wait_us < until_us)
+  if due.is_empty() { return }
+
+  @held.retain(pick => pick.time_us + wait_us >= until_us)
+  report.unmatched.extend(due)
+  report.unmatched.sort_by(pick => (pick.time_us, pick.station))
+}
+
+// As long as waves are followed, and then as long as events can be out of order.
+fn memory_us(settings: Settings) -> Int {
+  microseconds(reach_factor * settings.max_range_km / settings.s_speed_km_s)
+    + lookahead_us(settings)
+}
+
+// Two events, in the order that they were decided.
+data Pair {
+  earlier: read Event,
+  later: read Event,
+  locator: read Locator,
+  settings: Settings,
+  locations: [Location],
+}
+
+// Whether they're one earthquake. The earlier one's own location can't be bent by a stray in the
+// later one. But if the crust is slightly wrong, it may only suit the stations that gave it.
+fn Pair.is_one(self) -> Bool {
+  (@earlier.location is some(own) and @is_explained_by(own))
+    or (@joint_source() is some(joint) and @is_explained_by(joint))
+}
+
+// Locates the two as one. That's slow, so it's none if they plainly aren't.
+fn Pair.joint_source(self) -> Hypocenter? {
+  added = @later.picks.filter(pick => not has_wave(@earlier, pick))
+  if 3 * added.size < 2 * @later.picks.size { return none }
+  if is_over_before(@earlier, @later) or is_over_before(@later, @earlier) { return none }
+
+  @locator.locate((@earlier.picks + added).sorted_by(pick => pick.time_us), @locations)
+}
+
+fn is_over_before(event: Event, other: Event) -> Bool {
+  event.picks.all(pick => pick.time_us < other.origin_us)
+}
+
+// The later event may have made up its numbers with a few strays. But a source that misses much of
+// the earlier one is a blend of two earthquakes, and one that suits only the later one's P picks,
+// or only its S picks, is just passing when another strikes.
+fn Pair.is_explained_by(self, source: Hypocenter) -> Bool {
+  explained = @later.picks.filter(pick => @is_missed_wave(source, pick))
+  3 * explained.size >= 2 * @later.picks.size
+    and Phase.all.all(phase => {
+      2 * explained.count(pick => pick.phase == phase)
+        >= @later.picks.count(pick => pick.phase == phase)
+    })
+    and 6 * @earlier.picks.count(pick => @is_on_time(source, pick)) >= 5 * @earlier.picks.size
+}
+
+// Whether one of the later event's picks is a wave of the source that the earlier has no pick for.
+fn Pair.is_missed_wave(self, source: Hypocenter, pick: Pick) -> Bool {
+  if not has_wave(@earlier, pick) and @is_on_time(source, pick) { return true }
+
+  // At a station with no horizontal channels, the S wave is picked as a P.
+  as_s = Pick { ..pick, phase: :s }
+  not has_wave(@earlier, as_s) and not has_wave(@later, as_s) and @is_on_time(source, as_s)
+}
+
+fn has_wave(event: Event, pick: Pick) -> Bool {
+  event.picks.any(other => other.station == pick.station and other.phase == pick.phase)
+}
+
+// As in grouping, the tolerance grows with the time since the first pick. If it grew with the
+// travel time, a source that's far enough away would suit any picks.
+fn Pair.is_on_time(self, source: Hypocenter, pick: Pick) -> Bool {
+  delay_s = max(pick.seconds_after(@earlier.picks[0]), pick.seconds_after(@later.picks[0]))
+  (range_km, travel_s) = @locator.path(source, pick, @locations)
+  residual_s = F64(pick.time_us - source.origin_us) / 1e6 - travel_s
+  range_km <= reach_factor * @settings.max_range_km
+    and residual_s.abs() < @settings.tolerance_s + @settings.speed_error * delay_s
+}

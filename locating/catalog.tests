@@ -1,0 +1,100 @@
+import ../grouping/network { in_order }
+import ./scene { Scene }
+import ./truth { Source, inland, station_at }
+
+// Two rows of stations, 670 km long. Their numbers rise to the north, and 16 to 23 are within 80 km
+// of the inland source.
+const long = Scene {
+  stations: List.filled_by(42, at => {
+    station_at(-34.45 + 0.3 * F64(at / 2), if at % 2 == 0 { -71.1 } else { -70.5 })
+  }),
+}
+
+// The P and S picks at the stations in `from..to`.
+fn Scene.picks_at(self, from: Int, to: Int) -> List<Pick> {
+  @picks().filter(pick => from <= pick.station < to)
+}
+
+fn only(phase: Phase, picks: [Pick]) -> List<Pick> { picks.filter(pick => pick.phase == phase) }
+
+// Whether the last of these events is dropped. The others mustn't be.
+fn is_repeat(groups: [List<Pick>], settings: Settings = Settings {}) -> Bool {
+  (locator, locations) = (Locator(long.stations, settings, long.layers), long.locations())
+  var catalog = Catalog()
+  var report = Report {
+    events: groups.map(picks => Event(settings, picks[0].time_us - 3_000_000, picks)),
+  }
+
+  locator.locate_events(edit report, locations)
+  before = copy report.events
+  catalog.drop_repeats(edit report, locator, settings, locations)
+  catalog.release(edit report, settings, Int.max_value())
+  expect report == Report { events: before }
+    or report == Report { events: before[..groups.size - 1], unmatched: groups[groups.size - 1] }
+  not report.unmatched.is_empty()
+}
+
+fn near() -> List<Pick> { long.picks_at(16, 24) }
+
+test "an earthquake's other arrivals are a repeat, as far out as waves are followed" {
+  expect is_repeat([near(), long.picks_at(each(24, 30, 38), 42)])
+  expect is_repeat([long.picks_at(24, 42), near()])
+
+  // These are over 250 km away.
+  expect not is_repeat([near(), long.picks_at(36, 42)], Settings { max_range_km: 100.0 })
+}
+
+test "far P waves alone are a repeat, and so are S waves that were picked as P" {
+  expect is_repeat([near(), only(:p, long.picks_at(30, 38))])
+
+  as_p = only(:s, near()).map(pick => Pick { ..pick, phase: :p })
+  expect is_repeat([only(:p, near()), as_p])
+  expect not is_repeat([near(), as_p])
+}
+
+test "a repeat may have a few strays, and may come after other earthquakes" {
+  far = long.picks_at(36, 39)
+  late = far.map(pick => Pick { ..pick, time_us: pick.time_us + 9_000_000 })
+  expect is_repeat([near(), in_order(late[..1] + far[1..5] + late[5..])])
+  expect not is_repeat([near(), in_order(late[..1] + far[1..4] + late[4..])])
+
+  between = Scene { ..long, source: Source { ..inland, time_s: 50.0 } }.picks_at(16, 24)
+  expect is_repeat([near(), between, far])
+}
+
+test "a second pick of the same waves is another earthquake, however soon it comes" {
+  again = Scene { ..long, source: Source { ..inland, time_s: each(20.3, 21.0, 32.0) } }
+  expect not is_repeat([near(), again.picks_at(16, 24)])
+}
+
+test "a small earthquake isn't a repeat, whenever it strikes as another's waves pass" {
+  time_s = 40.0 + F64(each(0..50))
+  small = Source { latitude_deg: -29.5, longitude_deg: -70.8, depth_km: 5.0, time_s }
+  picks = Scene { ..long, source: small }.picks_at(32, 36)
+  expect not is_repeat([near(), picks])
+
+  // Then its P picks alone are two thirds of it.
+  expect not is_repeat([near(), picks.filter(pick => pick.phase == :p or pick.station < 34)])
+}
+
+test "two earthquakes' P picks aren't put down to one source that's far below them" {
+  south = Scene { ..long, source: Source { ..inland, latitude_deg: -32.7, depth_km: 6.0 } }
+  north = Scene { ..long, source: Source { ..inland, latitude_deg: -30.9, depth_km: 34.0 } }
+  expect not is_repeat([only(:p, south.picks_at(10, 16)), only(:p, north.picks_at(22, 28))])
+}
+
+test "picks that an unlocated event left are still a repeat" {
+  expect is_repeat([long.picks_at(18, 20), long.picks_at(20, 26)])
+}
+
+test "it forgets an event once no other could repeat it" {
+  (locator, locations) = (Locator(long.stations, Settings {}, long.layers), long.locations())
+  var catalog = Catalog()
+  for minute in 0..10 {
+    source = Source { ..inland, time_s: 60.0 * F64(minute) }
+    picks = Scene { ..long, source }.picks_at(16, 24)
+    var report = Report { events: [Event(Settings {}, minute * 60_000_000, picks)] }
+    catalog.drop_repeats(edit report, locator, Settings {}, locations)
+    expect report.events.size == 1 and catalog.recent.size <= 3
+  }
+}
