@@ -4,6 +4,7 @@
 import random
 import ./grouping/grouper { Report }
 import ./grouping/network { in_order, places }
+import ./locating/truth { layered }
 import ./pick { Phase, Pick }
 import ./picking/detector { Tuning }
 import ./picking/stream { Stream }
@@ -29,11 +30,11 @@ const lively = Settings {
   max_delay_s: 10.0,
 }
 
-type Setup = usual | strict | hair_trigger | slow_to_see_flat | exacting
+type Setup = usual | strict | hair_trigger | slow_to_see_flat | exacting | in_layers
 
 fn Setup.settings(self) -> Settings {
   match self {
-    :usual => lively
+    :usual | :in_layers => lively
     :strict => Settings { ..lively, min_stations: 3, min_pairs: 2, min_picks: 5 }
     :hair_trigger => Settings { ..lively, vertical_ratio: 1.1, horizontal_ratio: 1.1 }
     :slow_to_see_flat => Settings { ..lively, flat_s: 1.0 }
@@ -70,7 +71,8 @@ type StationLog {
 
 type Daemon { picker: Picker, logs: List<StationLog>, rng: random.Rng, reports: List<Report> = [] }
 
-fn Daemon.new(settings: Settings, era: Era, seed: Int) -> Daemon {
+fn Daemon.new(setup: Setup, era: Era, seed: Int) -> Daemon {
+  settings = setup.settings()
   stations = List.filled_by(3, at => {
     (latitude_deg, longitude_deg) = places[at]
     Station { latitude_deg, longitude_deg, elevation_m: 0.0, rate_hz: rates[at] }
@@ -80,7 +82,8 @@ fn Daemon.new(settings: Settings, era: Era, seed: Int) -> Daemon {
     StationLog { stream: Stream(Tuning(at, rates[at], settings)), due_us: era.start_us }
   })
 
-  Daemon { picker: Picker(stations, settings), logs, rng: random.new(seed) }
+  picker = Picker.with_crust(stations, settings, if setup == :in_layers { layered } else { [] })
+  Daemon { picker, logs, rng: random.new(seed) }
 }
 
 // Four seconds of it, with anything of note in the last three.
@@ -163,7 +166,7 @@ fn Daemon.call(edit self, call: Call) {
 // Makes the calls, checks all that was reported, and returns how many events there were.
 fn run(setup: Setup, era: Era, seed: Int, calls: [Call]) -> Int {
   settings = setup.settings()
-  var daemon = Daemon(settings, era, seed)
+  var daemon = Daemon(setup, era, seed)
   for call in calls { daemon.call(call) }
 
   Daemon { picker, logs, reports, .. } = take daemon
@@ -214,5 +217,5 @@ test "no calls make it panic, lose a pick or mistime one" (
 
 test "the drawn daemon's earthquakes do become events, in every era" {
   calls = [Call.earthquake, :poll_after_s(0), :block(1, :full_scale, :after_s(9)), :earthquake]
-  expect run(:usual, each(Era.all), each(0..5), calls) >= 2
+  expect run(each(:usual, :in_layers), each(Era.all), each(0..5), calls) >= 2
 }
