@@ -67,9 +67,9 @@ pub type Picker {
     every time_us in stream.times_us { time_us <= farthest_us }
   }
 
-  // A pick that a station has made has either been reported once, or is still being grouped.
+  // A pick that a station has made has either been reported once, or is still waiting.
   claim every pick: Pick {
-    @times_reported(pick) + @grouper.copies_of(pick) == if @has_picked(pick) { 1 } else { 0 }
+    @times_reported(pick) + @times_waiting(pick) == if @has_picked(pick) { 1 } else { 0 }
   }
 
 spec fn Picker.has_picked(self, pick: Pick) -> Bool {
@@ -80,6 +80,10 @@ spec fn Picker.times_reported(self, pick: Pick) -> Int {
   claim result >= 0
 
   @reports.sum(report => report.copies_of(pick))
+}
+
+spec fn Picker.times_waiting(self, pick: Pick) -> Int {
+  @grouper.copies_of(pick) + @catalog.copies_of(pick)
 }
 
 // The pick names a sample that its station has pushed, and has that sample's time.
@@ -243,7 +247,7 @@ export fn Picker.poll(edit self, now_us: Int) -> Report {
     and result.meets_minimums(@settings, @grouper.locations)
   claim is_located(result, @grouper.locations)
   claim every pick: Pick {
-    result.copies_of(pick) + @grouper.copies_of(pick) == (old @grouper).copies_of(pick)
+    result.copies_of(pick) + @times_waiting(pick) == (old self).times_waiting(pick)
   }
 
   claim identical(@streams, old @streams) and identical(@reports, old @reports + [result])
@@ -259,7 +263,7 @@ export fn Picker.poll(edit self, now_us: Int) -> Report {
   }
 
   // Even if a station is silent, it holds a pick for only so long.
-  claim every pick in @grouper.undecided() {
+  claim every pick in @grouper.undecided() + @catalog.held {
     pick.time_us + microseconds(@settings.max_delay_s) + @grouper.wait_us() >= now_us
   }
 

@@ -7,7 +7,7 @@
 import ../grouping/event { Event }
 import ../grouping/far { reach_factor }
 import ../grouping/geometry { Location }
-import ../grouping/grouper { Report, lookahead_us }
+import ../grouping/grouper { Report, copies, lookahead_us }
 import ../hypocenter { Hypocenter }
 import ../pick { Phase, Pick }
 import ../settings { Settings, microseconds }
@@ -23,6 +23,8 @@ pub type Catalog {
 
 pub fn Catalog.new() -> Catalog { Catalog {} }
 
+pub spec fn Catalog.copies_of(self, pick: Pick) -> Int { copies(@held, pick) }
+
 // The report's events have to have been located.
 pub fn Catalog.drop_repeats(
   edit self,
@@ -31,6 +33,28 @@ pub fn Catalog.drop_repeats(
   settings: Settings,
   locations: [Location],
 ) {
+  // No pick is lost, made up or put in two places.
+  claim every pick: Pick {
+    report.copies_of(pick) + @copies_of(pick)
+      == (old report).copies_of(pick) + (old self).copies_of(pick)
+  }
+
+  // No event is added or changed, and with no layers none is dropped.
+  claim every event in report.events {
+    any found in (old report).events { identical(event, found) }
+  }
+
+  claim if not locator.has_layers { identical(report, old report) and identical(self, old self) }
+
+  // Two events can't each be dropped for the other, which would lose their earthquake.
+  claim every earlier in @recent {
+    any known in old @recent + report.events { identical(earlier, known) }
+  }
+
+  claim if (old @recent).is_empty() and not (old report).events.is_empty() {
+    not report.events.is_empty() and identical(report.events[0], (old report).events[0])
+  }
+
   // With no layers, grouping has already timed the waves in the very same crust.
   if not locator.has_layers { return }
 
@@ -52,6 +76,14 @@ pub fn Catalog.drop_repeats(
 
 // Makes unmatched the held picks that grouping would have decided by `until_us`.
 pub fn Catalog.release(edit self, edit report: Report, settings: Settings, until_us: Int) {
+  claim identical(report.events, (old report).events)
+  claim every pick: Pick {
+    report.copies_of(pick) + @copies_of(pick)
+      == (old report).copies_of(pick) + (old self).copies_of(pick)
+  }
+
+  claim every pick in @held { pick.time_us + lookahead_us(settings) >= until_us }
+
   wait_us = lookahead_us(settings)
   due = @held.filter(pick => pick.time_us + wait_us < until_us)
   if due.is_empty() { return }
