@@ -43,8 +43,9 @@ None.
 - An event is refused as an earlier one's twin if their origin times agree, to within `tolerance_s`
   plus `speed_error` of the travel time, and their ranges agree to within a quarter.
 - With layers, an event is a repeat if one source in that crust suits both it and an earlier event.
-  That's the earlier one's location, or the location of both together. It has to suit five sixths of
-  the earlier one's picks, two thirds of the later one's, and half of the later one's of each phase.
+  It has to suit five sixths of the earlier one's picks, two thirds of the later one's, and half of
+  the later one's of each phase. It's the earlier one's location, or else that of both together, if
+  their origin times are within 3.6 s (by default) and their first stations within twice the range.
 - A source suits a pick that's within `tolerance_s` of when its wave is due, plus `speed_error` of
   the time since the two events' first pick. The later event's picks only count for waves that the
   earlier has no pick for, though a P pick counts as the S if neither has an S at that station.

@@ -118,15 +118,22 @@ fn Pair.is_one(self) -> Bool {
 // Locates the two as one. That's slow, so it's none if they plainly aren't.
 fn Pair.joint_source(self) -> Hypocenter? {
   added = @later.picks.filter(pick => not has_wave(@earlier, pick))
-  if 3 * added.size < 2 * @later.picks.size { return none }
-  if is_over_before(@earlier, @later) or is_over_before(@later, @earlier) { return none }
+  if 3 * added.size < 2 * @later.picks.size or not @are_close() { return none }
 
   @locator.locate((@earlier.picks + added).sorted_by(pick => pick.time_us), @locations)
 }
 
-fn is_over_before(event: Event, other: Event) -> Bool {
-  event.picks.all(pick => pick.time_us < other.origin_us)
+// Whether both first stations could be in range of one source, and the origin times agree. Each of
+// those may be off by as much as the slowest wave is.
+fn Pair.are_close(self) -> Bool {
+  Settings { max_range_km, s_speed_km_s, tolerance_s, speed_error, .. } = @settings
+  apart = @locations[@earlier.picks[0].station].offset_to(@locations[@later.picks[0].station])
+  apart_s = F64(best_origin_us(@earlier) - best_origin_us(@later)) / 1e6
+  apart.length() <= 2.0 * max_range_km
+    and apart_s.abs() <= 2.0 * (tolerance_s + speed_error * max_range_km / s_speed_km_s)
 }
+
+fn best_origin_us(event: Event) -> Int { event.location?.origin_us else event.origin_us }
 
 // The later event may have made up its numbers with a few strays. But a source that misses much of
 // the earlier one is a blend of two earthquakes, and one that suits only the later one's P picks,
