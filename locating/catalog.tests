@@ -1,6 +1,6 @@
 import ../grouping/network { in_order }
 import ./scene { Scene }
-import ./truth { Source, inland, station_at }
+import ./truth { Source, inland, layer_at, station_at }
 
 // Two rows of stations, 670 km long. Their numbers rise to the north, and 16 to 23 are within 80 km
 // of the inland source.
@@ -69,7 +69,7 @@ test "a second pick of the same waves is another earthquake, however soon it com
 
 test "a small earthquake isn't a repeat, whenever it strikes as another's waves pass" {
   time_s = 40.0 + F64(each(0..50))
-  small = Source { latitude_deg: -29.5, longitude_deg: -70.8, depth_km: 5.0, time_s }
+  small = Source { latitude_deg: -29.8, longitude_deg: -70.8, depth_km: 5.0, time_s }
   picks = Scene { ..long, source: small }.picks_at(32, 36)
   expect not is_repeat([near(), picks])
 
@@ -78,9 +78,26 @@ test "a small earthquake isn't a repeat, whenever it strikes as another's waves 
 }
 
 test "two earthquakes' P picks aren't put down to one source that's far below them" {
-  south = Scene { ..long, source: Source { ..inland, latitude_deg: -32.7, depth_km: 6.0 } }
-  north = Scene { ..long, source: Source { ..inland, latitude_deg: -30.9, depth_km: 34.0 } }
-  expect not is_repeat([only(:p, south.picks_at(10, 16)), only(:p, north.picks_at(22, 28))])
+  south = Source { ..inland, latitude_deg: each(-32.65, -32.35), depth_km: each(20.0, 60.0) }
+  north = Source { ..south, latitude_deg: -30.85 }
+  south_picks = only(:p, Scene { ..long, source: south }.picks_at(10, 16))
+  expect not is_repeat([south_picks, only(:p, Scene { ..long, source: north }.picks_at(22, 28))])
+}
+
+test "an event that's a blend of two earthquakes hides no other" {
+  blend = near().map(pick => {
+    Pick { ..pick, time_us: pick.time_us + [-1_500_000, 1_500_000][(pick.station + 1) / 2 % 2] }
+  })
+
+  expect not is_repeat([in_order(blend), long.picks_at(30, 38)])
+}
+
+test "in a slightly wrong crust, far stations misjudge the depth, and near ones are still a repeat" {
+  (p, s) = (each(0.98, 1.02), each(0.98, 1.02))
+  layers = long.layers.map(one => layer_at(one.top_km, p * one.p_speed_km_s, s * one.s_speed_km_s))
+  shallow = Scene { ..long, layers, source: Source { ..inland, depth_km: 1.0 } }
+  far = in_order(shallow.picks_at(10, 16) + shallow.picks_at(24, 30))
+  expect is_repeat([far, shallow.picks_at(18, 22)])
 }
 
 test "picks that an unlocated event left are still a repeat" {
