@@ -127,17 +127,27 @@ fn drawn_source(edit rng: random.Rng) -> Source {
   under(-32.2 + 1.2 * rng.float(), -71.5 + 1.2 * rng.float(), 120.0 * rng.float())
 }
 
-test "of 300 earthquakes on the three networks, each gives an event and at most 2 give more" {
-  set_time_limit(900s)
+// Each of 300 earthquakes on the three networks has to give an event. Returns how many give more.
+fn repeated_of_300(given: [Layer]) -> Int {
   var rng = random.new(8), repeated = 0
   for seed in 0..300 {
     stations = [wide, triple, narrow][seed % 3]
-    events = Trial { stations, sources: [drawn_source(edit rng)] }.report(seed).events
+    events = Trial { stations, sources: [drawn_source(edit rng)], given }.report(seed).events
     expect events.size >= 1
     if events.size > 1 { repeated += 1 }
   }
 
-  expect repeated <= 2
+  repeated
+}
+
+test "of 300 earthquakes, at most 2 are listed again" {
+  set_time_limit(900s)
+  expect repeated_of_300(layered) <= 2
+}
+
+test "with no layers given, at most 14 of them are" {
+  set_time_limit(900s)
+  expect repeated_of_300([]) <= 14
 }
 
 // Two to five layers, from the speeds of an upper crust to at most those of the mantle.
