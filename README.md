@@ -30,7 +30,7 @@ and setting. Times are microseconds since 1970, and samples are 32-bit counts.
 |-|-|
 | `quakepick_default_settings` | Gives settings to adjust, such as wave speeds and trigger ratios. |
 | `quakepick_Picker_new` | Takes the stations' positions and sample rates, or says which number is wrong. |
-| `quakepick_Picker_with_crust` | Does the same, and takes the layers that events are located in. |
+| `quakepick_Picker_with_crust` | Does the same, and takes the layers that events are located in. They also keep repeats out. |
 | `quakepick_Picker_push` | Takes a block of any length from one station, or says why not. |
 | `quakepick_Picker_poll` | Returns newly decided events and unmatched picks. Call it about once a second. |
 | `quakepick_Picker_finish` | Decides the rest, and frees the picker. |
@@ -144,7 +144,37 @@ over 1% less for one.
   S, or from the travel time where a station has only one of them. Arrivals that an event missed
   come out unmatched, and don't make another.
 - **Locating** (locating/). Once an event is decided, descents from many starts at every depth look
-  for its best fit. The errors come from walking outward until the fit is too poor.
+  for its best fit. The errors come from walking outward until the fit is too poor. With layers,
+  it's then compared with the last few minutes' events, and dropped if it repeats one.
+
+## Repeats in a layered crust
+
+Grouping times each wave by one speed. On a long network, no one source may then fit both the near
+stations and the far ones, and the picks that an event leaves can make a second. **If the picker is
+given layers, it drops an event when one source in them suits both it and an earlier event** (see
+NOTES.md). Its picks come out unmatched. The layers never add, change or delay an event.
+
+This is how many in 1,000 earthquakes were listed more than once, from 2,000 or 3,000 made-up ones in
+each row, or 1,000 where `min_pairs` is 0. Unless a row says otherwise, they're sharp, 0 to 120 km
+deep in the crust above, and seen by all of 22 to 30 stations along 310 to 440 km, as in layered.tests.
+
+| Scene | With layers | Without |
+|-|-:|-:|
+| As above | 0 | 35 |
+| Tops up to 10% off, speeds 2% by layer and 1% by station, and arrivals by 0.1 s | 0 | 44 |
+| Crusts and networks drawn at random | 0.7 | 63 |
+| `min_pairs` of 0, on a network of 670 km | 1 | 271 |
+| `min_pairs` of 0, with no horizontal channels | 18 | 350 |
+| Two such earthquakes, within 30 s of each other | 42 | 108 |
+
+- **A repeat gets through** if the first event is badly bent, by a pick of the wrong phase or by
+  another earthquake's picks, or if the repeat has too many of those itself.
+- **The event that's decided first is the one that stays.** It's located from its own picks, though
+  the repeat's may be nearer. If a shallow earthquake's are all from far stations, a crust as wrong as
+  the second row's can put it over 15 km too deep.
+- **A separate earthquake can be taken for a repeat,** mostly where grouping has already mixed up
+  the two. That lost 1 in 2,000 in the last row, and 1 in 200 where both were at one place and under
+  9 s apart. The aftershock sequences below lost none, when they were run in the crust above.
 
 ## Slow earthquakes
 
@@ -245,7 +275,8 @@ These are proved of the calls that a daemon makes, in any order, for every call 
   own geometry. That its distances are the true ones is only tested, and so is the bound that
   follows for any two picks.
 - **A refused block changes nothing.** Which blocks are refused is only tested.
-- **Locating never adds, drops or changes an event or a pick.** It only fills in each `location`.
+- **Locating only fills in each `location`, and keeping repeats out only drops whole events.** Neither
+  adds or changes an event or a pick. Which events are dropped is only tested.
 - **An event is located just when it has picks from three sites, and four picks** as `min_picks`
   counts them. It then has one residual for each pick. The numbers themselves are only tested.
 - **No picker is made with a crust that breaks the rules above,** and the check of the layers
@@ -258,7 +289,8 @@ These are proved of the calls that a daemon makes, in any order, for every call 
 - That a location is the best fit, in the region, and that the errors hold the truth.
 - That its residuals, rms and gap belong to that very location, and that every number is finite.
   Travel times and those numbers are compared with a slow model, in locating/truth.tests.
-- That the layers and `pick_error_s` affect nothing but locations.
+- That the layers keep repeats out, hide no separate earthquake within the limits above, and delay
+  no event. That `pick_error_s` affects nothing but the errors.
 - That an event's picks are in order of time, with each station's P before its S.
 - That plain noise gives no events.
 - That an earthquake is reported only once, within the limits above. That, but for the known causes,
