@@ -1,7 +1,9 @@
 # Notes
 
 ## Open questions
-None.
+- May a pick wait over `peak_window_s` longer for its peak, if its station stalls before the window
+  is over? It does, for up to `max_delay_s`, and so does whatever was decided after it. The rest of
+  the wave may still come on time, so an earlier answer would break rule 6.
 
 ## Rules that must always hold
 1. A disturbance at only one site never becomes an event, however many sensors are there.
@@ -9,8 +11,8 @@ None.
 3. Each pick comes out exactly once, in one event or as unmatched.
 4. The restart after a data gap is never mistaken for an arrival.
 5. The picks of an event fit the distances between their stations.
-6. While data comes on time, the results, locations included, don't depend on how it's cut into
-   blocks, which station pushes first, or how often the daemon polls.
+6. While data comes on time, the results, locations and peaks included, don't depend on how it's cut
+   into blocks, which station pushes first, or how often the daemon polls.
 7. A bad block is refused, changes nothing, and doesn't bring the daemon down.
 8. An earthquake is reported once, within the limits that README.md gives. That covers its arrivals
    in range, and at far stations out to at least twice `max_range_km`.
@@ -18,6 +20,8 @@ None.
    is finite.
 10. The layers affect events only by keeping a repeat out. They never add, change or delay an event,
     and separate earthquakes stay separate. `pick_error_s` changes only a location's errors.
+11. A pick's peak is finite, and comes from its own wave at its own station.
+12. Peaks and `peak_window_s` never affect what's picked, grouped or located.
 
 ## Other rules
 - After a station's first sample, and after each gap, nothing is picked for `long_window_s`,
@@ -38,6 +42,16 @@ None.
   another wave of its phase is only picked if it's at least four times as large.
 - A surge has faded once its vertical energy is down to half of its mean since it began, and its
   horizontal energy down to its mean.
+- A peak is rounded to a whole count.
+- A wave is only measured up to a gap or the end. A channel that goes flat is a gap from the first
+  of its equal values. If the samples stop while a new onset waits to be confirmed, the wave is
+  measured up to that onset, though it may never be picked.
+- A decided event or unmatched pick waits until its waves have been measured, and later ones of its
+  kind wait behind it. A peak takes the samples of its window, and 0.9 s more (by default) to show
+  that no pick or flat stretch starts in it.
+- Those samples are waited for until they're `max_delay_s` late, or until as long as they last has
+  passed since the push that gave the pick, whichever is later. The peak is then that of the samples
+  that came, and it isn't corrected if the rest come later.
 - An event is rough if its picks miss by about a third of their tolerance, or more. Its scatter is
   `tolerance_s` times 4 either side of its P wave, out to 2.5 times its farthest station's range.
 - An event is refused as an earlier one's twin if their origin times agree, to within `tolerance_s`
