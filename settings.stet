@@ -39,6 +39,8 @@ pub data Settings {
   // The rms by which picks are taken to be off, unless an event's residuals show more. It only sets
   // the size of a location's errors.
   pick_error_s: F64 = 0.1,
+  // How long after its pick a wave is measured for its peak, from 0.1 to 10.
+  peak_window_s: F64 = 2.0,
 }
 
 // Says which setting, or which of a station's or a layer's numbers, is wrong, and what it may be.
@@ -65,6 +67,7 @@ pub fn Settings.check(self) fails BadSetting {
   check_range("max_lead_s", @max_lead_s, 0.0, longest_s)
   check_range("same_site_m", @same_site_m, 0.0, 10_000.0)
   check_range("pick_error_s", @pick_error_s, 0.001, 10.0)
+  check_range("peak_window_s", @peak_window_s, 0.1, 10.0)
 }
 
 // `whose` goes before each speed's name in the message.

@@ -28,6 +28,15 @@ test "pick_error_s is from 0.001 to 10" {
   }
 }
 
+test "peak_window_s is from 0.1 to 10" {
+  expect Settings { peak_window_s: each(0.1, 10.0) }.check() succeeds
+
+  bad = each(0.0, 0.09, 10.1, F64.nan())
+  expect Settings { peak_window_s: bad }.check() fails BadSetting {
+    message: "peak_window_s is {bad}, and has to be from 0.1 to 10",
+  }
+}
+
 test "a setting has to be a finite number that isn't negative" {
   bad = each(F64.nan(), F64.infinity(), -1.0)
   settings = each(
@@ -46,6 +55,7 @@ test "a setting has to be a finite number that isn't negative" {
     Settings { max_lead_s: bad },
     Settings { same_site_m: bad },
     Settings { pick_error_s: bad },
+    Settings { peak_window_s: bad },
   )
   expect settings.check() fails BadSetting { .. }
 }

@@ -24,6 +24,10 @@ static void test_bad_setup(const Links *links) {
   expect_not_made(quakepick_Picker_with_crust(links_stations(links), &settings, crust),
                   "layer 0's top_km is 1, and has to be 0");
 
+  settings.peak_window_s = 10.1;
+  expect_not_made(quakepick_Picker_new(links_stations(links), &settings),
+                  "peak_window_s is 10.1, and has to be from 0.1 to 10");
+
   settings.speed_error = NAN;
   expect_not_made(quakepick_Picker_new(links_stations(links), &settings),
                   "speed_error is NaN, and has to be from 0 to 0.5");
