@@ -13,7 +13,14 @@ pub data Pick {
   sample: Int,
   // That sample's time, in microseconds since 1970.
   time_us: Int,
+  // The largest high-passed motion of the wave, in whole counts: vertical for a P, and the two
+  // horizontals together for an S. It covers `peak_window_s` from the pick on, and stops short of
+  // the station's next pick or a gap.
+  peak: Int = 0,
 }
+
+// The pick as it's made, grouped and located. It's only given its peak on its way out.
+pub fn Pick.without_peak(self) -> Pick { Pick { ..self, peak: 0 } }
 
 pub spec fn Pick.repeats(self, other: Pick) -> Bool {
   @station == other.station and @phase == other.phase

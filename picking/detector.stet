@@ -21,6 +21,7 @@ pub data Tuning {
   long: Size,
   flat: Size,
   longest_lag: Size,
+  peak_window: Size,
 }
 
 // Live channels do repeat a value now and then, so fewer equal samples than this say nothing.
@@ -35,6 +36,7 @@ pub fn Tuning.new(station: Int, rate_hz: Int, settings: Settings) -> Tuning {
     long: ticks(settings.long_window_s, rate_hz),
     flat: max(ticks(settings.flat_s, rate_hz), fewest_flat_samples),
     longest_lag: ticks(settings.longest_lag_s(), rate_hz),
+    peak_window: ticks(settings.peak_window_s, rate_hz),
   }
 }
 
@@ -44,6 +46,9 @@ fn Tuning.confirmation(self) -> Int { max(@short, @flat) }
 
 // How far before its trigger an onset may be.
 fn Tuning.reach(self) -> Int { 2 * @short }
+
+// No pick or flat stretch that's still to be found starts more than this many samples back.
+pub fn Tuning.hindsight(self) -> Int { @reach() + @confirmation() }
 
 // The samples that have to be kept, for the two windows and for refining an onset.
 fn Tuning.memory(self) -> Int { max(@long + @short, 2 * @reach() + @confirmation() + 1) }
@@ -58,7 +63,7 @@ pub type Detector {
   vertical: HighPass,
   north: HighPass,
   east: HighPass,
-  history: History,
+  pub readonly history: History,
   // The run's start counts as an onset, though it's never picked.
   last_onset: Int,
   last_phase: Phase? = none,
@@ -151,6 +156,9 @@ pub fn Detector.settled_us(self) -> Int {
   next_trigger = @trigger else @history.end()
   @history.time_of(max(next_trigger - @tuning.reach(), @history.first))
 }
+
+// Where the samples so far put the onset of a trigger that's waiting to be confirmed.
+pub fn Detector.unconfirmed_onset(self) -> Int? { @pick_near(try @trigger).sample }
 
 // Compares the short window that ends at the newest sample with the long one before it.
 fn Detector.has_risen(self) -> Bool {

@@ -2,6 +2,7 @@
 
 import ../pick { Pick }
 import ./detector { Counts, Detector, Tuning }
+import ./meter { Meter }
 
 // How long one channel has held its latest value.
 type Hold { value: i32 = 0, length: Int = 0 }
@@ -22,6 +23,7 @@ pub type Stream {
   pub readonly due_us: Int? = none,
   holds: [Hold; 3] = [Hold {}; 3],
   detector: Detector? = none,
+  meter: Meter = Meter(),
   // The time of every sample so far, and every pick. They're for proofs, and take no memory.
   pub readonly times_us: ProofOnly<List<Int>> = proof_only([]),
   pub readonly picks: ProofOnly<List<Pick>> = proof_only([]),
@@ -130,6 +132,7 @@ pub fn Stream.duration_us(self, samples: Int) -> Int {
 }
 
 // Takes a block, and returns the picks that it confirms. They may name samples of earlier blocks.
+// Their peaks come later, from `take_measured`.
 pub fn Stream.push(
   edit self,
   start_us: Int,
@@ -161,7 +164,7 @@ pub fn Stream.push(
       and every pick in result { pick.sample >= old @size + @tuning.long }
   }
 
-  if @join(start_us) == :after_gap { @detector = none }
+  if @join(start_us) == :after_gap { @end_run(@size) }
 
   var picks = List<Pick>()
   for at in 0..vertical.size {
@@ -194,18 +197,35 @@ fn Stream.step(edit self, time_us: Int, counts: Counts) -> Pick? {
   }
 
   // A gap that a digitizer filled with one value has no break in its times, but it's still a gap.
+  var gap_start: Int? = none
   for channel, value in [counts.vertical, counts.north, counts.east] {
-    if @holds[channel].changes_with(value, @tuning.flat) { @detector = none }
+    if @holds[channel].changes_with(value, @tuning.flat) {
+      gap_start = min(gap_start else @size, @size + 1 - @holds[channel].length)
+    }
   }
 
+  if gap_start is some(sample) { @end_run(sample) }
   if @detector is none { @detector = Detector(@tuning, @size, counts) }
   edit detector = @detector else panic("it was just made")
   found = detector.step(time_us, counts)
+  @meter.follow(detector, found)
   @size += 1
   @times_us = proof_only(@times_us + [time_us])
   if found is some(pick) { @picks = proof_only(@picks + [pick]) }
   found
 }
+
+// The step into a gap isn't ground motion, so no wave is measured from `gap_start` on.
+fn Stream.end_run(edit self, gap_start: Int) {
+  if @detector is some(detector) { @meter.stop_at(detector, gap_start) }
+  @detector = none
+}
+
+// The picks whose waves have ended since the last call, with their peaks.
+pub fn Stream.take_measured(edit self) -> List<Pick> { @meter.take_measured() }
+
+// The pick whose wave is still being measured, with the peak that it has if no more samples come.
+pub fn Stream.half_measured(self) -> Pick? { @meter.cut_at(try @detector, @size) }
 
 // No pick that's still to come is earlier than this time. It's none before the first block.
 pub fn Stream.settled_us(self) -> Int? { @detector.map(detector => detector.settled_us()) }
