@@ -173,7 +173,8 @@ fn run(setup: Setup, era: Era, seed: Int, calls: [Call]) -> Int {
   all_reports = reports + [picker.finish()]
   events = all_reports.flat_map(report => report.events)
   picks = all_reports.flat_map(report => report.unmatched) + events.flat_map(event => event.picks)
-  expect in_order(picks) == in_order(logs.flat_map(log => log.picks))
+  expect in_order(picks).map(pick => pick.without_peak())
+    == in_order(logs.flat_map(log => log.picks))
 
   for pick in picks {
     log = logs[pick.station]

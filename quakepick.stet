@@ -1,5 +1,5 @@
-// Marks P and S arrivals in streaming ground motion, groups them into earthquakes, and locates
-// those.
+// Marks and measures P and S arrivals in streaming ground motion, groups them into earthquakes, and
+// locates those.
 //
 // Every time is in microseconds since 1970. The library never reads a clock, so an archive can be
 // replayed at any speed.
@@ -10,6 +10,7 @@ import ./grouping/sites { are_neighbors, site_numbers }
 import ./layer { Layer, check_layers, is_allowed }
 import ./locating/catalog { Catalog }
 import ./locating/locator { Locator, is_located }
+import ./outbox { Outbox }
 import ./pick { Pick }
 import ./picking/detector { Tuning }
 import ./picking/stream { Stream, adds_block, is_clear_of_restarts }
@@ -51,6 +52,7 @@ pub type Picker {
   grouper: Grouper,
   locator: Locator,
   catalog: Catalog = Catalog(),
+  outbox: Outbox = Outbox(),
   // What every poll has returned. It's for proofs, and takes no memory.
   reports: ProofOnly<List<Report>> = proof_only([]),
 }
@@ -217,7 +219,9 @@ export fn Picker.push(edit self, block: Block, now_us: Int) -> Int fails Refusal
   edit stream = @streams[block.station]
   first_sample = stream.size
   if not block.vertical.is_empty() {
-    @grouper.add(stream.push(block.start_us, block.vertical, block.north, block.east))
+    picks = stream.push(block.start_us, block.vertical, block.north, block.east)
+    @grouper.add(picks)
+    @outbox.note(picks, stream.take_measured(), now_us)
   }
 
   first_sample
@@ -238,8 +242,8 @@ fn Picker.refusal(self, block: Block, now_us: Int) -> Refusal? {
   if stream.join(block.start_us) == :overlaps { :overlaps } else { none }
 }
 
-// Returns what has been decided since the last poll. Call it every second or so, even if no data
-// has come, since that's how the picker stops waiting for a silent station.
+// Returns what has been decided and measured since the last poll. Call it every second or so, even
+// if no data has come, since that's how the picker stops waiting for a silent station.
 export fn Picker.poll(edit self, now_us: Int) -> Report {
   claim terminates
   claim result.fits_distances((old @grouper).undecided(), @settings, @grouper.locations)
@@ -270,10 +274,11 @@ export fn Picker.poll(edit self, now_us: Int) -> Report {
   settled_us = @streams.map(stream => stream.settled_us() else -farthest_us).min() else 0
   delay_us = microseconds(@settings.max_delay_s)
   until_us = if now_us > settled_us + delay_us { now_us - delay_us } else { settled_us }
-  var report = @grouper.decide(until_us)
-  @locator.locate_events(edit report, @grouper.locations)
-  @catalog.drop_repeats(edit report, @locator, @settings, @grouper.locations)
-  @catalog.release(edit report, @settings, until_us)
+  var decided = @grouper.decide(until_us)
+  @locator.locate_events(edit decided, @grouper.locations)
+  @catalog.drop_repeats(edit decided, @locator, @settings, @grouper.locations)
+  @catalog.release(edit decided, @settings, until_us)
+  report = @outbox.release(decided, @streams, now_us)
   @reports = proof_only(@reports + [report])
   report
 }
@@ -310,5 +315,5 @@ export fn Picker.finish(take self) -> Report {
   var catalog = take @catalog
   catalog.drop_repeats(edit report, @locator, @settings, grouper.locations)
   catalog.release(edit report, @settings, Int.max_value())
-  report
+  (take @outbox).finish(report, @streams)
 }

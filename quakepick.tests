@@ -158,7 +158,7 @@ test "a bad block is refused, and the stream goes on as if it hadn't come" {
   expect picker.push(Block { ..good, start_us: 9_990_000 }, now_us) fails :overlaps
 
   picker.push_part(0, recording, 1000, 2000)
-  expect picker.finish().unmatched
+  expect picker.finish().unmatched.map(pick => pick.without_peak())
     == [Pick { station: 0, phase: Phase.p, sample: 1200, time_us: 12 * second }]
 }
 

@@ -227,5 +227,8 @@ pub fn Stream.take_measured(edit self) -> List<Pick> { @meter.take_measured() }
 // The pick whose wave is still being measured, with the peak that it has if no more samples come.
 pub fn Stream.half_measured(self) -> Pick? { @meter.cut_at(try @detector, @size) }
 
+// How long after its pick's time a wave has been measured, if the samples keep coming.
+pub fn Stream.measuring_us(self) -> Int { @duration_us(@tuning.peak_window + @tuning.hindsight()) }
+
 // No pick that's still to come is earlier than this time. It's none before the first block.
 pub fn Stream.settled_us(self) -> Int? { @detector.map(detector => detector.settled_us()) }
