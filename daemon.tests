@@ -180,6 +180,9 @@ fn run(setup: Setup, era: Era, seed: Int, calls: [Call]) -> Int {
     log = logs[pick.station]
     expect pick.time_us == log.times_us[pick.sample]
 
+    // The filter can't give much more than the whole span of two channels' counts.
+    expect 0 <= pick.peak < 1 << 34
+
     // The long window is one second, and a flat stretch is never less than 8 samples.
     rate_hz = rates[pick.station]
     flat = max(whole((settings.flat_s * F64(rate_hz)).round()), 8)

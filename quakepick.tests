@@ -207,6 +207,7 @@ test "settings at the ends of their ranges don't make it panic" {
     Settings { p_speed_km_s: 0.1, s_speed_km_s: 0.05, max_range_km: 20_000.0 },
     Settings { tolerance_s: each(0.001, 1e6), speed_error: 0.5 },
     Settings { max_range_km: 0.001, max_delay_s: 0.0, max_lead_s: 0.0 },
+    Settings { peak_window_s: each(0.1, 10.0), max_delay_s: each(0.0, 1e6) },
   )
   var picker = new_picker(3, settings)
   picker.push_all(recordings_of([Quake { time_s: 3.0 }], 3, 16))

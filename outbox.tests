@@ -1,0 +1,211 @@
+// When picks come out, and with what peaks, as links lag, stall and drop.
+
+import random
+import ./grouping/geometry { Location }
+import ./grouping/grouper { Grouper }
+import ./peaks { earthquake, new_picker, places, report_of }
+import ./picking/detector { Tuning }
+import ./quakepick { Block, Picker }
+import ./settings { Settings }
+import ./sines { expect_peaks, expect_true_peaks, record_sines, slow_p, usual_p, usual_s }
+import ./synthetic { Recording }
+
+// Times here are counted in samples, of which there are 100 a second.
+const sample_us = 10_000
+
+// Picks are decided about a second after their time, so they do have to wait for their peaks.
+const hasty = Settings { max_range_km: 0.1 }
+
+fn part(station: Int, recording: Recording, from: Int, to: Int) -> Block {
+  Block {
+    station,
+    start_us: from * sample_us,
+    vertical: recording.vertical[from..to],
+    north: recording.north[from..to],
+    east: recording.east[from..to],
+  }
+}
+
+// A station's samples come `lag` late. Those from `stall` on are held up for `stalled_for` more.
+data Link { recording: Recording, lag: Int = 0, stall: Int = 0, stalled_for: Int = 0 }
+
+fn Link.sent_by(self, now: Int) -> Int {
+  recorded = (now - @lag).clamp(0, @recording.vertical.size)
+  if now - @lag < @stall + @stalled_for { min(recorded, @stall) } else { recorded }
+}
+
+// The picks of each event and each unmatched pick, with the time of the poll that gave them.
+data Timeline { events: List<(Int, List<Pick>)> = [], unmatched: List<(Int, Pick)> = [] }
+
+fn Timeline.add(edit self, now: Int, report: Report) {
+  for event in report.events { @events.push((now, event.picks)) }
+  for pick in report.unmatched { @unmatched.push((now, pick)) }
+}
+
+fn Timeline.picks(self) -> List<Pick> {
+  @events.flat_map(((_, picks)) => picks) + @unmatched.map(((_, pick)) => pick)
+}
+
+// Pushes and polls ten times a second. The second timeline is from picking and grouping alone, with
+// the default window, and shows what would come out if there were no peaks.
+fn live(links: [Link], settings: Settings) -> (Timeline, Timeline) {
+  plain = Settings { ..settings, peak_window_s: 2.0 }
+  locations = List.filled_by(links.size, at => Location(places[at].0, places[at].1, 0.0, at))
+  var streams = List.filled_by(links.size, station => Stream(Tuning(station, 100, plain)))
+  var picker = new_picker(links.size, settings), grouper = Grouper(plain, locations)
+  var timeline = Timeline {}, unmeasured = Timeline {}
+  for now in 10..30_000 by 10 {
+    now_us = now * sample_us
+    for station, link in links {
+      block = part(station, link.recording, streams[station].size, link.sent_by(now))
+      if block.vertical.is_empty() { continue }
+
+      _ = picker.push(block, now_us)
+      grouper.add(streams[station].push(block.start_us, block.vertical, block.north, block.east))
+    }
+
+    settled_us = streams.map(stream => stream.settled_us() else Int.min_value()).min() else 0
+    timeline.add(now, picker.poll(now_us))
+    unmeasured.add(now, grouper.decide(max(settled_us, now_us - microseconds(plain.max_delay_s))))
+  }
+
+  expect picker.finish() == Report {}
+  (timeline, unmeasured)
+}
+
+// The same things come out in the same order, and each is at most this much later.
+fn Timeline.expect_within(self, most: Int, unmeasured: Timeline) {
+  expect @events.map(((_, picks)) => picks.size)
+    == unmeasured.events.map(((_, picks)) => picks.size)
+  expect @picks().map(pick => pick.without_peak()) == unmeasured.picks()
+  for at, (now, _) in @events { expect 0 <= now - unmeasured.events[at].0 <= most }
+  for at, (now, _) in @unmatched { expect 0 <= now - unmeasured.unmatched[at].0 <= most }
+}
+
+test "however late a link is, peaks are whole, change no event and delay by about the window" {
+  (peak_window_s, window) = each((0.1, 10), (2.0, 200), (10.0, 1000))
+  (max_delay_s, lag) = each((60.0, 0), (60.0, 5900), (60.0, 6100), (60.0, 9000), (0.5, 0), (0.0, 0))
+  settings = Settings { max_range_km: each(0.1, 60.0), max_delay_s, peak_window_s }
+  recordings = earthquake()
+  links =
+    List.filled_by(4, at => Link { recording: recordings[at], lag: if at == 1 { lag } else { 0 } })
+  (timeline, unmeasured) = live(links, settings)
+  timeline.expect_within(window + 60, unmeasured)
+  expect timeline.picks().size == 8
+  for station, recording in recordings {
+    own = timeline.picks().filter(pick => pick.station == station)
+    expect_true_peaks(own, recording, 100, peak_window_s)
+  }
+}
+
+test "an event waits for its last wave" {
+  // With waves this fast, an event is decided about 2 s after its first pick.
+  settings = Settings {
+    max_range_km: 50.0,
+    p_speed_km_s: 100.0,
+    s_speed_km_s: 90.0,
+    min_stations: 2,
+    min_pairs: 0,
+    min_picks: 2,
+    peak_window_s: 10.0,
+  }
+
+  links = [0, 1].map(seed => Link { recording: record_sines([slow_p], seed) })
+  (timeline, unmeasured) = live(links, settings)
+  timeline.expect_within(1000, unmeasured)
+  expect timeline.events.size == 1 and timeline.events[0].0 > unmeasured.events[0].0
+  expect_peaks(timeline.picks(), [397_000, 397_000])
+}
+
+test "a station that dies in a wave keeps its pick in the event, with the peak so far" {
+  var links = earthquake().map(recording => Link { recording })
+
+  // Its S comes at sample 3379, and is still growing when the samples stop.
+  edit dead = links[3].recording
+  dead.vertical.truncate(3420)
+  dead.north.truncate(3420)
+  dead.east.truncate(3420)
+  peak_window_s = each(2.0, 10.0)
+  (timeline, unmeasured) = live(links, Settings { peak_window_s })
+  timeline.expect_within(0, unmeasured)
+  expect timeline.events.size == 1 and timeline.unmatched == []
+  own = timeline.picks().filter(pick => pick.station == 3)
+  expect own.size == 2
+  expect_true_peaks(own, links[3].recording, 100, peak_window_s)
+}
+
+test "a late station that dies in a wave is waited for about as long as the window" {
+  link = Link { recording: record_sines([slow_p], length_s: 21), lag: 9000 }
+  (timeline, unmeasured) = live([link], Settings {})
+  timeline.expect_within(290, unmeasured)
+  expect_peaks(timeline.picks(), [96_400])
+}
+
+test "a stalled link is waited for while the rest of the wave can come on time" {
+  (stalled_for, peak) = each((5800, 397_000), (9000, 196_000))
+  link = Link { recording: record_sines([slow_p]), stall: 2202, stalled_for }
+  (timeline, _) = live([link], Settings { ..hasty, peak_window_s: 10.0 })
+  expect_peaks(timeline.picks(), [peak])
+  expect timeline.unmatched[0].0 <= timeline.unmatched[0].1.sample + 6000 + 1100
+}
+
+test "a P isn't given the size of an S that's only picked after a long stall" {
+  recording = record_sines([usual_p(20.0), usual_s(21.2)])
+  link = Link { recording, stall: each(2110, 2125, 2145, 2160), stalled_for: 20_000 }
+  picks = live([link], Settings {}).0.picks()
+  expect picks.size == 2
+  expect_peaks(picks[..1], [9900])
+}
+
+test "one poll is enough for a station that has long been silent" {
+  var picker = new_picker(1)
+  _ = picker.push(part(0, record_sines([slow_p]), 0, 2100), 21_000_000)
+  expect_peaks(picker.poll(each(160_000_000, Int.max_value())).unmatched, [96_400])
+}
+
+test "a wild clock reading in a push holds nothing back for good" {
+  var picker = new_picker(1)
+  _ = picker.push(part(0, record_sines([slow_p]), 0, 2100), Int.max_value())
+  expect picker.poll(160_000_000) == Report {}
+  expect_peaks(picker.poll(163_000_000).unmatched, [96_400])
+}
+
+test "the window changes no event, range or location" {
+  usual = report_of(earthquake()).events
+  [event] = report_of(earthquake(), Settings { peak_window_s: each(0.1, 10.0) }).events else {
+    panic("it has one event")
+  }
+
+  expect event.location is not none and [Event { ..event, picks: usual[0].picks }] == usual
+  expect event.picks.map(pick => pick.without_peak())
+    == usual[0].picks.map(pick => pick.without_peak())
+}
+
+test "blocks, their order and the polls change no peak, while picks wait for them" (seed: Int) {
+  var rng = random.new(seed)
+  settings = Settings { ..hasty, peak_window_s: 0.1 + 9.9 * rng.float() }
+  recordings = earthquake()
+  var picker = new_picker(4, settings), sent = [0; 4], picks = List<Pick>()
+  while sent.any(count => count < 6000) {
+    station = rng.below(4)
+    to = min(sent[station] + rng.below(200), 6000)
+    _ = picker.push(part(station, recordings[station], sent[station], to), 60_000_000)
+    sent[station] = to
+    if rng.chance(0.5) { picks.extend(picker.poll(60_000_000).unmatched) }
+  }
+
+  expect picks + picker.finish().unmatched == report_of(recordings, settings).unmatched
+}
+
+test "nothing is kept of a pick that has come out, even if the rest of its wave comes later" {
+  recording = record_sines([usual_p(10.0), slow_p])
+  var streams = [Stream(Tuning(0, 100, Settings {}))], outbox = Outbox()
+  for (from, to) in [(0, 2100), (2100, 6000)] {
+    Block { start_us, vertical, north, east, .. } = part(0, recording, from, to)
+    unmatched = streams[0].push(start_us, vertical, north, east)
+    outbox.note(unmatched, streams[0].take_measured(), 0)
+    expect outbox.release(Report { unmatched }, streams, Int.max_value()).unmatched.size
+      == if from == 0 { 2 } else { 0 }
+    expect outbox.held == Report {} and outbox.measuring.is_empty() and outbox.measured.is_empty()
+  }
+}
