@@ -9,9 +9,9 @@
 static double seconds(int64_t time_us) { return (double)(time_us - START_US) / SECOND_US; }
 
 static void print_pick(const quakepick_Pick *pick) {
-  printf("%c at station %" PRId64 ", sample %" PRId64 ", %.2f s\n",
+  printf("%c at station %" PRId64 ", sample %" PRId64 ", %.2f s, peak %" PRId64 "\n",
          pick->phase == quakepick_Phase_p ? 'P' : 'S', pick->station, pick->sample,
-         seconds(pick->time_us));
+         seconds(pick->time_us), pick->peak);
 }
 
 static void print_location(const quakepick_Hypocenter *location) {
