@@ -4,7 +4,7 @@
 // late for its event. This comes last and tells the other stages nothing.
 
 import ./grouping/event { Event }
-import ./grouping/grouper { Report }
+import ./grouping/grouper { Report, copies }
 import ./pick { Pick }
 import ./picking/stream { Stream }
 import ./settings { microseconds }
@@ -15,14 +15,45 @@ pub type Outbox {
   pub readonly held: Report = Report {},
   // Each pick that hasn't been reported is in one of these two. The first has the caller's time
   // when the pick was made, and the second has its peak.
-  measuring: Map<Pick, Int> = Map(),
+  pub readonly measuring: Map<Pick, Int> = Map(),
   measured: Map<Pick, Int> = Map(),
 }
+  claim every pick, _ in @measured { pick.peak == 0 }
 
 pub fn Outbox.new() -> Outbox { Outbox {} }
 
+pub spec fn without_peaks(picks: [Pick]) -> [Pick] { picks.map(pick => pick.without_peak()) }
+
+// Counts a pick among those that are reported, whatever peak it has been given.
+pub spec fn measured_copies(report: Report, pick: Pick) -> Int {
+  claim result >= 0
+
+  copies(without_peaks(report.unmatched), pick)
+    + report.events.sum(event => copies(without_peaks(event.picks), pick))
+}
+
+// The two differ in nothing but their picks' peaks.
+pub spec fn adds_only_peaks(after: Report, before: Report) -> Bool {
+  without_peaks(after.unmatched) == before.unmatched
+    and after.events.size == before.events.size
+    and every at, event in after.events {
+      without_peaks(event.picks) == before.events[at].picks
+        and identical(event, Event { ..before.events[at], picks: event.picks })
+    }
+}
+
+// The pick's wave isn't all in, and the time that the rest of it is given hasn't run out.
+pub spec fn Outbox.may_wait(self, pick: Pick, streams: [Stream], now_us: Int) -> Bool {
+  made_us = @measuring.get(pick) else return false
+  stream = streams.get(pick.station) else return false
+  on_time_us = pick.time_us + microseconds(stream.tuning.settings.max_delay_s)
+  now_us < max(on_time_us, min(made_us, now_us)) + stream.measuring_us()
+}
+
 // Takes what a push has led to: new picks, and picks whose waves have ended, with their peaks.
 pub fn Outbox.note(edit self, made: [Pick], measured: [Pick], now_us: Int) {
+  claim identical(@held, old @held)
+
   for pick in made { @measuring[pick] = now_us }
   for pick in measured {
     // It's gone if it was reported without the rest of its wave.
@@ -32,28 +63,45 @@ pub fn Outbox.note(edit self, made: [Pick], measured: [Pick], now_us: Int) {
   }
 }
 
-// Takes what has just been decided, and returns all that needn't wait any longer.
-pub fn Outbox.release(edit self, decided: Report, streams: [Stream], now_us: Int) -> Report {
+// Takes what has just been decided, and leaves in the report all that needn't wait any longer.
+pub fn Outbox.release(edit self, edit report: Report, streams: [Stream], now_us: Int) {
+  // Nothing is lost, made up, changed or moved out of its turn.
+  claim identical(report.events + @held.events, old @held.events + (old report).events)
+  claim report.unmatched + @held.unmatched == old @held.unmatched + (old report).unmatched
+  claim every pick: Pick {
+    report.copies_of(pick) + @held.copies_of(pick)
+      == (old @held).copies_of(pick) + (old report).copies_of(pick)
+  }
+
+  claim if @held.events.first() is some(event) {
+    any pick in event.picks { (old self).may_wait(pick, streams, now_us) }
+  }
+
+  claim if @held.unmatched.first() is some(pick) { (old self).may_wait(pick, streams, now_us) }
+
   // Otherwise one wild clock reading in a push could hold everything back for good.
   for _, edit made_us in @measuring { made_us = min(made_us, now_us) }
 
-  events = @held.events + decided.events
-  unmatched = @held.unmatched + decided.unmatched
-  event_count = events.find_where(event => event.picks.any(pick => @waits(pick, streams, now_us)))
-    else events.size
-  pick_count = unmatched.find_where(pick => @waits(pick, streams, now_us)) else unmatched.size
-  @held = Report { events: events[event_count..], unmatched: unmatched[pick_count..] }
-  @with_peaks(Report { events: events[..event_count], unmatched: unmatched[..pick_count] }, streams)
-}
-
-// Returns all that's held or has just been decided, for when no more samples will come.
-pub fn Outbox.finish(take self, decided: Report, streams: [Stream]) -> Report {
-  all = Report {
-    events: @held.events + decided.events,
-    unmatched: @held.unmatched + decided.unmatched,
+  @release_all(edit report)
+  if report.events.find_where(event => event.picks.any(pick => @waits(pick, streams, now_us)))
+      is some(at) {
+    @held.events = report.events.split_off(at)
   }
 
-  @with_peaks(all, streams)
+  if report.unmatched.find_where(pick => @waits(pick, streams, now_us)) is some(at) {
+    @held.unmatched = report.unmatched.split_off(at)
+  }
+}
+
+// Puts all that's held in front of what has just been decided.
+pub fn Outbox.release_all(edit self, edit report: Report) {
+  claim every pick: Pick {
+    report.copies_of(pick) == (old @held).copies_of(pick) + (old report).copies_of(pick)
+  }
+
+  @held.events.extend(report.events)
+  @held.unmatched.extend(report.unmatched)
+  report = replace(edit @held, Report {})
 }
 
 // The rest of a wave is waited for while it can still come on time. A station that's already later
@@ -65,17 +113,32 @@ fn Outbox.waits(self, pick: Pick, streams: [Stream], now_us: Int) -> Bool {
   i128(now_us) - from_us < stream.measuring_us()
 }
 
-fn Outbox.with_peaks(edit self, take report: Report, streams: [Stream]) -> Report {
+// Gives the released picks their peaks, and forgets them.
+pub fn Outbox.add_peaks(edit self, edit report: Report, streams: [Stream]) {
+  claim identical(@held, old @held) and adds_only_peaks(report, old report)
+  claim every pick: Pick {
+    measured_copies(report, pick) == (old report).copies_of(pick)
+  }
+
   for edit event in report.events { @fill_in(edit event.picks, streams) }
   @fill_in(edit report.unmatched, streams)
-  report
 }
 
 fn Outbox.fill_in(edit self, edit picks: List<Pick>, streams: [Stream]) {
-  for edit pick in picks { pick.peak = @take_peak(pick, streams) }
+  claim identical(@held, old @held) and without_peaks(picks) == old picks
+
+  for at, edit pick in picks {
+    invariant identical(@held, old @held) and picks.size == (old picks).size
+    invariant every done in 0..at { picks[done].without_peak() == (old picks)[done] }
+    invariant every left in at..picks.size { picks[left] == (old picks)[left] }
+
+    pick.peak = @take_peak(pick, streams)
+  }
 }
 
 fn Outbox.take_peak(edit self, pick: Pick, streams: [Stream]) -> Int {
+  claim identical(@held, old @held) and pick.peak == 0
+
   if @measured.swap_remove(pick) is some(peak) { return peak }
 
   @measuring.swap_remove(pick)

@@ -204,8 +204,10 @@ test "nothing is kept of a pick that has come out, even if the rest of its wave 
     Block { start_us, vertical, north, east, .. } = part(0, recording, from, to)
     unmatched = streams[0].push(start_us, vertical, north, east)
     outbox.note(unmatched, streams[0].take_measured(), 0)
-    expect outbox.release(Report { unmatched }, streams, Int.max_value()).unmatched.size
-      == if from == 0 { 2 } else { 0 }
+    var report = Report { unmatched }
+    outbox.release(edit report, streams, Int.max_value())
+    outbox.add_peaks(edit report, streams)
+    expect report.unmatched.size == if from == 0 { 2 } else { 0 }
     expect outbox.held == Report {} and outbox.measuring.is_empty() and outbox.measured.is_empty()
   }
 }

@@ -4,13 +4,19 @@
 // Every time is in microseconds since 1970. The library never reads a clock, so an archive can be
 // replayed at any speed.
 
-import ./grouping/geometry { Location }
+part proofs/quakepick
+
+import ./grouping/event {
+  Event, accounts_for, completes_pair, has_no_repeat, meets_minimums, no_more_sites, site_count,
+  site_of, spans_two_sites,
+}
+import ./grouping/geometry { Location, Point }
 import ./grouping/grouper { Grouper, Report, copies }
 import ./grouping/sites { are_neighbors, site_numbers }
 import ./layer { Layer, check_layers, is_allowed }
 import ./locating/catalog { Catalog }
-import ./locating/locator { Locator, is_located }
-import ./outbox { Outbox }
+import ./locating/locator { Locator, are_enough, is_located }
+import ./outbox { Outbox, adds_only_peaks, measured_copies, without_peaks }
 import ./pick { Pick }
 import ./picking/detector { Tuning }
 import ./picking/stream { Stream, adds_block, is_clear_of_restarts }
@@ -55,6 +61,8 @@ pub type Picker {
   outbox: Outbox = Outbox(),
   // What every poll has returned. It's for proofs, and takes no memory.
   reports: ProofOnly<List<Report>> = proof_only([]),
+  // The picks that were undecided when the outbox's events were made. It's for proofs too.
+  anchors: ProofOnly<List<Pick>> = proof_only([]),
 }
   claim identical(@grouper.settings, @settings)
   claim every method {
@@ -69,6 +77,10 @@ pub type Picker {
     every time_us in stream.times_us { time_us <= farthest_us }
   }
 
+  claim every stream in @streams { identical(stream.tuning.settings, @settings) }
+  claim is_sound(@outbox.held, @anchors, @settings, @grouper.locations)
+  claim if @outbox.held.events.is_empty() { @anchors.is_empty() }
+
   // A pick that a station has made has either been reported once, or is still waiting.
   claim every pick: Pick {
     @times_reported(pick) + @times_waiting(pick) == if @has_picked(pick) { 1 } else { 0 }
@@ -81,11 +93,11 @@ spec fn Picker.has_picked(self, pick: Pick) -> Bool {
 spec fn Picker.times_reported(self, pick: Pick) -> Int {
   claim result >= 0
 
-  @reports.sum(report => report.copies_of(pick))
+  @reports.sum(report => measured_copies(report, pick))
 }
 
 spec fn Picker.times_waiting(self, pick: Pick) -> Int {
-  @grouper.copies_of(pick) + @catalog.copies_of(pick)
+  @grouper.copies_of(pick) + @catalog.copies_of(pick) + @outbox.held.copies_of(pick)
 }
 
 // The pick names a sample that its station has pushed, and has that sample's time.
@@ -246,39 +258,66 @@ fn Picker.refusal(self, block: Block, now_us: Int) -> Refusal? {
 // if no data has come, since that's how the picker stops waiting for a silent station.
 export fn Picker.poll(edit self, now_us: Int) -> Report {
   claim terminates
-  claim result.fits_distances((old @grouper).undecided(), @settings, @grouper.locations)
+  claim result.fits_distances(
+    old @anchors + (old @grouper).undecided(),
+    @settings,
+    @grouper.locations,
+  )
   claim result.has_no_lone_site(@grouper.locations)
     and result.meets_minimums(@settings, @grouper.locations)
   claim is_located(result, @grouper.locations)
   claim every pick: Pick {
-    result.copies_of(pick) + @times_waiting(pick) == (old self).times_waiting(pick)
+    measured_copies(result, pick) + @times_waiting(pick) == (old self).times_waiting(pick)
   }
 
   claim identical(@streams, old @streams) and identical(@reports, old @reports + [result])
 
   // It reports only picks that were made, and none of them twice or for a second time.
   claim every pick: Pick {
-    if result.copies_of(pick) > 0 {
+    if measured_copies(result, pick) > 0 {
       @has_picked(pick)
         and @is_exact(pick)
         and @is_after_warm_up(pick)
-        and (old self).times_reported(pick) + result.copies_of(pick) == 1
+        and (old self).times_reported(pick) + measured_copies(result, pick) == 1
     }
   }
 
-  // Even if a station is silent, it holds a pick for only so long.
+  // Even if a station is silent, it leaves a pick undecided for only so long.
   claim every pick in @grouper.undecided() + @catalog.held {
     pick.time_us + microseconds(@settings.max_delay_s) + @grouper.wait_us() >= now_us
   }
 
+  // What's decided is only held back by a wave that's still being measured, and not for good.
+  claim if @outbox.held.events.first() is some(event) {
+    any pick in event.picks { (old @outbox).may_wait(pick, @streams, now_us) }
+  }
+
+  claim if @outbox.held.unmatched.first() is some(pick) {
+    (old @outbox).may_wait(pick, @streams, now_us)
+  }
+
+  spec known = @anchors + @grouper.undecided()
   settled_us = @streams.map(stream => stream.settled_us() else -farthest_us).min() else 0
   delay_us = microseconds(@settings.max_delay_s)
   until_us = if now_us > settled_us + delay_us { now_us - delay_us } else { settled_us }
-  var decided = @grouper.decide(until_us)
-  @locator.locate_events(edit decided, @grouper.locations)
-  @catalog.drop_repeats(edit decided, @locator, @settings, @grouper.locations)
-  @catalog.release(edit decided, @settings, until_us)
-  report = @outbox.release(decided, @streams, now_us)
+  var report = @grouper.decide(until_us)
+  @locator.locate_events(edit report, @grouper.locations)
+  @catalog.drop_repeats(edit report, @locator, @settings, @grouper.locations)
+  @catalog.release(edit report, @settings, until_us)
+  prove is_sound(report, known, @settings, @grouper.locations)
+  prove is_sound(@outbox.held, known, @settings, @grouper.locations)
+  spec earlier = @outbox.held
+  spec decided = report
+  @outbox.release(edit report, @streams, now_us)
+  proof parts_stay_sound(
+    earlier, decided, report, @outbox.held, known, @settings, @grouper.locations,
+  )
+  spec released = report
+  @outbox.add_peaks(edit report, @streams)
+  prove is_sound(released, known, @settings, @grouper.locations)
+  proof peaks_keep_events_sound(report, released, @settings, @grouper.locations)
+  prove report.fits_distances(known, @settings, @grouper.locations)
+  @anchors = proof_only(if @outbox.held.events.is_empty() { [] } else { known })
   @reports = proof_only(@reports + [report])
   report
 }
@@ -286,22 +325,23 @@ export fn Picker.poll(edit self, now_us: Int) -> Report {
 // Decides all the remaining picks without waiting for more data, and frees the picker.
 export fn Picker.finish(take self) -> Report {
   claim terminates
-  claim result.fits_distances(@grouper.undecided(), @settings, @grouper.locations)
+  claim result.fits_distances(@anchors + @grouper.undecided(), @settings, @grouper.locations)
   claim result.has_no_lone_site(@grouper.locations)
     and result.meets_minimums(@settings, @grouper.locations)
   claim is_located(result, @grouper.locations)
   claim every pick: Pick {
-    if result.copies_of(pick) > 0 {
+    if measured_copies(result, pick) > 0 {
       (old self).is_exact(pick) and (old self).is_after_warm_up(pick)
     }
   }
 
   // With this report, each pick that was made has come out exactly once, and nothing else has.
   claim every pick: Pick {
-    (old self).times_reported(pick) + result.copies_of(pick)
+    (old self).times_reported(pick) + measured_copies(result, pick)
       == if (old self).has_picked(pick) { 1 } else { 0 }
   }
 
+  spec known = @anchors + @grouper.undecided()
   var grouper = take @grouper
   var report = grouper.decide(Int.max_value())
 
@@ -315,5 +355,14 @@ export fn Picker.finish(take self) -> Report {
   var catalog = take @catalog
   catalog.drop_repeats(edit report, @locator, @settings, grouper.locations)
   catalog.release(edit report, @settings, Int.max_value())
-  (take @outbox).finish(report, @streams)
+  var outbox = take @outbox
+  prove is_sound(report, known, grouper.settings, grouper.locations)
+  prove is_sound(outbox.held, known, grouper.settings, grouper.locations)
+  outbox.release_all(edit report)
+  spec released = report
+  outbox.add_peaks(edit report, @streams)
+  prove is_sound(released, known, grouper.settings, grouper.locations)
+  proof peaks_keep_events_sound(report, released, grouper.settings, grouper.locations)
+  prove report.fits_distances(known, grouper.settings, grouper.locations)
+  report
 }
