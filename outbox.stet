@@ -128,9 +128,7 @@ fn Outbox.fill_in(edit self, edit picks: List<Pick>, streams: [Stream]) {
   claim identical(@held, old @held) and without_peaks(picks) == old picks
 
   for at, edit pick in picks {
-    invariant identical(@held, old @held) and picks.size == (old picks).size
     invariant every done in 0..at { picks[done].without_peak() == (old picks)[done] }
-    invariant every left in at..picks.size { picks[left] == (old picks)[left] }
 
     pick.peak = @take_peak(pick, streams)
   }

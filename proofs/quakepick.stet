@@ -87,14 +87,6 @@ proof fn peaks_keep_events_sound(
   }
 
   prove every at in 0..after.events.size {
-    without_peaks(after.events[at].picks) == before.events[at].picks
-  }
-
-  prove every at in 0..after.events.size {
-    meets_minimums(before.events[at].picks, settings, locations)
-  }
-
-  prove every at in 0..after.events.size {
     meets_minimums(after.events[at].picks, settings, locations)
       and spans_two_sites(after.events[at].picks, locations)
       and are_enough(after.events[at].picks, locations)
