@@ -2,7 +2,8 @@
 
 A library for a C acquisition daemon. It marks P and S arrivals in streaming three-channel ground
 motion, groups the stations that agree into events, and reports each event's picks and rough ranges,
-along with the picks that fit nothing. It locates each event, and says how far to trust that.
+along with the picks that fit nothing. It says how large each picked wave is. It locates each event,
+and says how far to trust that.
 
 ## Build it and run the demo
 
@@ -15,11 +16,11 @@ The demo streams two overlapping earthquakes, a rockfall at one station and a dr
     event at 19.9 s
       located at -31.552, -71.304, 24.4 km deep, at 20.08 s
       within 1.3 km on the map and 1.6 km in depth, rms 0.05 s, gap 194 degrees
-      P at station 1, sample 2419, 24.19 s
+      P at station 1, sample 2419, 24.19 s, peak 991
       ...
       about 25 km from station 1
       ...
-    unmatched S at station 0, sample 7005, 70.05 s
+    unmatched S at station 0, sample 7005, 70.05 s, peak 6927
 
 ## Calling it
 
@@ -32,7 +33,7 @@ and setting. Times are microseconds since 1970, and samples are 32-bit counts.
 | `quakepick_Picker_new` | Takes the stations' positions and sample rates, or says which number is wrong. |
 | `quakepick_Picker_with_crust` | Does the same, and takes the layers that events are located in. They also keep repeats out. |
 | `quakepick_Picker_push` | Takes a block of any length from one station, or says why not. |
-| `quakepick_Picker_poll` | Returns newly decided events and unmatched picks. Call it about once a second. |
+| `quakepick_Picker_poll` | Returns newly decided events and unmatched picks, with their peaks. Call it about once a second. |
 | `quakepick_Picker_finish` | Decides the rest, and frees the picker. |
 
 Free each report with `quakepick_drop_Report`, and use a picker from one thread at a time. Leave lost
@@ -51,6 +52,27 @@ long, and `high_pass_hz` at most a quarter of the rate.
 **Data that's over `max_delay_s` late gives no events,** even after an outage of the whole network. Its
 picks come out unmatched. If your links backfill, raise that setting to cover them, or replay the
 data through a new picker.
+
+## Peaks
+
+Every pick has a `peak`, in an event or unmatched. It's the largest motion that its wave reaches, in
+whole counts, as a 64-bit integer. That's after the high-pass filter that picking uses, so a sensor's
+offset and the ocean swell don't count, and motion near or below `high_pass_hz` reads low.
+
+- **For a P,** the motion is the vertical channel's, without its sign. **For an S,** it's the square
+  root of north squared plus east squared, at one sample.
+- **It's measured** at the pick's own sample, and for `peak_window_s` after it, to the nearest sample.
+  That's 2 by default, and can be from 0.1 to 10. Raise it for large earthquakes, whose waves are
+  still growing after 2 s.
+- **It stops short** of the station's next pick, so a near station's P isn't given the size of its S.
+  A wave that gets no pick of its own does count, and so do noise and an earlier wave's coda.
+- **It also stops** at a gap, at a channel that goes flat or clips, and at the end of the data. The
+  peak is then that of the samples before, and nothing marks it as cut short.
+
+Peaks and their window have no say in what's picked, grouped or located. With the default settings,
+they seldom delay anything either, since grouping takes far longer. What's decided sooner, such as a
+late pick, waits for its peak: up to `peak_window_s`, and 0.9 s more by default. If a station stalls
+in the middle of a wave, the rest is waited for until it's `max_delay_s` late (see NOTES.md).
 
 ## Several sensors at one site
 
@@ -138,7 +160,7 @@ over 1% less for one.
 - **Picking** (picking/). Each channel is high-pass filtered. A rise of short-term over long-term
   energy triggers, and Akaike's criterion places the onset. After a P, the horizontal channels are
   watched for the S. The long window restarts at each onset, so picking goes on in a coda. A wave
-  that's still building up isn't picked again.
+  that's still building up isn't picked again. A meter follows each picked wave for its peak.
 - **Grouping** (grouping/). For the oldest pick, a search finds the source that explains the most
   other picks. A better source for any of those goes first. A range comes from the lag between P and
   S, or from the travel time where a station has only one of them. Arrivals that an event missed
@@ -146,6 +168,8 @@ over 1% less for one.
 - **Locating** (locating/). Once an event is decided, descents from many starts at every depth look
   for its best fit. The errors come from walking outward until the fit is too poor. With layers,
   it's then compared with the last few minutes' events, and dropped if it repeats one.
+- **Reporting** (outbox.stet). Picks are grouped and located without their peaks. They get them on
+  the way out, and wait there if their waves are still being measured.
 
 ## Repeats in a layered crust
 
@@ -256,8 +280,10 @@ These are proved of the calls that a daemon makes, in any order, for every call 
 - **Every call of `push`, `poll` and `finish` ends.** How long it takes is only measured.
 - **Each pick comes out exactly once,** in one event or as unmatched, by the time `finish` returns.
   Nothing else comes out, and no sample is picked twice. Whether a wave gets a pick is only tested.
-- **A poll holds no pick for longer** than `max_delay_s` plus a wait that the settings fix. How long
-  that wait is, and that a poll doesn't decide too soon, are only tested.
+- **A poll leaves no pick undecided for longer** than `max_delay_s` plus a wait that the settings fix.
+  After that, events or unmatched picks are only held while the first in line has a wave that's still
+  being measured, and whose time hasn't run out. How long those waits are, and that a poll doesn't
+  decide or report too soon, are only tested.
 - **A pick names a sample that was pushed, and has that sample's time:** its block's start, plus its
   place in the block over the sample rate, to the nearest microsecond.
 - **Nothing is picked in the `long_window_s` of samples after a start or a gap,** to the nearest
@@ -277,6 +303,8 @@ These are proved of the calls that a daemon makes, in any order, for every call 
 - **A refused block changes nothing.** Which blocks are refused is only tested.
 - **Locating only fills in each `location`, and keeping repeats out only drops whole events.** Neither
   adds or changes an event or a pick. Which events are dropped is only tested.
+- **Measuring only fills in each `peak`.** A decided event or pick comes out in its turn, and is
+  otherwise unchanged. A peak is an integer, so it's finite. Its value is only tested.
 - **An event is located just when it has picks from three sites, and four picks** as `min_picks`
   counts them. It then has one residual for each pick. The numbers themselves are only tested.
 - **No picker is made with a crust that breaks the rules above,** and the check of the layers
@@ -285,6 +313,9 @@ These are proved of the calls that a daemon makes, in any order, for every call 
 ## What's only tested
 
 - That picks land on the wave's first sample, with the right phase.
+- That a peak is the largest motion of its own wave at its own station. Peaks are compared with a slow
+  model, in sines.tests.
+- That `peak_window_s` affects nothing but the peaks and when they come out, even on a late link.
 - That earthquakes are found at all, and that their origin times and ranges are about right.
 - That a location is the best fit, in the region, and that the errors hold the truth.
 - That its residuals, rms and gap belong to that very location, and that every number is finite.
@@ -295,7 +326,7 @@ These are proved of the calls that a daemon makes, in any order, for every call 
 - That plain noise gives no events.
 - That an earthquake is reported only once, within the limits above. That, but for the known causes,
   its arrivals at far stations don't move it or hide another one.
-- That block sizes, station order and polling don't change the results, locations included, while
-  data is on time.
+- That block sizes, station order and polling don't change the results, locations and peaks
+  included, while data is on time.
 - That nothing panics, on bad input or good. Indexes and arithmetic are checked at run time, and a
   failed check, or running out of memory, aborts the process unless the call is in `quakepick_TRY`.
