@@ -95,6 +95,8 @@ pub fn Outbox.release(edit self, edit report: Report, streams: [Stream], now_us:
 
 // Puts all that's held in front of what has just been decided.
 pub fn Outbox.release_all(edit self, edit report: Report) {
+  claim identical(report.events, old @held.events + (old report).events)
+  claim report.unmatched == old @held.unmatched + (old report).unmatched
   claim every pick: Pick {
     report.copies_of(pick) == (old @held).copies_of(pick) + (old report).copies_of(pick)
   }
