@@ -280,42 +280,47 @@ These are proved of the calls that a daemon makes, in any order, for every call 
 - **Every call of `push`, `poll` and `finish` ends.** How long it takes is only measured.
 - **Each pick comes out exactly once,** in one event or as unmatched, by the time `finish` returns.
   Nothing else comes out, and no sample is picked twice. Whether a wave gets a pick is only tested.
-- **A poll leaves no pick undecided for longer** than `max_delay_s` plus a wait that the settings fix.
-  After that, events or unmatched picks are only held while the first in line has a wave that's still
-  being measured, and whose time hasn't run out. How long those waits are, and that a poll doesn't
-  decide or report too soon, are only tested.
+- **A silent station can't keep a pick undecided.** A poll decides every pick that's older than
+  `max_delay_s` plus a wait that the settings fix. The pick may then still be held for its peak. How
+  long either wait is, and that nothing comes out too soon, are only tested.
 - **A pick names a sample that was pushed, and has that sample's time:** its block's start, plus its
   place in the block over the sample rate, to the nearest microsecond.
 - **Nothing is picked in the `long_window_s` of samples after a start or a gap,** to the nearest
   sample. A gap is a sample that comes more than half a sample, and a microsecond, late. A gap that
-  was filled with one value is only tested.
+  was filled with one value is only tested, and a fill that's shorter than `flat_s` may be picked.
 - **Every event has picks from at least two sites, and meets the minimums** `min_stations`,
   `min_pairs` and `min_picks`, counted by site. It has at most one P and one S from a station.
   Unrelated picks at different sites can still fit together by chance.
-- **Stations within `same_site_m` of each other share a site,** and so does a chain of them. The
-  proof uses the library's own distance on the map. That it's the true one, and that no other
-  stations share a site, are only tested.
-- **One source accounts for an event's origin time and all its picks.** Each of its stations is within
-  `max_range_km` of that source. Each pick is within `tolerance_s` of when its wave is due, plus
-  `speed_error` of its time from the one pick that fixes the origin time. The proof uses the library's
-  own geometry. That its distances are the true ones is only tested, and so is the bound that
-  follows for any two picks.
-- **A refused block changes nothing.** Which blocks are refused is only tested.
-- **Locating only fills in each `location`, and keeping repeats out only drops whole events.** Neither
-  adds or changes an event or a pick. Which events are dropped is only tested.
-- **Measuring only fills in each `peak`.** A decided event or pick comes out in its turn, and is
-  otherwise unchanged. A peak is an integer, so it's finite. Its value is only tested.
+- **Stations within `same_site_m` of each other share a site,** and so does a chain of them. That no
+  other stations share one is only tested.
+- **An event's picks fit one source,** at the settings' two speeds. That source starts at the event's
+  `origin_us`, and is within `max_range_km` of each of its stations. Each pick is within `tolerance_s`
+  of when its wave is due, plus `speed_error` of its time from the one pick that fixes the origin.
+  That source isn't the event's `location`, and isn't reported. The `ranges` are only tested.
 - **An event is located just when it has picks from three sites, and four picks** as `min_picks`
   counts them. It then has one residual for each pick. The numbers themselves are only tested.
-- **No picker is made with a crust that breaks the rules above,** and the check of the layers
-  refuses no other. Its messages are only tested.
+- **A peak is finite,** since it's an integer. Its value is only tested.
+- **A refused block changes nothing.** Which blocks are refused is only tested.
+- **No picker is made with layers that break the rules in "Giving a crust",** and the check of the
+  layers refuses no others. Its messages are only tested.
+
+The proofs about sites and sources use the library's own distances. That those are the true ones is
+only tested.
+
+These are proved of the steps that follow grouping, each by itself. That `poll` and `finish` change
+nothing else between the steps is only tested.
+
+- **Locating only fills in each `location`.**
+- **Keeping repeats out only drops whole events.** Which ones it drops is only tested.
+- **Reporting only fills in each `peak`,** and keeps events and unmatched picks in their order.
 
 ## What's only tested
 
 - That picks land on the wave's first sample, with the right phase.
 - That a peak is the largest motion of its own wave at its own station. Peaks are compared with a slow
-  model, in sines.tests.
-- That `peak_window_s` affects nothing but the peaks and when they come out, even on a late link.
+  model, in sines.tests. A P can get the size of an S that's about a second behind it, or less (see
+  REVIEWS.md).
+- That peaks and `peak_window_s` never affect what's picked, grouped or located, even on a late link.
 - That earthquakes are found at all, and that their origin times and ranges are about right.
 - That a location is the best fit, in the region, and that the errors hold the truth.
 - That its residuals, rms and gap belong to that very location, and that every number is finite.
@@ -327,6 +332,7 @@ These are proved of the calls that a daemon makes, in any order, for every call 
 - That an earthquake is reported only once, within the limits above. That, but for the known causes,
   its arrivals at far stations don't move it or hide another one.
 - That block sizes, station order and polling don't change the results, locations and peaks
-  included, while data is on time.
+  included, while data is on time. Data that's almost `max_delay_s` late is an exception (see
+  REVIEWS.md).
 - That nothing panics, on bad input or good. Indexes and arithmetic are checked at run time, and a
   failed check, or running out of memory, aborts the process unless the call is in `quakepick_TRY`.
