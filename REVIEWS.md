@@ -70,3 +70,83 @@ unless given.
   with 100 stations, 5 s with 300 and 64 s with 1,000, on a busy machine.
 
 NOTES.md's open question, on how long a stalled station's peak is waited for, is also still open.
+
+## 2027-01-09, of c88c8e3
+
+The code is as in the review above, so its findings stand. This one looked at earthquakes that
+overlap, at noise and waves of other frequencies, and at the other settings. It used the released C
+library, 1 s blocks and a poll each second. "Sharp" and "slow" waves and "the grid" of 20 stations are
+those of the ticket in 1871f8a. A "band" is made as `Band` in banded.tests makes it.
+
+**Tried, with nothing wrong found:**
+- A week of data with an earthquake each minute, and calls and frees on different threads. Memory
+  stayed under 4 MB, and valgrind found no leak or error in an hour's run. The demo is as in README.md.
+- Both poles, times before 1970, no stations, and one wild poll at each second of an earthquake.
+- One station's clock 1 to 18 s off, a 1 s gap at 5 to 20 of the grid's stations during an
+  earthquake, and up to 18 of them with no horizontal channels. Each gave one event, near the truth.
+
+### Bugs, worst first
+
+**4. A small foreshock hides a clear earthquake, and an event that never happened is listed.**
+- Input: case 7's four stations, and two sharp earthquakes 30 km under (-31.6, -71.2). One is at 23 s.
+  The other is at 20 s, and a tenth of the size.
+- Right: an event at 23 s and 30 km deep, as there is without the foreshock. All eight of its waves
+  are picked, and fit it. README.md says that a better source for any of an event's picks goes first.
+- Got: one event, **at 15.9 s and 60 km deep, with a depth error of about 6 km** and an rms of 0.17 s.
+  It has the foreshock's four P picks and the large one's four S picks. The large one's P picks are
+  unmatched.
+- The large one was lost in 100 of 100 seeds at each lag of 1, 2, 3, 4 and 5 s, and also with a
+  foreshock of a fiftieth the size. At 7 s it was always found.
+- More stations don't always help. On the grid, with both 20 km under (-31.6, -71.6) and a foreshock
+  of a fiftieth, no event was within 3 km on the map, 5 km in depth and 0.5 s of the large one in 100
+  of 100 seeds at a lag of 1 s, 66 at 2 s and 65 at 7 s.
+
+**5. Steady noise that isn't white gives events.**
+- Input: an hour on the grid, with no earthquake. Each channel has its own steady noise, of 20 counts
+  rms, in a band 3 Hz wide around 3 Hz.
+- Right: no events. README.md and noise.tests say that plain noise gives none, and a real station's
+  noise is seldom white. README.md gives no limit on its spectrum.
+- Got: **201 to 210 events in each of four hours,** from about 4,800 picks. In each, 6 to 17 had a
+  horizontal error under 5 km. White noise gave no pick at all.
+- A band 5 Hz wide around 6 Hz gave 4 to 11 events an hour. So can swell, which README.md says is
+  filtered out: white noise plus sines of 0.18 and 0.22 Hz, each of 5,000 counts, gave 0 to 9.
+- Ratios of 8 and 6 stopped the first case's events, and a `high_pass_hz` of 5 the swell's. Nothing
+  tells an operator to do that.
+
+**6. An earthquake with lower-frequency waves is often reported more than once.**
+- Input: on the grid, one earthquake 25 km under (-31.6, -71.2) at 20 s, in 240 s of data. Its P and S
+  are in a band 2 Hz wide around 2 Hz. They're otherwise sharp, but fade over 12 s.
+- Right: one event (rule 8). With a band 8 Hz wide around 10 Hz, there's one in 100 of 100 seeds.
+- Got: a second event, of 6 to 9 picks, in 12 of 100 seeds.
+- With slow waves, there were two or three events in **48 of 100**, or 22 with a band 3 Hz wide around
+  3 Hz. README.md's table has 0 in 1,000. It's only for banded.tests' waves, but large earthquakes
+  have lower frequencies than those, and it doesn't say that this matters.
+
+**7. A longer `flat_s` turns a near station's P into an S, and loses the event.**
+- Input: the ticket's case 4 (the usual P at 20 s and S at 21.2 s), with a `flat_s` of 2. It may be up
+  to 5, and an operator might raise it so that clipping doesn't count as a gap.
+- Right: a P at 20 s and an S at 21.2 s, as with a `flat_s` of 1.5. No channel is flat. NOTES.md says
+  that an onset is an S if it adds more to the horizontals, and this P adds nothing to them.
+- Got: one pick, an S at 20 s with a peak of about 49,500, in 100 of 100 seeds.
+- With stations at (-31.55, -71.2), (-31.6, -71.12), (-31.68, -71.2) and (-31.6, -71.3), an earthquake
+  8 km under (-31.6, -71.2) gives four such picks and no event. With a `flat_s` of 1, it's found.
+
+**8. A strong S with no vertical motion isn't picked if its P was missed.**
+- Input: one station, with the usual S at 26 s on the horizontals, nothing on the vertical, and no P.
+- Right: an S pick. NOTES.md says that a strong S is picked even where its P was missed. It may be
+  those words that should change.
+- Got: no pick in 100 of 100 seeds, though the wave is 2,500 times the noise. After a P, it's picked.
+
+### Known gaps that could hurt, for the owner to decide
+
+- **In a replay, one block with a wrong date ends its station.** README.md says to pass the data's time
+  as `now_us`, so `max_lead_s` can't refuse it. After one block dated three years ahead, all 189 of
+  that station's later ones were refused as overlapping. Only a new picker mends that.
+- **A much larger `max_range_km` loses earthquakes,** and README.md advises raising it on a very long
+  network. I ran 560 sharp ones, 30 s apart and 20 km deep, each felt within 80 km, on the 22 stations
+  of the "wide" network in d8113d4. At 150, 500, 1,000 and 2,000 km, 0, 1, 12 and 243 were lost or
+  misplaced, and 0, 1, 14 and 163 events fitted none of them.
+- **Glitches that all stations share become events.** One spike on every vertical of the grid, and one
+  on every horizontal 3 s later, gave four events. Three had an rms under 0.01 s.
+- **A quiet station at 40 samples a second is partly deaf.** With 1 count of noise, the usual P was
+  missed in 41 of 200 runs. With 2 counts, or at 100 samples a second, it never was.
