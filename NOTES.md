@@ -1,10 +1,5 @@
 # Notes
 
-## Open questions
-- May a pick wait over `peak_window_s` longer for its peak, if its station stalls before the window
-  is over? It does, for up to `max_delay_s`, and so does whatever was decided after it. The rest of
-  the wave may still come on time, so an earlier answer would break rule 6.
-
 ## Rules that must always hold
 1. A disturbance at only one site never becomes an event, however many sensors are there.
 2. Each pick names an exact sample: one that was pushed, with that sample's own time.
@@ -52,6 +47,8 @@
 - Those samples are waited for until they're `max_delay_s` late, or until as long as they last has
   passed since the push that gave the pick, whichever is later. The peak is then that of the samples
   that came, and it isn't corrected if the rest come later.
+- So a pick whose station stalls in mid-wave waits for up to `max_delay_s`, and so does whatever was
+  decided after it. The rest of the wave may still come on time.
 - An event is rough if its picks miss by about a third of their tolerance, or more. Its scatter is
   `tolerance_s` times 4 either side of its P wave, out to 2.5 times its farthest station's range.
 - An event is refused as an earlier one's twin if their origin times agree, to within `tolerance_s`
