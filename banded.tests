@@ -5,6 +5,7 @@ import math { pi, tau }
 import random
 import ./grouping/grouper { Report }
 import ./grouping/network { Quake }
+import ./locating/truth { Source, uniform }
 import ./pick { Phase }
 import ./quakepick { Block, Picker }
 import ./settings { Settings }
@@ -20,6 +21,46 @@ pub const sharp = Shape { rise_s: 0.03, decay_s: 2.0 }
 
 // One wave at one station.
 pub data Burst { station: Int, phase: Phase, time_s: F64, shape: Shape }
+
+// Each channel's own steady noise, in counts. The first two are the rms of white noise and of a
+// band. The swell is the top of each of two sines, at 0.18 and 0.22 Hz.
+pub data Noise {
+  white: F64 = 20.0,
+  banded: F64 = 0.0,
+  middle_hz: F64 = 3.0,
+  width_hz: F64 = 3.0,
+  swell: F64 = 0.0,
+}
+
+pub fn Noise.drawn(self, edit rng: random.Rng, length_s: Int, at_hz: Int = rate_hz) -> List<F64> {
+  var values = List.filled_by(length_s * at_hz, _ => @white * rng.normal())
+  if @banded > 0.0 {
+    var band = Band(@middle_hz, @width_hz, at_hz)
+    for edit value in values { value += @banded * band.next(edit rng) }
+  }
+
+  if @swell > 0.0 {
+    for swell_hz in [0.18, 0.22] {
+      (start, step) = (tau * rng.float(), tau * swell_hz / F64(at_hz))
+      for at, edit value in values { value += @swell * (start + step * F64(at)).sin() }
+    }
+  }
+
+  values
+}
+
+// The sharp waves of an earthquake at every station, this many times the usual size.
+pub fn source_bursts(stations: [Station], source: Source, size: F64 = 1.0) -> List<Burst> {
+  var bursts = List<Burst>()
+  for station, to in stations {
+    for phase in Phase.all {
+      time_s = source.time_s + source.travel_s(to, phase, uniform)
+      bursts.push(Burst { station, phase, time_s, shape: Shape { ..sharp, size } })
+    }
+  }
+
+  bursts
+}
 
 // The waves of an earthquake that's 25 km under (-31.6, -71.2), at every station.
 pub fn quake_bursts(network: [(F64, F64)], time_s: F64, shape: Shape) -> List<Burst> {
@@ -55,8 +96,9 @@ pub fn replayed_through(
   bursts: [Burst],
   seed: Int,
   length_s: Int,
+  noise: Noise = Noise {},
 ) -> Report {
-  for station, recording in recorded(station_count, bursts, seed, length_s) {
+  for station, recording in recorded(station_count, bursts, seed, length_s, noise) {
     Recording { vertical, north, east } = recording
     _ = picker.push(Block { station, start_us: 0, vertical, north, east }, length_s * 1_000_000)
   }
@@ -65,14 +107,20 @@ pub fn replayed_through(
 }
 
 // One recording for each station.
-pub fn recorded(station_count: Int, bursts: [Burst], seed: Int, length_s: Int) -> List<Recording> {
+pub fn recorded(
+  station_count: Int,
+  bursts: [Burst],
+  seed: Int,
+  length_s: Int,
+  noise: Noise = Noise {},
+) -> List<Recording> {
   var rng = random.new(seed)
   List.filled_by(station_count, station => {
     own = bursts.filter(burst => burst.station == station)
     Recording {
-      vertical: channel(edit rng, length_s, own, 4000.0, 4000.0),
-      north: channel(edit rng, length_s, own, 1600.0, 12_000.0),
-      east: channel(edit rng, length_s, own, 1600.0, 12_000.0),
+      vertical: channel(edit rng, length_s, noise, own, 4000.0, 4000.0),
+      north: channel(edit rng, length_s, noise, own, 1600.0, 12_000.0),
+      east: channel(edit rng, length_s, noise, own, 1600.0, 12_000.0),
     }
   })
 }
@@ -80,11 +128,12 @@ pub fn recorded(station_count: Int, bursts: [Burst], seed: Int, length_s: Int) -
 fn channel(
   edit rng: random.Rng,
   length_s: Int,
+  noise: Noise,
   bursts: [Burst],
   p_counts: F64,
   s_counts: F64,
 ) -> List<i32> {
-  var values = List.filled_by(length_s * rate_hz, _ => 20.0 * rng.normal())
+  var values = noise.drawn(edit rng, length_s)
   for burst in bursts {
     Shape { rise_s, decay_s, size } = burst.shape
     var (band, counts, full_s) = match burst.phase {
@@ -106,9 +155,9 @@ fn channel(
 // A resonator that's driven by noise. Its motion has an rms of 1.
 type Band { gain: F64, feedback: (F64, F64), last: (F64, F64) = (0.0, 0.0) }
 
-fn Band.new(middle_hz: F64, width_hz: F64) -> Band {
-  radius = (-pi * width_hz / F64(rate_hz)).exp()
-  (near, far) = (2.0 * radius * (tau * middle_hz / F64(rate_hz)).cos(), -radius * radius)
+fn Band.new(middle_hz: F64, width_hz: F64, at_hz: Int = rate_hz) -> Band {
+  radius = (-pi * width_hz / F64(at_hz)).exp()
+  (near, far) = (2.0 * radius * (tau * middle_hz / F64(at_hz)).cos(), -radius * radius)
   gain = ((1.0 + far) * ((1.0 - far).powi(2) - near * near) / (1.0 - far)).sqrt()
   Band { gain, feedback: (near, far) }
 }

@@ -3,11 +3,10 @@
 
 import random
 import ./banded { Burst, recorded, replayed_through, sharp }
-import ./grouping/event { Event }
 import ./grouping/grouper { Report }
 import ./grouping/network { in_order }
 import ./layer { Layer }
-import ./locating/scene { source_of }
+import ./locating/scene { is_near_truth }
 import ./locating/truth { Source, layer_at, layered, station_at }
 import ./pick { Phase, Pick }
 import ./quakepick { Block, Picker }
@@ -66,17 +65,11 @@ fn Trial.report(self, seed: Int) -> Report {
   replayed_through(picker, @stations.size, @bursts(), seed, 180)
 }
 
-fn Event.is_near(self, source: Source) -> Bool {
-  found = source_of(@location else return false)
-  source.km_to(found.latitude_deg, found.longitude_deg) <= 3.0
-    and found.depth_km.is_near(source.depth_km, 5.0)
-    and found.time_s.is_near(source.time_s, 0.5)
-}
-
 // In how many of 100 runs each earthquake gives just one event, near the truth.
 fn Trial.right_runs(self) -> Int {
   List.filled_by(100, seed => @report(seed).events).count(events => {
-    events.size == @sources.size and @sources.all(source => events.any(one => one.is_near(source)))
+    events.size == @sources.size
+      and @sources.all(source => events.any(one => is_near_truth(one, source)))
   })
 }
 

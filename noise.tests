@@ -1,8 +1,11 @@
-// Plain noise has to give no events, on any network that the picker agrees to take.
+// Steady noise has to give no events, on any network that the picker agrees to take.
 
 import random
+import ./banded { Burst, Noise, replayed_through, source_bursts }
 import ./grouping/grouper { Report }
 import ./grouping/network { places }
+import ./locating/scene { grid, is_near_truth }
+import ./locating/truth { Source }
 import ./quakepick { Block, Picker }
 import ./settings { BadSetting, Settings }
 import ./station { Station }
@@ -62,4 +65,30 @@ test "the slowest stations that a window allows give no events from noise, and f
 
     rate_hz += 1
   }
+}
+
+const around_3_hz = Noise { white: 0.0, banded: 20.0 }
+const around_6_hz = Noise { ..around_3_hz, middle_hz: 6.0, width_hz: 5.0 }
+
+fn grid_report(noise: Noise, bursts: [Burst], seed: Int, length_s: Int) -> Report {
+  replayed_through(Picker(grid, Settings {}), grid.size, bursts, seed, length_s, noise)
+}
+
+test "four hours of noise in a band give at most one event" {
+  set_time_limit(600s)
+  noise = each(around_3_hz, around_6_hz)
+  expect List.filled_by(4, seed => grid_report(noise, [], seed, 3600).events.size).sum() <= 1
+}
+
+// Whether an earthquake of a fortieth the usual size gives the only event, near the truth.
+fn finds_small_quake(noise: Noise, seed: Int) -> Bool {
+  source = Source { latitude_deg: -31.6, longitude_deg: -71.2, depth_km: 25.0, time_s: 60.0 }
+  events = grid_report(noise, source_bursts(grid, source, 1.0 / 40.0), seed, 180).events
+  events.size == 1 and is_near_truth(events[0], source)
+}
+
+test "a small earthquake is found in noise in a band" {
+  set_time_limit(600s)
+  noise = each(around_3_hz, around_6_hz)
+  expect List.filled_by(100, seed => finds_small_quake(noise, seed)).count(found => found) >= 90
 }

@@ -1,6 +1,7 @@
 // Networks, and the picks that earthquakes give there, with no recordings in between.
 
 import random
+import ../grouping/event { Event }
 import ../grouping/geometry { Location }
 import ../grouping/network { in_order }
 import ../grouping/sites { site_numbers }
@@ -132,4 +133,12 @@ pub fn Scene.expect_consistent(self, picks: [Pick], location: Hypocenter) {
   expect (total_s / weight).abs() < 2e-6
   expect location.rms_s.is_near((squares / weight).sqrt(), 1e-6)
   expect location.gap_deg.is_near(source.gap_deg(picks.map(pick => @stations[pick.station])), 0.001)
+}
+
+// It's within 3 km on the map, 5 km in depth and 0.5 s in origin time.
+pub fn is_near_truth(event: Event, source: Source) -> Bool {
+  found = source_of(event.location else return false)
+  source.km_to(found.latitude_deg, found.longitude_deg) <= 3.0
+    and found.depth_km.is_near(source.depth_km, 5.0)
+    and found.time_s.is_near(source.time_s, 0.5)
 }
