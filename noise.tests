@@ -9,7 +9,7 @@ import ./locating/truth { Source }
 import ./quakepick { Block, Picker }
 import ./settings { BadSetting, Settings }
 import ./station { Station }
-import ./synthetic { Recording, record }
+import ./synthetic { Recording, record, whole }
 
 fn six_stations(rate_hz: Int) -> List<Station> {
   places[..6].map(((latitude_deg, longitude_deg)) => {
@@ -91,4 +91,44 @@ test "a small earthquake is found in noise in a band" {
   set_time_limit(600s)
   noise = each(around_3_hz, around_6_hz)
   expect List.filled_by(100, seed => finds_small_quake(noise, seed)).count(found => found) >= 90
+}
+
+// A band that's 1 to 8 Hz wide, with or without white noise and a swell.
+fn drawn_noise(edit rng: random.Rng) -> Noise {
+  Noise {
+    white: [0.0, 20.0 * rng.float()][rng.below(2)],
+    banded: 20.0,
+    middle_hz: 1.0 + 11.0 * rng.float(),
+    width_hz: F64(8).pow(rng.float()),
+    swell: [0.0, 20_000.0 * rng.float()][rng.below(2)],
+  }
+}
+
+test "whatever its spectrum and the sample rate, steady noise gives no event, and few picks" {
+  set_time_limit(300s)
+  var rng = random.new(each(0..40))
+  (noise, rate_hz) = (drawn_noise(edit rng), [40, 100, 250][rng.below(3)])
+  var picker = Picker(grid.map(station => Station { ..station, rate_hz }), Settings {})
+  for station in 0..grid.size {
+    channels = List.filled_by(3, _ => {
+      noise.drawn(edit rng, 180, rate_hz).map(value => i32(whole(value.round())))
+    })
+
+    [vertical, north, east] = channels else panic("there are three")
+    _ = picker.push(Block { station, start_us: 0, vertical, north, east }, 180_000_000)
+  }
+
+  // That's one in two minutes at each station.
+  report = picker.finish()
+  expect report.events == [] and report.unmatched.size <= 30
+}
+
+test "whatever the noise's spectrum, a small earthquake gives one event" {
+  set_time_limit(300s)
+  seed = each(0..40)
+  var rng = random.new(seed)
+  noise = drawn_noise(edit rng)
+
+  // A strong swell is louder than the earthquake, even after the filter.
+  expect finds_small_quake(Noise { ..noise, swell: noise.swell / 10.0 }, seed)
 }
