@@ -17,6 +17,8 @@
     and separate earthquakes stay separate. `pick_error_s` changes only a location's errors.
 11. A pick's peak is finite, and comes from its own wave at its own station.
 12. Peaks and `peak_window_s` never affect what's picked, grouped or located.
+13. Steady noise gives no events, and a clear earthquake gives one, within the limits that README.md
+    gives.
 
 ## Other rules
 - After a station's first sample, and after each gap, nothing is picked for `long_window_s`,
@@ -30,6 +32,10 @@
   `min_picks`.
 - When `min_pairs` is 0, a P pick can be matched to an S wave that an event missed. At far stations,
   that's only done for an event with no S pick at all.
+- A rise in energy only triggers if the part of the motion that doesn't follow from the two samples
+  before it rises too. That part has to rise by the whole ratio with 12 samples in the short window,
+  and by less with more, down to 3 for a ratio of 4 with 27 samples or more. A rise of 4 times the
+  ratio always triggers, and so does any that reaches the horizontal ratio in a surge.
 - An onset is an S if it adds more energy to the average horizontal channel than to the vertical.
   So a strong S is picked even where its P was missed.
 - One station's picks are at least `short_window_s` apart.

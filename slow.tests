@@ -30,6 +30,12 @@ test "a slow earthquake is reported once" {
   expect runs_right(seed => events_of([(20.0, slow)], seed).size == 1) >= 95
 }
 
+test "a slow earthquake's origin is under 0.8 s off, on average" {
+  set_time_limit(300s)
+  origins_us = List.filled_by(60, seed => events_of([(20.0, slow)], seed)[0].origin_us)
+  expect origins_us.sum(origin_us => (origin_us - 20_000_000).abs()) < 60 * 800_000
+}
+
 test "an earthquake with half that build-up is reported once" {
   set_time_limit(300s)
   expect runs_right(seed => events_of([(20.0, Shape { ..slow, rise_s: 3.0 })], seed).size == 1)

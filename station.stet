@@ -15,7 +15,7 @@ pub data Station {
 const highest_rate_hz = 100_000.0
 
 // With fewer samples than this in the short window, plain noise is often loud enough to be picked.
-const fewest_short_samples = 12.0
+pub const fewest_short_samples = 12.0
 
 // `number` is for the message, and the settings have to have been checked.
 pub fn Station.check(self, number: Int, settings: Settings) fails BadSetting {

@@ -5,9 +5,11 @@
 
 import ../pick { Phase, Pick }
 import ../settings { Settings, ticks }
+import ../station { fewest_short_samples }
 import ./filter { HighPass }
-import ./history { History, Mark, Motion }
+import ./history { Energy, History, Mark, Motion }
 import ./onset { phase_of, refine, rounding_noise }
+import ./surprise { surprise }
 
 // One sample of each channel, as the digitizer gave it.
 pub data Counts { vertical: i32, north: i32, east: i32 }
@@ -173,12 +175,39 @@ fn Detector.has_risen(self) -> Bool {
   // A long window that an onset has cut short is a rougher measure, so it asks for up to twice the
   // rise.
   caution = if from == @last_onset { 1.0 + F64(@tuning.short) / F64(split - from) } else { 1.0 }
-  vertical_bar = caution * @tuning.settings.vertical_ratio * (long_term.vertical + rounding_noise)
-  if short_term.vertical > vertical_bar { return true }
+  Settings { vertical_ratio, horizontal_ratio, .. } = @tuning.settings
+  vertical_bar = caution * vertical_ratio * (long_term.vertical + rounding_noise)
+  if short_term.vertical > vertical_bar
+      and (short_term.vertical > surest_rise * vertical_bar
+        or @is_surprising(from, split, vertical_ratio, energy => energy.vertical)) {
+    return true
+  }
 
-  horizontal_bar =
-    caution * @tuning.settings.horizontal_ratio * (long_term.horizontal + rounding_noise)
-  @awaits_s(split) and short_term.horizontal > horizontal_bar
+  horizontal_bar = caution * horizontal_ratio * (long_term.horizontal + rounding_noise)
+  if not (@awaits_s(split) and short_term.horizontal > horizontal_bar) { return false }
+
+  // A slow earthquake's S grows out of its P too gently to be a surprise.
+  short_term.horizontal > surest_rise * horizontal_bar
+    or (@shaking is some(shaking) and long_term.vertical > shaking.first_energy)
+    or @is_surprising(from, split, horizontal_ratio, energy => energy.horizontal)
+}
+
+// Steady noise hardly ever rises by this many times the ratio, even in a narrow band. So a clear
+// wave is picked however easy its motion was to foresee.
+const surest_rise = 4.0
+
+// Whether the unforeseen part of the motion has risen too. In the shortest window that's allowed,
+// it takes the whole ratio. More samples waver less by chance, but only up to a point, since two
+// that are close together foresee less of a slow swing.
+fn Detector.is_surprising(
+  self,
+  from: Int,
+  split: Int,
+  ratio: F64,
+  part: fn(Energy) -> F64,
+) -> Bool {
+  wavering = max((fewest_short_samples / F64(@tuning.short)).sqrt(), 2.0 / 3.0)
+  surprise(@history, from, split, part) > 1.0 + (ratio - 1.0) * wavering
 }
 
 fn Detector.awaits_s(self, sample: Int) -> Bool {

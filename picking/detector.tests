@@ -1,4 +1,7 @@
-import ../synthetic { Recording, Wave, p_wave, record, s_wave }
+import math { tau }
+import random
+import ../banded { Noise }
+import ../synthetic { Recording, Wave, p_wave, record, s_wave, whole }
 
 fn picks_in(recording: Recording, rate_hz: Int = 100) -> List<Pick> {
   counts = List.filled_by(recording.vertical.size, at => {
@@ -101,4 +104,21 @@ test "faint sideways motion is only picked while an S wave may be on its way" {
 
 test "a wave that began in the warm-up isn't picked when that ends" {
   expect picks_in(record(1, 100, 30, [p_wave(each(0.0, 1.0, 4.0, 4.9), 2000.0)])) == []
+}
+
+// The picks of a 3 Hz tone that starts at 10 s, in 20 counts of noise around 8 Hz.
+fn picks_of_tone(top: F64, seed: Int) -> List<Pick> {
+  var rng = random.new(seed)
+  noise = Noise { white: 3.0, banded: 20.0, middle_hz: 8.0, width_hz: 8.0 }.drawn(edit rng, 12, 250)
+  vertical = List.filled_by(noise.size, at => {
+    i32(whole(noise[at] + top * (tau * 3.0 * F64(max(at - 2500, 0)) / 250.0).sin()))
+  })
+
+  zeros = List.filled(noise.size, i32(0))
+  picks_in(Recording { vertical, north: zeros, east: zeros }, 250)
+}
+
+test "motion that's easy to foresee is only picked if it's well over the ratio" {
+  seed = each(0..5)
+  expect picks_of_tone(70.0, seed) == [] and picks_of_tone(160.0, seed).size == 1
 }

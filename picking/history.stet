@@ -10,8 +10,11 @@ pub data Energy { vertical: F64, horizontal: F64 }
 pub fn Energy.total(self) -> F64 { @vertical + 2.0 * @horizontal }
 
 // Running totals are integers because a float's would lose a small earthquake after a large one.
-data Totals { vertical: i128, horizontal: i128 }
-data Entry { time_us: Int, before: Totals }
+data Totals { vertical: i128 = 0, horizontal: i128 = 0 }
+data Entry { time_us: Int, before: [Totals; 3] }
+
+// A sample's motion, in the steps below.
+data Steps { vertical: Int = 0, north: Int = 0, east: Int = 0 }
 
 // A sample that energy can be measured from, even once it has been forgotten.
 pub type Mark { pub readonly sample: Int, before: Totals }
@@ -25,7 +28,10 @@ pub type History {
   pub readonly first: Int,
   capacity: Size,
   entries: Deque<Entry> = Deque(),
-  totals: Totals = Totals { vertical: 0, horizontal: 0 },
+  // Of each sample's motion times itself, times the one before, and times the one before that.
+  totals: [Totals; 3] = [Totals {}; 3],
+  // The last three samples' motion, newest first.
+  latest: [Steps; 3] = [Steps {}; 3],
 }
 
 pub fn History.new(first: Int, capacity: Size) -> History { History { first, capacity } }
@@ -40,8 +46,13 @@ pub fn History.push(edit self, time_us: Int, motion: Motion) {
   }
 
   @entries.push_back(Entry { time_us, before: @totals })
-  @totals.vertical += squared(motion.vertical)
-  @totals.horizontal += squared(motion.north) + squared(motion.east)
+  Motion { vertical, north, east } = motion
+  now = Steps { vertical: steps(vertical), north: steps(north), east: steps(east) }
+  @latest = [now, @latest[0], @latest[1]]
+  for lag, then in @latest {
+    @totals[lag].vertical += i128(now.vertical) * then.vertical
+    @totals[lag].horizontal += i128(now.north) * then.north + i128(now.east) * then.east
+  }
 
   if @entries.size > @capacity {
     @entries.pop_front()
@@ -59,28 +70,36 @@ pub spec fn History.held_time(self, sample: Int) -> Int? {
   if @entries.items().get(sample - @first) is some(entry) { entry.time_us } else { none }
 }
 
-pub fn History.mark(self, sample: Int) -> Mark { Mark { sample, before: @totals_before(sample) } }
+pub fn History.mark(self, sample: Int) -> Mark {
+  Mark { sample, before: @totals_before(sample, 0) }
+}
 
 // The mean energy of the samples in `from..to`.
-pub fn History.energy(self, from: Int, to: Int) -> Energy { @energy_since(@mark(from), to) }
+pub fn History.energy(self, from: Int, to: Int) -> Energy { @product(0, from, to) }
 
 pub fn History.energy_since(self, from: Mark, to: Int) -> Energy {
-  require from.sample < to
+  mean(from.before, @totals_before(to, 0), to - from.sample)
+}
 
-  start = from.before
-  stop = @totals_before(to)
-  scale = 1.0 / (F64(to - from.sample) * steps_per_count * steps_per_count)
+// The mean, for the samples in `from..to`, of each one's motion times that `lag` samples before it.
+pub inline fn History.product(self, lag: Int, from: Int, to: Int) -> Energy {
+  mean(@totals_before(from, lag), @totals_before(to, lag), to - from)
+}
+
+fn History.totals_before(self, sample: Int, lag: Int) -> Totals {
+  if sample == @end() { @totals[lag] } else { @entries[sample - @first].before[lag] }
+}
+
+fn mean(start: Totals, stop: Totals, samples: Int) -> Energy {
+  require samples > 0
+
+  scale = 1.0 / (F64(samples) * steps_per_count * steps_per_count)
   Energy {
     vertical: F64(stop.vertical - start.vertical) * scale,
     horizontal: F64(stop.horizontal - start.horizontal) * scale / 2.0,
   }
 }
 
-fn History.totals_before(self, sample: Int) -> Totals {
-  if sample == @end() { @totals } else { @entries[sample - @first].before }
-}
-
-fn squared(counts: F64) -> i128 {
-  steps = (counts * steps_per_count).to_int() else panic("a stable filter's output is bounded")
-  i128(steps) * i128(steps)
+fn steps(counts: F64) -> Int {
+  (counts * steps_per_count).to_int() else panic("a stable filter's output is bounded")
 }

@@ -15,6 +15,14 @@ test "the energy of a stretch is its plain mean" (values: List<(i16, i16, i16)>,
   energy = history.energy(from, history.end())
   expect energy.vertical.is_near(vertical, 1e-5)
   expect energy.horizontal.is_near(horizontal / 2.0, 1e-5)
+  lag = each(1, 2)
+  if from - 100 >= lag {
+    earlier = values[from - 100 - lag..]
+    products = List.filled_by(stretch.size, at => F64(stretch[at].0) * F64(earlier[at].0))
+    expect history.product(lag, from, history.end()).vertical
+      .is_near(products.sum() / F64(stretch.size), 1e-5)
+  }
+
   expect history.time_of(from) == (from - 100) * 10
 }
 
