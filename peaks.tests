@@ -76,6 +76,14 @@ test "a near station's P isn't given the size of its S" {
   expect_p_and_s(record_sines([usual_p(20.0), usual_s(21.2)], each(0..5)), [9900, 49_500])
 }
 
+test "an S that comes as its P tops out is picked at its start, and the P has its own peak" {
+  sample = each(2055..=2120)
+  s = usual_s(F64(sample) / 100.0, each(1.0, 0.5))
+  picks = report_of([record_sines([usual_p(20.0), s], sample)]).unmatched
+  expect picks.map(pick => pick.phase) == [Phase.p, :s]
+  expect (picks[0].peak - 9900).abs() <= 495 and (picks[1].sample - sample).abs() <= 5
+}
+
 test "a slow wave is measured for as long as the window lasts" {
   recording = record_sines([slow_p], each(0..5))
   picks = [2.0, 1.0, 10.0].flat_map(peak_window_s => {
