@@ -1,5 +1,6 @@
 // How large the picks of made-up waves are said to be.
 
+import random
 import ./grouping/grouper { Report }
 import ./pick { Phase, Pick }
 import ./quakepick { Block, Picker }
@@ -82,6 +83,20 @@ test "an S that comes as its P tops out is picked at its start, and the P has it
   picks = report_of([record_sines([usual_p(20.0), s], sample)]).unmatched
   expect picks.map(pick => pick.phase) == [Phase.p, :s]
   expect (picks[0].peak - 9900).abs() <= 495 and (picks[1].sample - sample).abs() <= 5
+}
+
+test "however a P and its S line up, the S is picked at its start and isn't in the P's peak" {
+  seed = each(0..300)
+  var rng = random.new(seed)
+  (hz, rise_s) = (5.0 + 10.0 * rng.float(), 0.1 + 0.9 * rng.float())
+  p = Sine { ..usual_p(20.0), rise_s, hz }
+  s = Sine { ..usual_s(20.35 + 1.65 * rng.float(), 0.5 * F64(8).pow(rng.float())), rise_s, hz }
+  picks = report_of([record_sines([p, s], seed, length_s: 30)]).unmatched
+  expect picks.map(pick => pick.phase) == [Phase.p, :s]
+  expect F64(picks[1].sample).is_near(100.0 * s.time_s, 5.0)
+
+  // The filter can overshoot a little.
+  expect F64(picks[0].peak) < 1.05 * p.vertical
 }
 
 test "a slow wave is measured for as long as the window lasts" {

@@ -5,13 +5,14 @@ import random
 import ./pick { Pick }
 import ./synthetic { Recording, whole }
 
-// A 10 Hz sine that grows evenly to its tops, and then falls evenly to nothing in 3 s.
+// A sine that grows evenly to its tops, and then falls evenly to nothing in 3 s.
 pub data Sine {
   time_s: F64,
   vertical: F64 = 0.0,
   north: F64 = 0.0,
   east: F64 = 0.0,
   rise_s: F64 = 0.5,
+  hz: F64 = 10.0,
 }
 
 pub fn usual_p(time_s: F64, times: F64 = 1.0) -> Sine { Sine { time_s, vertical: times * 1e4 } }
@@ -25,7 +26,7 @@ pub const slow_p = Sine { time_s: 20.0, vertical: 400_000.0, rise_s: 4.0 }
 fn Sine.share_at(self, time_s: F64) -> F64 {
   age_s = time_s - @time_s
   size = min(age_s / @rise_s, 1.0 - (age_s - @rise_s) / 3.0)
-  if size > 0.0 { size * (tau * 10.0 * age_s).sin() } else { 0.0 }
+  if size > 0.0 { size * (tau * @hz * age_s).sin() } else { 0.0 }
 }
 
 // At 100 samples a second, in 20 counts of noise. The swell is at 0.1 Hz.
