@@ -37,7 +37,8 @@
   and by less with more, down to 3 for a ratio of 4 with 27 samples or more. A rise of 4 times the
   ratio always triggers, and so does any that reaches the horizontal ratio in a surge.
 - An onset is an S if it adds more energy to the average horizontal channel than to the vertical.
-  So a strong S is picked even where its P was missed.
+  So a strong S is picked even where its P was missed. While a P's S may be on its way, the next
+  onset is also an S if horizontal energy grows by over 4 times as large a factor as vertical.
 - One station's picks are at least `short_window_s` apart.
 - A wave that builds up is picked once. Until it starts to fade, or for about `long_window_s`,
   another wave of its phase is only picked if it's at least four times as large.

@@ -8,7 +8,7 @@ import ../settings { Settings, ticks }
 import ../station { fewest_short_samples }
 import ./filter { HighPass }
 import ./history { Energy, History, Mark, Motion }
-import ./onset { phase_of, refine, rounding_noise }
+import ./onset { phase_of, refine, rounding_noise, turns_sideways }
 import ./surprise { surprise }
 
 // One sample of each channel, as the digitizer gave it.
@@ -137,7 +137,15 @@ pub fn Detector.step(edit self, time_us: Int, counts: Counts) -> Pick? {
   trigger = try @trigger
   if newest < trigger + @tuning.confirmation() { return none }
 
-  pick = @pick_near(trigger)
+  pick = @pick_near(trigger, trigger)
+
+  // A P that's still growing can trigger just before its S comes. The S then gets a wait of its
+  // own.
+  if pick.sample == trigger and pick.phase == :s and @last_phase == :p {
+    @trigger = @pick_near(trigger, newest).sample
+    if @trigger != trigger { return none }
+  }
+
   is_in_surge = @is_in_surge(pick)
   if not is_in_surge { @shaking = @shaking_from(pick.sample) }
 
@@ -160,7 +168,10 @@ pub fn Detector.settled_us(self) -> Int {
 }
 
 // Where the samples so far put the onset of a trigger that's waiting to be confirmed.
-pub fn Detector.unconfirmed_onset(self) -> Int? { @pick_near(try @trigger).sample }
+pub fn Detector.unconfirmed_onset(self) -> Int? {
+  trigger = try @trigger
+  @pick_near(trigger, trigger).sample
+}
 
 // Compares the short window that ends at the newest sample with the long one before it.
 fn Detector.has_risen(self) -> Bool {
@@ -214,11 +225,18 @@ fn Detector.awaits_s(self, sample: Int) -> Bool {
   @last_p is some(p) and sample - p <= @tuning.longest_lag
 }
 
-fn Detector.pick_near(self, trigger: Int) -> Pick {
+fn Detector.pick_near(self, trigger: Int, latest: Int) -> Pick {
   earliest = max(trigger - @tuning.reach(), @last_onset + @tuning.short)
   from = max(earliest - @tuning.reach(), @last_onset)
-  sample = refine(@history, from, earliest, trigger, @history.end())
-  phase = phase_of(@history.energy(from, sample), @history.energy(sample, @history.end()))
+  sample = refine(@history, from, earliest, latest, @history.end())
+  (before, after) = (@history.energy(from, sample), @history.energy(sample, @history.end()))
+  is_behind_p = @last_phase == :p and @awaits_s(sample)
+  phase = if is_behind_p and turns_sideways(before, after) {
+    Phase.s
+  } else {
+    phase_of(before, after)
+  }
+
   Pick { station: @tuning.station, phase, sample, time_us: @history.time_of(sample) }
 }
 

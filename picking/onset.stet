@@ -35,3 +35,12 @@ fn misfit(history: History, from: Int, to: Int) -> F64 {
 pub fn phase_of(before: Energy, after: Energy) -> Phase {
   if after.horizontal - before.horizontal > after.vertical - before.vertical { :s } else { :p }
 }
+
+// Whether horizontal energy grows by over 4 times as large a factor as vertical. A P doesn't do
+// that, however it grows. But its S can add less energy sideways than the vertical gains, if the
+// two are in step there or the P is still growing.
+pub fn turns_sideways(before: Energy, after: Energy) -> Bool {
+  vertical = (after.vertical + rounding_noise) / (before.vertical + rounding_noise)
+  horizontal = (after.horizontal + rounding_noise) / (before.horizontal + rounding_noise)
+  horizontal > 4.0 * vertical
+}
