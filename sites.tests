@@ -2,9 +2,13 @@
 
 import math { tau }
 import random
-import ./banded { Burst, quake_bursts, replayed, sharp }
+import ./banded { Burst, quake_bursts, recorded, replayed, sharp, source_bursts }
+import ./locating/scene { four, is_near_truth, under_four }
+import ./locating/truth { station_at }
 import ./pick { Phase }
+import ./quakepick { Block, Picker }
 import ./settings { Settings }
+import ./synthetic { Recording }
 
 const x = (-31.5, -71.1)
 const y = (-31.75, -71.05)
@@ -71,4 +75,48 @@ test "no disturbance at one site is an event, however its sensors are laid out" 
 
   report = replayed(sensors + [y, z], bursts, loosest, seed, 20)
   expect report.events.size == 0 and report.unmatched.size >= sensors.size
+}
+
+// One more site, beside the four stations. It doesn't record their earthquake, and has a P of its
+// own, and an S 4 s later.
+data Bystander { place: (F64, F64), begins_s: Int, shaken_s: F64 }
+
+// Whether the earthquake gives the only event, near the truth.
+fn Bystander.is_harmless(self, sensors: Int, seed: Int) -> Bool {
+  var stations = copy four, bursts = source_bursts(four, under_four)
+  for sensor in 0..sensors {
+    station = stations.size
+    bursts.push(Burst { station, phase: :p, time_s: @shaken_s, shape: sharp })
+    bursts.push(Burst { station, phase: :s, time_s: @shaken_s + 4.0, shape: sharp })
+    (latitude_deg, longitude_deg) = north_of(@place, 10.0 * F64(sensor))
+    stations.push(station_at(latitude_deg, longitude_deg))
+  }
+
+  var picker = Picker(stations, Settings {})
+  for station, recording in recorded(stations.size, bursts, seed, 120) {
+    from = if station < four.size { 0 } else { 100 * @begins_s }
+    Recording { vertical, north, east } = recording
+    block = Block {
+      station,
+      start_us: from * 10_000,
+      vertical: vertical[from..],
+      north: north[from..],
+      east: east[from..],
+    }
+
+    _ = picker.push(block, 120_000_000)
+  }
+
+  events = picker.finish().events
+  events.size == 1 and is_near_truth(events[0], under_four)
+}
+
+test "shaking at a site with several sensors neither hides an earthquake nor moves it" {
+  set_time_limit(600s)
+  bystander = each(
+    Bystander { place: (-31.6, -71.1), begins_s: 35, shaken_s: 60.0 },
+    Bystander { place: (-31.0, -71.0), begins_s: 0, shaken_s: 26.0 },
+  )
+  sensors = each(1, 2, 3)
+  expect List.filled_by(100, seed => bystander.is_harmless(sensors, seed)).count(was => was) >= 97
 }

@@ -18,6 +18,15 @@ pub const grid: List<Station> = [-32.2, -31.9, -31.6, -31.3, -31.0].flat_map(lat
 
 pub const coast: List<Station> = grid.filter(each => each.longitude_deg == -71.1)
 
+pub const four: List<Station> = [
+  station_at(-31.4, -71.2),
+  station_at(-31.6, -70.9),
+  station_at(-31.9, -71.2),
+  station_at(-31.6, -71.6),
+]
+
+pub const under_four = Source { latitude_deg: -31.6, longitude_deg: -71.2, depth_km: 30.0 }
+
 pub data Scene {
   stations: List<Station> = grid,
   layers: List<Layer> = layered,
