@@ -1,0 +1,78 @@
+// A site has no more say with several sensors than with one. So if more sensors are listed, and
+// pick just what the first one there does, every event has to be as it was.
+
+import random
+import ../layer { Layer }
+import ../locating/catalog { Catalog }
+import ../locating/locator { Locator }
+import ../locating/scene { Scene }
+import ../locating/truth { Source, layered, station_at, uniform }
+import ../pick { Phase, Pick }
+import ../settings { Settings }
+import ../station { Station }
+import ./geometry { Location }
+import ./grouper { Grouper }
+import ./network { pick_at }
+
+// The picks have the numbers of their sites.
+data Muddle { sites: List<Station>, layers: List<Layer>, settings: Settings, picks: List<Pick> }
+
+// Up to three earthquakes that overlap, with rough and missed picks, among strays. The network may
+// be long enough for far arrivals and repeats.
+fn Muddle.new(edit rng: random.Rng) -> Muddle {
+  length_deg = [1.0, 4.0][rng.below(2)]
+  sites = List.filled_by(4 + rng.below(12), _ => {
+    station_at(-31.6 + length_deg * (rng.float() - 0.5), -71.5 + rng.float())
+  })
+
+  layers = if rng.chance(0.5) { layered } else { uniform }
+  var picks = List.filled_by(rng.below(8), _ => {
+    pick_at(rng.below(sites.size), Phase.all[rng.below(2)], 20.0 + 50.0 * rng.float())
+  })
+
+  for _ in 0..1 + rng.below(3) {
+    source = Source {
+      latitude_deg: -32.2 + 1.2 * rng.float(),
+      longitude_deg: -71.6 + 1.2 * rng.float(),
+      depth_km: 100.0 * rng.float(),
+      time_s: 20.0 + 15.0 * rng.float(),
+    }
+
+    scene = Scene { stations: sites, layers, source, error_s: 0.4 * rng.float(), seed: picks.size }
+    picks.extend(scene.picks().filter(_ => rng.chance(0.85)))
+  }
+
+  Muddle { sites, layers, settings: Settings { min_pairs: rng.below(3) }, picks }
+}
+
+// Each event's origin and its sites' picks, when each site has this many sensors.
+fn Muddle.events(self, sensors: [Int]) -> List<(Int, Set<Pick>)> {
+  var stations = List<Station>(), locations = List<Location>(), picks = List<Pick>()
+  for site, place in @sites {
+    for _ in 0..sensors[site] {
+      own = @picks.filter(pick => pick.station == site)
+      picks.extend(own.map(pick => Pick { ..pick, station: stations.size }))
+      stations.push(place)
+      locations.push(Location(place.latitude_deg, place.longitude_deg, 0.0, site))
+    }
+  }
+
+  var grouper = Grouper(@settings, locations), catalog = Catalog()
+  grouper.add(picks)
+  var report = grouper.decide(Int.max_value())
+  locator = Locator(stations, @settings, @layers)
+  locator.locate_events(edit report, locations)
+  catalog.drop_repeats(edit report, locator, @settings, locations)
+  report.events.map(event => {
+    by_site = event.picks.map(pick => Pick { ..pick, station: locations[pick.station].site })
+    (event.origin_us, Set.of(by_site))
+  })
+}
+
+test "more sensors at some sites change no event" {
+  set_time_limit(600s)
+  var rng = random.new(each(0..300))
+  muddle = Muddle(edit rng)
+  sensors = muddle.sites.map(_ => if rng.chance(0.3) { 2 + rng.below(4) } else { 1 })
+  expect muddle.events(sensors) == muddle.events(sensors.map(_ => 1))
+}
