@@ -19,6 +19,7 @@
 12. Peaks and `peak_window_s` never affect what's picked, grouped or located.
 13. Steady noise gives no events, and a clear earthquake gives one, within the limits that README.md
     gives.
+14. A site has no more say in grouping with several sensors than with one.
 
 ## Other rules
 - After a station's first sample, and after each gap, nothing is picked for `long_window_s`,
@@ -66,16 +67,16 @@
   their origin times are within 3.6 s (by default) and their first stations within twice the range.
 - A source suits a pick that's within `tolerance_s` of when its wave is due, plus `speed_error` of
   the time since the two events' first pick. The later event's picks only count for waves that the
-  earlier has no pick for, though a P pick counts as the S if neither has an S at that station.
+  earlier has no pick for, though a P pick counts as the S if neither has an S at that site.
 - Of an event and its repeat, the one that's decided first is reported, with its own picks and
   location, even if the repeat is larger or better located.
 - A block that overlaps the station's last one by more than half a sample is refused whole.
 - A block that starts or ends more than 2^60 microseconds (36,000 years) from 1970 is refused.
 - Sample rates are whole numbers of hertz, and a station's never changes.
-- In grouping, only the minimums count sites. Every sensor counts when one source is weighed against
-  another, and in the rules below.
-- If n stations agree on a source, at least half of the n nearest have to be among them. A station
-  may be down, so it's only counted if it has a pick in the minute or so being grouped. That can't
+- Wherever picks are scored or counted, in grouping and in keeping repeats out, a site has at most one
+  P and one S. It scores by its best sensor for each, and meets a test if any of its sensors does.
+- If n sites agree on a source, at least half of the n nearest have to be among them. A site may be
+  down, so it's only counted if it has a pick in the minute or so being grouped. That can't
   be another earthquake's known arrival, or a pick of the same phase as the one that the search
   starts from, if it's too far from that one in time to be the same wave.
 - An earthquake with too few sites in range gives no event, however many far ones pick it.
@@ -83,9 +84,9 @@
   within `tolerance_s`, plus `speed_error` of the travel time.
 - A wave in range that an event has no pick for is matched in the same way, with twice
   `speed_error`. Its pick comes out unmatched.
-- Where a station has only the P or only the S of those, it may go in another earthquake's event.
-  It's refused if such picks are a third or more of that event's, and either half its stations have
-  no others, or it has other picks to use in their place.
+- Where a site has only the P or only the S of those, it may go in another earthquake's event, unless
+  the first has that wave from another sensor. It's refused if such picks are a third or more of
+  that event's, and either half its sites have no others, or it has other picks to use in their place.
 - A pick that comes more than `max_delay_s` late is unmatched, so that backfilled data can't report
   an earthquake again. To find events in such data, replay it through a new picker.
 - Overlapping events may come out in a different order from their origin times.

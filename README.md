@@ -81,8 +81,9 @@ whatever their elevations, and so do stations that are joined by a chain of such
 default, and can be from 0 to 10,000. Lower it for a small array whose stations should each count.
 
 The minimums count sites. `min_stations` counts those with a P, and `min_pairs` those where some one
-station has both a P and an S. `min_picks` counts at most one P and one S from each site. Every
-station keeps its own picks, sample numbers and range, and an event may hold those of a whole site.
+station has both a P and an S. `min_picks` counts at most one P and one S from each site. So does
+the rest of grouping, so **a site weighs as one, however many sensors it lists.** Every station keeps
+its own picks, sample numbers and range, and an event may hold those of a whole site.
 
 ## Locations
 
@@ -239,7 +240,7 @@ then make a false event if `min_pairs` is 0, so raise `max_range_km` on a very l
 
 **A pick that suits two earthquakes goes to the one that's reported first.** At a station that's out
 of that one's range, it comes out unmatched. Most earthquakes never reach such a station, though, so
-if only the P or only the S is on time there, a nearer earthquake may still have it (see NOTES.md).
+if only the P or only the S is on time at its site, a nearer earthquake may still have it (see NOTES.md).
 
 ## How well it does
 

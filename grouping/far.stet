@@ -5,6 +5,7 @@ import ../pick { Phase, Pick }
 import ../settings { Settings, microseconds }
 import ./geometry { Location }
 import ./search { Fit, best_fit }
+import ./sites { Wave, wave_of, waves_of }
 
 // Waves are followed to this many times the greatest range. Ranges are rough, so it takes more than
 // 2 to be sure of every station at twice that range.
@@ -40,10 +41,17 @@ fn Arrival.offer(edit self, pick: Pick) {
 fn Arrival.has_passed(self, time_us: Int) -> Bool { @due_us + @tolerance_us < time_us }
 
 // At a station with no horizontal channels, the S wave is picked as a P.
-type Arrivals { p: Arrival, s: Arrival, s_may_be_p: Bool }
+type Arrivals { site: Int, p: Arrival, s: Arrival, s_may_be_p: Bool }
 
-fn Arrivals.new(settings: Settings, origin_us: Int, range_km: F64, s_may_be_p: Bool) -> Arrivals {
+fn Arrivals.new(
+  settings: Settings,
+  site: Int,
+  origin_us: Int,
+  range_km: F64,
+  s_may_be_p: Bool,
+) -> Arrivals {
   Arrivals {
+    site,
     p: Arrival(settings, origin_us, range_km, :p),
     s: Arrival(settings, origin_us, range_km, :s),
     s_may_be_p,
@@ -65,6 +73,7 @@ pub type Wake {
   scatter: Map<Int, Arrival> = Map(),
   // The event's own fit, once it has become one.
   event: Fit? = none,
+  event_waves: Set<Wave> = Set(),
 }
 
 // `wide` is what `widened` made of `fit`, and `picks` are those that have come so far.
@@ -79,7 +88,8 @@ pub fn Wake.new(
   for station in 0..locations.size {
     range_km = wide.range_km(locations, station)
     if settings.max_range_km < range_km <= reach_factor * settings.max_range_km {
-      wake.stations[station] = Arrivals(settings, wide.origin_us, range_km, has_no_s(fit))
+      site = locations[station].site
+      wake.stations[station] = Arrivals(settings, site, wide.origin_us, range_km, has_no_s(fit))
     }
   }
 
@@ -97,13 +107,15 @@ pub fn Wake.add_missed(
   wide: Fit,
 ) {
   @event = fit
+  @event_waves = waves_of(fit.picks, locations)
   loose = Settings { ..settings, speed_error: missed_error_factor * settings.speed_error }
   for station in 0..locations.size {
     range_km = wide.range_km(locations, station)
     if range_km > settings.max_range_km { continue }
 
     // S waves that were picked as P can only make an event if it needs no pairs.
-    var arrivals = Arrivals(loose, wide.origin_us, range_km, settings.min_pairs == 0)
+    site = locations[station].site
+    var arrivals = Arrivals(loose, site, wide.origin_us, range_km, settings.min_pairs == 0)
     for pick in fit.picks {
       if pick.station == station { arrivals.close(pick.phase) }
     }
@@ -117,7 +129,7 @@ pub fn Wake.add_missed(
 // A slow earthquake's picks are late by different amounts, so no one source fits them all. Its
 // event is then rough, and the picks that it left out could fit another source.
 pub fn Wake.add_scatter(edit self, settings: Settings, locations: [Location], fit: Fit, wide: Fit) {
-  if fit.score >= rough_score * F64(fit.picks.size) { return }
+  if fit.score >= rough_score * F64(waves_of(fit.picks, locations).size) { return }
 
   // Its waves are followed past its farthest station, as any are past the greatest range.
   farthest_km = fit.picks.map(pick => wide.range_km(locations, pick.station)).max() else return
@@ -145,7 +157,8 @@ pub fn Wake.repeated_in(self, settings: Settings, locations: [Location], fit: Fi
       and (pick.time_us - wave.due_us).abs() < wave.tolerance_us
   })
 
-  if 2 * scattered.size > p_picks.size { scattered } else { [] }
+  is_most = 2 * waves_of(scattered, locations).size > waves_of(p_picks, locations).size
+  if is_most { scattered } else { [] }
 }
 
 // A small network can hardly say which way a deep source lies. So when speeds differ, some stations
@@ -165,8 +178,8 @@ pub fn widened(settings: Settings, locations: [Location], picks: [Pick], fit: Fi
   own = fit.picks.sorted_by(pick => pick.time_us)
 
   // To stay with this earthquake, the search may add to its picks but not swap them for others.
-  filled = Set.of(own.map(pick => (pick.station, pick.phase)))
-  var candidates = own + picks.filter(pick => not filled.has((pick.station, pick.phase)))
+  filled = waves_of(own, locations)
+  var candidates = own + picks.filter(pick => not filled.has(wave_of(pick, locations)))
 
   // P picks alone hardly fix the origin time, and so can't say when the S waves are due.
   if has_no_s(fit) {
@@ -181,8 +194,8 @@ pub fn widened(settings: Settings, locations: [Location], picks: [Pick], fit: Fi
   var best = copy fit
   for at in [0, anchors.size - 1] {
     wide = best_fit(wide_settings, locations, candidates, anchors[at], best.score) else continue
-    kept = wide.members.count(position => position < own.size)
-    if 3 * kept >= 2 * own.size { best = wide }
+    kept = wide.picks.filter(pick => own.has(pick))
+    if 3 * waves_of(kept, locations).size >= 2 * filled.size { best = wide }
   }
 
   best
@@ -203,7 +216,8 @@ pub fn Wake.explains(self, pick: Pick) -> Bool {
 }
 
 // The picks that no event may have. Most earthquakes are too weak to reach every station, so a lone
-// pick, a P without its S or an S without its P, may well be from another one.
+// pick, a site's P without its S or its S without its P, may well be from another one. That's not
+// so if the event has the same wave from another of the site's sensors.
 pub fn Wake.owned(self) -> List<Pick> {
   claim if @owns_lone_picks {
     every pick: Pick {
@@ -211,9 +225,16 @@ pub fn Wake.owned(self) -> List<Pick> {
     }
   }
 
-  @stations.values().flat_map(due => {
-    picks = [due.p.pick, due.s.pick].filter_map(pick => pick)
-    if picks.size == 2 or @owns_lone_picks { picks } else { [] }
+  held = @stations.values().flat_map(due => {
+    [(Phase.p, due.p.pick), (Phase.s, due.s.pick)].filter_map(
+      ((phase, pick)) => ((due.site, phase), try pick)
+    )
+  })
+
+  waves = Set.of(held.map(((wave, _)) => wave))
+  held.filter_map(((wave, pick)) => {
+    is_paired = Phase.all.all(phase => waves.has((wave.0, phase)))
+    if is_paired or @event_waves.has(wave) or @owns_lone_picks { pick } else { none }
   })
 }
 

@@ -74,3 +74,27 @@ test "an event doesn't wait for its far arrivals, which are still known when the
   grouper.add(picks.filter(pick => pick.time_us >= 95_100_000))
   expect grouper.decide(Int.max_value()) == Report { unmatched: picks[8..] }
 }
+
+// How many of these arrivals no other event may have. Station 10 is in the same place as another,
+// and the event has no pick from it.
+fn owned_count(beside: Int, is_one_site: Bool, arrivals: [(Int, Phase)]) -> Int {
+  network = stations + [stations[beside]]
+  var sites = locations(network)
+  if is_one_site { sites[10] = sites[beside] }
+
+  picks = big.picks(11, network).filter(pick => arrivals.has((pick.station, pick.phase)))
+  fit = best_fit(short_range, sites, near_picks(), near_picks()[0], 0.0) else panic("it fits")
+  var wake = Wake(short_range, sites, picks, fit, fit)
+  wake.add_missed(short_range, sites, picks, fit, fit)
+  wake.owned().size
+}
+
+test "a P and an S at a far site are a pair, though two sensors picked them" {
+  expect owned_count(4, true, [(4, :p), (10, :s)]) == 2
+  expect owned_count(4, false, [(4, :p), (10, :s)]) == 0
+}
+
+test "a wave that's in an event can't go in another, as a second sensor picked it" {
+  expect owned_count(0, true, [(10, :p)]) == 1
+  expect owned_count(0, false, [(10, :p)]) == 0
+}

@@ -9,6 +9,7 @@ import ./event {
 import ./far { Wake, widened }
 import ./geometry { Location }
 import ./search { Fit, are_at, best_fit }
+import ./sites { wave_of, waves_of }
 
 // What has been decided since the last report. No pick is ever reported twice.
 pub data Report { events: List<Event> = [], unmatched: List<Pick> = [] }
@@ -225,21 +226,24 @@ fn Grouper.leans_on(self, picks: [Pick], earlier: Wake, taken: Set<Pick>) -> Boo
     any pick in picks { earlier.explains(pick) }
   }
 
-  disputed = Set.of(picks.filter(pick => earlier.explains(pick)))
-  if 3 * disputed.size < picks.size { return false }
+  disputed = picks.filter(pick => earlier.explains(pick))
+  if 3 * @weight(disputed) < @weight(picks) { return false }
 
-  own = picks.filter(pick => not disputed.has(pick))
-  if 2 * station_count(own) <= station_count(picks) { return true }
+  waves = waves_of(disputed, @locations)
+  own = picks.filter(pick => not waves.has(wave_of(pick, @locations)))
+  if 2 * @site_count(own) <= @site_count(picks) { return true }
 
   // Far arrivals can pair up with a real earthquake's picks, but then it has others in their place.
-  refit =
-    best_fit(@settings, @locations, @window, own[0], 0.0, taken.union(disputed)) else return false
-  refit.picks.any(pick => {
-    disputed.any(other => other.station == pick.station and other.phase == pick.phase)
-  })
+  ignored = taken.union(Set.of(picks.filter(pick => not own.has(pick))))
+  refit = best_fit(@settings, @locations, @window, own[0], 0.0, ignored) else return false
+  waves.has_any(waves_of(refit.picks, @locations))
 }
 
-fn station_count(picks: [Pick]) -> Int { Set.of(picks.map(pick => pick.station)).size }
+fn Grouper.weight(self, picks: [Pick]) -> Int { waves_of(picks, @locations).size }
+
+fn Grouper.site_count(self, picks: [Pick]) -> Int {
+  Set.of(picks.map(pick => @locations[pick.station].site)).size
+}
 
 // Returns the fit that the oldest pick belongs to, or one that has a better right to some of the
 // same picks. Without that second look, a stray pick could bend a real event's picks to fit itself.
@@ -250,11 +254,10 @@ fn Grouper.strongest_fit(self, taken: Set<Pick>) -> Fit? {
 
   if taken.has(@window[0]) { return none }
   oldest = try best_fit(@settings, @locations, @window, @window[0], 0.0, taken)
-  var best = copy oldest
-  for position in oldest.members {
-    if position == 0 or @window[position].phase != :p { continue }
-    rival =
-      best_fit(@settings, @locations, @window, @window[position], best.score, taken) else continue
+  var best = copy oldest, tried = waves_of([oldest.anchor], @locations)
+  for pick in oldest.picks {
+    if pick.phase != :p or not tried.add(wave_of(pick, @locations)) { continue }
+    rival = best_fit(@settings, @locations, @window, pick, best.score, taken) else continue
     if rival.is_felt_nearby and not @is_echo_of(rival, best) { best = rival }
   }
 
@@ -263,17 +266,17 @@ fn Grouper.strongest_fit(self, taken: Set<Pick>) -> Fit? {
 
 // Whether a rival is only a fit's own far arrivals, which can outnumber its near ones.
 fn Grouper.is_echo_of(self, rival: Fit, fit: Fit) -> Bool {
-  in_both = fit.members.count(position => rival.members.has(position))
-  if not fit.is_felt_nearby or 2 * in_both >= fit.members.size { return false }
+  in_both = fit.picks.filter(pick => rival.picks.has(pick))
+  if not fit.is_felt_nearby or 2 * @weight(in_both) >= @weight(fit.picks) { return false }
 
   // This saves a search. It allows for a source that was moved to bring far stations into range.
-  distant = rival.picks.count(
+  distant = rival.picks.filter(
     pick => fit.range_km(@locations, pick.station) > 0.75 * @settings.max_range_km
   )
-  if 3 * distant < 2 * rival.picks.size { return false }
+  if 3 * @weight(distant) < 2 * @weight(rival.picks) { return false }
 
   wake = Wake(@settings, @locations, @window, fit, widened(@settings, @locations, @window, fit))
-  3 * rival.picks.count(pick => wake.explains(pick)) >= 2 * rival.members.size
+  3 * @weight(rival.picks.filter(pick => wake.explains(pick))) >= 2 * @weight(rival.picks)
 }
 
 // No two of the picks at these positions are of one station and phase.

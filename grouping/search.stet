@@ -12,20 +12,21 @@ import ./event {
   no_more_sites, picks_cover_sites, station_adds,
 }
 import ./geometry { Location, Point }
-import ./sites { Tally }
+import ./sites { Tally, Votes }
 
 pub data Fit {
   // Positions in the list of picks, with at most one P and one S for each station.
   members: List<Int>,
   // The picks at those positions.
   picks: List<Pick>,
-  // Each member adds 1 if it's exactly on time, and less down to 0 at the edge of its tolerance.
+  // Each site's best P and best S add 1 if they're exactly on time, and less down to 0 at the edge
+  // of their tolerance.
   score: F64,
   origin_us: Int,
   anchor: Pick,
   // Where the source is, as seen from the anchor's station.
   source: Point,
-  // False if the stations around the source saw too little of it for it to be believed.
+  // False if the sites around the source saw too little of it for it to be believed.
   is_felt_nearby: Bool,
 }
 
@@ -261,11 +262,13 @@ fn Search.score(self, region: Region) -> F64? {
 
   if not (region.anchor_range_km - region.radius_km <= @settings.max_range_km) { return none }
 
-  var score = 0.0, with_p = Tally(), with_s = Tally(), with_pair = Tally()
+  var p_votes = Votes(), s_votes = Votes()
+  var with_p = Tally(), with_s = Tally(), with_pair = Tally()
   for at in @by_site {
     witness = @witnesses[at]
     (p, s) = @matches(witness, region)
-    score += (p?.weight else 0.0) + (s?.weight else 0.0)
+    if p is some(found) { p_votes.add(witness.site, found.weight) }
+    if s is some(found) { s_votes.add(witness.site, found.weight) }
     if p is not none { with_p.add(witness.site) }
     if s is not none { with_s.add(witness.site) }
     if p is not none and s is not none { with_pair.add(witness.site) }
@@ -277,7 +280,7 @@ fn Search.score(self, region: Region) -> F64? {
   is_enough = with_p.count >= @settings.min_stations
     and with_pair.count >= @settings.min_pairs
     and with_p.count + with_s.count >= @settings.min_picks
-  if is_enough { score } else { none }
+  if is_enough { p_votes.total() + s_votes.total() } else { none }
 }
 
 spec fn Search.has_p(self, witness: Witness, region: Region) -> Bool {
@@ -312,14 +315,15 @@ spec fn Search.has_enough(self, region: Region) -> Bool {
 }
 
 // In a large network, a few stray picks will fit some source by chance. They're scattered, while a
-// real earthquake is seen best from close by. So if n stations agree, at least half of the n
-// nearest have to be among them. A station with no picks at all may be out of order, and isn't
-// counted.
+// real earthquake is seen best from close by. So if n sites agree, at least half of the n nearest
+// have to be among them. A site with no picks at all may be out of order, and isn't counted.
 fn Search.is_felt_nearby(self, source: Point) -> Bool {
   nearest_first = @witnesses.sorted_by(witness => witness.offset.minus(source).length())
-  agrees = nearest_first.map(witness => {
-    (p, s) = @matches(witness, region(source, 0.0))
-    p is not none or s is not none
+  agrees = nearest_first.group_by(witness => witness.site).map((_, sensors) => {
+    sensors.any(witness => {
+      (p, s) = @matches(witness, region(source, 0.0))
+      p is not none or s is not none
+    })
   })
 
   agreeing = agrees.count(does => does)
@@ -348,7 +352,7 @@ fn Search.fit_at(
     and result.is_sound(@settings, locations)
 
   point = region(source, 0.0)
-  var members = List<Int>(), chosen = List<Pick>(), score = 0.0
+  var members = List<Int>(), chosen = List<Pick>()
   for at, witness in @witnesses {
     invariant are_at(chosen, members, picks) and has_no_repeat(chosen)
     invariant every pick in chosen {
@@ -384,8 +388,6 @@ fn Search.fit_at(
     proof station_adds(chosen, own, witness.station, @has_p(witness, point), @has_s(witness, point))
     members.extend(found.map(clue => clue.position))
     chosen.extend(own)
-    score += p?.weight else 0.0
-    score += s?.weight else 0.0
   }
 
   proof picks_keep_minimums(self, point, chosen, locations)
@@ -393,7 +395,7 @@ fn Search.fit_at(
   Fit {
     members,
     picks: chosen,
-    score,
+    score: @score(point) else panic("the source was chosen by its score"),
     origin_us,
     anchor,
     source,

@@ -1,8 +1,9 @@
 // Works out which stations share a site. A truck shakes all of a site's sensors, so however many
 // there are, they're only one witness to an earthquake.
 
+import ../pick { Phase, Pick }
 import ../station { Station }
-import ./geometry { Point, on_map }
+import ./geometry { Location, Point, on_map }
 
 // Two ways to write one longitude, such as -71 and 289, give points that differ by rounding.
 const rounding_m = 1e-6
@@ -56,6 +57,30 @@ pub fn site_numbers(stations: [Station], same_site_m: F64) -> List<Int> {
 
   sites
 }
+
+// A site and a phase. All of the site's sensors may pick it, and it's still one wave.
+pub type Wave = (Int, Phase)
+
+pub fn wave_of(pick: Pick, locations: [Location]) -> Wave {
+  (locations[pick.station].site, pick.phase)
+}
+
+// Its size is how much the picks weigh in any rule that counts them.
+pub fn waves_of(picks: [Pick], locations: [Location]) -> Set<Wave> {
+  Set.of(picks.map(pick => wave_of(pick, locations)))
+}
+
+// Adds up the best weight that each site has for one phase. Sites have to come in order.
+pub type Votes { earlier: F64 = 0.0, site: Int = -1, best: F64 = 0.0 }
+
+pub fn Votes.new() -> Votes { Votes {} }
+
+pub fn Votes.add(edit self, site: Int, weight: F64) {
+  if site != @site { self = Votes { earlier: @total(), site } }
+  @best = max(@best, weight)
+}
+
+pub fn Votes.total(self) -> F64 { @earlier + @best }
 
 // Counts different sites without allocating, since a search does so for every source that it tries.
 // They have to be added in rising order, or some are left out.

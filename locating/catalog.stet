@@ -8,6 +8,7 @@ import ../grouping/event { Event }
 import ../grouping/far { reach_factor }
 import ../grouping/geometry { Location }
 import ../grouping/grouper { Report, copies, lookahead_us }
+import ../grouping/sites { wave_of, waves_of }
 import ../hypocenter { Hypocenter }
 import ../pick { Phase, Pick }
 import ../settings { Settings, microseconds }
@@ -117,8 +118,8 @@ fn Pair.is_one(self) -> Bool {
 
 // Locates the two as one. That's slow, so it's none if they plainly aren't.
 fn Pair.joint_source(self) -> Hypocenter? {
-  added = @later.picks.filter(pick => not has_wave(@earlier, pick))
-  if 3 * added.size < 2 * @later.picks.size or not @are_close() { return none }
+  added = @later.picks.filter(pick => not @has_wave(@earlier, pick))
+  if 3 * @weight(added) < 2 * @weight(@later.picks) or not @are_close() { return none }
 
   @locator.locate((@earlier.picks + added).sorted_by(pick => pick.time_us), @locations)
 }
@@ -140,25 +141,28 @@ fn best_origin_us(event: Event) -> Int { event.location?.origin_us else event.or
 // or only its S picks, is just passing when another strikes.
 fn Pair.is_explained_by(self, source: Hypocenter) -> Bool {
   explained = @later.picks.filter(pick => @is_missed_wave(source, pick))
-  3 * explained.size >= 2 * @later.picks.size
+  suited = @earlier.picks.filter(pick => @is_on_time(source, pick))
+  3 * @weight(explained) >= 2 * @weight(@later.picks)
     and Phase.all.all(phase => {
-      2 * explained.count(pick => pick.phase == phase)
-        >= @later.picks.count(pick => pick.phase == phase)
+      2 * @weight(explained.filter(pick => pick.phase == phase))
+        >= @weight(@later.picks.filter(pick => pick.phase == phase))
     })
-    and 6 * @earlier.picks.count(pick => @is_on_time(source, pick)) >= 5 * @earlier.picks.size
+    and 6 * @weight(suited) >= 5 * @weight(@earlier.picks)
 }
+
+fn Pair.weight(self, picks: [Pick]) -> Int { waves_of(picks, @locations).size }
 
 // Whether one of the later event's picks is a wave of the source that the earlier has no pick for.
 fn Pair.is_missed_wave(self, source: Hypocenter, pick: Pick) -> Bool {
-  if not has_wave(@earlier, pick) and @is_on_time(source, pick) { return true }
+  if not @has_wave(@earlier, pick) and @is_on_time(source, pick) { return true }
 
   // At a station with no horizontal channels, the S wave is picked as a P.
   as_s = Pick { ..pick, phase: :s }
-  not has_wave(@earlier, as_s) and not has_wave(@later, as_s) and @is_on_time(source, as_s)
+  not @has_wave(@earlier, as_s) and not @has_wave(@later, as_s) and @is_on_time(source, as_s)
 }
 
-fn has_wave(event: Event, pick: Pick) -> Bool {
-  event.picks.any(other => other.station == pick.station and other.phase == pick.phase)
+fn Pair.has_wave(self, event: Event, pick: Pick) -> Bool {
+  event.picks.any(other => wave_of(other, @locations) == wave_of(pick, @locations))
 }
 
 // As in grouping, the tolerance grows with the time since the first pick. If it grew with the
