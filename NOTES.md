@@ -79,6 +79,9 @@
   down, so it's only counted if it has a pick in the minute or so being grouped. That can't
   be another earthquake's known arrival, or a pick of the same phase as the one that the search
   starts from, if it's too far from that one in time to be the same wave.
+- If most of an event's pairs have another P pick between their P and S, those later picks are tried
+  in place of its own. Their source wins if it keeps most of the S picks and at most half of the P
+  picks, and scores over three quarters as much.
 - An earthquake with too few sites in range gives no event, however many far ones pick it.
 - A far arrival is the one pick of its phase that's closest to when the wave is due. It has to be
   within `tolerance_s`, plus `speed_error` of the travel time.

@@ -1,6 +1,6 @@
 // Sorts picks into events and leftovers, from the oldest to the newest.
 
-import ../pick { Pick }
+import ../pick { Phase, Pick }
 import ../settings { Settings, microseconds }
 import ./event {
   Event, accounts_for, has_no_repeat, is_in_order, meets_minimums, minimums_take_two_sites,
@@ -261,7 +261,46 @@ fn Grouper.strongest_fit(self, taken: Set<Pick>) -> Fit? {
     if rival.is_felt_nearby and not @is_echo_of(rival, best) { best = rival }
   }
 
+  @past_foreshocks(best, taken)
+}
+
+// A few stations' timing can hardly say which P an S belongs with, so the later P needs only this
+// share of the score. A shock that's picked in the P coda of another will bury that one's S too.
+const later_p_share = 0.75
+
+// A fit may have a foreshock's P picks and the next earthquake's S picks. If later P picks suit its
+// S picks about as well, this returns their fit in its place.
+fn Grouper.past_foreshocks(self, fit: Fit, taken: Set<Pick>) -> Fit {
+  later = @window.filter(pick => splits_pair(pick, fit) and not taken.has(pick))
+  var best = copy fit
+
+  // Searches are slow, and a busy sequence has such picks here and there in every fit.
+  pairs = @weight(fit.picks) - @site_count(fit.picks)
+  if 2 * @weight(later) <= pairs { return best }
+
+  for pick in later {
+    if not splits_pair(pick, best) { continue }
+    to_beat = later_p_share * best.score
+    rival = best_fit(@settings, @locations, @window, pick, to_beat, taken) else continue
+    if rival.is_felt_nearby and @has_most(rival, best, :s) and not @has_most(rival, best, :p) {
+      best = rival
+    }
+  }
+
   best
+}
+
+// Whether it's a P pick that comes between the fit's P and S at its station.
+fn splits_pair(pick: Pick, fit: Fit) -> Bool {
+  pick.phase == :p
+    and fit.picks.any(own => own.station == pick.station and own.time_us < pick.time_us)
+    and fit.picks.any(own => own.station == pick.station and own.time_us > pick.time_us)
+}
+
+// Whether a rival has most of a fit's picks of one phase.
+fn Grouper.has_most(self, rival: Fit, fit: Fit, phase: Phase) -> Bool {
+  own = fit.picks.filter(pick => pick.phase == phase)
+  2 * @weight(own.filter(pick => rival.picks.has(pick))) > @weight(own)
 }
 
 // Whether a rival is only a fit's own far arrivals, which can outnumber its near ones.
