@@ -1,6 +1,7 @@
 // Data is on time if each sample is pushed before any poll that's more than `max_delay_s` after the
 // sample's own time. Such data has to give the same results however it's delivered.
 
+import random
 import ./banded { recorded, source_bursts }
 import ./grouping/grouper { Report }
 import ./locating/scene { four, under_four }
@@ -99,4 +100,58 @@ test "with a max_delay_s of 0, blocks that come before each poll give the whole 
   }
 
   expect run.finish() == expected
+}
+
+// One block of a station's recording.
+data Piece { station: Int, from: Int, to: Int, start_us: Int }
+
+// All of the stations' blocks, in order of time. A clock may gain or lose up to half a sample in
+// each block, and a link may drop.
+fn drawn_pieces(edit rng: random.Rng) -> List<Piece> {
+  var pieces = List<Piece>()
+  for station in 0..4 {
+    longest = [1, 10, 300][rng.below(3)]
+    drift_us = [0, 0, 5000, -5000][rng.below(4)]
+    var from = 0, drifted_us = 0
+    while from < 4500 {
+      to = from + 1 + rng.below(longest)
+      pieces.push(Piece { station, from, to, start_us: from * sample_us + drifted_us })
+      drifted_us += drift_us
+      from = if rng.below(8000) < to - from { to + 1 + rng.below(100) } else { to }
+    }
+  }
+
+  pieces.sorted_by(piece => piece.start_us)
+}
+
+test "whatever the settings, blocks and polls, data that's on time gives the same results" (
+  seed: Int,
+) {
+  var rng = random.new(seed)
+  delay_us = [0, 300_000, 60 * second][rng.below(3)]
+  settings = Settings {
+    short_window_s: [0.3, 0.12, 1.0][rng.below(3)],
+    flat_s: [0.2, 1.0][rng.below(2)],
+    // At the shorter range, picks are decided before their peaks are known.
+    max_range_km: [150.0, 0.1][rng.below(2)],
+    max_delay_s: F64(delay_us) / 1e6,
+    peak_window_s: [0.1, 2.0, 10.0][rng.below(3)],
+  }
+
+  pieces = drawn_pieces(edit rng)
+  var unpolled = Run(10.0 + rng.float(), seed, settings)
+  var run = copy unpolled, now_us = 0
+  for piece in pieces {
+    // This is the last moment at which a poll leaves the block on time.
+    if rng.chance(0.8) {
+      now_us = piece.start_us + delay_us
+      run.poll(now_us)
+    }
+
+    Piece { station, from, to, start_us } = piece
+    run.push(station, from, to, start_us, now_us)
+    unpolled.push(station, from, to, start_us, start_us)
+  }
+
+  expect run.finish() == unpolled.finish()
 }
