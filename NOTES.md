@@ -7,7 +7,8 @@
 4. The restart after a data gap is never mistaken for an arrival.
 5. The picks of an event fit the distances between their stations.
 6. While data comes on time, the results, locations and peaks included, don't depend on how it's cut
-   into blocks, which station pushes first, or how often the daemon polls.
+   into blocks, which station pushes first, or how often the daemon polls. Data is on time if each
+   sample is pushed before any poll that's more than `max_delay_s` after the sample's own time.
 7. A bad block is refused, changes nothing, and doesn't bring the daemon down.
 8. An earthquake is reported once, within the limits that README.md gives. That covers its arrivals
    in range, and at far stations out to at least twice `max_range_km`.
@@ -90,8 +91,9 @@
 - Where a site has only the P or only the S of those, it may go in another earthquake's event, unless
   the first has that wave from another sensor. It's refused if such picks are a third or more of
   that event's, and either half its sites have no others, or it has other picks to use in their place.
-- A pick that comes more than `max_delay_s` late is unmatched, so that backfilled data can't report
-  an earthquake again. To find events in such data, replay it through a new picker.
+- A station is waited for until its next sample is over `max_delay_s` late. A pick from before the
+  time that's been given up on is unmatched, so that backfilled data can't report an earthquake
+  again. To find events in such data, replay it through a new picker.
 - Overlapping events may come out in a different order from their origin times.
 - Layers are numbered from 0 in messages, as stations are. An empty list of layers is none given.
 - A station below sea level is in whichever layer holds its depth.

@@ -49,6 +49,8 @@ least 12 over its rate: 0.6 for 20 samples a second, or 1.2 for 10. The window i
 station, and one station's picks are at least that far apart. Keep `long_window_s` at least twice as
 long, and `high_pass_hz` at most a quarter of the rate.
 
+Data is on time if each sample is pushed before any poll that's more than `max_delay_s` after the
+sample's own time. It then gives the same results, whatever the blocks, their order and the polls.
 **Data that's over `max_delay_s` late gives no events,** even after an outage of the whole network. Its
 picks come out unmatched. If your links backfill, raise that setting to cover them, or replay the
 data through a new picker.
@@ -282,8 +284,8 @@ These are proved of the calls that a daemon makes, in any order, for every call 
 - **Each pick comes out exactly once,** in one event or as unmatched, by the time `finish` returns.
   Nothing else comes out, and no sample is picked twice. Whether a wave gets a pick is only tested.
 - **A silent station can't keep a pick undecided.** A poll decides every pick that's older than
-  `max_delay_s` plus a wait that the settings fix. The pick may then still be held for its peak. How
-  long either wait is, and that nothing comes out too soon, are only tested.
+  `max_delay_s` plus a wait that the settings and the sample rates fix. The pick may then still be
+  held for its peak. How long either wait is, and that nothing comes out too soon, are only tested.
 - **A pick names a sample that was pushed, and has that sample's time:** its block's start, plus its
   place in the block over the sample rate, to the nearest microsecond.
 - **Nothing is picked in the `long_window_s` of samples after a start or a gap,** to the nearest
@@ -333,7 +335,6 @@ nothing else between the steps is only tested.
 - That an earthquake is reported only once, within the limits above. That, but for the known causes,
   its arrivals at far stations don't move it or hide another one.
 - That block sizes, station order and polling don't change the results, locations and peaks
-  included, while data is on time. Data that's almost `max_delay_s` late is an exception (see
-  REVIEWS.md).
+  included, while data is on time.
 - That nothing panics, on bad input or good. Indexes and arithmetic are checked at run time, and a
   failed check, or running out of memory, aborts the process unless the call is in `quakepick_TRY`.

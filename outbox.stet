@@ -47,7 +47,8 @@ pub spec fn Outbox.may_wait(self, pick: Pick, streams: [Stream], now_us: Int) ->
   made_us = @measuring.get(pick) else return false
   stream = streams.get(pick.station) else return false
   on_time_us = pick.time_us + microseconds(stream.tuning.settings.max_delay_s)
-  now_us < max(on_time_us, min(made_us, now_us)) + stream.measuring_us()
+  stream.is_awaited(now_us)
+    or now_us < max(on_time_us, min(made_us, now_us)) + stream.measuring_us()
 }
 
 // Takes what a push has led to: new picks, and picks whose waves have ended, with their peaks.
@@ -112,7 +113,7 @@ fn Outbox.waits(self, pick: Pick, streams: [Stream], now_us: Int) -> Bool {
   made_us = @measuring.get(pick) else return false
   stream = streams[pick.station]
   from_us = max(pick.time_us + microseconds(stream.tuning.settings.max_delay_s), made_us)
-  i128(now_us) - from_us < stream.measuring_us()
+  stream.is_awaited(now_us) or i128(now_us) - from_us < stream.measuring_us()
 }
 
 // Gives the released picks their peaks, and forgets them.

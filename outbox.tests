@@ -64,9 +64,15 @@ fn live(links: [Link], settings: Settings) -> (Timeline, Timeline) {
       grouper.add(streams[station].push(block.start_us, block.vertical, block.north, block.east))
     }
 
-    settled_us = streams.map(stream => stream.settled_us() else Int.min_value()).min() else 0
+    // A station is only given up on once its next sample is late.
+    overdue_us = now_us - microseconds(plain.max_delay_s)
+    settled_us = streams.map(stream => {
+      is_late = stream.size * sample_us < overdue_us
+      if is_late { overdue_us } else { stream.settled_us() else overdue_us }
+    })
+
     timeline.add(now, picker.poll(now_us))
-    unmeasured.add(now, grouper.decide(max(settled_us, now_us - microseconds(plain.max_delay_s))))
+    unmeasured.add(now, grouper.decide(settled_us.min() else overdue_us))
   }
 
   expect picker.finish() == Report {}
@@ -147,6 +153,21 @@ test "a stalled link is waited for while the rest of the wave can come on time" 
   (timeline, _) = live([link], Settings { ..hasty, peak_window_s: 10.0 })
   expect_peaks(timeline.picks(), [peak])
   expect timeline.unmatched[0].0 <= timeline.unmatched[0].1.sample + 6000 + 1100
+}
+
+test "a wave's last samples are waited for, though its station's clock stretches them out" {
+  recording = record_sines([slow_p], length_s: 30)
+  settings = Settings { ..hasty, peak_window_s: 3.0 }
+  var picker = new_picker(1, settings), picks = List<Pick>()
+  for sample in 0..3000 {
+    // Each sample is half a sample behind the one before, and only just on time.
+    start_us = sample * 15_000
+    picks.extend(picker.poll(start_us + 60_000_000).unmatched)
+    _ = picker.push(Block { ..part(0, recording, sample, sample + 1), start_us }, start_us)
+  }
+
+  expect picks.size == 1
+  expect_true_peaks(picks, recording, 100, 3.0)
 }
 
 test "a P isn't given the size of an S that's only picked after a long stall" {

@@ -115,6 +115,12 @@ spec fn Picker.is_after_warm_up(self, pick: Pick) -> Bool {
     )
 }
 
+// The time is at most `max_delay_s` ago, and as long as some station can take to confirm a pick.
+spec fn Picker.is_recent(self, time_us: Int, now_us: Int) -> Bool {
+  overdue_us = time_us + microseconds(@settings.max_delay_s)
+  now_us <= overdue_us or any stream in @streams { now_us <= overdue_us + stream.hindsight_us() }
+}
+
 spec fn are_locations_of(locations: [Location], stations: [Station]) -> Bool {
   locations.size == stations.size and every number, station in stations {
     identical(
@@ -284,7 +290,7 @@ export fn Picker.poll(edit self, now_us: Int) -> Report {
 
   // Even if a station is silent, it leaves a pick undecided for only so long.
   claim every pick in @grouper.undecided() + @catalog.held {
-    pick.time_us + microseconds(@settings.max_delay_s) + @grouper.wait_us() >= now_us
+    @is_recent(pick.time_us + @grouper.wait_us(), now_us)
   }
 
   // What's decided is only held back by a wave that's still being measured, and not for good.
@@ -297,9 +303,7 @@ export fn Picker.poll(edit self, now_us: Int) -> Report {
   }
 
   spec known = @anchors + @grouper.undecided()
-  settled_us = @streams.map(stream => stream.settled_us() else -farthest_us).min() else 0
-  delay_us = microseconds(@settings.max_delay_s)
-  until_us = if now_us > settled_us + delay_us { now_us - delay_us } else { settled_us }
+  until_us = @complete_us(now_us)
   var report = @grouper.decide(until_us)
   @locator.locate_events(edit report, @grouper.locations)
   @catalog.drop_repeats(edit report, @locator, @settings, @grouper.locations)
@@ -320,6 +324,24 @@ export fn Picker.poll(edit self, now_us: Int) -> Report {
   @anchors = proof_only(if @outbox.held.events.is_empty() { [] } else { known })
   @reports = proof_only(@reports + [report])
   report
+}
+
+// If the data comes on time, no pick that's still to come is earlier than this. A pick is made some
+// samples after its own, so it can be more than `max_delay_s` old though none of them was late.
+fn Picker.complete_us(self, now_us: Int) -> Int {
+  claim @is_recent(result, now_us)
+
+  delay_us = microseconds(@settings.max_delay_s)
+  overdue_us = max(now_us, delay_us - farthest_us) - delay_us
+  settled_us = @streams.map(stream => {
+    if stream.is_awaited(now_us) and stream.settled_us() is some(own_us) {
+      own_us
+    } else {
+      overdue_us
+    }
+  })
+
+  settled_us.min() else overdue_us
 }
 
 // Decides all the remaining picks without waiting for more data, and frees the picker.

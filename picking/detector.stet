@@ -75,13 +75,18 @@ pub type Detector {
   // The sample at which energy rose, while that waits to be confirmed.
   trigger: Int? = none,
 }
-  claim @start <= @last_onset <= @history.end()
+  claim @start <= @last_onset <= @history.end() and @start <= @history.first
 
 // The number of the sample that comes next.
 pub spec fn Detector.next_sample(self) -> Int { @history.end() }
 
 // No pick that's still to come has a lower sample number.
 pub spec fn Detector.first_pickable(self) -> Int { max(@start + @tuning.long, @last_onset + 1) }
+
+// No trigger has waited for longer than it takes to confirm one.
+pub spec fn Detector.is_prompt(self) -> Bool {
+  if @trigger is some(trigger) { @next_sample() <= trigger + @tuning.confirmation() } else { true }
+}
 
 // It remembers the samples from this one on.
 pub spec fn Detector.first_held(self) -> Int { @history.first }
@@ -107,6 +112,7 @@ pub fn Detector.step(edit self, time_us: Int, counts: Counts) -> Pick? {
   claim @next_sample() == (old self).next_sample() + 1
   claim identical(@tuning, old @tuning) and @start == old @start
   claim @first_pickable() >= (old self).first_pickable()
+  claim if (old self).is_prompt() { @is_prompt() }
   claim if result is some(pick) {
     pick.station == @tuning.station
       and pick.sample < @next_sample()
@@ -142,8 +148,11 @@ pub fn Detector.step(edit self, time_us: Int, counts: Counts) -> Pick? {
   // A P that's still growing can trigger just before its S comes. The S then gets a wait of its
   // own.
   if pick.sample == trigger and pick.phase == :s and @last_phase == :p {
-    @trigger = @pick_near(trigger, newest).sample
-    if @trigger != trigger { return none }
+    later = @pick_near(trigger, newest).sample
+    if later > trigger {
+      @trigger = later
+      return none
+    }
   }
 
   is_in_surge = @is_in_surge(pick)
@@ -161,11 +170,15 @@ pub fn Detector.step(edit self, time_us: Int, counts: Counts) -> Pick? {
   if is_new_wave and pick.sample >= @start + @tuning.long { pick } else { none }
 }
 
-// No pick that's still to come is earlier than this time. It needs one sample to have been taken.
-pub fn Detector.settled_us(self) -> Int {
-  next_trigger = @trigger else @history.end()
-  @history.time_of(max(next_trigger - @tuning.reach(), @history.first))
+// No pick that's still to come is earlier than this sample.
+pub fn Detector.settled(self) -> Int {
+  claim if @is_prompt() { result >= @next_sample() - @tuning.hindsight() }
+
+  max((@trigger else @history.end()) - @tuning.reach(), @history.first)
 }
+
+// That sample's time. It needs one sample to have been taken.
+pub fn Detector.settled_us(self) -> Int { @history.time_of(@settled()) }
 
 // Where the samples so far put the onset of a trigger that's waiting to be confirmed.
 pub fn Detector.unconfirmed_onset(self) -> Int? {

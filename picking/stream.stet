@@ -1,6 +1,7 @@
 // Joins a station's blocks into runs of unbroken motion, and starts afresh after each gap.
 
 import ../pick { Pick }
+import ../settings { microseconds }
 import ./detector { Counts, Detector, Tuning }
 import ./meter { Meter }
 
@@ -33,6 +34,7 @@ pub type Stream {
     identical(detector.tuning, @tuning)
       and 0 <= detector.first_held()
       and detector.next_sample() == @size
+      and detector.is_prompt()
       and every sample in detector.first_held()..@size {
         detector.time_of(sample) == @times_us[sample]
       }
@@ -92,16 +94,24 @@ pub fn Stream.new(tuning: Tuning) -> Stream { Stream { tuning } }
 pub type Join = continues | after_gap | overlaps
 
 // Clocks drift and timestamps are rounded, so a block may be up to half a sample out.
+fn Stream.slack_us(self) -> Int { 500_000 / @tuning.rate_hz }
+
 pub fn Stream.join(self, start_us: Int) -> Join {
   due_us = @due_us else return :after_gap
-  slack_us = 500_000 / @tuning.rate_hz
-  if start_us > due_us + slack_us {
+  if start_us > due_us + @slack_us() {
     :after_gap
-  } else if start_us < due_us - slack_us {
+  } else if start_us < due_us - @slack_us() {
     :overlaps
   } else {
     :continues
   }
+}
+
+// Whether a block that continues the run could still come on time. It could then confirm a pick
+// among the samples that have come, or add to a peak.
+pub fn Stream.is_awaited(self, now_us: Int) -> Bool {
+  due_us = @due_us else return false
+  now_us <= due_us + @slack_us() + microseconds(@tuning.settings.max_delay_s)
 }
 
 // The duration is within half a microsecond of how long that many samples really last.
@@ -230,5 +240,31 @@ pub fn Stream.half_measured(self) -> Pick? { @meter.cut_at(try @detector, @size)
 // How long after its pick's time a wave has been measured, if the samples keep coming.
 pub fn Stream.measuring_us(self) -> Int { @duration_us(@tuning.peak_window + @tuning.hindsight()) }
 
+// The longest that the samples of its hindsight, and one more, can last. Each may be half a sample
+// late.
+pub spec fn Stream.hindsight_us(self) -> Int { (@tuning.hindsight() + 1) * @longest_step_us() }
+
+spec fn Stream.longest_step_us(self) -> Int { 1_500_000 / @tuning.rate_hz + 1 }
+
 // No pick that's still to come is earlier than this time. It's none before the first block.
-pub fn Stream.settled_us(self) -> Int? { @detector.map(detector => detector.settled_us()) }
+pub fn Stream.settled_us(self) -> Int? {
+  claim if result is some(settled_us) and @due_us is some(due_us) {
+    due_us + @slack_us() <= settled_us + @hindsight_us()
+  }
+
+  detector = try @detector
+  time_us = detector.settled_us()
+  proof run_lasts(@times_us, detector.settled(), @size - 1, @tuning.rate_hz, @longest_step_us())
+  time_us
+}
+
+// Samples with no restart among them are at most a step apart.
+proof fn run_lasts(times_us: [Int], from: Int, to: Int, rate_hz: Int, step_us: Int) {
+  require 0 <= from <= to < times_us.size, rate_hz > 0, step_us == 1_500_000 / rate_hz + 1
+  require every sample in from + 1..to + 1 { not is_restart(times_us, sample, rate_hz) }
+  decreases to - from
+
+  claim times_us[to] - times_us[from] <= (to - from) * step_us
+
+  if from < to { run_lasts(times_us, from, to - 1, rate_hz, step_us) }
+}
