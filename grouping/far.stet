@@ -225,16 +225,14 @@ pub fn Wake.owned(self) -> List<Pick> {
     }
   }
 
-  held = @stations.values().flat_map(due => {
-    [(Phase.p, due.p.pick), (Phase.s, due.s.pick)].filter_map(
-      ((phase, pick)) => ((due.site, phase), try pick)
-    )
-  })
-
-  waves = Set.of(held.map(((wave, _)) => wave))
-  held.filter_map(((wave, pick)) => {
-    is_paired = Phase.all.all(phase => waves.has((wave.0, phase)))
-    if is_paired or @event_waves.has(wave) or @owns_lone_picks { pick } else { none }
+  dues = @stations.values()
+  with_p = Set.of(dues.filter(due => due.p.pick is not none).map(due => due.site))
+  with_s = Set.of(dues.filter(due => due.s.pick is not none).map(due => due.site))
+  dues.flat_map(due => {
+    owns_both = @owns_lone_picks or (with_p.has(due.site) and with_s.has(due.site))
+    p = if owns_both or @event_waves.has((due.site, :p)) { due.p.pick } else { none }
+    s = if owns_both or @event_waves.has((due.site, :s)) { due.s.pick } else { none }
+    [p, s].filter_map(pick => pick)
   })
 }
 

@@ -186,7 +186,11 @@ fn Grouper.next_event(edit self) -> Fit? {
 
     fit = try @strongest_fit(taken)
     if @wakes.find_where(earlier => @leans_on(fit.picks, earlier, taken)) is some(at) {
+      spec before = taken
+      prove any pick in fit.picks { @wakes[at].explains(pick) }
       @wakes[at].own_lone_picks(edit taken)
+      prove any pick in @window { taken.has(pick) and not before.has(pick) }
+      prove @window.count(pick => not taken.has(pick)) < @window.count(pick => not before.has(pick))
       continue
     }
 
@@ -206,7 +210,10 @@ fn Grouper.next_event(edit self) -> Fit? {
     var wake = Wake(@settings, @locations, @window, fit, wide)
     if (fit.is_felt_nearby or wide.is_felt_nearby) and fit.picks.any(pick => wake.explains(pick)) {
       // The source was moved to take in stations that are really out of range.
+      spec before = taken
       wake.own_lone_picks(edit taken)
+      prove any pick in @window { taken.has(pick) and not before.has(pick) }
+      prove @window.count(pick => not taken.has(pick)) < @window.count(pick => not before.has(pick))
       @wakes.push(wake)
       continue
     }
