@@ -31,6 +31,12 @@ test "a layer's speeds have the same limits as the settings'" {
     == "layer 1's p_speed_km_s is 101, and has to be from 0.1 to 100"
 }
 
+test "a layer's S speed may be 0.95 times its P speed, and no more" {
+  expect refusal([each(at(0.0, 6.0, 5.7), at(0.0, 7.0, 6.65), at(0.0, 3.0, 2.85))]) == "taken"
+  expect refusal([at(0.0, 6.0, 5.701)])
+    == "layer 0's s_speed_km_s is 5.701, and has to be from 0.05 to 5.7"
+}
+
 test "each of a layer's numbers has to be finite, and not negative" {
   bad = each(F64.nan(), F64.infinity(), -1.0)
   expect refusal([each(at(bad), at(0.0, bad), at(0.0, 6.0, bad))]).starts_with("layer 0's ")

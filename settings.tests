@@ -10,6 +10,14 @@ expect Settings { min_stations: 1 }.check() fails BadSetting {
   message: "min_stations is 1, and has to be at least 2",
 }
 
+test "an S speed may be 0.95 times the P speed, and no more" {
+  (p_speed_km_s, s_speed_km_s) = each((6.0, 5.7), (7.0, 6.65), (3.0, 2.85))
+  expect Settings { p_speed_km_s, s_speed_km_s }.check() succeeds
+  expect Settings { s_speed_km_s: 5.701 }.check() fails BadSetting {
+    message: "s_speed_km_s is 5.701, and has to be from 0.05 to 5.7",
+  }
+}
+
 test "same_site_m is from 0 to 10,000" {
   expect Settings { same_site_m: each(0.0, 10_000.0) }.check() succeeds
 
