@@ -18,6 +18,26 @@ test "an S speed may be 0.95 times the P speed, and no more" {
   }
 }
 
+// The number that an operator gets by writing this many millionths as a decimal.
+fn written(millionths: Int) -> F64 { F64(millionths) / 1e6 }
+
+test "a limit that depends on another setting is taken as it's written, and nothing past it" {
+  for step in 1000..=1_000_000 by 7 {
+    p_speed_km_s = written(100 * step)
+    for s_speed_km_s in [written(95 * step), 0.95 * p_speed_km_s] {
+      expect Settings { p_speed_km_s, s_speed_km_s }.check() succeeds
+    }
+
+    too_fast = written(95 * step + 1)
+    expect Settings { p_speed_km_s, s_speed_km_s: too_fast }.check() fails BadSetting {
+      message: "s_speed_km_s is {too_fast}, and has to be from 0.05 to {written(95 * step)}",
+    }
+
+    (short_window_s, long_window_s) = (written(step), written(2 * step))
+    expect Settings { short_window_s, long_window_s, flat_s: long_window_s }.check() succeeds
+  }
+}
+
 test "same_site_m is from 0 to 10,000" {
   expect Settings { same_site_m: each(0.0, 10_000.0) }.check() succeeds
 
