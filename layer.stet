@@ -19,7 +19,7 @@ pub const deepest_km = 700.0
 pub spec fn is_allowed(layers: [Layer]) -> Bool {
   layers.size <= 20 and every at, layer in layers {
     0.1 <= layer.p_speed_km_s <= 100.0
-      and 0.05 <= layer.s_speed_km_s <= 0.95 * layer.p_speed_km_s
+      and 0.05 <= layer.s_speed_km_s <= 0.95 * layer.p_speed_km_s + 1e-12  // That's for rounding.
       and if at == 0 { layer.top_km == 0.0 } else { layer.can_lie_under(layers[at - 1]) }
   }
 }

@@ -73,7 +73,13 @@ pub fn Settings.check(self) fails BadSetting {
 // `whose` goes before each speed's name in the message.
 pub fn check_speeds(whose: Str, p_speed_km_s: F64, s_speed_km_s: F64) fails BadSetting {
   check_range("{whose}p_speed_km_s", p_speed_km_s, 0.1, 100.0)
-  check_range("{whose}s_speed_km_s", s_speed_km_s, 0.05, 0.95 * p_speed_km_s)
+
+  // The product is rounded, so 0.95 times 6 is a little under 5.7.
+  fastest_km_s = 0.95 * p_speed_km_s
+  if not (0.05 <= s_speed_km_s <= fastest_km_s + 1e-12) {
+    as_written = (fastest_km_s * 1e12).round() / 1e12
+    fail out_of_range("{whose}s_speed_km_s", s_speed_km_s, 0.05, as_written)
+  }
 }
 
 fn check_count(name: Str, value: Int, low: Int) fails BadSetting {
@@ -83,9 +89,11 @@ fn check_count(name: Str, value: Int, low: Int) fails BadSetting {
 }
 
 pub fn check_range(name: Str, value: F64, low: F64, high: F64) fails BadSetting {
-  if not (low <= value <= high) {
-    fail BadSetting { message: "{name} is {value}, and has to be from {low} to {high}" }
-  }
+  if not (low <= value <= high) { fail out_of_range(name, value, low, high) }
+}
+
+fn out_of_range(name: Str, value: F64, low: F64, high: F64) -> BadSetting {
+  BadSetting { message: "{name} is {value}, and has to be from {low} to {high}" }
 }
 
 pub fn Settings.speed_km_s(self, phase: Phase) -> F64 {
