@@ -74,12 +74,12 @@
 - A block that overlaps the station's last one by more than half a sample is refused whole.
 - A block that starts or ends more than 2^60 microseconds (36,000 years) from 1970 is refused.
 - Sample rates are whole numbers of hertz, and a station's never changes.
-- Wherever picks are scored or counted, in grouping and in keeping repeats out, a site has at most one
-  P and one S. It scores by its best sensor for each, and meets a test if any of its sensors does.
+- Wherever picks are scored or counted, in grouping and in keeping repeats out, a site has at most
+  one P and one S. It scores by its best sensor for each, and a pick counts if any sensor's does.
 - If n sites agree on a source, at least half of the n nearest have to be among them. A site may be
-  down, so it's only counted if it has a pick in the minute or so being grouped. That can't
-  be another earthquake's known arrival, or a pick of the same phase as the one that the search
-  starts from, if it's too far from that one in time to be the same wave.
+  down, so it's only counted if it has a pick in the minute or so being grouped. That can't be
+  another earthquake's known arrival, or a pick of the same phase as the one that the search starts
+  from, if it's too far from that one in time to be the same wave.
 - If most of an event's pairs have another P pick between their P and S, those later picks are tried
   in place of its own. Their source wins if it keeps most of the S picks and at most half of the P
   picks, and scores over three quarters as much.
@@ -88,9 +88,10 @@
   within `tolerance_s`, plus `speed_error` of the travel time.
 - A wave in range that an event has no pick for is matched in the same way, with twice
   `speed_error`. Its pick comes out unmatched.
-- Where a site has only the P or only the S of those, it may go in another earthquake's event, unless
-  the first has that wave from another sensor. It's refused if such picks are a third or more of
-  that event's, and either half its sites have no others, or it has other picks to use in their place.
+- Where a site has only the P or only the S of those, it may go in another earthquake's event,
+  unless the first has that wave from another sensor. It's refused if such picks are a third or more
+  of that event's, and either half its sites have no others, or it has other picks to use in their
+  place.
 - A station is waited for until its next sample is over `max_delay_s` late. A pick from before the
   time that's been given up on is unmatched, so that backfilled data can't report an earthquake
   again. To find events in such data, replay it through a new picker.

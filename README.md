@@ -84,8 +84,8 @@ default, and can be from 0 to 10,000. Lower it for a small array whose stations 
 
 The minimums count sites. `min_stations` counts those with a P, and `min_pairs` those where some one
 station has both a P and an S. `min_picks` counts at most one P and one S from each site. So does
-the rest of grouping, so **a site weighs as one, however many sensors it lists.** Every station keeps
-its own picks, sample numbers and range, and an event may hold those of a whole site.
+the rest of grouping, so **a site weighs as one, however many sensors it lists.** Every station
+keeps its own picks, sample numbers and range, and an event may hold those of a whole site.
 
 ## Locations
 
@@ -161,18 +161,82 @@ over 1% less for one.
 ## How it works
 
 - **Picking** (picking/). Each channel is high-pass filtered. A rise of short-term over long-term
-  energy triggers, and Akaike's criterion places the onset. After a P, the horizontal channels are
-  watched for the S. The long window restarts at each onset, so picking goes on in a coda. A wave
-  that's still building up isn't picked again. A meter follows each picked wave for its peak.
+  energy triggers, unless it's only noise that swells. Akaike's criterion places the onset. After a
+  P, the horizontal channels are watched for the S. The long window restarts at each onset, so
+  picking goes on in a coda. A wave that's still building up isn't picked again. A meter follows
+  each picked wave for its peak.
 - **Grouping** (grouping/). For the oldest pick, a search finds the source that explains the most
-  other picks. A better source for any of those goes first. A range comes from the lag between P and
-  S, or from the travel time where a station has only one of them. Arrivals that an event missed
-  come out unmatched, and don't make another.
+  other picks. A better source for any of its P picks goes first, and so does one that pairs its S
+  picks with later P picks. A range comes from the lag between P and S, or from the travel time
+  where a station has only one of them. Arrivals that an event missed come out unmatched, and don't
+  make another.
 - **Locating** (locating/). Once an event is decided, descents from many starts at every depth look
   for its best fit. The errors come from walking outward until the fit is too poor. With layers,
   it's then compared with the last few minutes' events, and dropped if it repeats one.
 - **Reporting** (outbox.stet). Picks are grouped and located without their peaks. They get them on
   the way out, and wait there if their waves are still being measured.
+
+## Noise that isn't white
+
+Noise in a narrow band swells and fades by chance, but it goes on ringing as it did. So **a small
+rise in energy only triggers if the part of the motion that doesn't follow from the last two samples
+rises too.** A rise of 4 times the ratio always triggers.
+
+These are 8 hours each on 20 stations, at 100 samples a second, with no earthquake. Each channel has
+its own band of 20 counts rms. A row gives the worst of bands around 2, 3, 6 and 12 Hz, with 0, 2, 5
+or 10 counts of white noise added. A little white noise is worse than none.
+
+| Noise | Events an hour | Unmatched picks an hour |
+|-|-:|-:|
+| A band 3 Hz wide | 0 | 82 |
+| A band 1 Hz wide | 0.5 | 610 |
+| A band 0.3 Hz wide | 12 | 1,200 |
+| White, under a swell of 5,000 to 1,000,000 counts | 0 | 8 |
+
+The swell is two sines of that size, at 0.18 and 0.22 Hz. Spot checks at 40 and 250 samples a second
+gave events only for a band 0.3 Hz wide.
+
+A small earthquake, whose P starts at 5 times the noise, was the only event and was located within
+3 km in 200 of 200 runs, in bands 3 and 5 Hz wide. That fell to 98% in one of 1 Hz, and 65% in one
+of 0.3 Hz. A wave that's slower than the noise is harder: one of 2 Hz, in noise of 10 Hz, was found
+in 94% of runs at 3.3 times the noise, and 5% at twice the noise.
+
+- **For a band under 1 Hz wide,** as from a machine, set `vertical_ratio` to 6 and
+  `horizontal_ratio` to 4.5. The worst bands then gave no events, and the small earthquake was
+  always found. A wave has to be about a quarter larger to be picked.
+- **For a swell of over 5,000 counts,** or 250 times the noise, set `high_pass_hz` to 5. What the
+  filter leaves of it makes no events, but it hides small earthquakes. At 20,000 counts, the small
+  one was found in 7% of runs by default, and in all of them with that setting.
+
+## Two earthquakes close together
+
+A foreshock's S waves are often buried under the next earthquake's P, and its P picks then fit that
+one's S picks. So **an S goes with the later of two P picks, unless that fits much worse** (see
+NOTES.md). The foreshock gets its own event if enough of its S waves are picked.
+
+These are 1,000 pairs of sharp earthquakes each, at one place and 1 to 8 s apart. One is lost if no
+event has two thirds of its picks from it. An event is false if it's a repeat, or has that many from
+neither. The foreshock is 10 to 50 times smaller, and alike means within 3 times either way. The
+long networks and their sources are those of the next section, and the other sources are 5 to 50 km
+deep.
+
+| Network | Sizes | First lost | Second lost | Pairs with a false event |
+|-|-|-:|-:|-:|
+| 4 stations | Foreshock | 62% | 0% | 0% |
+| | Alike | 6% | 65% | 6.5% |
+| A grid of 20 | Foreshock | 6% | 0.2% | 0.4% |
+| | Alike | 0% | 33% | 0.1% |
+| Long, in layers | Foreshock | 33% | 27% | 62% |
+| | Alike | 10% | 46% | 41% |
+| The same, with no layers given | Foreshock | 32% | 26% | 66% |
+| | Alike | 10% | 46% | 45% |
+
+- **On a long network in layers, check close pairs by hand.** Grouping times each wave by one speed,
+  so the wrong pairing often fits far better there than the right one.
+- **A second earthquake is mostly lost because it isn't picked,** in the first one's coda. One
+  that's 10 to 50 times smaller than the first was always lost, and never cost the first its event.
+- **Under 1 s after a foreshock,** the large one had no event within 3 km, 5 km in depth and 0.5 s
+  in 3% of runs on four stations, and 6% on the grid.
 
 ## Repeats in a layered crust
 
@@ -220,17 +284,18 @@ builds up for 6 s and the S for 12 s, both fade over 12 s, and there are 20 stat
 | Scene | No event | Reported again | Origin off, on average |
 |-|-:|-:|-:|
 | As above | 0 | 0 | 0.7 s |
-| Half that build-up | 0 | 2 | 0.5 s |
-| Twice that build-up | 0 | 5 | 0.4 s |
-| 4 stations at random | 6 | 1 | 2.0 s |
-| 8 stations at random | 0 | 16 | 1.3 s |
-| 30 stations, along 550 km | 0 | 4 | 0.4 s |
-| A P that peaks at 3.6 times the noise | 0 | 18 | 2.1 s |
-| A P that peaks at 2.4 times the noise | 0 | 241 | 3.4 s |
+| Half that build-up | 0 | 0 | 0.5 s |
+| Twice that build-up | 0 | 8 | 0.4 s |
+| 4 stations at random | 2 | 0 | 2.1 s |
+| 8 stations at random | 0 | 13 | 1.3 s |
+| 30 stations, along 550 km | 0 | 6 | 0.4 s |
+| A P that peaks at 3.6 times the noise | 0 | 14 | 2.1 s |
+| A P that peaks at 2.4 times the noise | 0 | 85 | 3.4 s |
 
 With few stations, an origin can be over 10 s off. The rules also cost aftershocks at the start of a
-slow earthquake. A sharp one of the same size was never found 5 s after it began, and was found in
-19% of runs at 10 s, 98% at 15 s, and all of them at 25 s.
+slow earthquake. A sharp one of the same size was hardly ever found 5 s after it began, and was
+found in 20% of runs at 10 s, 98% at 15 s, and all of them at 25 s. Slower motion is harder: with
+waves of 2 Hz, the first row's earthquake was reported again in 13 of 200 runs.
 
 ## Stations that are out of range
 
@@ -242,7 +307,8 @@ then make a false event if `min_pairs` is 0, so raise `max_range_km` on a very l
 
 **A pick that suits two earthquakes goes to the one that's reported first.** At a station that's out
 of that one's range, it comes out unmatched. Most earthquakes never reach such a station, though, so
-if only the P or only the S is on time at its site, a nearer earthquake may still have it (see NOTES.md).
+if only the P or only the S is on time at its site, a nearer earthquake may still have it (see
+NOTES.md).
 
 ## How well it does
 
@@ -251,12 +317,12 @@ are for one core, at 100 samples a second.
 
 | Stations | Quakes a minute | Data | Quakes found | False events | Time in the library | Slowest poll |
 |-:|-:|-:|-:|-:|-:|-:|
-| 4 | 1 | 2 h | 87% | 0% | 0.6 s | 7 ms |
-| 40 | 1 | 24 h | 96% | 0% | 100 s | 0.3 s |
-| 12 | 6 | 2 h | 68% | 3.4% | 5.5 s | 67 ms |
-| 40 | 6 | 30 min | 81% | 1.4% | 12 s | 0.5 s |
-| 100 | 6 | 15 min | 85% | 0% | 19 s | 1.1 s |
-| 12 | 30 | 20 min | 15% | 35% | 2.6 s | 71 ms |
+| 4 | 1 | 2 h | 87% | 0% | 0.3 s | 4 ms |
+| 40 | 1 | 24 h | 96% | 0% | 63 s | 0.2 s |
+| 12 | 6 | 2 h | 68% | 2.8% | 3.3 s | 55 ms |
+| 40 | 6 | 30 min | 81% | 1.4% | 7.5 s | 0.3 s |
+| 100 | 6 | 15 min | 85% | 0% | 11 s | 1.0 s |
+| 12 | 30 | 20 min | 17% | 28% | 1.6 s | 49 ms |
 
 A wave that's weaker than the coda it arrives in is missed. When picks come every few seconds at
 every station, as in the last row, some fit together by chance, so raise `min_picks` and `min_pairs`.
@@ -305,7 +371,8 @@ These are proved of the calls that a daemon makes, in any order, for every call 
 - **A peak is finite,** since it's an integer. Its value is only tested.
 - **A refused block changes nothing.** Which blocks are refused is only tested.
 - **No picker is made with layers that break the rules in "Giving a crust",** and the check of the
-  layers refuses no others. Its messages are only tested.
+  layers refuses no others. An S speed's limit has 1e-12 km/s to spare, for rounding. The messages
+  are only tested.
 
 The proofs about sites and sources use the library's own distances. That those are the true ones is
 only tested.
@@ -320,9 +387,9 @@ nothing else between the steps is only tested.
 ## What's only tested
 
 - That picks land on the wave's first sample, with the right phase.
-- That a peak is the largest motion of its own wave at its own station. Peaks are compared with a slow
-  model, in sines.tests. A P can get the size of an S that's about a second behind it, or less (see
-  REVIEWS.md).
+- That a peak is the largest motion of its own wave at its own station. Peaks are compared with a
+  slow model, in sines.tests. An S that's under `short_window_s` behind its P can't be picked at its
+  start, and so counts in the P's peak.
 - That peaks and `peak_window_s` never affect what's picked, grouped or located, even on a late link.
 - That earthquakes are found at all, and that their origin times and ranges are about right.
 - That a location is the best fit, in the region, and that the errors hold the truth.
@@ -331,7 +398,9 @@ nothing else between the steps is only tested.
 - That the layers keep repeats out, hide no separate earthquake within the limits above, and delay
   no event. That `pick_error_s` affects nothing but the errors.
 - That an event's picks are in order of time, with each station's P before its S.
-- That plain noise gives no events.
+- That steady noise gives no events, and that a foreshock hides no earthquake, within the limits
+  above.
+- That a site weighs as one in the rest of grouping, as it's proved to in the minimums.
 - That an earthquake is reported only once, within the limits above. That, but for the known causes,
   its arrivals at far stations don't move it or hide another one.
 - That block sizes, station order and polling don't change the results, locations and peaks

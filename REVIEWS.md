@@ -1,5 +1,8 @@
 # Reviews
 
+Bugs 1, 2, 4 and 5 below have since been mended, and so has the gap about a site with several
+sensors. NOTES.md's open question is settled. README.md gives the limits that remain.
+
 ## 2027-01-09, of f9bf082
 
 I called the released C library with made-up recordings. "Usual" waves and "case 7" are those of the
