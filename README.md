@@ -247,7 +247,7 @@ NOTES.md). Its picks come out unmatched. The layers never add, change or delay a
 
 This is how many in 1,000 earthquakes were listed more than once, from 2,000 or 3,000 made-up ones in
 each row, or 1,000 where `min_pairs` is 0. Unless a row says otherwise, they're sharp, 0 to 120 km
-deep in the crust above, and seen by all of 22 to 30 stations along 310 to 440 km, as in layered.tests.
+deep in the crust above, and seen by all of 22 to 30 stations along 310 to 440 km, as in tests/layered.tests.
 
 | Scene | With layers | Without |
 |-|-:|-:|
@@ -278,7 +278,7 @@ new one. Two rules keep it to one event. Its picks may be late or unmatched, and
 - **No second event comes right on top of a rough one.** If an event's picks fit poorly, another is
   refused when most of its P picks come within 2 s (4 times `tolerance_s`) of that one's P wave.
 
-These are 1,000 runs each, with waves like those in banded.tests. Unless a row says otherwise, the P
+These are 1,000 runs each, with waves like those in helpers/banded.tests. Unless a row says otherwise, the P
 builds up for 6 s and the S for 12 s, both fade over 12 s, and there are 20 stations on a grid.
 
 | Scene | No event | Reported again | Origin off, on average |
@@ -388,13 +388,13 @@ nothing else between the steps is only tested.
 
 - That picks land on the wave's first sample, with the right phase.
 - That a peak is the largest motion of its own wave at its own station. Peaks are compared with a
-  slow model, in sines.tests. An S that's under `short_window_s` behind its P can't be picked at its
+  slow model, in helpers/sines.tests. An S that's under `short_window_s` behind its P can't be picked at its
   start, and so counts in the P's peak.
 - That peaks and `peak_window_s` never affect what's picked, grouped or located, even on a late link.
 - That earthquakes are found at all, and that their origin times and ranges are about right.
 - That a location is the best fit, in the region, and that the errors hold the truth.
 - That its residuals, rms and gap belong to that very location, and that every number is finite.
-  Travel times and those numbers are compared with a slow model, in locating/truth.tests.
+  Travel times and those numbers are compared with a slow model, in helpers/truth.tests.
 - That the layers keep repeats out, hide no separate earthquake within the limits above, and delay
   no event. That `pick_error_s` affects nothing but the errors.
 - That an event's picks are in order of time, with each station's P before its S.

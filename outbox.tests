@@ -3,12 +3,12 @@
 import random
 import ./grouping/geometry { Location }
 import ./grouping/grouper { Grouper }
-import ./peaks { earthquake, new_picker, places, report_of }
+import ./helpers/sines { expect_peaks, expect_true_peaks, record_sines, slow_p, usual_p, usual_s }
+import ./helpers/synthetic { Recording }
 import ./picking/detector { Tuning }
 import ./quakepick { Block, Picker }
 import ./settings { Settings }
-import ./sines { expect_peaks, expect_true_peaks, record_sines, slow_p, usual_p, usual_s }
-import ./synthetic { Recording }
+import ./tests/peaks { earthquake, new_picker, places, report_of }
 
 // Times here are counted in samples, of which there are 100 a second.
 const sample_us = 10_000

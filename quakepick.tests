@@ -1,7 +1,7 @@
 import random
-import ./grouping/network { Quake, places }
+import ./helpers/quake { Quake, places }
+import ./helpers/synthetic { Recording, Wave, p_wave, record, s_wave }
 import ./pick { Phase, Pick }
-import ./synthetic { Recording, Wave, p_wave, record, s_wave }
 
 const second = 1_000_000
 

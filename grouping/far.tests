@@ -1,5 +1,5 @@
+import ../helpers/quake { Quake, big, far, in_order, locations, near, pick_at }
 import ./grouper { Grouper, Report }
-import ./network { Quake, big, far, in_order, near, pick_at, locations }
 
 const stations = near + far
 

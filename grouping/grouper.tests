@@ -1,6 +1,6 @@
 import random
+import ../helpers/quake { Quake, in_order, locations, pick_at, places }
 import ../pick { Phase }
-import ./network { Quake, in_order, pick_at, places, locations }
 
 fn grouped(
   picks: [Pick],

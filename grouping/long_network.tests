@@ -5,11 +5,11 @@
 // cause and returns it, so a failure here is something new.
 
 import random
+import ../helpers/quake { Quake, in_order, locations, pick_at }
 import ../pick { Phase, Pick }
 import ../settings { Settings }
 import ./event { Event }
 import ./grouper { Grouper, Report }
-import ./network { Quake, in_order, pick_at, locations }
 import ./search { best_fit }
 
 // The known limits, which README.md describes too.

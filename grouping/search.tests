@@ -1,5 +1,5 @@
 import random
-import ./network { Quake, in_order, pick_at, locations }
+import ../helpers/quake { Quake, in_order, locations, pick_at }
 
 fn fitted(picks: [Pick], anchor: Pick, settings: Settings = Settings {}) -> List<Pick>? {
   fit = try best_fit(settings, locations(), picks, anchor, 0.0)

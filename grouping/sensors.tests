@@ -2,17 +2,17 @@
 // pick just what the first one there does, every event has to be as it was.
 
 import random
+import ../helpers/quake { pick_at }
+import ../helpers/scene { Scene }
+import ../helpers/truth { Source, layered, station_at, uniform }
 import ../layer { Layer }
 import ../locating/catalog { Catalog }
 import ../locating/locator { Locator }
-import ../locating/scene { Scene }
-import ../locating/truth { Source, layered, station_at, uniform }
 import ../pick { Phase, Pick }
 import ../settings { Settings }
 import ../station { Station }
 import ./geometry { Location }
 import ./grouper { Grouper }
-import ./network { pick_at }
 
 // The picks have the numbers of their sites.
 data Muddle { sites: List<Station>, layers: List<Layer>, settings: Settings, picks: List<Pick> }

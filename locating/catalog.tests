@@ -1,6 +1,6 @@
-import ../grouping/network { in_order }
-import ./scene { Scene }
-import ./truth { Source, inland, layer_at, station_at }
+import ../helpers/quake { in_order }
+import ../helpers/scene { Scene }
+import ../helpers/truth { Source, inland, layer_at, station_at }
 
 // Two rows of stations, 670 km long. Their numbers rise to the north, and 16 to 23 are within 80 km
 // of the inland source.

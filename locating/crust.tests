@@ -1,5 +1,5 @@
 import random
-import ./truth {
+import ../helpers/truth {
   Source, drawn_layers, inland, layer_at, layered, offshore, quickest_s, station_at, uniform,
 }
 

@@ -1,7 +1,7 @@
+import ../helpers/scene { Scene }
+import ../helpers/truth { Source, offshore, station_at, uniform }
 import ./crust { Crust }
 import ./misfit { readings_of }
-import ./scene { Scene }
-import ./truth { Source, offshore, station_at, uniform }
 
 // Where a descent ends, with ranges from the scene's first station.
 fn Scene.descended(self, start: Spot, bounds: Bounds) -> Source {

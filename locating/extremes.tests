@@ -4,14 +4,14 @@ import random
 import ../grouping/event { Event }
 import ../grouping/geometry { Location }
 import ../grouping/grouper { Report }
-import ../grouping/network { in_order }
+import ../helpers/quake { in_order }
+import ../helpers/scene { source_of }
+import ../helpers/synthetic { whole }
+import ../helpers/truth { layer_at, layered, station_at, uniform }
 import ../layer { Layer }
 import ../pick { Phase, Pick }
 import ../settings { Settings }
-import ../synthetic { whole }
 import ./locator { Locator }
-import ./scene { source_of }
-import ./truth { layer_at, layered, station_at, uniform }
 
 const crusts: List<List<Layer>> = [
   uniform,

@@ -1,5 +1,5 @@
-import ./scene { Scene, drawn_scene, grid, source_of }
-import ./truth { Source, inland, layer_at, station_at, uniform }
+import ../helpers/scene { Scene, drawn_scene, grid, source_of }
+import ../helpers/truth { Source, inland, layer_at, station_at, uniform }
 
 fn Scene.located(self, picks: [Pick], settings: Settings = Settings {}) -> Hypocenter? {
   Locator(@stations, settings, @layers).locate(picks, @locations())

@@ -1,5 +1,5 @@
-import ./scene { Scene, grid }
-import ./truth { Source, station_at }
+import ../helpers/scene { Scene, grid }
+import ../helpers/truth { Source, station_at }
 
 // The grid, with two more sensors at its first site and one station on a mountain.
 const crowded = Scene {

@@ -1,7 +1,7 @@
+import ../helpers/scene { Scene, coast, drawn_scene }
+import ../helpers/truth { Source, inland, offshore }
 import ./crust { Crust }
 import ./misfit { readings_of }
-import ./scene { Scene, coast, drawn_scene }
-import ./truth { Source, inland, offshore }
 
 // What a search finds, with the best first.
 fn Scene.searched(self, farthest_km: F64 = 300.0) -> List<Source> {

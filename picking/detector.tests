@@ -1,7 +1,7 @@
 import math { tau }
 import random
-import ../banded { Noise }
-import ../synthetic { Recording, Wave, p_wave, record, s_wave, whole }
+import ../helpers/banded { Noise }
+import ../helpers/synthetic { Recording, Wave, p_wave, record, s_wave, whole }
 
 fn picks_in(recording: Recording, rate_hz: Int = 100) -> List<Pick> {
   counts = List.filled_by(recording.vertical.size, at => {

@@ -1,7 +1,7 @@
 import random
+import ../helpers/sines { expect_peaks, expect_true_peaks, record_sines, slow_p, usual_p, usual_s }
+import ../helpers/synthetic { Recording, Wave, record }
 import ../settings { Settings }
-import ../sines { expect_peaks, expect_true_peaks, record_sines, slow_p, usual_p, usual_s }
-import ../synthetic { Recording, Wave, record }
 import ./detector { Tuning }
 import ./stream { Stream }
 

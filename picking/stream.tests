@@ -1,5 +1,5 @@
+import ../helpers/synthetic { Recording, p_wave, record, s_wave }
 import ../settings { Settings }
-import ../synthetic { Recording, p_wave, record, s_wave }
 
 fn new_stream(rate_hz: Int = 100) -> Stream { Stream(Tuning(0, rate_hz, Settings {})) }
 

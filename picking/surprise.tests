@@ -1,6 +1,6 @@
 import math { tau }
 import random
-import ../banded { Noise }
+import ../helpers/banded { Noise }
 import ./history { Motion }
 
 // The vertical surprise of the last second, at 100 samples a second.

@@ -2,9 +2,9 @@
 // wave from a new one, so these tests count how often it comes out right.
 
 import random
-import ./banded { Shape, quake_bursts, replayed, sharp }
-import ./grouping/event { Event }
-import ./settings { Settings }
+import ../grouping/event { Event }
+import ../helpers/banded { Shape, quake_bursts, replayed, sharp }
+import ../settings { Settings }
 
 const slow = Shape { rise_s: 6.0, decay_s: 12.0 }
 

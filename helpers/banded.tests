@@ -3,14 +3,14 @@
 
 import math { pi, tau }
 import random
-import ./grouping/grouper { Report }
-import ./grouping/network { Quake }
-import ./locating/truth { Source, uniform }
-import ./pick { Phase }
-import ./quakepick { Block, Picker }
-import ./settings { Settings }
-import ./station { Station }
+import ../grouping/grouper { Report }
+import ../pick { Phase }
+import ../quakepick { Block, Picker }
+import ../settings { Settings }
+import ../station { Station }
+import ./quake { Quake }
 import ./synthetic { Recording, whole }
+import ./truth { Source, uniform }
 
 const rate_hz = 100
 

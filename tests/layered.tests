@@ -2,17 +2,17 @@
 // tests are the cases of the ticket that asked for that, with its numbers. The rest draw their own.
 
 import random
-import ./banded { Burst, recorded, replayed_through, sharp }
-import ./grouping/grouper { Report }
-import ./grouping/network { in_order }
-import ./layer { Layer }
-import ./locating/scene { is_near_truth }
-import ./locating/truth { Source, layer_at, layered, station_at }
-import ./pick { Phase, Pick }
-import ./quakepick { Block, Picker }
-import ./settings { Settings }
-import ./station { Station }
-import ./synthetic { Recording }
+import ../grouping/grouper { Report }
+import ../helpers/banded { Burst, recorded, replayed_through, sharp }
+import ../helpers/quake { in_order }
+import ../helpers/scene { is_near_truth }
+import ../helpers/synthetic { Recording }
+import ../helpers/truth { Source, layer_at, layered, station_at }
+import ../layer { Layer }
+import ../pick { Phase, Pick }
+import ../quakepick { Block, Picker }
+import ../settings { Settings }
+import ../station { Station }
 
 fn rows(first_deg: F64, step_deg: F64, count: Int, longitudes: [F64]) -> List<Station> {
   List

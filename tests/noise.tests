@@ -1,15 +1,15 @@
 // Steady noise has to give no events, on any network that the picker agrees to take.
 
 import random
-import ./banded { Burst, Noise, replayed_through, source_bursts }
-import ./grouping/grouper { Report }
-import ./grouping/network { places }
-import ./locating/scene { grid, is_near_truth }
-import ./locating/truth { Source }
-import ./quakepick { Block, Picker }
-import ./settings { BadSetting, Settings }
-import ./station { Station }
-import ./synthetic { Recording, record, whole }
+import ../grouping/grouper { Report }
+import ../helpers/banded { Burst, Noise, replayed_through, source_bursts }
+import ../helpers/quake { places }
+import ../helpers/scene { grid, is_near_truth }
+import ../helpers/synthetic { Recording, record, whole }
+import ../helpers/truth { Source }
+import ../quakepick { Block, Picker }
+import ../settings { BadSetting, Settings }
+import ../station { Station }
 
 fn six_stations(rate_hz: Int) -> List<Station> {
   places[..6].map(((latitude_deg, longitude_deg)) => {

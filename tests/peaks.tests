@@ -1,13 +1,13 @@
 // How large the picks of made-up waves are said to be.
 
 import random
-import ./grouping/grouper { Report }
-import ./pick { Phase, Pick }
-import ./quakepick { Block, Picker }
-import ./settings { Settings }
-import ./sines { Sine, expect_peaks, record_sines, slow_p, usual_p, usual_s }
-import ./station { Station }
-import ./synthetic { Recording }
+import ../grouping/grouper { Report }
+import ../helpers/sines { Sine, expect_peaks, record_sines, slow_p, usual_p, usual_s }
+import ../helpers/synthetic { Recording }
+import ../pick { Phase, Pick }
+import ../quakepick { Block, Picker }
+import ../settings { Settings }
+import ../station { Station }
 
 pub const places: List<(F64, F64)> = [
   (-31.4, -71.2),

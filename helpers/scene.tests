@@ -3,13 +3,13 @@
 import random
 import ../grouping/event { Event }
 import ../grouping/geometry { Location }
-import ../grouping/network { in_order }
 import ../grouping/sites { site_numbers }
 import ../hypocenter { Hypocenter }
 import ../layer { Layer }
 import ../pick { Phase, Pick }
 import ../station { Station }
-import ../synthetic { whole }
+import ./quake { in_order }
+import ./synthetic { whole }
 import ./truth { Source, drawn_layers, inland, layered, station_at }
 
 pub const grid: List<Station> = [-32.2, -31.9, -31.6, -31.3, -31.0].flat_map(latitude => {

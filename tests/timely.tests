@@ -2,13 +2,13 @@
 // sample's own time. Such data has to give the same results however it's delivered.
 
 import random
-import ./banded { recorded, source_bursts }
-import ./grouping/grouper { Report }
-import ./locating/scene { four, under_four }
-import ./locating/truth { Source }
-import ./quakepick { Block, Picker }
-import ./settings { Settings }
-import ./synthetic { Recording }
+import ../grouping/grouper { Report }
+import ../helpers/banded { recorded, source_bursts }
+import ../helpers/scene { four, under_four }
+import ../helpers/synthetic { Recording }
+import ../helpers/truth { Source }
+import ../quakepick { Block, Picker }
+import ../settings { Settings }
 
 const second = 1_000_000
 const sample_us = 10_000

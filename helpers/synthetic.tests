@@ -2,7 +2,7 @@
 
 import math { tau }
 import random
-import ./pick { Phase }
+import ../pick { Phase }
 
 // A wave's time counts from the start of its recording. It takes `rise_s` to build up to its
 // amplitude, which is in counts.

@@ -2,13 +2,13 @@
 // the second one's P, so its P picks can be paired with the wrong S.
 
 import random
-import ./banded { replayed_through, source_bursts }
-import ./grouping/event { Event }
-import ./locating/scene { four, grid, is_near_truth, under_four }
-import ./locating/truth { Source, offshore, station_at }
-import ./quakepick { Picker }
-import ./settings { Settings }
-import ./station { Station }
+import ../grouping/event { Event }
+import ../helpers/banded { replayed_through, source_bursts }
+import ../helpers/scene { four, grid, is_near_truth, under_four }
+import ../helpers/truth { Source, offshore, station_at }
+import ../quakepick { Picker }
+import ../settings { Settings }
+import ../station { Station }
 
 // The sizes are so many times the usual one.
 data Pair { stations: List<Station>, first: Source, lag_s: F64, sizes: (F64, F64) }

@@ -1,9 +1,9 @@
 // A made-up network near Illapel, and the arrivals that an earthquake would give there. It has its
 // own geometry, so that it shares no mistake with the library's.
 
+import ../grouping/geometry { Location }
 import ../pick { Phase, Pick }
-import ../synthetic { whole }
-import ./geometry { Location }
+import ./synthetic { whole }
 
 // Each station's latitude and longitude.
 pub const places: List<(F64, F64)> = [

@@ -2,16 +2,16 @@
 // picks and events. What comes out is compared with the daemon's own log of what it pushed.
 
 import random
-import ./grouping/grouper { Report }
-import ./grouping/network { in_order, places }
-import ./locating/truth { layered }
-import ./pick { Phase, Pick }
-import ./picking/detector { Tuning }
-import ./picking/stream { Stream }
-import ./quakepick { Block, Picker, Refusal }
-import ./settings { Settings }
-import ./station { Station }
-import ./synthetic { Recording, Wave, p_wave, record, s_wave, whole }
+import ../grouping/grouper { Report }
+import ../helpers/quake { in_order, places }
+import ../helpers/synthetic { Recording, Wave, p_wave, record, s_wave, whole }
+import ../helpers/truth { layered }
+import ../pick { Phase, Pick }
+import ../picking/detector { Tuning }
+import ../picking/stream { Stream }
+import ../quakepick { Block, Picker, Refusal }
+import ../settings { Settings }
+import ../station { Station }
 
 const second = 1_000_000
 const farthest_us = 1 << 60

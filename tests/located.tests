@@ -1,17 +1,17 @@
 // Earthquakes are located from recordings of their waves. These are the cases of the ticket that
 // asked for that, with its numbers.
 
-import ./banded { Burst, replayed_through, sharp }
-import ./grouping/event { Event }
-import ./grouping/grouper { Report }
-import ./hypocenter { Hypocenter }
-import ./layer { Layer }
-import ./locating/scene { Scene, coast, grid, source_of }
-import ./locating/truth { Source, inland, layer_at, layered, offshore, station_at, uniform }
-import ./pick { Phase }
-import ./quakepick { Picker }
-import ./settings { BadSetting, Settings }
-import ./station { Station }
+import ../grouping/event { Event }
+import ../grouping/grouper { Report }
+import ../helpers/banded { Burst, replayed_through, sharp }
+import ../helpers/scene { Scene, coast, grid, source_of }
+import ../helpers/truth { Source, inland, layer_at, layered, offshore, station_at, uniform }
+import ../hypocenter { Hypocenter }
+import ../layer { Layer }
+import ../pick { Phase }
+import ../quakepick { Picker }
+import ../settings { BadSetting, Settings }
+import ../station { Station }
 
 // A scene, and what the picker is told about it.
 data Trial {

@@ -2,13 +2,13 @@
 
 import math { tau }
 import random
-import ./banded { Burst, quake_bursts, recorded, replayed, sharp, source_bursts }
-import ./locating/scene { four, is_near_truth, under_four }
-import ./locating/truth { station_at }
-import ./pick { Phase }
-import ./quakepick { Block, Picker }
-import ./settings { Settings }
-import ./synthetic { Recording }
+import ../helpers/banded { Burst, quake_bursts, recorded, replayed, sharp, source_bursts }
+import ../helpers/scene { four, is_near_truth, under_four }
+import ../helpers/synthetic { Recording }
+import ../helpers/truth { station_at }
+import ../pick { Phase }
+import ../quakepick { Block, Picker }
+import ../settings { Settings }
 
 const x = (-31.5, -71.1)
 const y = (-31.75, -71.05)

@@ -1,14 +1,14 @@
 // One earthquake has to give one event, however it shows on the stations' recordings.
 
 import random
-import ./grouping/event { Event }
-import ./grouping/grouper { Report }
-import ./grouping/network { Quake, places }
-import ./pick { Phase }
-import ./quakepick { Block, Picker }
-import ./settings { Settings }
-import ./station { Station }
-import ./synthetic { Recording, Wave, record }
+import ../grouping/event { Event }
+import ../grouping/grouper { Report }
+import ../helpers/quake { Quake, places }
+import ../helpers/synthetic { Recording, Wave, record }
+import ../pick { Phase }
+import ../quakepick { Block, Picker }
+import ../settings { Settings }
+import ../station { Station }
 
 const length_s = 50
 

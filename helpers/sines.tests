@@ -2,7 +2,7 @@
 
 import math { pi, tau }
 import random
-import ./pick { Pick }
+import ../pick { Pick }
 import ./synthetic { Recording, whole }
 
 // A sine that grows evenly to its tops, and then falls evenly to nothing in 3 s.

@@ -1,12 +1,12 @@
 // Recordings of an earthquake that's strong enough to be picked beyond the greatest range.
 
-import ./grouping/event { Event }
-import ./grouping/grouper { Report }
-import ./grouping/network { Quake, big, far, near }
-import ./quakepick { Block, Picker }
-import ./settings { Settings }
-import ./station { Station }
-import ./synthetic { Recording, Wave, p_wave, record, s_wave }
+import ../grouping/event { Event }
+import ../grouping/grouper { Report }
+import ../helpers/quake { Quake, big, far, near }
+import ../helpers/synthetic { Recording, Wave, p_wave, record, s_wave }
+import ../quakepick { Block, Picker }
+import ../settings { Settings }
+import ../station { Station }
 
 // An earthquake, as the stations in `from..to` record it.
 data Shaking { quake: Quake, from: Int = 0, to: Int = 10 }
