@@ -1,6 +1,6 @@
 // The flat layers that an operator describes the crust with.
 
-import ./settings { BadSetting, check_range, check_speeds }
+import ./settings { BadSetting, check_speeds }
 
 // The first layer reaches up to the highest stations, and the last has no bottom.
 pub data Layer {

@@ -1,14 +1,14 @@
 // When picks come out, and with what peaks, as links lag, stall and drop.
 
 import random
-import ./grouping/geometry { Location }
 import ./grouping/grouper { Grouper }
+import ./helpers/networks { four, locations_of }
 import ./helpers/sines { expect_peaks, expect_true_peaks, record_sines, slow_p, usual_p, usual_s }
 import ./helpers/synthetic { Recording }
 import ./picking/detector { Tuning }
 import ./quakepick { Block, Picker }
 import ./settings { Settings }
-import ./tests/peaks { earthquake, new_picker, places, report_of }
+import ./tests/peaks { earthquake, report_of }
 
 // Times here are counted in samples, of which there are 100 a second.
 const sample_us = 10_000
@@ -50,9 +50,9 @@ fn Timeline.picks(self) -> List<Pick> {
 // the default window, and shows what would come out if there were no peaks.
 fn live(links: [Link], settings: Settings) -> (Timeline, Timeline) {
   plain = Settings { ..settings, peak_window_s: 2.0 }
-  locations = List.filled_by(links.size, at => Location(places[at].0, places[at].1, 0.0, at))
+  stations = four[..links.size]
   var streams = List.filled_by(links.size, station => Stream(Tuning(station, 100, plain)))
-  var picker = new_picker(links.size, settings), grouper = Grouper(plain, locations)
+  var picker = Picker(stations, settings), grouper = Grouper(plain, locations_of(stations))
   var timeline = Timeline {}, unmeasured = Timeline {}
   for now in 10..30_000 by 10 {
     now_us = now * sample_us
@@ -158,7 +158,7 @@ test "a stalled link is waited for while the rest of the wave can come on time" 
 test "a wave's last samples are waited for, though its station's clock stretches them out" {
   recording = record_sines([slow_p], length_s: 30)
   settings = Settings { ..hasty, peak_window_s: 3.0 }
-  var picker = new_picker(1, settings), picks = List<Pick>()
+  var picker = Picker(four[..1], settings), picks = List<Pick>()
   for sample in 0..3000 {
     // Each sample is half a sample behind the one before, and only just on time.
     start_us = sample * 15_000
@@ -179,13 +179,13 @@ test "a P isn't given the size of an S that's only picked after a long stall" {
 }
 
 test "one poll is enough for a station that has long been silent" {
-  var picker = new_picker(1)
+  var picker = Picker(four[..1], Settings {})
   _ = picker.push(part(0, record_sines([slow_p]), 0, 2100), 21_000_000)
   expect_peaks(picker.poll(each(160_000_000, Int.max_value())).unmatched, [96_400])
 }
 
 test "a wild clock reading in a push holds nothing back for good" {
-  var picker = new_picker(1)
+  var picker = Picker(four[..1], Settings {})
   _ = picker.push(part(0, record_sines([slow_p]), 0, 2100), Int.max_value())
   expect picker.poll(160_000_000) == Report {}
   expect_peaks(picker.poll(163_000_000).unmatched, [96_400])
@@ -206,7 +206,7 @@ test "blocks, their order and the polls change no peak, while picks wait for the
   var rng = random.new(seed)
   settings = Settings { ..hasty, peak_window_s: 0.1 + 9.9 * rng.float() }
   recordings = earthquake()
-  var picker = new_picker(4, settings), sent = [0; 4], picks = List<Pick>()
+  var picker = Picker(four, settings), sent = [0; 4], picks = List<Pick>()
   while sent.any(count => count < 6000) {
     station = rng.below(4)
     to = min(sent[station] + rng.below(200), 6000)

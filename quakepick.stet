@@ -7,11 +7,11 @@
 part proofs/quakepick
 
 import ./grouping/event {
-  Event, accounts_for, completes_pair, has_no_repeat, meets_minimums, no_more_sites, site_count,
-  site_of, spans_two_sites,
+  Event, accounts_for, completes_pair, meets_minimums, no_more_sites, site_count, site_of,
+  spans_two_sites,
 }
 import ./grouping/geometry { Location, Point }
-import ./grouping/grouper { Grouper, Report, copies }
+import ./grouping/grouper { Grouper, Report }
 import ./grouping/sites { are_neighbors, site_numbers }
 import ./layer { Layer, check_layers, is_allowed }
 import ./locating/catalog { Catalog }

@@ -1,5 +1,6 @@
 import random
-import ./helpers/quake { Quake, places }
+import ./helpers/networks { eight }
+import ./helpers/quake { Quake }
 import ./helpers/synthetic { Recording, Wave, p_wave, record, s_wave }
 import ./pick { Phase, Pick }
 
@@ -10,14 +11,6 @@ const illapel = Station {
   longitude_deg: -71.2,
   elevation_m: 300.0,
   rate_hz: 100,
-}
-
-fn new_picker(count: Int, settings: Settings = Settings {}) -> Picker {
-  stations = places[..count].map(((latitude_deg, longitude_deg)) => {
-    Station { latitude_deg, longitude_deg, elevation_m: 0.0, rate_hz: 100 }
-  })
-
-  Picker(stations, settings)
 }
 
 // What the first few stations record of these earthquakes.
@@ -62,7 +55,7 @@ fn Picker.push_all(edit self, recordings: [Recording], shift_us: Int = 0) {
 
 test "an earthquake becomes one event, with each pick on its wave's first samples" {
   quake = Quake { time_s: 10.0 }
-  var picker = new_picker(5)
+  var picker = Picker(eight[..5], Settings {})
   picker.push_all(recordings_of([quake], 5, 30))
   report = picker.finish()
   expect report.events.size == 1 and report.unmatched == []
@@ -77,7 +70,7 @@ test "an earthquake becomes one event, with each pick on its wave's first sample
 }
 
 test "hammering at one station gives picks but no event" {
-  var picker = new_picker(3, Settings { min_stations: 2, min_pairs: 0, min_picks: 2 })
+  var picker = Picker(eight[..3], Settings { min_stations: 2, min_pairs: 0, min_picks: 2 })
   blows = [p_wave(8.0, 900.0), s_wave(10.0, 3000.0), p_wave(18.0, 5000.0), s_wave(19.0, 9000.0)]
   picker.push_all([record(0, 100, 30, []), record(1, 100, 30, blows), record(2, 100, 30, [])])
   report = picker.finish()
@@ -87,7 +80,7 @@ test "hammering at one station gives picks but no event" {
 }
 
 test "a whole network that comes back from an outage gives no picks" {
-  var picker = new_picker(4)
+  var picker = Picker(eight[..4], Settings {})
   picker.push_all(recordings_of([], 4, 10))
   picker.push_all(
     List.filled_by(4, station => record(9 + station, 100, 10, [p_wave(0.0, 1e5)])),
@@ -100,7 +93,7 @@ test "blocks, their order and the polls make no difference" (seed: Int) {
   quakes = [Quake { time_s: 6.0 }, Quake { time_s: 13.0, latitude: -31.7 }, Quake { time_s: 34.0 }]
   recordings = recordings_of(quakes, 4, 50)
   settings = Settings { max_range_km: 60.0 }
-  var whole = new_picker(4, settings)
+  var whole = Picker(eight[..4], settings)
   whole.push_all(recordings)
   expected = whole.finish()
 
@@ -110,7 +103,7 @@ test "blocks, their order and the polls make no difference" (seed: Int) {
   expect expected.events.all(event => event.location is not none)
 
   var rng = random.new(seed)
-  var picker = new_picker(4, settings)
+  var picker = Picker(eight[..4], settings)
   var sent = [0; 4]
   var reports = List<Report>()
   while sent.any(count => count < 5000) {
@@ -127,14 +120,14 @@ test "blocks, their order and the polls make no difference" (seed: Int) {
 }
 
 test "a silent station holds an event back only for max_delay_s" {
-  var picker = new_picker(5)
+  var picker = Picker(eight[..5], Settings {})
   picker.push_all(recordings_of([Quake { time_s: 10.0 }], 4, 100))
   expect picker.poll(140 * second) == Report {}
   expect picker.poll(150 * second).events.size == 1
 }
 
 test "the picker gets over one wild reading of the caller's clock" {
-  var picker = new_picker(4)
+  var picker = Picker(eight[..4], Settings {})
   _ = picker.poll(each(Int.max_value(), Int.min_value()))
   _ = picker.poll(0)
   picker.push_all(recordings_of([Quake { time_s: 10.0 }], 4, 30))
@@ -143,7 +136,7 @@ test "the picker gets over one wild reading of the caller's clock" {
 
 test "a bad block is refused, and the stream goes on as if it hadn't come" {
   recording = record(1, 100, 20, [p_wave(12.0, 2000.0)])
-  var picker = new_picker(2)
+  var picker = Picker(eight[..2], Settings {})
   picker.push_part(0, recording, 0, 1000)
 
   counts: List<i32> = [900_000, -900_000]
@@ -163,7 +156,7 @@ test "a bad block is refused, and the stream goes on as if it hadn't come" {
 }
 
 test "no blocks or times make it panic" (calls: List<(Int, Int, List<i32>, Int)>) {
-  var picker = new_picker(2), accepted = [0, 0]
+  var picker = Picker(eight[..2], Settings {}), accepted = [0, 0]
   for (station, start_us, counts, now_us) in calls {
     _ = picker.poll(now_us)
     block = Block { station, start_us, vertical: counts, north: counts, east: counts }
@@ -190,7 +183,7 @@ test "a bad station is named" {
 }
 
 test "a network with no stations reports nothing" {
-  var picker = new_picker(0)
+  var picker = Picker([], Settings {})
   expect picker.poll(each(Int.min_value(), 0, Int.max_value())) == Report {}
   expect picker.finish() == Report {}
 }
@@ -209,7 +202,7 @@ test "settings at the ends of their ranges don't make it panic" {
     Settings { max_range_km: 0.001, max_delay_s: 0.0, max_lead_s: 0.0 },
     Settings { peak_window_s: each(0.1, 10.0), max_delay_s: each(0.0, 1e6) },
   )
-  var picker = new_picker(3, settings)
+  var picker = Picker(eight[..3], settings)
   picker.push_all(recordings_of([Quake { time_s: 3.0 }], 3, 16))
   for report in [picker.poll(16 * second), picker.finish()] {
     expect report.events.all(
@@ -221,15 +214,7 @@ test "settings at the ends of their ranges don't make it panic" {
 test "stations with different sample rates join one event" {
   quake = Quake { time_s: 10.0 }
   rates = [40, 100, 250]
-  stations = List.filled_by(3, at => {
-    Station {
-      latitude_deg: places[at].0,
-      longitude_deg: places[at].1,
-      elevation_m: 0.0,
-      rate_hz: rates[at],
-    }
-  })
-
+  stations = List.filled_by(3, at => Station { ..eight[at], rate_hz: rates[at] })
   var picker = Picker(stations, Settings {})
   for station, rate_hz in rates {
     waves = [

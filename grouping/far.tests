@@ -1,4 +1,5 @@
-import ../helpers/quake { Quake, big, far, in_order, locations, near, pick_at }
+import ../helpers/networks { far, locations_of, near, station_at }
+import ../helpers/quake { Quake, big, in_order, pick_at }
 import ./grouper { Grouper, Report }
 
 const stations = near + far
@@ -7,7 +8,7 @@ const stations = near + far
 const short_range = Settings { max_range_km: 120.0 }
 
 fn grouped(picks: [Pick], settings: Settings = Settings {}) -> Report {
-  var grouper = Grouper(settings, locations(stations))
+  var grouper = Grouper(settings, locations_of(stations))
   grouper.add(picks)
   grouper.decide(Int.max_value())
 }
@@ -64,10 +65,10 @@ test "stations right at the limit make no second event, on whichever side of it 
 
 test "an event doesn't wait for its far arrivals, which are still known when they come" {
   // These are 290 km away, so the S waves come at 103 s, where they'd suit the stray P picks.
-  distant = near + [(-29.0, -71.2), (-29.0, -71.0), (-29.01, -71.4)]
+  distant = near + [station_at(-29.0, -71.2), station_at(-29.0, -71.0), station_at(-29.01, -71.4)]
   strays = [pick_at(4, :p, 91.0), pick_at(5, :p, 91.2), pick_at(6, :p, 90.9)]
   picks = in_order(big.picks(7, distant) + strays)
-  var grouper = Grouper(Settings {}, locations(distant))
+  var grouper = Grouper(Settings {}, locations_of(distant))
   grouper.add(picks.filter(pick => pick.time_us < 95_100_000))
   expect grouper.decide(95_100_000).groups() == [near_picks()]
 
@@ -79,7 +80,7 @@ test "an event doesn't wait for its far arrivals, which are still known when the
 // and the event has no pick from it.
 fn owned_count(beside: Int, is_one_site: Bool, arrivals: [(Int, Phase)]) -> Int {
   network = stations + [stations[beside]]
-  var sites = locations(network)
+  var sites = locations_of(network)
   if is_one_site { sites[10] = sites[beside] }
 
   picks = big.picks(11, network).filter(pick => arrivals.has((pick.station, pick.phase)))

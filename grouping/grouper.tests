@@ -1,13 +1,11 @@
 import random
-import ../helpers/quake { Quake, in_order, locations, pick_at, places }
+import ../helpers/networks { eight, locations_of, station_at }
+import ../helpers/quake { Quake, pick_at }
 import ../pick { Phase }
+import ../station { Station }
 
-fn grouped(
-  picks: [Pick],
-  settings: Settings = Settings {},
-  network: [(F64, F64)] = places,
-) -> Report {
-  var grouper = Grouper(settings, locations(network))
+fn grouped(picks: [Pick], settings: Settings = Settings {}, network: [Station] = eight) -> Report {
+  var grouper = Grouper(settings, locations_of(network))
   grouper.add(picks)
   grouper.decide(Int.max_value())
 }
@@ -86,7 +84,7 @@ test "one station makes no event, under the loosest settings" (times: List<(u8, 
 test "the minimums count sites, and an earthquake that meets them has all its picks" (seed: Int) {
   var rng = random.new(seed)
   sites = List.filled_by(10, _ => rng.below(5))
-  network = sites.map(site => places[site])
+  network = sites.map(site => eight[site])
   picks = Quake { time_s: 10.0 }.picks(10, network).filter(_ => rng.chance(0.6))
   settings = Settings {
     min_stations: 2 + rng.below(3),
@@ -106,16 +104,13 @@ test "the minimums count sites, and an earthquake that meets them has all its pi
     and with_pair.size >= settings.min_pairs
     and with_p.size + with_s.size >= settings.min_picks
 
-  var grouper = Grouper(
-    settings,
-    List.filled_by(10, at => Location(network[at].0, network[at].1, 0.0, sites[at])),
-  )
+  var grouper = Grouper(settings, locations_of(network, sites))
   grouper.add(picks)
   expect grouper.decide(Int.max_value()).groups() == if is_enough { [picks] } else { [] }
 }
 
 test "nothing is decided until the slowest waves have had time to come" {
-  var grouper = Grouper(Settings {}, locations())
+  var grouper = Grouper(Settings {}, locations_of(eight))
   picks = Quake { time_s: 10.0 }.picks()
   grouper.add(picks)
   expect grouper.decide(80_000_000) == Report {}
@@ -137,8 +132,10 @@ test "a deep earthquake is reported once, though its waves' speeds are 3% off" {
 fn event_count_at_any_depth(seed: Int) -> Int {
   var rng = random.new(seed)
   settings = Settings { max_range_km: [150.0, 300.0][rng.below(2)] }
-  network =
-    List.filled_by(10 + rng.below(10), _ => (-32.0 + 0.8 * rng.float(), -71.6 + 0.8 * rng.float()))
+  network = List.filled_by(10 + rng.below(10), _ => {
+    station_at(-32.0 + 0.8 * rng.float(), -71.6 + 0.8 * rng.float())
+  })
+
   quake = Quake {
     time_s: 10.0,
     longitude: -71.2 - 0.6 * rng.float(),
@@ -164,7 +161,7 @@ test "a deep earthquake that the stations place in two directions is reported on
 }
 
 test "picks that come late don't report an earthquake a second time" {
-  var grouper = Grouper(Settings {}, locations())
+  var grouper = Grouper(Settings {}, locations_of(eight))
   picks = Quake { time_s: 10.0 }.picks()
   grouper.add(picks.filter(pick => pick.station < 4))
   expect grouper.decide(200_000_000).events.size == 1
@@ -175,7 +172,7 @@ test "picks that come late don't report an earthquake a second time" {
 }
 
 test "a wild clock reading in the middle of an earthquake doesn't report it twice" {
-  var grouper = Grouper(Settings { min_pairs: 0, min_picks: 4 }, locations())
+  var grouper = Grouper(Settings { min_pairs: 0, min_picks: 4 }, locations_of(eight))
   picks = Quake { time_s: 10.0 }.picks()
   grouper.add(picks[..6])
   expect grouper.decide(Int.max_value()).groups() == [picks[..6]]
@@ -189,6 +186,7 @@ test "whatever the picks, an event's timing fits the distances between its stati
   var rng = random.new(seed)
   picks =
     List.filled_by(30, _ => pick_at(rng.below(8), Phase.all[rng.below(2)], 30.0 * rng.float()))
+  locations = locations_of(eight)
   for event in grouped(picks).events {
     length_s = F64(event.picks[event.picks.size - 1].time_us - event.picks[0].time_us) / 1e6
     allowed_s = 2.0 * (0.5 + 0.03 * length_s)
@@ -197,7 +195,7 @@ test "whatever the picks, an event's timing fits the distances between its stati
         if first.station == second.station {
           expect first.phase == :p and second.phase == :s and first.time_us < second.time_us
         } else if first.phase == second.phase {
-          apart_km = locations()[first.station].offset_to(locations()[second.station]).length()
+          apart_km = locations[first.station].offset_to(locations[second.station]).length()
           speed = if first.phase == :p { 6.0 } else { 3.5 }
           expect F64(second.time_us - first.time_us) / 1e6 <= apart_km / speed + allowed_s
         }

@@ -5,9 +5,11 @@
 // cause and returns it, so a failure here is something new.
 
 import random
-import ../helpers/quake { Quake, in_order, locations, pick_at }
+import ../helpers/networks { locations_of, station_at }
+import ../helpers/quake { Quake, in_order, pick_at }
 import ../pick { Phase, Pick }
 import ../settings { Settings }
+import ../station { Station }
 import ./event { Event }
 import ./grouper { Grouper, Report }
 import ./search { best_fit }
@@ -22,7 +24,7 @@ type Limit =
   | taken_for_far
 
 // An earthquake, and the stations that are within twice the greatest range of it.
-data Scene { settings: Settings, quake: Quake, network: List<(F64, F64)> }
+data Scene { settings: Settings, quake: Quake, network: List<Station> }
 
 // The stations come in clusters, since a cluster that's just out of range is the easiest to mistake
 // for the scene of another earthquake. The first cluster is well in range, and the last well out.
@@ -36,13 +38,13 @@ fn Scene.new(edit rng: random.Rng) -> Scene {
     depth_km: 5.0 + 35.0 * rng.float(),
   }
 
-  var network = List<(F64, F64)>()
+  var network = List<Station>()
   for (least, most) in [(0.0, 0.3), (0.9, 1.1), (0.0, 2.0), (1.3, 1.6)] {
     ranges_away = least + (most - least) * rng.float()
     middle = quake.latitude + range_deg * if rng.chance(0.5) { ranges_away } else { -ranges_away }
     for _ in 0..3 + rng.below(3) {
-      place = (middle + 0.3 * (rng.float() - 0.5), -71.4 + 0.4 * rng.float())
-      if quake.range_km(0, [place]) <= 2.0 * settings.max_range_km { network.push(place) }
+      station = station_at(middle + 0.3 * (rng.float() - 0.5), -71.4 + 0.4 * rng.float())
+      if quake.range_km(0, [station]) <= 2.0 * settings.max_range_km { network.push(station) }
     }
   }
 
@@ -67,7 +69,7 @@ fn Scene.picks(self, edit rng: random.Rng) -> List<Pick> {
 }
 
 fn Scene.grouped(self, picks: [Pick]) -> Report {
-  var grouper = Grouper(@settings, locations(@network))
+  var grouper = Grouper(@settings, locations_of(@network))
   grouper.add(picks)
   grouper.decide(Int.max_value())
 }
@@ -88,7 +90,7 @@ fn Scene.is_true_to(self, event: Event, picks: [Pick]) -> Bool {
 // The pick comes out unmatched though the search has a fit for it just then, since that fit's
 // source is near stations that disagree.
 fn Scene.is_turned_down(self, first: Pick, all: [Pick]) -> Bool {
-  var grouper = Grouper(@settings, locations(@network))
+  var grouper = Grouper(@settings, locations_of(@network))
   grouper.add(all)
   for until_us in 0..300_000_000 by 10_000 {
     unmatched = grouper.decide(until_us).unmatched
@@ -173,8 +175,8 @@ test "far arrivals that outnumber an earthquake's own picks aren't reported ahea
 
 // A small earthquake under the last station, which only the three closest stations see.
 fn Scene.small_quake_picks(self, time_s: F64) -> List<Pick> {
-  (latitude, longitude) = @network[@network.size - 1]
-  small = Quake { time_s, latitude, longitude, depth_km: 10.0 }
+  Station { latitude_deg, longitude_deg, .. } = @network[@network.size - 1]
+  small = Quake { time_s, latitude: latitude_deg, longitude: longitude_deg, depth_km: 10.0 }
   stations = List.filled_by(@network.size, station => station)
   closest = stations.sorted_by(station => small.range_km(station, @network))[..3]
   small.picks(@network.size, @network).filter(pick => closest.has(pick.station))
@@ -194,7 +196,7 @@ fn Scene.open_to_others(self, picks: [Pick]) -> List<Pick> {
 // At some point, one of the picks is held as the far arrival of a source. The picks are clear of
 // the real earthquake's arrivals, so that source is misplaced.
 fn Scene.is_taken_for_far(self, own: [Pick], all: [Pick]) -> Bool {
-  var grouper = Grouper(@settings, locations(@network))
+  var grouper = Grouper(@settings, locations_of(@network))
   grouper.add(all)
   for until_us in 0..300_000_000 by 10_000 {
     _ = grouper.decide(until_us)
@@ -258,7 +260,7 @@ test "every pick comes out once, and in the same place, however it's polled" (se
   expected = scene.grouped(picks)
   expect in_order(expected.unmatched + expected.events.flat_map(event => event.picks)) == picks
 
-  var grouper = Grouper(scene.settings, locations(scene.network))
+  var grouper = Grouper(scene.settings, locations_of(scene.network))
   var reports = List<Report>(), until_us = 0
   while until_us < 300_000_000 {
     from_us = until_us

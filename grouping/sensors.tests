@@ -2,16 +2,16 @@
 // pick just what the first one there does, every event has to be as it was.
 
 import random
+import ../helpers/networks { locations_of, station_at }
 import ../helpers/quake { pick_at }
 import ../helpers/scene { Scene }
-import ../helpers/truth { Source, layered, station_at, uniform }
+import ../helpers/truth { Source, layered, uniform }
 import ../layer { Layer }
 import ../locating/catalog { Catalog }
 import ../locating/locator { Locator }
 import ../pick { Phase, Pick }
 import ../settings { Settings }
 import ../station { Station }
-import ./geometry { Location }
 import ./grouper { Grouper }
 
 // The picks have the numbers of their sites.
@@ -47,16 +47,17 @@ fn Muddle.new(edit rng: random.Rng) -> Muddle {
 
 // Each event's origin and its sites' picks, when each site has this many sensors.
 fn Muddle.events(self, sensors: [Int]) -> List<(Int, Set<Pick>)> {
-  var stations = List<Station>(), locations = List<Location>(), picks = List<Pick>()
+  var stations = List<Station>(), sites = List<Int>(), picks = List<Pick>()
   for site, place in @sites {
     for _ in 0..sensors[site] {
       own = @picks.filter(pick => pick.station == site)
       picks.extend(own.map(pick => Pick { ..pick, station: stations.size }))
       stations.push(place)
-      locations.push(Location(place.latitude_deg, place.longitude_deg, 0.0, site))
+      sites.push(site)
     }
   }
 
+  locations = locations_of(stations, sites)
   var grouper = Grouper(@settings, locations), catalog = Catalog()
   grouper.add(picks)
   var report = grouper.decide(Int.max_value())
@@ -64,7 +65,7 @@ fn Muddle.events(self, sensors: [Int]) -> List<(Int, Set<Pick>)> {
   locator.locate_events(edit report, locations)
   catalog.drop_repeats(edit report, locator, @settings, locations)
   report.events.map(event => {
-    by_site = event.picks.map(pick => Pick { ..pick, station: locations[pick.station].site })
+    by_site = event.picks.map(pick => Pick { ..pick, station: sites[pick.station] })
     (event.origin_us, Set.of(by_site))
   })
 }

@@ -1,6 +1,7 @@
 import random
 
-fn station_at(north_m: F64, east_m: F64 = 0.0, elevation_m: F64 = 0.0) -> Station {
+// So many meters from one spot.
+fn nearby(north_m: F64, east_m: F64 = 0.0, elevation_m: F64 = 0.0) -> Station {
   Station {
     latitude_deg: -31.5 + north_m / 111_194.93,
     longitude_deg: -71.1 + east_m / 94_809.26,
@@ -14,24 +15,24 @@ fn count_sites(stations: [Station], same_site_m: F64 = 100.0) -> Int {
 }
 
 expect count_sites([]) == 0
-expect count_sites([station_at(0.0), station_at(99.99)]) == 1
-expect count_sites([station_at(0.0), station_at(100.01)]) == 2
-expect count_sites([station_at(0.0), station_at(0.0, 9999.0)], 10_000.0) == 1
-expect count_sites([station_at(0.0), station_at(0.0, 10_001.0)], 10_000.0) == 2
+expect count_sites([nearby(0.0), nearby(99.99)]) == 1
+expect count_sites([nearby(0.0), nearby(100.01)]) == 2
+expect count_sites([nearby(0.0), nearby(0.0, 9999.0)], 10_000.0) == 1
+expect count_sites([nearby(0.0), nearby(0.0, 10_001.0)], 10_000.0) == 2
 
 test "elevation makes no difference" {
-  expect count_sites([station_at(0.0, 0.0, -3000.0), station_at(99.99, 0.0, 9000.0)]) == 1
+  expect count_sites([nearby(0.0, 0.0, -3000.0), nearby(99.99, 0.0, 9000.0)]) == 1
 }
 
 test "a station between two sites joins them" {
-  expect count_sites([0.0, 320.0, 80.0, 240.0].map(north_m => station_at(north_m))) == 2
-  expect count_sites([0.0, 320.0, 80.0, 240.0, 160.0].map(north_m => station_at(north_m))) == 1
+  expect count_sites([0.0, 320.0, 80.0, 240.0].map(north_m => nearby(north_m))) == 2
+  expect count_sites([0.0, 320.0, 80.0, 240.0, 160.0].map(north_m => nearby(north_m))) == 1
 }
 
 test "with same_site_m at 0, only stations at one spot share a site, however it's written" {
-  here = station_at(0.0)
+  here = nearby(0.0)
   expect count_sites([here, here, Station { ..here, longitude_deg: 288.9 }], 0.0) == 1
-  expect count_sites([here, station_at(0.01)], 0.0) == 2
+  expect count_sites([here, nearby(0.01)], 0.0) == 2
 }
 
 test "two stations share a site just when a chain of short steps joins them" (seed: Int) {
@@ -39,7 +40,7 @@ test "two stations share a site just when a chain of short steps joins them" (se
 
   // On this grid, no two points are within a meter of 100 m apart.
   spots = List.filled_by(1 + rng.below(20), _ => (30 * rng.below(15), 30 * rng.below(15)))
-  sites = site_numbers(spots.map(((north, east)) => station_at(F64(north), F64(east))), 100.0)
+  sites = site_numbers(spots.map(((north, east)) => nearby(F64(north), F64(east))), 100.0)
 
   var reached: List<(Int, Int)> = [spots[0]]
   for _ in spots {

@@ -63,7 +63,7 @@ pub fn source_bursts(stations: [Station], source: Source, size: F64 = 1.0) -> Li
 }
 
 // The waves of an earthquake that's 25 km under (-31.6, -71.2), at every station.
-pub fn quake_bursts(network: [(F64, F64)], time_s: F64, shape: Shape) -> List<Burst> {
+pub fn quake_bursts(network: [Station], time_s: F64, shape: Shape) -> List<Burst> {
   quake = Quake { time_s, latitude: -31.6, longitude: -71.2, depth_km: 25.0 }
   var bursts = List<Burst>()
   for station in 0..network.size {
@@ -77,17 +77,13 @@ pub fn quake_bursts(network: [(F64, F64)], time_s: F64, shape: Shape) -> List<Bu
 
 // What the picker makes of these waves, in 20 counts of noise.
 pub fn replayed(
-  network: [(F64, F64)],
+  network: [Station],
   bursts: [Burst],
   settings: Settings = Settings {},
   seed: Int = 0,
   length_s: Int = 240,
 ) -> Report {
-  stations = network.map(((latitude_deg, longitude_deg)) => {
-    Station { latitude_deg, longitude_deg, elevation_m: 0.0, rate_hz }
-  })
-
-  replayed_through(Picker(stations, settings), stations.size, bursts, seed, length_s)
+  replayed_through(Picker(network, settings), network.size, bursts, seed, length_s)
 }
 
 pub fn replayed_through(

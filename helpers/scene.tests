@@ -1,4 +1,5 @@
-// Networks, and the picks that earthquakes give there, with no recordings in between.
+// The picks that an earthquake gives in a layered crust, with no recordings in between, and checks
+// of the location that comes of them.
 
 import random
 import ../grouping/event { Event }
@@ -8,22 +9,10 @@ import ../hypocenter { Hypocenter }
 import ../layer { Layer }
 import ../pick { Phase, Pick }
 import ../station { Station }
+import ./networks { grid, locations_of, station_at }
 import ./quake { in_order }
 import ./synthetic { whole }
-import ./truth { Source, drawn_layers, inland, layered, station_at }
-
-pub const grid: List<Station> = [-32.2, -31.9, -31.6, -31.3, -31.0].flat_map(latitude => {
-  [-71.1, -70.9, -70.7, -70.5].map(longitude => station_at(latitude, longitude))
-})
-
-pub const coast: List<Station> = grid.filter(each => each.longitude_deg == -71.1)
-
-pub const four: List<Station> = [
-  station_at(-31.4, -71.2),
-  station_at(-31.6, -70.9),
-  station_at(-31.9, -71.2),
-  station_at(-31.6, -71.6),
-]
+import ./truth { Source, drawn_layers, inland, layered }
 
 pub const under_four = Source { latitude_deg: -31.6, longitude_deg: -71.2, depth_km: 30.0 }
 
@@ -61,11 +50,7 @@ pub fn drawn_scene(seed: Int) -> Scene {
 }
 
 pub fn Scene.locations(self) -> List<Location> {
-  sites = site_numbers(@stations, 100.0)
-  List.filled_by(sites.size, at => {
-    Station { latitude_deg, longitude_deg, elevation_m, .. } = @stations[at]
-    Location(latitude_deg, longitude_deg, elevation_m, sites[at])
-  })
+  locations_of(@stations, site_numbers(@stations, 100.0))
 }
 
 // Every station's P and S, to the microsecond and in order of time.

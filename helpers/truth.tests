@@ -32,10 +32,6 @@ pub fn drawn_layers(edit rng: random.Rng) -> List<Layer> {
   layers
 }
 
-pub fn station_at(latitude_deg: F64, longitude_deg: F64, elevation_m: F64 = 0.0) -> Station {
-  Station { latitude_deg, longitude_deg, elevation_m, rate_hz: 100 }
-}
-
 pub data Source { latitude_deg: F64, longitude_deg: F64, depth_km: F64, time_s: F64 = 20.0 }
 
 pub const inland = Source { latitude_deg: -31.6, longitude_deg: -70.8, depth_km: 20.0 }

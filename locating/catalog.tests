@@ -1,6 +1,7 @@
+import ../helpers/networks { station_at }
 import ../helpers/quake { in_order }
 import ../helpers/scene { Scene }
-import ../helpers/truth { Source, inland, layer_at, station_at }
+import ../helpers/truth { Source, inland, layer_at }
 
 // Two rows of stations, 670 km long. Their numbers rise to the north, and 16 to 23 are within 80 km
 // of the inland source.

@@ -1,6 +1,7 @@
 import random
+import ../helpers/networks { station_at }
 import ../helpers/truth {
-  Source, drawn_layers, inland, layer_at, layered, offshore, quickest_s, station_at, uniform,
+  Source, drawn_layers, inland, layer_at, layered, offshore, quickest_s, uniform,
 }
 
 test "waves take as long as the ticket says, in the library and in the slow model" {

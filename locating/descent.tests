@@ -1,5 +1,6 @@
+import ../helpers/networks { station_at }
 import ../helpers/scene { Scene }
-import ../helpers/truth { Source, offshore, station_at, uniform }
+import ../helpers/truth { Source, offshore, uniform }
 import ./crust { Crust }
 import ./misfit { readings_of }
 

@@ -2,12 +2,12 @@
 
 import random
 import ../grouping/event { Event }
-import ../grouping/geometry { Location }
 import ../grouping/grouper { Report }
+import ../helpers/networks { locations_of, station_at }
 import ../helpers/quake { in_order }
 import ../helpers/scene { source_of }
 import ../helpers/synthetic { whole }
-import ../helpers/truth { layer_at, layered, station_at, uniform }
+import ../helpers/truth { layer_at, layered, uniform }
 import ../layer { Layer }
 import ../pick { Phase, Pick }
 import ../settings { Settings }
@@ -54,10 +54,7 @@ fn expect_finite_location(seed: Int) {
   }
 
   // Each station is a site, even if they're all at one spot.
-  locations = List.filled_by(stations.size, at => {
-    Location(stations[at].latitude_deg, stations[at].longitude_deg, stations[at].elevation_m, at)
-  })
-
+  locations = locations_of(stations)
   var report = Report {
     events: [Event { origin_us: start_us, picks: in_order(picks), ranges: [] }],
   }

@@ -1,5 +1,6 @@
-import ../helpers/scene { Scene, drawn_scene, grid, source_of }
-import ../helpers/truth { Source, inland, layer_at, station_at, uniform }
+import ../helpers/networks { grid, station_at }
+import ../helpers/scene { Scene, drawn_scene, source_of }
+import ../helpers/truth { Source, inland, layer_at, uniform }
 
 fn Scene.located(self, picks: [Pick], settings: Settings = Settings {}) -> Hypocenter? {
   Locator(@stations, settings, @layers).locate(picks, @locations())

@@ -1,5 +1,6 @@
-import ../helpers/scene { Scene, grid }
-import ../helpers/truth { Source, station_at }
+import ../helpers/networks { grid, station_at }
+import ../helpers/scene { Scene }
+import ../helpers/truth { Source }
 
 // The grid, with two more sensors at its first site and one station on a mountain.
 const crowded = Scene {

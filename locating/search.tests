@@ -1,4 +1,5 @@
-import ../helpers/scene { Scene, coast, drawn_scene }
+import ../helpers/networks { coast }
+import ../helpers/scene { Scene, drawn_scene }
 import ../helpers/truth { Source, inland, offshore }
 import ./crust { Crust }
 import ./misfit { readings_of }

@@ -3,10 +3,11 @@
 
 import random
 import ../grouping/grouper { Report }
-import ../helpers/quake { in_order, places }
-import ../helpers/synthetic { Recording, Wave, p_wave, record, s_wave, whole }
+import ../helpers/networks { eight }
+import ../helpers/quake { in_order }
+import ../helpers/synthetic { Recording, p_wave, record, s_wave, whole }
 import ../helpers/truth { layered }
-import ../pick { Phase, Pick }
+import ../pick { Pick }
 import ../picking/detector { Tuning }
 import ../picking/stream { Stream }
 import ../quakepick { Block, Picker, Refusal }
@@ -73,11 +74,7 @@ type Daemon { picker: Picker, logs: List<StationLog>, rng: random.Rng, reports: 
 
 fn Daemon.new(setup: Setup, era: Era, seed: Int) -> Daemon {
   settings = setup.settings()
-  stations = List.filled_by(3, at => {
-    (latitude_deg, longitude_deg) = places[at]
-    Station { latitude_deg, longitude_deg, elevation_m: 0.0, rate_hz: rates[at] }
-  })
-
+  stations = List.filled_by(3, at => Station { ..eight[at], rate_hz: rates[at] })
   logs = List.filled_by(3, at => {
     StationLog { stream: Stream(Tuning(at, rates[at], settings)), due_us: era.start_us }
   })

@@ -4,8 +4,9 @@
 import random
 import ../grouping/event { Event }
 import ../helpers/banded { replayed_through, source_bursts }
-import ../helpers/scene { four, grid, is_near_truth, under_four }
-import ../helpers/truth { Source, offshore, station_at }
+import ../helpers/networks { four, grid, station_at }
+import ../helpers/scene { is_near_truth, under_four }
+import ../helpers/truth { Source, offshore }
 import ../quakepick { Picker }
 import ../settings { Settings }
 import ../station { Station }

@@ -4,25 +4,24 @@
 import random
 import ../grouping/grouper { Report }
 import ../helpers/banded { Burst, recorded, replayed_through, sharp }
+import ../helpers/networks { rows, station_at }
 import ../helpers/quake { in_order }
 import ../helpers/scene { is_near_truth }
 import ../helpers/synthetic { Recording }
-import ../helpers/truth { Source, layer_at, layered, station_at }
+import ../helpers/truth { Source, layer_at, layered }
 import ../layer { Layer }
 import ../pick { Phase, Pick }
 import ../quakepick { Block, Picker }
 import ../settings { Settings }
 import ../station { Station }
 
-fn rows(first_deg: F64, step_deg: F64, count: Int, longitudes: [F64]) -> List<Station> {
-  List
-    .filled_by(count, row => first_deg + step_deg * F64(row))
-    .flat_map(latitude => { longitudes.map(longitude => station_at(latitude, longitude)) })
+fn spaced(first_deg: F64, step_deg: F64, count: Int) -> List<F64> {
+  List.filled_by(count, row => first_deg + step_deg * F64(row))
 }
 
-const wide = rows(-33.1, 0.3, 11, [-71.1, -70.5])
-const triple = rows(-33.6, 0.5, 9, [-71.1, -70.8, -70.5])
-const narrow = rows(-33.0, 0.2, 15, [-71.1, -70.9])
+const wide = rows(spaced(-33.1, 0.3, 11), [-71.1, -70.5])
+const triple = rows(spaced(-33.6, 0.5, 9), [-71.1, -70.8, -70.5])
+const narrow = rows(spaced(-33.0, 0.2, 15), [-71.1, -70.9])
 
 fn under(latitude_deg: F64, longitude_deg: F64, depth_km: F64, time_s: F64 = 20.0) -> Source {
   Source { latitude_deg, longitude_deg, depth_km, time_s }

@@ -4,13 +4,14 @@
 import ../grouping/event { Event }
 import ../grouping/grouper { Report }
 import ../helpers/banded { Burst, replayed_through, sharp }
-import ../helpers/scene { Scene, coast, grid, source_of }
-import ../helpers/truth { Source, inland, layer_at, layered, offshore, station_at, uniform }
+import ../helpers/networks { coast, grid, near, north_of, station_at }
+import ../helpers/scene { Scene, source_of }
+import ../helpers/truth { Source, inland, layer_at, layered, offshore, uniform }
 import ../hypocenter { Hypocenter }
 import ../layer { Layer }
 import ../pick { Phase }
 import ../quakepick { Picker }
-import ../settings { BadSetting, Settings }
+import ../settings { Settings }
 import ../station { Station }
 
 // A scene, and what the picker is told about it.
@@ -99,15 +100,7 @@ test "deep and shallow earthquakes are located right from 3,000 m" {
   expect in_crust(source, high).location().is_right(source)
 }
 
-const six: List<Station> = [
-  station_at(-31.5, -71.1),
-  station_at(-31.75, -71.05),
-  station_at(-31.6, -70.9),
-  station_at(-31.4, -71.35),
-  station_at(-31.85, -71.3),
-  station_at(-31.3, -71.0),
-]
-
+const six = near + [station_at(-31.85, -71.3), station_at(-31.3, -71.0)]
 const under_six = Source { latitude_deg: -31.6, longitude_deg: -71.2, depth_km: 25.0 }
 
 test "a late pick shows in its residual, and more sensors at its site give it no more weight" {
@@ -124,7 +117,7 @@ test "a late pick shows in its residual, and more sensors at its site give it no
     expect low_s <= location.residuals_s[at] <= high_s
   }
 
-  sensors = [10.0, 20.0, 30.0, 40.0].map(meters => station_at(-31.5 + meters / 111_195.0, -71.1))
+  sensors = [10.0, 20.0, 30.0, 40.0].map(meters => north_of(six[0], meters))
   crowded = Trial { ..plain(under_six, six + sensors), late: [0, 6, 7, 8, 9] }.location()
   expect crowded.residuals_s.size == 20 and 0.06 <= crowded.rms_s <= 0.1
   expect (crowded.depth_km - location.depth_km).abs() < 0.2

@@ -3,19 +3,15 @@
 import random
 import ../grouping/grouper { Report }
 import ../helpers/banded { Burst, Noise, replayed_through, source_bursts }
-import ../helpers/quake { places }
-import ../helpers/scene { grid, is_near_truth }
+import ../helpers/networks { at_rate, eight, grid }
+import ../helpers/scene { is_near_truth }
 import ../helpers/synthetic { Recording, record, whole }
 import ../helpers/truth { Source }
 import ../quakepick { Block, Picker }
 import ../settings { BadSetting, Settings }
 import ../station { Station }
 
-fn six_stations(rate_hz: Int) -> List<Station> {
-  places[..6].map(((latitude_deg, longitude_deg)) => {
-    Station { latitude_deg, longitude_deg, elevation_m: 0.0, rate_hz }
-  })
-}
+fn six_stations(rate_hz: Int) -> List<Station> { at_rate(eight[..6], rate_hz) }
 
 // It's none if the stations are refused.
 fn noise_report(rate_hz: Int, length_s: Int, settings: Settings, seed: Int) -> Report? {
@@ -108,7 +104,7 @@ test "whatever its spectrum and the sample rate, steady noise gives no event, an
   set_time_limit(300s)
   var rng = random.new(each(0..40))
   (noise, rate_hz) = (drawn_noise(edit rng), [40, 100, 250][rng.below(3)])
-  var picker = Picker(grid.map(station => Station { ..station, rate_hz }), Settings {})
+  var picker = Picker(at_rate(grid, rate_hz), Settings {})
   for station in 0..grid.size {
     channels = List.filled_by(3, _ => {
       noise.drawn(edit rng, 180, rate_hz).map(value => i32(whole(value.round())))

@@ -3,7 +3,8 @@
 import random
 import ../grouping/event { Event }
 import ../grouping/grouper { Report }
-import ../helpers/quake { Quake, places }
+import ../helpers/networks { at_rate, eight, station_at }
+import ../helpers/quake { Quake }
 import ../helpers/synthetic { Recording, Wave, record }
 import ../pick { Phase }
 import ../quakepick { Block, Picker }
@@ -15,7 +16,7 @@ const length_s = 50
 // An earthquake that every station records.
 data Scene {
   quake: Quake = Quake { time_s: 6.0 },
-  network: List<(F64, F64)> = places,
+  network: List<Station> = eight,
   rate_hz: Int = 100,
   // The P wave's. The S wave is three times as large.
   amplitude: F64 = 900.0,
@@ -29,7 +30,7 @@ data Scene {
 // Eight to twelve stations and a source, anywhere in an area 80 km wide.
 fn Scene.new(seed: Int) -> Scene {
   var rng = random.new(seed)
-  (latitude, longitude) = somewhere(edit rng)
+  Station { latitude_deg: latitude, longitude_deg: longitude, .. } = somewhere(edit rng)
   Scene {
     quake: Quake { time_s: 6.0, latitude, longitude, depth_km: 15.0 + 25.0 * rng.float() },
     network: List.filled_by(8 + rng.below(5), _ => somewhere(edit rng)),
@@ -40,8 +41,8 @@ fn Scene.new(seed: Int) -> Scene {
   }
 }
 
-fn somewhere(edit rng: random.Rng) -> (F64, F64) {
-  (-32.0 + 0.72 * rng.float(), -71.6 + 0.85 * rng.float())
+fn somewhere(edit rng: random.Rng) -> Station {
+  station_at(-32.0 + 0.72 * rng.float(), -71.6 + 0.85 * rng.float())
 }
 
 fn Scene.recording(self, station: Int) -> Recording {
@@ -62,10 +63,7 @@ fn Scene.recording(self, station: Int) -> Recording {
 }
 
 fn Scene.replayed(self) -> Report {
-  stations = @network.map(((latitude_deg, longitude_deg)) => {
-    Station { latitude_deg, longitude_deg, elevation_m: 0.0, rate_hz: @rate_hz }
-  })
-
+  stations = at_rate(@network, @rate_hz)
   var picker = Picker(stations, @settings)
   for station in 0..stations.size {
     Recording { vertical, north, east } = @recording(station)

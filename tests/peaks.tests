@@ -2,33 +2,18 @@
 
 import random
 import ../grouping/grouper { Report }
+import ../helpers/networks { four }
 import ../helpers/sines { Sine, expect_peaks, record_sines, slow_p, usual_p, usual_s }
 import ../helpers/synthetic { Recording }
-import ../pick { Phase, Pick }
+import ../pick { Phase }
 import ../quakepick { Block, Picker }
 import ../settings { Settings }
-import ../station { Station }
-
-pub const places: List<(F64, F64)> = [
-  (-31.4, -71.2),
-  (-31.6, -70.9),
-  (-31.9, -71.2),
-  (-31.6, -71.6),
-]
-
-pub fn new_picker(count: Int, settings: Settings = Settings {}) -> Picker {
-  stations = places[..count].map(((latitude_deg, longitude_deg)) => {
-    Station { latitude_deg, longitude_deg, elevation_m: 0.0, rate_hz: 100 }
-  })
-
-  Picker(stations, settings)
-}
 
 // From 30 km under (-31.6, -71.2), straight through a round Earth. A flat one would move the sines
 // by part of a sample, which changes their largest samples by up to 5%.
 fn range_km(station: Int) -> F64 {
-  (from, to) = (F64(-31.6).to_radians(), places[station].0.to_radians())
-  across = (places[station].1 + 71.2).to_radians()
+  (from, to) = (F64(-31.6).to_radians(), four[station].latitude_deg.to_radians())
+  across = (four[station].longitude_deg + 71.2).to_radians()
   cos = from.sin() * to.sin() + from.cos() * to.cos() * across.cos()
   (6371.0 * 6371.0 + 6341.0 * 6341.0 - 2.0 * 6371.0 * 6341.0 * cos).sqrt()
 }
@@ -43,7 +28,7 @@ pub fn earthquake(seed: Int = 0) -> List<Recording> {
 }
 
 pub fn report_of(recordings: [Recording], settings: Settings = Settings {}) -> Report {
-  var picker = new_picker(recordings.size, settings)
+  var picker = Picker(four[..recordings.size], settings)
   for station, recording in recordings {
     Recording { vertical, north, east } = recording
     _ = picker.push(Block { station, start_us: 0, vertical, north, east }, 60_000_000)

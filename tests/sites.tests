@@ -3,20 +3,17 @@
 import math { tau }
 import random
 import ../helpers/banded { Burst, quake_bursts, recorded, replayed, sharp, source_bursts }
-import ../helpers/scene { four, is_near_truth, under_four }
+import ../helpers/networks { four, near, north_of, station_at }
+import ../helpers/scene { is_near_truth, under_four }
 import ../helpers/synthetic { Recording }
-import ../helpers/truth { station_at }
 import ../pick { Phase }
 import ../quakepick { Block, Picker }
 import ../settings { Settings }
+import ../station { Station }
 
-const x = (-31.5, -71.1)
-const y = (-31.75, -71.05)
-const z = (-31.6, -70.9)
-
-fn north_of(place: (F64, F64), meters: F64) -> (F64, F64) {
-  (place.0 + meters / 111_195.0, place.1)
-}
+const x = near[0]
+const y = near[1]
+const z = near[2]
 
 const loosest = Settings { min_stations: 2, min_pairs: 0, min_picks: 2 }
 
@@ -56,12 +53,14 @@ test "an event has the picks and the range of every sensor at its sites" {
 
 test "no disturbance at one site is an event, however its sensors are laid out" (seed: Int) {
   var rng = random.new(seed)
-  var sensors: List<(F64, F64)> = [x]
+  var sensors: List<Station> = [x]
   for _ in 0..1 + rng.below(8) {
     // Each is up to 95 m from one of the others, in any direction.
-    (latitude, longitude) = sensors[rng.below(sensors.size)]
+    Station { latitude_deg, longitude_deg, .. } = sensors[rng.below(sensors.size)]
     (degrees, bearing) = (0.00085 * rng.float(), tau * rng.float())
-    sensors.push((latitude + degrees * bearing.cos(), longitude + degrees * bearing.sin()))
+    sensors.push(
+      station_at(latitude_deg + degrees * bearing.cos(), longitude_deg + degrees * bearing.sin())
+    )
   }
 
   rng.shuffle(edit sensors)
@@ -79,7 +78,7 @@ test "no disturbance at one site is an event, however its sensors are laid out" 
 
 // One more site, beside the four stations. It doesn't record their earthquake, and has a P of its
 // own, and an S 4 s later.
-data Bystander { place: (F64, F64), begins_s: Int, shaken_s: F64 }
+data Bystander { place: Station, begins_s: Int, shaken_s: F64 }
 
 // Whether the earthquake gives the only event, near the truth.
 fn Bystander.is_harmless(self, sensors: Int, seed: Int) -> Bool {
@@ -88,8 +87,7 @@ fn Bystander.is_harmless(self, sensors: Int, seed: Int) -> Bool {
     station = stations.size
     bursts.push(Burst { station, phase: :p, time_s: @shaken_s, shape: sharp })
     bursts.push(Burst { station, phase: :s, time_s: @shaken_s + 4.0, shape: sharp })
-    (latitude_deg, longitude_deg) = north_of(@place, 10.0 * F64(sensor))
-    stations.push(station_at(latitude_deg, longitude_deg))
+    stations.push(north_of(@place, 10.0 * F64(sensor)))
   }
 
   var picker = Picker(stations, Settings {})
@@ -114,8 +112,8 @@ fn Bystander.is_harmless(self, sensors: Int, seed: Int) -> Bool {
 test "shaking at a site with several sensors neither hides an earthquake nor moves it" {
   set_time_limit(600s)
   bystander = each(
-    Bystander { place: (-31.6, -71.1), begins_s: 35, shaken_s: 60.0 },
-    Bystander { place: (-31.0, -71.0), begins_s: 0, shaken_s: 26.0 },
+    Bystander { place: station_at(-31.6, -71.1), begins_s: 35, shaken_s: 60.0 },
+    Bystander { place: station_at(-31.0, -71.0), begins_s: 0, shaken_s: 26.0 },
   )
   sensors = each(1, 2, 3)
   expect List.filled_by(100, seed => bystander.is_harmless(sensors, seed)).count(was => was) >= 97

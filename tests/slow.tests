@@ -4,13 +4,10 @@
 import random
 import ../grouping/event { Event }
 import ../helpers/banded { Shape, quake_bursts, replayed, sharp }
+import ../helpers/networks { grid, station_at }
 import ../settings { Settings }
 
 const slow = Shape { rise_s: 6.0, decay_s: 12.0 }
-
-const grid: List<(F64, F64)> = [-32.2, -31.9, -31.6, -31.3, -31.0].flat_map(latitude => {
-  [-71.1, -70.9, -70.7, -70.5].map(longitude => (latitude, longitude))
-})
 
 // The grid's events, for earthquakes of these times and shapes.
 fn events_of(quakes: [(F64, Shape)], seed: Int) -> List<Event> {
@@ -55,8 +52,10 @@ test "a slow earthquake and a later sharp one give two events" {
 // Four to thirty stations, and an earthquake of 6 to 20,000 times the noise.
 fn drawn_event_count(seed: Int) -> Int {
   var rng = random.new(seed)
-  network =
-    List.filled_by(4 + rng.below(27), _ => (-32.2 + 1.2 * rng.float(), -71.7 + 1.2 * rng.float()))
+  network = List.filled_by(4 + rng.below(27), _ => {
+    station_at(-32.2 + 1.2 * rng.float(), -71.7 + 1.2 * rng.float())
+  })
+
   shape = Shape {
     rise_s: 2.0 + 4.0 * rng.float(),
     decay_s: 6.0 + 18.0 * rng.float(),
@@ -75,7 +74,8 @@ test "a slow earthquake gives one event on a network that's 550 km long" {
   set_time_limit(300s)
   right = runs_right(seed => {
     var rng = random.new(seed)
-    network = List.filled_by(30, _ => (-34.1 + 5.0 * rng.float(), -71.7 + 1.2 * rng.float()))
+    network =
+      List.filled_by(30, _ => station_at(-34.1 + 5.0 * rng.float(), -71.7 + 1.2 * rng.float()))
     replayed(network, quake_bursts(network, 20.0, slow), Settings {}, seed).events.size == 1
   })
 

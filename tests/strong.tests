@@ -2,7 +2,8 @@
 
 import ../grouping/event { Event }
 import ../grouping/grouper { Report }
-import ../helpers/quake { Quake, big, far, near }
+import ../helpers/networks { far, near, station_at }
+import ../helpers/quake { Quake, big }
 import ../helpers/synthetic { Recording, Wave, p_wave, record, s_wave }
 import ../quakepick { Block, Picker }
 import ../settings { Settings }
@@ -11,16 +12,8 @@ import ../station { Station }
 // An earthquake, as the stations in `from..to` record it.
 data Shaking { quake: Quake, from: Int = 0, to: Int = 10 }
 
-fn replayed(
-  network: [(F64, F64)],
-  shakings: [Shaking],
-  settings: Settings = Settings {},
-) -> Report {
-  stations = network.map(((latitude_deg, longitude_deg)) => {
-    Station { latitude_deg, longitude_deg, elevation_m: 0.0, rate_hz: 100 }
-  })
-
-  var picker = Picker(stations, settings)
+fn replayed(network: [Station], shakings: [Shaking], settings: Settings = Settings {}) -> Report {
+  var picker = Picker(network, settings)
   for station in 0..network.size {
     var waves = List<Wave>()
     for shaking in shakings {
@@ -49,7 +42,8 @@ test "stations just out of range don't report an earthquake a second time" {
 }
 
 test "stations just out of range don't move an event, or cost it near picks" {
-  network = near + [(-30.21, -71.2), (-30.21, -71.0), (-30.22, -71.45)]
+  network =
+    near + [station_at(-30.21, -71.2), station_at(-30.21, -71.0), station_at(-30.22, -71.45)]
   report = replayed(network, [Shaking { quake: big }])
   expect report.events.size == 1
   expect report.events[0].near_picks() == 8 and report.events[0].is_at(20.0)
@@ -82,7 +76,8 @@ test "a greater range takes the far stations in" {
 }
 
 test "the picks of stations well out of range are unmatched" {
-  network = near + [(-30.05, -71.2), (-30.1, -70.95), (-29.98, -71.35)]
+  network =
+    near + [station_at(-30.05, -71.2), station_at(-30.1, -70.95), station_at(-29.98, -71.35)]
   report = replayed(network, [Shaking { quake: big }])
   expect report.events.map(event => (event.picks.size, event.near_picks())) == [(8, 8)]
   expect report.unmatched.size == 6

@@ -4,7 +4,8 @@
 import random
 import ../grouping/grouper { Report }
 import ../helpers/banded { recorded, source_bursts }
-import ../helpers/scene { four, under_four }
+import ../helpers/networks { four }
+import ../helpers/scene { under_four }
 import ../helpers/synthetic { Recording }
 import ../helpers/truth { Source }
 import ../quakepick { Block, Picker }
