@@ -3,12 +3,14 @@
 import random
 import ./grouping/grouper { Grouper }
 import ./helpers/networks { four, locations_of }
-import ./helpers/sines { expect_peaks, expect_true_peaks, record_sines, slow_p, usual_p, usual_s }
+import ./helpers/replay { Run, feed, replayed }
+import ./helpers/sines {
+  expect_peaks, expect_true_peaks, record_sines, sine_quake, slow_p, usual_p, usual_s,
+}
 import ./helpers/synthetic { Recording }
 import ./picking/detector { Tuning }
-import ./quakepick { Block, Picker }
+import ./quakepick { Picker }
 import ./settings { Settings }
-import ./tests/peaks { earthquake, report_of }
 
 // Times here are counted in samples, of which there are 100 a second.
 const sample_us = 10_000
@@ -16,21 +18,11 @@ const sample_us = 10_000
 // Picks are decided about a second after their time, so they do have to wait for their peaks.
 const hasty = Settings { max_range_km: 0.1 }
 
-fn part(station: Int, recording: Recording, from: Int, to: Int) -> Block {
-  Block {
-    station,
-    start_us: from * sample_us,
-    vertical: recording.vertical[from..to],
-    north: recording.north[from..to],
-    east: recording.east[from..to],
-  }
-}
-
 // A station's samples come `lag` late. Those from `stall` on are held up for `stalled_for` more.
 data Link { recording: Recording, lag: Int = 0, stall: Int = 0, stalled_for: Int = 0 }
 
 fn Link.sent_by(self, now: Int) -> Int {
-  recorded = (now - @lag).clamp(0, @recording.vertical.size)
+  recorded = (now - @lag).clamp(0, @recording.size())
   if now - @lag < @stall + @stalled_for { min(recorded, @stall) } else { recorded }
 }
 
@@ -57,11 +49,11 @@ fn live(links: [Link], settings: Settings) -> (Timeline, Timeline) {
   for now in 10..30_000 by 10 {
     now_us = now * sample_us
     for station, link in links {
-      block = part(station, link.recording, streams[station].size, link.sent_by(now))
+      block = link.recording.block(station, streams[station].size, link.sent_by(now))
       if block.vertical.is_empty() { continue }
 
       _ = picker.push(block, now_us)
-      grouper.add(streams[station].push(block.start_us, block.vertical, block.north, block.east))
+      grouper.add(feed(edit streams[station], block))
     }
 
     // A station is only given up on once its next sample is late.
@@ -92,7 +84,7 @@ test "however late a link is, peaks are whole, change no event and delay by abou
   (peak_window_s, window) = each((0.1, 10), (2.0, 200), (10.0, 1000))
   (max_delay_s, lag) = each((60.0, 0), (60.0, 5900), (60.0, 6100), (60.0, 9000), (0.5, 0), (0.0, 0))
   settings = Settings { max_range_km: each(0.1, 60.0), max_delay_s, peak_window_s }
-  recordings = earthquake()
+  recordings = sine_quake()
   links =
     List.filled_by(4, at => Link { recording: recordings[at], lag: if at == 1 { lag } else { 0 } })
   (timeline, unmeasured) = live(links, settings)
@@ -100,7 +92,7 @@ test "however late a link is, peaks are whole, change no event and delay by abou
   expect timeline.picks().size == 8
   for station, recording in recordings {
     own = timeline.picks().filter(pick => pick.station == station)
-    expect_true_peaks(own, recording, 100, peak_window_s)
+    expect_true_peaks(own, recording, peak_window_s)
   }
 }
 
@@ -124,7 +116,7 @@ test "an event waits for its last wave" {
 }
 
 test "a station that dies in a wave keeps its pick in the event, with the peak so far" {
-  var links = earthquake().map(recording => Link { recording })
+  var links = sine_quake().map(recording => Link { recording })
 
   // Its S comes at sample 3379, and is still growing when the samples stop.
   edit dead = links[3].recording
@@ -137,7 +129,7 @@ test "a station that dies in a wave keeps its pick in the event, with the peak s
   expect timeline.events.size == 1 and timeline.unmatched == []
   own = timeline.picks().filter(pick => pick.station == 3)
   expect own.size == 2
-  expect_true_peaks(own, links[3].recording, 100, peak_window_s)
+  expect_true_peaks(own, links[3].recording, peak_window_s)
 }
 
 test "a late station that dies in a wave is waited for about as long as the window" {
@@ -163,11 +155,11 @@ test "a wave's last samples are waited for, though its station's clock stretches
     // Each sample is half a sample behind the one before, and only just on time.
     start_us = sample * 15_000
     picks.extend(picker.poll(start_us + 60_000_000).unmatched)
-    _ = picker.push(Block { ..part(0, recording, sample, sample + 1), start_us }, start_us)
+    _ = picker.push(recording.block(0, sample, sample + 1, start_us), start_us)
   }
 
   expect picks.size == 1
-  expect_true_peaks(picks, recording, 100, 3.0)
+  expect_true_peaks(picks, recording, 3.0)
 }
 
 test "a P isn't given the size of an S that's only picked after a long stall" {
@@ -180,20 +172,20 @@ test "a P isn't given the size of an S that's only picked after a long stall" {
 
 test "one poll is enough for a station that has long been silent" {
   var picker = Picker(four[..1], Settings {})
-  _ = picker.push(part(0, record_sines([slow_p]), 0, 2100), 21_000_000)
+  _ = picker.push(record_sines([slow_p]).block(0, 0, 2100), 21_000_000)
   expect_peaks(picker.poll(each(160_000_000, Int.max_value())).unmatched, [96_400])
 }
 
 test "a wild clock reading in a push holds nothing back for good" {
   var picker = Picker(four[..1], Settings {})
-  _ = picker.push(part(0, record_sines([slow_p]), 0, 2100), Int.max_value())
+  _ = picker.push(record_sines([slow_p]).block(0, 0, 2100), Int.max_value())
   expect picker.poll(160_000_000) == Report {}
   expect_peaks(picker.poll(163_000_000).unmatched, [96_400])
 }
 
 test "the window changes no event, range or location" {
-  usual = report_of(earthquake()).events
-  [event] = report_of(earthquake(), Settings { peak_window_s: each(0.1, 10.0) }).events else {
+  usual = replayed(four, sine_quake()).events
+  [event] = replayed(four, sine_quake(), Settings { peak_window_s: each(0.1, 10.0) }).events else {
     panic("it has one event")
   }
 
@@ -205,25 +197,24 @@ test "the window changes no event, range or location" {
 test "blocks, their order and the polls change no peak, while picks wait for them" (seed: Int) {
   var rng = random.new(seed)
   settings = Settings { ..hasty, peak_window_s: 0.1 + 9.9 * rng.float() }
-  recordings = earthquake()
-  var picker = Picker(four, settings), sent = [0; 4], picks = List<Pick>()
+  recordings = sine_quake()
+  var run = Run(four, recordings, settings), sent = [0; 4]
   while sent.any(count => count < 6000) {
     station = rng.below(4)
     to = min(sent[station] + rng.below(200), 6000)
-    _ = picker.push(part(station, recordings[station], sent[station], to), 60_000_000)
+    run.push(station, sent[station], to, 60_000_000)
     sent[station] = to
-    if rng.chance(0.5) { picks.extend(picker.poll(60_000_000).unmatched) }
+    if rng.chance(0.5) { run.poll(60_000_000) }
   }
 
-  expect picks + picker.finish().unmatched == report_of(recordings, settings).unmatched
+  expect run.finish().unmatched == replayed(four, recordings, settings).unmatched
 }
 
 test "nothing is kept of a pick that has come out, even if the rest of its wave comes later" {
   recording = record_sines([usual_p(10.0), slow_p])
   var streams = [Stream(Tuning(0, 100, Settings {}))], outbox = Outbox()
   for (from, to) in [(0, 2100), (2100, 6000)] {
-    Block { start_us, vertical, north, east, .. } = part(0, recording, from, to)
-    unmatched = streams[0].push(start_us, vertical, north, east)
+    unmatched = feed(edit streams[0], recording.block(0, from, to))
     outbox.note(unmatched, streams[0].take_measured(), 0)
     var report = Report { unmatched }
     outbox.release(edit report, streams, Int.max_value())

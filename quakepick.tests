@@ -1,10 +1,9 @@
 import random
 import ./helpers/networks { eight }
 import ./helpers/quake { Quake }
-import ./helpers/synthetic { Recording, Wave, p_wave, record, s_wave }
+import ./helpers/replay { Run, push_all, replayed }
+import ./helpers/synthetic { Recording, Wave, p_wave, record, s_wave, second }
 import ./pick { Phase, Pick }
-
-const second = 1_000_000
 
 const illapel = Station {
   latitude_deg: -31.6,
@@ -27,37 +26,9 @@ fn recordings_of(quakes: [Quake], count: Int, length_s: Int) -> List<Recording> 
   })
 }
 
-// Pushes the samples in `from..to` as soon as they've been recorded, with their clock moved on.
-fn Picker.push_part(
-  edit self,
-  station: Int,
-  recording: Recording,
-  from: Int,
-  to: Int,
-  shift_us: Int = 0,
-) {
-  block = Block {
-    station,
-    start_us: from * 10_000 + shift_us,
-    vertical: recording.vertical[from..to],
-    north: recording.north[from..to],
-    east: recording.east[from..to],
-  }
-
-  _ = @push(block, to * 10_000 + shift_us)
-}
-
-fn Picker.push_all(edit self, recordings: [Recording], shift_us: Int = 0) {
-  for station, recording in recordings {
-    @push_part(station, recording, 0, recording.vertical.size, shift_us)
-  }
-}
-
 test "an earthquake becomes one event, with each pick on its wave's first samples" {
   quake = Quake { time_s: 10.0 }
-  var picker = Picker(eight[..5], Settings {})
-  picker.push_all(recordings_of([quake], 5, 30))
-  report = picker.finish()
+  report = replayed(eight[..5], recordings_of([quake], 5, 30))
   expect report.events.size == 1 and report.unmatched == []
 
   event = report.events[0]
@@ -70,10 +41,10 @@ test "an earthquake becomes one event, with each pick on its wave's first sample
 }
 
 test "hammering at one station gives picks but no event" {
-  var picker = Picker(eight[..3], Settings { min_stations: 2, min_pairs: 0, min_picks: 2 })
   blows = [p_wave(8.0, 900.0), s_wave(10.0, 3000.0), p_wave(18.0, 5000.0), s_wave(19.0, 9000.0)]
-  picker.push_all([record(0, 100, 30, []), record(1, 100, 30, blows), record(2, 100, 30, [])])
-  report = picker.finish()
+  recordings = [record(0, 100, 30, []), record(1, 100, 30, blows), record(2, 100, 30, [])]
+  report =
+    replayed(eight[..3], recordings, Settings { min_stations: 2, min_pairs: 0, min_picks: 2 })
   expect report.events == []
   expect report.unmatched.map(pick => (pick.station, pick.sample))
     == [(1, 800), (1, 1000), (1, 1800), (1, 1900)]
@@ -81,11 +52,9 @@ test "hammering at one station gives picks but no event" {
 
 test "a whole network that comes back from an outage gives no picks" {
   var picker = Picker(eight[..4], Settings {})
-  picker.push_all(recordings_of([], 4, 10))
-  picker.push_all(
-    List.filled_by(4, station => record(9 + station, 100, 10, [p_wave(0.0, 1e5)])),
-    25 * second,
-  )
+  push_all(edit picker, recordings_of([], 4, 10))
+  restarts = List.filled_by(4, station => record(9 + station, 100, 10, [p_wave(0.0, 1e5)]))
+  push_all(edit picker, restarts, 25 * second)
   expect picker.finish() == Report {}
 }
 
@@ -93,35 +62,28 @@ test "blocks, their order and the polls make no difference" (seed: Int) {
   quakes = [Quake { time_s: 6.0 }, Quake { time_s: 13.0, latitude: -31.7 }, Quake { time_s: 34.0 }]
   recordings = recordings_of(quakes, 4, 50)
   settings = Settings { max_range_km: 60.0 }
-  var whole = Picker(eight[..4], settings)
-  whole.push_all(recordings)
-  expected = whole.finish()
+  expected = replayed(eight[..4], recordings, settings)
 
   // The second earthquake's P waves are buried under the first one's S, so its S picks are left
   // over.
   expect expected.events.size == 2 and expected.unmatched.size == 3
   expect expected.events.all(event => event.location is not none)
 
-  var rng = random.new(seed)
-  var picker = Picker(eight[..4], settings)
-  var sent = [0; 4]
-  var reports = List<Report>()
+  var rng = random.new(seed), run = Run(eight[..4], recordings, settings), sent = [0; 4]
   while sent.any(count => count < 5000) {
     station = rng.below(4)
     to = min(sent[station] + rng.below(400), 5000)
-    picker.push_part(station, recordings[station], sent[station], to)
+    run.push(station, sent[station], to, to * 10_000)
     sent[station] = to
-    if rng.chance(0.5) { reports.push(picker.poll(50 * second)) }
+    if rng.chance(0.5) { run.poll(50 * second) }
   }
 
-  reports.push(picker.finish())
-  expect reports.flat_map(report => report.events) == expected.events
-  expect reports.flat_map(report => report.unmatched) == expected.unmatched
+  expect run.finish() == expected
 }
 
 test "a silent station holds an event back only for max_delay_s" {
   var picker = Picker(eight[..5], Settings {})
-  picker.push_all(recordings_of([Quake { time_s: 10.0 }], 4, 100))
+  push_all(edit picker, recordings_of([Quake { time_s: 10.0 }], 4, 100))
   expect picker.poll(140 * second) == Report {}
   expect picker.poll(150 * second).events.size == 1
 }
@@ -130,14 +92,14 @@ test "the picker gets over one wild reading of the caller's clock" {
   var picker = Picker(eight[..4], Settings {})
   _ = picker.poll(each(Int.max_value(), Int.min_value()))
   _ = picker.poll(0)
-  picker.push_all(recordings_of([Quake { time_s: 10.0 }], 4, 30))
+  push_all(edit picker, recordings_of([Quake { time_s: 10.0 }], 4, 30))
   expect picker.finish().events.size == 1
 }
 
 test "a bad block is refused, and the stream goes on as if it hadn't come" {
   recording = record(1, 100, 20, [p_wave(12.0, 2000.0)])
   var picker = Picker(eight[..2], Settings {})
-  picker.push_part(0, recording, 0, 1000)
+  _ = picker.push(recording.block(0, 0, 1000), 10 * second)
 
   counts: List<i32> = [900_000, -900_000]
   good = Block { station: 0, start_us: 10 * second, vertical: counts, north: counts, east: counts }
@@ -150,7 +112,7 @@ test "a bad block is refused, and the stream goes on as if it hadn't come" {
   expect picker.push(Block { ..good, start_us: 70 * second }, now_us) fails :in_the_future
   expect picker.push(Block { ..good, start_us: 9_990_000 }, now_us) fails :overlaps
 
-  picker.push_part(0, recording, 1000, 2000)
+  _ = picker.push(recording.block(0, 1000, 2000), 20 * second)
   expect picker.finish().unmatched.map(pick => pick.without_peak())
     == [Pick { station: 0, phase: Phase.p, sample: 1200, time_us: 12 * second }]
 }
@@ -203,7 +165,7 @@ test "settings at the ends of their ranges don't make it panic" {
     Settings { peak_window_s: each(0.1, 10.0), max_delay_s: each(0.0, 1e6) },
   )
   var picker = Picker(eight[..3], settings)
-  picker.push_all(recordings_of([Quake { time_s: 3.0 }], 3, 16))
+  push_all(edit picker, recordings_of([Quake { time_s: 3.0 }], 3, 16))
   for report in [picker.poll(16 * second), picker.finish()] {
     expect report.events.all(
       event => event.ranges.all(range => range.km.is_finite() and range.km >= 0.0)
@@ -215,17 +177,15 @@ test "stations with different sample rates join one event" {
   quake = Quake { time_s: 10.0 }
   rates = [40, 100, 250]
   stations = List.filled_by(3, at => Station { ..eight[at], rate_hz: rates[at] })
-  var picker = Picker(stations, Settings {})
-  for station, rate_hz in rates {
+  recordings = List.filled_by(3, station => {
     waves = [
       p_wave(quake.arrival_s(station, :p), 900.0),
       s_wave(quake.arrival_s(station, :s), 2700.0),
     ]
-    Recording { vertical, north, east } = record(station, rate_hz, 30, waves)
-    _ = picker.push(Block { station, start_us: 0, vertical, north, east }, 30 * second)
-  }
+    record(station, rates[station], 30, waves)
+  })
 
-  report = picker.finish()
+  report = replayed(stations, recordings)
   expect report.events.map(event => event.picks.size) == [6] and report.unmatched == []
   expect report.events[0].picks.all(
     pick => pick.time_us * rates[pick.station] == pick.sample * second

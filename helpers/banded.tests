@@ -5,10 +5,10 @@ import math { pi, tau }
 import random
 import ../grouping/grouper { Report }
 import ../pick { Phase }
-import ../quakepick { Block, Picker }
 import ../settings { Settings }
 import ../station { Station }
 import ./quake { Quake }
+import ./replay { replayed }
 import ./synthetic { Recording, whole }
 import ./truth { Source, uniform }
 
@@ -76,30 +76,14 @@ pub fn quake_bursts(network: [Station], time_s: F64, shape: Shape) -> List<Burst
 }
 
 // What the picker makes of these waves, in 20 counts of noise.
-pub fn replayed(
+pub fn bursts_report(
   network: [Station],
   bursts: [Burst],
   settings: Settings = Settings {},
   seed: Int = 0,
   length_s: Int = 240,
 ) -> Report {
-  replayed_through(Picker(network, settings), network.size, bursts, seed, length_s)
-}
-
-pub fn replayed_through(
-  take picker: Picker,
-  station_count: Int,
-  bursts: [Burst],
-  seed: Int,
-  length_s: Int,
-  noise: Noise = Noise {},
-) -> Report {
-  for station, recording in recorded(station_count, bursts, seed, length_s, noise) {
-    Recording { vertical, north, east } = recording
-    _ = picker.push(Block { station, start_us: 0, vertical, north, east }, length_s * 1_000_000)
-  }
-
-  picker.finish()
+  replayed(network, recorded(network.size, bursts, seed, length_s), settings)
 }
 
 // One recording for each station.

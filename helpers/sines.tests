@@ -3,6 +3,7 @@
 import math { pi, tau }
 import random
 import ../pick { Pick }
+import ./networks { four }
 import ./synthetic { Recording, whole }
 
 // A sine that grows evenly to its tops, and then falls evenly to nothing in 3 s.
@@ -52,6 +53,25 @@ pub fn record_sines(
   recording
 }
 
+// From 30 km under (-31.6, -71.2), straight through a round Earth. A flat one would move the sines
+// by part of a sample, which changes their largest samples by up to 5%.
+fn range_km(station: Int) -> F64 {
+  (from, to) = (F64(-31.6).to_radians(), four[station].latitude_deg.to_radians())
+  across = (four[station].longitude_deg + 71.2).to_radians()
+  cos = from.sin() * to.sin() + from.cos() * to.cos() * across.cos()
+  (6371.0 * 6371.0 + 6341.0 * 6341.0 - 2.0 * 6371.0 * 6341.0 * cos).sqrt()
+}
+
+// An earthquake at 20 s, as the four record it. The waves are the usual ones at station 0, and 2, 3
+// and 4 times as large at the others.
+pub fn sine_quake(seed: Int = 0) -> List<Recording> {
+  List.filled_by(4, station => {
+    p = usual_p(20.0 + range_km(station) / 6.0, F64(station + 1))
+    s = usual_s(20.0 + range_km(station) / 3.5, F64(station + 1))
+    record_sines([p, s], 4 * seed + station)
+  })
+}
+
 // Each peak has to be within 3% of its number.
 pub fn expect_peaks(picks: [Pick], peaks: [Int]) {
   expect picks.size == peaks.size
@@ -76,7 +96,8 @@ fn high_passed(counts: [i32], rate_hz: Int) -> List<F64> {
 }
 
 // Checks the peaks of all the picks in a recording with no gap, against the rule as it's worded.
-pub fn expect_true_peaks(picks: [Pick], recording: Recording, rate_hz: Int, window_s: F64) {
+pub fn expect_true_peaks(picks: [Pick], recording: Recording, window_s: F64) {
+  rate_hz = recording.rate_hz
   vertical = high_passed(recording.vertical, rate_hz)
   (north, east) = (high_passed(recording.north, rate_hz), high_passed(recording.east, rate_hz))
   for pick in picks {

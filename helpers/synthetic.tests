@@ -3,18 +3,39 @@
 import math { tau }
 import random
 import ../pick { Phase }
+import ../quakepick { Block }
 
 // A wave's time counts from the start of its recording. It takes `rise_s` to build up to its
 // amplitude, which is in counts.
 pub data Wave { phase: Phase, time_s: F64, amplitude: F64, rise_s: F64 = 0.0 }
 
-pub data Recording { vertical: List<i32>, north: List<i32>, east: List<i32> }
+// In microseconds.
+pub const second = 1_000_000
+
+// One station's motion, from time 0 on.
+pub data Recording { rate_hz: Int = 100, vertical: List<i32>, north: List<i32>, east: List<i32> }
+
+pub fn Recording.size(self) -> Int { @vertical.size }
+
+pub fn Recording.time_us(self, sample: Int) -> Int { sample * second / @rate_hz }
+
+// The samples in `from..to`. They have their own times, unless they're given another start.
+pub fn Recording.block(self, station: Int, from: Int, to: Int, start_us: Int? = none) -> Block {
+  Block {
+    station,
+    start_us: start_us else @time_us(from),
+    vertical: @vertical[from..to],
+    north: @north[from..to],
+    east: @east[from..to],
+  }
+}
 
 // Noise of 10 counts, on an offset and an ocean swell that are far larger, with the waves added.
 pub fn record(seed: Int, rate_hz: Int, length_s: Int, waves: [Wave]) -> Recording {
   var rng = random.new(seed)
   size = length_s * rate_hz
   Recording {
+    rate_hz,
     vertical: channel(edit rng, rate_hz, size, waves, 1.0, 0.35),
     north: channel(edit rng, rate_hz, size, waves, 0.4, 1.0),
     east: channel(edit rng, rate_hz, size, waves, 0.3, 0.8),

@@ -3,8 +3,8 @@ import random
 import ../helpers/banded { Noise }
 import ../helpers/synthetic { Recording, Wave, p_wave, record, s_wave, whole }
 
-fn picks_in(recording: Recording, rate_hz: Int = 100) -> List<Pick> {
-  counts = List.filled_by(recording.vertical.size, at => {
+fn picks_in(recording: Recording) -> List<Pick> {
+  counts = List.filled_by(recording.size(), at => {
     Counts {
       vertical: recording.vertical[at],
       north: recording.north[at],
@@ -12,9 +12,10 @@ fn picks_in(recording: Recording, rate_hz: Int = 100) -> List<Pick> {
     }
   })
 
-  var detector = Detector(Tuning(0, rate_hz, Settings {}), 0, counts[0]), picks = List<Pick>()
+  tuning = Tuning(0, recording.rate_hz, Settings {})
+  var detector = Detector(tuning, 0, counts[0]), picks = List<Pick>()
   for at, sample in counts {
-    if detector.step(at * 1_000_000 / rate_hz, sample) is some(pick) { picks.push(pick) }
+    if detector.step(recording.time_us(at), sample) is some(pick) { picks.push(pick) }
   }
 
   picks
@@ -22,7 +23,7 @@ fn picks_in(recording: Recording, rate_hz: Int = 100) -> List<Pick> {
 
 // Expects one pick for each wave, of its phase and within 50 ms, and no others.
 fn expect_picked(waves: [Wave], seed: Int, rate_hz: Int = 100) {
-  picks = picks_in(record(seed, rate_hz, 30, waves), rate_hz)
+  picks = picks_in(record(seed, rate_hz, 30, waves))
   expect picks.map(pick => pick.phase) == waves.map(wave => wave.phase)
   for at, pick in picks {
     expect (F64(pick.time_us) / 1e6).is_near(waves[at].time_s, 0.0501)
@@ -81,7 +82,7 @@ test "a large earthquake is picked just behind a small one that's still building
 fn is_picked_in_surge(phase: Phase, age_s: Int, times: F64) -> Bool {
   surge = Wave { ..p_wave(10.0, 100_000.0), rise_s: 100.0 }
   burst = Wave { phase, time_s: 10.0 + F64(age_s), amplitude: times * 1000.0 * F64(age_s) }
-  picks = picks_in(record(1, 2000, 12 + age_s, [surge, burst]), 2000)
+  picks = picks_in(record(1, 2000, 12 + age_s, [surge, burst]))
   picks.any(pick => pick.phase == phase and (F64(pick.time_us) / 1e6).is_near(burst.time_s, 0.1))
 }
 
@@ -115,7 +116,7 @@ fn picks_of_tone(top: F64, seed: Int) -> List<Pick> {
   })
 
   zeros = List.filled(noise.size, i32(0))
-  picks_in(Recording { vertical, north: zeros, east: zeros }, 250)
+  picks_in(Recording { rate_hz: 250, vertical, north: zeros, east: zeros })
 }
 
 test "motion that's easy to foresee is only picked if it's well over the ratio" {

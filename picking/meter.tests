@@ -1,4 +1,5 @@
 import random
+import ../helpers/replay { feed }
 import ../helpers/sines { expect_peaks, expect_true_peaks, record_sines, slow_p, usual_p, usual_s }
 import ../helpers/synthetic { Recording, Wave, record }
 import ../settings { Settings }
@@ -11,15 +12,11 @@ fn measured(
   stop: Int,
   resume: Int? = none,
   settings: Settings = Settings {},
-  rate_hz: Int = 100,
 ) -> List<Pick> {
-  Recording { vertical, north, east } = recording
-  var stream = Stream(Tuning(0, rate_hz, settings))
-  var picks = stream.push(0, vertical[..stop], north[..stop], east[..stop])
+  var stream = Stream(Tuning(0, recording.rate_hz, settings))
+  var picks = feed(edit stream, recording.block(0, 0, stop))
   if resume is some(from) {
-    picks.extend(
-      stream.push(stream.duration_us(from), vertical[from..], north[from..], east[from..])
-    )
+    picks.extend(feed(edit stream, recording.block(0, from, recording.size())))
   }
 
   var sized = stream.take_measured()
@@ -41,9 +38,9 @@ test "each peak is the largest motion in its window, before the next pick" (seed
   }
 
   recording = record(seed, rate_hz, 32, waves)
-  picks = measured(recording, 32 * rate_hz, settings: Settings { peak_window_s }, rate_hz: rate_hz)
+  picks = measured(recording, 32 * rate_hz, settings: Settings { peak_window_s })
   expect picks.size >= 2
-  expect_true_peaks(picks, recording, rate_hz, peak_window_s)
+  expect_true_peaks(picks, recording, peak_window_s)
 }
 
 test "the window ends at the nearest sample, and takes that one in" {

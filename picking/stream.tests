@@ -1,17 +1,8 @@
+import ../helpers/replay { feed }
 import ../helpers/synthetic { Recording, p_wave, record, s_wave }
 import ../settings { Settings }
 
 fn new_stream(rate_hz: Int = 100) -> Stream { Stream(Tuning(0, rate_hz, Settings {})) }
-
-fn Stream.push_part(
-  edit self,
-  start_us: Int,
-  recording: Recording,
-  from: Int,
-  to: Int,
-) -> List<Pick> {
-  @push(start_us, recording.vertical[from..to], recording.north[from..to], recording.east[from..to])
-}
 
 fn quake() -> Recording {
   record(1, 100, 30, [p_wave(20.0, 2000.0), s_wave(24.0, 6000.0)])
@@ -19,7 +10,7 @@ fn quake() -> Recording {
 
 test "a block continues the last one if it's within half a sample" {
   var stream = new_stream()
-  _ = stream.push_part(0, quake(), 0, 100)
+  _ = feed(edit stream, quake().block(0, 0, 100))
   expect [994_999, 995_000, 1_005_000, 1_005_001].map(start_us => stream.join(start_us))
     == [Join.overlaps, :continues, :continues, :after_gap]
 }
@@ -30,7 +21,7 @@ test "the size of the blocks makes no difference, and no pick is earlier than wa
   var stream = new_stream(), picks = List<Pick>()
   for from in 0..3000 by size {
     promised_us = stream.settled_us() else 0
-    found = stream.push_part(from * 10_000, recording, from, min(from + size, 3000))
+    found = feed(edit stream, recording.block(0, from, min(from + size, 3000)))
     expect found.all(pick => pick.time_us >= promised_us)
     picks.extend(found)
   }
@@ -42,7 +33,8 @@ test "a pick has the time that its own block gave it, when the clock drifts" {
   recording = quake()
   var stream = new_stream(), picks = List<Pick>()
   for block in 0..300 {
-    picks.extend(stream.push_part(block * 100_300, recording, block * 10, block * 10 + 10))
+    from = 10 * block
+    picks.extend(feed(edit stream, recording.block(0, from, from + 10, block * 100_300)))
   }
 
   expect picks.map(pick => (pick.sample, pick.time_us)) == [(2000, 20_060_000), (2400, 24_072_000)]
@@ -64,17 +56,17 @@ test "a station that comes back louder, with another offset, gives no pick until
   }
 
   var stream = new_stream()
-  expect stream.push_part(0, record(2, 100, 10, []), 0, 1000) == []
-  picks = stream.push_part(10_000_000 + gap_us, louder, 0, 3000)
+  expect feed(edit stream, record(2, 100, 10, []).block(0, 0, 1000)) == []
+  picks = feed(edit stream, louder.block(0, 0, 3000, 10_000_000 + gap_us))
   expect picks.map(pick => (pick.sample, pick.time_us - gap_us))
     == [(3000, 30_000_000), (3400, 34_000_000)]
 }
 
 test "a digitizer that rings as it restarts gives no pick" {
   var stream = new_stream()
-  _ = stream.push_part(0, record(2, 100, 10, []), 0, 1000)
+  _ = feed(edit stream, record(2, 100, 10, []).block(0, 0, 1000))
   ringing = record(3, 100, 20, [p_wave(each(0.0, 0.5, 3.0), 1e6)])
-  expect stream.push_part(60_000_000, ringing, 0, 2000) == []
+  expect feed(edit stream, ringing.block(0, 0, 2000, 60_000_000)) == []
 }
 
 test "neither end of a gap that was filled with one value is picked" {
@@ -88,7 +80,7 @@ test "neither end of a gap that was filled with one value is picked" {
   }
 
   var stream = new_stream()
-  expect stream.push_part(0, recording, 0, 3000).map(pick => pick.sample) == [2000, 2400]
+  expect feed(edit stream, recording.block(0, 0, 3000)).map(pick => pick.sample) == [2000, 2400]
 }
 
 test "a station with no horizontal channels still picks P" {
@@ -106,5 +98,5 @@ test "a jump from silence to full scale is picked" {
   }
 
   var stream = new_stream()
-  expect stream.push_part(0, recording, 0, 3000).map(pick => pick.sample) == [1000]
+  expect feed(edit stream, recording.block(0, 0, 3000)).map(pick => pick.sample) == [1000]
 }

@@ -5,16 +5,16 @@ import random
 import ../grouping/grouper { Report }
 import ../helpers/networks { eight }
 import ../helpers/quake { in_order }
-import ../helpers/synthetic { Recording, p_wave, record, s_wave, whole }
+import ../helpers/replay { feed }
+import ../helpers/synthetic { Recording, p_wave, record, s_wave, second, whole }
 import ../helpers/truth { layered }
 import ../pick { Pick }
 import ../picking/detector { Tuning }
 import ../picking/stream { Stream }
-import ../quakepick { Block, Picker, Refusal }
+import ../quakepick { Picker, Refusal }
 import ../settings { Settings }
 import ../station { Station }
 
-const second = 1_000_000
 const farthest_us = 1 << 60
 const rates = [60, 67, 80]
 
@@ -111,7 +111,7 @@ fn Daemon.push(edit self, station: Link, ground: Ground, start: Start) {
     :at(us) => us
   }
 
-  Recording { vertical, north, east } = ground.recorded(edit @rng, rate_hz)
+  recording = ground.recorded(edit @rng, rate_hz)
   samples_late = F64(i128(start_us) - log.due_us) * F64(rate_hz) / 1e6
   expected: Refusal? = if not (-farthest_us <= start_us <= farthest_us - 4 * second) {
     :impossible_time
@@ -121,7 +121,7 @@ fn Daemon.push(edit self, station: Link, ground: Ground, start: Start) {
     none
   }
 
-  block = Block { station, start_us, vertical, north, east }
+  block = recording.block(station, 0, recording.size(), start_us)
   first_sample = @picker.push(block, Int.max_value()) catch refusal {
     expect refusal == expected
     return
@@ -129,13 +129,13 @@ fn Daemon.push(edit self, station: Link, ground: Ground, start: Start) {
 
   expect expected is none and first_sample == log.times_us.size
   if first_sample == 0 or samples_late > 0.5 { log.restarts.push(first_sample) }
-  for at in 0..vertical.size { log.times_us.push(start_us + offset_us(at, rate_hz)) }
+  for at in 0..recording.size() { log.times_us.push(start_us + offset_us(at, rate_hz)) }
   log.due_us = start_us + 4 * second
-  log.north.extend(north)
+  log.north.extend(recording.north)
 
   // A poll relies on this promise, and would take an earlier pick for a late one.
   promised_us = log.stream.settled_us() else Int.min_value()
-  picks = log.stream.push(start_us, vertical, north, east)
+  picks = feed(edit log.stream, block)
   expect picks.all(pick => pick.time_us >= promised_us)
   expect log.stream.settled_us() is some(settled_us) and settled_us >= promised_us
   log.picks.extend(picks)

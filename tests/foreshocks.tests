@@ -3,12 +3,11 @@
 
 import random
 import ../grouping/event { Event }
-import ../helpers/banded { replayed_through, source_bursts }
+import ../helpers/banded { recorded, source_bursts }
 import ../helpers/networks { four, grid, station_at }
+import ../helpers/replay { replayed, runs_right }
 import ../helpers/scene { is_near_truth, under_four }
 import ../helpers/truth { Source, offshore }
-import ../quakepick { Picker }
-import ../settings { Settings }
 import ../station { Station }
 
 // The sizes are so many times the usual one.
@@ -19,12 +18,13 @@ fn Pair.second(self) -> Source { Source { ..@first, time_s: @first.time_s + @lag
 fn Pair.events(self, seed: Int) -> List<Event> {
   bursts =
     source_bursts(@stations, @first, @sizes.0) + source_bursts(@stations, @second(), @sizes.1)
-  replayed_through(Picker(@stations, Settings {}), @stations.size, bursts, seed, 120).events
+  replayed(@stations, recorded(@stations.size, bursts, seed, 120)).events
 }
 
 // Of 100 runs, how many have an event near the second one's truth, and at most one other.
 fn Pair.right_runs(self) -> Int {
-  List.filled_by(100, seed => @events(seed)).count(events => {
+  runs_right(seed => {
+    events = @events(seed)
     events.size <= 2 and events.any(event => is_near_truth(event, @second()))
   })
 }

@@ -3,15 +3,15 @@
 
 import random
 import ../grouping/grouper { Report }
-import ../helpers/banded { Burst, recorded, replayed_through, sharp }
+import ../helpers/banded { Burst, recorded, sharp }
 import ../helpers/networks { rows, station_at }
 import ../helpers/quake { in_order }
+import ../helpers/replay { replayed, runs_right }
 import ../helpers/scene { is_near_truth }
-import ../helpers/synthetic { Recording }
 import ../helpers/truth { Source, layer_at, layered }
 import ../layer { Layer }
 import ../pick { Phase, Pick }
-import ../quakepick { Block, Picker }
+import ../quakepick { Picker }
 import ../settings { Settings }
 import ../station { Station }
 
@@ -60,13 +60,13 @@ fn Trial.bursts(self) -> List<Burst> {
 }
 
 fn Trial.report(self, seed: Int) -> Report {
-  picker = Picker.with_crust(@stations, @settings, @given)
-  replayed_through(picker, @stations.size, @bursts(), seed, 180)
+  replayed(@stations, recorded(@stations.size, @bursts(), seed, 180), @settings, @given)
 }
 
 // In how many of 100 runs each earthquake gives just one event, near the truth.
 fn Trial.right_runs(self) -> Int {
-  List.filled_by(100, seed => @report(seed).events).count(events => {
+  runs_right(seed => {
+    events = @report(seed).events
     events.size == @sources.size
       and @sources.all(source => events.any(one => is_near_truth(one, source)))
   })
@@ -240,15 +240,7 @@ test "blocks, their order and the polls make no difference, and the layers delay
   while sent.any(count => count < 18_000) {
     station = rng.below(wide.size)
     (from, to) = (sent[station], min(sent[station] + rng.below(400), 18_000))
-    Recording { vertical, north, east } = recordings[station]
-    block = Block {
-      station,
-      start_us: from * 10_000,
-      vertical: vertical[from..to],
-      north: north[from..to],
-      east: east[from..to],
-    }
-
+    block = recordings[station].block(station, from, to)
     expect picker.push(block, to * 10_000) == unaware.push(block, to * 10_000)
     sent[station] = to
     if rng.chance(0.1) { polls.push((picker.poll(0), unaware.poll(0))) }

@@ -3,8 +3,9 @@
 
 import ../grouping/event { Event }
 import ../grouping/grouper { Report }
-import ../helpers/banded { Burst, replayed_through, sharp }
+import ../helpers/banded { Burst, recorded, sharp }
 import ../helpers/networks { coast, grid, near, north_of, station_at }
+import ../helpers/replay { replayed }
 import ../helpers/scene { Scene, source_of }
 import ../helpers/truth { Source, inland, layer_at, layered, offshore, uniform }
 import ../hypocenter { Hypocenter }
@@ -38,8 +39,8 @@ fn Trial.report(self) -> Report {
     Burst { station: pick.station, phase: pick.phase, time_s, shape: sharp }
   })
 
-  picker = Picker.with_crust(@scene.stations, @settings, @given)
-  replayed_through(picker, @scene.stations.size, bursts, @scene.seed, 120)
+  recordings = recorded(@scene.stations.size, bursts, @scene.seed, 120)
+  replayed(@scene.stations, recordings, @settings, @given)
 }
 
 fn Trial.event(self) -> Event {

@@ -2,12 +2,13 @@
 
 import random
 import ../grouping/grouper { Report }
-import ../helpers/banded { Burst, Noise, replayed_through, source_bursts }
+import ../helpers/banded { Burst, Noise, recorded, source_bursts }
 import ../helpers/networks { at_rate, eight, grid }
+import ../helpers/replay { replayed, runs_right }
 import ../helpers/scene { is_near_truth }
 import ../helpers/synthetic { Recording, record, whole }
 import ../helpers/truth { Source }
-import ../quakepick { Block, Picker }
+import ../quakepick { Picker }
 import ../settings { BadSetting, Settings }
 import ../station { Station }
 
@@ -15,13 +16,10 @@ fn six_stations(rate_hz: Int) -> List<Station> { at_rate(eight[..6], rate_hz) }
 
 // It's none if the stations are refused.
 fn noise_report(rate_hz: Int, length_s: Int, settings: Settings, seed: Int) -> Report? {
-  var picker = Picker(six_stations(rate_hz), settings) catch _ { return none }
-  for station in 0..6 {
-    Recording { vertical, north, east } = record(seed + station, rate_hz, length_s, [])
-    _ = picker.push(Block { station, start_us: 0, vertical, north, east }, length_s * 1_000_000)
-  }
-
-  picker.finish()
+  stations = six_stations(rate_hz)
+  _ = Picker(stations, settings) catch _ { return none }
+  recordings = List.filled_by(6, station => record(seed + station, rate_hz, length_s, []))
+  replayed(stations, recordings, settings)
 }
 
 test "stations at 14 samples a second are refused, or their noise gives no event" {
@@ -67,7 +65,7 @@ const around_3_hz = Noise { white: 0.0, banded: 20.0 }
 const around_6_hz = Noise { ..around_3_hz, middle_hz: 6.0, width_hz: 5.0 }
 
 fn grid_report(noise: Noise, bursts: [Burst], seed: Int, length_s: Int) -> Report {
-  replayed_through(Picker(grid, Settings {}), grid.size, bursts, seed, length_s, noise)
+  replayed(grid, recorded(grid.size, bursts, seed, length_s, noise))
 }
 
 test "four hours of noise in a band give at most one event" {
@@ -86,7 +84,7 @@ fn finds_small_quake(noise: Noise, seed: Int) -> Bool {
 test "a small earthquake is found in noise in a band" {
   set_time_limit(600s)
   noise = each(around_3_hz, around_6_hz)
-  expect List.filled_by(100, seed => finds_small_quake(noise, seed)).count(found => found) >= 90
+  expect runs_right(seed => finds_small_quake(noise, seed)) >= 90
 }
 
 // A band that's 1 to 8 Hz wide, with or without white noise and a swell.
@@ -104,18 +102,17 @@ test "whatever its spectrum and the sample rate, steady noise gives no event, an
   set_time_limit(300s)
   var rng = random.new(each(0..40))
   (noise, rate_hz) = (drawn_noise(edit rng), [40, 100, 250][rng.below(3)])
-  var picker = Picker(at_rate(grid, rate_hz), Settings {})
-  for station in 0..grid.size {
+  recordings = grid.map(_ => {
     channels = List.filled_by(3, _ => {
       noise.drawn(edit rng, 180, rate_hz).map(value => i32(whole(value.round())))
     })
 
     [vertical, north, east] = channels else panic("there are three")
-    _ = picker.push(Block { station, start_us: 0, vertical, north, east }, 180_000_000)
-  }
+    Recording { rate_hz, vertical, north, east }
+  })
 
   // That's one in two minutes at each station.
-  report = picker.finish()
+  report = replayed(at_rate(grid, rate_hz), recordings)
   expect report.events == [] and report.unmatched.size <= 30
 }
 

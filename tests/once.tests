@@ -2,12 +2,11 @@
 
 import random
 import ../grouping/event { Event }
-import ../grouping/grouper { Report }
 import ../helpers/networks { at_rate, eight, station_at }
 import ../helpers/quake { Quake }
+import ../helpers/replay { replayed }
 import ../helpers/synthetic { Recording, Wave, record }
 import ../pick { Phase }
-import ../quakepick { Block, Picker }
 import ../settings { Settings }
 import ../station { Station }
 
@@ -62,19 +61,9 @@ fn Scene.recording(self, station: Int) -> Recording {
   recording
 }
 
-fn Scene.replayed(self) -> Report {
-  stations = at_rate(@network, @rate_hz)
-  var picker = Picker(stations, @settings)
-  for station in 0..stations.size {
-    Recording { vertical, north, east } = @recording(station)
-    _ = picker.push(Block { station, start_us: 0, vertical, north, east }, length_s * 1_000_000)
-  }
-
-  picker.finish()
-}
-
 fn Scene.only_event(self) -> Event {
-  events = @replayed().events
+  recordings = List.filled_by(@network.size, station => @recording(station))
+  events = replayed(at_rate(@network, @rate_hz), recordings, @settings).events
   expect events.size == 1
   events[0]
 }

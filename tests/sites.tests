@@ -2,12 +2,12 @@
 
 import math { tau }
 import random
-import ../helpers/banded { Burst, quake_bursts, recorded, replayed, sharp, source_bursts }
+import ../helpers/banded { Burst, bursts_report, quake_bursts, recorded, sharp, source_bursts }
 import ../helpers/networks { four, near, north_of, station_at }
+import ../helpers/replay { Run, runs_right }
 import ../helpers/scene { is_near_truth, under_four }
-import ../helpers/synthetic { Recording }
+import ../helpers/synthetic { second }
 import ../pick { Phase }
-import ../quakepick { Block, Picker }
 import ../settings { Settings }
 import ../station { Station }
 
@@ -26,28 +26,28 @@ fn disturbance() -> List<Burst> {
 }
 
 test "a disturbance at three sensors on one site isn't an event" {
-  report = replayed([x, north_of(x, 10.0), north_of(x, 20.0), y, z], disturbance())
+  report = bursts_report([x, north_of(x, 10.0), north_of(x, 20.0), y, z], disturbance())
   expect report.events.size == 0
   expect report.unmatched.map(pick => pick.station).sorted() == [0, 0, 1, 1, 2, 2]
 }
 
 test "a chain of short steps is one site, until same_site_m is lowered" {
   network = [x, north_of(x, 80.0), north_of(x, 160.0), y, z]
-  expect replayed(network, disturbance(), loosest).events.size == 0
+  expect bursts_report(network, disturbance(), loosest).events.size == 0
 
   array = Settings { ..loosest, same_site_m: 50.0 }
-  expect replayed(network, disturbance(), array).events.map(event => event.picks.size) == [6]
+  expect bursts_report(network, disturbance(), array).events.map(event => event.picks.size) == [6]
 }
 
 test "two sites are too few for an event, though each has two sensors" {
   network = [x, y, north_of(x, 10.0), north_of(y, 10.0)]
-  report = replayed(network, quake_bursts(network, 20.0, sharp))
+  report = bursts_report(network, quake_bursts(network, 20.0, sharp))
   expect report.events.size == 0 and report.unmatched.size == 8
 }
 
 test "an event has the picks and the range of every sensor at its sites" {
   network = [x, y, north_of(x, 10.0), north_of(y, 10.0), z, north_of(z, 10.0)]
-  report = replayed(network, quake_bursts(network, 20.0, sharp))
+  report = bursts_report(network, quake_bursts(network, 20.0, sharp))
   expect report.events.map(event => (event.picks.size, event.ranges.size)) == [(12, 6)]
 }
 
@@ -72,7 +72,7 @@ test "no disturbance at one site is an event, however its sensors are laid out" 
     }
   }
 
-  report = replayed(sensors + [y, z], bursts, loosest, seed, 20)
+  report = bursts_report(sensors + [y, z], bursts, loosest, seed, 20)
   expect report.events.size == 0 and report.unmatched.size >= sensors.size
 }
 
@@ -90,22 +90,13 @@ fn Bystander.is_harmless(self, sensors: Int, seed: Int) -> Bool {
     stations.push(north_of(@place, 10.0 * F64(sensor)))
   }
 
-  var picker = Picker(stations, Settings {})
-  for station, recording in recorded(stations.size, bursts, seed, 120) {
+  var run = Run(stations, recorded(stations.size, bursts, seed, 120))
+  for station in 0..stations.size {
     from = if station < four.size { 0 } else { 100 * @begins_s }
-    Recording { vertical, north, east } = recording
-    block = Block {
-      station,
-      start_us: from * 10_000,
-      vertical: vertical[from..],
-      north: north[from..],
-      east: east[from..],
-    }
-
-    _ = picker.push(block, 120_000_000)
+    run.push(station, from, 12_000, 120 * second)
   }
 
-  events = picker.finish().events
+  events = run.finish().events
   events.size == 1 and is_near_truth(events[0], under_four)
 }
 
@@ -116,5 +107,5 @@ test "shaking at a site with several sensors neither hides an earthquake nor mov
     Bystander { place: station_at(-31.0, -71.0), begins_s: 0, shaken_s: 26.0 },
   )
   sensors = each(1, 2, 3)
-  expect List.filled_by(100, seed => bystander.is_harmless(sensors, seed)).count(was => was) >= 97
+  expect runs_right(seed => bystander.is_harmless(sensors, seed)) >= 97
 }

@@ -3,8 +3,9 @@
 
 import random
 import ../grouping/event { Event }
-import ../helpers/banded { Shape, quake_bursts, replayed, sharp }
+import ../helpers/banded { Shape, bursts_report, quake_bursts, sharp }
 import ../helpers/networks { grid, station_at }
+import ../helpers/replay { runs_right }
 import ../settings { Settings }
 
 const slow = Shape { rise_s: 6.0, decay_s: 12.0 }
@@ -12,15 +13,10 @@ const slow = Shape { rise_s: 6.0, decay_s: 12.0 }
 // The grid's events, for earthquakes of these times and shapes.
 fn events_of(quakes: [(F64, Shape)], seed: Int) -> List<Event> {
   bursts = quakes.flat_map(((time_s, shape)) => quake_bursts(grid, time_s, shape))
-  replayed(grid, bursts, Settings {}, seed).events.sorted_by(event => event.origin_us)
+  bursts_report(grid, bursts, Settings {}, seed).events.sorted_by(event => event.origin_us)
 }
 
 fn Event.is_at(self, time_s: F64) -> Bool { (F64(@origin_us) / 1e6).is_near(time_s, 0.5) }
-
-// Of 100 runs, each with its own seed.
-fn runs_right(is_right: fn(Int) -> Bool) -> Int {
-  List.filled_by(100, seed => is_right(seed)).count(was_right => was_right)
-}
 
 test "a slow earthquake is reported once" {
   set_time_limit(300s)
@@ -62,7 +58,7 @@ fn drawn_event_count(seed: Int) -> Int {
     size: F64(10).pow(-1.5 + 3.5 * rng.float()),
   }
 
-  replayed(network, quake_bursts(network, 20.0, shape), Settings {}, seed).events.size
+  bursts_report(network, quake_bursts(network, 20.0, shape), Settings {}, seed).events.size
 }
 
 test "a slow earthquake gives one event, whatever its shape, its size and the network" {
@@ -76,7 +72,7 @@ test "a slow earthquake gives one event on a network that's 550 km long" {
     var rng = random.new(seed)
     network =
       List.filled_by(30, _ => station_at(-34.1 + 5.0 * rng.float(), -71.7 + 1.2 * rng.float()))
-    replayed(network, quake_bursts(network, 20.0, slow), Settings {}, seed).events.size == 1
+    bursts_report(network, quake_bursts(network, 20.0, slow), Settings {}, seed).events.size == 1
   })
 
   expect right >= 95

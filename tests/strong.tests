@@ -4,17 +4,16 @@ import ../grouping/event { Event }
 import ../grouping/grouper { Report }
 import ../helpers/networks { far, near, station_at }
 import ../helpers/quake { Quake, big }
-import ../helpers/synthetic { Recording, Wave, p_wave, record, s_wave }
-import ../quakepick { Block, Picker }
+import ../helpers/replay { replayed }
+import ../helpers/synthetic { Wave, p_wave, record, s_wave }
 import ../settings { Settings }
 import ../station { Station }
 
 // An earthquake, as the stations in `from..to` record it.
 data Shaking { quake: Quake, from: Int = 0, to: Int = 10 }
 
-fn replayed(network: [Station], shakings: [Shaking], settings: Settings = Settings {}) -> Report {
-  var picker = Picker(network, settings)
-  for station in 0..network.size {
+fn report_of(network: [Station], shakings: [Shaking], settings: Settings = Settings {}) -> Report {
+  recordings = List.filled_by(network.size, station => {
     var waves = List<Wave>()
     for shaking in shakings {
       if not (shaking.from <= station < shaking.to) { continue }
@@ -22,18 +21,17 @@ fn replayed(network: [Station], shakings: [Shaking], settings: Settings = Settin
       waves.push(s_wave(shaking.quake.arrival_s(station, :s, network), 2700.0))
     }
 
-    Recording { vertical, north, east } = record(station, 100, 80, waves)
-    _ = picker.push(Block { station, start_us: 0, vertical, north, east }, 80_000_000)
-  }
+    record(station, 100, 80, waves)
+  })
 
-  picker.finish()
+  replayed(network, recordings, settings)
 }
 
 fn Event.is_at(self, time_s: F64) -> Bool { (F64(@origin_us) / 1e6).is_near(time_s, 0.5) }
 fn Event.near_picks(self) -> Int { @picks.count(pick => pick.station < near.size) }
 
 test "stations just out of range don't report an earthquake a second time" {
-  report = replayed(near + far, [Shaking { quake: big }])
+  report = report_of(near + far, [Shaking { quake: big }])
   expect report.events.size == 1
 
   event = report.events[0]
@@ -44,14 +42,14 @@ test "stations just out of range don't report an earthquake a second time" {
 test "stations just out of range don't move an event, or cost it near picks" {
   network =
     near + [station_at(-30.21, -71.2), station_at(-30.21, -71.0), station_at(-30.22, -71.45)]
-  report = replayed(network, [Shaking { quake: big }])
+  report = report_of(network, [Shaking { quake: big }])
   expect report.events.size == 1
   expect report.events[0].near_picks() == 8 and report.events[0].is_at(20.0)
 }
 
 test "a small earthquake at the far stations is found while a big one's waves are on their way" {
   small = Quake { time_s: 28.0, latitude: -30.3, longitude: -71.2, depth_km: 10.0 }
-  report = replayed(near + far, [Shaking { quake: big }, Shaking { quake: small, from: 4, to: 7 }])
+  report = report_of(near + far, [Shaking { quake: big }, Shaking { quake: small, from: 4, to: 7 }])
   expect report.events.size == 2
   expect report.events[0].is_at(20.0) and report.events[1].is_at(28.0)
 
@@ -65,20 +63,20 @@ test "a small earthquake at the far stations is found while a big one's waves ar
 
 test "two strong earthquakes at one place give two events" {
   again = Quake { ..big, time_s: 32.0 }
-  report = replayed(near + far, [Shaking { quake: big }, Shaking { quake: again }])
+  report = report_of(near + far, [Shaking { quake: big }, Shaking { quake: again }])
   expect report.events.size == 2
   expect report.events[0].is_at(20.0) and report.events[1].is_at(32.0)
 }
 
 test "a greater range takes the far stations in" {
-  report = replayed(near + far, [Shaking { quake: big }], Settings { max_range_km: 200.0 })
+  report = report_of(near + far, [Shaking { quake: big }], Settings { max_range_km: 200.0 })
   expect report.events.map(event => event.picks.size) == [20]
 }
 
 test "the picks of stations well out of range are unmatched" {
   network =
     near + [station_at(-30.05, -71.2), station_at(-30.1, -70.95), station_at(-29.98, -71.35)]
-  report = replayed(network, [Shaking { quake: big }])
+  report = report_of(network, [Shaking { quake: big }])
   expect report.events.map(event => (event.picks.size, event.near_picks())) == [(8, 8)]
   expect report.unmatched.size == 6
 }

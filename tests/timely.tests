@@ -5,67 +5,33 @@ import random
 import ../grouping/grouper { Report }
 import ../helpers/banded { recorded, source_bursts }
 import ../helpers/networks { four }
+import ../helpers/replay { Run, replayed }
 import ../helpers/scene { under_four }
-import ../helpers/synthetic { Recording }
+import ../helpers/synthetic { second }
 import ../helpers/truth { Source }
-import ../quakepick { Block, Picker }
 import ../settings { Settings }
 
-const second = 1_000_000
 const sample_us = 10_000
 const length = 12_000
 
-// A picker on the four stations, and all that it has reported.
-type Run { picker: Picker, recordings: List<Recording>, report: Report = Report {} }
-
-fn Run.new(time_s: F64, seed: Int, settings: Settings = Settings {}) -> Run {
+// The four stations record an earthquake at this time.
+fn quake_run(time_s: F64, seed: Int, settings: Settings = Settings {}) -> Run {
   bursts = source_bursts(four, Source { ..under_four, time_s })
-  Run { picker: Picker(four, settings), recordings: recorded(4, bursts, seed, 120) }
+  Run(four, recorded(4, bursts, seed, 120), settings)
 }
 
-fn Run.push(edit self, station: Int, from: Int, to: Int, start_us: Int, now_us: Int) {
-  Recording { vertical, north, east } = @recordings[station]
-  block = Block {
-    station,
-    start_us,
-    vertical: vertical[from..to],
-    north: north[from..to],
-    east: east[from..to],
-  }
-
-  _ = @picker.push(block, now_us)
-}
-
-fn Run.poll(edit self, now_us: Int) {
-  Report { events, unmatched } = @picker.poll(now_us)
-  @report.events.extend(events)
-  @report.unmatched.extend(unmatched)
-}
-
-fn Run.finish(take self) -> Report {
-  Run { picker, report, .. } = take self
-  last = picker.finish()
-  Report { events: report.events + last.events, unmatched: report.unmatched + last.unmatched }
-}
-
-// What comes of pushing each whole recording, and then finishing.
-fn Run.at_once(self) -> Report {
-  var run = copy self
-  for station in 0..4 { run.push(station, 0, length, 0, 120 * second) }
-  report = run.finish()
+fn at_once(run: Run, settings: Settings = Settings {}) -> Report {
+  report = replayed(four, run.recordings, settings)
   expect report.events.size == 1
   report
 }
 
 test "samples that are 59.8 s late give their event, however often they're polled" {
-  var run = Run(20.0, each(0..3))
-  (expected, polled_every) = (run.at_once(), each(100, 1))
+  var run = quake_run(20.0, each(0..3))
+  (expected, polled_every) = (at_once(run), each(100, 1))
   for sample in 0..length {
     now_us = sample * sample_us + 59_800_000
-    for station in 0..4 {
-      run.push(station, sample, sample + 1, sample * sample_us, now_us)
-    }
-
+    for station in 0..4 { run.push(station, sample, sample + 1, now_us) }
     if sample % polled_every == 0 { run.poll(now_us) }
   }
 
@@ -73,14 +39,14 @@ test "samples that are 59.8 s late give their event, however often they're polle
 }
 
 test "blocks of a minute give the whole event, whichever station pushes first" {
-  var run = Run(53.6, each(0..5))
-  (expected, order) = (run.at_once(), each([0, 1, 2, 3], [1, 2, 3, 0]))
+  var run = quake_run(53.6, each(0..5))
+  (expected, order) = (at_once(run), each([0, 1, 2, 3], [1, 2, 3, 0]))
   for now_s in 1..=120 {
     run.poll(now_s * second)
     if now_s % 60 != 0 { continue }
 
     for station in order {
-      run.push(station, (now_s - 60) * 100, now_s * 100, (now_s - 60) * second, now_s * second)
+      run.push(station, (now_s - 60) * 100, now_s * 100, now_s * second)
       run.poll(now_s * second)
     }
   }
@@ -90,13 +56,11 @@ test "blocks of a minute give the whole event, whichever station pushes first" {
 
 test "with a max_delay_s of 0, blocks that come before each poll give the whole event" {
   hundredths = each(0..100)
-  var run = Run(20.0 + F64(hundredths) / 100.0, hundredths, Settings { max_delay_s: 0.0 })
-  expected = run.at_once()
+  settings = Settings { max_delay_s: 0.0 }
+  var run = quake_run(20.0 + F64(hundredths) / 100.0, hundredths, settings)
+  expected = at_once(run, settings)
   for now_s in 1..=120 {
-    for station in 0..4 {
-      run.push(station, (now_s - 1) * 100, now_s * 100, (now_s - 1) * second, now_s * second)
-    }
-
+    run.push_seconds(now_s - 1, now_s)
     run.poll(now_s * second)
   }
 
@@ -140,7 +104,7 @@ test "whatever the settings, blocks and polls, data that's on time gives the sam
   }
 
   pieces = drawn_pieces(edit rng)
-  var unpolled = Run(10.0 + rng.float(), seed, settings)
+  var unpolled = quake_run(10.0 + rng.float(), seed, settings)
   var run = copy unpolled, now_us = 0
   for piece in pieces {
     // This is the last moment at which a poll leaves the block on time.
@@ -150,7 +114,7 @@ test "whatever the settings, blocks and polls, data that's on time gives the sam
     }
 
     Piece { station, from, to, start_us } = piece
-    run.push(station, from, to, start_us, now_us)
+    run.push(station, from, to, now_us, start_us)
     unpolled.push(station, from, to, start_us, start_us)
   }
 
