@@ -1,19 +1,12 @@
 import ../helpers/networks { far, locations_of, near, station_at }
 import ../helpers/quake { Quake, big, in_order, pick_at }
+import ../helpers/reports { grouped, groups }
 import ./grouper { Grouper, Report }
 
 const stations = near + far
 
 // With this, the far stations are too far out for the big earthquake's event to take them in.
 const short_range = Settings { max_range_km: 120.0 }
-
-fn grouped(picks: [Pick], settings: Settings = Settings {}) -> Report {
-  var grouper = Grouper(settings, locations_of(stations))
-  grouper.add(picks)
-  grouper.decide(Int.max_value())
-}
-
-fn Report.groups(self) -> List<List<Pick>> { @events.map(event => event.picks) }
 
 fn near_picks() -> List<Pick> { big.picks(4, stations) }
 fn far_picks() -> List<Pick> { big.picks(10, stations).filter(pick => pick.station >= 4) }
@@ -29,38 +22,38 @@ test "a pick that suits two earthquakes goes to the one that's reported first" {
   // Both P waves reach station 4 together, and give one pick.
   small = small_picks(43.4)
   others = far_picks().filter(pick => (pick.station, pick.phase) != (4, Phase.p))
-  report = grouped(near_picks() + others + small)
-  expect report.groups() == [near_picks()] and report.unmatched == in_order(others + small)
+  report = grouped(stations, near_picks() + others + small)
+  expect groups(report) == [near_picks()] and report.unmatched == in_order(others + small)
 }
 
 test "a far arrival takes only the closest pick" {
   small = small_picks(42.6)
-  report = grouped(near_picks() + far_picks() + small)
-  expect report.groups() == [near_picks(), small] and report.unmatched == far_picks()
+  report = grouped(stations, near_picks() + far_picks() + small)
+  expect groups(report) == [near_picks(), small] and report.unmatched == far_picks()
 }
 
 test "an earthquake that never reached the far stations doesn't take their picks" {
   small = small_picks(each(41.5, 42.6, 43.4, 58.0, 60.0))
-  expect grouped(near_picks() + small, short_range).groups() == [near_picks(), small]
+  expect groups(grouped(stations, near_picks() + small, short_range)) == [near_picks(), small]
 }
 
 test "far P arrivals make no event, alone or with two stray S picks" {
   strays = [pick_at(4, :s, 47.0), pick_at(each(5, 6), :s, each(47.2, 49.0))]
   p_only = near_picks() + far_p_picks()
   loose = Settings { min_pairs: 0, min_picks: 3 }
-  expect grouped(p_only, loose).groups() == [near_picks()]
-  expect grouped(p_only + strays, Settings { min_picks: 5 }).groups() == [near_picks()]
+  expect groups(grouped(stations, p_only, loose)) == [near_picks()]
+  expect groups(grouped(stations, p_only + strays, Settings { min_picks: 5 })) == [near_picks()]
 }
 
 test "far P arrivals don't pair up with a small earthquake's S picks" {
   small = small_picks(each(46.0, 48.0, 50.0, 55.0))
-  expect grouped(near_picks() + far_p_picks() + small, short_range).groups()
+  expect groups(grouped(stations, near_picks() + far_p_picks() + small, short_range))
     == [near_picks(), small]
 }
 
 test "stations right at the limit make no second event, on whichever side of it they're put" {
   settings = Settings { max_range_km: 150.0 + 0.25 * F64(each(0..20)) }
-  expect grouped(near_picks() + far_picks(), settings).events.size == 1
+  expect grouped(stations, near_picks() + far_picks(), settings).events.size == 1
 }
 
 test "an event doesn't wait for its far arrivals, which are still known when they come" {
@@ -70,7 +63,7 @@ test "an event doesn't wait for its far arrivals, which are still known when the
   picks = in_order(big.picks(7, distant) + strays)
   var grouper = Grouper(Settings {}, locations_of(distant))
   grouper.add(picks.filter(pick => pick.time_us < 95_100_000))
-  expect grouper.decide(95_100_000).groups() == [near_picks()]
+  expect groups(grouper.decide(95_100_000)) == [near_picks()]
 
   grouper.add(picks.filter(pick => pick.time_us >= 95_100_000))
   expect grouper.decide(Int.max_value()) == Report { unmatched: picks[8..] }

@@ -1,18 +1,8 @@
 import random
 import ../helpers/networks { eight, locations_of, station_at }
 import ../helpers/quake { Quake, pick_at }
+import ../helpers/reports { grouped, groups }
 import ../pick { Phase }
-import ../station { Station }
-
-fn grouped(picks: [Pick], settings: Settings = Settings {}, network: [Station] = eight) -> Report {
-  var grouper = Grouper(settings, locations_of(network))
-  grouper.add(picks)
-  grouper.decide(Int.max_value())
-}
-
-fn Report.groups(self) -> List<List<Pick>> {
-  @events.sorted_by(event => event.origin_us).map(event => event.picks)
-}
 
 test "an event has its picks, its origin time and a range for each station" {
   quake = Quake { time_s: 10.0 }
@@ -20,8 +10,8 @@ test "an event has its picks, its origin time and a range for each station" {
     pick => (pick.station, pick.phase) != (6, Phase.s)
       and (pick.station, pick.phase) != (7, Phase.p)
   )
-  report = grouped(picks.reversed())
-  expect report.groups() == [picks] and report.unmatched == []
+  report = grouped(eight, picks.reversed())
+  expect groups(report) == [picks] and report.unmatched == []
 
   event = report.events[0]
   expect (event.origin_us - 10_000_000).abs() < 300_000
@@ -38,7 +28,8 @@ test "an event has its picks, its origin time and a range for each station" {
 test "two earthquakes whose waves cross are told apart" {
   first = Quake { time_s: 10.0 }.picks()
   second = Quake { time_s: each(11.5, 13.0, 16.0), latitude: each(-31.56, -31.9) }.picks()
-  expect grouped(first + second).groups() == [first, second]
+  events = grouped(eight, first + second).events.sorted_by(event => event.origin_us)
+  expect events.map(event => event.picks) == [first, second]
 }
 
 // An earthquake's picks, which are early or late by this much in turn.
@@ -52,32 +43,32 @@ fn scattered(time_s: F64, error_s: F64) -> List<Pick> {
 
 test "picks close behind a rough event aren't another, though they are behind an exact one" {
   near_only = scattered(11.5, 0.0).filter(pick => pick.station < 3)
-  report = grouped(scattered(10.0, 0.2) + near_only)
+  report = grouped(eight, scattered(10.0, 0.2) + near_only)
   expect report.events.size == 1 and report.unmatched == near_only
-  expect grouped(scattered(10.0, 0.0) + near_only).events.size == 2
+  expect grouped(eight, scattered(10.0, 0.0) + near_only).events.size == 2
 }
 
 test "an earthquake is found three seconds after a rough event" {
   later = scattered(13.0, 0.0)
-  expect grouped(scattered(10.0, 0.2) + later).groups().has(later)
+  expect groups(grouped(eight, scattered(10.0, 0.2) + later)).has(later)
 }
 
 test "a stray pick just before an earthquake doesn't take its picks" {
   picks = Quake { time_s: 10.0 }.picks()
   stray = pick_at(each(0..8), :p, each(9.0, 11.0, 12.5))
-  report = grouped(picks + [stray])
-  expect report.groups() == [picks] and report.unmatched == [stray]
+  report = grouped(eight, picks + [stray])
+  expect groups(report) == [picks] and report.unmatched == [stray]
 }
 
 test "picks that are too far apart for the distances stay unmatched" {
   picks = List.filled_by(6, at => pick_at(at / 2, Phase.all[at % 2], F64(at / 2 * 20 + at % 2 * 3)))
-  report = grouped(picks)
+  report = grouped(eight, picks)
   expect report.events == [] and report.unmatched == picks
 }
 
 test "one station makes no event, under the loosest settings" (times: List<(u8, Phase)>) {
   picks = times.map(((tenths, phase)) => pick_at(3, phase, F64(tenths) / 10.0))
-  report = grouped(picks, Settings { min_stations: 2, min_pairs: 0, min_picks: 2 })
+  report = grouped(eight, picks, Settings { min_stations: 2, min_pairs: 0, min_picks: 2 })
   expect report.events == [] and report.unmatched.size == picks.size
 }
 
@@ -106,7 +97,7 @@ test "the minimums count sites, and an earthquake that meets them has all its pi
 
   var grouper = Grouper(settings, locations_of(network, sites))
   grouper.add(picks)
-  expect grouper.decide(Int.max_value()).groups() == if is_enough { [picks] } else { [] }
+  expect groups(grouper.decide(Int.max_value())) == if is_enough { [picks] } else { [] }
 }
 
 test "nothing is decided until the slowest waves have had time to come" {
@@ -114,7 +105,7 @@ test "nothing is decided until the slowest waves have had time to come" {
   picks = Quake { time_s: 10.0 }.picks()
   grouper.add(picks)
   expect grouper.decide(80_000_000) == Report {}
-  expect grouper.decide(90_000_000).groups() == [picks]
+  expect groups(grouper.decide(90_000_000)) == [picks]
   expect grouper.decide(Int.max_value()) == Report {}
 }
 
@@ -126,7 +117,7 @@ test "a deep earthquake is reported once, though its waves' speeds are 3% off" {
     pick_at(pick.station, pick.phase, quake.time_s + slowness * travel_s)
   })
 
-  expect grouped(picks).events.size == 1
+  expect grouped(eight, picks).events.size == 1
 }
 
 fn event_count_at_any_depth(seed: Int) -> Int {
@@ -148,7 +139,7 @@ fn event_count_at_any_depth(seed: Int) -> Int {
     pick_at(pick.station, pick.phase, quake.time_s + slowness[pick.station] * travel_s)
   })
 
-  grouped(picks, settings, network).events.size
+  grouped(network, picks, settings).events.size
 }
 
 test "one earthquake gives one event at any depth, if speeds are within speed_error" (seed: Int) {
@@ -175,7 +166,7 @@ test "a wild clock reading in the middle of an earthquake doesn't report it twic
   var grouper = Grouper(Settings { min_pairs: 0, min_picks: 4 }, locations_of(eight))
   picks = Quake { time_s: 10.0 }.picks()
   grouper.add(picks[..6])
-  expect grouper.decide(Int.max_value()).groups() == [picks[..6]]
+  expect groups(grouper.decide(Int.max_value())) == [picks[..6]]
   expect grouper.decide(picks[6].time_us) == Report {}
 
   grouper.add(picks[6..])
@@ -187,7 +178,7 @@ test "whatever the picks, an event's timing fits the distances between its stati
   picks =
     List.filled_by(30, _ => pick_at(rng.below(8), Phase.all[rng.below(2)], 30.0 * rng.float()))
   locations = locations_of(eight)
-  for event in grouped(picks).events {
+  for event in grouped(eight, picks).events {
     length_s = F64(event.picks[event.picks.size - 1].time_us - event.picks[0].time_us) / 1e6
     allowed_s = 2.0 * (0.5 + 0.03 * length_s)
     for at, first in event.picks {
@@ -206,10 +197,10 @@ test "whatever the picks, an event's timing fits the distances between its stati
 
 test "picks aren't an event if the stations nearest their source were working and saw nothing" {
   far = Quake { time_s: 10.0 }.picks().filter(pick => pick.station >= 5)
-  expect grouped(far).groups() == [far]
+  expect groups(grouped(eight, far)) == [far]
 
   signs_of_life = [pick_at(0, :p, 50.0), pick_at(1, :s, 60.0), pick_at(3, :s, 70.0)]
-  expect grouped(far + signs_of_life).events == []
+  expect grouped(eight, far + signs_of_life).events == []
 }
 
 test "a small earthquake is found among stray picks, wherever it is" (seed: Int) {
@@ -223,5 +214,5 @@ test "a small earthquake is found among stray picks, wherever it is" (seed: Int)
 
   picks = quake.picks(4)
   strays = List.filled_by(4, at => pick_at(at, Phase.all[rng.below(2)], 25.0 * rng.float()))
-  expect grouped(picks + strays).groups() == [picks]
+  expect groups(grouped(eight, picks + strays)) == [picks]
 }

@@ -7,6 +7,7 @@
 import random
 import ../helpers/networks { locations_of, station_at }
 import ../helpers/quake { Quake, in_order, pick_at }
+import ../helpers/reports { all_picks, grouped, is_at }
 import ../pick { Phase, Pick }
 import ../settings { Settings }
 import ../station { Station }
@@ -68,12 +69,6 @@ fn Scene.picks(self, edit rng: random.Rng) -> List<Pick> {
   picks
 }
 
-fn Scene.grouped(self, picks: [Pick]) -> Report {
-  var grouper = Grouper(@settings, locations_of(@network))
-  grouper.add(picks)
-  grouper.decide(Int.max_value())
-}
-
 // Timing can't tell whose a pick is, if it comes about when the earthquake's own wave is due.
 fn Scene.is_clear(self, pick: Pick) -> Bool {
   due_s = @quake.arrival_s(pick.station, pick.phase, @network)
@@ -82,7 +77,7 @@ fn Scene.is_clear(self, pick: Pick) -> Bool {
 
 // The event is on time, with every pick that's well in range and none that's well out of it.
 fn Scene.is_true_to(self, event: Event, picks: [Pick]) -> Bool {
-  (F64(event.origin_us) / 1e6).is_near(@quake.time_s, 0.5)
+  is_at(event, @quake.time_s)
     and picks.all(pick => @excess_km(pick) >= -10.0 or event.picks.has(pick))
     and picks.all(pick => @excess_km(pick) <= 10.0 or not event.picks.has(pick))
 }
@@ -108,7 +103,7 @@ fn Scene.is_turned_down(self, first: Pick, all: [Pick]) -> Bool {
 
 // Expects at most one event, and none only for a known reason.
 fn Scene.only_event(self, picks: [Pick], strays: [Pick] = []) -> Event? {
-  events = @grouped(picks + strays).events
+  events = grouped(@network, picks + strays, @settings).events
   expect events.size <= 1
 
   in_range = in_order(picks.filter(pick => @excess_km(pick) < -10.0))
@@ -211,12 +206,13 @@ fn check_with_small_quake(seed: Int) -> Limit? {
   scene = Scene(edit rng)
   picks = scene.picks(edit rng)
   small = scene.small_quake_picks(scene.quake.time_s - 20.0 + 100.0 * rng.float())
-  report = scene.grouped(picks + small)
+  report = grouped(scene.network, picks + small, scene.settings)
   expect report.events.size <= 2
   if report.has_event_with(small) or not small.all(pick => scene.is_clear(pick)) { return none }
 
   // Two earthquakes can also get mixed up within range, which isn't the far arrivals' doing.
-  without_far = scene.grouped(picks.filter(pick => scene.excess_km(pick) < 0.0) + small)
+  in_range = picks.filter(pick => scene.excess_km(pick) < 0.0)
+  without_far = grouped(scene.network, in_range + small, scene.settings)
   if not without_far.has_event_with(small) { return none }
 
   for at, event in report.events {
@@ -257,8 +253,8 @@ test "every pick comes out once, and in the same place, however it's polled" (se
   var rng = random.new(seed)
   scene = Scene(edit rng)
   picks = in_order(scene.picks(edit rng) + scene.small_quake_picks(40.0 + 100.0 * rng.float()))
-  expected = scene.grouped(picks)
-  expect in_order(expected.unmatched + expected.events.flat_map(event => event.picks)) == picks
+  expected = grouped(scene.network, picks, scene.settings)
+  expect all_picks(expected) == picks
 
   var grouper = Grouper(scene.settings, locations_of(scene.network))
   var reports = List<Report>(), until_us = 0

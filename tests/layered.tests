@@ -7,10 +7,11 @@ import ../helpers/banded { Burst, recorded, sharp }
 import ../helpers/networks { rows, station_at }
 import ../helpers/quake { in_order }
 import ../helpers/replay { replayed, runs_right }
+import ../helpers/reports { all_picks, groups }
 import ../helpers/scene { is_near_truth }
 import ../helpers/truth { Source, layer_at, layered }
 import ../layer { Layer }
-import ../pick { Phase, Pick }
+import ../pick { Phase }
 import ../quakepick { Picker }
 import ../settings { Settings }
 import ../station { Station }
@@ -179,27 +180,20 @@ fn drawn_trial(edit rng: random.Rng) -> Trial {
   }
 }
 
-fn Report.picks(self) -> List<Pick> {
-  in_order(@unmatched + @events.flat_map(event => event.picks))
-}
-
-// The picks of each event.
-fn Report.groups(self) -> List<List<Pick>> { @events.map(event => event.picks) }
-
 test "whatever the network and the crust, an earthquake that's found gives one event" {
   set_time_limit(900s)
   seed = each(0..100)
   var rng = random.new(seed)
   trial = drawn_trial(edit rng)
   (report, unaware) = (trial.report(seed), Trial { ..trial, given: [] }.report(seed))
-  expect report.groups() == unaware.groups().first_items(1)
-  expect report.picks() == unaware.picks()
+  expect groups(report) == groups(unaware).first_items(1)
+  expect all_picks(report) == all_picks(unaware)
 }
 
 // Whether two thirds of some event's picks are this earthquake's.
 fn Trial.is_found(self, source: Source, report: Report) -> Bool {
   bursts = Trial { ..self, sources: [source] }.bursts()
-  report.groups().any(picks => {
+  groups(report).any(picks => {
     own = picks.count(pick => bursts.any(burst => {
       burst.station == pick.station and burst.time_s.is_near(F64(pick.time_us) / 1e6, 0.3)
     }))
@@ -253,11 +247,11 @@ test "blocks, their order and the polls make no difference, and the layers delay
   expect expected.unmatched == in_order(expected.unmatched)
 
   expect expected.events.size == 2 and polls.sum(((_, other)) => other.events.size) == 4
-  expect polls.all(((report, other)) => report.groups().all(picks => other.groups().has(picks)))
+  expect polls.all(((report, other)) => groups(report).all(picks => groups(other).has(picks)))
 }
 
 test "pick_error_s has no say in what's a repeat" {
   other = Trial { ..repeating, settings: Settings { pick_error_s: each(0.001, 10.0) } }.report(0)
   usual = repeating.report(0)
-  expect other.groups() == usual.groups() and other.unmatched == usual.unmatched
+  expect groups(other) == groups(usual) and other.unmatched == usual.unmatched
 }

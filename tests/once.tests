@@ -5,6 +5,7 @@ import ../grouping/event { Event }
 import ../helpers/networks { at_rate, eight, station_at }
 import ../helpers/quake { Quake }
 import ../helpers/replay { replayed }
+import ../helpers/reports { is_at }
 import ../helpers/synthetic { Recording, Wave, record }
 import ../pick { Phase }
 import ../settings { Settings }
@@ -70,7 +71,7 @@ fn Scene.only_event(self) -> Event {
 
 test "an earthquake whose waves take a second to build up is reported once" {
   event = Scene { amplitude: 3000.0, rise_s: 1.0 }.only_event()
-  expect event.picks.size == 16 and (F64(event.origin_us) / 1e6).is_near(6.0, 0.5)
+  expect event.picks.size == 16 and is_at(event, 6.0)
 }
 
 test "a network with no horizontal channels doesn't report the S waves as a second earthquake" {

@@ -6,6 +6,7 @@ import ../grouping/event { Event }
 import ../helpers/banded { Shape, bursts_report, quake_bursts, sharp }
 import ../helpers/networks { grid, station_at }
 import ../helpers/replay { runs_right }
+import ../helpers/reports { is_at }
 import ../settings { Settings }
 
 const slow = Shape { rise_s: 6.0, decay_s: 12.0 }
@@ -15,8 +16,6 @@ fn events_of(quakes: [(F64, Shape)], seed: Int) -> List<Event> {
   bursts = quakes.flat_map(((time_s, shape)) => quake_bursts(grid, time_s, shape))
   bursts_report(grid, bursts, Settings {}, seed).events.sorted_by(event => event.origin_us)
 }
-
-fn Event.is_at(self, time_s: F64) -> Bool { (F64(@origin_us) / 1e6).is_near(time_s, 0.5) }
 
 test "a slow earthquake is reported once" {
   set_time_limit(300s)
@@ -39,7 +38,7 @@ test "a slow earthquake and a later sharp one give two events" {
   set_time_limit(300s)
   right = runs_right(seed => {
     events = events_of([(20.0, slow), (100.0, sharp)], seed)
-    events.size == 2 and events[1].is_at(100.0)
+    events.size == 2 and is_at(events[1], 100.0)
   })
 
   expect right >= 95
@@ -80,10 +79,10 @@ test "a slow earthquake gives one event on a network that's 550 km long" {
 
 test "a sharp earthquake is found in a slow one's coda" {
   time_s = each(35.0, 45.0, 60.0)
-  expect events_of([(20.0, slow), (time_s, sharp)], each(0..5)).any(event => event.is_at(time_s))
+  expect events_of([(20.0, slow), (time_s, sharp)], each(0..5)).any(event => is_at(event, time_s))
 }
 
 test "two sharp earthquakes 12 s apart give two events" {
   events = events_of([(20.0, sharp), (32.0, sharp)], each(0..5))
-  expect events.size == 2 and events[1].is_at(32.0)
+  expect events.size == 2 and is_at(events[1], 32.0)
 }

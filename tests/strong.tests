@@ -5,6 +5,7 @@ import ../grouping/grouper { Report }
 import ../helpers/networks { far, near, station_at }
 import ../helpers/quake { Quake, big }
 import ../helpers/replay { replayed }
+import ../helpers/reports { is_at }
 import ../helpers/synthetic { Wave, p_wave, record, s_wave }
 import ../settings { Settings }
 import ../station { Station }
@@ -27,7 +28,6 @@ fn report_of(network: [Station], shakings: [Shaking], settings: Settings = Setti
   replayed(network, recordings, settings)
 }
 
-fn Event.is_at(self, time_s: F64) -> Bool { (F64(@origin_us) / 1e6).is_near(time_s, 0.5) }
 fn Event.near_picks(self) -> Int { @picks.count(pick => pick.station < near.size) }
 
 test "stations just out of range don't report an earthquake a second time" {
@@ -35,7 +35,7 @@ test "stations just out of range don't report an earthquake a second time" {
   expect report.events.size == 1
 
   event = report.events[0]
-  expect event.is_at(20.0) and event.near_picks() == 8
+  expect is_at(event, 20.0) and event.near_picks() == 8
   expect event.picks.size + report.unmatched.size == 20
 }
 
@@ -44,14 +44,14 @@ test "stations just out of range don't move an event, or cost it near picks" {
     near + [station_at(-30.21, -71.2), station_at(-30.21, -71.0), station_at(-30.22, -71.45)]
   report = report_of(network, [Shaking { quake: big }])
   expect report.events.size == 1
-  expect report.events[0].near_picks() == 8 and report.events[0].is_at(20.0)
+  expect report.events[0].near_picks() == 8 and is_at(report.events[0], 20.0)
 }
 
 test "a small earthquake at the far stations is found while a big one's waves are on their way" {
   small = Quake { time_s: 28.0, latitude: -30.3, longitude: -71.2, depth_km: 10.0 }
   report = report_of(near + far, [Shaking { quake: big }, Shaking { quake: small, from: 4, to: 7 }])
   expect report.events.size == 2
-  expect report.events[0].is_at(20.0) and report.events[1].is_at(28.0)
+  expect is_at(report.events[0], 20.0) and is_at(report.events[1], 28.0)
 
   picks = report.events[1].picks
   expect picks.size == 6
@@ -65,7 +65,7 @@ test "two strong earthquakes at one place give two events" {
   again = Quake { ..big, time_s: 32.0 }
   report = report_of(near + far, [Shaking { quake: big }, Shaking { quake: again }])
   expect report.events.size == 2
-  expect report.events[0].is_at(20.0) and report.events[1].is_at(32.0)
+  expect is_at(report.events[0], 20.0) and is_at(report.events[1], 32.0)
 }
 
 test "a greater range takes the far stations in" {
