@@ -1,5 +1,5 @@
-// When an earthquake's waves really arrive, worked out slowly from the ticket's words. It shares no
-// code with the library, so that it shares no mistake.
+// When an earthquake's waves really arrive: by the quickest path through flat layers, worked out
+// slowly. It shares no code with the library, so that it shares no mistake.
 
 import random
 import ../layer { Layer }

@@ -4,7 +4,7 @@ import ../helpers/truth {
   Source, drawn_layers, inland, layer_at, layered, offshore, quickest_s, uniform,
 }
 
-test "waves take as long as the ticket says, in the library and in the slow model" {
+test "waves take their known times, in the library and in the slow model" {
   high = station_at(-31.0, -70.5, 3000.0)
   (source, to, p_s, s_s) = each(
     (offshore, station_at(-31.6, -71.1), 8.653, 15.038),

@@ -1,5 +1,5 @@
 // In a layered crust, one earthquake has to give one event, and two have to give two. The first
-// tests are the cases of the ticket that asked for that, with its numbers. The rest draw their own.
+// tests have fixed earthquakes, and the rest draw their own.
 
 import random
 import ../grouping/grouper { Report }

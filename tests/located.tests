@@ -1,5 +1,4 @@
-// Earthquakes are located from recordings of their waves. These are the cases of the ticket that
-// asked for that, with its numbers.
+// Earthquakes are located from recordings of their waves, and the errors hold the truth.
 
 import ../grouping/event { Event }
 import ../grouping/grouper { Report }

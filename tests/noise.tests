@@ -22,9 +22,10 @@ fn noise_report(rate_hz: Int, length_s: Int, settings: Settings, seed: Int) -> R
   replayed(stations, recordings, settings)
 }
 
-test "stations at 14 samples a second are refused, or their noise gives no event" {
-  report = noise_report(14, 600, Settings {}, 0) else Report {}
-  expect report.events.size == 0
+test "stations at 14 samples a second are refused, since their noise would give events" {
+  expect Picker(six_stations(14), Settings {}) fails BadSetting {
+    message: "station 0's rate_hz is 14, and has to be from 40 to 100000",
+  }
 }
 
 test "a station needs 12 samples in the short window" {
