@@ -2,6 +2,7 @@ import random
 import ./helpers/networks { eight }
 import ./helpers/quake { Quake }
 import ./helpers/replay { Run, push_all, replayed }
+import ./helpers/sines { record_sines, usual_p }
 import ./helpers/synthetic { Recording, Wave, p_wave, record, s_wave, second }
 import ./pick { Phase, Pick }
 
@@ -115,6 +116,29 @@ test "a bad block is refused, and the stream goes on as if it hadn't come" {
   _ = picker.push(recording.block(0, 1000, 2000), 20 * second)
   expect picker.finish().unmatched.map(pick => pick.without_peak())
     == [Pick { station: 0, phase: Phase.p, sample: 1200, time_us: 12 * second }]
+}
+
+test "a block may end just max_lead_s from now, and no later" {
+  (settings, earliest_us) =
+    each((Settings {}, 40 * second), (Settings { max_lead_s: 0.0 }, 100 * second))
+  var picker = Picker([illapel], settings)
+  recording = record_sines([], length_s: 1)
+  block = recording.block(0, 0, 100, 99 * second)
+  expect picker.push(block, earliest_us - 1) fails :in_the_future
+  expect picker.push(block, earliest_us) == 0
+}
+
+test "an empty block makes no gap, whether it's taken or refused" {
+  recording = record_sines([usual_p(20.0)], each(0..5))
+  var picker = Picker([illapel], Settings {})
+  now_us = 60 * second
+  expect picker.push(recording.block(0, 0, 1800), now_us) == 0
+  expect picker.push(recording.block(0, 0, 0, 30 * second), now_us) == 1800
+  expect picker.push(recording.block(0, 0, 0, 17 * second), now_us) fails :overlaps
+  expect picker.push(recording.block(0, 1800, 6000), now_us) == 1800
+
+  picks = picker.finish().unmatched
+  expect picks.map(pick => pick.phase) == [Phase.p] and (picks[0].sample - 2000).abs() <= 5
 }
 
 test "no blocks or times make it panic" (calls: List<(Int, Int, List<i32>, Int)>) {

@@ -69,6 +69,22 @@ pub fn Run.finish(take self) -> Report {
   Report { events: report.events + last.events, unmatched: report.unmatched + last.unmatched }
 }
 
+// What comes of pushing each second as it ends, with a poll after it.
+pub fn streamed(
+  stations: [Station],
+  take recordings: List<Recording>,
+  settings: Settings = Settings {},
+) -> Report {
+  length_s = recordings[0].size() / recordings[0].rate_hz
+  var run = Run(stations, recordings, settings)
+  for now_s in 1..=length_s {
+    run.push_seconds(now_s - 1, now_s)
+    run.poll(now_s * second)
+  }
+
+  run.finish()
+}
+
 // Of 100 runs, each with its own seed.
 pub fn runs_right(is_right: fn(Int) -> Bool) -> Int {
   List.filled_by(100, seed => is_right(seed)).count(was_right => was_right)

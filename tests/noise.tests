@@ -4,7 +4,7 @@ import random
 import ../grouping/grouper { Report }
 import ../helpers/banded { Burst, Noise, recorded, source_bursts }
 import ../helpers/networks { at_rate, eight, grid }
-import ../helpers/replay { replayed, runs_right }
+import ../helpers/replay { replayed, runs_right, streamed }
 import ../helpers/scene { is_near_truth }
 import ../helpers/synthetic { Recording, record, whole }
 import ../helpers/truth { Source }
@@ -65,20 +65,29 @@ test "the slowest stations that a window allows give no events from noise, and f
 const around_3_hz = Noise { white: 0.0, banded: 20.0 }
 const around_6_hz = Noise { ..around_3_hz, middle_hz: 6.0, width_hz: 5.0 }
 
-fn grid_report(noise: Noise, bursts: [Burst], seed: Int, length_s: Int) -> Report {
-  replayed(grid, recorded(grid.size, bursts, seed, length_s, noise))
+fn grid_report(
+  noise: Noise,
+  bursts: [Burst],
+  seed: Int,
+  length_s: Int,
+  settings: Settings = Settings {},
+) -> Report {
+  streamed(grid, recorded(grid.size, bursts, seed, length_s, noise), settings)
+}
+
+fn events_in_four_hours(noise: Noise, settings: Settings = Settings {}) -> Int {
+  List.filled_by(4, seed => grid_report(noise, [], seed, 3600, settings).events.size).sum()
 }
 
 test "four hours of noise in a band give at most one event" {
   set_time_limit(600s)
-  noise = each(around_3_hz, around_6_hz)
-  expect List.filled_by(4, seed => grid_report(noise, [], seed, 3600).events.size).sum() <= 1
+  expect events_in_four_hours(each(around_3_hz, around_6_hz)) <= 1
 }
 
 // Whether an earthquake of a fortieth the usual size gives the only event, near the truth.
-fn finds_small_quake(noise: Noise, seed: Int) -> Bool {
+fn finds_small_quake(noise: Noise, seed: Int, settings: Settings = Settings {}) -> Bool {
   source = Source { latitude_deg: -31.6, longitude_deg: -71.2, depth_km: 25.0, time_s: 60.0 }
-  events = grid_report(noise, source_bursts(grid, source, 1.0 / 40.0), seed, 180).events
+  events = grid_report(noise, source_bursts(grid, source, 1.0 / 40.0), seed, 180, settings).events
   events.size == 1 and is_near_truth(events[0], source)
 }
 
@@ -86,6 +95,27 @@ test "a small earthquake is found in noise in a band" {
   set_time_limit(600s)
   noise = each(around_3_hz, around_6_hz)
   expect runs_right(seed => finds_small_quake(noise, seed)) >= 90
+}
+
+const machine_hum = Noise { white: 5.0, banded: 20.0, middle_hz: 6.0, width_hz: 0.3 }
+const higher_ratios = Settings { vertical_ratio: 6.0, horizontal_ratio: 4.5 }
+
+test "a band that's 0.3 Hz wide gives about 10 events an hour" {
+  set_time_limit(600s)
+  expect 30 <= events_in_four_hours(machine_hum) <= 50
+}
+
+test "higher ratios stop those events, and still find a small earthquake" {
+  set_time_limit(600s)
+  expect events_in_four_hours(machine_hum, higher_ratios) <= 1
+  expect runs_right(seed => finds_small_quake(machine_hum, seed, higher_ratios)) >= 95
+}
+
+test "a heavy swell hides a small earthquake, until high_pass_hz is raised" {
+  set_time_limit(600s)
+  noise = Noise { swell: 20_000.0 }
+  expect runs_right(seed => finds_small_quake(noise, seed)) < 25
+  expect runs_right(seed => finds_small_quake(noise, seed, Settings { high_pass_hz: 5.0 })) >= 95
 }
 
 // A band that's 1 to 8 Hz wide, with or without white noise and a swell.

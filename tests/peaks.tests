@@ -2,7 +2,7 @@
 
 import random
 import ../helpers/networks { four }
-import ../helpers/replay { replayed }
+import ../helpers/replay { replayed, streamed }
 import ../helpers/sines { Sine, expect_peaks, record_sines, sine_quake, slow_p, usual_p, usual_s }
 import ../helpers/synthetic { Recording }
 import ../pick { Phase, Pick }
@@ -10,7 +10,7 @@ import ../settings { Settings }
 
 // What one station picks in the recording.
 fn picks_in(recording: Recording, settings: Settings = Settings {}) -> List<Pick> {
-  replayed(four[..1], [recording], settings).unmatched
+  streamed(four[..1], [recording], settings).unmatched
 }
 
 fn expect_p_and_s(recording: Recording, peaks: [Int]) {
@@ -84,4 +84,22 @@ test "each pick of an event has its own station's peak" {
 
 test "a station that stops in the middle of a wave gives the peak so far" {
   expect_peaks(picks_in(record_sines([slow_p], length_s: 21)), [96_400])
+}
+
+test "with one horizontal channel all zeros, an S is picked and measured on the other" {
+  var recording = record_sines([usual_p(20.0), usual_s(26.0)], each(0..5))
+  recording.east.fill(0)
+  expect_p_and_s(recording, [9900, 29_700])
+
+  picks = picks_in(recording)
+  expect (picks[0].sample - 2000).abs() <= 5 and (picks[1].sample - 2600).abs() <= 5
+}
+
+test "a wave that clips for less than flat_s at a time is picked once, and measured as it came" {
+  var recording = record_sines([usual_p(20.0, 10_000.0)], each(0..5))
+  for edit count in recording.vertical { count = count.clamp(-8_388_608, 8_388_608) }
+
+  picks = picks_in(recording)
+  expect picks.map(pick => pick.phase) == [Phase.p] and (picks[0].sample - 2000).abs() <= 5
+  expect_peaks(picks, [10_710_000])
 }

@@ -1,13 +1,15 @@
 // Data is on time if each sample is pushed before any poll that's more than `max_delay_s` after the
-// sample's own time. Such data has to give the same results however it's delivered.
+// sample's own time. Such data has to give the same results however it's delivered, and later data
+// isn't waited for.
 
 import random
 import ../grouping/grouper { Report }
 import ../helpers/banded { recorded, source_bursts }
-import ../helpers/networks { four }
+import ../helpers/networks { four, station_at }
+import ../helpers/quake { in_order }
 import ../helpers/replay { Run, replayed }
-import ../helpers/scene { under_four }
-import ../helpers/synthetic { second }
+import ../helpers/scene { is_near_truth, under_four }
+import ../helpers/synthetic { Recording, second }
 import ../helpers/truth { Source }
 import ../settings { Settings }
 
@@ -119,4 +121,48 @@ test "whatever the settings, blocks and polls, data that's on time gives the sam
   }
 
   expect run.finish() == unpolled.finish()
+}
+
+fn three_minutes(seed: Int) -> List<Recording> {
+  recorded(4, source_bursts(four, under_four), seed, 180)
+}
+
+test "an event comes out 72 s after its first pick, or a minute later while a station is silent" {
+  (silent, due_s) = each((0, 98), (1, 158))
+  stations = four + List.filled(silent, station_at(-31.6, -71.1))
+  var run = Run(stations, three_minutes(each(0..5)))
+  for now_s in 1..=180 {
+    run.push_seconds(now_s - 1, now_s)
+    run.poll(now_s * second)
+    expect run.report.events.size == if now_s < due_s { 0 } else { 1 }
+  }
+
+  events = run.finish().events
+  expect events.map(event => event.picks.size) == [8]
+  expect (events[0].picks[0].time_us - 26_200_000).abs() <= 100_000
+}
+
+// Every link is down from 15 s on. At 115 s, each pushes all that it owes.
+fn after_outage(seed: Int, settings: Settings) -> Report {
+  var run = Run(four, three_minutes(seed), settings), sent_s = 0
+  for now_s in 1..=180 {
+    if not (15 < now_s < 115) {
+      run.push_seconds(sent_s, now_s)
+      sent_s = now_s
+    }
+
+    run.poll(now_s * second)
+  }
+
+  run.finish()
+}
+
+test "data that's backfilled after an outage gives its event only if max_delay_s covers it" {
+  seed = each(0..5)
+  covered = after_outage(seed, Settings { max_delay_s: 120.0 })
+  expect covered.events.map(event => event.picks.size) == [8]
+  expect is_near_truth(covered.events[0], under_four)
+
+  late = after_outage(seed, Settings {})
+  expect late.events == [] and in_order(late.unmatched) == covered.events[0].picks
 }
