@@ -4,9 +4,9 @@
 // late for its event. This comes last and tells the other stages nothing.
 
 import ./grouping/event { Event }
-import ./grouping/grouper { Report, copies }
 import ./pick { Pick }
 import ./picking/stream { Stream }
+import ./report { Report, copies }
 import ./settings { microseconds }
 
 pub type Outbox {

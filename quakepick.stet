@@ -11,7 +11,7 @@ import ./grouping/event {
   spans_two_sites,
 }
 import ./grouping/geometry { Location, Point }
-import ./grouping/grouper { Grouper, Report }
+import ./grouping/grouper { Grouper }
 import ./grouping/sites { are_neighbors, site_numbers }
 import ./layer { Layer, check_layers, is_allowed }
 import ./locating/catalog { Catalog }
@@ -20,6 +20,7 @@ import ./outbox { Outbox, adds_only_peaks, measured_copies, without_peaks }
 import ./pick { Pick }
 import ./picking/detector { Tuning }
 import ./picking/stream { Stream, adds_block, is_clear_of_restarts }
+import ./report { Report }
 import ./settings { BadSetting, Settings, is_tick_count, microseconds }
 import ./station { Station }
 

@@ -3,11 +3,11 @@
 import random
 import ../grouping/event { Event }
 import ../grouping/geometry { Location }
-import ../grouping/grouper { Report }
 import ../layer { Layer }
 import ../locating/crust { Crust }
 import ../locating/locator { Locator }
 import ../pick { Phase, Pick }
+import ../report { Report }
 import ../settings { Settings, microseconds }
 import ../station { Station }
 

@@ -1,7 +1,8 @@
 import ../helpers/networks { far, locations_of, near, station_at }
 import ../helpers/quake { Quake, big, in_order, pick_at }
 import ../helpers/reports { grouped, groups }
-import ./grouper { Grouper, Report }
+import ../report { Report }
+import ./grouper { Grouper }
 
 const stations = near + far
 

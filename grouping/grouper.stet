@@ -1,43 +1,16 @@
 // Sorts picks into events and leftovers, from the oldest to the newest.
 
 import ../pick { Phase, Pick }
+import ../report { Report, copies }
 import ../settings { Settings, microseconds }
 import ./event {
   Event, accounts_for, has_no_repeat, is_in_order, meets_minimums, minimums_take_two_sites,
-  order_keeps_minimums, spans_two_sites,
+  order_keeps_minimums,
 }
 import ./far { Wake, widened }
 import ./geometry { Location }
 import ./search { Fit, are_at, best_fit }
 import ./sites { wave_of, waves_of }
-
-// What has been decided since the last report. No pick is ever reported twice.
-pub data Report { events: List<Event> = [], unmatched: List<Pick> = [] }
-
-pub spec fn Report.copies_of(self, pick: Pick) -> Int {
-  claim result >= 0
-
-  copies(@unmatched, pick) + @events.sum(event => copies(event.picks, pick))
-}
-
-pub spec fn Report.has_no_lone_site(self, locations: [Location]) -> Bool {
-  every event in @events { spans_two_sites(event.picks, locations) }
-}
-
-pub spec fn Report.meets_minimums(self, settings: Settings, locations: [Location]) -> Bool {
-  every event in @events { meets_minimums(event.picks, settings, locations) }
-}
-
-pub spec fn Report.fits_distances(
-  self,
-  known: [Pick],
-  settings: Settings,
-  locations: [Location],
-) -> Bool {
-  every event in @events { event.fits_distances(known, settings, locations) }
-}
-
-pub spec fn copies(picks: [Pick], pick: Pick) -> Int { picks.count(other => other == pick) }
 
 pub type Grouper {
   pub readonly settings: Settings,

@@ -9,10 +9,11 @@ import ../helpers/networks { locations_of, station_at }
 import ../helpers/quake { Quake, in_order, pick_at }
 import ../helpers/reports { all_picks, grouped, is_at }
 import ../pick { Phase, Pick }
+import ../report { Report }
 import ../settings { Settings }
 import ../station { Station }
 import ./event { Event }
-import ./grouper { Grouper, Report }
+import ./grouper { Grouper }
 import ./search { best_fit }
 
 // The known limits, which README.md describes too.

@@ -3,8 +3,8 @@
 
 import math { pi, tau }
 import random
-import ../grouping/grouper { Report }
 import ../pick { Phase }
+import ../report { Report }
 import ../settings { Settings }
 import ../station { Station }
 import ./quake { Quake }

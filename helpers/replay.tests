@@ -1,10 +1,10 @@
 // Pushes recordings through a picker, as a daemon would.
 
-import ../grouping/grouper { Report }
 import ../layer { Layer }
 import ../pick { Pick }
 import ../picking/stream { Stream }
 import ../quakepick { Block, Picker }
+import ../report { Report }
 import ../settings { Settings }
 import ../station { Station }
 import ./synthetic { Recording, second }

@@ -1,8 +1,9 @@
 // Groups picks with no recordings in between, and reads what a report holds.
 
 import ../grouping/event { Event }
-import ../grouping/grouper { Grouper, Report }
+import ../grouping/grouper { Grouper }
 import ../pick { Pick }
+import ../report { Report }
 import ../settings { Settings }
 import ../station { Station }
 import ./networks { locations_of }

@@ -7,10 +7,11 @@
 import ../grouping/event { Event }
 import ../grouping/far { reach_factor }
 import ../grouping/geometry { Location }
-import ../grouping/grouper { Report, copies, lookahead_us }
+import ../grouping/grouper { lookahead_us }
 import ../grouping/sites { wave_of, waves_of }
 import ../hypocenter { Hypocenter }
 import ../pick { Phase, Pick }
+import ../report { Report, copies }
 import ../settings { Settings, microseconds }
 import ./locator { Locator }
 

@@ -2,7 +2,6 @@
 
 import random
 import ../grouping/event { Event }
-import ../grouping/grouper { Report }
 import ../helpers/networks { locations_of, station_at }
 import ../helpers/quake { in_order }
 import ../helpers/scene { source_of }
@@ -10,6 +9,7 @@ import ../helpers/synthetic { whole }
 import ../helpers/truth { layer_at, layered, uniform }
 import ../layer { Layer }
 import ../pick { Phase, Pick }
+import ../report { Report }
 import ../settings { Settings }
 import ./locator { Locator }
 

@@ -3,10 +3,10 @@
 import math { pi }
 import ../grouping/event { Event, different, site_count, site_of }
 import ../grouping/geometry { Location, Point, earth_radius_km }
-import ../grouping/grouper { Report }
 import ../hypocenter { Hypocenter }
 import ../layer { Layer }
 import ../pick { Pick }
+import ../report { Report }
 import ../settings { Settings }
 import ../station { Station }
 import ./crust { Crust }

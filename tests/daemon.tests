@@ -2,7 +2,6 @@
 // picks and events. What comes out is compared with the daemon's own log of what it pushed.
 
 import random
-import ../grouping/grouper { Report }
 import ../helpers/networks { eight }
 import ../helpers/quake { in_order }
 import ../helpers/replay { feed }
@@ -12,6 +11,7 @@ import ../pick { Pick }
 import ../picking/detector { Tuning }
 import ../picking/stream { Stream }
 import ../quakepick { Picker, Refusal }
+import ../report { Report }
 import ../settings { Settings }
 import ../station { Station }
 

@@ -2,7 +2,6 @@
 // tests have fixed earthquakes, and the rest draw their own.
 
 import random
-import ../grouping/grouper { Report }
 import ../helpers/banded { Burst, recorded, sharp }
 import ../helpers/networks { rows, station_at }
 import ../helpers/quake { in_order }
@@ -13,6 +12,7 @@ import ../helpers/truth { Source, layer_at, layered }
 import ../layer { Layer }
 import ../pick { Phase }
 import ../quakepick { Picker }
+import ../report { Report }
 import ../settings { Settings }
 import ../station { Station }
 

@@ -1,7 +1,6 @@
 // Earthquakes are located from recordings of their waves, and the errors hold the truth.
 
 import ../grouping/event { Event }
-import ../grouping/grouper { Report }
 import ../helpers/banded { Burst, recorded, sharp }
 import ../helpers/networks { coast, grid, near, north_of, station_at }
 import ../helpers/replay { replayed }
@@ -11,6 +10,7 @@ import ../hypocenter { Hypocenter }
 import ../layer { Layer }
 import ../pick { Phase }
 import ../quakepick { Picker }
+import ../report { Report }
 import ../settings { Settings }
 import ../station { Station }
 

@@ -1,7 +1,6 @@
 // Steady noise has to give no events, on any network that the picker agrees to take.
 
 import random
-import ../grouping/grouper { Report }
 import ../helpers/banded { Burst, Noise, recorded, source_bursts }
 import ../helpers/networks { at_rate, eight, grid }
 import ../helpers/replay { replayed, runs_right, streamed }
@@ -9,6 +8,7 @@ import ../helpers/scene { is_near_truth }
 import ../helpers/synthetic { Recording, record, whole }
 import ../helpers/truth { Source }
 import ../quakepick { Picker }
+import ../report { Report }
 import ../settings { BadSetting, Settings }
 import ../station { Station }
 

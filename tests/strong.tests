@@ -1,12 +1,12 @@
 // Recordings of an earthquake that's strong enough to be picked beyond the greatest range.
 
 import ../grouping/event { Event }
-import ../grouping/grouper { Report }
 import ../helpers/networks { far, near, station_at }
 import ../helpers/quake { Quake, big }
 import ../helpers/replay { replayed }
 import ../helpers/reports { is_at }
 import ../helpers/synthetic { Wave, p_wave, record, s_wave }
+import ../report { Report }
 import ../settings { Settings }
 import ../station { Station }
 

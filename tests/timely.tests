@@ -3,7 +3,6 @@
 // isn't waited for.
 
 import random
-import ../grouping/grouper { Report }
 import ../helpers/banded { recorded, source_bursts }
 import ../helpers/networks { four, station_at }
 import ../helpers/quake { in_order }
@@ -11,6 +10,7 @@ import ../helpers/replay { Run, replayed }
 import ../helpers/scene { is_near_truth, under_four }
 import ../helpers/synthetic { Recording, second }
 import ../helpers/truth { Source }
+import ../report { Report }
 import ../settings { Settings }
 
 const sample_us = 10_000
