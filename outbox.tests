@@ -2,7 +2,7 @@
 
 import random
 import ./grouping/grouper { Grouper }
-import ./helpers/networks { four, locations_of }
+import ./helpers/networks { four, sensors_of }
 import ./helpers/replay { Run, feed, replayed }
 import ./helpers/sines {
   expect_peaks, expect_true_peaks, record_sines, sine_quake, slow_p, usual_p, usual_s,
@@ -44,7 +44,7 @@ fn live(links: [Link], settings: Settings) -> (Timeline, Timeline) {
   plain = Settings { ..settings, peak_window_s: 2.0 }
   stations = four[..links.size]
   var streams = List.filled_by(links.size, station => Stream(Tuning(station, 100, plain)))
-  var picker = Picker(stations, settings), grouper = Grouper(plain, locations_of(stations))
+  var picker = Picker(stations, settings), grouper = Grouper(plain, sensors_of(stations))
   var timeline = Timeline {}, unmeasured = Timeline {}
   for now in 10..30_000 by 10 {
     now_us = now * sample_us

@@ -10,7 +10,7 @@ import ./grouping/event {
   Event, accounts_for, completes_pair, meets_minimums, no_more_sites, site_count, site_of,
   spans_two_sites,
 }
-import ./grouping/geometry { Location, Point }
+import ./grouping/geometry { Place, Point, Sensor }
 import ./grouping/grouper { Grouper }
 import ./grouping/sites { are_neighbors, site_numbers }
 import ./layer { Layer, check_layers, is_allowed }
@@ -67,7 +67,7 @@ pub type Picker {
 }
   claim identical(@grouper.settings, @settings)
   claim every method {
-    identical(@settings, old @settings) and identical(@grouper.locations, old @grouper.locations)
+    identical(@settings, old @settings) and identical(@grouper.sensors, old @grouper.sensors)
   }
   claim every number, stream in @streams { stream.tuning.station == number }
   claim every stream in @streams {
@@ -79,7 +79,7 @@ pub type Picker {
   }
 
   claim every stream in @streams { identical(stream.tuning.settings, @settings) }
-  claim is_sound(@outbox.held, @anchors, @settings, @grouper.locations)
+  claim is_sound(@outbox.held, @anchors, @settings, @grouper.sensors)
   claim if @outbox.held.events.is_empty() { @anchors.is_empty() }
 
   // A pick that a station has made has either been reported once, or is still waiting.
@@ -122,27 +122,20 @@ spec fn Picker.is_recent(self, time_us: Int, now_us: Int) -> Bool {
   now_us <= overdue_us or any stream in @streams { now_us <= overdue_us + stream.hindsight_us() }
 }
 
-spec fn are_locations_of(locations: [Location], stations: [Station]) -> Bool {
-  locations.size == stations.size and every number, station in stations {
-    identical(
-      locations[number],
-      Location(
-        station.latitude_deg,
-        station.longitude_deg,
-        station.elevation_m,
-        locations[number].site,
-      ),
-    )
+spec fn are_sensors_of(sensors: [Sensor], stations: [Station]) -> Bool {
+  sensors.size == stations.size and every number, station in stations {
+    place = Place(station.latitude_deg, station.longitude_deg, station.elevation_m)
+    identical(sensors[number].place, place)
   }
 }
 
 // Any two stations within `same_site_m` of each other have one site, and so a chain of them has
 // too.
-spec fn joins_neighbors(locations: [Location], stations: [Station], same_site_m: F64) -> Bool {
-  locations.size == stations.size and every later in 0..stations.size {
+spec fn joins_neighbors(sensors: [Sensor], stations: [Station], same_site_m: F64) -> Bool {
+  sensors.size == stations.size and every later in 0..stations.size {
     every earlier in 0..later {
       if are_neighbors(stations[earlier], stations[later], same_site_m) {
-        locations[earlier].site == locations[later].site
+        sensors[earlier].site == sensors[later].site
       }
     }
   }
@@ -162,9 +155,9 @@ export fn Picker.new(stations: [Station], settings: Settings) -> Picker fails Ba
       }
   }
 
-  claim if succeeds { are_locations_of(result.grouper.locations, stations) }
+  claim if succeeds { are_sensors_of(result.grouper.sensors, stations) }
   claim if succeeds {
-    joins_neighbors(result.grouper.locations, stations, settings.same_site_m)
+    joins_neighbors(result.grouper.sensors, stations, settings.same_site_m)
   }
 
   Picker.with_crust(stations, settings, [])
@@ -183,9 +176,9 @@ export fn Picker.with_crust(stations: [Station], settings: Settings, layers: [La
       }
   }
 
-  claim if succeeds { are_locations_of(result.grouper.locations, stations) }
+  claim if succeeds { are_sensors_of(result.grouper.sensors, stations) }
   claim if succeeds {
-    joins_neighbors(result.grouper.locations, stations, settings.same_site_m)
+    joins_neighbors(result.grouper.sensors, stations, settings.same_site_m)
   }
 
   claim if succeeds { is_allowed(layers) }
@@ -200,15 +193,14 @@ export fn Picker.with_crust(stations: [Station], settings: Settings, layers: [La
   }
 
   sites = site_numbers(stations, settings.same_site_m)
-  var locations = List<Location>()
+  var sensors = List<Sensor>()
   for number, station in stations {
-    locations.push(
-      Location(station.latitude_deg, station.longitude_deg, station.elevation_m, sites[number])
-    )
+    place = Place(station.latitude_deg, station.longitude_deg, station.elevation_m)
+    sensors.push(Sensor { site: sites[number], place })
   }
 
   locator = Locator(stations, settings, layers)
-  Picker { settings, streams, grouper: Grouper(settings, locations), locator }
+  Picker { settings, streams, grouper: Grouper(settings, sensors), locator }
 }
 
 // Takes a station's next block, and returns the number that picks will use for its first sample.
@@ -268,11 +260,11 @@ export fn Picker.poll(edit self, now_us: Int) -> Report {
   claim result.fits_distances(
     old @anchors + (old @grouper).undecided(),
     @settings,
-    @grouper.locations,
+    @grouper.sensors,
   )
-  claim result.has_no_lone_site(@grouper.locations)
-    and result.meets_minimums(@settings, @grouper.locations)
-  claim is_located(result, @grouper.locations)
+  claim result.has_no_lone_site(@grouper.sensors)
+    and result.meets_minimums(@settings, @grouper.sensors)
+  claim is_located(result, @grouper.sensors)
   claim every pick: Pick {
     measured_copies(result, pick) + @times_waiting(pick) == (old self).times_waiting(pick)
   }
@@ -306,22 +298,20 @@ export fn Picker.poll(edit self, now_us: Int) -> Report {
   spec known = @anchors + @grouper.undecided()
   until_us = @complete_us(now_us)
   var report = @grouper.decide(until_us)
-  @locator.locate_events(edit report, @grouper.locations)
-  @catalog.drop_repeats(edit report, @locator, @settings, @grouper.locations)
+  @locator.locate_events(edit report, @grouper.sensors)
+  @catalog.drop_repeats(edit report, @locator, @settings, @grouper.sensors)
   @catalog.release(edit report, @settings, until_us)
-  prove is_sound(report, known, @settings, @grouper.locations)
-  prove is_sound(@outbox.held, known, @settings, @grouper.locations)
+  prove is_sound(report, known, @settings, @grouper.sensors)
+  prove is_sound(@outbox.held, known, @settings, @grouper.sensors)
   spec earlier = @outbox.held
   spec decided = report
   @outbox.release(edit report, @streams, now_us)
-  proof parts_stay_sound(
-    earlier, decided, report, @outbox.held, known, @settings, @grouper.locations,
-  )
+  proof parts_stay_sound(earlier, decided, report, @outbox.held, known, @settings, @grouper.sensors)
   spec released = report
   @outbox.add_peaks(edit report, @streams)
-  prove is_sound(released, known, @settings, @grouper.locations)
-  proof peaks_keep_events_sound(report, released, @settings, @grouper.locations)
-  prove report.fits_distances(known, @settings, @grouper.locations)
+  prove is_sound(released, known, @settings, @grouper.sensors)
+  proof peaks_keep_events_sound(report, released, @settings, @grouper.sensors)
+  prove report.fits_distances(known, @settings, @grouper.sensors)
   @anchors = proof_only(if @outbox.held.events.is_empty() { [] } else { known })
   @reports = proof_only(@reports + [report])
   report
@@ -348,10 +338,10 @@ fn Picker.complete_us(self, now_us: Int) -> Int {
 // Decides all the remaining picks without waiting for more data, and frees the picker.
 export fn Picker.finish(take self) -> Report {
   claim terminates
-  claim result.fits_distances(@anchors + @grouper.undecided(), @settings, @grouper.locations)
-  claim result.has_no_lone_site(@grouper.locations)
-    and result.meets_minimums(@settings, @grouper.locations)
-  claim is_located(result, @grouper.locations)
+  claim result.fits_distances(@anchors + @grouper.undecided(), @settings, @grouper.sensors)
+  claim result.has_no_lone_site(@grouper.sensors)
+    and result.meets_minimums(@settings, @grouper.sensors)
+  claim is_located(result, @grouper.sensors)
   claim every pick: Pick {
     if measured_copies(result, pick) > 0 {
       (old self).is_exact(pick) and (old self).is_after_warm_up(pick)
@@ -374,18 +364,18 @@ export fn Picker.finish(take self) -> Report {
   }
 
   prove grouper.undecided().is_empty()
-  @locator.locate_events(edit report, grouper.locations)
+  @locator.locate_events(edit report, grouper.sensors)
   var catalog = take @catalog
-  catalog.drop_repeats(edit report, @locator, @settings, grouper.locations)
+  catalog.drop_repeats(edit report, @locator, @settings, grouper.sensors)
   catalog.release(edit report, @settings, Int.max_value())
   var outbox = take @outbox
-  prove is_sound(report, known, grouper.settings, grouper.locations)
-  prove is_sound(outbox.held, known, grouper.settings, grouper.locations)
+  prove is_sound(report, known, grouper.settings, grouper.sensors)
+  prove is_sound(outbox.held, known, grouper.settings, grouper.sensors)
   outbox.release_all(edit report)
   spec released = report
   outbox.add_peaks(edit report, @streams)
-  prove is_sound(released, known, grouper.settings, grouper.locations)
-  proof peaks_keep_events_sound(report, released, grouper.settings, grouper.locations)
-  prove report.fits_distances(known, grouper.settings, grouper.locations)
+  prove is_sound(released, known, grouper.settings, grouper.sensors)
+  proof peaks_keep_events_sound(report, released, grouper.settings, grouper.sensors)
+  prove report.fits_distances(known, grouper.settings, grouper.sensors)
   report
 }

@@ -2,7 +2,7 @@
 
 import random
 import ../grouping/event { Event }
-import ../grouping/geometry { Location }
+import ../grouping/geometry { Place, Sensor }
 import ../layer { Layer }
 import ../locating/crust { Crust }
 import ../locating/locator { Locator }
@@ -36,16 +36,17 @@ fn time_to_locate(network: Network, seed: Int) -> Duration {
     rate_hz: 100,
   })
 
-  locations = List.filled_by(stations.size, at => {
-    Location(stations[at].latitude_deg, stations[at].longitude_deg, 0.0, at)
+  sensors = List.filled_by(stations.size, at => {
+    Sensor { site: at, place: Place(stations[at].latitude_deg, stations[at].longitude_deg) }
   })
 
-  epicenter = Location(-32.2 + 1.2 * rng.float(), -71.8 + 1.2 * rng.float(), 0.0, 0)
+  epicenter = Place(-32.2 + 1.2 * rng.float(), -71.8 + 1.2 * rng.float())
   (crust, depth_km) = (Crust(layers), 60.0 * rng.float())
   var picks = List<Pick>()
-  for number, location in locations {
+  for number, sensor in sensors {
     for phase in Phase.all {
-      travel_s = crust.ray(phase, epicenter.offset_to(location).length(), depth_km, 0.0).time_s
+      across_km = epicenter.offset_to(sensor.place).length()
+      travel_s = crust.ray(phase, across_km, depth_km, 0.0).time_s
       time_us = microseconds(20.0 + travel_s + 0.1 * rng.normal())
       picks.push(Pick { station: number, phase, sample: 0, time_us })
     }
@@ -55,7 +56,7 @@ fn time_to_locate(network: Network, seed: Int) -> Duration {
   var report = Report { events: [Event(Settings {}, 20_000_000, picks)] }
   locator = Locator(stations, Settings {}, layers)
   start = Clock.monotonic()
-  locator.locate_events(edit report, locations)
+  locator.locate_events(edit report, sensors)
   took = Clock.monotonic() - start
   if report.events[0].location is none { panic("it has enough picks") }
   took

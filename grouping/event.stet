@@ -5,7 +5,7 @@ part proofs/event
 import ../hypocenter { Hypocenter }
 import ../pick { Phase, Pick }
 import ../settings { Settings, is_tick_count }
-import ./geometry { Point, Location }
+import ./geometry { Point, Sensor }
 
 // What a range was worked out from. The lag from P to S is the better guide, where there's both.
 pub type Basis = s_minus_p | travel_time
@@ -25,13 +25,13 @@ pub data Event {
   location: Hypocenter? = none,
 }
 
-pub spec fn site_of(pick: Pick, locations: [Location]) -> Int {
-  locations.get(pick.station)?.site else -1
+pub spec fn site_of(pick: Pick, sensors: [Sensor]) -> Int {
+  sensors.get(pick.station)?.site else -1
 }
 
-pub spec fn spans_two_sites(picks: [Pick], locations: [Location]) -> Bool {
+pub spec fn spans_two_sites(picks: [Pick], sensors: [Sensor]) -> Bool {
   any first in picks {
-    any second in picks { site_of(first, locations) != site_of(second, locations) }
+    any second in picks { site_of(first, sensors) != site_of(second, sensors) }
   }
 }
 
@@ -62,15 +62,15 @@ pub spec fn different(sites: [Int]) -> [Int] {
 }
 
 // How many different sites the picks are from.
-pub spec fn site_count(picks: [Pick], locations: [Location]) -> Int {
-  different(picks.map(pick => site_of(pick, locations))).size
+pub spec fn site_count(picks: [Pick], sensors: [Sensor]) -> Int {
+  different(picks.map(pick => site_of(pick, sensors))).size
 }
 
 // The minimums count sites, and a pair has to be from one station.
-pub spec fn meets_minimums(picks: [Pick], settings: Settings, locations: [Location]) -> Bool {
-  with_p = site_count(picks.filter(pick => pick.phase == :p), locations)
-  with_s = site_count(picks.filter(pick => pick.phase == :s), locations)
-  with_pair = site_count(picks.filter(pick => completes_pair(picks, pick)), locations)
+pub spec fn meets_minimums(picks: [Pick], settings: Settings, sensors: [Sensor]) -> Bool {
+  with_p = site_count(picks.filter(pick => pick.phase == :p), sensors)
+  with_s = site_count(picks.filter(pick => pick.phase == :s), sensors)
+  with_pair = site_count(picks.filter(pick => completes_pair(picks, pick)), sensors)
   has_no_repeat(picks)
     and with_p >= settings.min_stations
     and with_pair >= settings.min_pairs
@@ -83,11 +83,11 @@ pub spec fn Event.fits_distances(
   self,
   known: [Pick],
   settings: Settings,
-  locations: [Location],
+  sensors: [Sensor],
 ) -> Bool {
   any anchor in known {
     any source: Point {
-      accounts_for(@origin_us, @picks, anchor, source, settings, locations)
+      accounts_for(@origin_us, @picks, anchor, source, settings, sensors)
     }
   }
 }
@@ -98,7 +98,7 @@ pub spec fn accounts_for(
   anchor: Pick,
   source: Point,
   settings: Settings,
-  locations: [Location],
+  sensors: [Sensor],
 ) -> Bool {
   travel_us = Size.of(anchor.time_us - origin_us) else return false
   source.length() <= settings.max_range_km
@@ -107,7 +107,7 @@ pub spec fn accounts_for(
       source.length() * (1.0 / settings.speed_km_s(anchor.phase)),
       1_000_000,
     )
-    and every pick in picks { is_on_time(pick, anchor, source, settings, locations) }
+    and every pick in picks { is_on_time(pick, anchor, source, settings, sensors) }
 }
 
 // The pick's station is in range of that source, and the pick comes when the source's wave is due.
@@ -116,10 +116,10 @@ pub spec fn is_on_time(
   anchor: Pick,
   source: Point,
   settings: Settings,
-  locations: [Location],
+  sensors: [Sensor],
 ) -> Bool {
-  from = locations.get(anchor.station) else return false
-  to = locations.get(pick.station) else return false
+  from = sensors.get(anchor.station) else return false
+  to = sensors.get(pick.station) else return false
   apart_us = Int.of(pick.time_us - anchor.time_us) else return false
   range_km = from.offset_to(to).minus(source).length()
   delay_s = F64(apart_us) / 1e6

@@ -3,7 +3,7 @@
 
 import ../pick { Phase, Pick }
 import ../settings { Settings, microseconds }
-import ./geometry { Location }
+import ./geometry { Sensor }
 import ./search { Fit, best_fit }
 import ./sites { Wave, wave_of, waves_of }
 
@@ -77,18 +77,12 @@ pub type Wake {
 }
 
 // `wide` is what `widened` made of `fit`, and `picks` are those that have come so far.
-pub fn Wake.new(
-  settings: Settings,
-  locations: [Location],
-  picks: [Pick],
-  fit: Fit,
-  wide: Fit,
-) -> Wake {
+pub fn Wake.new(settings: Settings, sensors: [Sensor], picks: [Pick], fit: Fit, wide: Fit) -> Wake {
   var wake = Wake { stations: Map() }
-  for station in 0..locations.size {
-    range_km = wide.range_km(locations, station)
+  for station in 0..sensors.size {
+    range_km = wide.range_km(sensors, station)
     if settings.max_range_km < range_km <= reach_factor * settings.max_range_km {
-      site = locations[station].site
+      site = sensors[station].site
       wake.stations[station] = Arrivals(settings, site, wide.origin_us, range_km, has_no_s(fit))
     }
   }
@@ -101,20 +95,20 @@ pub fn Wake.new(
 pub fn Wake.add_missed(
   edit self,
   settings: Settings,
-  locations: [Location],
+  sensors: [Sensor],
   picks: [Pick],
   fit: Fit,
   wide: Fit,
 ) {
   @event = fit
-  @event_waves = waves_of(fit.picks, locations)
+  @event_waves = waves_of(fit.picks, sensors)
   loose = Settings { ..settings, speed_error: missed_error_factor * settings.speed_error }
-  for station in 0..locations.size {
-    range_km = wide.range_km(locations, station)
+  for station in 0..sensors.size {
+    range_km = wide.range_km(sensors, station)
     if range_km > settings.max_range_km { continue }
 
     // S waves that were picked as P can only make an event if it needs no pairs.
-    site = locations[station].site
+    site = sensors[station].site
     var arrivals = Arrivals(loose, site, wide.origin_us, range_km, settings.min_pairs == 0)
     for pick in fit.picks {
       if pick.station == station { arrivals.close(pick.phase) }
@@ -128,13 +122,13 @@ pub fn Wake.add_missed(
 
 // A slow earthquake's picks are late by different amounts, so no one source fits them all. Its
 // event is then rough, and the picks that it left out could fit another source.
-pub fn Wake.add_scatter(edit self, settings: Settings, locations: [Location], fit: Fit, wide: Fit) {
-  if fit.score >= rough_score * F64(waves_of(fit.picks, locations).size) { return }
+pub fn Wake.add_scatter(edit self, settings: Settings, sensors: [Sensor], fit: Fit, wide: Fit) {
+  if fit.score >= rough_score * F64(waves_of(fit.picks, sensors).size) { return }
 
   // Its waves are followed past its farthest station, as any are past the greatest range.
-  farthest_km = fit.picks.map(pick => wide.range_km(locations, pick.station)).max() else return
-  for station in 0..locations.size {
-    range_km = wide.range_km(locations, station)
+  farthest_km = fit.picks.map(pick => wide.range_km(sensors, pick.station)).max() else return
+  for station in 0..sensors.size {
+    range_km = wide.range_km(sensors, station)
     if range_km > reach_factor * farthest_km { continue }
 
     @scatter[station] = Arrival {
@@ -146,10 +140,10 @@ pub fn Wake.add_scatter(edit self, settings: Settings, locations: [Location], fi
 
 // The picks that show a fit to be this earthquake again. There are none unless it's a twin of the
 // event, or most of its P picks are in the event's scatter.
-pub fn Wake.repeated_in(self, settings: Settings, locations: [Location], fit: Fit) -> List<Pick> {
+pub fn Wake.repeated_in(self, settings: Settings, sensors: [Sensor], fit: Fit) -> List<Pick> {
   claim every pick in result { fit.picks.has(pick) }
 
-  if @is_twin(settings, locations, fit) { return fit.picks }
+  if @is_twin(settings, sensors, fit) { return fit.picks }
 
   p_picks = fit.picks.filter(pick => pick.phase == :p)
   scattered = p_picks.filter(pick => {
@@ -157,29 +151,29 @@ pub fn Wake.repeated_in(self, settings: Settings, locations: [Location], fit: Fi
       and (pick.time_us - wave.due_us).abs() < wave.tolerance_us
   })
 
-  is_most = 2 * waves_of(scattered, locations).size > waves_of(p_picks, locations).size
+  is_most = 2 * waves_of(scattered, sensors).size > waves_of(p_picks, sensors).size
   if is_most { scattered } else { [] }
 }
 
 // A small network can hardly say which way a deep source lies. So when speeds differ, some stations
 // can fit one source and the rest another, with the same origin time and much the same ranges.
-fn Wake.is_twin(self, settings: Settings, locations: [Location], fit: Fit) -> Bool {
+fn Wake.is_twin(self, settings: Settings, sensors: [Sensor], fit: Fit) -> Bool {
   event = @event else return false
   first_wave = Arrival(settings, fit.origin_us, fit.source.length(), fit.anchor.phase)
   (fit.origin_us - event.origin_us).abs() < first_wave.tolerance_us and fit.picks.all(pick => {
-    range_km = event.range_km(locations, pick.station)
-    (fit.range_km(locations, pick.station) - range_km).abs() < 0.25 * range_km
+    range_km = event.range_km(sensors, pick.station)
+    (fit.range_km(sensors, pick.station) - range_km).abs() < 0.25 * range_km
   })
 }
 
 // A search that stops at the greatest range moves the source, to bring far stations inside it. This
 // finds the same earthquake's source again, with the far stations free to be where they are.
-pub fn widened(settings: Settings, locations: [Location], picks: [Pick], fit: Fit) -> Fit {
+pub fn widened(settings: Settings, sensors: [Sensor], picks: [Pick], fit: Fit) -> Fit {
   own = fit.picks.sorted_by(pick => pick.time_us)
 
   // To stay with this earthquake, the search may add to its picks but not swap them for others.
-  filled = waves_of(own, locations)
-  var candidates = own + picks.filter(pick => not filled.has(wave_of(pick, locations)))
+  filled = waves_of(own, sensors)
+  var candidates = own + picks.filter(pick => not filled.has(wave_of(pick, sensors)))
 
   // P picks alone hardly fix the origin time, and so can't say when the S waves are due.
   if has_no_s(fit) {
@@ -193,9 +187,9 @@ pub fn widened(settings: Settings, locations: [Location], picks: [Pick], fit: Fi
   anchors = own.filter(pick => pick.phase == :p)
   var best = copy fit
   for at in [0, anchors.size - 1] {
-    wide = best_fit(wide_settings, locations, candidates, anchors[at], best.score) else continue
+    wide = best_fit(wide_settings, sensors, candidates, anchors[at], best.score) else continue
     kept = wide.picks.filter(pick => own.has(pick))
-    if 3 * waves_of(kept, locations).size >= 2 * filled.size { best = wide }
+    if 3 * waves_of(kept, sensors).size >= 2 * filled.size { best = wide }
   }
 
   best

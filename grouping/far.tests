@@ -1,4 +1,4 @@
-import ../helpers/networks { far, locations_of, near, station_at }
+import ../helpers/networks { far, near, sensors_of, station_at }
 import ../helpers/quake { Quake, big, in_order, pick_at }
 import ../helpers/reports { grouped, groups }
 import ../report { Report }
@@ -62,7 +62,7 @@ test "an event doesn't wait for its far arrivals, which are still known when the
   distant = near + [station_at(-29.0, -71.2), station_at(-29.0, -71.0), station_at(-29.01, -71.4)]
   strays = [pick_at(4, :p, 91.0), pick_at(5, :p, 91.2), pick_at(6, :p, 90.9)]
   picks = in_order(big.picks(7, distant) + strays)
-  var grouper = Grouper(Settings {}, locations_of(distant))
+  var grouper = Grouper(Settings {}, sensors_of(distant))
   grouper.add(picks.filter(pick => pick.time_us < 95_100_000))
   expect groups(grouper.decide(95_100_000)) == [near_picks()]
 
@@ -74,13 +74,13 @@ test "an event doesn't wait for its far arrivals, which are still known when the
 // and the event has no pick from it.
 fn owned_count(beside: Int, is_one_site: Bool, arrivals: [(Int, Phase)]) -> Int {
   network = stations + [stations[beside]]
-  var sites = locations_of(network)
-  if is_one_site { sites[10] = sites[beside] }
+  var sensors = sensors_of(network)
+  if is_one_site { sensors[10] = sensors[beside] }
 
   picks = big.picks(11, network).filter(pick => arrivals.has((pick.station, pick.phase)))
-  fit = best_fit(short_range, sites, near_picks(), near_picks()[0], 0.0) else panic("it fits")
-  var wake = Wake(short_range, sites, picks, fit, fit)
-  wake.add_missed(short_range, sites, picks, fit, fit)
+  fit = best_fit(short_range, sensors, near_picks(), near_picks()[0], 0.0) else panic("it fits")
+  var wake = Wake(short_range, sensors, picks, fit, fit)
+  wake.add_missed(short_range, sensors, picks, fit, fit)
   wake.owned().size
 }
 

@@ -1,4 +1,4 @@
-// Distances between stations, on a round Earth.
+// Distances between places, on a round Earth.
 
 pub const earth_radius_km = 6371.0
 
@@ -31,27 +31,19 @@ pub fn on_map(latitude_deg: F64, longitude_deg: F64) -> Point {
   upward(latitude_deg, longitude_deg).times(earth_radius_km)
 }
 
-// Where a station is, from the Earth's center, and which way its own axes point.
-pub type Location {
-  // Stations that share a site have the same number.
-  pub readonly site: Int,
-  position: Point,
-  east: Point,
-  north: Point,
-  up: Point,
-}
+// A station, as grouping and locating know it. Those that share a site have the same number.
+pub data Sensor { site: Int, place: Place }
 
-pub fn Location.new(
-  latitude_deg: F64,
-  longitude_deg: F64,
-  elevation_m: F64,
-  site: Int,
-) -> Location {
+pub fn Sensor.offset_to(self, other: Sensor) -> Point { @place.offset_to(other.place) }
+
+// Where a station or an epicenter is, from the Earth's center, and which way its own axes point.
+pub type Place { position: Point, east: Point, north: Point, up: Point }
+
+pub fn Place.new(latitude_deg: F64, longitude_deg: F64, elevation_m: F64 = 0.0) -> Place {
   (sin_lat, cos_lat) = (latitude_deg.to_radians().sin(), latitude_deg.to_radians().cos())
   (sin_lon, cos_lon) = (longitude_deg.to_radians().sin(), longitude_deg.to_radians().cos())
   up = upward(latitude_deg, longitude_deg)
-  Location {
-    site,
+  Place {
     position: up.times(earth_radius_km + elevation_m / 1000.0),
     east: Point { x: -sin_lon, y: cos_lon, z: 0.0 },
     north: Point { x: -sin_lat * cos_lon, y: -sin_lat * sin_lon, z: cos_lat },
@@ -59,19 +51,19 @@ pub fn Location.new(
   }
 }
 
-// How far another location is to the east (x), to the north (y) and above (z).
-pub fn Location.offset_to(self, other: Location) -> Point {
+// How far another place is to the east (x), to the north (y) and above (z).
+pub fn Place.offset_to(self, other: Place) -> Point {
   line = other.position.minus(@position)
   Point { x: line.dot(@east), y: line.dot(@north), z: line.dot(@up) }
 }
 
-// Which way is up at another location, along this one's axes.
-pub fn Location.zenith_of(self, other: Location) -> Point {
+// Which way is up at another place, along this one's axes.
+pub fn Place.zenith_of(self, other: Place) -> Point {
   Point { x: other.up.dot(@east), y: other.up.dot(@north), z: other.up.dot(@up) }
 }
 
 // The latitude and longitude, in degrees, of the place that has this zenith.
-pub fn Location.degrees_under(self, zenith: Point) -> (F64, F64) {
+pub fn Place.degrees_under(self, zenith: Point) -> (F64, F64) {
   x = zenith.dot(Point { x: @east.x, y: @north.x, z: @up.x })
   y = zenith.dot(Point { x: @east.y, y: @north.y, z: @up.y })
   z = zenith.dot(Point { x: @east.z, y: @north.z, z: @up.z })

@@ -8,13 +8,13 @@ import ./event {
   order_keeps_minimums,
 }
 import ./far { Wake, widened }
-import ./geometry { Location }
+import ./geometry { Sensor }
 import ./search { Fit, are_at, best_fit }
 import ./sites { wave_of, waves_of }
 
 pub type Grouper {
   pub readonly settings: Settings,
-  pub readonly locations: List<Location>,
+  pub readonly sensors: List<Sensor>,
   // Picks that haven't entered the window, since a slower station may still add earlier ones.
   waiting: List<Pick> = [],
   // The undecided picks, in order of time. None is more than the lookahead after the first, so each
@@ -28,13 +28,13 @@ pub type Grouper {
   claim @settings.min_stations >= 2
   claim is_in_order(@window) and every pick in @window { pick.time_us <= @complete_us }
   claim every method {
-    identical(@settings, old @settings) and identical(@locations, old @locations)
+    identical(@settings, old @settings) and identical(@sensors, old @sensors)
   }
 
-pub fn Grouper.new(settings: Settings, take locations: List<Location>) -> Grouper {
+pub fn Grouper.new(settings: Settings, take sensors: List<Sensor>) -> Grouper {
   proved require settings.min_stations >= 2
 
-  Grouper { settings, locations }
+  Grouper { settings, sensors }
 }
 
 // Counts a pick among those that have been added and not yet reported.
@@ -57,8 +57,8 @@ pub fn Grouper.add(edit self, picks: [Pick]) {
 
 // Decides all that can be decided, given that every pick before `until_us` has been added.
 pub fn Grouper.decide(edit self, until_us: Int) -> Report {
-  claim result.has_no_lone_site(@locations) and result.meets_minimums(@settings, @locations)
-  claim result.fits_distances((old self).undecided(), @settings, @locations)
+  claim result.has_no_lone_site(@sensors) and result.meets_minimums(@settings, @sensors)
+  claim result.fits_distances((old self).undecided(), @settings, @sensors)
 
   // No pick is lost, made up or put in two places.
   claim every pick: Pick {
@@ -105,13 +105,13 @@ pub fn lookahead_us(settings: Settings) -> Int {
 
 fn Grouper.advance(edit self, until_us: Int, edit report: Report, known: ProofOnly<List<Pick>>) {
   proved require every pick in @window { known.has(pick) }
-  proved require report.fits_distances(known, @settings, @locations)
+  proved require report.fits_distances(known, @settings, @sensors)
 
-  claim report.fits_distances(known, @settings, @locations)
+  claim report.fits_distances(known, @settings, @sensors)
     and every pick in @window { known.has(pick) }
-  claim if (old report).has_no_lone_site(@locations) { report.has_no_lone_site(@locations) }
-  claim if (old report).meets_minimums(@settings, @locations) {
-    report.meets_minimums(@settings, @locations)
+  claim if (old report).has_no_lone_site(@sensors) { report.has_no_lone_site(@sensors) }
+  claim if (old report).meets_minimums(@settings, @sensors) {
+    report.meets_minimums(@settings, @sensors)
   }
 
   claim every pick: Pick {
@@ -124,17 +124,17 @@ fn Grouper.advance(edit self, until_us: Int, edit report: Report, known: ProofOn
 
   while not @window.is_empty() and @window[0].time_us + lookahead_us(@settings) < until_us {
     decreases @window.size
-    invariant report.fits_distances(known, @settings, @locations)
+    invariant report.fits_distances(known, @settings, @sensors)
       and every pick in @window { known.has(pick) }
 
     @wakes.retain(wake => not wake.has_passed(@window[0].time_us))
     if @next_event() is some(fit) {
       picks = extract(edit @window, fit.members)
-      proof order_keeps_minimums(fit.picks, picks, @settings, @locations)
-      proof minimums_take_two_sites(picks, @settings, @locations)
-      prove accounts_for(fit.origin_us, picks, fit.anchor, fit.source, @settings, @locations)
+      proof order_keeps_minimums(fit.picks, picks, @settings, @sensors)
+      proof minimums_take_two_sites(picks, @settings, @sensors)
+      prove accounts_for(fit.origin_us, picks, fit.anchor, fit.source, @settings, @sensors)
       event = Event(@settings, fit.origin_us, picks)
-      prove event.fits_distances(known, @settings, @locations)
+      prove event.fits_distances(known, @settings, @sensors)
       report.events.push(event)
     } else {
       report.unmatched.push(@window.remove(0))
@@ -148,7 +148,7 @@ fn Grouper.next_event(edit self) -> Fit? {
   claim @window == old @window
   claim if result is some(fit) {
     are_at(fit.picks, fit.members, @window)
-      and fit.is_sound(@settings, @locations)
+      and fit.is_sound(@settings, @sensors)
       and @window.has(fit.anchor)
   }
 
@@ -167,7 +167,7 @@ fn Grouper.next_event(edit self) -> Fit? {
       continue
     }
 
-    repeated = @wakes.flat_map(earlier => earlier.repeated_in(@settings, @locations, fit))
+    repeated = @wakes.flat_map(earlier => earlier.repeated_in(@settings, @sensors, fit))
     if not repeated.is_empty() {
       // The loop ends because this pick is in the window, and is only now taken.
       spec before = taken
@@ -179,8 +179,8 @@ fn Grouper.next_event(edit self) -> Fit? {
       continue
     }
 
-    wide = widened(@settings, @locations, @window, fit)
-    var wake = Wake(@settings, @locations, @window, fit, wide)
+    wide = widened(@settings, @sensors, @window, fit)
+    var wake = Wake(@settings, @sensors, @window, fit, wide)
     if (fit.is_felt_nearby or wide.is_felt_nearby) and fit.picks.any(pick => wake.explains(pick)) {
       // The source was moved to take in stations that are really out of range.
       spec before = taken
@@ -192,8 +192,8 @@ fn Grouper.next_event(edit self) -> Fit? {
     }
 
     if not fit.is_felt_nearby { return none }
-    wake.add_missed(@settings, @locations, @window, fit, wide)
-    wake.add_scatter(@settings, @locations, fit, wide)
+    wake.add_missed(@settings, @sensors, @window, fit, wide)
+    wake.add_scatter(@settings, @sensors, fit, wide)
     @wakes.push(wake)
     return fit
   }
@@ -209,35 +209,35 @@ fn Grouper.leans_on(self, picks: [Pick], earlier: Wake, taken: Set<Pick>) -> Boo
   disputed = picks.filter(pick => earlier.explains(pick))
   if 3 * @weight(disputed) < @weight(picks) { return false }
 
-  waves = waves_of(disputed, @locations)
-  own = picks.filter(pick => not waves.has(wave_of(pick, @locations)))
+  waves = waves_of(disputed, @sensors)
+  own = picks.filter(pick => not waves.has(wave_of(pick, @sensors)))
   if 2 * @site_count(own) <= @site_count(picks) { return true }
 
   // Far arrivals can pair up with a real earthquake's picks, but then it has others in their place.
   ignored = taken.union(Set.of(picks.filter(pick => not own.has(pick))))
-  refit = best_fit(@settings, @locations, @window, own[0], 0.0, ignored) else return false
-  waves.has_any(waves_of(refit.picks, @locations))
+  refit = best_fit(@settings, @sensors, @window, own[0], 0.0, ignored) else return false
+  waves.has_any(waves_of(refit.picks, @sensors))
 }
 
-fn Grouper.weight(self, picks: [Pick]) -> Int { waves_of(picks, @locations).size }
+fn Grouper.weight(self, picks: [Pick]) -> Int { waves_of(picks, @sensors).size }
 
 fn Grouper.site_count(self, picks: [Pick]) -> Int {
-  Set.of(picks.map(pick => @locations[pick.station].site)).size
+  Set.of(picks.map(pick => @sensors[pick.station].site)).size
 }
 
 // Returns the fit that the oldest pick belongs to, or one that has a better right to some of the
 // same picks. Without that second look, a stray pick could bend a real event's picks to fit itself.
 fn Grouper.strongest_fit(self, taken: Set<Pick>) -> Fit? {
   claim if result is some(fit) {
-    fit.is_from(@window, taken) and fit.is_sound(@settings, @locations) and @window.has(fit.anchor)
+    fit.is_from(@window, taken) and fit.is_sound(@settings, @sensors) and @window.has(fit.anchor)
   }
 
   if taken.has(@window[0]) { return none }
-  oldest = try best_fit(@settings, @locations, @window, @window[0], 0.0, taken)
-  var best = copy oldest, tried = waves_of([oldest.anchor], @locations)
+  oldest = try best_fit(@settings, @sensors, @window, @window[0], 0.0, taken)
+  var best = copy oldest, tried = waves_of([oldest.anchor], @sensors)
   for pick in oldest.picks {
-    if pick.phase != :p or not tried.add(wave_of(pick, @locations)) { continue }
-    rival = best_fit(@settings, @locations, @window, pick, best.score, taken) else continue
+    if pick.phase != :p or not tried.add(wave_of(pick, @sensors)) { continue }
+    rival = best_fit(@settings, @sensors, @window, pick, best.score, taken) else continue
     if rival.is_felt_nearby and not @is_echo_of(rival, best) { best = rival }
   }
 
@@ -261,7 +261,7 @@ fn Grouper.past_foreshocks(self, fit: Fit, taken: Set<Pick>) -> Fit {
   for pick in later {
     if not splits_pair(pick, best) { continue }
     to_beat = later_p_share * best.score
-    rival = best_fit(@settings, @locations, @window, pick, to_beat, taken) else continue
+    rival = best_fit(@settings, @sensors, @window, pick, to_beat, taken) else continue
     if rival.is_felt_nearby and @has_most(rival, best, :s) and not @has_most(rival, best, :p) {
       best = rival
     }
@@ -289,12 +289,11 @@ fn Grouper.is_echo_of(self, rival: Fit, fit: Fit) -> Bool {
   if not fit.is_felt_nearby or 2 * @weight(in_both) >= @weight(fit.picks) { return false }
 
   // This saves a search. It allows for a source that was moved to bring far stations into range.
-  distant = rival.picks.filter(
-    pick => fit.range_km(@locations, pick.station) > 0.75 * @settings.max_range_km
-  )
+  distant =
+    rival.picks.filter(pick => fit.range_km(@sensors, pick.station) > 0.75 * @settings.max_range_km)
   if 3 * @weight(distant) < 2 * @weight(rival.picks) { return false }
 
-  wake = Wake(@settings, @locations, @window, fit, widened(@settings, @locations, @window, fit))
+  wake = Wake(@settings, @sensors, @window, fit, widened(@settings, @sensors, @window, fit))
   3 * @weight(rival.picks.filter(pick => wake.explains(pick))) >= 2 * @weight(rival.picks)
 }
 

@@ -1,5 +1,5 @@
 import random
-import ../helpers/networks { eight, locations_of, station_at }
+import ../helpers/networks { eight, sensors_of, station_at }
 import ../helpers/quake { Quake, pick_at }
 import ../helpers/reports { grouped, groups }
 import ../pick { Phase }
@@ -95,13 +95,13 @@ test "the minimums count sites, and an earthquake that meets them has all its pi
     and with_pair.size >= settings.min_pairs
     and with_p.size + with_s.size >= settings.min_picks
 
-  var grouper = Grouper(settings, locations_of(network, sites))
+  var grouper = Grouper(settings, sensors_of(network, sites))
   grouper.add(picks)
   expect groups(grouper.decide(Int.max_value())) == if is_enough { [picks] } else { [] }
 }
 
 test "nothing is decided until the slowest waves have had time to come" {
-  var grouper = Grouper(Settings {}, locations_of(eight))
+  var grouper = Grouper(Settings {}, sensors_of(eight))
   picks = Quake { time_s: 10.0 }.picks()
   grouper.add(picks)
   expect grouper.decide(80_000_000) == Report {}
@@ -152,7 +152,7 @@ test "a deep earthquake that the stations place in two directions is reported on
 }
 
 test "picks that come late don't report an earthquake a second time" {
-  var grouper = Grouper(Settings {}, locations_of(eight))
+  var grouper = Grouper(Settings {}, sensors_of(eight))
   picks = Quake { time_s: 10.0 }.picks()
   grouper.add(picks.filter(pick => pick.station < 4))
   expect grouper.decide(200_000_000).events.size == 1
@@ -163,7 +163,7 @@ test "picks that come late don't report an earthquake a second time" {
 }
 
 test "a wild clock reading in the middle of an earthquake doesn't report it twice" {
-  var grouper = Grouper(Settings { min_pairs: 0, min_picks: 4 }, locations_of(eight))
+  var grouper = Grouper(Settings { min_pairs: 0, min_picks: 4 }, sensors_of(eight))
   picks = Quake { time_s: 10.0 }.picks()
   grouper.add(picks[..6])
   expect groups(grouper.decide(Int.max_value())) == [picks[..6]]
@@ -177,7 +177,7 @@ test "whatever the picks, an event's timing fits the distances between its stati
   var rng = random.new(seed)
   picks =
     List.filled_by(30, _ => pick_at(rng.below(8), Phase.all[rng.below(2)], 30.0 * rng.float()))
-  locations = locations_of(eight)
+  sensors = sensors_of(eight)
   for event in grouped(eight, picks).events {
     length_s = F64(event.picks[event.picks.size - 1].time_us - event.picks[0].time_us) / 1e6
     allowed_s = 2.0 * (0.5 + 0.03 * length_s)
@@ -186,7 +186,7 @@ test "whatever the picks, an event's timing fits the distances between its stati
         if first.station == second.station {
           expect first.phase == :p and second.phase == :s and first.time_us < second.time_us
         } else if first.phase == second.phase {
-          apart_km = locations[first.station].offset_to(locations[second.station]).length()
+          apart_km = sensors[first.station].offset_to(sensors[second.station]).length()
           speed = if first.phase == :p { 6.0 } else { 3.5 }
           expect F64(second.time_us - first.time_us) / 1e6 <= apart_km / speed + allowed_s
         }

@@ -5,7 +5,7 @@
 // cause and returns it, so a failure here is something new.
 
 import random
-import ../helpers/networks { locations_of, station_at }
+import ../helpers/networks { sensors_of, station_at }
 import ../helpers/quake { Quake, in_order, pick_at }
 import ../helpers/reports { all_picks, grouped, is_at }
 import ../pick { Phase, Pick }
@@ -86,7 +86,7 @@ fn Scene.is_true_to(self, event: Event, picks: [Pick]) -> Bool {
 // The pick comes out unmatched though the search has a fit for it just then, since that fit's
 // source is near stations that disagree.
 fn Scene.is_turned_down(self, first: Pick, all: [Pick]) -> Bool {
-  var grouper = Grouper(@settings, locations_of(@network))
+  var grouper = Grouper(@settings, sensors_of(@network))
   grouper.add(all)
   for until_us in 0..300_000_000 by 10_000 {
     unmatched = grouper.decide(until_us).unmatched
@@ -95,7 +95,7 @@ fn Scene.is_turned_down(self, first: Pick, all: [Pick]) -> Bool {
     // Picks at the same time as this one were decided just after it.
     undecided = unmatched[at..] + grouper.window
     taken = Set.of(grouper.wakes.flat_map(wake => wake.owned()))
-    fit = best_fit(@settings, grouper.locations, undecided, first, 0.0, taken)
+    fit = best_fit(@settings, grouper.sensors, undecided, first, 0.0, taken)
     return fit?.is_felt_nearby == false
   }
 
@@ -192,7 +192,7 @@ fn Scene.open_to_others(self, picks: [Pick]) -> List<Pick> {
 // At some point, one of the picks is held as the far arrival of a source. The picks are clear of
 // the real earthquake's arrivals, so that source is misplaced.
 fn Scene.is_taken_for_far(self, own: [Pick], all: [Pick]) -> Bool {
-  var grouper = Grouper(@settings, locations_of(@network))
+  var grouper = Grouper(@settings, sensors_of(@network))
   grouper.add(all)
   for until_us in 0..300_000_000 by 10_000 {
     _ = grouper.decide(until_us)
@@ -257,7 +257,7 @@ test "every pick comes out once, and in the same place, however it's polled" (se
   expected = grouped(scene.network, picks, scene.settings)
   expect all_picks(expected) == picks
 
-  var grouper = Grouper(scene.settings, locations_of(scene.network))
+  var grouper = Grouper(scene.settings, sensors_of(scene.network))
   var reports = List<Report>(), until_us = 0
   while until_us < 300_000_000 {
     from_us = until_us

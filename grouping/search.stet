@@ -8,10 +8,10 @@
 import ../pick { Phase, Pick }
 import ../settings { Settings, microseconds }
 import ./event {
-  accounts_for, completes_pair, different, has_arrival, is_on_time, has_no_repeat, meets_minimums,
+  accounts_for, completes_pair, different, has_arrival, has_no_repeat, is_on_time, meets_minimums,
   no_more_sites, picks_cover_sites, station_adds,
 }
-import ./geometry { Location, Point }
+import ./geometry { Point, Sensor }
 import ./sites { Tally, Votes }
 
 pub data Fit {
@@ -30,8 +30,8 @@ pub data Fit {
   is_felt_nearby: Bool,
 }
 
-pub fn Fit.range_km(self, locations: [Location], station: Int) -> F64 {
-  locations[@anchor.station].offset_to(locations[station]).minus(@source).length()
+pub fn Fit.range_km(self, sensors: [Sensor], station: Int) -> F64 {
+  sensors[@anchor.station].offset_to(sensors[station]).minus(@source).length()
 }
 
 // Its picks are the ones at its members' positions, and none of them was to be ignored.
@@ -40,9 +40,9 @@ pub spec fn Fit.is_from(self, picks: [Pick], ignored: Set<Pick>) -> Bool {
 }
 
 // It has enough picks for an event, and its source accounts for them.
-pub spec fn Fit.is_sound(self, settings: Settings, locations: [Location]) -> Bool {
-  meets_minimums(@picks, settings, locations)
-    and accounts_for(@origin_us, @picks, @anchor, @source, settings, locations)
+pub spec fn Fit.is_sound(self, settings: Settings, sensors: [Sensor]) -> Bool {
+  meets_minimums(@picks, settings, sensors)
+    and accounts_for(@origin_us, @picks, @anchor, @source, settings, sensors)
 }
 
 pub spec fn are_at(chosen: [Pick], positions: [Int], picks: [Pick]) -> Bool {
@@ -87,11 +87,11 @@ spec fn Witness.is_seen_from(
   self,
   anchor: Pick,
   settings: Settings,
-  locations: [Location],
+  sensors: [Sensor],
   picks: [Pick],
 ) -> Bool {
-  from = locations.get(anchor.station) else return false
-  to = locations.get(@station) else return false
+  from = sensors.get(anchor.station) else return false
+  to = sensors.get(@station) else return false
   identical(@offset, from.offset_to(to))
     and @site == to.site
     and (every clue in @p { clue.is_timed_from(anchor, settings, picks) })
@@ -132,30 +132,29 @@ const most_splits_unfitted = 2000
 // Returns none if no source has enough picks for an event, with a score above `to_beat`.
 pub fn best_fit(
   settings: Settings,
-  locations: [Location],
+  sensors: [Sensor],
   picks: [Pick],
   anchor: Pick,
   to_beat: F64,
   ignored: Set<Pick> = Set(),
 ) -> Fit? {
   claim if result is some(fit) {
-    fit.is_from(picks, ignored) and fit.anchor == anchor and fit.is_sound(settings, locations)
+    fit.is_from(picks, ignored) and fit.anchor == anchor and fit.is_sound(settings, sensors)
   }
 
-  search = Search(settings, anchor, witnesses_of(settings, locations, picks, anchor, ignored))
-  search.fit_at(try search.best_source(to_beat), anchor, picks, proof_only(ignored), locations)
+  search = Search(settings, anchor, witnesses_of(settings, sensors, picks, anchor, ignored))
+  search.fit_at(try search.best_source(to_beat), anchor, picks, proof_only(ignored), sensors)
 }
 
 fn witnesses_of(
   settings: Settings,
-  locations: [Location],
+  sensors: [Sensor],
   picks: [Pick],
   anchor: Pick,
   ignored: Set<Pick> = Set(),
 ) -> List<Witness> {
   claim every witness in result {
-    witness.has_own_picks(picks, ignored)
-      and witness.is_seen_from(anchor, settings, locations, picks)
+    witness.has_own_picks(picks, ignored) and witness.is_seen_from(anchor, settings, sensors, picks)
   }
 
   claim result.all_distinct(witness => witness.station)
@@ -165,12 +164,12 @@ fn witnesses_of(
     invariant every station, witness in witnesses {
       witness.station == station
         and witness.has_own_picks(picks, ignored)
-        and witness.is_seen_from(anchor, settings, locations, picks)
+        and witness.is_seen_from(anchor, settings, sensors, picks)
     }
 
     if ignored.has(pick) { continue }
 
-    offset = locations[anchor.station].offset_to(locations[pick.station])
+    offset = sensors[anchor.station].offset_to(sensors[pick.station])
     separation_km = offset.length()
     if separation_km > 2.0 * settings.max_range_km { continue }
 
@@ -183,7 +182,7 @@ fn witnesses_of(
 
     edit witness = witnesses.get_or_insert(pick.station, Witness {
       station: pick.station,
-      site: locations[pick.station].site,
+      site: sensors[pick.station].site,
       offset,
       separation_km,
     })
@@ -336,12 +335,12 @@ fn Search.fit_at(
   anchor: Pick,
   picks: [Pick],
   ignored: ProofOnly<Set<Pick>>,
-  locations: [Location],
+  sensors: [Sensor],
 ) -> Fit {
   proved require every witness in @witnesses { witness.has_own_picks(picks, ignored) }
   proved require @witnesses.all_distinct(witness => witness.station)
   proved require every witness in @witnesses {
-    witness.is_seen_from(anchor, @settings, locations, picks)
+    witness.is_seen_from(anchor, @settings, sensors, picks)
   }
 
   proved require identical(@anchor_slowness, 1.0 / @settings.speed_km_s(anchor.phase))
@@ -349,14 +348,14 @@ fn Search.fit_at(
 
   claim result.is_from(picks, ignored)
     and result.anchor == anchor
-    and result.is_sound(@settings, locations)
+    and result.is_sound(@settings, sensors)
 
   point = region(source, 0.0)
   var members = List<Int>(), chosen = List<Pick>()
   for at, witness in @witnesses {
     invariant are_at(chosen, members, picks) and has_no_repeat(chosen)
     invariant every pick in chosen {
-      not ignored.has(pick) and is_on_time(pick, anchor, source, @settings, locations)
+      not ignored.has(pick) and is_on_time(pick, anchor, source, @settings, sensors)
     }
 
     invariant every pick in chosen {
@@ -380,9 +379,9 @@ fn Search.fit_at(
       own[own.size - 1].phase == :s and own[own.size - 1].station == witness.station
     }
 
-    prove if @has_p(witness, point) { is_on_time(own[0], anchor, source, @settings, locations) }
+    prove if @has_p(witness, point) { is_on_time(own[0], anchor, source, @settings, sensors) }
     prove if @has_s(witness, point) {
-      is_on_time(own[own.size - 1], anchor, source, @settings, locations)
+      is_on_time(own[own.size - 1], anchor, source, @settings, sensors)
     }
 
     proof station_adds(chosen, own, witness.station, @has_p(witness, point), @has_s(witness, point))
@@ -390,7 +389,7 @@ fn Search.fit_at(
     chosen.extend(own)
   }
 
-  proof picks_keep_minimums(self, point, chosen, locations)
+  proof picks_keep_minimums(self, point, chosen, sensors)
   origin_us = anchor.time_us - microseconds(source.length() * @anchor_slowness)
   Fit {
     members,
@@ -404,9 +403,9 @@ fn Search.fit_at(
 }
 
 // Picks for all of the witnesses' matches are from as many sites as those are.
-proof fn picks_keep_minimums(search: Search, point: Region, chosen: [Pick], locations: [Location]) {
+proof fn picks_keep_minimums(search: Search, point: Region, chosen: [Pick], sensors: [Sensor]) {
   require search.has_enough(point), has_no_repeat(chosen)
-  require every witness in search.witnesses { locations.get(witness.station)?.site == witness.site }
+  require every witness in search.witnesses { sensors.get(witness.station)?.site == witness.site }
   require every witness in search.witnesses {
     if search.has_p(witness, point) { has_arrival(chosen, witness.station, :p) }
   }
@@ -415,7 +414,7 @@ proof fn picks_keep_minimums(search: Search, point: Region, chosen: [Pick], loca
     if search.has_s(witness, point) { has_arrival(chosen, witness.station, :s) }
   }
 
-  claim meets_minimums(chosen, search.settings, locations)
+  claim meets_minimums(chosen, search.settings, sensors)
 
   picks_cover_sites(
     search.witnesses,
@@ -423,7 +422,7 @@ proof fn picks_keep_minimums(search: Search, point: Region, chosen: [Pick], loca
     witness => witness.site,
     chosen,
     pick => pick.phase == :p,
-    locations,
+    sensors,
   )
   picks_cover_sites(
     search.witnesses,
@@ -431,7 +430,7 @@ proof fn picks_keep_minimums(search: Search, point: Region, chosen: [Pick], loca
     witness => witness.site,
     chosen,
     pick => pick.phase == :s,
-    locations,
+    sensors,
   )
   picks_cover_sites(
     search.witnesses,
@@ -439,7 +438,7 @@ proof fn picks_keep_minimums(search: Search, point: Region, chosen: [Pick], loca
     witness => witness.site,
     chosen,
     pick => completes_pair(chosen, pick),
-    locations,
+    sensors,
   )
 }
 

@@ -1,9 +1,9 @@
 import random
-import ../helpers/networks { eight, locations_of }
+import ../helpers/networks { eight, sensors_of }
 import ../helpers/quake { Quake, in_order, pick_at }
 
 fn fitted(picks: [Pick], anchor: Pick, settings: Settings = Settings {}) -> List<Pick>? {
-  fit = try best_fit(settings, locations_of(eight), picks, anchor, 0.0)
+  fit = try best_fit(settings, sensors_of(eight), picks, anchor, 0.0)
   in_order(fit.members.map(position => picks[position]))
 }
 
@@ -44,7 +44,7 @@ test "no source in a region beats the region's score" (seed: Int) {
   })
 
   settings = Settings { min_stations: 2, min_pairs: 0, min_picks: 2 }
-  search = Search(settings, picks[0], witnesses_of(settings, locations_of(eight), picks, picks[0]))
+  search = Search(settings, picks[0], witnesses_of(settings, sensors_of(eight), picks, picks[0]))
 
   for _ in 0..50 {
     source = Point { x: 60.0 * rng.normal(), y: 60.0 * rng.normal(), z: -60.0 * rng.float() }

@@ -2,7 +2,7 @@
 // pick just what the first one there does, every event has to be as it was.
 
 import random
-import ../helpers/networks { locations_of, station_at }
+import ../helpers/networks { sensors_of, station_at }
 import ../helpers/quake { pick_at }
 import ../helpers/scene { Scene }
 import ../helpers/truth { Source, layered, uniform }
@@ -46,10 +46,10 @@ fn Muddle.new(edit rng: random.Rng) -> Muddle {
 }
 
 // Each event's origin and its sites' picks, when each site has this many sensors.
-fn Muddle.events(self, sensors: [Int]) -> List<(Int, Set<Pick>)> {
+fn Muddle.events(self, counts: [Int]) -> List<(Int, Set<Pick>)> {
   var stations = List<Station>(), sites = List<Int>(), picks = List<Pick>()
   for site, place in @sites {
-    for _ in 0..sensors[site] {
+    for _ in 0..counts[site] {
       own = @picks.filter(pick => pick.station == site)
       picks.extend(own.map(pick => Pick { ..pick, station: stations.size }))
       stations.push(place)
@@ -57,13 +57,13 @@ fn Muddle.events(self, sensors: [Int]) -> List<(Int, Set<Pick>)> {
     }
   }
 
-  locations = locations_of(stations, sites)
-  var grouper = Grouper(@settings, locations), catalog = Catalog()
+  sensors = sensors_of(stations, sites)
+  var grouper = Grouper(@settings, sensors), catalog = Catalog()
   grouper.add(picks)
   var report = grouper.decide(Int.max_value())
   locator = Locator(stations, @settings, @layers)
-  locator.locate_events(edit report, locations)
-  catalog.drop_repeats(edit report, locator, @settings, locations)
+  locator.locate_events(edit report, sensors)
+  catalog.drop_repeats(edit report, locator, @settings, sensors)
   report.events.map(event => {
     by_site = event.picks.map(pick => Pick { ..pick, station: sites[pick.station] })
     (event.origin_us, Set.of(by_site))
@@ -74,6 +74,6 @@ test "more sensors at some sites change no event" {
   set_time_limit(600s)
   var rng = random.new(each(0..300))
   muddle = Muddle(edit rng)
-  sensors = muddle.sites.map(_ => if rng.chance(0.3) { 2 + rng.below(4) } else { 1 })
-  expect muddle.events(sensors) == muddle.events(sensors.map(_ => 1))
+  counts = muddle.sites.map(_ => if rng.chance(0.3) { 2 + rng.below(4) } else { 1 })
+  expect muddle.events(counts) == muddle.events(counts.map(_ => 1))
 }

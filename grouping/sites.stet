@@ -3,7 +3,7 @@
 
 import ../pick { Phase, Pick }
 import ../station { Station }
-import ./geometry { Location, Point, on_map }
+import ./geometry { Point, Sensor, on_map }
 
 // Two ways to write one longitude, such as -71 and 289, give points that differ by rounding.
 const rounding_m = 1e-6
@@ -61,13 +61,11 @@ pub fn site_numbers(stations: [Station], same_site_m: F64) -> List<Int> {
 // A site and a phase. All of the site's sensors may pick it, and it's still one wave.
 pub type Wave = (Int, Phase)
 
-pub fn wave_of(pick: Pick, locations: [Location]) -> Wave {
-  (locations[pick.station].site, pick.phase)
-}
+pub fn wave_of(pick: Pick, sensors: [Sensor]) -> Wave { (sensors[pick.station].site, pick.phase) }
 
 // Its size is how much the picks weigh in any rule that counts them.
-pub fn waves_of(picks: [Pick], locations: [Location]) -> Set<Wave> {
-  Set.of(picks.map(pick => wave_of(pick, locations)))
+pub fn waves_of(picks: [Pick], sensors: [Sensor]) -> Set<Wave> {
+  Set.of(picks.map(pick => wave_of(pick, sensors)))
 }
 
 // Adds up the best weight that each site has for one phase. Sites have to come in order.

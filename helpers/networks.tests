@@ -1,6 +1,6 @@
 // Made-up networks near Illapel. A network is always a list of stations.
 
-import ../grouping/geometry { Location }
+import ../grouping/geometry { Place, Sensor }
 import ../station { Station }
 
 pub fn station_at(latitude_deg: F64, longitude_deg: F64, elevation_m: F64 = 0.0) -> Station {
@@ -62,14 +62,10 @@ pub const far: List<Station> = [
 ]
 
 // `sites` has each station's site. Without it, each is a site of its own, however close they are.
-pub fn locations_of(stations: [Station], sites: [Int]? = none) -> List<Location> {
+pub fn sensors_of(stations: [Station], sites: [Int]? = none) -> List<Sensor> {
   List.filled_by(stations.size, at => {
     Station { latitude_deg, longitude_deg, elevation_m, .. } = stations[at]
-    Location(
-      latitude_deg,
-      longitude_deg,
-      elevation_m,
-      if sites is some(own) { own[at] } else { at },
-    )
+    site = if sites is some(own) { own[at] } else { at }
+    Sensor { site, place: Place(latitude_deg, longitude_deg, elevation_m) }
   })
 }

@@ -6,12 +6,12 @@ import ../pick { Pick }
 import ../report { Report }
 import ../settings { Settings }
 import ../station { Station }
-import ./networks { locations_of }
+import ./networks { sensors_of }
 import ./quake { in_order }
 
 // Decides all of the picks at once. Each station is a site of its own.
 pub fn grouped(network: [Station], picks: [Pick], settings: Settings = Settings {}) -> Report {
-  var grouper = Grouper(settings, locations_of(network))
+  var grouper = Grouper(settings, sensors_of(network))
   grouper.add(picks)
   grouper.decide(Int.max_value())
 }

@@ -3,13 +3,13 @@
 
 import random
 import ../grouping/event { Event }
-import ../grouping/geometry { Location }
+import ../grouping/geometry { Sensor }
 import ../grouping/sites { site_numbers }
 import ../hypocenter { Hypocenter }
 import ../layer { Layer }
 import ../pick { Phase, Pick }
 import ../station { Station }
-import ./networks { grid, locations_of, station_at }
+import ./networks { grid, sensors_of, station_at }
 import ./quake { in_order }
 import ./synthetic { whole }
 import ./truth { Source, drawn_layers, inland, layered }
@@ -49,9 +49,7 @@ pub fn drawn_scene(seed: Int) -> Scene {
   Scene { stations, layers, source, error_s: 0.1, seed: rng.below(1_000_000) }
 }
 
-pub fn Scene.locations(self) -> List<Location> {
-  locations_of(@stations, site_numbers(@stations, 100.0))
-}
+pub fn Scene.sensors(self) -> List<Sensor> { sensors_of(@stations, site_numbers(@stations, 100.0)) }
 
 // Every station's P and S, to the microsecond and in order of time.
 pub fn Scene.picks(self) -> List<Pick> {

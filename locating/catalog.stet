@@ -6,7 +6,7 @@
 
 import ../grouping/event { Event }
 import ../grouping/far { reach_factor }
-import ../grouping/geometry { Location }
+import ../grouping/geometry { Sensor }
 import ../grouping/grouper { lookahead_us }
 import ../grouping/sites { wave_of, waves_of }
 import ../hypocenter { Hypocenter }
@@ -33,7 +33,7 @@ pub fn Catalog.drop_repeats(
   edit report: Report,
   locator: Locator,
   settings: Settings,
-  locations: [Location],
+  sensors: [Sensor],
 ) {
   // No pick is lost, made up or put in two places.
   claim every pick: Pick {
@@ -63,9 +63,7 @@ pub fn Catalog.drop_repeats(
   var kept = List<Event>()
   for event in report.events {
     @recent.retain(earlier => (event.origin_us - earlier.origin_us).abs() < memory_us(settings))
-    if @recent.any(
-      earlier => Pair { earlier, later: event, locator, settings, locations }.is_one()
-    ) {
+    if @recent.any(earlier => Pair { earlier, later: event, locator, settings, sensors }.is_one()) {
       @held.extend(event.picks)
     } else {
       @recent.push(event)
@@ -107,7 +105,7 @@ data Pair {
   later: read Event,
   locator: read Locator,
   settings: Settings,
-  locations: [Location],
+  sensors: [Sensor],
 }
 
 // Whether they're one earthquake. The earlier one's own location can't be bent by a stray in the
@@ -122,14 +120,14 @@ fn Pair.joint_source(self) -> Hypocenter? {
   added = @later.picks.filter(pick => not @has_wave(@earlier, pick))
   if 3 * @weight(added) < 2 * @weight(@later.picks) or not @are_close() { return none }
 
-  @locator.locate((@earlier.picks + added).sorted_by(pick => pick.time_us), @locations)
+  @locator.locate((@earlier.picks + added).sorted_by(pick => pick.time_us), @sensors)
 }
 
 // Whether both first stations could be in range of one source, and the origin times agree. Each of
 // those may be off by as much as the slowest wave is.
 fn Pair.are_close(self) -> Bool {
   Settings { max_range_km, s_speed_km_s, tolerance_s, speed_error, .. } = @settings
-  apart = @locations[@earlier.picks[0].station].offset_to(@locations[@later.picks[0].station])
+  apart = @sensors[@earlier.picks[0].station].offset_to(@sensors[@later.picks[0].station])
   apart_s = F64(best_origin_us(@earlier) - best_origin_us(@later)) / 1e6
   apart.length() <= 2.0 * max_range_km
     and apart_s.abs() <= 2.0 * (tolerance_s + speed_error * max_range_km / s_speed_km_s)
@@ -151,7 +149,7 @@ fn Pair.is_explained_by(self, source: Hypocenter) -> Bool {
     and 6 * @weight(suited) >= 5 * @weight(@earlier.picks)
 }
 
-fn Pair.weight(self, picks: [Pick]) -> Int { waves_of(picks, @locations).size }
+fn Pair.weight(self, picks: [Pick]) -> Int { waves_of(picks, @sensors).size }
 
 // Whether one of the later event's picks is a wave of the source that the earlier has no pick for.
 fn Pair.is_missed_wave(self, source: Hypocenter, pick: Pick) -> Bool {
@@ -163,14 +161,14 @@ fn Pair.is_missed_wave(self, source: Hypocenter, pick: Pick) -> Bool {
 }
 
 fn Pair.has_wave(self, event: Event, pick: Pick) -> Bool {
-  event.picks.any(other => wave_of(other, @locations) == wave_of(pick, @locations))
+  event.picks.any(other => wave_of(other, @sensors) == wave_of(pick, @sensors))
 }
 
 // As in grouping, the tolerance grows with the time since the first pick. If it grew with the
 // travel time, a source that's far enough away would suit any picks.
 fn Pair.is_on_time(self, source: Hypocenter, pick: Pick) -> Bool {
   delay_s = max(pick.seconds_after(@earlier.picks[0]), pick.seconds_after(@later.picks[0]))
-  (range_km, travel_s) = @locator.path(source, pick, @locations)
+  (range_km, travel_s) = @locator.path(source, pick, @sensors)
   residual_s = F64(pick.time_us - source.origin_us) / 1e6 - travel_s
   range_km <= reach_factor * @settings.max_range_km
     and residual_s.abs() < @settings.tolerance_s + @settings.speed_error * delay_s

@@ -20,15 +20,15 @@ fn only(phase: Phase, picks: [Pick]) -> List<Pick> { picks.filter(pick => pick.p
 
 // Whether the last of these events is dropped. The others mustn't be.
 fn is_repeat(groups: [List<Pick>], settings: Settings = Settings {}) -> Bool {
-  (locator, locations) = (Locator(long.stations, settings, long.layers), long.locations())
+  (locator, sensors) = (Locator(long.stations, settings, long.layers), long.sensors())
   var catalog = Catalog()
   var report = Report {
     events: groups.map(picks => Event(settings, picks[0].time_us - 3_000_000, picks)),
   }
 
-  locator.locate_events(edit report, locations)
+  locator.locate_events(edit report, sensors)
   before = copy report.events
-  catalog.drop_repeats(edit report, locator, settings, locations)
+  catalog.drop_repeats(edit report, locator, settings, sensors)
   catalog.release(edit report, settings, Int.max_value())
   expect report == Report { events: before }
     or report == Report { events: before[..groups.size - 1], unmatched: groups[groups.size - 1] }
@@ -106,13 +106,13 @@ test "picks that an unlocated event left are still a repeat" {
 }
 
 test "it forgets an event once no other could repeat it" {
-  (locator, locations) = (Locator(long.stations, Settings {}, long.layers), long.locations())
+  (locator, sensors) = (Locator(long.stations, Settings {}, long.layers), long.sensors())
   var catalog = Catalog()
   for minute in 0..10 {
     source = Source { ..inland, time_s: 60.0 * F64(minute) }
     picks = Scene { ..long, source }.picks_at(16, 24)
     var report = Report { events: [Event(Settings {}, minute * 60_000_000, picks)] }
-    catalog.drop_repeats(edit report, locator, Settings {}, locations)
+    catalog.drop_repeats(edit report, locator, Settings {}, sensors)
     expect report.events.size == 1 and catalog.recent.size <= 3
   }
 }

@@ -6,9 +6,9 @@ import ./misfit { readings_of }
 
 // Where a descent ends, with ranges from the scene's first station.
 fn Scene.descended(self, start: Spot, bounds: Bounds) -> Source {
-  (locations, crust) = (@locations(), Crust(@layers))
-  readings = readings_of(@picks(), @stations, locations)
-  survey = Survey(crust, readings, locations[0])
+  (sensors, crust) = (@sensors(), Crust(@layers))
+  readings = readings_of(@picks(), @stations, sensors)
+  survey = Survey(crust, readings, sensors[0].place)
   spot = descend(survey, start, bounds, 1e-9).spot
   (latitude_deg, longitude_deg) = survey.degrees_at(spot)
   Source { latitude_deg, longitude_deg, depth_km: spot.depth_km }

@@ -2,7 +2,7 @@
 
 import random
 import ../grouping/event { Event }
-import ../helpers/networks { locations_of, station_at }
+import ../helpers/networks { sensors_of, station_at }
 import ../helpers/quake { in_order }
 import ../helpers/scene { source_of }
 import ../helpers/synthetic { whole }
@@ -54,12 +54,12 @@ fn expect_finite_location(seed: Int) {
   }
 
   // Each station is a site, even if they're all at one spot.
-  locations = locations_of(stations)
+  sensors = sensors_of(stations)
   var report = Report {
     events: [Event { origin_us: start_us, picks: in_order(picks), ranges: [] }],
   }
 
-  Locator(stations, settings, crusts[rng.below(crusts.size)]).locate_events(edit report, locations)
+  Locator(stations, settings, crusts[rng.below(crusts.size)]).locate_events(edit report, sensors)
   location = report.events[0].location else panic("it has enough picks")
   expect location.latitude_deg.abs() <= 90.0 and location.longitude_deg.abs() <= 180.0
   expect 0.0 <= location.depth_km <= 700.0 and 0.0 < location.gap_deg <= 360.0

@@ -2,7 +2,7 @@
 
 import math { pi }
 import ../grouping/event { Event, different, site_count, site_of }
-import ../grouping/geometry { Location, Point, earth_radius_km }
+import ../grouping/geometry { Place, Point, Sensor, earth_radius_km }
 import ../hypocenter { Hypocenter }
 import ../layer { Layer }
 import ../pick { Pick }
@@ -42,22 +42,22 @@ pub fn Locator.new(stations: [Station], settings: Settings, layers: [Layer]) -> 
 }
 
 // Picks from three sites, and four picks as `min_picks` counts them.
-pub spec fn are_enough(picks: [Pick], locations: [Location]) -> Bool {
-  with_p = site_count(picks.filter(pick => pick.phase == :p), locations)
-  with_s = site_count(picks.filter(pick => pick.phase == :s), locations)
-  site_count(picks, locations) >= 3 and with_p + with_s >= 4
+pub spec fn are_enough(picks: [Pick], sensors: [Sensor]) -> Bool {
+  with_p = site_count(picks.filter(pick => pick.phase == :p), sensors)
+  with_s = site_count(picks.filter(pick => pick.phase == :s), sensors)
+  site_count(picks, sensors) >= 3 and with_p + with_s >= 4
 }
 
 // Just the events with enough picks are located, and those have a residual for each pick.
-pub spec fn is_located(report: Report, locations: [Location]) -> Bool {
+pub spec fn is_located(report: Report, sensors: [Sensor]) -> Bool {
   every event in report.events {
-    (event.location is not none) == are_enough(event.picks, locations)
+    (event.location is not none) == are_enough(event.picks, sensors)
       and if event.location is some(location) { location.residuals_s.size == event.picks.size }
   }
 }
 
-pub fn Locator.locate_events(self, edit report: Report, locations: [Location]) {
-  claim is_located(report, locations)
+pub fn Locator.locate_events(self, edit report: Report, sensors: [Sensor]) {
+  claim is_located(report, sensors)
 
   // Nothing but the locations changes.
   claim report.unmatched == (old report).unmatched
@@ -68,7 +68,7 @@ pub fn Locator.locate_events(self, edit report: Report, locations: [Location]) {
 
   claim every pick: Pick { report.copies_of(pick) == (old report).copies_of(pick) }
 
-  for edit event in report.events { event.location = @locate(event.picks, locations) }
+  for edit event in report.events { event.location = @locate(event.picks, sensors) }
 }
 
 // A source has four unknowns, and two sites can't say which way it lies from the line between them.
@@ -76,22 +76,22 @@ const fewest_sites = 3
 const fewest_picks = 4
 
 // The picks have to be in order of time. Returns none if there are too few.
-pub fn Locator.locate(self, picks: [Pick], locations: [Location]) -> Hypocenter? {
-  claim (result is not none) == are_enough(picks, locations)
+pub fn Locator.locate(self, picks: [Pick], sensors: [Sensor]) -> Hypocenter? {
+  claim (result is not none) == are_enough(picks, sensors)
   claim if result is some(location) { location.residuals_s.size == picks.size }
 
-  counted = count_sites(picks.filter(pick => pick.phase == :p), locations)
-    + count_sites(picks.filter(pick => pick.phase == :s), locations)
-  if count_sites(picks, locations) < fewest_sites or counted < fewest_picks { return none }
+  counted = count_sites(picks.filter(pick => pick.phase == :p), sensors)
+    + count_sites(picks.filter(pick => pick.phase == :s), sensors)
+  if count_sites(picks, sensors) < fewest_sites or counted < fewest_picks { return none }
 
-  readings = readings_of(picks, @stations, locations)
-  from_first = Survey(@crust, readings, readings[0].location)
+  readings = readings_of(picks, @stations, sensors)
+  from_first = Survey(@crust, readings, readings[0].place)
   found = search(from_first, @crust.tops_km, @farthest_km)
   best = found[0].fit.spot
   (latitude_deg, longitude_deg) = from_first.degrees_at(best)
 
   // The rest is worked out afresh, from the very numbers that are reported.
-  from_epicenter = Survey(@crust, readings, Location(latitude_deg, longitude_deg, 0.0, 0))
+  from_epicenter = Survey(@crust, readings, Place(latitude_deg, longitude_deg))
   origins_s =
     from_epicenter.origins_s(Spot { range_km: 0.0, bearing: 0.0, depth_km: best.depth_km })
   delay_us =
@@ -113,9 +113,9 @@ pub fn Locator.locate(self, picks: [Pick], locations: [Location]) -> Hypocenter?
 }
 
 // How far a pick's station is from a source in a straight line, and how long its wave takes.
-pub fn Locator.path(self, source: Hypocenter, pick: Pick, locations: [Location]) -> (F64, F64) {
-  epicenter = Location(source.latitude_deg, source.longitude_deg, 0.0, 0)
-  Point { x, y, z } = epicenter.zenith_of(locations[pick.station])
+pub fn Locator.path(self, source: Hypocenter, pick: Pick, sensors: [Sensor]) -> (F64, F64) {
+  epicenter = Place(source.latitude_deg, source.longitude_deg)
+  Point { x, y, z } = epicenter.zenith_of(sensors[pick.station].place)
   across_km = earth_radius_km * x.hypot(y).atan2(z)
   station_km = -@stations[pick.station].elevation_m / 1000.0
   (
@@ -124,14 +124,14 @@ pub fn Locator.path(self, source: Hypocenter, pick: Pick, locations: [Location])
   )
 }
 
-fn count_sites(picks: [Pick], locations: [Location]) -> Int {
-  claim result == site_count(picks, locations)
+fn count_sites(picks: [Pick], sensors: [Sensor]) -> Int {
+  claim result == site_count(picks, sensors)
 
   var sites = List<Int>()
   for at, pick in picks {
-    invariant sites == different(picks[..at].map(earlier => site_of(earlier, locations)))
+    invariant sites == different(picks[..at].map(earlier => site_of(earlier, sensors)))
 
-    sites.push_unique(locations[pick.station].site)
+    sites.push_unique(sensors[pick.station].site)
   }
 
   sites.size
@@ -151,7 +151,7 @@ fn Locator.errors(
   farthest_km = min(best.spot.range_km + @farthest_km, pi * earth_radius_km)
   rivals = found.filter(candidate => candidate.fit.misfit <= ceiling).map(candidate => {
     (latitude_deg, longitude_deg) = from_first.degrees_at(candidate.fit.spot)
-    above = Location(latitude_deg, longitude_deg, 0.0, 0)
+    above = Place(latitude_deg, longitude_deg)
     Rival {
       spot: from_epicenter.spot_under(above, candidate.fit.spot.depth_km),
       slab: Bounds { ..candidate.slab, farthest_km },

@@ -3,7 +3,7 @@ import ../helpers/scene { Scene, drawn_scene, source_of }
 import ../helpers/truth { Source, inland, layer_at, uniform }
 
 fn Scene.located(self, picks: [Pick], settings: Settings = Settings {}) -> Hypocenter? {
-  Locator(@stations, settings, @layers).locate(picks, @locations())
+  Locator(@stations, settings, @layers).locate(picks, @sensors())
 }
 
 fn Scene.location(self, settings: Settings = Settings {}) -> Hypocenter {
@@ -24,7 +24,7 @@ test "the residuals, rms and gap belong to the location, and the truth fits no b
   }
 
   picks = scene.picks()
-  if Set.of(scene.locations().map(location => location.site)).size >= 3 {
+  if Set.of(scene.sensors().map(sensor => sensor.site)).size >= 3 {
     expect scene.misfit(picks, source_of(scene.location())) <= scene.misfit(picks, scene.source)
   }
 }

@@ -1,6 +1,6 @@
 // How badly a source at some spot fits an event's picks.
 
-import ../grouping/geometry { Location, Point, earth_radius_km }
+import ../grouping/geometry { Place, Point, Sensor, earth_radius_km }
 import ../pick { Phase, Pick }
 import ../station { Station }
 import ./crust { Crust }
@@ -18,43 +18,41 @@ pub type Matrix = [Vector; 3]
 pub data Fit { spot: Spot, misfit: F64, pull: Vector, stiffness: Matrix }
 
 // A pick, with its time counted from the event's first.
-pub data Reading { location: Location, depth_km: F64, phase: Phase, delay_s: F64, weight: F64 }
+pub data Reading { place: Place, depth_km: F64, phase: Phase, delay_s: F64, weight: F64 }
 
 // Each site counts once for P and once for S, so its sensors share that weight.
-pub fn readings_of(picks: [Pick], stations: [Station], locations: [Location]) -> List<Reading> {
+pub fn readings_of(picks: [Pick], stations: [Station], sensors: [Sensor]) -> List<Reading> {
   var sharing = Map<(Int, Phase), Int>()
-  for pick in picks {
-    sharing.increment((locations[pick.station].site, pick.phase))
-  }
+  for pick in picks { sharing.increment((sensors[pick.station].site, pick.phase)) }
 
   picks.map(pick => Reading {
-    location: locations[pick.station],
+    place: sensors[pick.station].place,
     depth_km: -stations[pick.station].elevation_m / 1000.0,
     phase: pick.phase,
     delay_s: pick.seconds_after(picks[0]),
-    weight: 1.0 / F64(sharing[(locations[pick.station].site, pick.phase)]),
+    weight: 1.0 / F64(sharing[(sensors[pick.station].site, pick.phase)]),
   })
 }
 
 // An event's readings, as seen from one center.
 pub type Survey {
   crust: read Crust,
-  center: Location,
+  center: Place,
   pub readonly readings: [Reading],
   // Which way is up at each reading's station, along the center's axes.
   pub readonly zeniths: List<Point>,
 }
 
-pub fn Survey.new(crust: Crust, readings: [Reading], center: Location) -> Survey {
-  zeniths = readings.map(reading => center.zenith_of(reading.location))
+pub fn Survey.new(crust: Crust, readings: [Reading], center: Place) -> Survey {
+  zeniths = readings.map(reading => center.zenith_of(reading.place))
   Survey { crust, center, readings, zeniths }
 }
 
 // The latitude and longitude above a spot.
 pub fn Survey.degrees_at(self, spot: Spot) -> (F64, F64) { @center.degrees_under(Axes(spot).up) }
 
-pub fn Survey.spot_under(self, location: Location, depth_km: F64) -> Spot {
-  Point { x, y, z } = @center.zenith_of(location)
+pub fn Survey.spot_under(self, place: Place, depth_km: F64) -> Spot {
+  Point { x, y, z } = @center.zenith_of(place)
   Spot { range_km: earth_radius_km * x.hypot(y).atan2(z), bearing: x.atan2(y), depth_km }
 }
 

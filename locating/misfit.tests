@@ -14,8 +14,8 @@ const crowded = Scene {
 
 test "a site's sensors share the weight of each phase" {
   picks = crowded.picks().filter(pick => pick.station != 20 or pick.phase == :p)
-  for at, reading in readings_of(picks, crowded.stations, crowded.locations()) {
-    sensors = if picks[at].station is not (0 | 20 | 21) {
+  for at, reading in readings_of(picks, crowded.stations, crowded.sensors()) {
+    sharing = if picks[at].station is not (0 | 20 | 21) {
       1.0
     } else if reading.phase == :p {
       3.0
@@ -23,27 +23,27 @@ test "a site's sensors share the weight of each phase" {
       2.0
     }
 
-    expect reading.weight == 1.0 / sensors
+    expect reading.weight == 1.0 / sharing
   }
 }
 
 test "the misfit is the slow model's, from any center" {
-  (picks, locations, crust) = (crowded.picks(), crowded.locations(), Crust(crowded.layers))
-  readings = readings_of(picks, crowded.stations, locations)
-  survey = Survey(crust, readings, locations[each(0, 9)])
+  (picks, sensors, crust) = (crowded.picks(), crowded.sensors(), Crust(crowded.layers))
+  readings = readings_of(picks, crowded.stations, sensors)
+  survey = Survey(crust, readings, sensors[each(0, 9)].place)
   spot = Spot { range_km: each(0.0, 45.0, 9000.0), bearing: -2.0, depth_km: each(0.0, 33.0) }
   (latitude_deg, longitude_deg) = survey.degrees_at(spot)
   expected = crowded.misfit(picks, Source { latitude_deg, longitude_deg, depth_km: spot.depth_km })
   expect survey.fit_at(spot).misfit.is_near(expected, 1e-6 * expected)
 
-  again = survey.spot_under(Location(latitude_deg, longitude_deg, 0.0, 0), spot.depth_km)
+  again = survey.spot_under(Place(latitude_deg, longitude_deg), spot.depth_km)
   expect survey.fit_at(again).misfit.is_near(expected, 1e-6 * expected)
 }
 
 test "the pull says how fast the misfit falls" {
-  (locations, crust) = (crowded.locations(), Crust(crowded.layers))
-  readings = readings_of(crowded.picks(), crowded.stations, locations)
-  survey = Survey(crust, readings, locations[0])
+  (sensors, crust) = (crowded.sensors(), Crust(crowded.layers))
+  readings = readings_of(crowded.picks(), crowded.stations, sensors)
+  survey = Survey(crust, readings, sensors[0].place)
   spot = Spot { range_km: each(45.0, 3000.0), bearing: 0.5, depth_km: 17.0 }
   (way, moved) = each(
     (0, Spot { ..spot, range_km: spot.range_km + 1e-4 }),

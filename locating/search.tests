@@ -7,8 +7,8 @@ import ./misfit { readings_of }
 // What a search finds, with the best first.
 fn Scene.searched(self, farthest_km: F64 = 300.0) -> List<Source> {
   crust = Crust(@layers)
-  readings = readings_of(@picks(), @stations, @locations())
-  survey = Survey(crust, readings, readings[0].location)
+  readings = readings_of(@picks(), @stations, @sensors())
+  survey = Survey(crust, readings, readings[0].place)
   search(survey, crust.tops_km, farthest_km).map(candidate => {
     (latitude_deg, longitude_deg) = survey.degrees_at(candidate.fit.spot)
     Source { latitude_deg, longitude_deg, depth_km: candidate.fit.spot.depth_km }

@@ -41,30 +41,30 @@ pub proof fn picks_cover_sites<T: Exact>(
   site: fn(T) -> Int,
   picks: [Pick],
   is_counted: fn(Pick) -> Bool,
-  locations: [Location],
+  sensors: [Sensor],
 ) {
   require every item in items {
     if counts(item) {
-      any pick in picks { is_counted(pick) and site_of(pick, locations) == site(item) }
+      any pick in picks { is_counted(pick) and site_of(pick, sensors) == site(item) }
     }
   }
 
   claim different(items.filter(counts).map(site)).size
-    <= site_count(picks.filter(is_counted), locations)
+    <= site_count(picks.filter(is_counted), sensors)
 
   spec counted = picks.filter(is_counted)
 
-  no_more_sites(items.filter(counts).map(site), counted.map(pick => site_of(pick, locations)))
+  no_more_sites(items.filter(counts).map(site), counted.map(pick => site_of(pick, sensors)))
 }
 
-proof fn more_picks_keep_sites(before: [Pick], after: [Pick], locations: [Location]) {
+proof fn more_picks_keep_sites(before: [Pick], after: [Pick], sensors: [Sensor]) {
   require every pick in before { after.has(pick) }
 
-  claim site_count(before, locations) <= site_count(after, locations)
+  claim site_count(before, sensors) <= site_count(after, sensors)
 
   no_more_sites(
-    before.map(pick => site_of(pick, locations)),
-    after.map(pick => site_of(pick, locations)),
+    before.map(pick => site_of(pick, sensors)),
+    after.map(pick => site_of(pick, sensors)),
   )
 }
 
@@ -72,41 +72,41 @@ pub proof fn order_keeps_minimums(
   before: [Pick],
   after: [Pick],
   settings: Settings,
-  locations: [Location],
+  sensors: [Sensor],
 ) {
-  require meets_minimums(before, settings, locations),
+  require meets_minimums(before, settings, sensors),
     has_no_repeat(after),
     every pick in before { after.has(pick) }
 
-  claim meets_minimums(after, settings, locations)
+  claim meets_minimums(after, settings, sensors)
 
   more_picks_keep_sites(
     before.filter(pick => pick.phase == :p),
     after.filter(pick => pick.phase == :p),
-    locations,
+    sensors,
   )
   more_picks_keep_sites(
     before.filter(pick => pick.phase == :s),
     after.filter(pick => pick.phase == :s),
-    locations,
+    sensors,
   )
   more_picks_keep_sites(
     before.filter(pick => completes_pair(before, pick)),
     after.filter(pick => completes_pair(after, pick)),
-    locations,
+    sensors,
   )
 }
 
-pub proof fn minimums_take_two_sites(picks: [Pick], settings: Settings, locations: [Location]) {
-  require meets_minimums(picks, settings, locations), settings.min_stations >= 2
+pub proof fn minimums_take_two_sites(picks: [Pick], settings: Settings, sensors: [Sensor]) {
+  require meets_minimums(picks, settings, sensors), settings.min_stations >= 2
 
-  claim spans_two_sites(picks, locations)
+  claim spans_two_sites(picks, sensors)
 
   spec with_p = picks.filter(pick => pick.phase == :p)
-  spec sites = with_p.map(pick => site_of(pick, locations))
-  if not spans_two_sites(picks, locations) {
+  spec sites = with_p.map(pick => site_of(pick, sensors))
+  if not spans_two_sites(picks, sensors) {
     prove with_p.size > 0
-    prove every pick in with_p { site_of(pick, locations) == sites[0] }
+    prove every pick in with_p { site_of(pick, sensors) == sites[0] }
     pigeonhole(different(sites), site => site, [sites[0]])
   }
 }
