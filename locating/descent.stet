@@ -1,6 +1,6 @@
 // Goes downhill from one spot to the best fit near it, by Levenberg and Marquardt's method.
 
-import ./misfit { Fit, Matrix, Spot, Survey, Vector }
+import ./misfit { Matrix, Probe, Spot, Survey, Vector }
 
 // The ranges and the depths that a descent may go to.
 pub data Bounds { nearest_km: F64 = 0.0, farthest_km: F64, top_km: F64, bottom_km: F64 }
@@ -13,16 +13,16 @@ pub fn Bounds.depth_at(self, share: F64) -> F64 {
 const most_steps = 100
 
 // Stops when a step would gain less than `precision` of the misfit.
-pub fn descend(survey: Survey, start: Spot, bounds: Bounds, precision: F64) -> Fit {
-  var fit = survey.fit_at(bounds.nearest_to(start)), damping = 1e-5, learned = [[0.0; 3]; 3]
+pub fn descend(survey: Survey, start: Spot, bounds: Bounds, precision: F64) -> Probe {
+  var probe = survey.probe_at(bounds.nearest_to(start)), damping = 1e-5, learned = [[0.0; 3]; 3]
   for _ in 0..most_steps {
-    stiffness = stiffened(fit.stiffness, learned, damping)
-    step = bounds.best_step(fit.spot, fit.pull, stiffness)
-    expected = 2.0 * dot(fit.pull, step) - dot(step, times(stiffness, step))
-    if not (expected > precision * (fit.misfit + 1e-6)) { break }
+    stiffness = stiffened(probe.stiffness, learned, damping)
+    step = bounds.best_step(probe.spot, probe.pull, stiffness)
+    expected = 2.0 * dot(probe.pull, step) - dot(step, times(stiffness, step))
+    if not (expected > precision * (probe.misfit + 1e-6)) { break }
 
-    trial = survey.fit_at(bounds.nearest_to(moved(fit.spot, step)))
-    gained = fit.misfit - trial.misfit
+    trial = survey.probe_at(bounds.nearest_to(moved(probe.spot, step)))
+    gained = probe.misfit - trial.misfit
     if gained > 0.25 * expected {
       damping = max(damping / 5.0, 1e-12)
       for edit row in learned {
@@ -30,13 +30,13 @@ pub fn descend(survey: Survey, start: Spot, bounds: Bounds, precision: F64) -> F
       }
     } else {
       damping *= 4.0
-      learn(edit learned, surprise(fit, trial, stiffness, step), step, expected - gained)
+      learn(edit learned, excess_pull(probe, trial, stiffness, step), step, expected - gained)
     }
 
-    if gained > 0.0 { fit = trial }
+    if gained > 0.0 { probe = trial }
   }
 
-  fit
+  probe
 }
 
 fn stiffened(stiffness: Matrix, learned: Matrix, damping: F64) -> Matrix {
@@ -51,9 +51,9 @@ fn stiffened(stiffness: Matrix, learned: Matrix, damping: F64) -> Matrix {
 }
 
 // How much more the pull changed in a step than the stiffness said it would.
-fn surprise(fit: Fit, trial: Fit, stiffness: Matrix, step: Vector) -> Vector {
+fn excess_pull(probe: Probe, trial: Probe, stiffness: Matrix, step: Vector) -> Vector {
   var change = times(stiffness, step)
-  for i in 0..3 { change[i] = fit.pull[i] - trial.pull[i] - change[i] }
+  for i in 0..3 { change[i] = probe.pull[i] - trial.pull[i] - change[i] }
   change
 }
 

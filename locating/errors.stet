@@ -91,8 +91,8 @@ fn Walk.fitting_beyond(self, way: Way, from: Spot, slab: Bounds, km: F64) -> Spo
   }
 
   if bounds.nearest_km > bounds.farthest_km or bounds.top_km > bounds.bottom_km { return none }
-  fit = descend(@survey, from, bounds, rough)
-  if fit.misfit <= @ceiling { fit.spot } else { none }
+  probe = descend(@survey, from, bounds, rough)
+  if probe.misfit <= @ceiling { probe.spot } else { none }
 }
 
 fn Walk.distance_km(self, way: Way, spot: Spot) -> F64 {

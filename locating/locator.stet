@@ -87,7 +87,7 @@ pub fn Locator.locate(self, picks: [Pick], sensors: [Sensor]) -> Hypocenter? {
   readings = readings_of(picks, @stations, sensors)
   from_first = Survey(@crust, readings, readings[0].place)
   found = search(from_first, @crust.tops_km, @farthest_km)
-  best = found[0].fit.spot
+  best = found[0].probe.spot
   (latitude_deg, longitude_deg) = from_first.degrees_at(best)
 
   // The rest is worked out afresh, from the very numbers that are reported.
@@ -144,16 +144,16 @@ fn Locator.errors(
   from_first: Survey,
   from_epicenter: Survey,
 ) -> Errors {
-  best = found[0].fit
+  best = found[0].probe
   ceiling = misfit_ceiling(best.misfit, counted, @pick_error_s)
 
   // No part of the region is farther than this from the epicenter.
   farthest_km = min(best.spot.range_km + @farthest_km, pi * earth_radius_km)
-  rivals = found.filter(candidate => candidate.fit.misfit <= ceiling).map(candidate => {
-    (latitude_deg, longitude_deg) = from_first.degrees_at(candidate.fit.spot)
+  rivals = found.filter(candidate => candidate.probe.misfit <= ceiling).map(candidate => {
+    (latitude_deg, longitude_deg) = from_first.degrees_at(candidate.probe.spot)
     above = Place(latitude_deg, longitude_deg)
     Rival {
-      spot: from_epicenter.spot_under(above, candidate.fit.spot.depth_km),
+      spot: from_epicenter.spot_under(above, candidate.probe.spot.depth_km),
       slab: Bounds { ..candidate.slab, farthest_km },
     }
   })

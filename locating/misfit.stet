@@ -15,7 +15,7 @@ pub type Matrix = [Vector; 3]
 // The misfit at a spot, and how it changes nearby. It's the weighted sum of squared residuals, with
 // the best origin time. After a short step, it's less by about
 // 2 * pull * step - step * stiffness * step.
-pub data Fit { spot: Spot, misfit: F64, pull: Vector, stiffness: Matrix }
+pub data Probe { spot: Spot, misfit: F64, pull: Vector, stiffness: Matrix }
 
 // A pick, with its time counted from the event's first.
 pub data Reading { place: Place, depth_km: F64, phase: Phase, delay_s: F64, weight: F64 }
@@ -73,7 +73,7 @@ pub fn Survey.mean(self, values: [F64]) -> F64 {
   total / weight
 }
 
-pub fn Survey.fit_at(self, spot: Spot) -> Fit {
+pub fn Survey.probe_at(self, spot: Spot) -> Probe {
   // The origin time takes up each column's mean. Counting from one row keeps the sums precise.
   axes = Axes(spot)
   (first_s, first) = @trace(0, axes, spot.depth_km)
@@ -97,7 +97,7 @@ pub fn Survey.fit_at(self, spot: Spot) -> Fit {
     }
   }
 
-  Fit { spot, misfit: products[3][3] - sums[3] * sums[3] / weight, pull, stiffness }
+  Probe { spot, misfit: products[3][3] - sums[3] * sums[3] / weight, pull, stiffness }
 }
 
 // A reading's delay less its travel time, and how that travel time grows as the source moves.

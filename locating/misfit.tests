@@ -34,10 +34,10 @@ test "the misfit is the slow model's, from any center" {
   spot = Spot { range_km: each(0.0, 45.0, 9000.0), bearing: -2.0, depth_km: each(0.0, 33.0) }
   (latitude_deg, longitude_deg) = survey.degrees_at(spot)
   expected = crowded.misfit(picks, Source { latitude_deg, longitude_deg, depth_km: spot.depth_km })
-  expect survey.fit_at(spot).misfit.is_near(expected, 1e-6 * expected)
+  expect survey.probe_at(spot).misfit.is_near(expected, 1e-6 * expected)
 
   again = survey.spot_under(Place(latitude_deg, longitude_deg), spot.depth_km)
-  expect survey.fit_at(again).misfit.is_near(expected, 1e-6 * expected)
+  expect survey.probe_at(again).misfit.is_near(expected, 1e-6 * expected)
 }
 
 test "the pull says how fast the misfit falls" {
@@ -50,6 +50,6 @@ test "the pull says how fast the misfit falls" {
     (1, Spot { ..spot, bearing: spot.bearing + 1e-4 / spot.range_km }),
     (2, Spot { ..spot, depth_km: spot.depth_km + 1e-4 }),
   )
-  fit = survey.fit_at(spot)
-  expect ((fit.misfit - survey.fit_at(moved).misfit) / 2e-4).is_near(fit.pull[way], 0.001)
+  probe = survey.probe_at(spot)
+  expect ((probe.misfit - survey.probe_at(moved).misfit) / 2e-4).is_near(probe.pull[way], 0.001)
 }

@@ -9,10 +9,10 @@ import math { tau }
 import random
 import ../layer { deepest_km }
 import ./descent { Bounds, descend }
-import ./misfit { Fit, Spot, Survey }
+import ./misfit { Probe, Spot, Survey }
 
 // The best fit in some part of a slab.
-pub data Candidate { fit: Fit, slab: Bounds }
+pub data Candidate { probe: Probe, slab: Bounds }
 
 // The work for an event with many picks. One with few has more hollows, and is quicker to fit, so
 // it gets several times as much.
@@ -41,15 +41,15 @@ pub fn search(survey: Survey, tops_km: [F64], farthest_km: F64) -> List<Candidat
   var state = Search { slabs: slabs(tops_km, farthest_km) }
   for slab in copy state.slabs { state.explore(survey, slab, effort * starts_per_slab) }
 
-  hopeless = 2.0 * state.found[0].fit.misfit + 0.25
+  hopeless = 2.0 * state.found[0].probe.misfit + 0.25
   for candidate in copy state.found.first_items(effort * most_sliced) {
-    if candidate.fit.misfit <= hopeless { state.slice(survey, candidate) }
+    if candidate.probe.misfit <= hopeless { state.slice(survey, candidate) }
   }
 
   for _ in 0..effort * hops { state.hop(survey) }
 
-  for Candidate { fit, slab } in copy state.found.first_items(most_polished) {
-    state.keep(descend(survey, fit.spot, slab, fine), slab)
+  for Candidate { probe, slab } in copy state.found.first_items(most_polished) {
+    state.keep(descend(survey, probe.spot, slab, fine), slab)
   }
 
   state.found
@@ -78,7 +78,7 @@ fn Search.explore(edit self, survey: Survey, slab: Bounds, starts: Int) {
 }
 
 fn Search.slice(edit self, survey: Survey, candidate: Candidate) {
-  Candidate { fit, slab } = candidate
+  Candidate { probe, slab } = candidate
   for number in 0..slices_per_slab {
     slice = Bounds {
       ..slab,
@@ -86,13 +86,13 @@ fn Search.slice(edit self, survey: Survey, candidate: Candidate) {
       bottom_km: slab.depth_at(F64(number + 1) / F64(slices_per_slab)),
     }
 
-    @keep(descend(survey, Spot { ..fit.spot, depth_km: slice.depth_at(0.5) }, slice, rough), slab)
+    @keep(descend(survey, Spot { ..probe.spot, depth_km: slice.depth_at(0.5) }, slice, rough), slab)
   }
 }
 
 // Jumps 0.2 to 100 km from one of the better fits, and descends at about the depth where it lands.
 fn Search.hop(edit self, survey: Survey) {
-  from = @found[@rng.below(1 + @rng.below(min(@found.size, 40)))].fit.spot
+  from = @found[@rng.below(1 + @rng.below(min(@found.size, 40)))].probe.spot
   size_km = 0.2 * F64(500).pow(@rng.float())
   range_km = from.range_km + size_km * @rng.normal()
   aside_km = 0.3 * size_km * @rng.normal()
@@ -112,16 +112,19 @@ fn Search.hop(edit self, survey: Survey) {
 
 // Keeps only the better of two fits at one spot, or a hollow that's easy to find would crowd out
 // the others.
-fn Search.keep(edit self, fit: Fit, slab: Bounds) {
-  if @found.find_where(other => other.slab == slab and is_beside(other.fit, fit)) is some(at) {
-    if @found[at].fit.misfit <= fit.misfit { return }
+fn Search.keep(edit self, probe: Probe, slab: Bounds) {
+  if @found.find_where(other => other.slab == slab and is_beside(other.probe, probe)) is some(at) {
+    if @found[at].probe.misfit <= probe.misfit { return }
     @found.remove(at)
   }
 
-  @found.insert(@found.count(other => other.fit.misfit <= fit.misfit), Candidate { fit, slab })
+  @found.insert(@found.count(other => other.probe.misfit <= probe.misfit), Candidate {
+    probe,
+    slab,
+  })
 }
 
-fn is_beside(first: Fit, second: Fit) -> Bool {
+fn is_beside(first: Probe, second: Probe) -> Bool {
   (a, b) = (first.spot, second.spot)
   near_km = 0.01 * (a.range_km + a.depth_km)
   (a.depth_km - b.depth_km).abs() <= near_km

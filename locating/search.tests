@@ -10,8 +10,8 @@ fn Scene.searched(self, farthest_km: F64 = 300.0) -> List<Source> {
   readings = readings_of(@picks(), @stations, @sensors())
   survey = Survey(crust, readings, readings[0].place)
   search(survey, crust.tops_km, farthest_km).map(candidate => {
-    (latitude_deg, longitude_deg) = survey.degrees_at(candidate.fit.spot)
-    Source { latitude_deg, longitude_deg, depth_km: candidate.fit.spot.depth_km }
+    (latitude_deg, longitude_deg) = survey.degrees_at(candidate.probe.spot)
+    Source { latitude_deg, longitude_deg, depth_km: candidate.probe.spot.depth_km }
   })
 }
 

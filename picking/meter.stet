@@ -6,9 +6,9 @@ import ./history { History }
 
 // A wave that's being measured. The pick's peak covers the samples from its own up to `next`. Its
 // window stops short of `end`.
-type Reading { pick: Pick, next: Int, end: Int }
+type Measurement { pick: Pick, next: Int, end: Int }
 
-fn Reading.measure_until(edit self, history: History, until: Int) {
+fn Measurement.measure_until(edit self, history: History, until: Int) {
   for sample in @next..min(until, @end) {
     @pick.peak = max(@pick.peak, motion_at(history, sample, @pick.phase))
     @next = sample + 1
@@ -26,7 +26,7 @@ fn motion_at(history: History, sample: Int, phase: Phase) -> Int {
 }
 
 // Follows one station. A wave stops at the next pick, so only the latest can be under way.
-pub type Meter { wave: Reading? = none, measured: List<Pick> = [] }
+pub type Meter { wave: Measurement? = none, measured: List<Pick> = [] }
 
 pub fn Meter.new() -> Meter { Meter {} }
 
@@ -34,7 +34,11 @@ pub fn Meter.new() -> Meter { Meter {} }
 pub fn Meter.follow(edit self, detector: Detector, found: Pick?) {
   if found is some(pick) {
     @stop_at(detector, pick.sample)
-    @wave = Reading { pick, next: pick.sample, end: pick.sample + 1 + detector.tuning.peak_window }
+    @wave = Measurement {
+      pick,
+      next: pick.sample,
+      end: pick.sample + 1 + detector.tuning.peak_window,
+    }
   }
 
   // The newest samples may yet turn out to be another wave's, or a flat stretch.
