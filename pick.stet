@@ -28,3 +28,7 @@ pub spec fn Pick.repeats(self, other: Pick) -> Bool {
 
 // Negative if the other pick is the later one.
 pub fn Pick.seconds_after(self, other: Pick) -> F64 { F64(@time_us - other.time_us) / 1e6 }
+
+pub fn of_phase(picks: [Pick], phase: Phase) -> List<Pick> {
+  picks.filter(pick => pick.phase == phase)
+}

@@ -5,7 +5,7 @@ import ../pick { Phase, Pick }
 import ../settings { Settings, microseconds }
 import ./geometry { Sensor }
 import ./search { Fit, best_fit }
-import ./sites { Wave, wave_of, waves_of }
+import ./sites { Wave, count_waves, wave_of, waves_of }
 
 // Waves are followed to this many times the greatest range. Ranges are rough, so it takes more than
 // 2 to be sure of every station at twice that range.
@@ -123,7 +123,7 @@ pub fn Wake.add_missed(
 // A slow earthquake's picks are late by different amounts, so no one source fits them all. Its
 // event is then rough, and the picks that it left out could fit another source.
 pub fn Wake.add_scatter(edit self, settings: Settings, sensors: [Sensor], fit: Fit, wide: Fit) {
-  if fit.score >= rough_score * F64(waves_of(fit.picks, sensors).size) { return }
+  if fit.score >= rough_score * F64(count_waves(fit.picks, sensors)) { return }
 
   // Its waves are followed past its farthest station, as any are past the greatest range.
   farthest_km = fit.picks.map(pick => wide.range_km(sensors, pick.station)).max() else return
@@ -151,7 +151,7 @@ pub fn Wake.repeated_in(self, settings: Settings, sensors: [Sensor], fit: Fit) -
       and (pick.time_us - wave.due_us).abs() < wave.tolerance_us
   })
 
-  is_most = 2 * waves_of(scattered, sensors).size > waves_of(p_picks, sensors).size
+  is_most = 2 * count_waves(scattered, sensors) > count_waves(p_picks, sensors)
   if is_most { scattered } else { [] }
 }
 
@@ -189,7 +189,7 @@ pub fn widened(settings: Settings, sensors: [Sensor], picks: [Pick], fit: Fit) -
   for at in [0, anchors.size - 1] {
     wide = best_fit(wide_settings, sensors, candidates, anchors[at], best.score) else continue
     kept = wide.picks.filter(pick => own.has(pick))
-    if 3 * waves_of(kept, sensors).size >= 2 * filled.size { best = wide }
+    if 3 * count_waves(kept, sensors) >= 2 * count_waves(own, sensors) { best = wide }
   }
 
   best

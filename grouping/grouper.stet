@@ -10,7 +10,7 @@ import ./event {
 import ./far { Wake, widened }
 import ./geometry { Sensor }
 import ./search { Fit, are_at, best_fit }
-import ./sites { wave_of, waves_of }
+import ./sites { count_paired_sites, count_sites, count_waves, wave_of, waves_of }
 
 pub type Grouper {
   pub readonly settings: Settings,
@@ -207,22 +207,16 @@ fn Grouper.leans_on(self, picks: [Pick], earlier: Wake, taken: Set<Pick>) -> Boo
   }
 
   disputed = picks.filter(pick => earlier.explains(pick))
-  if 3 * @weight(disputed) < @weight(picks) { return false }
+  if 3 * count_waves(disputed, @sensors) < count_waves(picks, @sensors) { return false }
 
   waves = waves_of(disputed, @sensors)
   own = picks.filter(pick => not waves.has(wave_of(pick, @sensors)))
-  if 2 * @site_count(own) <= @site_count(picks) { return true }
+  if 2 * count_sites(own, @sensors) <= count_sites(picks, @sensors) { return true }
 
   // Far arrivals can pair up with a real earthquake's picks, but then it has others in their place.
   ignored = taken.union(Set.of(picks.filter(pick => not own.has(pick))))
   refit = best_fit(@settings, @sensors, @window, own[0], 0.0, ignored) else return false
   waves.has_any(waves_of(refit.picks, @sensors))
-}
-
-fn Grouper.weight(self, picks: [Pick]) -> Int { waves_of(picks, @sensors).size }
-
-fn Grouper.site_count(self, picks: [Pick]) -> Int {
-  Set.of(picks.map(pick => @sensors[pick.station].site)).size
 }
 
 // Returns the fit that the oldest pick belongs to, or one that has a better right to some of the
@@ -255,8 +249,8 @@ fn Grouper.past_foreshocks(self, fit: Fit, taken: Set<Pick>) -> Fit {
   var best = copy fit
 
   // Searches are slow, and a busy sequence has such picks here and there in every fit.
-  pairs = @weight(fit.picks) - @site_count(fit.picks)
-  if 2 * @weight(later) <= pairs { return best }
+  pairs = count_paired_sites(fit.picks, @sensors)
+  if 2 * count_waves(later, @sensors) <= pairs { return best }
 
   for pick in later {
     if not splits_pair(pick, best) { continue }
@@ -280,21 +274,25 @@ fn splits_pair(pick: Pick, fit: Fit) -> Bool {
 // Whether a rival has most of a fit's picks of one phase.
 fn Grouper.has_most(self, rival: Fit, fit: Fit, phase: Phase) -> Bool {
   own = fit.picks.filter(pick => pick.phase == phase)
-  2 * @weight(own.filter(pick => rival.picks.has(pick))) > @weight(own)
+  2 * count_waves(own.filter(pick => rival.picks.has(pick)), @sensors) > count_waves(own, @sensors)
 }
 
 // Whether a rival is only a fit's own far arrivals, which can outnumber its near ones.
 fn Grouper.is_echo_of(self, rival: Fit, fit: Fit) -> Bool {
   in_both = fit.picks.filter(pick => rival.picks.has(pick))
-  if not fit.is_felt_nearby or 2 * @weight(in_both) >= @weight(fit.picks) { return false }
+  if not fit.is_felt_nearby
+      or 2 * count_waves(in_both, @sensors) >= count_waves(fit.picks, @sensors) {
+    return false
+  }
 
   // This saves a search. It allows for a source that was moved to bring far stations into range.
   distant =
     rival.picks.filter(pick => fit.range_km(@sensors, pick.station) > 0.75 * @settings.max_range_km)
-  if 3 * @weight(distant) < 2 * @weight(rival.picks) { return false }
+  if 3 * count_waves(distant, @sensors) < 2 * count_waves(rival.picks, @sensors) { return false }
 
   wake = Wake(@settings, @sensors, @window, fit, widened(@settings, @sensors, @window, fit))
-  3 * @weight(rival.picks.filter(pick => wake.explains(pick))) >= 2 * @weight(rival.picks)
+  3 * count_waves(rival.picks.filter(pick => wake.explains(pick)), @sensors)
+    >= 2 * count_waves(rival.picks, @sensors)
 }
 
 // No two of the picks at these positions are of one station and phase.

@@ -12,7 +12,7 @@ import ./event {
   no_more_sites, picks_cover_sites, station_adds,
 }
 import ./geometry { Point, Sensor }
-import ./sites { Tally, Votes }
+import ./sites { Tally }
 
 pub data Fit {
   // Positions in the list of picks, with at most one P and one S for each station.
@@ -261,15 +261,12 @@ fn Search.score(self, region: Region) -> F64? {
 
   if not (region.anchor_range_km - region.radius_km <= @settings.max_range_km) { return none }
 
-  var p_votes = Votes(), s_votes = Votes()
   var with_p = Tally(), with_s = Tally(), with_pair = Tally()
   for at in @by_site {
     witness = @witnesses[at]
     (p, s) = @matches(witness, region)
-    if p is some(found) { p_votes.add(witness.site, found.weight) }
-    if s is some(found) { s_votes.add(witness.site, found.weight) }
-    if p is not none { with_p.add(witness.site) }
-    if s is not none { with_s.add(witness.site) }
+    if p is some(found) { with_p.add(witness.site, found.weight) }
+    if s is some(found) { with_s.add(witness.site, found.weight) }
     if p is not none and s is not none { with_pair.add(witness.site) }
   }
 
@@ -279,7 +276,7 @@ fn Search.score(self, region: Region) -> F64? {
   is_enough = with_p.count >= @settings.min_stations
     and with_pair.count >= @settings.min_pairs
     and with_p.count + with_s.count >= @settings.min_picks
-  if is_enough { p_votes.total() + s_votes.total() } else { none }
+  if is_enough { with_p.weight() + with_s.weight() } else { none }
 }
 
 spec fn Search.has_p(self, witness: Witness, region: Region) -> Bool {

@@ -1,8 +1,9 @@
-// Works out which stations share a site. A truck shakes all of a site's sensors, so however many
-// there are, they're only one witness to an earthquake.
+// Works out which stations share a site, and counts picks by site. A truck shakes all of a site's
+// sensors, so however many there are, they're only one witness to an earthquake.
 
-import ../pick { Phase, Pick }
+import ../pick { Phase, Pick, of_phase }
 import ../station { Station }
+import ./event { different, site_count, site_of }
 import ./geometry { Point, Sensor, on_map }
 
 // Two ways to write one longitude, such as -71 and 289, give points that differ by rounding.
@@ -63,28 +64,41 @@ pub type Wave = (Int, Phase)
 
 pub fn wave_of(pick: Pick, sensors: [Sensor]) -> Wave { (sensors[pick.station].site, pick.phase) }
 
-// Its size is how much the picks weigh in any rule that counts them.
 pub fn waves_of(picks: [Pick], sensors: [Sensor]) -> Set<Wave> {
   Set.of(picks.map(pick => wave_of(pick, sensors)))
 }
 
-// Adds up the best weight that each site has for one phase. Sites have to come in order.
-pub type Votes { earlier: F64 = 0.0, site: Int = -1, best: F64 = 0.0 }
+pub fn count_sites(picks: [Pick], sensors: [Sensor]) -> Int {
+  claim result == site_count(picks, sensors)
 
-pub fn Votes.new() -> Votes { Votes {} }
+  var sites = List<Int>()
+  for at, pick in picks {
+    invariant sites == different(picks[..at].map(earlier => site_of(earlier, sensors)))
 
-pub fn Votes.add(edit self, site: Int, weight: F64) {
-  if site != @site { self = Votes { earlier: @total(), site } }
-  @best = max(@best, weight)
+    sites.push_unique(sensors[pick.station].site)
+  }
+
+  sites.size
 }
 
-pub fn Votes.total(self) -> F64 { @earlier + @best }
+// How much the picks weigh in any rule that counts them. A site has at most one P and one S.
+pub fn count_waves(picks: [Pick], sensors: [Sensor]) -> Int {
+  count_sites(of_phase(picks, :p), sensors) + count_sites(of_phase(picks, :s), sensors)
+}
 
-// Counts different sites without allocating, since a search does so for every source that it tries.
-// They have to be added in rising order, or some are left out.
+// The sites that have both a P and an S. Each has two waves, and any other site has one.
+pub fn count_paired_sites(picks: [Pick], sensors: [Sensor]) -> Int {
+  count_waves(picks, sensors) - count_sites(picks, sensors)
+}
+
+// Counts different sites, and adds up the best weight that each has. It doesn't allocate, since a
+// search does this for every source that it tries. Sites have to be added in rising order.
 pub type Tally {
   pub readonly count: Int = 0,
+  // The latest site, its best weight so far, and the sum for the sites before it.
   highest: Int = -1,
+  best: F64 = 0.0,
+  earlier: F64 = 0.0,
   // The sites that were counted. They're for proofs, and take no memory.
   pub readonly sites: ProofOnly<List<Int>> = proof_only([]),
 }
@@ -93,11 +107,18 @@ pub type Tally {
 
 pub fn Tally.new() -> Tally { Tally {} }
 
-pub fn Tally.add(edit self, site: Int) {
+pub fn Tally.add(edit self, site: Int, weight: F64 = 0.0) {
   claim every other in @sites { other == site or (old @sites).has(other) }
 
-  if site <= @highest { return }
-  @count += 1
-  @highest = site
-  @sites = proof_only(@sites + [site])
+  if site > @highest {
+    @earlier += @best
+    @best = 0.0
+    @count += 1
+    @highest = site
+    @sites = proof_only(@sites + [site])
+  }
+
+  @best = max(@best, weight)
 }
+
+pub fn Tally.weight(self) -> F64 { @earlier + @best }

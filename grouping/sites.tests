@@ -1,4 +1,6 @@
 import random
+import ../helpers/networks { four, sensors_of }
+import ../helpers/quake { pick_at }
 
 // So many meters from one spot.
 fn nearby(north_m: F64, east_m: F64 = 0.0, elevation_m: F64 = 0.0) -> Station {
@@ -10,29 +12,29 @@ fn nearby(north_m: F64, east_m: F64 = 0.0, elevation_m: F64 = 0.0) -> Station {
   }
 }
 
-fn count_sites(stations: [Station], same_site_m: F64 = 100.0) -> Int {
+fn sites_among(stations: [Station], same_site_m: F64 = 100.0) -> Int {
   Set.of(site_numbers(stations, same_site_m)).size
 }
 
-expect count_sites([]) == 0
-expect count_sites([nearby(0.0), nearby(99.99)]) == 1
-expect count_sites([nearby(0.0), nearby(100.01)]) == 2
-expect count_sites([nearby(0.0), nearby(0.0, 9999.0)], 10_000.0) == 1
-expect count_sites([nearby(0.0), nearby(0.0, 10_001.0)], 10_000.0) == 2
+expect sites_among([]) == 0
+expect sites_among([nearby(0.0), nearby(99.99)]) == 1
+expect sites_among([nearby(0.0), nearby(100.01)]) == 2
+expect sites_among([nearby(0.0), nearby(0.0, 9999.0)], 10_000.0) == 1
+expect sites_among([nearby(0.0), nearby(0.0, 10_001.0)], 10_000.0) == 2
 
 test "elevation makes no difference" {
-  expect count_sites([nearby(0.0, 0.0, -3000.0), nearby(99.99, 0.0, 9000.0)]) == 1
+  expect sites_among([nearby(0.0, 0.0, -3000.0), nearby(99.99, 0.0, 9000.0)]) == 1
 }
 
 test "a station between two sites joins them" {
-  expect count_sites([0.0, 320.0, 80.0, 240.0].map(north_m => nearby(north_m))) == 2
-  expect count_sites([0.0, 320.0, 80.0, 240.0, 160.0].map(north_m => nearby(north_m))) == 1
+  expect sites_among([0.0, 320.0, 80.0, 240.0].map(north_m => nearby(north_m))) == 2
+  expect sites_among([0.0, 320.0, 80.0, 240.0, 160.0].map(north_m => nearby(north_m))) == 1
 }
 
 test "with same_site_m at 0, only stations at one spot share a site, however it's written" {
   here = nearby(0.0)
-  expect count_sites([here, here, Station { ..here, longitude_deg: 288.9 }], 0.0) == 1
-  expect count_sites([here, nearby(0.01)], 0.0) == 2
+  expect sites_among([here, here, Station { ..here, longitude_deg: 288.9 }], 0.0) == 1
+  expect sites_among([here, nearby(0.01)], 0.0) == 2
 }
 
 test "two stations share a site just when a chain of short steps joins them" (seed: Int) {
@@ -50,4 +52,18 @@ test "two stations share a site just when a chain of short steps joins them" (se
   }
 
   for at, spot in spots { expect (sites[at] == sites[0]) == reached.has(spot) }
+}
+
+test "a site counts once for each phase, whichever of its sensors picked it" {
+  sensors = sensors_of(four, [0, 0, 2, 3])
+  arrivals = [(0, Phase.p), (1, :p), (1, :s), (2, :p), (3, :s)]
+  picks = arrivals.map(((station, phase)) => pick_at(station, phase, 10.0))
+  expect count_sites(picks, sensors) == 3 and count_waves(picks, sensors) == 4
+  expect count_paired_sites(picks, sensors) == 1
+}
+
+test "a tally has each site once, with its best weight" {
+  var tally = Tally()
+  for (site, weight) in [(0, 0.25), (0, 0.5), (3, 1.0), (3, 0.75)] { tally.add(site, weight) }
+  expect tally.count == 2 and tally.weight() == 1.5
 }

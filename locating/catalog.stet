@@ -8,9 +8,9 @@ import ../grouping/event { Event }
 import ../grouping/far { reach_factor }
 import ../grouping/geometry { Sensor }
 import ../grouping/grouper { lookahead_us }
-import ../grouping/sites { wave_of, waves_of }
+import ../grouping/sites { count_waves, wave_of }
 import ../hypocenter { Hypocenter }
-import ../pick { Phase, Pick }
+import ../pick { Phase, Pick, of_phase }
 import ../report { Report, copies }
 import ../settings { Settings, microseconds }
 import ./locator { Locator }
@@ -118,7 +118,10 @@ fn Pair.is_one(self) -> Bool {
 // Locates the two as one. That's slow, so it's none if they plainly aren't.
 fn Pair.joint_source(self) -> Hypocenter? {
   added = @later.picks.filter(pick => not @has_wave(@earlier, pick))
-  if 3 * @weight(added) < 2 * @weight(@later.picks) or not @are_close() { return none }
+  if 3 * count_waves(added, @sensors) < 2 * count_waves(@later.picks, @sensors)
+      or not @are_close() {
+    return none
+  }
 
   @locator.locate((@earlier.picks + added).sorted_by(pick => pick.time_us), @sensors)
 }
@@ -141,15 +144,13 @@ fn best_origin_us(event: Event) -> Int { event.location?.origin_us else event.or
 fn Pair.is_explained_by(self, source: Hypocenter) -> Bool {
   explained = @later.picks.filter(pick => @is_missed_wave(source, pick))
   suited = @earlier.picks.filter(pick => @is_on_time(source, pick))
-  3 * @weight(explained) >= 2 * @weight(@later.picks)
+  3 * count_waves(explained, @sensors) >= 2 * count_waves(@later.picks, @sensors)
     and Phase.all.all(phase => {
-      2 * @weight(explained.filter(pick => pick.phase == phase))
-        >= @weight(@later.picks.filter(pick => pick.phase == phase))
+      2 * count_waves(of_phase(explained, phase), @sensors)
+        >= count_waves(of_phase(@later.picks, phase), @sensors)
     })
-    and 6 * @weight(suited) >= 5 * @weight(@earlier.picks)
+    and 6 * count_waves(suited, @sensors) >= 5 * count_waves(@earlier.picks, @sensors)
 }
-
-fn Pair.weight(self, picks: [Pick]) -> Int { waves_of(picks, @sensors).size }
 
 // Whether one of the later event's picks is a wave of the source that the earlier has no pick for.
 fn Pair.is_missed_wave(self, source: Hypocenter, pick: Pick) -> Bool {

@@ -16,8 +16,6 @@ fn Scene.picks_at(self, from: Int, to: Int) -> List<Pick> {
   @picks().filter(pick => from <= pick.station < to)
 }
 
-fn only(phase: Phase, picks: [Pick]) -> List<Pick> { picks.filter(pick => pick.phase == phase) }
-
 // Whether the last of these events is dropped. The others mustn't be.
 fn is_repeat(groups: [List<Pick>], settings: Settings = Settings {}) -> Bool {
   (locator, sensors) = (Locator(long.stations, settings, long.layers), long.sensors())
@@ -46,10 +44,10 @@ test "an earthquake's other arrivals are a repeat, as far out as waves are follo
 }
 
 test "far P waves alone are a repeat, and so are S waves that were picked as P" {
-  expect is_repeat([near(), only(:p, long.picks_at(30, 38))])
+  expect is_repeat([near(), of_phase(long.picks_at(30, 38), :p)])
 
-  as_p = only(:s, near()).map(pick => Pick { ..pick, phase: :p })
-  expect is_repeat([only(:p, near()), as_p])
+  as_p = of_phase(near(), :s).map(pick => Pick { ..pick, phase: :p })
+  expect is_repeat([of_phase(near(), :p), as_p])
   expect not is_repeat([near(), as_p])
 }
 
@@ -81,8 +79,11 @@ test "a small earthquake isn't a repeat, whenever it strikes as another's waves 
 test "two earthquakes' P picks aren't put down to one source that's far below them" {
   south = Source { ..inland, latitude_deg: each(-32.65, -32.35), depth_km: each(20.0, 60.0) }
   north = Source { ..south, latitude_deg: -30.85 }
-  south_picks = only(:p, Scene { ..long, source: south }.picks_at(10, 16))
-  expect not is_repeat([south_picks, only(:p, Scene { ..long, source: north }.picks_at(22, 28))])
+  south_picks = of_phase(Scene { ..long, source: south }.picks_at(10, 16), :p)
+  expect not is_repeat([
+    south_picks,
+    of_phase(Scene { ..long, source: north }.picks_at(22, 28), :p),
+  ])
 }
 
 test "an event that's a blend of two earthquakes hides no other" {

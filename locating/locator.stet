@@ -1,8 +1,9 @@
 // Locates an event from its picks.
 
 import math { pi }
-import ../grouping/event { Event, different, site_count, site_of }
+import ../grouping/event { Event, site_count }
 import ../grouping/geometry { Place, Point, Sensor, earth_radius_km }
+import ../grouping/sites { count_sites, count_waves }
 import ../hypocenter { Hypocenter }
 import ../layer { Layer }
 import ../pick { Pick }
@@ -80,8 +81,7 @@ pub fn Locator.locate(self, picks: [Pick], sensors: [Sensor]) -> Hypocenter? {
   claim (result is not none) == are_enough(picks, sensors)
   claim if result is some(location) { location.residuals_s.size == picks.size }
 
-  counted = count_sites(picks.filter(pick => pick.phase == :p), sensors)
-    + count_sites(picks.filter(pick => pick.phase == :s), sensors)
+  counted = count_waves(picks, sensors)
   if count_sites(picks, sensors) < fewest_sites or counted < fewest_picks { return none }
 
   readings = readings_of(picks, @stations, sensors)
@@ -122,19 +122,6 @@ pub fn Locator.path(self, source: Hypocenter, pick: Pick, sensors: [Sensor]) -> 
     across_km.hypot(source.depth_km - station_km),
     @crust.ray(pick.phase, across_km, source.depth_km, station_km).time_s,
   )
-}
-
-fn count_sites(picks: [Pick], sensors: [Sensor]) -> Int {
-  claim result == site_count(picks, sensors)
-
-  var sites = List<Int>()
-  for at, pick in picks {
-    invariant sites == different(picks[..at].map(earlier => site_of(earlier, sensors)))
-
-    sites.push_unique(sensors[pick.station].site)
-  }
-
-  sites.size
 }
 
 fn Locator.errors(

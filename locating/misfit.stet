@@ -1,6 +1,7 @@
 // How badly a source at some spot fits an event's picks.
 
 import ../grouping/geometry { Place, Point, Sensor, earth_radius_km }
+import ../grouping/sites { Wave, wave_of }
 import ../pick { Phase, Pick }
 import ../station { Station }
 import ./crust { Crust }
@@ -22,15 +23,15 @@ pub data Reading { place: Place, depth_km: F64, phase: Phase, delay_s: F64, weig
 
 // Each site counts once for P and once for S, so its sensors share that weight.
 pub fn readings_of(picks: [Pick], stations: [Station], sensors: [Sensor]) -> List<Reading> {
-  var sharing = Map<(Int, Phase), Int>()
-  for pick in picks { sharing.increment((sensors[pick.station].site, pick.phase)) }
+  var sharing = Map<Wave, Int>()
+  for pick in picks { sharing.increment(wave_of(pick, sensors)) }
 
   picks.map(pick => Reading {
     place: sensors[pick.station].place,
     depth_km: -stations[pick.station].elevation_m / 1000.0,
     phase: pick.phase,
     delay_s: pick.seconds_after(picks[0]),
-    weight: 1.0 / F64(sharing[(sensors[pick.station].site, pick.phase)]),
+    weight: 1.0 / F64(sharing[wave_of(pick, sensors)]),
   })
 }
 
