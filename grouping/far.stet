@@ -230,15 +230,15 @@ pub fn Wake.owned(self) -> List<Pick> {
   })
 }
 
-// For when the lone picks have turned out to be this earthquake's after all. It adds them to
-// `taken`.
-pub fn Wake.own_lone_picks(edit self, edit taken: Set<Pick>) {
+// For when the lone picks have turned out to be this earthquake's after all. Returns all that it
+// then owns.
+pub fn Wake.own_lone_picks(edit self) -> List<Pick> {
   claim every pick: Pick {
-    if (old taken).has(pick) or (old self).explains(pick) { taken.has(pick) }
+    if (old self).explains(pick) { result.has(pick) }
   }
 
   @owns_lone_picks = true
-  taken.extend(@owned())
+  @owned()
 }
 
 pub fn Wake.has_passed(self, time_us: Int) -> Bool {

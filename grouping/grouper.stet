@@ -1,4 +1,5 @@
-// Sorts picks into events and leftovers, from the oldest to the newest.
+// Keeps the window of undecided picks, and sorts them into events and leftovers, from the oldest to
+// the newest. Which picks make an event is up to judge.stet.
 
 import ../pick { Phase, Pick }
 import ../report { Report, copies }
@@ -7,10 +8,9 @@ import ./event {
   Event, accounts_for, has_no_repeat, is_in_order, meets_minimums, minimums_take_two_sites,
   order_keeps_minimums,
 }
-import ./far { Wake, widened }
+import ./far { Wake }
 import ./geometry { Sensor }
-import ./search { Fit, are_at, best_fit }
-import ./sites { count_paired_sites, count_sites, count_waves, wave_of, waves_of }
+import ./judge { Judge }
 
 pub type Grouper {
   pub readonly settings: Settings,
@@ -128,7 +128,8 @@ fn Grouper.advance(edit self, until_us: Int, edit report: Report, known: ProofOn
       and every pick in @window { known.has(pick) }
 
     @wakes.retain(wake => not wake.has_passed(@window[0].time_us))
-    if @next_event() is some(fit) {
+    judge = Judge { settings: @settings, sensors: @sensors, picks: @window }
+    if judge.next_event(edit @wakes) is some(fit) {
       picks = extract(edit @window, fit.members)
       proof order_keeps_minimums(fit.picks, picks, @settings, @sensors)
       proof minimums_take_two_sites(picks, @settings, @sensors)
@@ -140,159 +141,6 @@ fn Grouper.advance(edit self, until_us: Int, edit report: Report, known: ProofOn
       report.unmatched.push(@window.remove(0))
     }
   }
-}
-
-// Returns the next event, or none if the oldest pick is unmatched. A fit that turns out to rest on
-// far, missed or scattered arrivals is made again without them.
-fn Grouper.next_event(edit self) -> Fit? {
-  claim @window == old @window
-  claim if result is some(fit) {
-    are_at(fit.picks, fit.members, @window)
-      and fit.is_sound(@settings, @sensors)
-      and @window.has(fit.anchor)
-  }
-
-  var taken = Set.of(@wakes.flat_map(wake => wake.owned()))
-  loop {
-    // Each pass that doesn't return takes at least one more pick out of the search.
-    decreases @window.count(pick => not taken.has(pick))
-
-    fit = try @strongest_fit(taken)
-    if @wakes.find_where(earlier => @leans_on(fit.picks, earlier, taken)) is some(at) {
-      spec before = taken
-      prove any pick in fit.picks { @wakes[at].explains(pick) }
-      @wakes[at].own_lone_picks(edit taken)
-      prove any pick in @window { taken.has(pick) and not before.has(pick) }
-      prove @window.count(pick => not taken.has(pick)) < @window.count(pick => not before.has(pick))
-      continue
-    }
-
-    repeated = @wakes.flat_map(earlier => earlier.repeated_in(@settings, @sensors, fit))
-    if not repeated.is_empty() {
-      // The loop ends because this pick is in the window, and is only now taken.
-      spec before = taken
-      prove fit.picks.has(repeated[0])
-      prove @window.has(repeated[0]) and not taken.has(repeated[0])
-      taken.extend(repeated)
-      prove taken.has(repeated[0])
-      prove @window.count(pick => not taken.has(pick)) < @window.count(pick => not before.has(pick))
-      continue
-    }
-
-    wide = widened(@settings, @sensors, @window, fit)
-    var wake = Wake(@settings, @sensors, @window, fit, wide)
-    if (fit.is_felt_nearby or wide.is_felt_nearby) and fit.picks.any(pick => wake.explains(pick)) {
-      // The source was moved to take in stations that are really out of range.
-      spec before = taken
-      wake.own_lone_picks(edit taken)
-      prove any pick in @window { taken.has(pick) and not before.has(pick) }
-      prove @window.count(pick => not taken.has(pick)) < @window.count(pick => not before.has(pick))
-      @wakes.push(wake)
-      continue
-    }
-
-    if not fit.is_felt_nearby { return none }
-    wake.add_missed(@settings, @sensors, @window, fit, wide)
-    wake.add_scatter(@settings, @sensors, fit, wide)
-    @wakes.push(wake)
-    return fit
-  }
-}
-
-// Whether a fit's picks depend on an earlier earthquake's arrivals too much to be believed. A
-// real earthquake can have a few that are on time for the earlier one by chance.
-fn Grouper.leans_on(self, picks: [Pick], earlier: Wake, taken: Set<Pick>) -> Bool {
-  claim if result and not picks.is_empty() {
-    any pick in picks { earlier.explains(pick) }
-  }
-
-  disputed = picks.filter(pick => earlier.explains(pick))
-  if 3 * count_waves(disputed, @sensors) < count_waves(picks, @sensors) { return false }
-
-  waves = waves_of(disputed, @sensors)
-  own = picks.filter(pick => not waves.has(wave_of(pick, @sensors)))
-  if 2 * count_sites(own, @sensors) <= count_sites(picks, @sensors) { return true }
-
-  // Far arrivals can pair up with a real earthquake's picks, but then it has others in their place.
-  ignored = taken.union(Set.of(picks.filter(pick => not own.has(pick))))
-  refit = best_fit(@settings, @sensors, @window, own[0], 0.0, ignored) else return false
-  waves.has_any(waves_of(refit.picks, @sensors))
-}
-
-// Returns the fit that the oldest pick belongs to, or one that has a better right to some of the
-// same picks. Without that second look, a stray pick could bend a real event's picks to fit itself.
-fn Grouper.strongest_fit(self, taken: Set<Pick>) -> Fit? {
-  claim if result is some(fit) {
-    fit.is_from(@window, taken) and fit.is_sound(@settings, @sensors) and @window.has(fit.anchor)
-  }
-
-  if taken.has(@window[0]) { return none }
-  oldest = try best_fit(@settings, @sensors, @window, @window[0], 0.0, taken)
-  var best = copy oldest, tried = waves_of([oldest.anchor], @sensors)
-  for pick in oldest.picks {
-    if pick.phase != :p or not tried.add(wave_of(pick, @sensors)) { continue }
-    rival = best_fit(@settings, @sensors, @window, pick, best.score, taken) else continue
-    if rival.is_felt_nearby and not @is_echo_of(rival, best) { best = rival }
-  }
-
-  @past_foreshocks(best, taken)
-}
-
-// A few stations' timing can hardly say which P an S belongs with, so the later P needs only this
-// share of the score. A shock that's picked in the P coda of another will bury that one's S too.
-const later_p_share = 0.75
-
-// A fit may have a foreshock's P picks and the next earthquake's S picks. If later P picks suit its
-// S picks about as well, this returns their fit in its place.
-fn Grouper.past_foreshocks(self, fit: Fit, taken: Set<Pick>) -> Fit {
-  later = @window.filter(pick => splits_pair(pick, fit) and not taken.has(pick))
-  var best = copy fit
-
-  // Searches are slow, and a busy sequence has such picks here and there in every fit.
-  pairs = count_paired_sites(fit.picks, @sensors)
-  if 2 * count_waves(later, @sensors) <= pairs { return best }
-
-  for pick in later {
-    if not splits_pair(pick, best) { continue }
-    to_beat = later_p_share * best.score
-    rival = best_fit(@settings, @sensors, @window, pick, to_beat, taken) else continue
-    if rival.is_felt_nearby and @has_most(rival, best, :s) and not @has_most(rival, best, :p) {
-      best = rival
-    }
-  }
-
-  best
-}
-
-// Whether it's a P pick that comes between the fit's P and S at its station.
-fn splits_pair(pick: Pick, fit: Fit) -> Bool {
-  pick.phase == :p
-    and fit.picks.any(own => own.station == pick.station and own.time_us < pick.time_us)
-    and fit.picks.any(own => own.station == pick.station and own.time_us > pick.time_us)
-}
-
-// Whether a rival has most of a fit's picks of one phase.
-fn Grouper.has_most(self, rival: Fit, fit: Fit, phase: Phase) -> Bool {
-  own = fit.picks.filter(pick => pick.phase == phase)
-  2 * count_waves(own.filter(pick => rival.picks.has(pick)), @sensors) > count_waves(own, @sensors)
-}
-
-// Whether a rival is only a fit's own far arrivals, which can outnumber its near ones.
-fn Grouper.is_echo_of(self, rival: Fit, fit: Fit) -> Bool {
-  in_both = fit.picks.filter(pick => rival.picks.has(pick))
-  if not fit.is_felt_nearby
-      or 2 * count_waves(in_both, @sensors) >= count_waves(fit.picks, @sensors) {
-    return false
-  }
-
-  // This saves a search. It allows for a source that was moved to bring far stations into range.
-  distant =
-    rival.picks.filter(pick => fit.range_km(@sensors, pick.station) > 0.75 * @settings.max_range_km)
-  if 3 * count_waves(distant, @sensors) < 2 * count_waves(rival.picks, @sensors) { return false }
-
-  wake = Wake(@settings, @sensors, @window, fit, widened(@settings, @sensors, @window, fit))
-  3 * count_waves(rival.picks.filter(pick => wake.explains(pick)), @sensors)
-    >= 2 * count_waves(rival.picks, @sensors)
 }
 
 // No two of the picks at these positions are of one station and phase.
