@@ -8,9 +8,9 @@ import ./event {
   Event, accounts_for, has_no_repeat, is_in_order, meets_minimums, minimums_take_two_sites,
   order_keeps_minimums,
 }
-import ./far { Wake }
 import ./geometry { Sensor }
 import ./judge { Judge }
+import ./wake { Wake }
 
 pub type Grouper {
   pub readonly settings: Settings,

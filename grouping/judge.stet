@@ -2,10 +2,11 @@
 
 import ../pick { Phase, Pick }
 import ../settings { Settings }
-import ./far { Wake, widened }
 import ./geometry { Sensor }
 import ./search { Fit, are_at, best_fit }
+import ./shock { Shock }
 import ./sites { count_paired_sites, count_sites, count_waves, wave_of, waves_of }
+import ./wake { Wake }
 
 // The picks are the undecided ones, in order of time. There has to be one.
 pub data Judge { settings: Settings, sensors: [Sensor], picks: [Pick] }
@@ -53,9 +54,9 @@ fn Judge.verdict(self, fit: Fit, taken: Set<Pick>, edit wakes: List<Wake>) -> Ve
   repeated = wakes.flat_map(earlier => earlier.repeated_in(@settings, @sensors, fit))
   if not repeated.is_empty() { return :retry_without(repeated) }
 
-  wide = widened(@settings, @sensors, @picks, fit)
-  var wake = Wake(@settings, @sensors, @picks, fit, wide)
-  if (fit.is_felt_nearby or wide.is_felt_nearby) and fit.picks.any(pick => wake.explains(pick)) {
+  shock = Shock(@settings, @sensors, @picks, fit)
+  var wake = Wake(shock)
+  if shock.is_felt_nearby() and fit.picks.any(pick => wake.explains(pick)) {
     // The source was moved to take in stations that are really out of range.
     far_picks = wake.own_lone_picks()
     wakes.push(wake)
@@ -63,8 +64,7 @@ fn Judge.verdict(self, fit: Fit, taken: Set<Pick>, edit wakes: List<Wake>) -> Ve
   }
 
   if not fit.is_felt_nearby { return :no_event }
-  wake.add_missed(@settings, @sensors, @picks, fit, wide)
-  wake.add_scatter(@settings, @sensors, fit, wide)
+  wake.add_event(shock)
   wakes.push(wake)
   :event
 }
@@ -161,7 +161,7 @@ fn Judge.is_echo_of(self, rival: Fit, fit: Fit) -> Bool {
     rival.picks.filter(pick => fit.range_km(@sensors, pick.station) > 0.75 * @settings.max_range_km)
   if 3 * count_waves(distant, @sensors) < 2 * count_waves(rival.picks, @sensors) { return false }
 
-  wake = Wake(@settings, @sensors, @picks, fit, widened(@settings, @sensors, @picks, fit))
+  wake = Wake(Shock(@settings, @sensors, @picks, fit))
   3 * count_waves(rival.picks.filter(pick => wake.explains(pick)), @sensors)
     >= 2 * count_waves(rival.picks, @sensors)
 }

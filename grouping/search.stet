@@ -34,6 +34,9 @@ pub fn Fit.range_km(self, sensors: [Sensor], station: Int) -> F64 {
   sensors[@anchor.station].offset_to(sensors[station]).minus(@source).length()
 }
 
+// Then the network may have no horizontal channels at all.
+pub fn Fit.has_no_s(self) -> Bool { @picks.all(pick => pick.phase == :p) }
+
 // Its picks are the ones at its members' positions, and none of them was to be ignored.
 pub spec fn Fit.is_from(self, picks: [Pick], ignored: Set<Pick>) -> Bool {
   are_at(@picks, @members, picks) and every pick in @picks { not ignored.has(pick) }

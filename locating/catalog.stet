@@ -5,9 +5,9 @@
 // grouping and tells it nothing, so the layers can't add, change or delay an event.
 
 import ../grouping/event { Event }
-import ../grouping/far { reach_factor }
 import ../grouping/geometry { Sensor }
 import ../grouping/grouper { lookahead_us }
+import ../grouping/shock { reach_factor }
 import ../grouping/sites { count_waves, wave_of }
 import ../hypocenter { Hypocenter }
 import ../pick { Phase, Pick, of_phase }

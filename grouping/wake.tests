@@ -3,6 +3,7 @@ import ../helpers/quake { Quake, big, in_order, pick_at }
 import ../helpers/reports { grouped, groups }
 import ../report { Report }
 import ./grouper { Grouper }
+import ./search { best_fit }
 
 const stations = near + far
 
@@ -79,8 +80,9 @@ fn owned_count(beside: Int, is_one_site: Bool, arrivals: [(Int, Phase)]) -> Int 
 
   picks = big.picks(11, network).filter(pick => arrivals.has((pick.station, pick.phase)))
   fit = best_fit(short_range, sensors, near_picks(), near_picks()[0], 0.0) else panic("it fits")
-  var wake = Wake(short_range, sensors, picks, fit, fit)
-  wake.add_missed(short_range, sensors, picks, fit, fit)
+  shock = Shock { settings: short_range, sensors, picks, fit, wide: fit }
+  var wake = Wake(shock)
+  wake.add_event(shock)
   wake.owned().size
 }
 
