@@ -1,11 +1,12 @@
 // Chooses the next event from the fits that the undecided picks allow.
 
-import ../pick { Phase, Pick }
+import ../pick { Phase, Pick, of_phase }
 import ../settings { Settings }
 import ./geometry { Sensor }
 import ./search { Fit, are_at, best_fit }
+import ./share { Share, half }
 import ./shock { Shock }
-import ./sites { count_paired_sites, count_sites, count_waves, wave_of, waves_of }
+import ./sites { count_paired_sites, count_sites, count_waves, share_of_waves, wave_of, waves_of }
 import ./wake { Wake }
 
 // The picks are the undecided ones, in order of time. There has to be one.
@@ -69,8 +70,11 @@ fn Judge.verdict(self, fit: Fit, taken: Set<Pick>, edit wakes: List<Wake>) -> Ve
   :event
 }
 
-// Whether a fit's picks depend on an earlier earthquake's arrivals too much to be believed. A
-// real earthquake can have a few that are on time for the earlier one by chance.
+// A real earthquake can have a few picks that are on time for an earlier one by chance, but seldom
+// as many as this.
+const leaning_share = Share { part: 1, of: 3 }
+
+// Whether a fit's picks depend on an earlier earthquake's arrivals too much to be believed.
 fn Judge.leans_on(self, picks: [Pick], earlier: Wake, taken: Set<Pick>) -> Bool {
   claim if result {
     any pick in picks { earlier.explains(pick) }
@@ -78,11 +82,12 @@ fn Judge.leans_on(self, picks: [Pick], earlier: Wake, taken: Set<Pick>) -> Bool 
 
   disputed = picks.filter(pick => earlier.explains(pick))
   if disputed.is_empty() { return false }
-  if 3 * count_waves(disputed, @sensors) < count_waves(picks, @sensors) { return false }
+  if not share_of_waves(disputed, picks, @sensors).is_at_least(leaning_share) { return false }
 
   waves = waves_of(disputed, @sensors)
   own = picks.filter(pick => not waves.has(wave_of(pick, @sensors)))
-  if 2 * count_sites(own, @sensors) <= count_sites(picks, @sensors) { return true }
+  own_sites = Share { part: count_sites(own, @sensors), of: count_sites(picks, @sensors) }
+  if not own_sites.is_over(half) { return true }
 
   // Far arrivals can pair up with a real earthquake's picks, but then it has others in their place.
   ignored = taken.union(Set.of(picks.filter(pick => not own.has(pick))))
@@ -120,8 +125,8 @@ fn Judge.past_foreshocks(self, fit: Fit, taken: Set<Pick>) -> Fit {
   var best = copy fit
 
   // Searches are slow, and a busy sequence has such picks here and there in every fit.
-  pairs = count_paired_sites(fit.picks, @sensors)
-  if 2 * count_waves(later, @sensors) <= pairs { return best }
+  split = Share { part: count_waves(later, @sensors), of: count_paired_sites(fit.picks, @sensors) }
+  if not split.is_over(half) { return best }
 
   for pick in later {
     if not splits_pair(pick, best) { continue }
@@ -144,24 +149,31 @@ fn splits_pair(pick: Pick, fit: Fit) -> Bool {
 
 // Whether a rival has most of a fit's picks of one phase.
 fn Judge.has_most(self, rival: Fit, fit: Fit, phase: Phase) -> Bool {
-  own = fit.picks.filter(pick => pick.phase == phase)
-  2 * count_waves(own.filter(pick => rival.picks.has(pick)), @sensors) > count_waves(own, @sensors)
+  own = of_phase(fit.picks, phase)
+  @share_where(own, pick => rival.picks.has(pick)).is_over(half)
 }
+
+// This much of an echo is another fit's far arrivals.
+const echo_share = Share { part: 2, of: 3 }
+
+// A station at this share of the greatest range may really be beyond it, since a source can be
+// moved to bring far stations into range.
+const distant_range_share = 0.75
 
 // Whether a rival is only a fit's own far arrivals, which can outnumber its near ones.
 fn Judge.is_echo_of(self, rival: Fit, fit: Fit) -> Bool {
-  in_both = fit.picks.filter(pick => rival.picks.has(pick))
-  if not fit.is_felt_nearby
-      or 2 * count_waves(in_both, @sensors) >= count_waves(fit.picks, @sensors) {
-    return false
-  }
+  in_both = @share_where(fit.picks, pick => rival.picks.has(pick))
+  if not fit.is_felt_nearby or in_both.is_at_least(half) { return false }
 
-  // This saves a search. It allows for a source that was moved to bring far stations into range.
-  distant =
-    rival.picks.filter(pick => fit.range_km(@sensors, pick.station) > 0.75 * @settings.max_range_km)
-  if 3 * count_waves(distant, @sensors) < 2 * count_waves(rival.picks, @sensors) { return false }
+  // This saves a search.
+  distant_km = distant_range_share * @settings.max_range_km
+  distant = @share_where(rival.picks, pick => fit.range_km(@sensors, pick.station) > distant_km)
+  if not distant.is_at_least(echo_share) { return false }
 
   wake = Wake(Shock(@settings, @sensors, @picks, fit))
-  3 * count_waves(rival.picks.filter(pick => wake.explains(pick)), @sensors)
-    >= 2 * count_waves(rival.picks, @sensors)
+  @share_where(rival.picks, pick => wake.explains(pick)).is_at_least(echo_share)
+}
+
+fn Judge.share_where(self, picks: [Pick], counts: fn(Pick) -> Bool) -> Share {
+  share_of_waves(picks.filter(counts), picks, @sensors)
 }

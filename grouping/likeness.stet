@@ -6,8 +6,9 @@ import ../settings { Settings, microseconds }
 import ./arrival { Arrival }
 import ./geometry { Sensor }
 import ./search { Fit }
+import ./share { half }
 import ./shock { Shock, reach_factor }
-import ./sites { count_waves }
+import ./sites { count_waves, share_of_waves }
 
 pub type Likeness {
   event: Fit,
@@ -57,8 +58,7 @@ pub fn Likeness.repeated_in(self, settings: Settings, sensors: [Sensor], fit: Fi
 
   p_picks = of_phase(fit.picks, :p)
   scattered = p_picks.filter(pick => @scatter.get(pick.station) is some(wave) and wave.suits(pick))
-  is_most = 2 * count_waves(scattered, sensors) > count_waves(p_picks, sensors)
-  if is_most { scattered } else { [] }
+  if share_of_waves(scattered, p_picks, sensors).is_over(half) { scattered } else { [] }
 }
 
 // A twin's ranges differ from the event's by less than this share of them.

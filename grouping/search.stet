@@ -12,6 +12,7 @@ import ./event {
   no_more_sites, picks_cover_sites, station_adds,
 }
 import ./geometry { Point, Sensor }
+import ./share { Share, half }
 import ./sites { Tally }
 
 pub data Fit {
@@ -326,7 +327,7 @@ fn Search.is_felt_nearby(self, source: Point) -> Bool {
   })
 
   agreeing = agrees.count(does => does)
-  2 * agrees[..agreeing].count(does => does) >= agreeing
+  Share { part: agrees[..agreeing].count(does => does), of: agreeing }.is_at_least(half)
 }
 
 fn Search.fit_at(

@@ -4,7 +4,8 @@ import ../pick { Pick, of_phase }
 import ../settings { Settings }
 import ./geometry { Sensor }
 import ./search { Fit, best_fit }
-import ./sites { count_waves, wave_of, waves_of }
+import ./share { Share }
+import ./sites { share_of_waves, wave_of, waves_of }
 
 // Waves are followed to this many times the greatest range. Ranges are rough, so it takes more than
 // 2 to be sure of every station at twice that range.
@@ -27,6 +28,9 @@ pub fn Shock.new(settings: Settings, sensors: [Sensor], picks: [Pick], fit: Fit)
 pub fn Shock.range_km(self, station: Int) -> F64 { @wide.range_km(@sensors, station) }
 
 pub fn Shock.is_felt_nearby(self) -> Bool { @fit.is_felt_nearby or @wide.is_felt_nearby }
+
+// A wider fit that keeps less than this of the first one's picks is of some other earthquake.
+const kept_share = Share { part: 2, of: 3 }
 
 // A search that stops at the greatest range moves the source, to bring far stations inside it. This
 // finds the same earthquake's source again, with the far stations free to be where they are.
@@ -51,7 +55,7 @@ fn widened(settings: Settings, sensors: [Sensor], picks: [Pick], fit: Fit) -> Fi
   for at in [0, anchors.size - 1] {
     wide = best_fit(wide_settings, sensors, candidates, anchors[at], best.score) else continue
     kept = wide.picks.filter(pick => own.has(pick))
-    if 3 * count_waves(kept, sensors) >= 2 * count_waves(own, sensors) { best = wide }
+    if share_of_waves(kept, own, sensors).is_at_least(kept_share) { best = wide }
   }
 
   best

@@ -5,6 +5,7 @@ import ../pick { Phase, Pick, of_phase }
 import ../station { Station }
 import ./event { different, site_count, site_of }
 import ./geometry { Point, Sensor, on_map }
+import ./share { Share }
 
 // Two ways to write one longitude, such as -71 and 289, give points that differ by rounding.
 const rounding_m = 1e-6
@@ -84,6 +85,10 @@ pub fn count_sites(picks: [Pick], sensors: [Sensor]) -> Int {
 // How much the picks weigh in any rule that counts them. A site has at most one P and one S.
 pub fn count_waves(picks: [Pick], sensors: [Sensor]) -> Int {
   count_sites(of_phase(picks, :p), sensors) + count_sites(of_phase(picks, :s), sensors)
+}
+
+pub fn share_of_waves(part: [Pick], all: [Pick], sensors: [Sensor]) -> Share {
+  Share { part: count_waves(part, sensors), of: count_waves(all, sensors) }
 }
 
 // The sites that have both a P and an S. Each has two waves, and any other site has one.

@@ -7,8 +7,9 @@
 import ../grouping/event { Event }
 import ../grouping/geometry { Sensor }
 import ../grouping/grouper { lookahead_us }
+import ../grouping/share { Share, half }
 import ../grouping/shock { reach_factor }
-import ../grouping/sites { count_waves, wave_of }
+import ../grouping/sites { share_of_waves, wave_of }
 import ../hypocenter { Hypocenter }
 import ../pick { Phase, Pick, of_phase }
 import ../report { Report, copies }
@@ -99,6 +100,10 @@ fn memory_us(settings: Settings) -> Int {
     + lookahead_us(settings)
 }
 
+// How much of each event one source has to suit, for the two to be one earthquake.
+const later_share = Share { part: 2, of: 3 }
+const earlier_share = Share { part: 5, of: 6 }
+
 // Two events, in the order that they were decided.
 data Pair {
   earlier: read Event,
@@ -118,10 +123,8 @@ fn Pair.is_one(self) -> Bool {
 // Locates the two as one. That's slow, so it's none if they plainly aren't.
 fn Pair.joint_source(self) -> Hypocenter? {
   added = @later.picks.filter(pick => not @has_wave(@earlier, pick))
-  if 3 * count_waves(added, @sensors) < 2 * count_waves(@later.picks, @sensors)
-      or not @are_close() {
-    return none
-  }
+  adds_enough = share_of_waves(added, @later.picks, @sensors).is_at_least(later_share)
+  if not (adds_enough and @are_close()) { return none }
 
   @locator.locate((@earlier.picks + added).sorted_by(pick => pick.time_us), @sensors)
 }
@@ -144,12 +147,12 @@ fn best_origin_us(event: Event) -> Int { event.location?.origin_us else event.or
 fn Pair.is_explained_by(self, source: Hypocenter) -> Bool {
   explained = @later.picks.filter(pick => @is_missed_wave(source, pick))
   suited = @earlier.picks.filter(pick => @is_on_time(source, pick))
-  3 * count_waves(explained, @sensors) >= 2 * count_waves(@later.picks, @sensors)
+  share_of_waves(explained, @later.picks, @sensors).is_at_least(later_share)
     and Phase.all.all(phase => {
-      2 * count_waves(of_phase(explained, phase), @sensors)
-        >= count_waves(of_phase(@later.picks, phase), @sensors)
+      (part, all) = (of_phase(explained, phase), of_phase(@later.picks, phase))
+      share_of_waves(part, all, @sensors).is_at_least(half)
     })
-    and 6 * count_waves(suited, @sensors) >= 5 * count_waves(@earlier.picks, @sensors)
+    and share_of_waves(suited, @earlier.picks, @sensors).is_at_least(earlier_share)
 }
 
 // Whether one of the later event's picks is a wave of the source that the earlier has no pick for.
