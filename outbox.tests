@@ -8,7 +8,7 @@ import ./helpers/sines {
   expect_peaks, expect_true_peaks, record_sines, sine_quake, slow_p, usual_p, usual_s,
 }
 import ./helpers/synthetic { Recording }
-import ./picking/detector { Tuning }
+import ./picking/tuning { Tuning }
 import ./quakepick { Picker }
 import ./settings { Settings }
 

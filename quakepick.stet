@@ -18,8 +18,8 @@ import ./locating/catalog { Catalog }
 import ./locating/locator { Locator, are_enough, is_located }
 import ./outbox { Outbox, adds_only_peaks, measured_copies, without_peaks }
 import ./pick { Pick }
-import ./picking/detector { Tuning }
 import ./picking/stream { Stream, adds_block, is_clear_of_restarts }
+import ./picking/tuning { Tuning }
 import ./report { Report }
 import ./settings { BadSetting, Settings, is_tick_count, microseconds }
 import ./station { Station }

@@ -4,56 +4,16 @@
 // shaking that it arrives in, and a second earthquake can be picked in the coda of the first.
 
 import ../pick { Phase, Pick }
-import ../settings { Settings, ticks }
+import ../settings { Settings }
 import ../station { fewest_short_samples }
 import ./filter { HighPass }
-import ./history { Energy, History, Mark, Motion }
+import ./history { Direction, History, Mark, Motion }
 import ./onset { phase_of, refine, rounding_noise, turns_sideways }
 import ./surprise { surprise }
+import ./tuning { Tuning }
 
 // One sample of each channel, as the digitizer gave it.
 pub data Counts { vertical: i32, north: i32, east: i32 }
-
-// The settings for one station, with spans of time counted in its samples.
-pub data Tuning {
-  station: Int,
-  rate_hz: Int where it > 0,
-  settings: Settings,
-  short: Size,
-  long: Size,
-  flat: Size,
-  longest_lag: Size,
-  peak_window: Size,
-}
-
-// Live channels do repeat a value now and then, so fewer equal samples than this say nothing.
-const fewest_flat_samples = 8
-
-pub fn Tuning.new(station: Int, rate_hz: Int, settings: Settings) -> Tuning {
-  Tuning {
-    station,
-    rate_hz,
-    settings,
-    short: ticks(settings.short_window_s, rate_hz),
-    long: ticks(settings.long_window_s, rate_hz),
-    flat: max(ticks(settings.flat_s, rate_hz), fewest_flat_samples),
-    longest_lag: ticks(settings.longest_lag_s(), rate_hz),
-    peak_window: ticks(settings.peak_window_s, rate_hz),
-  }
-}
-
-// How long a trigger waits before it's picked. That shows enough of the wave to place its onset,
-// and shows whether it was only the step into a flat stretch.
-fn Tuning.confirmation(self) -> Int { max(@short, @flat) }
-
-// How far before its trigger an onset may be.
-fn Tuning.reach(self) -> Int { 2 * @short }
-
-// No pick or flat stretch that's still to be found starts more than this many samples back.
-pub fn Tuning.hindsight(self) -> Int { @reach() + @confirmation() }
-
-// The samples that have to be kept, for the two windows and for refining an onset.
-fn Tuning.memory(self) -> Int { max(@long + @short, 2 * @reach() + @confirmation() + 1) }
 
 // The motion since an onset, and the vertical energy of its first short window.
 data Shaking { start: Mark, first_energy: F64 }
@@ -203,7 +163,7 @@ fn Detector.has_risen(self) -> Bool {
   vertical_bar = caution * vertical_ratio * (long_term.vertical + rounding_noise)
   if short_term.vertical > vertical_bar
       and (short_term.vertical > surest_rise * vertical_bar
-        or @is_surprising(from, split, vertical_ratio, energy => energy.vertical)) {
+        or @is_surprising(from, split, vertical_ratio, :vertical)) {
     return true
   }
 
@@ -213,7 +173,7 @@ fn Detector.has_risen(self) -> Bool {
   // A slow earthquake's S grows out of its P too gently to be a surprise.
   short_term.horizontal > surest_rise * horizontal_bar
     or (@shaking is some(shaking) and long_term.vertical > shaking.first_energy)
-    or @is_surprising(from, split, horizontal_ratio, energy => energy.horizontal)
+    or @is_surprising(from, split, horizontal_ratio, :horizontal)
 }
 
 // Steady noise hardly ever rises by this many times the ratio, even in a narrow band. So a clear
@@ -223,15 +183,9 @@ const surest_rise = 4.0
 // Whether the unforeseen part of the motion has risen too. In the shortest window that's allowed,
 // it takes the whole ratio. More samples waver less by chance, but only up to a point, since two
 // that are close together foresee less of a slow swing.
-fn Detector.is_surprising(
-  self,
-  from: Int,
-  split: Int,
-  ratio: F64,
-  part: fn(Energy) -> F64,
-) -> Bool {
+fn Detector.is_surprising(self, from: Int, split: Int, ratio: F64, direction: Direction) -> Bool {
   wavering = max((fewest_short_samples / F64(@tuning.short)).sqrt(), 2.0 / 3.0)
-  surprise(@history, from, split, part) > 1.0 + (ratio - 1.0) * wavering
+  surprise(@history, from, split, direction) > 1.0 + (ratio - 1.0) * wavering
 }
 
 fn Detector.awaits_s(self, sample: Int) -> Bool {

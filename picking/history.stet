@@ -1,10 +1,22 @@
-// Keeps a station's latest samples, so that the mean energy of any stretch takes one subtraction.
+// Keeps the times of a station's latest samples, and running totals of their motion times itself
+// and times that of the two samples before. So the mean of any of those over a stretch, such as its
+// energy, takes one subtraction.
 
 // Filtered ground motion, in digitizer counts.
 pub data Motion { vertical: F64, north: F64, east: F64 }
 
-// Mean squared motion, in counts squared. `horizontal` is the mean of the two horizontal channels.
+// What holds of the horizontal direction is the mean for its two channels.
+pub type Direction = vertical | horizontal
+
+// Mean squared motion, in counts squared.
 pub data Energy { vertical: F64, horizontal: F64 }
+
+pub fn Energy.along(self, direction: Direction) -> F64 {
+  match direction {
+    :vertical => @vertical
+    :horizontal => @horizontal
+  }
+}
 
 // The sum over all three channels.
 pub fn Energy.total(self) -> F64 { @vertical + 2.0 * @horizontal }
@@ -75,28 +87,32 @@ pub fn History.mark(self, sample: Int) -> Mark {
 }
 
 // The mean energy of the samples in `from..to`.
-pub fn History.energy(self, from: Int, to: Int) -> Energy { @product(0, from, to) }
+pub fn History.energy(self, from: Int, to: Int) -> Energy { @energy_since(@mark(from), to) }
 
 pub fn History.energy_since(self, from: Mark, to: Int) -> Energy {
-  mean(from.before, @totals_before(to, 0), to - from.sample)
+  (stop, samples) = (@totals_before(to, 0), to - from.sample)
+  Energy {
+    vertical: mean(:vertical, from.before, stop, samples),
+    horizontal: mean(:horizontal, from.before, stop, samples),
+  }
 }
 
 // The mean, for the samples in `from..to`, of each one's motion times that `lag` samples before it.
-pub inline fn History.product(self, lag: Int, from: Int, to: Int) -> Energy {
-  mean(@totals_before(from, lag), @totals_before(to, lag), to - from)
+pub inline fn History.product(self, direction: Direction, lag: Int, from: Int, to: Int) -> F64 {
+  mean(direction, @totals_before(from, lag), @totals_before(to, lag), to - from)
 }
 
 fn History.totals_before(self, sample: Int, lag: Int) -> Totals {
   if sample == @end() { @totals[lag] } else { @entries[sample - @first].before[lag] }
 }
 
-fn mean(start: Totals, stop: Totals, samples: Int) -> Energy {
+fn mean(direction: Direction, start: Totals, stop: Totals, samples: Int) -> F64 {
   require samples > 0
 
   scale = 1.0 / (F64(samples) * steps_per_count * steps_per_count)
-  Energy {
-    vertical: F64(stop.vertical - start.vertical) * scale,
-    horizontal: F64(stop.horizontal - start.horizontal) * scale / 2.0,
+  match direction {
+    :vertical => F64(stop.vertical - start.vertical) * scale
+    :horizontal => F64(stop.horizontal - start.horizontal) * scale / 2.0
   }
 }
 

@@ -19,7 +19,7 @@ test "the energy of a stretch is its plain mean" (values: List<(i16, i16, i16)>,
   if from - 100 >= lag {
     earlier = values[from - 100 - lag..]
     products = List.filled_by(stretch.size, at => F64(stretch[at].0) * F64(earlier[at].0))
-    expect history.product(lag, from, history.end()).vertical
+    expect history.product(:vertical, lag, from, history.end())
       .is_near(products.sum() / F64(stretch.size), 1e-5)
   }
 

@@ -3,8 +3,8 @@ import ../helpers/replay { feed }
 import ../helpers/sines { expect_peaks, expect_true_peaks, record_sines, slow_p, usual_p, usual_s }
 import ../helpers/synthetic { Recording, Wave, record }
 import ../settings { Settings }
-import ./detector { Tuning }
 import ./stream { Stream }
+import ./tuning { Tuning }
 
 // Pushes the samples up to `stop`, and those from `resume` on after a gap.
 fn measured(

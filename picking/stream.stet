@@ -2,8 +2,9 @@
 
 import ../pick { Pick }
 import ../settings { microseconds }
-import ./detector { Counts, Detector, Tuning }
+import ./detector { Counts, Detector }
 import ./meter { Meter }
+import ./tuning { Tuning }
 
 // How long one channel has held its latest value.
 type Hold { value: i32 = 0, length: Int = 0 }

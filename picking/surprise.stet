@@ -3,15 +3,14 @@
 // Noise in a narrow band swells and fades by chance, so its energy often rises as a wave's does.
 // But it goes on ringing as it did, and what's new in each sample is as steady as white noise.
 
-import ./history { Energy, History }
+import ./history { Direction, History }
 import ./onset { rounding_noise }
 
 // How many times as much unforeseen energy the samples from `split` on have as those in
-// `from..split`. Both are foreseen in the way that best suits the earlier stretch. `part` chooses
-// the vertical or the horizontal motion.
-pub fn surprise(history: History, from: Int, split: Int, part: fn(Energy) -> F64) -> F64 {
-  before = Moments(history, from + 2, split, part)
-  after = Moments(history, split, history.end(), part)
+// `from..split`. Both are foreseen in the way that best suits the earlier stretch.
+pub fn surprise(history: History, from: Int, split: Int, direction: Direction) -> F64 {
+  before = Moments(history, from + 2, split, direction)
+  after = Moments(history, split, history.end(), direction)
   weights = before.best_weights()
   after.missed(weights) / (before.missed(weights) + rounding_noise)
 }
@@ -19,14 +18,14 @@ pub fn surprise(history: History, from: Int, split: Int, part: fn(Energy) -> F64
 // The mean products, over a stretch, of a sample's motion (0) and that of the two before it (1, 2).
 data Moments { m00: F64, m01: F64, m02: F64, m11: F64, m12: F64, m22: F64 }
 
-fn Moments.new(history: History, from: Int, to: Int, part: fn(Energy) -> F64) -> Moments {
+fn Moments.new(history: History, from: Int, to: Int, direction: Direction) -> Moments {
   Moments {
-    m00: part(history.product(0, from, to)),
-    m01: part(history.product(1, from, to)),
-    m02: part(history.product(2, from, to)),
-    m11: part(history.product(0, from - 1, to - 1)),
-    m12: part(history.product(1, from - 1, to - 1)),
-    m22: part(history.product(0, from - 2, to - 2)),
+    m00: history.product(direction, 0, from, to),
+    m01: history.product(direction, 1, from, to),
+    m02: history.product(direction, 2, from, to),
+    m11: history.product(direction, 0, from - 1, to - 1),
+    m12: history.product(direction, 1, from - 1, to - 1),
+    m22: history.product(direction, 0, from - 2, to - 2),
   }
 }
 

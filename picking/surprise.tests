@@ -7,8 +7,8 @@ import ./history { Motion }
 fn surprise_in(values: [F64]) -> F64 {
   var history = History(0, values.size)
   for at, vertical in values { history.push(at, Motion { vertical, north: 0.0, east: 0.0 }) }
-  expect surprise(history, 0, values.size - 100, energy => energy.horizontal) == 0.0
-  surprise(history, 0, values.size - 100, energy => energy.vertical)
+  expect surprise(history, 0, values.size - 100, :horizontal) == 0.0
+  surprise(history, 0, values.size - 100, :vertical)
 }
 
 test "in white noise, it's about the rise in energy" {

@@ -8,8 +8,8 @@ import ../helpers/replay { feed }
 import ../helpers/synthetic { Recording, p_wave, record, s_wave, second, whole }
 import ../helpers/truth { layered }
 import ../pick { Pick }
-import ../picking/detector { Tuning }
 import ../picking/stream { Stream }
+import ../picking/tuning { Tuning }
 import ../quakepick { Picker, Refusal }
 import ../report { Report }
 import ../settings { Settings }
