@@ -4,19 +4,15 @@
 // shaking that it arrives in, and a second earthquake can be picked in the coda of the first.
 
 import ../pick { Phase, Pick }
-import ../settings { Settings }
-import ../station { fewest_short_samples }
 import ./filter { HighPass }
-import ./history { Direction, History, Mark, Motion }
-import ./onset { phase_of, refine, rounding_noise, turns_sideways }
-import ./surprise { surprise }
+import ./growth { Shaking, is_build_up }
+import ./history { History, Motion }
+import ./onset { phase_of, refine, turns_sideways }
+import ./rise { latest_windows }
 import ./tuning { Tuning }
 
 // One sample of each channel, as the digitizer gave it.
 pub data Counts { vertical: i32, north: i32, east: i32 }
-
-// The motion since an onset, and the vertical energy of its first short window.
-data Shaking { start: Mark, first_energy: F64 }
 
 pub type Detector {
   pub readonly tuning: Tuning,
@@ -97,17 +93,26 @@ pub fn Detector.step(edit self, time_us: Int, counts: Counts) -> Pick? {
   }
 
   @history.push(time_us, motion)
-  newest = @history.end() - 1
+  if @trigger is none and @has_risen() { @trigger = @history.end() - 1 }
+  onset = try @confirm_trigger()
+  is_new_wave = @follow(onset)
 
-  if @trigger is none and @has_risen() { @trigger = newest }
+  // Onsets in the warm-up are followed all the same, or their waves would be picked late, as it
+  // ends.
+  if is_new_wave and onset.sample >= @start + @tuning.long { onset } else { none }
+}
+
+// Returns the trigger's onset once that has waited long enough, and is then ready for another.
+fn Detector.confirm_trigger(edit self) -> Pick? {
   trigger = try @trigger
+  newest = @history.end() - 1
   if newest < trigger + @tuning.confirmation() { return none }
 
-  pick = @pick_near(trigger, trigger)
+  onset = @pick_near(trigger, trigger)
 
   // A P that's still growing can trigger just before its S comes. The S then gets a wait of its
   // own.
-  if pick.sample == trigger and pick.phase == :s and @last_phase == :p {
+  if onset.sample == trigger and onset.phase == :s and @last_phase == :p {
     later = @pick_near(trigger, newest).sample
     if later > trigger {
       @trigger = later
@@ -115,19 +120,23 @@ pub fn Detector.step(edit self, time_us: Int, counts: Counts) -> Pick? {
     }
   }
 
-  is_in_surge = @is_in_surge(pick)
-  if not is_in_surge { @shaking = @shaking_from(pick.sample) }
+  @trigger = none
+  onset
+}
+
+// Makes this the latest onset. Returns false if it's only more of a wave that's still growing.
+fn Detector.follow(edit self, onset: Pick) -> Bool {
+  Pick { sample, phase, .. } = onset
+  is_in_surge = @shaking is some(shaking) and shaking.surges_at(@history, @tuning, sample)
+  is_same_wave = @last_phase == phase and is_build_up(@history, @tuning, @last_onset, sample)
+
+  if not is_in_surge { @shaking = Shaking(@history, @tuning, sample) }
+  @last_onset = sample
+  @last_phase = phase
+  if phase == :p { @last_p = sample }
 
   // A slow earthquake's S comes in the surge of its P. Spare S picks can't make an event alone.
-  is_new_wave = not @is_build_up(pick) and not (is_in_surge and pick.phase == :p)
-  @trigger = none
-  @last_onset = pick.sample
-  @last_phase = pick.phase
-  if pick.phase == :p { @last_p = pick.sample }
-
-  // Onsets in the warm-up are followed all the same, or their waves would be picked late, as it
-  // ends.
-  if is_new_wave and pick.sample >= @start + @tuning.long { pick } else { none }
+  not is_same_wave and not (is_in_surge and phase == :p)
 }
 
 // No pick that's still to come is earlier than this sample.
@@ -146,46 +155,14 @@ pub fn Detector.unconfirmed_onset(self) -> Int? {
   @pick_near(trigger, trigger).sample
 }
 
-// Compares the short window that ends at the newest sample with the long one before it.
 fn Detector.has_risen(self) -> Bool {
-  end = @history.end()
-  split = end - @tuning.short
-  from = max(@last_onset, split - @tuning.long)
-  if split - from < @tuning.short { return false }
-
-  short_term = @history.energy(split, end)
-  long_term = @history.energy(from, split)
-
-  // A long window that an onset has cut short is a rougher measure, so it asks for up to twice the
-  // rise.
-  caution = if from == @last_onset { 1.0 + F64(@tuning.short) / F64(split - from) } else { 1.0 }
-  Settings { vertical_ratio, horizontal_ratio, .. } = @tuning.settings
-  vertical_bar = caution * vertical_ratio * (long_term.vertical + rounding_noise)
-  if short_term.vertical > vertical_bar
-      and (short_term.vertical > surest_rise * vertical_bar
-        or @is_surprising(from, split, vertical_ratio, :vertical)) {
-    return true
-  }
-
-  horizontal_bar = caution * horizontal_ratio * (long_term.horizontal + rounding_noise)
-  if not (@awaits_s(split) and short_term.horizontal > horizontal_bar) { return false }
+  windows = latest_windows(@history, @tuning, @last_onset) else return false
+  if windows.show_rise(:vertical, @tuning.settings.vertical_ratio) { return true }
+  if not @awaits_s(windows.split) { return false }
 
   // A slow earthquake's S grows out of its P too gently to be a surprise.
-  short_term.horizontal > surest_rise * horizontal_bar
-    or (@shaking is some(shaking) and long_term.vertical > shaking.first_energy)
-    or @is_surprising(from, split, horizontal_ratio, :horizontal)
-}
-
-// Steady noise hardly ever rises by this many times the ratio, even in a narrow band. So a clear
-// wave is picked however easy its motion was to foresee.
-const surest_rise = 4.0
-
-// Whether the unforeseen part of the motion has risen too. In the shortest window that's allowed,
-// it takes the whole ratio. More samples waver less by chance, but only up to a point, since two
-// that are close together foresee less of a slow swing.
-fn Detector.is_surprising(self, from: Int, split: Int, ratio: F64, direction: Direction) -> Bool {
-  wavering = max((fewest_short_samples / F64(@tuning.short)).sqrt(), 2.0 / 3.0)
-  surprise(@history, from, split, direction) > 1.0 + (ratio - 1.0) * wavering
+  is_growing = @shaking is some(shaking) and shaking.has_grown(windows.long_term)
+  windows.show_rise(:horizontal, @tuning.settings.horizontal_ratio, may_be_gentle: is_growing)
 }
 
 fn Detector.awaits_s(self, sample: Int) -> Bool {
@@ -205,51 +182,4 @@ fn Detector.pick_near(self, trigger: Int, latest: Int) -> Pick {
   }
 
   Pick { station: @tuning.station, phase, sample, time_us: @history.time_of(sample) }
-}
-
-// A wave that grows steadily has at most about 7 times the energy that it had just before. This
-// leaves room for noise, and still lets a large earthquake be picked just behind a small one.
-const steepest_build_up = 16.0
-
-// Whether an onset is only the last one's wave, which is still growing. A new wave has another
-// phase, or comes once the last one has begun to fade, or comes with a jump. No wave is taken to
-// grow for longer than the history goes back.
-fn Detector.is_build_up(self, onset: Pick) -> Bool {
-  if @last_phase != onset.phase or @last_onset < @history.first { return false }
-
-  middle = @last_onset + (onset.sample - @last_onset) / 2
-  early = @history.energy(@last_onset, middle).total()
-  late = @history.energy(middle, onset.sample).total()
-  next = @history.energy(onset.sample, onset.sample + @tuning.short).total()
-  early < late and next < steepest_build_up * late
-}
-
-fn Detector.shaking_from(self, sample: Int) -> Shaking {
-  first_energy = @history.energy(sample, sample + @tuning.short).vertical
-  Shaking { start: @history.mark(sample), first_energy }
-}
-
-// This covers a slow earthquake's P and S at the default range. Without it, a machine that starts
-// up slowly and keeps running would dull its station for good.
-const longest_surge_s = 60
-
-// After its first long window, a surge grows slowly, and wavers by less than this in energy. A
-// higher bar would lose sharp aftershocks in it.
-const steepest_wavering = 6.25
-
-// Whether an onset is only the wavering of a surge. That's shaking whose vertical has grown past
-// its own start, as a sharp wave's doesn't, and which hasn't yet faded.
-fn Detector.is_in_surge(self, onset: Pick) -> Bool {
-  shaking = @shaking else return false
-  age = onset.sample - shaking.start.sample
-  if age > longest_surge_s * @tuning.rate_hz { return false }
-
-  mean = @history.energy_since(shaking.start, onset.sample)
-  late = @history.energy(max(onset.sample - age / 2, @history.first), onset.sample)
-  next = @history.energy(onset.sample, onset.sample + @tuning.short).vertical
-
-  // At a far station, the P has faded by the time that the S starts to grow.
-  is_strong = late.vertical > mean.vertical / 2.0 or late.horizontal > mean.horizontal
-  steepest = if age > @tuning.long { steepest_wavering } else { steepest_build_up }
-  late.vertical > shaking.first_energy and is_strong and next < steepest * late.vertical
 }

@@ -2,6 +2,7 @@ import math { tau }
 import random
 import ../helpers/banded { Noise }
 import ../helpers/synthetic { Recording, Wave, p_wave, record, s_wave, whole }
+import ../settings { Settings }
 
 fn picks_in(recording: Recording) -> List<Pick> {
   counts = List.filled_by(recording.size(), at => {
