@@ -112,8 +112,9 @@ pub fn Outbox.release_all(edit self, edit report: Report) {
 fn Outbox.waits(self, pick: Pick, streams: [Stream], now_us: Int) -> Bool {
   made_us = @measuring.get(pick) else return false
   stream = streams[pick.station]
-  from_us = max(pick.time_us + microseconds(stream.tuning.settings.max_delay_s), made_us)
-  stream.is_awaited(now_us) or i128(now_us) - from_us < stream.measuring_us()
+  stream.is_awaited(now_us)
+    or pick.time_us + stream.measuring_us() > stream.tuning.settings.overdue_us(now_us)
+    or i128(now_us) - made_us < stream.measuring_us()
 }
 
 // Gives the released picks their peaks, and forgets them.

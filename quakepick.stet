@@ -21,7 +21,7 @@ import ./pick { Pick }
 import ./picking/stream { Stream, adds_block, is_clear_of_restarts }
 import ./picking/tuning { Tuning }
 import ./report { Report }
-import ./settings { BadSetting, Settings, is_tick_count, microseconds }
+import ./settings { BadSetting, Settings, farthest_us, is_tick_count, microseconds }
 import ./station { Station }
 
 // Some of one station's motion, in digitizer counts. The three channels cover the same samples.
@@ -48,9 +48,6 @@ export fn Refusal.message(self) -> Str {
     :overlaps => "the block starts before the station's last one ended"
   }
 }
-
-// About 36,000 years. Any two times within this of 1970 can be added or subtracted.
-const farthest_us = 1 << 60
 
 // The state of a whole network. Only one thread may use it at a time.
 pub type Picker {
@@ -322,8 +319,7 @@ export fn Picker.poll(edit self, now_us: Int) -> Report {
 fn Picker.complete_us(self, now_us: Int) -> Int {
   claim @is_recent(result, now_us)
 
-  delay_us = microseconds(@settings.max_delay_s)
-  overdue_us = max(now_us, delay_us - farthest_us) - delay_us
+  overdue_us = @settings.overdue_us(now_us)
   settled_us = @streams.map(stream => {
     if stream.is_awaited(now_us) and stream.settled_us() is some(own_us) {
       own_us

@@ -103,6 +103,16 @@ pub fn Settings.speed_km_s(self, phase: Phase) -> F64 {
   }
 }
 
+// About 36,000 years. Any two times within this of 1970 can be added or subtracted.
+pub const farthest_us = 1 << 60
+
+// A sample from before this time is late if it hasn't been pushed yet. Every wait for data goes by
+// it. No sample is earlier than `-farthest_us`, so it needn't go back any further.
+pub fn Settings.overdue_us(self, now_us: Int) -> Int {
+  delay_us = microseconds(@max_delay_s)
+  max(now_us, delay_us - farthest_us) - delay_us
+}
+
 // How far the S wave is behind the P wave at the greatest range.
 pub fn Settings.longest_lag_s(self) -> F64 {
   @max_range_km / @s_speed_km_s - @max_range_km / @p_speed_km_s

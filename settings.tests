@@ -87,3 +87,8 @@ test "a setting has to be a finite number that isn't negative" {
   )
   expect settings.check() fails BadSetting { .. }
 }
+
+test "a sample is overdue once it's more than max_delay_s old, whatever the clock says" {
+  expect Settings {}.overdue_us(100_000_000) == 40_000_000
+  expect Settings {}.overdue_us(Int.min_value()) == -farthest_us
+}

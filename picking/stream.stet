@@ -1,7 +1,6 @@
 // Joins a station's blocks into runs of unbroken motion, and starts afresh after each gap.
 
 import ../pick { Pick }
-import ../settings { microseconds }
 import ./detector { Counts, Detector }
 import ./meter { Meter }
 import ./tuning { Tuning }
@@ -112,7 +111,7 @@ pub fn Stream.join(self, start_us: Int) -> Join {
 // among the samples that have come, or add to a peak.
 pub fn Stream.is_awaited(self, now_us: Int) -> Bool {
   due_us = @due_us else return false
-  now_us <= due_us + @slack_us() + microseconds(@tuning.settings.max_delay_s)
+  due_us + @slack_us() >= @tuning.settings.overdue_us(now_us)
 }
 
 // The duration is within half a microsecond of how long that many samples really last.
