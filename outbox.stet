@@ -65,7 +65,8 @@ pub fn Outbox.note(edit self, made: [Pick], measured: [Pick], now_us: Int) {
 }
 
 // Takes what has just been decided, and leaves in the report all that needn't wait any longer.
-pub fn Outbox.release(edit self, edit report: Report, streams: [Stream], now_us: Int) {
+// `now_us` is none if no more data will come, and then nothing waits.
+pub fn Outbox.release(edit self, edit report: Report, streams: [Stream], now_us: Int?) {
   // Nothing is lost, made up, changed or moved out of its turn.
   claim identical(report.events + @held.events, old @held.events + (old report).events)
   claim report.unmatched + @held.unmatched == old @held.unmatched + (old report).unmatched
@@ -75,15 +76,25 @@ pub fn Outbox.release(edit self, edit report: Report, streams: [Stream], now_us:
   }
 
   claim if @held.events.first() is some(event) {
-    any pick in event.picks { (old self).may_wait(pick, streams, now_us) }
+    now_us is some(time_us)
+      and any pick in event.picks { (old self).may_wait(pick, streams, time_us) }
   }
 
-  claim if @held.unmatched.first() is some(pick) { (old self).may_wait(pick, streams, now_us) }
+  claim if @held.unmatched.first() is some(pick) {
+    now_us is some(time_us) and (old self).may_wait(pick, streams, time_us)
+  }
 
+  @held.events.extend(report.events)
+  @held.unmatched.extend(report.unmatched)
+  report = replace(edit @held, Report {})
+  if now_us is some(time_us) { @hold_back(edit report, streams, time_us) }
+}
+
+// Takes back the first event and the first unmatched pick that have to wait, and all behind them.
+fn Outbox.hold_back(edit self, edit report: Report, streams: [Stream], now_us: Int) {
   // Otherwise one wild clock reading in a push could hold everything back for good.
   for _, edit made_us in @measuring { made_us = min(made_us, now_us) }
 
-  @release_all(edit report)
   if report.events.find_where(event => event.picks.any(pick => @waits(pick, streams, now_us)))
       is some(at) {
     @held.events = report.events.split_off(at)
@@ -92,19 +103,6 @@ pub fn Outbox.release(edit self, edit report: Report, streams: [Stream], now_us:
   if report.unmatched.find_where(pick => @waits(pick, streams, now_us)) is some(at) {
     @held.unmatched = report.unmatched.split_off(at)
   }
-}
-
-// Puts all that's held in front of what has just been decided.
-pub fn Outbox.release_all(edit self, edit report: Report) {
-  claim identical(report.events, old @held.events + (old report).events)
-  claim report.unmatched == old @held.unmatched + (old report).unmatched
-  claim every pick: Pick {
-    report.copies_of(pick) == (old @held).copies_of(pick) + (old report).copies_of(pick)
-  }
-
-  @held.events.extend(report.events)
-  @held.unmatched.extend(report.unmatched)
-  report = replace(edit @held, Report {})
 }
 
 // The rest of a wave is waited for while it can still come on time. A station that's already later

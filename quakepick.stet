@@ -292,26 +292,7 @@ export fn Picker.poll(edit self, now_us: Int) -> Report {
     (old @outbox).may_wait(pick, @streams, now_us)
   }
 
-  spec known = @anchors + @grouper.undecided()
-  until_us = @complete_us(now_us)
-  var report = @grouper.decide(until_us)
-  @locator.locate_events(edit report, @grouper.sensors)
-  @catalog.drop_repeats(edit report, @locator, @settings, @grouper.sensors)
-  @catalog.release(edit report, @settings, until_us)
-  prove is_sound(report, known, @settings, @grouper.sensors)
-  prove is_sound(@outbox.held, known, @settings, @grouper.sensors)
-  spec earlier = @outbox.held
-  spec decided = report
-  @outbox.release(edit report, @streams, now_us)
-  proof parts_stay_sound(earlier, decided, report, @outbox.held, known, @settings, @grouper.sensors)
-  spec released = report
-  @outbox.add_peaks(edit report, @streams)
-  prove is_sound(released, known, @settings, @grouper.sensors)
-  proof peaks_keep_events_sound(report, released, @settings, @grouper.sensors)
-  prove report.fits_distances(known, @settings, @grouper.sensors)
-  @anchors = proof_only(if @outbox.held.events.is_empty() { [] } else { known })
-  @reports = proof_only(@reports + [report])
-  report
+  @run_stages(@complete_us(now_us), now_us)
 }
 
 // If the data comes on time, no pick that's still to come is earlier than this. A pick is made some
@@ -350,28 +331,34 @@ export fn Picker.finish(take self) -> Report {
       == if (old self).has_picked(pick) { 1 } else { 0 }
   }
 
-  spec known = @anchors + @grouper.undecided()
-  var grouper = take @grouper
-  var report = grouper.decide(Int.max_value())
+  var picker = take self
+  report = picker.run_stages(Int.max_value(), none)
+  proof nothing_is_left(picker)
+  report
+}
 
-  // No sample's time is anywhere near that, so nothing is held back.
-  prove every pick in grouper.undecided() {
-    grouper.copies_of(pick) > 0 and pick.time_us <= farthest_us
+// Decides the picks, given that all of those before `until_us` have been made, and returns what
+// needn't wait for its peaks. `now_us` is none if no more data will come.
+fn Picker.run_stages(edit self, until_us: Int, now_us: Int?) -> Report {
+  var report = @grouper.decide(until_us)
+  @locator.locate_events(edit report, @grouper.sensors)
+  @catalog.drop_repeats(edit report, @locator, @settings, @grouper.sensors)
+  @catalog.release(edit report, @settings, until_us)
+  spec decided = report
+  @outbox.release(edit report, @streams, now_us)
+  spec released = report
+  @outbox.add_peaks(edit report, @streams)
+
+  // The rest is only for proofs.
+  spec known = old @anchors + (old @grouper).undecided()
+  spec sensors = @grouper.sensors
+  proof {
+    parts_stay_sound(old @outbox.held, decided, released, @outbox.held, known, @settings, sensors)
+    peaks_keep_events_sound(report, released, @settings, sensors)
+    prove report.fits_distances(known, @settings, sensors)
   }
 
-  prove grouper.undecided().is_empty()
-  @locator.locate_events(edit report, grouper.sensors)
-  var catalog = take @catalog
-  catalog.drop_repeats(edit report, @locator, @settings, grouper.sensors)
-  catalog.release(edit report, @settings, Int.max_value())
-  var outbox = take @outbox
-  prove is_sound(report, known, grouper.settings, grouper.sensors)
-  prove is_sound(outbox.held, known, grouper.settings, grouper.sensors)
-  outbox.release_all(edit report)
-  spec released = report
-  outbox.add_peaks(edit report, @streams)
-  prove is_sound(released, known, grouper.settings, grouper.sensors)
-  proof peaks_keep_events_sound(report, released, grouper.settings, grouper.sensors)
-  prove report.fits_distances(known, grouper.settings, grouper.sensors)
+  @anchors = proof_only(if @outbox.held.events.is_empty() { [] } else { known })
+  @reports = proof_only(@reports + [report])
   report
 }

@@ -1,5 +1,5 @@
 // Lemmas that say that holding an event back, and giving its picks peaks, keeps all that's proved
-// of it.
+// of it, and that finishing leaves nothing behind.
 
 part of quakepick
 
@@ -109,5 +109,22 @@ spec fn has_same_sources(
         accounts_for(after.origin_us, after.picks, anchor, source, settings, sensors)
       }
     }
+  }
+}
+
+// No sample's time is anywhere near the last that there is, so no pick can be waiting for that.
+proof fn nothing_is_left(picker: Picker) {
+  require every pick in picker.grouper.undecided() + picker.catalog.held {
+    pick.time_us + picker.grouper.wait_us() >= Int.max_value()
+  }
+
+  claim picker.grouper.undecided().is_empty() and picker.catalog.held.is_empty()
+
+  prove every pick in picker.grouper.undecided() {
+    picker.grouper.copies_of(pick) > 0 and pick.time_us <= farthest_us
+  }
+
+  prove every pick in picker.catalog.held {
+    picker.catalog.copies_of(pick) > 0 and pick.time_us <= farthest_us
   }
 }
