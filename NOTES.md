@@ -28,15 +28,17 @@
 ## Other rules
 
 ### Blocks and gaps
-- A block is refused whole if it overlaps the station's last one by more than half a sample, or if it
-  starts or ends more than 2^60 microseconds (36,000 years) from 1970. An empty block is checked like
-  any other, and makes no gap.
+- A block is refused whole if it overlaps the station's last one by more than half a sample, or if
+  it starts or ends more than 2^60 microseconds (36,000 years) from 1970. An empty block is checked
+  like any other, and makes no gap.
 - Sample rates are whole numbers of hertz, and a station's never changes.
 - A channel that holds one value for `flat_s`, and for at least 8 samples, counts as a gap when it
-  stops and again when it moves. That covers clipping that lasts so long, and test data with no noise.
+  stops and again when it moves. That covers clipping that lasts so long, and test data with no
+  noise.
 - An arrival is lost if it comes in the last 0.3 s (by default) before a gap or the end.
 - A station is waited for until its next sample is over `max_delay_s` late. A pick from before the
-  time that's been given up on is unmatched, so that backfilled data can't report an earthquake again.
+  time that's been given up on is unmatched, so that backfilled data can't report an earthquake
+  again.
 - Nothing is saved, so a new picker starts with a warm-up and numbers samples from 0.
 
 ### Picking
@@ -45,20 +47,17 @@
   window, and by less with more, down to 3 for a ratio of 4 with 27 samples or more. In a surge, any
   rise that reaches the horizontal ratio triggers.
 - An onset is an S if it adds more energy to the average horizontal channel than to the vertical.
-  That's judged up to `short_window_s` or `flat_s` after its trigger, whichever is longer. While a P's
-  S may be on its way, the next onset is also an S if horizontal energy grows by over 4 times as large
-  a factor as vertical.
+  That's judged up to `short_window_s` or `flat_s` after its trigger, whichever is longer. While a
+  P's S may be on its way, the next onset is also an S if horizontal energy grows by over 4 times as
+  large a factor as vertical.
 - A wave that builds up is picked once. Until it starts to fade, or for about `long_window_s`,
   another wave of its phase is only picked if it's at least four times as large.
 - A surge has faded once its vertical energy is down to half of its mean since it began, and its
   horizontal energy down to its mean.
-- A station with no horizontal channels can push zeros for them. Its S waves are picked as P, and
-  come out unmatched. A network of those needs `min_pairs` set to 0, and as many sites as
-  `min_picks`.
 
 ### Peaks
-- A flat channel stops a wave at the first of its equal values. If the samples stop while a new onset
-  waits to be confirmed, the wave is measured up to that onset, though it may never be picked.
+- A flat channel stops a wave at the first of its equal values. If the samples stop while a new
+  onset waits to be confirmed, the wave is measured up to that onset, though it may never be picked.
 - A decided event or unmatched pick waits until its waves have been measured, and later ones of its
   kind wait behind it. A peak takes the samples of its window, and 0.9 s more (by default) to show
   that no pick or flat stretch starts in it. They're waited for until they're `max_delay_s` late, or
@@ -76,9 +75,9 @@
 - An earthquake with too few sites in range gives no event, however many far ones pick it.
 - A wave that an event has no pick for, at a far station or in range, is matched to the one pick of
   its phase that's closest to when it's due, and that pick comes out unmatched. It has to be within
-  `tolerance_s`, plus `speed_error` of the travel time, or twice `speed_error` in range. An S wave can
-  also be matched to a P pick: in range if `min_pairs` is 0, and at a far station if the event has no
-  S pick at all.
+  `tolerance_s`, plus `speed_error` of the travel time, or twice `speed_error` in range. An S wave
+  can also be matched to a P pick: in range if `min_pairs` is 0, and at a far station if the event
+  has no S pick at all.
 - Where a site has only the P or only the S of those, it may go in another earthquake's event,
   unless the first has that wave from another sensor. It's refused if such picks are a third or more
   of that event's, and either half its sites have no others, or it has other picks to use in their
@@ -97,7 +96,7 @@
 - The source that shows an event to be a repeat has to suit five sixths of the earlier one's picks,
   two thirds of the later one's, and half of the later one's of each phase. It's the earlier one's
   location, or else that of both together, if their origin times are within 3.6 s (by default) and
-  their first stations within twice the range. It suits a pick that's within `tolerance_s` of when its
-  wave is due, plus `speed_error` of the time since the two events' first pick. The later event's
-  picks only count for waves that the earlier has no pick for, though a P pick counts as the S if
-  neither has an S at that site.
+  their first stations within twice the range. It suits a pick that's within `tolerance_s` of when
+  its wave is due, plus `speed_error` of the time since the two events' first pick. The later
+  event's picks only count for waves that the earlier has no pick for, though a P pick counts as the
+  S if neither has an S at that site.

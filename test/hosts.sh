@@ -2,7 +2,13 @@
 # Builds the library for C, and runs the C programs against it. It runs in the package's folder.
 set -eu
 
-stet build --lib c quakepick.stet -o dist/c
+# README.md's example has to run as it's shown. Its commands build the library.
+shown() { sed -n "/^\`\`\`$1\$/,/^\`\`\`\$/p" README.md | sed '1d;$d'; }
+shown c | diff - hosts/c/example.c
+mkdir -p dist
+shown sh | sh -e > dist/example.txt
+shown text | diff - dist/example.txt
+
 for program in demo refusals strong aftershocks; do
   cc -O2 -Wall -Wextra -Werror -Idist/c "hosts/c/$program.c" hosts/c/links.c dist/c/libquakepick.a \
     -pthread -lm -o "dist/$program"
