@@ -1,7 +1,7 @@
 // Keeps the window of undecided picks, and sorts them into events and leftovers, from the oldest to
 // the newest. Which picks make an event is up to judge.stet.
 
-import ../pick { Phase, Pick }
+import ../pick { Pick }
 import ../report { Report, copies }
 import ../settings { Settings, microseconds }
 import ./event {

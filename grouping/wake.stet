@@ -7,7 +7,7 @@ import ../settings { Settings }
 import ./arrival { Arrival }
 import ./geometry { Sensor }
 import ./likeness { Likeness }
-import ./search { Fit, best_fit }
+import ./search { Fit }
 import ./shock { Shock, reach_factor }
 import ./sites { Wave, waves_of }
 
