@@ -89,7 +89,7 @@ pub fn History.mark(self, sample: Int) -> Mark {
 // The mean energy of the samples in `from..to`.
 pub fn History.energy(self, from: Int, to: Int) -> Energy { @energy_since(@mark(from), to) }
 
-pub fn History.energy_since(self, from: Mark, to: Int) -> Energy {
+pub inline fn History.energy_since(self, from: Mark, to: Int) -> Energy {
   (stop, samples) = (@totals_before(to, 0), to - from.sample)
   Energy {
     vertical: mean(:vertical, from.before, stop, samples),

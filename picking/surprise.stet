@@ -18,7 +18,7 @@ pub fn surprise(history: History, from: Int, split: Int, direction: Direction) -
 // The mean products, over a stretch, of a sample's motion (0) and that of the two before it (1, 2).
 data Moments { m00: F64, m01: F64, m02: F64, m11: F64, m12: F64, m22: F64 }
 
-fn Moments.new(history: History, from: Int, to: Int, direction: Direction) -> Moments {
+inline fn Moments.new(history: History, from: Int, to: Int, direction: Direction) -> Moments {
   Moments {
     m00: history.product(direction, 0, from, to),
     m01: history.product(direction, 1, from, to),
